@@ -1,0 +1,77 @@
+// Who is calling, and which tables they may write. Everyone who's signed in may read the station's
+// data, but a statement can only write a table by showing the role that enters it.
+
+import error
+import json { Json }
+import keys
+import sql { Row }
+import server/auth
+import server/http { SignedIn, Staff }
+import server/tables
+import server/verbs
+
+// ## Callers
+
+// The library knows a role by its number, and takes the highest for its Staff.
+pub type Role = operator | scheduler | admin
+pub Role is Json
+pub Role is Row
+
+// The first migration adds this account.
+const admin_id: Str = "1"
+
+data TokenOwner is Row { id: Int, role: Role }
+
+// The admin's token is a setting. Every other is stored, as its hash.
+pub fn sign_in(request: http.SignInRequest, admin_token: keys.Key) -> auth.SignIn<Text> {
+  proof = auth.verify_key("ADMIN_TOKEN", request.bearer(), admin_token) catch e {
+    return auth.key_unavailable(e)
+  }
+
+  if proof is not none {
+    return auth.by_proof_lookup(proof, _ => :found(copy admin_id, Int(Role.admin)))
+  }
+
+  auth.by_hash(request.bearer(), hash => {
+    owner = Accounts.whole().find_by_token<TokenOwner>("token_hash", hash) else return :unknown
+    :found("{owner.id}", Int(owner.role))
+  })
+}
+
+pub check Operator {}
+
+pub Operator is verbs.Caller<Text> {
+  checks = ["operator"]
+  fn admit(take by: SignedIn<Text>, _given: (), edit _tx: verbs.NoDatabase) -> Operator {
+    if by.role != Int(Role.operator) { fail error.forbidden("Only an operator may do that.") }
+    Operator {}
+  }
+}
+
+pub check Scheduler {}
+
+pub Scheduler is verbs.Caller<Text> {
+  checks = ["scheduler"]
+  fn admit(take by: SignedIn<Text>, _given: (), edit _tx: verbs.NoDatabase) -> Scheduler {
+    if by.role != Int(Role.scheduler) { fail error.forbidden("Only a scheduler may do that.") }
+    Scheduler {}
+  }
+}
+
+// ## Tables
+
+pub type Accounts {}
+Accounts is tables.Shared { name = "account" }
+
+pub fn accounts_for_staff(_: Staff<Text>) -> sql.Writable<Accounts, sql.Everyone> {
+  Accounts.rows()
+}
+
+pub type HeatContents {}
+HeatContents is tables.Shared { name = "heat_content" }
+
+pub fn heat_contents() -> sql.Rows<HeatContents> { HeatContents.rows().read_only() }
+
+pub fn heat_contents_for(_: Scheduler) -> sql.Writable<HeatContents, sql.Everyone> {
+  HeatContents.rows()
+}

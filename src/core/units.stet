@@ -1,0 +1,4 @@
+// The quantities that people enter. Each range is far beyond the largest power station's needs.
+
+// The energy in a standard cubic foot of gas. Pipeline gas has about 1,030 Btu.
+pub type BtuPerScf = Decimal(3) where 500 <= it <= 2_000

@@ -75,3 +75,10 @@ pub fn heat_contents() -> sql.Rows<HeatContents> { HeatContents.rows().read_only
 pub fn heat_contents_for(_: Scheduler) -> sql.Writable<HeatContents, sql.Everyone> {
   HeatContents.rows()
 }
+
+pub type Contracts {}
+Contracts is tables.Shared { name = "contract" }
+
+pub fn contracts() -> sql.Rows<Contracts> { Contracts.rows().read_only() }
+
+pub fn contracts_for(_: Scheduler) -> sql.Writable<Contracts, sql.Everyone> { Contracts.rows() }

@@ -31,5 +31,16 @@ pub Migrations is db.Schema {
           btu_per_scf numeric(7, 3) not null check (btu_per_scf > 0))
         """,
     ),
+    db.step(
+      "create_contract",
+      """
+        create table contract (
+          is_only_row boolean primary key default true check (is_only_row),
+          time_zone text not null,
+          day_starts_at time not null,
+          first_day date not null,
+          opening_imbalance_dth bigint not null)
+        """,
+    ),
   ]
 }

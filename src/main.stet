@@ -13,10 +13,12 @@ import ./access { Role }
 import ./database
 import ./routes/accounts
 import ./routes/heat_content
+import ./routes/contract
 
 fn add_routes(edit router: http.Router<Text>) {
   accounts.add_routes(edit router)
   heat_content.add_routes(edit router)
+  contract.add_routes(edit router)
   router.health("/healthz", () => true)
 }
 

@@ -28,3 +28,13 @@ pub fn new_user(name: Str, role: Str) -> TestClient {
   id = admin().post("/accounts", body).int_at("id")
   with_token(name, admin().post("/accounts/{id}/token", "").text_at("token"))
 }
+
+// Gas days begin at 15:00 UTC, so a scene starts 18 hours into the first, which is 2027-02-28.
+pub fn contract_json(opening_imbalance: Int) -> Text {
+  json.object()
+    .put("time_zone", "America/Chicago")
+    .put("day_starts_at", "09:00")
+    .put("first_day", "2027-02-28")
+    .put("opening_imbalance_dth", opening_imbalance)
+    .finish()
+}

@@ -2,3 +2,6 @@
 
 // The energy in a standard cubic foot of gas. Pipeline gas has about 1,030 Btu.
 pub type BtuPerScf = Decimal(3) where 500 <= it <= 2_000
+
+// Gas left in the pipeline, in dekatherms. A surplus is positive, and a shortfall is negative.
+pub type Imbalance = Int where -1_000_000_000 <= it <= 1_000_000_000

@@ -1,0 +1,14 @@
+// Values that the core's tests share.
+import time { Date, TimeOfDay }
+import tzdata
+import ./calendar { Calendar }
+
+pub fn date(text: Str) -> Date { Date.read(text) else panic("that's a date") }
+pub fn clock_time(text: Str) -> TimeOfDay { TimeOfDay.parse(text) else panic("that's a time") }
+pub fn moment(text: Str) -> Moment { time.parse(text) else panic("that's a timestamp") }
+
+// North America's gas day, which begins at 09:00 Central time.
+pub fn central() -> Calendar {
+  zone = tzdata.load("America/Chicago") else panic("that's a zone")
+  Calendar.of(zone, clock_time("09:00"), date("2000-01-01")) else panic("it moves by an hour")
+}

@@ -82,3 +82,10 @@ Contracts is tables.Shared { name = "contract" }
 pub fn contracts() -> sql.Rows<Contracts> { Contracts.rows().read_only() }
 
 pub fn contracts_for(_: Scheduler) -> sql.Writable<Contracts, sql.Everyone> { Contracts.rows() }
+
+pub type TermsEntries {}
+TermsEntries is tables.Shared { name = "terms" }
+
+pub fn terms() -> sql.Rows<TermsEntries> { TermsEntries.rows().read_only() }
+
+pub fn terms_for(_: Scheduler) -> sql.Writable<TermsEntries, sql.Everyone> { TermsEntries.rows() }

@@ -42,5 +42,11 @@ pub Migrations is db.Schema {
           opening_imbalance_dth bigint not null)
         """,
     ),
+    db.step(
+      "create_terms",
+      """
+        create table terms (from_day date primary key, content jsonb not null)
+        """,
+    ),
   ]
 }

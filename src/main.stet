@@ -14,11 +14,13 @@ import ./database
 import ./routes/accounts
 import ./routes/heat_content
 import ./routes/contract
+import ./routes/terms
 
 fn add_routes(edit router: http.Router<Text>) {
   accounts.add_routes(edit router)
   heat_content.add_routes(edit router)
   contract.add_routes(edit router)
+  terms.add_routes(edit router)
   router.health("/healthz", () => true)
 }
 

@@ -5,6 +5,7 @@ import keys { FakeKeys }
 import server/db { Schema }
 import server/scenarios { Reply, TestClient, as_user }
 import server/test_db
+import ./core/samples { terms_json }
 import ./database
 import ./main
 
@@ -37,4 +38,14 @@ pub fn contract_json(opening_imbalance: Int) -> Text {
     .put("first_day", "2027-02-28")
     .put("opening_imbalance_dth", opening_imbalance)
     .finish()
+}
+
+// Runs the scene with an operator and a scheduler, once the contract and its terms are entered.
+pub fn with_station(scene: fn(TestClient, TestClient)) {
+  with_server(() => {
+    (operator, scheduler) = (new_user("olga", "operator"), new_user("sam", "scheduler"))
+    expect scheduler.put("/contract", contract_json(0)).status() == 200
+    expect scheduler.put("/terms/2027-02-28", terms_json).status() == 204
+    scene(operator, scheduler)
+  })
 }

@@ -1,7 +1,9 @@
 // Values that the core's tests share.
+import json
 import time { Date, TimeOfDay }
 import tzdata
 import ./calendar { Calendar }
+import ./terms { Terms }
 
 pub fn date(text: Str) -> Date { Date.read(text) else panic("that's a date") }
 pub fn clock_time(text: Str) -> TimeOfDay { TimeOfDay.parse(text) else panic("that's a time") }
@@ -11,4 +13,10 @@ pub fn moment(text: Str) -> Moment { time.parse(text) else panic("that's a times
 pub fn central() -> Calendar {
   zone = tzdata.load("America/Chicago") else panic("that's a zone")
   Calendar.of(zone, clock_time("09:00"), date("2000-01-01")) else panic("it moves by an hour")
+}
+
+pub const terms_json: Str = embed "../../examples/terms.json"
+
+pub fn usual_terms() -> Terms {
+  json.try_decode<Terms>(terms_json) else panic("those are terms")
 }

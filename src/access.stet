@@ -89,3 +89,17 @@ TermsEntries is tables.Shared { name = "terms" }
 pub fn terms() -> sql.Rows<TermsEntries> { TermsEntries.rows().read_only() }
 
 pub fn terms_for(_: Scheduler) -> sql.Writable<TermsEntries, sql.Everyone> { TermsEntries.rows() }
+
+pub type Plans {}
+Plans is tables.Shared { name = "plan" }
+
+pub fn plans() -> sql.Rows<Plans> { Plans.rows().read_only() }
+
+pub fn plans_for(_: Operator) -> sql.Writable<Plans, sql.Everyone> { Plans.rows() }
+
+pub type Readings {}
+Readings is tables.Shared { name = "reading" }
+
+pub fn readings() -> sql.Rows<Readings> { Readings.rows().read_only() }
+
+pub fn readings_for(_: Operator) -> sql.Writable<Readings, sql.Everyone> { Readings.rows() }

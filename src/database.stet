@@ -48,5 +48,24 @@ pub Migrations is db.Schema {
         create table terms (from_day date primary key, content jsonb not null)
         """,
     ),
+    db.step(
+      "create_plan",
+      """
+        create table plan (
+          day date primary key,
+          btu_per_kwh integer not null check (btu_per_kwh > 0),
+          hourly_mwh numeric(8, 3)[] not null check (cardinality(hourly_mwh) between 23 and 25))
+        """,
+    ),
+    db.step(
+      "create_reading",
+      """
+        create table reading (
+          day date not null,
+          hour integer not null check (hour between 1 and 25),
+          volume_mcf numeric(9, 3) not null check (volume_mcf >= 0),
+          primary key (day, hour))
+        """,
+    ),
   ]
 }

@@ -15,12 +15,16 @@ import ./routes/accounts
 import ./routes/heat_content
 import ./routes/contract
 import ./routes/terms
+import ./routes/plans
+import ./routes/readings
 
 fn add_routes(edit router: http.Router<Text>) {
   accounts.add_routes(edit router)
   heat_content.add_routes(edit router)
   contract.add_routes(edit router)
   terms.add_routes(edit router)
+  plans.add_routes(edit router)
+  readings.add_routes(edit router)
   router.health("/healthz", () => true)
 }
 

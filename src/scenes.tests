@@ -49,3 +49,13 @@ pub fn with_station(scene: fn(TestClient, TestClient)) {
     scene(operator, scheduler)
   })
 }
+
+// At this heat rate, each MWh burns 10 Dth.
+pub fn enter_plan(operator: TestClient, day: Str, mwh: Int, hours: Size = 24) -> Reply {
+  body = json.object().put("btu_per_kwh", 10_000).put("hourly_mwh", List.filled(hours, mwh))
+  operator.put("/days/{day}/plan", body.finish())
+}
+
+pub fn enter_reading(operator: TestClient, day: Str, hour: Int, mcf: Int) -> Reply {
+  operator.put("/days/{day}/readings/{hour}", json.object().put("volume_mcf", mcf).finish())
+}

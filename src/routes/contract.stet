@@ -6,6 +6,7 @@ import time { TimeOfDay }
 import tzdata
 import server/db { Tx }
 import server/http { SignedIn }
+import server/row
 import server/row_ids
 import server/verbs { Verbs }
 import ../access { Scheduler }
@@ -59,7 +60,16 @@ fn set_contract(scheduler: Scheduler, edit tx: Tx, new: Contract) -> Contract {
   )
 
   contracts = access.contracts_for(scheduler)
-  if find(edit tx) is not none {
+  if find(edit tx) is some(current) {
+    // Entries are kept by day and hour, so another calendar would move them in time.
+    if Contract { ..copy current, opening_imbalance_dth: new.opening_imbalance_dth } != new
+        and has_entries(edit tx) {
+      fail error.conflict(
+        "Only the opening imbalance can change once days have entries.",
+        code: "calendar_fixed",
+      )
+    }
+
     tx.execute("""
       update {contracts}
       set time_zone = {new.time_zone}, day_starts_at = {new.day_starts_at},
@@ -70,4 +80,10 @@ fn set_contract(scheduler: Scheduler, edit tx: Tx, new: Contract) -> Contract {
   }
 
   new
+}
+
+fn has_entries(edit tx: Tx) -> Bool {
+  row.required(tx.one<Bool>("""
+    select exists (select 1 from {access.plans()}) or exists (select 1 from {access.readings()})
+    """))
 }

@@ -1,6 +1,6 @@
 import keys
 import server/scenarios
-import ../scenes { contract_json, fake_keys, new_user, with_server }
+import ../scenes { contract_json, enter_plan, fake_keys, new_user, with_server, with_station }
 
 with scenarios
 with Keys, keys.KeyChecks = fake_keys()
@@ -27,5 +27,14 @@ test "a contract needs a calendar that works" {
       reply = scheduler.put("/contract", contract_json(0).replace(good, bad))
       expect reply.status() == 400 and reply.text_at("field") == field
     }
+  })
+}
+
+test "the calendar is fixed once a day has an entry" {
+  with_station((operator, scheduler) => {
+    expect enter_plan(operator, "2027-03-01", 100).status() == 200
+    moved = contract_json(0).replace("09:00", "06:00")
+    expect scheduler.put("/contract", moved).text_at("code") == "calendar_fixed"
+    expect scheduler.put("/contract", contract_json(75)).status() == 200
   })
 }

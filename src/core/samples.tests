@@ -3,6 +3,7 @@ import json
 import time { Date, TimeOfDay }
 import tzdata
 import ./calendar { Calendar }
+import ./schedule { Supply }
 import ./terms { Terms }
 
 pub fn date(text: Str) -> Date { Date.read(text) else panic("that's a date") }
@@ -19,4 +20,8 @@ pub const terms_json: Str = embed "../../examples/terms.json"
 
 pub fn usual_terms() -> Terms {
   json.try_decode<Terms>(terms_json) else panic("those are terms")
+}
+
+pub fn supply(pipeline_dth: Int, storage_dth: Int = 0) -> Supply {
+  Supply { pipeline_dth, storage_dth }
 }

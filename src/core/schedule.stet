@@ -1,0 +1,143 @@
+// A gas day's confirmed deliveries, and the rules for revising them. An order gives the whole day's
+// quantities, and takes effect when the pipeline confirms it, perhaps for other quantities.
+import json { Json }
+import ./calendar { Calendar, GasDay }
+import ./cycles { Hour, Window }
+import ./flow { Flow }
+import ./terms { Terms }
+import ./units { Dth }
+
+pub data Supply is Json { pipeline_dth: Dth, storage_dth: Dth }
+
+pub const no_supply = Supply { pipeline_dth: 0, storage_dth: 0 }
+
+pub fn Supply.total(self) -> Int { @pipeline_dth + @storage_dth }
+
+pub fn Supply.fits_in(self, limit: Supply) -> Bool {
+  @pipeline_dth <= limit.pipeline_dth and @storage_dth <= limit.storage_dth
+}
+
+pub fn Supply.at_least(self, other: Supply) -> Supply {
+  Supply {
+    pipeline_dth: max(@pipeline_dth, other.pipeline_dth),
+    storage_dth: max(@storage_dth, other.storage_dth),
+  }
+}
+
+pub type Refusal =
+  | unknown_cycle
+  | deadline_passed
+  | cycle_not_open
+  | awaiting_confirmation
+  | already_flowed(Supply)
+  | over_limit(Supply)
+
+// The quantities that an order or a confirmation may have.
+pub data Bounds { least: Supply, most: Supply }
+
+fn Bounds.enforce(self, supply: Supply) {
+  if not @least.fits_in(supply) { fail Refusal.already_flowed(@least) }
+  if not supply.fits_in(@most) { fail Refusal.over_limit(@most) }
+}
+
+// What may be ordered before the day's next deadline.
+pub data Chance { window: Window, bounds: Bounds }
+
+// An order that the pipeline hasn't answered.
+pub data Pending { deadline: Moment, ordered: Supply }
+
+pub type Schedule {
+  pub readonly day: GasDay,
+  pub readonly pipeline: Flow,
+  pub readonly storage: Flow,
+  pub pending: Pending? = none,
+}
+  claim @pipeline.hourly.size == @day.hours and @storage.hourly.size == @day.hours
+
+pub fn Schedule.new(day: GasDay) -> Schedule {
+  Schedule { day, pipeline: Flow.new(day.hours), storage: Flow.new(day.hours) }
+}
+
+pub fn Schedule.confirmed(self) -> Supply {
+  Supply { pipeline_dth: @pipeline.total, storage_dth: @storage.total }
+}
+
+fn Schedule.flowed_before(self, hour: Hour) -> Supply {
+  Supply { pipeline_dth: @pipeline.before(hour), storage_dth: @storage.before(hour) }
+}
+
+// Once its deadline has passed, an order can't be replaced. Nor can another follow it until it's
+// answered, since nobody knows how much gas will have flowed.
+pub fn Schedule.awaits_confirmation(self, now: Moment) -> Bool {
+  @pending is some(order) and now >= order.deadline
+}
+
+pub fn Schedule.next_chance(self, terms: Terms, calendar: Calendar, now: Moment) -> Chance? {
+  claim if result is some(chance) {
+    now < chance.window.deadline and cycles.is_ahead_of_its_gas(chance.window, @day)
+  }
+
+  if @awaits_confirmation(now) { return none }
+  window = try cycles.open_window(terms.cycles, calendar, @day, now)
+  least = @flowed_before(window.first_hour)
+
+  // If the limits were lowered during the day, an order can still stop the flow.
+  limits = Supply { pipeline_dth: terms.max_pipeline_dth, storage_dth: terms.max_storage_dth }
+  Chance { window, bounds: Bounds { least, most: limits.at_least(least) } }
+}
+
+// Returns the order's window. The order names its cycle, so that one that arrives a second late is
+// refused, and doesn't slip into the next.
+pub fn Schedule.check_order(
+  self,
+  cycle: Str,
+  ordered: Supply,
+  terms: Terms,
+  calendar: Calendar,
+  now: Moment,
+) -> Window {
+  claim if succeeds { result.cycle == cycle and now < result.deadline }
+
+  // It's only about hours that haven't begun, and takes back none of the gas before them.
+  claim if succeeds {
+    result.first_hour < @day.hours and now < @day.hour_start(result.first_hour)
+  }
+
+  claim if succeeds {
+    ordered.pipeline_dth >= @pipeline.hourly[..result.first_hour].sum()
+      and ordered.storage_dth >= @storage.hourly[..result.first_hour].sum()
+  }
+
+  // It asks for no further gas beyond the contract's limits.
+  claim if succeeds {
+    ordered.pipeline_dth <= max(terms.max_pipeline_dth, @pipeline.hourly[..result.first_hour].sum())
+      and ordered.storage_dth
+        <= max(terms.max_storage_dth, @storage.hourly[..result.first_hour].sum())
+  }
+
+  named = terms.cycles.first_where(each => each.name == cycle) else fail Refusal.unknown_cycle
+  if named.has_passed(calendar, @day.date, now) { fail Refusal.deadline_passed }
+  if @awaits_confirmation(now) { fail Refusal.awaiting_confirmation }
+
+  chance = @next_chance(terms, calendar, now) else fail Refusal.cycle_not_open
+  if chance.window.cycle != cycle { fail Refusal.cycle_not_open }
+  chance.bounds.enforce(ordered)
+  chance.window
+}
+
+// The pipeline may cut an order, or turn it down by confirming the quantities that stood before.
+pub fn Schedule.confirm(edit self, first_hour: Hour, ordered: Supply, confirmed: Supply) {
+  require first_hour < @day.hours
+  claim @day == old @day
+  claim @pipeline.hourly[..first_hour] == (old @pipeline).hourly[..first_hour]
+  claim @storage.hourly[..first_hour] == (old @storage).hourly[..first_hour]
+  claim if succeeds {
+    @pipeline.hourly.sum() == confirmed.pipeline_dth
+      and @storage.hourly.sum() == confirmed.storage_dth
+  }
+
+  bounds = Bounds { least: @flowed_before(first_hour), most: ordered.at_least(@confirmed()) }
+  bounds.enforce(confirmed)
+  @pipeline = @pipeline.revised(first_hour, confirmed.pipeline_dth)
+  @storage = @storage.revised(first_hour, confirmed.storage_dth)
+}

@@ -7,6 +7,7 @@ import keys
 import sql { Row }
 import server/auth
 import server/http { SignedIn, Staff }
+import server/row_ids
 import server/tables
 import server/verbs
 
@@ -103,3 +104,15 @@ Readings is tables.Shared { name = "reading" }
 pub fn readings() -> sql.Rows<Readings> { Readings.rows().read_only() }
 
 pub fn readings_for(_: Operator) -> sql.Writable<Readings, sql.Everyone> { Readings.rows() }
+
+pub type Orders {}
+Orders is tables.Shared { name = "gas_order" }
+
+pub Orders is row_ids.Table {
+  Key = Int
+  fn column() -> row_ids.Column { Orders.whole().ids_in("id") }
+}
+
+pub fn orders() -> sql.Rows<Orders> { Orders.rows().read_only() }
+
+pub fn orders_for(_: Scheduler) -> sql.Writable<Orders, sql.Everyone> { Orders.rows() }

@@ -67,5 +67,28 @@ pub Migrations is db.Schema {
           primary key (day, hour))
         """,
     ),
+    db.step(
+      "create_gas_order",
+      """
+        create table gas_order (
+          id bigserial primary key,
+          day date not null,
+          cycle text not null,
+          placed_at timestamptz not null,
+          deadline timestamptz not null,
+          flows_from timestamptz not null,
+          pipeline_dth bigint not null check (pipeline_dth >= 0),
+          storage_dth bigint not null check (storage_dth >= 0),
+          status text not null default 'pending'
+            check (status in ('pending', 'confirmed', 'replaced')),
+          confirmed_pipeline_dth bigint check (confirmed_pipeline_dth >= 0),
+          confirmed_storage_dth bigint check (confirmed_storage_dth >= 0),
+          constraint placed_in_time check (placed_at < deadline and deadline <= flows_from),
+          check ((status = 'confirmed') = (confirmed_pipeline_dth is not null)),
+          check ((status = 'confirmed') = (confirmed_storage_dth is not null)));
+        create index gas_order_by_day on gas_order (day, id);
+        create unique index one_pending_order on gas_order (day) where status = 'pending'
+        """,
+    ),
   ]
 }

@@ -12,11 +12,13 @@ import server/http
 import ./access { Role }
 import ./database
 import ./routes/accounts
+import ./routes/errors
 import ./routes/heat_content
 import ./routes/contract
 import ./routes/terms
 import ./routes/plans
 import ./routes/readings
+import ./routes/orders
 
 fn add_routes(edit router: http.Router<Text>) {
   accounts.add_routes(edit router)
@@ -25,6 +27,7 @@ fn add_routes(edit router: http.Router<Text>) {
   terms.add_routes(edit router)
   plans.add_routes(edit router)
   readings.add_routes(edit router)
+  orders.add_routes(edit router)
   router.health("/healthz", () => true)
 }
 
@@ -57,7 +60,7 @@ fn main() {
         port,
         http_config,
         request => access.sign_in(request, admin_token),
-        http.json_errors,
+        errors.respond,
         add_routes,
       )
     }

@@ -3,9 +3,9 @@
 import json
 import keys { FakeKeys }
 import server/db { Schema }
-import server/scenarios { Reply, TestClient, as_user }
+import server/scenarios { Reply, TestClient, as_user, checkpoint, move_clock }
 import server/test_db
-import ./core/samples { terms_json }
+import ./core/samples { moment, terms_json }
 import ./database
 import ./main
 
@@ -58,4 +58,36 @@ pub fn enter_plan(operator: TestClient, day: Str, mwh: Int, hours: Size = 24) ->
 
 pub fn enter_reading(operator: TestClient, day: Str, hour: Int, mcf: Int) -> Reply {
   operator.put("/days/{day}/readings/{hour}", json.object().put("volume_mcf", mcf).finish())
+}
+
+// Sets the clock to a time such as 2027-03-01T10:00, in Central Standard Time.
+pub fn move_to(local: Str) {
+  move_clock(moment("{local}:00-06:00") - Moment.from_ms(checkpoint().at))
+}
+
+pub fn order(
+  scheduler: TestClient,
+  day: Str,
+  cycle: Str,
+  pipeline: Int,
+  storage: Int = 0,
+) -> Reply {
+  body = json.object().put("cycle", cycle).put("pipeline_dth", pipeline).put("storage_dth", storage)
+  scheduler.post("/days/{day}/orders", body.finish())
+}
+
+pub fn confirm(scheduler: TestClient, placed: Reply, pipeline: Int, storage: Int = 0) -> Reply {
+  body = json.object().put("pipeline_dth", pipeline).put("storage_dth", storage)
+  scheduler.put("/orders/{placed.int_at("id")}/confirmation", body.finish())
+}
+
+pub fn order_and_confirm(
+  scheduler: TestClient,
+  day: Str,
+  cycle: Str,
+  pipeline: Int,
+  storage: Int = 0,
+) {
+  placed = order(scheduler, day, cycle, pipeline, storage)
+  expect confirm(scheduler, placed, pipeline, storage).status() == 200
 }

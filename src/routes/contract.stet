@@ -85,5 +85,6 @@ fn set_contract(scheduler: Scheduler, edit tx: Tx, new: Contract) -> Contract {
 fn has_entries(edit tx: Tx) -> Bool {
   row.required(tx.one<Bool>("""
     select exists (select 1 from {access.plans()}) or exists (select 1 from {access.readings()})
+      or exists (select 1 from {access.orders()})
     """))
 }

@@ -9,10 +9,17 @@ import ../access { Scheduler }
 import ../core/calendar { GasDate }
 import ../core/terms { Terms }
 import ./contract
+import ./errors
 
 pub fn add_routes(edit router: http.Router<Text>) {
   router.query("GET /terms/:day", show_terms)
   router.change("PUT /terms/:day", set_terms)
+}
+
+pub fn load(edit tx: Tx, day: Date) -> Terms { find(edit tx, day) else fail missing(day) }
+
+pub fn missing(day: Date) -> error.Error {
+  errors.about_day(day, error.conflict("Enter terms for that day first.", code: "no_terms"))
 }
 
 fn find(edit tx: Tx, day: Date) -> Terms? {

@@ -1,0 +1,190 @@
+// Schedulers enter orders, and the pipeline's confirmations of them. Only the orders are stored. A
+// day's schedule is rebuilt from them.
+import error
+import json { Json }
+import sql { Row }
+import time { Date }
+import server/db { Tx }
+import server/http { Created, SignedIn }
+import server/row
+import server/row_ids { Id }
+import server/verbs { Verbs }
+import ../access { Orders, Scheduler }
+import ../core/calendar { GasDate, GasDay }
+import ../core/cycles { CycleName }
+import ../core/schedule { Chance, Pending, Refusal, Schedule, Supply }
+import ../core/units { Dth }
+import ./contract
+import ./terms
+
+pub fn add_routes(edit router: http.Router<Text>) {
+  router.query("GET /days/:day/orders", list_orders)
+  router.change("POST /days/:day/orders", place_order)
+  router.change("PUT /orders/:id/confirmation", confirm_order)
+}
+
+// ## Stored orders
+
+type Status = pending | confirmed | replaced
+Status is Json, Row
+
+data Order is Json, Row {
+  id: Id<Orders>,
+  day: GasDate,
+  cycle: Text,
+  placed_at: Moment,
+  deadline: Moment,
+  flows_from: Moment,
+  pipeline_dth: Dth,
+  storage_dth: Dth,
+  status: Status,
+  confirmed_pipeline_dth: Dth?,
+  confirmed_storage_dth: Dth?,
+}
+
+fn Order.ordered(self) -> Supply {
+  Supply { pipeline_dth: @pipeline_dth, storage_dth: @storage_dth }
+}
+
+fn Order.confirmed(self) -> Supply? {
+  Supply { pipeline_dth: try @confirmed_pipeline_dth, storage_dth: try @confirmed_storage_dth }
+}
+
+fn Order.first_hour(self, day: GasDay) -> Int { (@flows_from - day.starts_at) / 1h }
+
+fn orders_of(edit tx: Tx, day: Date) -> List<Order> {
+  tx.all<Order>("select * from {access.orders()} where day = {day} order by id")
+}
+
+fn replay(day: GasDay, orders: [Order]) -> Schedule {
+  var rebuilt = Schedule.new(day)
+  for order in orders {
+    if order.confirmed() is some(confirmed) {
+      rebuilt.confirm(order.first_hour(day), order.ordered(), confirmed) catch _ {
+        panic("a confirmation is checked before it's stored")
+      }
+    } else if order.status is :pending {
+      rebuilt.pending = Pending { deadline: order.deadline, ordered: order.ordered() }
+    }
+  }
+
+  rebuilt
+}
+
+pub fn load_schedule(edit tx: Tx, day: GasDay) -> Schedule {
+  replay(day, orders_of(edit tx, day.date))
+}
+
+// ## Routes
+
+data NextCycle { cycle: Text, deadline: Moment, flows_from: Moment, least: Supply, most: Supply }
+
+fn NextCycle.of(chance: Chance, day: GasDay) -> NextCycle {
+  NextCycle {
+    cycle: chance.window.cycle,
+    deadline: chance.window.deadline,
+    flows_from: day.hour_start(chance.window.first_hour),
+    least: chance.bounds.least,
+    most: chance.bounds.most,
+  }
+}
+
+data DayOrders is Json {
+  starts_at: Moment,
+  confirmed: Supply,
+  hourly_pipeline_dth: List<Dth>,
+  hourly_storage_dth: List<Dth>,
+  next: NextCycle?,
+  orders: List<Order>,
+}
+
+fn list_orders(_: SignedIn<Text>, edit tx: Tx, day: GasDate) -> DayOrders {
+  station = contract.load(edit tx)
+  orders = orders_of(edit tx, day)
+  current = replay(station.day(day), orders)
+  chance = current.next_chance(terms.load(edit tx, day), station.calendar(), Clock.now())
+  DayOrders {
+    starts_at: current.day.starts_at,
+    confirmed: current.confirmed(),
+    hourly_pipeline_dth: current.pipeline.hourly,
+    hourly_storage_dth: current.storage.hourly,
+    next: chance.map(open => NextCycle.of(open, current.day)),
+    orders,
+  }
+}
+
+data NewOrder is Json { cycle: CycleName, pipeline_dth: Dth, storage_dth: Dth }
+
+fn place_order(scheduler: Scheduler, edit tx: Tx, day: GasDate, new: NewOrder) -> Created<Order> {
+  station = contract.load(edit tx)
+  current = load_schedule(edit tx, station.day(day))
+  day_terms = terms.load(edit tx, day)
+
+  // The clock is read after the rows, in case the deadline passes while the database is slow.
+  now = Clock.now()
+  ordered = Supply { pipeline_dth: new.pipeline_dth, storage_dth: new.storage_dth }
+  window = current.check_order(new.cycle, ordered, day_terms, station.calendar(), now) catch e {
+    fail explain(e)
+  }
+
+  orders = access.orders_for(scheduler)
+  tx.execute("update {orders} set status = 'replaced' where day = {day} and status = 'pending'")
+  placed = row.required(tx.execute_one<Order>("""
+    insert into {orders} (day, cycle, placed_at, deadline, flows_from, pipeline_dth, storage_dth)
+    values (
+      {day}, {window.cycle}, {now}, {window.deadline}, {current.day.hour_start(window.first_hour)},
+      {ordered.pipeline_dth}, {ordered.storage_dth})
+    returning *
+    """))
+  Created(placed)
+}
+
+fn confirm_order(scheduler: Scheduler, edit tx: Tx, id: Id<Orders>, confirmed: Supply) -> Order {
+  order = error.found(tx.find<Order>(access.orders(), id))
+  if order.confirmed() == confirmed { return order }
+
+  day = contract.load(edit tx).day(order.day)
+  var earlier = orders_of(edit tx, order.day)
+  if earlier.pop()?.id != id {
+    fail error.conflict("A later order has been placed for that day.", code: "superseded")
+  }
+
+  // A first confirmation may be entered late, since it records what the pipeline has done. To
+  // correct one late would rewrite gas that the books already show as flowed.
+  if order.status is :confirmed and Clock.now() >= order.flows_from {
+    fail error.conflict("That order's gas has begun to flow.", code: "already_flowed")
+  }
+
+  var before = replay(day, earlier)
+  before.confirm(order.first_hour(day), order.ordered(), confirmed) catch e { fail explain(e) }
+
+  updated = row.required(tx.execute_one<Order>("""
+    update {access.orders_for(scheduler)}
+    set status = 'confirmed', confirmed_pipeline_dth = {confirmed.pipeline_dth},
+      confirmed_storage_dth = {confirmed.storage_dth}
+    where id = {id} returning *
+    """))
+  updated
+}
+
+fn explain(refusal: Refusal) -> error.Error {
+  match refusal {
+    :unknown_cycle => error.bad_request("That day has no such cycle.", code: "unknown_cycle")
+    :deadline_passed => error.conflict("That cycle's deadline has passed.", code: "deadline_passed")
+    :cycle_not_open =>
+      error.conflict("That isn't the next cycle that can change the day.", code: "cycle_not_open")
+    :awaiting_confirmation => error.conflict(
+      "Enter the confirmation of the day's last order first.",
+      code: "awaiting_confirmation",
+    )
+    :already_flowed(least) => error.conflict(
+      "Before that cycle takes effect, {describe(least)} will have flowed.",
+      code: "already_flowed",
+    )
+    :over_limit(most) => error.conflict("The most is {describe(most)}.", code: "over_limit")
+  }
+}
+
+fn describe(supply: Supply) -> error.Sentence {
+  "{supply.pipeline_dth} Dth from the pipeline and {supply.storage_dth} from storage"
+}

@@ -1,0 +1,99 @@
+import keys
+import tasks
+import server/scenarios { kill, start }
+import ../scenes { confirm, fake_keys, move_to, order, order_and_confirm, with_station }
+
+with scenarios
+with Keys, keys.KeyChecks = fake_keys()
+
+const monday: Str = "2027-03-01"
+
+test "an order flows once it's confirmed, and outlasts a restart" {
+  with_station((operator, scheduler) => {
+    placed = order(scheduler, monday, "id1", 38_000)
+    expect placed.text_at("flows_from") == "2027-03-01T20:00:00.000Z"
+    expect operator.get("/days/{monday}/orders").int_at("confirmed.pipeline_dth") == 0
+    expect confirm(scheduler, placed, 38_001).text_at("code") == "over_limit"
+    expect confirm(scheduler, placed, 19_000).text_at("status") == "confirmed"
+
+    kill()
+    start([])
+    shown = operator.get("/days/{monday}/orders")
+    expect shown.int_at("hourly_pipeline_dth.4") == 0
+    expect shown.int_at("hourly_pipeline_dth.5") == 1_000
+  })
+}
+
+test "a revision can't use a passed deadline, or take back gas that has flowed" {
+  with_station((_, scheduler) => {
+    order_and_confirm(scheduler, monday, "id1", 19_000)
+    move_to("2027-03-01T14:30")
+    expect order(scheduler, monday, "id2", 19_000).text_at("code") == "deadline_passed"
+    expect scheduler.get("/days/{monday}/orders").int_at("next.least.pipeline_dth") == 8_000
+    expect order(scheduler, monday, "id3", 7_999).text_at("code") == "already_flowed"
+    expect order(scheduler, monday, "id3", 60_001).text_at("code") == "over_limit"
+
+    placed = order(scheduler, monday, "id3", 8_000)
+    expect confirm(scheduler, placed, 7_999).text_at("code") == "already_flowed"
+    expect confirm(scheduler, placed, 8_000).status() == 200
+    expect scheduler.get("/days/{monday}/orders").json_at("hourly_pipeline_dth")
+      == json.encode(List.filled(5, 0) + List.filled(8, 1_000) + List.filled(11, 0))
+  })
+}
+
+test "a new order replaces a pending one, until the deadline" {
+  with_station((_, scheduler) => {
+    first = order(scheduler, monday, "id1", 1_000)
+    second = order(scheduler, monday, "id1", 2_000)
+    expect confirm(scheduler, first, 1_000).text_at("code") == "superseded"
+
+    move_to("2027-03-01T10:00")
+    expect order(scheduler, monday, "id2", 3_000).text_at("code") == "awaiting_confirmation"
+    expect confirm(scheduler, second, 0).status() == 200
+    expect order(scheduler, monday, "id2", 3_000).status() == 201
+  })
+}
+
+test "a confirmation can be corrected until its gas flows" {
+  with_station((_, scheduler) => {
+    placed = order(scheduler, monday, "id1", 19_000)
+    expect confirm(scheduler, placed, 1_900).status() == 200
+    expect confirm(scheduler, placed, 19_000).status() == 200
+
+    move_to("2027-03-01T14:00")
+    expect confirm(scheduler, placed, 18_000).text_at("code") == "already_flowed"
+    expect confirm(scheduler, placed, 19_000).status() == 200
+  })
+}
+
+test "a late confirmation takes effect from the order's first hour" {
+  with_station((_, scheduler) => {
+    placed = order(scheduler, monday, "id1", 19_000)
+    move_to("2027-03-03T12:00")
+    expect confirm(scheduler, placed, 19_000).status() == 200
+    expect scheduler.get("/days/{monday}/orders").json_at("hourly_pipeline_dth")
+      == json.encode(List.filled(5, 0) + List.filled(19, 1_000))
+  })
+}
+
+test "of several orders that are placed at once, the last stands" {
+  with_station((_, scheduler) => {
+    statuses = tasks.map_index(3, i => order(scheduler, monday, "id1", 1_000 + i).status())
+    expect statuses == [201, 201, 201]
+    shown = scheduler.get("/days/{monday}/orders")
+    expect [0, 1, 2].map(i => shown.text_at("orders.{i}.status"))
+      == ["replaced", "replaced", "pending"]
+  })
+}
+
+test "a retry learns that its order was taken, even after the deadline" {
+  with_station((_, scheduler) => {
+    retrying = scheduler.with_header("idempotency-key", "k")
+    _ = simulate(only: [:lost_reply], () => order(retrying, monday, "id1", 1_000))
+    expect order(retrying, monday, "id1", 1_000).status() == 201
+
+    move_to("2027-03-01T10:00")
+    expect order(retrying, monday, "id1", 1_000).status() == 201
+    expect scheduler.get("/days/{monday}/orders").int_at("orders.size") == 1
+  })
+}

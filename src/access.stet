@@ -116,3 +116,14 @@ pub Orders is row_ids.Table {
 pub fn orders() -> sql.Rows<Orders> { Orders.rows().read_only() }
 
 pub fn orders_for(_: Scheduler) -> sql.Writable<Orders, sql.Everyone> { Orders.rows() }
+
+pub type StorageAdjustments {}
+StorageAdjustments is tables.Shared { name = "storage_adjustment" }
+
+pub fn storage_adjustments() -> sql.Rows<StorageAdjustments> {
+  StorageAdjustments.rows().read_only()
+}
+
+pub fn storage_adjustments_for(_: Scheduler) -> sql.Writable<StorageAdjustments, sql.Everyone> {
+  StorageAdjustments.rows()
+}

@@ -90,5 +90,14 @@ pub Migrations is db.Schema {
         create unique index one_pending_order on gas_order (day) where status = 'pending'
         """,
     ),
+    db.step(
+      "create_storage_adjustment",
+      """
+        create table storage_adjustment (
+          id bigserial primary key,
+          entered_at timestamptz not null default now(),
+          dth bigint not null)
+        """,
+    ),
   ]
 }

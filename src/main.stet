@@ -19,6 +19,7 @@ import ./routes/terms
 import ./routes/plans
 import ./routes/readings
 import ./routes/orders
+import ./routes/storage
 
 fn add_routes(edit router: http.Router<Text>) {
   accounts.add_routes(edit router)
@@ -28,6 +29,7 @@ fn add_routes(edit router: http.Router<Text>) {
   plans.add_routes(edit router)
   readings.add_routes(edit router)
   orders.add_routes(edit router)
+  storage.add_routes(edit router)
   router.health("/healthz", () => true)
 }
 

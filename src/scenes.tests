@@ -91,3 +91,7 @@ pub fn order_and_confirm(
   placed = order(scheduler, day, cycle, pipeline, storage)
   expect confirm(scheduler, placed, pipeline, storage).status() == 200
 }
+
+pub fn add_storage(scheduler: TestClient, dth: Int) -> Reply {
+  scheduler.post("/storage/adjustments", json.object().put("dth", dth).finish())
+}

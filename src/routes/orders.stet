@@ -15,6 +15,7 @@ import ../core/cycles { CycleName }
 import ../core/schedule { Chance, Pending, Refusal, Schedule, Supply }
 import ../core/units { Dth }
 import ./contract
+import ./storage
 import ./terms
 
 pub fn add_routes(edit router: http.Router<Text>) {
@@ -136,6 +137,7 @@ fn place_order(scheduler: Scheduler, edit tx: Tx, day: GasDate, new: NewOrder) -
       {ordered.pipeline_dth}, {ordered.storage_dth})
     returning *
     """))
+  storage.refuse_overdraft(edit tx)
   Created(placed)
 }
 
@@ -164,6 +166,7 @@ fn confirm_order(scheduler: Scheduler, edit tx: Tx, id: Id<Orders>, confirmed: S
       confirmed_storage_dth = {confirmed.storage_dth}
     where id = {id} returning *
     """))
+  storage.refuse_overdraft(edit tx)
   updated
 }
 

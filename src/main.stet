@@ -20,6 +20,7 @@ import ./routes/plans
 import ./routes/readings
 import ./routes/orders
 import ./routes/storage
+import ./routes/imbalance
 
 fn add_routes(edit router: http.Router<Text>) {
   accounts.add_routes(edit router)
@@ -30,6 +31,7 @@ fn add_routes(edit router: http.Router<Text>) {
   readings.add_routes(edit router)
   orders.add_routes(edit router)
   storage.add_routes(edit router)
+  imbalance.add_routes(edit router)
   router.health("/healthz", () => true)
 }
 

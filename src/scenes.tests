@@ -95,3 +95,8 @@ pub fn order_and_confirm(
 pub fn add_storage(scheduler: TestClient, dth: Int) -> Reply {
   scheduler.post("/storage/adjustments", json.object().put("dth", dth).finish())
 }
+
+pub fn enter_heat_content(scheduler: TestClient, day: Str, btu_per_scf: Int) {
+  body = json.object().put("btu_per_scf", btu_per_scf).finish()
+  expect scheduler.put("/heat-content/{day}", body).status() == 200
+}

@@ -1,6 +1,6 @@
 // Converts a day's volume or generation to energy. Each is rounded once for the whole day, so that
 // the hours' fractions don't pile up.
-import ./units { BtuPerKwh, BtuPerScf, Measurement }
+import ./units { BtuPerKwh, BtuPerScf, Dth, Measurement }
 
 // The totals of up to 25 hours.
 pub type DayMcf = Measurement where 0 <= it <= 2_500_000
@@ -25,3 +25,9 @@ pub fn planned_dth(generation: DayMwh, heat_rate: BtuPerKwh) -> BurnDth {
 }
 
 fn nearest(amount: Int, unit: Int) -> Int { (amount + unit / 2) / unit }
+
+// A day's burn is what was metered, plus the plan for the other hours. An hour that has neither a
+// reading nor a plan is unknown, and adds nothing.
+pub data Burn { metered_dth: BurnDth, planned_dth: BurnDth, unknown_hours: Size }
+
+pub fn Burn.total(self) -> Dth { @metered_dth + @planned_dth }

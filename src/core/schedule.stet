@@ -1,13 +1,14 @@
 // A gas day's confirmed deliveries, and the rules for revising them. An order gives the whole day's
 // quantities, and takes effect when the pipeline confirms it, perhaps for other quantities.
 import json { Json }
+import sql { Row }
 import ./calendar { Calendar, GasDay }
 import ./cycles { Hour, Window }
 import ./flow { Flow }
 import ./terms { Terms }
 import ./units { Dth }
 
-pub data Supply is Json { pipeline_dth: Dth, storage_dth: Dth }
+pub data Supply is Json, Row { pipeline_dth: Dth, storage_dth: Dth }
 
 pub const no_supply = Supply { pipeline_dth: 0, storage_dth: 0 }
 

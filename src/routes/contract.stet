@@ -2,7 +2,7 @@
 import error
 import json { Json }
 import sql { Row }
-import time { TimeOfDay }
+import time { Date, TimeOfDay }
 import tzdata
 import server/db { Tx }
 import server/http { SignedIn }
@@ -48,6 +48,12 @@ pub fn Contract.day(self, date: GasDate) -> GasDay {
   }
 
   @calendar().day(date)
+}
+
+// Returns the gas day that's under way, or the first if the contract hasn't begun.
+pub fn Contract.current_day(self, now: Moment) -> Date {
+  today = @calendar().date_at(now)
+  if today < @first_day { @first_day } else { today }
 }
 
 fn show_contract(_: SignedIn<Text>, edit tx: Tx) -> Contract { error.found(find(edit tx)) }

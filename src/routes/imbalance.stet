@@ -1,0 +1,70 @@
+// The running imbalance, as it was on past days and as it's projected for those to come.
+import error
+import json { Json }
+import time { Date }
+import server/db { Tx }
+import server/http { SignedIn }
+import server/verbs { Verbs }
+import ../core/calendar { GasDate, days_after }
+import ../core/ledger { Balance, Entry }
+import ../core/schedule { Supply }
+import ./contract
+import ./history
+
+pub fn add_routes(edit router: http.Router<Text>) { router.query("GET /imbalance", show_imbalance) }
+
+type DayCount = Int where 1 <= it <= 366
+data Period is http.Query { from: GasDate? = none, days: DayCount = 7 }
+
+data Line {
+  day: Date,
+  opening_dth: Int,
+  confirmed: Supply,
+  burn_dth: Int,
+  closing_dth: Int,
+  metered_dth: Int,
+  planned_dth: Int,
+  unknown_hours: Int,
+}
+
+fn Line.of(entry: Entry, balance: Balance) -> Line {
+  // What's shown adds up as the ledger does.
+  claim if balance.closing == balance.opening + ledger.net(entry) {
+    result.closing_dth
+      == result.opening_dth
+        + result.confirmed.pipeline_dth
+        + result.confirmed.storage_dth
+        - result.burn_dth
+  }
+
+  Line {
+    day: entry.day.date,
+    opening_dth: balance.opening,
+    confirmed: entry.supply,
+    burn_dth: entry.burn.total(),
+    closing_dth: balance.closing,
+    metered_dth: entry.burn.metered_dth,
+    planned_dth: entry.burn.planned_dth,
+    unknown_hours: entry.burn.unknown_hours,
+  }
+}
+
+data Statement is Json { days: List<Line> }
+
+fn show_imbalance(_: SignedIn<Text>, edit tx: Tx, period: Period) -> Statement {
+  station = contract.load(edit tx)
+  first: Date = if period.from is some(from) { from } else { station.current_day(Clock.now()) }
+  if first < station.first_day {
+    fail error.with_field(error.bad_request("is before the contract's first day"), "from")
+  }
+
+  entries = history.load(edit tx, station, days_after(first, period.days - 1))
+  balances = history.balances(station, entries)
+
+  var days = List<Line>()
+  for at in entries.size - period.days..entries.size {
+    days.push(Line.of(entries[at], balances[at]))
+  }
+
+  Statement { days }
+}

@@ -1,0 +1,80 @@
+import keys
+import server/scenarios { Reply }
+import ../scenes {
+  add_storage, confirm, contract_json, enter_heat_content, enter_plan, enter_reading, fake_keys,
+  move_to, order, order_and_confirm, with_station,
+}
+
+with scenarios
+with Keys, keys.KeyChecks = fake_keys()
+
+fn column(reply: Reply, name: Str) -> List<Int> {
+  List.filled_by(reply.int_at("days.size"), at => reply.int_at("days.{at}.{name}"))
+}
+
+test "the imbalance counts each day's last confirmation, and no pending order" {
+  with_station((operator, scheduler) => {
+    _ = scheduler.put("/contract", contract_json(500))
+    _ = add_storage(scheduler, 1_000)
+    for day in ["2027-03-02", "2027-03-03"] { _ = enter_plan(operator, day, 100) }
+    order_and_confirm(scheduler, "2027-03-02", "timely", 30_000)
+    _ = confirm(scheduler, order(scheduler, "2027-03-02", "timely", 25_000, 1_000), 22_000, 700)
+    _ = order(scheduler, "2027-03-02", "timely", 50_000)
+    _ = order(scheduler, "2027-03-03", "timely", 24_000)
+
+    shown = operator.get("/imbalance?from=2027-03-01&days=4")
+    expect column(shown, "opening_dth") == [500, 500, -800, -24_800]
+    expect column(shown, "closing_dth") == [500, -800, -24_800, -24_800]
+    expect column(shown, "unknown_hours") == [24, 0, 0, 24]
+
+    move_to("2027-03-04T08:59")
+    expect operator.get("/imbalance").int_at("days.0.opening_dth") == -800
+    expect operator.get("/imbalance?from=2027-02-27").status() == 400
+  })
+}
+
+test "a reading takes the place of its own hour of the plan" {
+  with_station((operator, scheduler) => {
+    rising =
+      json.object().put("btu_per_kwh", 10_000).put("hourly_mwh", List.filled_by(24, at => at + 1))
+    expect operator.put("/days/2027-02-28/plan", rising.finish()).int_at("burn_dth") == 3_000
+    _ = enter_reading(operator, "2027-02-28", 3, 100)
+    refused = operator.get("/imbalance")
+    expect refused.text_at("code") == "no_heat_content" and refused.text_at("day") == "2027-02-28"
+
+    enter_heat_content(scheduler, "2027-02-28", 1_030)
+    shown = operator.get("/imbalance?days=1")
+    expect column(shown, "metered_dth") == [103] and column(shown, "planned_dth") == [2_970]
+    expect column(shown, "closing_dth") == [-3_073]
+  })
+}
+
+test "a day's volume is rounded once, and a correction reaches every later day" {
+  with_station((operator, scheduler) => {
+    move_to("2027-03-02T09:00")
+    enter_heat_content(scheduler, "2027-02-01", 1_040)
+    for day in ["2027-02-28", "2027-03-01"] {
+      for hour in 1..=3 { _ = enter_reading(operator, day, hour, 10) }
+    }
+
+    path = "/imbalance?from=2027-02-28&days=3"
+    expect column(operator.get(path), "closing_dth") == [-31, -62, -62]
+    enter_heat_content(scheduler, "2027-03-01", 1_100)
+    expect column(operator.get(path), "closing_dth") == [-31, -64, -64]
+    _ = enter_reading(operator, "2027-02-28", 1, 110)
+    expect column(operator.get(path), "closing_dth") == [-135, -168, -168]
+
+    expect operator.get("/heat-content/2027-02-28").text_at("from_day") == "2027-02-01"
+    expect operator.get("/heat-content/2027-03-01").json_at("btu_per_scf") == "1100.000"
+  })
+}
+
+test "an absurd imbalance is reported with its day" {
+  with_station((operator, scheduler) => {
+    _ = scheduler.put("/contract", contract_json(-1_000_000_000))
+    _ = enter_plan(operator, "2027-03-02", 1)
+    refused = operator.get("/imbalance")
+    expect refused.text_at("code") == "imbalance_too_large"
+      and refused.text_at("day") == "2027-03-02"
+  })
+}

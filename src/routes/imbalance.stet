@@ -7,9 +7,12 @@ import server/http { SignedIn }
 import server/verbs { Verbs }
 import ../core/calendar { GasDate, days_after }
 import ../core/ledger { Balance, Entry }
+import ../core/penalties { DayImbalance, Penalty }
 import ../core/schedule { Supply }
+import ../core/units { Usd }
 import ./contract
 import ./history
+import ./terms
 
 pub fn add_routes(edit router: http.Router<Text>) { router.query("GET /imbalance", show_imbalance) }
 
@@ -22,12 +25,13 @@ data Line {
   confirmed: Supply,
   burn_dth: Int,
   closing_dth: Int,
+  penalty_usd: Usd,
   metered_dth: Int,
   planned_dth: Int,
   unknown_hours: Int,
 }
 
-fn Line.of(entry: Entry, balance: Balance) -> Line {
+fn Line.of(entry: Entry, balance: Balance, tariff: [Penalty]) -> Line {
   // What's shown adds up as the ledger does.
   claim if balance.closing == balance.opening + ledger.net(entry) {
     result.closing_dth
@@ -37,12 +41,19 @@ fn Line.of(entry: Entry, balance: Balance) -> Line {
         - result.burn_dth
   }
 
+  imbalance = DayImbalance {
+    daily: balance.closing - balance.opening,
+    running: balance.closing,
+    burn: entry.burn.total(),
+  }
+
   Line {
     day: entry.day.date,
     opening_dth: balance.opening,
     confirmed: entry.supply,
     burn_dth: entry.burn.total(),
     closing_dth: balance.closing,
+    penalty_usd: penalties.total(tariff, imbalance),
     metered_dth: entry.burn.metered_dth,
     planned_dth: entry.burn.planned_dth,
     unknown_hours: entry.burn.unknown_hours,
@@ -63,7 +74,9 @@ fn show_imbalance(_: SignedIn<Text>, edit tx: Tx, period: Period) -> Statement {
 
   var days = List<Line>()
   for at in entries.size - period.days..entries.size {
-    days.push(Line.of(entries[at], balances[at]))
+    days.push(
+      Line.of(entries[at], balances[at], terms.load(edit tx, entries[at].day.date).penalties)
+    )
   }
 
   Statement { days }

@@ -1,8 +1,9 @@
 import keys
 import server/scenarios { Reply }
+import ../core/samples { terms_json }
 import ../scenes {
   add_storage, confirm, contract_json, enter_heat_content, enter_plan, enter_reading, fake_keys,
-  move_to, order, order_and_confirm, with_station,
+  move_to, order, order_and_confirm, new_user, with_server, with_station,
 }
 
 with scenarios
@@ -76,5 +77,26 @@ test "an absurd imbalance is reported with its day" {
     refused = operator.get("/imbalance")
     expect refused.text_at("code") == "imbalance_too_large"
       and refused.text_at("day") == "2027-03-02"
+  })
+}
+
+test "each day's penalty follows that day's terms" {
+  with_station((operator, scheduler) => {
+    _ = enter_plan(operator, "2027-03-02", 100)
+    order_and_confirm(scheduler, "2027-03-02", "timely", 21_000)
+    _ = scheduler.put("/terms/2027-03-04", terms_json.replace("2000", "2900"))
+
+    // The first day is 1,800 past its daily tolerance at $2, and 1,000 past the running one at $3.
+    shown = operator.get("/imbalance?from=2027-03-02")
+    expect [0, 1, 2].map(at => shown.json_at("days.{at}.penalty_usd"))
+      == ["6600.0000", "3000.0000", "300.0000"]
+  })
+}
+
+test "a day with no terms isn't shown as free of penalties" {
+  with_server(() => {
+    scheduler = new_user("sam", "scheduler")
+    _ = scheduler.put("/contract", contract_json(0))
+    expect scheduler.get("/imbalance").text_at("code") == "no_terms"
   })
 }

@@ -16,10 +16,11 @@ pub fn add_routes(edit router: http.Router<Text>) {
   router.change("PUT /terms/:day", set_terms)
 }
 
-pub fn load(edit tx: Tx, day: Date) -> Terms { find(edit tx, day) else fail missing(day) }
-
-pub fn missing(day: Date) -> error.Error {
-  errors.about_day(day, error.conflict("Enter terms for that day first.", code: "no_terms"))
+pub fn load(edit tx: Tx, day: Date) -> Terms {
+  find(edit tx, day) else fail errors.about_day(
+    day,
+    error.conflict("Enter terms for that day first.", code: "no_terms"),
+  )
 }
 
 fn find(edit tx: Tx, day: Date) -> Terms? {

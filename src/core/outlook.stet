@@ -41,6 +41,8 @@ pub fn Day.of(
   }
 }
 
+pub fn Day.held_storage(self) -> Dth { max(@confirmed.storage_dth, @expected.storage_dth) }
+
 // This leaves out the fees for intraday changes that are confirmed or past their deadline, since no
 // choice can now avoid them.
 fn Day.fees(self, supply: Supply) -> Usd {
@@ -71,8 +73,7 @@ pub fn Outlook.cost(self, supplies: [Supply]) -> Cost {
 pub fn Outlook.has_storage_for(self, supplies: [Supply]) -> Bool {
   var needed = 0
   for at, day in @days {
-    held = max(day.confirmed.storage_dth, day.expected.storage_dth)
-    needed += max(supplies[at].storage_dth - held, 0)
+    needed += max(supplies[at].storage_dth - day.held_storage(), 0)
   }
 
   needed <= @available_storage

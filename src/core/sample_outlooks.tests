@@ -2,7 +2,10 @@
 import ./calendar { days_after }
 import ./outlook { Day, Outlook }
 import ./samples { central, date, moment, supply, usual_terms }
-import ./schedule { Schedule }
+import ./schedule { Bounds, Chance, Schedule }
+import ./cycles { Window }
+import ./penalties { Basis, Penalty, Side }
+import ./units { Usd }
 import ./terms { Terms }
 
 // Takes each day's confirmed pipeline gas and burn, from 2027-03-02, at a local time on that date.
@@ -21,4 +24,66 @@ pub fn outlook_at(
   }
 
   built
+}
+
+// ## Generated outlooks
+// Their numbers are small, so that ties and limits are common, and every supply can be tried.
+
+pub type Few = Int where 0 <= it <= 3
+pub data DrawnPenalty { basis: Basis, side: Side, tolerance: Few, rate: Few }
+
+pub data DrawnDay {
+  burn: (Few, Few),
+  confirmed: (Few, Few),
+  pending: (Few, Few)?,
+  least: (Few, Few),
+  room: (Few, Few),
+  first_hour: Few,     // With 3, the day has no cycle left.
+  terms_changed: Few,  // With 3, new terms may have left the standing order out of bounds.
+  fees: (Few, Few),
+  penalties: [DrawnPenalty; 3],
+}
+
+fn DrawnDay.day(self, at: Int, scale: Int) -> Day {
+  gas_day = central().day(days_after(date("2027-03-02"), at))
+  penalties = @penalties.map(drawn => Penalty {
+    basis: drawn.basis,
+    side: drawn.side,
+    tolerance_dth: drawn.tolerance * scale,
+    usd_per_dth: Usd.units(drawn.rate * 2),
+  })
+
+  flowed = (min(@least.0, @confirmed.0), min(@least.1, @confirmed.1))  // Only confirmed gas flows.
+  least = supply(flowed.0 * scale, flowed.1 * scale)
+  ordered = @pending else @confirmed
+  standing = supply(ordered.0 * scale, ordered.1 * scale)
+  limit = supply((flowed.0 + @room.0) * scale, (flowed.1 + @room.1) * scale)
+  expected = if @terms_changed == 3 { standing } else { standing.at_least(least) }
+  bounds = Bounds {
+    least,
+    most: if @terms_changed == 3 { limit } else { limit.at_least(expected) },
+  }
+
+  window = Window { cycle: "drawn", deadline: gas_day.starts_at, first_hour: @first_hour }
+  Day {
+    gas_day,
+    terms: Terms {
+      ..usual_terms(),
+      penalties,
+      storage_usd_per_dth: Usd.units(@fees.0),
+      intraday_usd_per_dth: Usd.units(@fees.1),
+    },
+    burn: (@burn.0 * 3 + @burn.1) * scale,
+    confirmed: supply(@confirmed.0 * scale, @confirmed.1 * scale),
+    expected,
+    chance: if @first_hour < 3 { Chance { window, bounds } } else { none },
+  }
+}
+
+pub fn drawn_outlook(days: [DrawnDay], opening: Few, storage: Few, scale: Int = 1) -> Outlook {
+  Outlook {
+    opening: (opening * 2 - 3) * scale,
+    available_storage: storage * scale,
+    days: List.filled_by(days.size, at => days[at].day(at, scale)),
+  }
 }

@@ -34,7 +34,19 @@ pub type Refusal =
   | over_limit(Supply)
 
 // The quantities that an order or a confirmation may have.
-pub data Bounds { least: Supply, most: Supply }
+pub data Bounds { least: Supply, most: Supply } where least.fits_in(most)
+
+pub spec fn is_within(supply: Supply, bounds: Bounds) -> Bool {
+  bounds.least.pipeline_dth <= supply.pipeline_dth <= bounds.most.pipeline_dth
+    and bounds.least.storage_dth <= supply.storage_dth <= bounds.most.storage_dth
+}
+
+pub fn Bounds.nearest(self, pipeline_dth: Int, storage_dth: Int) -> Supply {
+  Supply {
+    pipeline_dth: pipeline_dth.clamp(@least.pipeline_dth, @most.pipeline_dth),
+    storage_dth: storage_dth.clamp(@least.storage_dth, @most.storage_dth),
+  }
+}
 
 fn Bounds.enforce(self, supply: Supply) {
   if not @least.fits_in(supply) { fail Refusal.already_flowed(@least) }

@@ -1,0 +1,169 @@
+// Looks for the cheapest supply over all of an outlook's days together. Taking one day at a time
+// would buy today, at a penalty, for later days that simply haven't been ordered yet.
+//
+// Every cost is convex in the supply, so the search just goes downhill: it moves gas in or out of a
+// day, or between two, in steps that halve down to one dekatherm.
+import ./outlook { Outlook }
+import ./schedule { Supply }
+
+pub spec fn is_allowed(ahead: Outlook, supplies: [Supply]) -> Bool {
+  supplies.size == ahead.days.size and every at, day in ahead.days {
+    supplies[at] == day.expected
+      or (day.chance is some(chance) and schedule.is_within(supplies[at], chance.bounds))
+  }
+}
+
+pub fn cheapest(ahead: Outlook) -> List<Supply> {
+  claim is_allowed(ahead, result)
+
+  // The first descent picks the days that are worth changing. It stops at the edge of a tolerance,
+  // where the least error in the plan would be charged, so the second moves them toward balance.
+  all_days = List.filled_by(ahead.days.size, at => at)
+  nearest = descend(ahead, ahead.expected(), all_days, :least_change)
+  changed_days = all_days.filter(at => nearest[at] != ahead.days[at].expected)
+  descend(ahead, nearest, changed_days, :least_imbalance)
+}
+
+type TieBreak = least_change | least_imbalance
+
+// A lower score is better.
+fn score(ahead: Outlook, supplies: [Supply], tie_break: TieBreak) -> (Int, Int) {
+  var tie_score = 0, running: Int = ahead.opening
+  for at, day in ahead.days {
+    supply = supplies[at]
+    running += supply.total() - day.burn
+    tie_score += match tie_break {
+      :least_change => distance(day.expected, (supply.pipeline_dth, supply.storage_dth))
+      :least_imbalance => running.abs()
+    }
+  }
+
+  (ahead.cost(supplies).total_usd.units, tie_score)
+}
+
+// One source's quantity, on the day at that position.
+type Quantity = pipeline(Int) | storage(Int)
+
+// Moves gas between two quantities. With no `from` it adds gas, and with no `to` it removes some.
+data Shift { from: Quantity? = none, to: Quantity? = none }
+
+fn Shift.change_to(self, quantity: Quantity) -> Int {
+  if @to == quantity { 1 } else if @from == quantity { -1 } else { 0 }
+}
+
+fn shifts_among(days: [Int]) -> List<Shift> {
+  var ends: List<Quantity?> = [none], shifts = List<Shift>()
+  for day in days {
+    ends.push(Quantity.pipeline(day))
+    ends.push(Quantity.storage(day))
+  }
+
+  for from in ends {
+    for to in ends {
+      if from != to { shifts.push(Shift { from, to }) }
+    }
+  }
+
+  shifts
+}
+
+// When storage runs out, it may help for one day to hand its share to another, but only along with
+// a second shift that makes up for it. The first of these hands nothing over.
+fn handovers(ahead: Outlook, supplies: [Supply], days: [Int]) -> List<Shift> {
+  var shifts: List<Shift> = [Shift {}]
+  for from in days {
+    if supplies[from].storage_dth <= ahead.days[from].held_storage() { continue }
+    for to in days {
+      if from != to {
+        shifts.push(Shift { from: :storage(from), to: :storage(to) })
+      }
+    }
+  }
+
+  shifts
+}
+
+const largest_step = 1 << 23  // About as much as a day can have.
+
+// A step size is normally used up in two or three passes. This bounds a request's time if it isn't.
+const max_passes = 16
+
+fn descend(ahead: Outlook, start: [Supply], days: [Int], tie_break: TieBreak) -> List<Supply> {
+  proved require is_allowed(ahead, start)
+  claim is_allowed(ahead, result)
+
+  var best = copy start, step = largest_step
+  while step > 0 {
+    invariant is_allowed(ahead, best)
+
+    for _ in 0..max_passes {
+      invariant is_allowed(ahead, best)
+
+      if not improve(ahead, edit best, days, step, tie_break) { break }
+    }
+
+    step /= 2
+  }
+
+  best
+}
+
+// Tries each shift with each handover, and keeps those that help.
+fn improve(
+  ahead: Outlook,
+  edit best: List<Supply>,
+  days: [Int],
+  step: Int,
+  tie_break: TieBreak,
+) -> Bool {
+  proved require is_allowed(ahead, best)
+  claim is_allowed(ahead, best)
+
+  (shifts, first_score) = (shifts_among(days), score(ahead, best, tie_break))
+  var best_score = first_score
+  for handover in handovers(ahead, best, days) {
+    invariant is_allowed(ahead, best)
+
+    for shift in shifts {
+      invariant is_allowed(ahead, best)
+
+      tried = shifted(ahead, best, [handover, shift], step) else continue
+      tried_score = score(ahead, tried, tie_break)
+      if tried_score < best_score {
+        best = tried
+        best_score = tried_score
+      }
+    }
+  }
+
+  best_score < first_score
+}
+
+// A step that would pass a day's bounds stops at them.
+fn shifted(ahead: Outlook, supplies: [Supply], shifts: [Shift], step: Int) -> List<Supply>? {
+  proved require is_allowed(ahead, supplies)
+  claim if result is some(found) { is_allowed(ahead, found) }
+
+  var moved = copy supplies
+  for at, day in ahead.days {
+    invariant is_allowed(ahead, moved)
+
+    more_pipeline = step * shifts.sum(shift => shift.change_to(:pipeline(at)))
+    more_storage = step * shifts.sum(shift => shift.change_to(:storage(at)))
+    if more_pipeline == 0 and more_storage == 0 { continue }
+
+    bounds = try day.chance?.bounds
+    wanted = (moved[at].pipeline_dth + more_pipeline, moved[at].storage_dth + more_storage)
+    bounded = bounds.nearest(wanted.0, wanted.1)
+
+    // A day may stay as it is even if that's out of bounds, as it can be once a limit is lowered.
+    stays = distance(day.expected, wanted) < distance(bounded, wanted)
+    moved[at] = if stays { day.expected } else { bounded }
+  }
+
+  if ahead.has_storage_for(moved) { moved } else { none }
+}
+
+fn distance(supply: Supply, other: (Int, Int)) -> Int {
+  (supply.pipeline_dth - other.0).abs() + (supply.storage_dth - other.1).abs()
+}

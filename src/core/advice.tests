@@ -1,0 +1,70 @@
+import ./sample_outlooks { DrawnDay, Few, drawn_outlook, outlook_at }
+import ./samples { supply }
+
+expect recommend(outlook_at("09:30", [])).is_empty()
+expect recommend(outlook_at("19:00", [(0, 20_000)])).is_empty()
+
+test "each day that needs gas gets a recommendation of its own" {
+  found = recommend(outlook_at("09:30", [(20_000, 20_000), (0, 30_000), (0, 10_000)]))
+  expect found.size == 2 and found[1].with_earlier.total_usd == 0
+  expect found[0].revisions == [Revision { at: 1, supply: supply(30_000) }]
+  expect found[1].revisions == [Revision { at: 2, supply: supply(10_000) }]
+}
+
+test "a cut that would leave the week short comes with the order that makes it up" {
+  even = (20_000, 20_000)
+  found = recommend(outlook_at("09:30", [even, (30_000, 20_000), (10_000, 20_000), even, even]))
+  expect found.size == 1 and found[0].alone.total_usd == 0
+  expect found[0].revisions.map(each => each.supply) == [supply(20_000), supply(20_000)]
+}
+
+// The cost in hundredths of a cent, worked out from README.md's words.
+fn plain_cost(ahead: Outlook, revisions: [Revision]) -> Int {
+  var total = 0, left: Int = ahead.opening
+  for at, day in ahead.days {
+    gas = revisions.first_where(each => each.at == at)?.supply else day.expected
+    over = gas.pipeline_dth + gas.storage_dth - day.burn
+    left += over
+    for penalty in day.terms.penalties {
+      amount = if penalty.basis is :daily { over } else { left }
+      free = max(penalty.tolerance_dth, day.burn * penalty.tolerance_percent.units / 10_000)
+      rate = penalty.usd_per_dth.units
+      if amount > free and penalty.side is not :shortfall { total += (amount - free) * rate }
+      if amount < -free and penalty.side is not :surplus { total += (-amount - free) * rate }
+    }
+
+    total += gas.storage_dth * day.terms.storage_usd_per_dth.units
+    if day.chance is some(chance) and chance.window.first_hour != 0 {
+      changed = (gas.pipeline_dth - day.confirmed.pipeline_dth).abs()
+      total += changed * day.terms.intraday_usd_per_dth.units
+    }
+  }
+
+  total
+}
+
+test "each recommendation saves what it shows, alone and in turn" (
+  days: [DrawnDay; 5],
+  opening: Few,
+  storage: Few,
+  is_large: Bool,
+) {
+  ahead = drawn_outlook(days, opening, storage, scale: if is_large { 833_333 } else { 1 })
+  var made = List<Revision>()
+  for each in recommend(ahead) {
+    expect each.alone.total_usd.units == plain_cost(ahead, each.revisions)
+    expect plain_cost(ahead, each.revisions) < plain_cost(ahead, [])
+
+    before = plain_cost(ahead, made)
+    made.extend(each.revisions)
+    expect each.with_earlier.total_usd.units == plain_cost(ahead, made)
+    expect plain_cost(ahead, made) < before
+  }
+
+  withdrawn = made.sum(each => max(each.supply.storage_dth - ahead.days[each.at].held_storage(), 0))
+  expect withdrawn <= ahead.available_storage
+
+  // It only says nothing if the search found nothing cheaper.
+  lowest = ahead.cost(search.cheapest(ahead)).total_usd.units
+  expect made.is_empty() == (lowest == plain_cost(ahead, []))
+}

@@ -21,6 +21,7 @@ import ./routes/readings
 import ./routes/orders
 import ./routes/storage
 import ./routes/imbalance
+import ./routes/recommendations
 
 fn add_routes(edit router: http.Router<Text>) {
   accounts.add_routes(edit router)
@@ -32,6 +33,7 @@ fn add_routes(edit router: http.Router<Text>) {
   orders.add_routes(edit router)
   storage.add_routes(edit router)
   imbalance.add_routes(edit router)
+  recommendations.add_routes(edit router)
   router.health("/healthz", () => true)
 }
 

@@ -26,7 +26,7 @@ pub fn recommend(ahead: Outlook) -> List<Recommendation> {
   claim every each in result { can_be_ordered(ahead, each.revisions) }
 
   (target, standing) = (search.cheapest(ahead), cost_after(ahead, []))
-  var found = List<Recommendation>(), earlier = List<Revision>(), group = List<Revision>()
+  var found = List<Recommendation>(), made = List<Revision>(), group = List<Revision>()
   for at, supply in target {
     invariant every each in found { each.alone == cost_after(ahead, each.revisions) }
     invariant each_lowers(standing, found)
@@ -35,11 +35,12 @@ pub fn recommend(ahead: Outlook) -> List<Recommendation> {
 
     if supply == ahead.days[at].expected { continue }
     group.push(Revision { at, supply })
+    made.push(Revision { at, supply })
 
-    (alone, with_earlier) = (cost_after(ahead, group), cost_after(ahead, earlier + group))
+    alone = cost_after(ahead, group)
+    with_earlier = cost_after(ahead, made)
     so_far = found.last()?.with_earlier else standing
     if alone.total_usd < standing.total_usd and with_earlier.total_usd < so_far.total_usd {
-      earlier.extend(group)
       found.push(Recommendation { revisions: group, alone, with_earlier })
       group = []
     }

@@ -12,10 +12,13 @@ import ../core/units { BtuPerKwh, BtuPerScf }
 import ./contract { Contract }
 import ./errors
 
-// Returns an entry for each day from the contract's first through `last`, with confirmed supply.
-pub fn load(edit tx: Tx, station: Contract, last: Date) -> List<Entry> {
+// A day's expected supply takes its pending order as confirmed in full.
+pub type Counting = confirmed | expected
+
+// Returns an entry for each day from the contract's first through `last`.
+pub fn load(edit tx: Tx, station: Contract, last: Date, counting: Counting) -> List<Entry> {
   calendar = station.calendar()
-  confirmed = confirmed_by_day(edit tx, last)
+  supplied = supply_by_day(edit tx, last, counting)
   metered = metered_by_day(edit tx, last)
   planned = planned_by_day(edit tx, last)
 
@@ -25,7 +28,7 @@ pub fn load(edit tx: Tx, station: Contract, last: Date) -> List<Entry> {
     unknown_hours = day.hours - by_meter.hours - by_plan.hours
     Entry {
       day,
-      supply: confirmed.get(date) else no_supply,
+      supply: supplied.get(date) else no_supply,
       burn: Burn { metered_dth: by_meter.dth, planned_dth: by_plan.dth, unknown_hours },
     }
   })
@@ -45,11 +48,15 @@ pub fn balances(station: Contract, entries: [Entry]) -> List<Balance> {
 
 data DaySupply is Row { day: Date, supply: Supply }
 
-fn confirmed_by_day(edit tx: Tx, last: Date) -> Map<Date, Supply> {
+fn supply_by_day(edit tx: Tx, last: Date, counting: Counting) -> Map<Date, Supply> {
+  counts_pending = counting is :expected
   rows = tx.all<DaySupply>("""
-    select distinct on (day)
-      day, confirmed_pipeline_dth as pipeline_dth, confirmed_storage_dth as storage_dth
-    from {access.orders()} where status = 'confirmed' and day <= {last} order by day, id desc
+    select distinct on (day) day,
+      coalesce(confirmed_pipeline_dth, pipeline_dth) as pipeline_dth,
+      coalesce(confirmed_storage_dth, storage_dth) as storage_dth
+    from {access.orders()}
+    where day <= {last} and (status = 'confirmed' or (status = 'pending' and {counts_pending}))
+    order by day, id desc
     """)
   Map.of(rows, row => (row.day, row.supply))
 }

@@ -69,7 +69,7 @@ fn show_imbalance(_: SignedIn<Text>, edit tx: Tx, period: Period) -> Statement {
     fail error.with_field(error.bad_request("is before the contract's first day"), "from")
   }
 
-  entries = history.load(edit tx, station, days_after(first, period.days - 1))
+  entries = history.load(edit tx, station, days_after(first, period.days - 1), :confirmed)
   balances = history.balances(station, entries)
 
   var days = List<Line>()

@@ -114,7 +114,7 @@ fn list_orders(_: SignedIn<Text>, edit tx: Tx, day: GasDate) -> DayOrders {
   }
 }
 
-data NewOrder is Json { cycle: CycleName, pipeline_dth: Dth, storage_dth: Dth }
+pub data NewOrder is Json { cycle: CycleName, pipeline_dth: Dth, storage_dth: Dth }
 
 fn place_order(scheduler: Scheduler, edit tx: Tx, day: GasDate, new: NewOrder) -> Created<Order> {
   station = contract.load(edit tx)

@@ -1,0 +1,110 @@
+// What to order before each coming day's next deadline. It's worked out afresh for each request.
+import error
+import json { Json }
+import time { Date }
+import server/db { Tx }
+import server/http { SignedIn }
+import server/verbs { Verbs }
+import ../core/advice { Recommendation, Revision }
+import ../core/calendar { days_after }
+import ../core/outlook { Cost, Day, Outlook }
+import ../core/schedule { Supply }
+import ../core/units { Usd }
+import ./contract
+import ./errors
+import ./history
+import ./orders { NewOrder }
+import ./storage
+import ./terms
+
+pub fn add_routes(edit router: http.Router<Text>) {
+  router.read("GET /recommendations", show_recommendations)
+}
+
+const max_days_ahead = 7
+
+// The outlook stops before the first day whose burn is unknown, or it would advise canceling the
+// orders of a day that just hasn't been planned yet.
+fn load_outlook(edit tx: Tx, now: Moment) -> Outlook {
+  station = contract.load(edit tx)
+  (calendar, today) = (station.calendar(), station.current_day(now))
+  entries = history.load(edit tx, station, days_after(today, max_days_ahead - 1), :expected)
+
+  first = entries.size - max_days_ahead
+  end = entries.find_where(entry => entry.burn.unknown_hours > 0) else entries.size
+  if end <= first {
+    fail errors.about_day(
+      entries[end].day.date,
+      error.conflict("That day has hours with neither a reading nor a plan.", code: "burn_unknown"),
+    )
+  }
+
+  var days = List<Day>()
+  for entry in entries[first..end] {
+    current = orders.load_schedule(edit tx, entry.day)
+    day_terms = terms.load(edit tx, entry.day.date)
+    days.push(Day.of(current, day_terms, entry.burn.total(), calendar, now))
+  }
+
+  opening = history.balances(station, entries[..end])[first].opening
+  Outlook { opening, available_storage: storage.available_dth(edit tx), days }
+}
+
+data OrderView { day: Date, deadline: Moment, replaces: Supply, order: NewOrder }
+
+fn OrderView.of(revision: Revision, ahead: Outlook) -> OrderView {
+  day = ahead.days[revision.at]
+  window = day.chance?.window else panic("only a day with a cycle left is revised")
+  OrderView {
+    day: day.gas_day.date,
+    deadline: window.deadline,
+    replaces: day.expected,
+    order: NewOrder {
+      cycle: window.cycle,
+      pipeline_dth: revision.supply.pipeline_dth,
+      storage_dth: revision.supply.storage_dth,
+    },
+  }
+}
+
+data RecommendationView {
+  orders: List<OrderView>,
+  without_change: Cost,
+  with_change: Cost,
+  saving_usd: Usd,
+  with_earlier_changes: Cost,
+}
+
+fn RecommendationView.of(
+  found: Recommendation,
+  ahead: Outlook,
+  standing: Cost,
+) -> RecommendationView {
+  RecommendationView {
+    orders: found.revisions.map(revision => OrderView.of(revision, ahead)),
+    without_change: standing,
+    with_change: found.alone,
+    saving_usd: standing.total_usd - found.alone.total_usd,
+    with_earlier_changes: found.with_earlier,
+  }
+}
+
+data Report is Json {
+  as_of: Moment,
+  days: List<Date>,
+  projected: Cost,
+  recommendations: List<RecommendationView>,
+}
+
+fn show_recommendations(_: SignedIn<Text>, request: http.Request) -> Report {
+  now = Clock.now()
+  ahead = db.snapshot(tx => load_outlook(edit tx, now))
+  found = request.compute(() => advice.recommend(ahead))
+  projected = advice.cost_after(ahead, [])
+  Report {
+    as_of: now,
+    days: ahead.days.map(day => day.gas_day.date),
+    projected,
+    recommendations: found.map(each => RecommendationView.of(each, ahead, projected)),
+  }
+}

@@ -1,0 +1,99 @@
+import keys
+import server/scenarios { Reply, TestClient }
+import ../scenes {
+  add_storage, confirm, enter_heat_content, enter_plan, enter_reading, fake_keys, move_to, order,
+  order_and_confirm, with_station,
+}
+
+with scenarios
+with Keys, keys.KeyChecks = fake_keys()
+
+const tuesday: Str = "2027-03-02"
+
+// The station is idle until Tuesday, when it plans to burn 24,000 Dth.
+fn with_planned_run(scene: fn(TestClient, TestClient)) {
+  with_station((operator, scheduler) => {
+    for (day, mwh) in [("2027-02-28", 0), ("2027-03-01", 0), (tuesday, 100)] {
+      expect enter_plan(operator, day, mwh).status() == 200
+    }
+
+    scene(operator, scheduler)
+  })
+}
+
+fn follow_first(scheduler: TestClient, report: Reply) -> Reply {
+  path = "recommendations.0.orders.0"
+  scheduler.post("/days/{report.text_at("{path}.day")}/orders", report.json_at("{path}.order"))
+}
+
+test "a recommended order can be placed as it is, and then costs what was shown" {
+  with_planned_run((_, scheduler) => {
+    report = scheduler.get("/recommendations")
+    expect report.int_at("recommendations.size") == 1
+    expect report.text_at("recommendations.0.orders.0.deadline") == "2027-03-01T19:00:00.000Z"
+    expect report.json_at("recommendations.0.orders.0.order")
+      == `{"cycle":"timely","pipeline_dth":24000,"storage_dth":0}`
+    expect report.json_at("recommendations.0.without_change.penalties_usd") == "111600.0000"
+    expect report.json_at("recommendations.0.saving_usd") == "111600.0000"
+    expect follow_first(scheduler, report).status() == 201
+
+    after = scheduler.get("/recommendations")
+    expect after.json_at("projected") == report.json_at("recommendations.0.with_change")
+    expect after.int_at("recommendations.size") == 0
+  })
+}
+
+test "a high reading is covered from storage first, and a cut is made up in the next cycle" {
+  with_planned_run((operator, scheduler) => {
+    enter_heat_content(scheduler, tuesday, 1_000)
+    _ = add_storage(scheduler, 3_000)
+    order_and_confirm(scheduler, tuesday, "timely", 24_000)
+    move_to("2027-03-02T10:00")
+    _ = enter_reading(operator, tuesday, 1, 7_000)
+
+    // The burn is now 30,000, of which 1,500 is tolerated.
+    report = scheduler.get("/recommendations")
+    expect report.json_at("recommendations.0.orders.0.order")
+      == `{"cycle":"id2","pipeline_dth":25500,"storage_dth":3000}`
+    expect report.json_at("recommendations.0.without_change.total_usd") == "21000.0000"
+    expect report.json_at("recommendations.0.with_change")
+      == `{"penalties_usd":0.0000,"fees_usd":1500.0000,"total_usd":1500.0000}`
+    placed = follow_first(scheduler, report)
+    expect scheduler.get("/recommendations").json_at("projected.total_usd") == "1500.0000"
+
+    move_to("2027-03-02T17:30")
+    expect confirm(scheduler, placed, 24_000, 3_000).status() == 200
+    expect scheduler.get("/recommendations").json_at("recommendations.0.orders.0.order")
+      == `{"cycle":"id3","pipeline_dth":25500,"storage_dth":3000}`
+
+    move_to("2027-03-02T19:00")
+    too_late = scheduler.get("/recommendations")
+    expect too_late.int_at("recommendations.size") == 0
+    expect too_late.json_at("projected.penalties_usd") == "6000.0000"
+    expect scheduler.get("/imbalance").json_at("days.0.penalty_usd") == "6000.0000"
+  })
+}
+
+test "yesterday's unanswered order is counted, and the shortfall that it leaves is made up" {
+  with_planned_run((operator, scheduler) => {
+    _ = enter_plan(operator, "2027-03-03", 100)
+    _ = order(scheduler, tuesday, "timely", 21_500)
+    order_and_confirm(scheduler, "2027-03-03", "timely", 24_000)
+    move_to("2027-03-03T09:00")
+    report = scheduler.get("/recommendations")
+    expect report.int_at("recommendations.0.orders.0.order.pipeline_dth") == 24_500
+  })
+}
+
+test "a day with no plan is never taken for a day with no burn" {
+  with_planned_run((operator, scheduler) => {
+    for day in [tuesday, "2027-03-03"] { order_and_confirm(scheduler, day, "timely", 24_000) }
+    _ = enter_plan(operator, "2027-03-04", 100)
+    report = scheduler.get("/recommendations")
+    expect report.int_at("days.size") == 3 and report.int_at("recommendations.size") == 0
+
+    move_to("2027-03-04T09:00")
+    refused = scheduler.get("/recommendations")
+    expect refused.text_at("code") == "burn_unknown" and refused.text_at("day") == "2027-03-03"
+  })
+}

@@ -57,7 +57,19 @@ fn set_up_station(name: Str) -> Customer {
   Customer { people: [scheduler, operator], staff: [admin()] }
 }
 
-test "no sequence of requests makes the server fail" (seed: request_search.Seed) {
+fn set_up_for_operator(name: Str) -> Customer {
+  var station = set_up_station(name)
+  station.people.reverse()
+  station
+}
+
+// The search sends most of its requests as the first of the people, so each role gets a turn.
+test "no sequence of an operator's requests makes the server fail" (seed: request_search.Seed) {
+  set_time_limit(5m)
+  request_search.run(with_server, seed, set_up_for_operator, requests: 250)
+}
+
+test "no sequence of a scheduler's requests makes the server fail" (seed: request_search.Seed) {
   set_time_limit(5m)
   request_search.run(with_server, seed, set_up_station)
 }

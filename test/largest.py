@@ -1,0 +1,151 @@
+#!/usr/bin/env python3
+"""Runs the built server with the largest terms, and hourly readings for every day since 2000."""
+import datetime
+import json
+import os
+import random
+import subprocess
+import time
+import urllib.error
+import urllib.request
+from decimal import Decimal
+
+ADMIN = "the-admin-token-for-this-script"
+
+# Gas days begin at the hour in which the script does, and their first deadline is two hours later.
+# So no deadline passes while it runs, whatever the time.
+DAY_START = datetime.datetime.now(datetime.timezone.utc).replace(minute=0, second=0, microsecond=0)
+TODAY = DAY_START.date()
+
+
+def call(token, method, path, body=None):
+    request = urllib.request.Request(
+        os.environ["URL"] + path,
+        method=method,
+        data=None if body is None else json.dumps(body).encode(),
+        headers={"Authorization": f"Bearer {token}", "Content-Type": "application/json"},
+    )
+    try:
+        with urllib.request.urlopen(request, timeout=60) as reply:
+            return json.loads(reply.read() or "null", parse_float=Decimal)
+    except urllib.error.HTTPError as error:
+        raise SystemExit(f"{method} {path}: {error.code} {error.read().decode()}")
+
+
+def timed_get(token, path):
+    start = time.monotonic()
+    reply = call(token, "GET", path)
+    print(f"GET {path}: {time.monotonic() - start:.2f} s")
+    return reply
+
+
+def wait_until_ready():
+    for _ in range(600):
+        try:
+            return urllib.request.urlopen(os.environ["URL"] + "/healthz", timeout=5).close()
+        except OSError:
+            time.sleep(0.1)
+    raise SystemExit("the server didn't start")
+
+
+def new_token(role):
+    account = call(ADMIN, "POST", "/accounts", {"name": role, "role": role})
+    return call(ADMIN, "POST", f"/accounts/{account['id']}/token")["token"]
+
+
+def largest_terms(rng):
+    moments = [DAY_START + datetime.timedelta(hours=2, minutes=20 * n) for n in range(48)]
+    times = [{"day": (at.date() - TODAY).days, "at": f"{at:%H:%M}"} for at in moments]
+    return {
+        "cycles": [
+            {"name": f"{n:040}", "deadline": at, "flows_from": at} for n, at in enumerate(times)
+        ],
+        "max_pipeline_dth": rng.randrange(1_000_000, 4_000_000),
+        "max_storage_dth": 10_000_000,
+        "storage_usd_per_dth": rng.randrange(100),
+        "intraday_usd_per_dth": 1000,
+        "penalties": [
+            {
+                "basis": ["daily", "running"][n % 2],
+                "side": ["surplus", "shortfall", "either"][n % 3],
+                "tolerance_dth": rng.randrange(1_000_000),
+                "tolerance_percent": rng.randrange(30),
+                "usd_per_dth": rng.randrange(900, 1001),
+            }
+            for n in range(12)
+        ],
+    }
+
+
+def fill_past_days():
+    """Past orders can't be placed through the API, so this writes the rows itself."""
+    sql = f"""
+        create temporary table past as
+          select d::date as day from generate_series('2000-01-01', '{TODAY}'::date - 1, '1 day') d;
+        insert into plan select day, 20000, array_fill(10000, array[24]) from past;
+        insert into reading select day, hour, 100000 from past, generate_series(1, 24) as h (hour);
+        insert into gas_order (day, cycle, placed_at, deadline, flows_from, pipeline_dth,
+            storage_dth, status, confirmed_pipeline_dth, confirmed_storage_dth)
+          select day, 'past', day - 2, day - 1, day + timetz '{DAY_START:%H:%M}Z', 5000000,
+            0, 'confirmed', 4799999, 0
+          from past, generate_series(1, 5);
+        analyze"""
+    subprocess.run(["psql", "-qX", "-c", sql, os.environ["DATABASE_URL"]], check=True)
+
+
+def check_statement(token, first_day):
+    days = timed_get(token, f"/imbalance?from={first_day}&days=366")["days"]
+    assert len(days) == 366
+    opening = days[0]["opening_dth"]
+    for day in days:
+        assert day["opening_dth"] == opening
+        opening += sum(day["confirmed"].values()) - day["burn_dth"]
+        assert day["closing_dth"] == opening
+    return days[0]["opening_dth"]
+
+
+def follow_recommendations(scheduler):
+    report = timed_get(scheduler, "/recommendations")
+    assert len(report["days"]) == 7 and report["recommendations"]
+    cost = report["projected"]
+    for recommendation in report["recommendations"]:
+        for each in recommendation["orders"]:
+            call(scheduler, "POST", f"/days/{each['day']}/orders", each["order"])
+        after = timed_get(scheduler, "/recommendations")["projected"]
+        assert after == recommendation["with_earlier_changes"]
+        assert after["total_usd"] < cost["total_usd"]
+        cost = after
+
+
+def check():
+    rng = random.Random(1)
+    operator, scheduler = new_token("operator"), new_token("scheduler")
+    call(scheduler, "PUT", "/contract", {
+        "time_zone": "UTC",
+        "day_starts_at": f"{DAY_START:%H:%M}",
+        "first_day": "2000-01-01",
+        "opening_imbalance_dth": 0,
+    })
+    call(scheduler, "PUT", "/terms/2000-01-01", largest_terms(rng))
+    call(scheduler, "PUT", "/heat-content/2000-01-01", {"btu_per_scf": 2000})
+    call(scheduler, "POST", "/storage/adjustments", {"dth": 14_000_000})
+    fill_past_days()
+    for n in range(7):
+        day = TODAY + datetime.timedelta(days=n)
+        call(scheduler, "PUT", f"/terms/{day}", largest_terms(rng))
+        plan = {"btu_per_kwh": 20_000, "hourly_mwh": [10_000] * 24}
+        call(operator, "PUT", f"/days/{day}/plan", plan)
+
+    # Each past day was one dekatherm short.
+    assert check_statement(operator, TODAY) == (datetime.date(2000, 1, 1) - TODAY).days
+    check_statement(operator, "2099-12-31")
+    follow_recommendations(scheduler)
+
+
+server = subprocess.Popen([os.environ["PROGRAM"]], env={**os.environ, "ADMIN_TOKEN": ADMIN})
+try:
+    wait_until_ready()
+    check()
+finally:
+    server.terminate()
+    server.wait()

@@ -5,6 +5,7 @@ SPEC.md is silent on these. Each says what the service does until the owner deci
 - **What is in "the projected cost"?** Penalties, storage withdrawal fees and fees for changing an order. The price of gas is left out, since what's burned is paid for whichever day it's ordered on.
 - **May the pipeline's confirmation be entered after its gas has begun to flow?** Yes, once. The order was placed in time, and the confirmation only records what the pipeline did from that order's first hour. It can't be corrected after that hour has begun, so a typing mistake that's found later stays in the books.
 - **Does an order count before it's confirmed?** Not in the imbalance. Recommendations assume that it will be confirmed in full, or they would ask for the same gas twice.
+- **Is "a change" always one order?** Nearly always. If one day's order only lowers the cost along with later days', they're one recommendation, with one cost for all of them.
 
 ## Rules that must always hold
 1. A revision never changes gas that has already flowed.
@@ -13,3 +14,20 @@ SPEC.md is silent on these. Each says what the service does until the owner deci
 4. A recommended change always lowers the projected cost, whether I make it alone or after those listed before it.
 5. We never order more than the contract allows, or withdraw gas that isn't in storage.
 6. Only operators enter plans and readings, and only schedulers enter orders, heat content and contract terms.
+
+## Other rules
+- One database holds one station, with one meter and one pipeline contract.
+- Only a day's next cycle takes orders. A deadline has passed from its very moment.
+- An order takes effect from the first whole hour at or after its cycle's flow time. What hasn't flowed is spread evenly over the remaining hours, with the odd dekatherms first.
+- A local time that the clocks show twice means the first. One that they skip means an hour later. A zone whose clocks move by other than an hour is refused.
+- A new order replaces the day's pending one until that one's deadline. After it, the confirmation has to be entered before the day gets another order or a recommendation.
+- A confirmation may be anything from what has flowed up to the larger of the order and what stood before. To record a refusal, confirm what stood before. Only a day's latest order can have its confirmation corrected.
+- An order holds its storage gas from when it's placed. A smaller order frees gas only once it's confirmed. Putting gas into storage doesn't affect the imbalance.
+- Lowering a limit changes no standing order, and an order for just what has flowed is never over the limit.
+- A reading is taken only once its hour has ended. Readings, plans, heat content, prices and the opening imbalance can be corrected at any time, and every later balance follows. No day is ever locked.
+- A day's cycles can't change once one of its deadlines has passed. The time zone, the day's start and the first day can't change once there's a plan, a reading or an order.
+- A day's metered and planned burn are each rounded once, with a half going up. A tolerance in percent is rounded down. Dollars keep four places, and aren't rounded.
+- An hour with neither a reading nor a plan adds no burn, and is counted in `unknown_hours`. Recommendations are refused while today or an earlier day has one.
+- Recommendations cover seven days from today, or from the contract's first day if that's later. They stop before the first day with an unknown hour.
+- Among equally cheap choices, orders that needn't change are left alone, and those that do aim for a running imbalance of zero.
+- Gas days are in the years 2000 to 2099. Terms have at most 48 cycles and 12 penalties, and a statement 366 days. src/core/units.stet has each quantity's range. An imbalance past a billion Dth is reported as an error.

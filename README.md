@@ -1,3 +1,72 @@
 # Gas Ordered and Gas Burned
 
-An HTTP service on Postgres that tracks a power station's running imbalance with its gas pipeline, and recommends order changes before each deadline.
+An HTTP service on Postgres that tracks a power station's running imbalance with its gas pipeline. Operators enter generation plans and meter readings. Schedulers enter orders, heat content and contract terms. The service projects the surplus or shortfall, and recommends the orders and storage withdrawals that would lower its cost before each day's next deadline.
+
+## Running it
+It needs Postgres 14 or later, and creates its own tables. With `DATABASE_URL` set to an empty database:
+
+```sh
+stet build
+export ADMIN_TOKEN=$(openssl rand -hex 16)
+tmp/main &
+```
+
+It listens on 127.0.0.1:8080, unless you set `HOST` and `PORT`. Once it's up, this sets up a station with North America's five cycles ([examples/terms.json](examples/terms.json)), plans a day and orders its gas:
+
+```sh
+api() { curl -sS -X "$2" "127.0.0.1:8080$3" -H "Authorization: Bearer $1" -H 'Content-Type: application/json' -d "${4-}"; echo; }
+token() {
+  id=$(api "$ADMIN_TOKEN" POST /accounts "{\"name\": \"$1\", \"role\": \"$2\"}" | jq .id)
+  api "$ADMIN_TOKEN" POST "/accounts/$id/token" | jq -r .token
+}
+OLGA=$(token Olga operator) SAM=$(token Sam scheduler)
+
+api "$SAM" PUT /contract '{"time_zone": "America/Chicago", "day_starts_at": "09:00", "first_day": "2040-01-16", "opening_imbalance_dth": 0}'
+api "$SAM" PUT /terms/2040-01-16 @examples/terms.json
+api "$OLGA" PUT /days/2040-01-16/plan "$(jq -n '{btu_per_kwh: 7000, hourly_mwh: [range(24) | 200]}')"
+
+api "$SAM" GET /recommendations   # Order 33,600 Dth in the timely cycle, and save $158,640.
+api "$SAM" POST /days/2040-01-16/orders '{"cycle": "timely", "pipeline_dth": 33600, "storage_dth": 0}'
+api "$SAM" PUT /orders/1/confirmation '{"pipeline_dth": 33000, "storage_dth": 0}'
+api "$SAM" GET '/imbalance?days=1'   # The pipeline cut the order, so the day closes at -600 Dth.
+```
+
+## Routes
+Energy is in whole dekatherms (Dth), and volume in thousands of standard cubic feet (Mcf). A surplus is positive. `:day` is the date on which a gas day begins, and the day has 23 or 25 hours when the clocks change. Anyone who's signed in may read.
+
+| Write | Who | Body | Read it back |
+|-|-|-|-|
+| `POST /accounts` | admin | `name`, `role` | |
+| `POST /accounts/:id/token` | admin | None. It ends the account's last token | |
+| `PUT /contract` | scheduler | As above | `GET /contract` |
+| `PUT /terms/:day` | scheduler | See below. They hold from that day on | `GET /terms/:day` |
+| `PUT /heat-content/:day` | scheduler | `btu_per_scf`, from that day on | `GET /heat-content/:day` |
+| `POST /storage/adjustments` | scheduler | `dth` put into storage, or taken off if negative | `GET /storage` |
+| `POST /days/:day/orders` | scheduler | `cycle`, and the whole day's `pipeline_dth` and `storage_dth` | `GET /days/:day/orders`, with hourly flows and the next deadline |
+| `PUT /orders/:id/confirmation` | scheduler | The `pipeline_dth` and `storage_dth` that the pipeline confirmed | The same |
+| `PUT /days/:day/plan` | operator | `btu_per_kwh`, `hourly_mwh` | `GET /days/:day/plan` |
+| `PUT /days/:day/readings/:hour` | operator | `volume_mcf` in that hour. The first is 1 | `GET /days/:day/readings` |
+
+- **`GET /imbalance?from=DAY&days=7`** gives each day's opening imbalance, confirmed supply, burn, closing imbalance and penalty, from today by default. An hour's burn comes from its reading, or else from the plan.
+- **`GET /recommendations`** gives each change's `orders`, ready to post, and the penalties and fees `without_change` and `with_change`. `with_earlier_changes` is the cost if those listed before it are made too.
+
+An error has an `error` in words, and often a `code`, a `field` or a `day`. Send an `Idempotency-Key` header to retry a POST safely. `/healthz` is a readiness check.
+
+### Terms
+- `cycles` each have a `deadline` and a `flows_from`. Both are local times, on the calendar date that's `day` days from the gas day's.
+- `max_pipeline_dth` and `max_storage_dth` limit a day's order.
+- `storage_usd_per_dth` is the fee for a withdrawal. `intraday_usd_per_dth` is the fee for changing the pipeline's quantity from any hour but the day's first.
+- Each of the `penalties` charges `usd_per_dth` a day for the `daily` or `running` imbalance on its `side` (`surplus`, `shortfall` or `either`), beyond the larger of `tolerance_dth` and `tolerance_percent` of the day's burn. They add up, so a higher tier is one more penalty.
+
+## What's checked
+**Proved,** of the rules in src/core:
+- An order is accepted only before its cycle's deadline, for hours that haven't begun, and for no less than will have flowed by then. It asks for no further gas beyond the contract's limits.
+- A confirmation leaves each hour before its order's first as it was, and the hours add up to what was confirmed.
+- Each closing imbalance is the opening one plus supply minus burn, and is the next day's opening one.
+- Volumes and plans are converted to the nearest dekatherm.
+- A recommended order is for a day with a deadline still to come, and takes back no gas that will have flowed.
+- A penalty is never negative, and a day with no daily or running imbalance has none.
+
+**Checked on every call:** a recommendation is only given if it lowers the projected cost, both alone and after those before it. A change that overdraws storage is rolled back. The database also refuses an order that's dated at or after its deadline.
+
+**Only tested:** turning local times into gas days and deadlines; that valid orders are accepted; loading the right orders, readings and terms for the proved rules, and writing the replies; the amounts of penalties and fees; that recommendations fit in storage; roles, races and retries. The search is compared with trying every supply on small cases, but isn't proved to find the cheapest. With 27 years of hourly readings and the largest terms, the slowest request took about a second.

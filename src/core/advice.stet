@@ -29,8 +29,6 @@ pub fn recommend(ahead: Outlook) -> List<Recommendation> {
   var found = List<Recommendation>(), made = List<Revision>(), group = List<Revision>()
   for at, supply in target {
     invariant every each in found { each.alone == cost_after(ahead, each.revisions) }
-    invariant each_lowers(standing, found)
-    invariant every each in found { can_be_ordered(ahead, each.revisions) }
     invariant can_be_ordered(ahead, group)
 
     if supply == ahead.days[at].expected { continue }

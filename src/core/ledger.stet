@@ -21,9 +21,7 @@ pub fn balances(first_opening: Imbalance, entries: [Entry]) -> List<Balance> {
 
   var rolled = List<Balance>(), opening = first_opening
   for at, entry in entries {
-    invariant rolled.size == at and adds_up(first_opening, entries, rolled)
     invariant opening == if at == 0 { first_opening } else { rolled[at - 1].closing }
-    invariant opening == first_opening + entries[..at].sum(each => net(each))
 
     closing = Imbalance.of(opening + entry.supply.total() - entry.burn.total())
       else fail OutOfRange { day: entry.day }

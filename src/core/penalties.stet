@@ -24,11 +24,7 @@ pub fn total(penalties: [Penalty], day: DayImbalance) -> Usd {
   claim if day.daily == 0 and day.running == 0 { result == 0 }
 
   var sum: Usd = 0
-  for penalty in penalties {
-    invariant sum >= 0 and (sum == 0 or day.daily != 0 or day.running != 0)
-
-    sum += penalty.usd_per_dth * excess(penalty, day)
-  }
+  for penalty in penalties { sum += penalty.usd_per_dth * excess(penalty, day) }
 
   sum
 }

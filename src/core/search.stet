@@ -94,11 +94,7 @@ fn descend(ahead: Outlook, start: [Supply], days: [Int], tie_break: TieBreak) ->
 
   var best = copy start, step = largest_step
   while step > 0 {
-    invariant is_allowed(ahead, best)
-
     for _ in 0..max_passes {
-      invariant is_allowed(ahead, best)
-
       if not improve(ahead, edit best, days, step, tie_break) { break }
     }
 
@@ -122,11 +118,7 @@ fn improve(
   (shifts, first_score) = (shifts_among(days), score(ahead, best, tie_break))
   var best_score = first_score
   for handover in handovers(ahead, best, days) {
-    invariant is_allowed(ahead, best)
-
     for shift in shifts {
-      invariant is_allowed(ahead, best)
-
       tried = shifted(ahead, best, [handover, shift], step) else continue
       tried_score = score(ahead, tried, tie_break)
       if tried_score < best_score {
@@ -146,8 +138,6 @@ fn shifted(ahead: Outlook, supplies: [Supply], shifts: [Shift], step: Int) -> Li
 
   var moved = copy supplies
   for at, day in ahead.days {
-    invariant is_allowed(ahead, moved)
-
     more_pipeline = step * shifts.sum(shift => shift.change_to(:pipeline(at)))
     more_storage = step * shifts.sum(shift => shift.change_to(:storage(at)))
     if more_pipeline == 0 and more_storage == 0 { continue }

@@ -69,4 +69,4 @@ An error has an `error` in words, and often a `code`, a `field` or a `day`. Send
 
 **Checked on every call:** a recommendation is only given if it lowers the projected cost, both alone and after those before it. A change that overdraws storage is rolled back. The database also refuses an order that's dated at or after its deadline.
 
-**Only tested:** turning local times into gas days and deadlines; that valid orders are accepted; loading the right orders, readings and terms for the proved rules, and writing the replies; the amounts of penalties and fees; that recommendations fit in storage; roles, races and retries. The search is compared with trying every supply on small cases, but isn't proved to find the cheapest. With 27 years of hourly readings and the largest terms, the slowest request took about a second.
+**Only tested:** turning local times into gas days and deadlines; that those rules accept valid input; loading the right orders, readings and terms for the proved rules, and writing the replies; the amounts of penalties and fees; that recommendations fit in storage; roles, races and retries. The search is compared with trying every supply on small cases, but isn't proved to find the cheapest. With 27 years of hourly readings and the largest terms, the slowest request took about a second.

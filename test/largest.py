@@ -117,6 +117,12 @@ def follow_recommendations(scheduler):
         cost = after
 
 
+def check_late_order_is_refused():
+    sql = "update gas_order set placed_at = deadline where id = 1"
+    run = subprocess.run(["psql", "-X", "-c", sql, os.environ["DATABASE_URL"]], capture_output=True)
+    assert run.returncode == 1 and b"placed_in_time" in run.stderr
+
+
 def check():
     rng = random.Random(1)
     operator, scheduler = new_token("operator"), new_token("scheduler")
@@ -140,6 +146,7 @@ def check():
     assert check_statement(operator, TODAY) == (datetime.date(2000, 1, 1) - TODAY).days
     check_statement(operator, "2099-12-31")
     follow_recommendations(scheduler)
+    check_late_order_is_refused()
 
 
 server = subprocess.Popen([os.environ["PROGRAM"]], env={**os.environ, "ADMIN_TOKEN": ADMIN})

@@ -29,6 +29,29 @@ test "a day that's over a lowered limit can still be cut" {
   expect cheapest(outlook_at("09:30", [(24_000, 0)], day_terms: lowered)) == [supply(5_000)]
 }
 
+test "a day that's over a lowered limit stays there, if the days after it need its gas" {
+  free = DrawnPenalty { basis: :daily, side: :either, tolerance: 0, rate: 0 }
+  quiet = DrawnDay {
+    burn: (0, 0),
+    confirmed: (0, 0),
+    pending: none,
+    least: (0, 0),
+    room: (0, 0),
+    first_hour: 0,
+    terms_changed: 3,
+    fees: (0, 0),
+    penalties: [free, free, free],
+  }
+
+  var days = [quiet, quiet, quiet]
+  days[0].confirmed = (1, 0)
+  days[2] = DrawnDay { ..quiet, burn: (0, 1), confirmed: (1, 0), pending: (0, 0), least: (1, 0) }
+  days[2].penalties[0] = DrawnPenalty { ..free, side: :shortfall, rate: 1 }
+  days[2].penalties[1] = DrawnPenalty { ..free, basis: :running, rate: 1 }
+
+  expect cheapest(drawn_outlook(days, opening: 0, storage: 0)) == [supply(1), supply(0), supply(1)]
+}
+
 test "the last of the storage is handed over, if that lets a third day withdraw less" {
   free = DrawnPenalty { basis: :daily, side: :either, tolerance: 0, rate: 0 }
   quiet = DrawnDay {

@@ -18,33 +18,72 @@ pub fn cost_after(ahead: Outlook, revisions: [Revision]) -> Cost {
   ahead.cost(supplies)
 }
 
-// A recommendation is usually one day's order. An order that only pays along with later ones, as
-// when gas moves from one day to the next, is grouped with them.
+pub fn revisions_of(found: [Recommendation]) -> List<Revision> {
+  found.flat_map(each => each.revisions)
+}
+
+// A recommendation is usually one day's order. Orders that only pay together, as when gas moves
+// from one day to the next, are grouped.
 pub fn recommend(ahead: Outlook) -> List<Recommendation> {
   claim every each in result { each.alone == cost_after(ahead, each.revisions) }
   claim each_lowers(cost_after(ahead, []), result)
   claim every each in result { can_be_ordered(ahead, each.revisions) }
 
-  (target, standing) = (search.cheapest(ahead), cost_after(ahead, []))
-  var found = List<Recommendation>(), made = List<Revision>(), group = List<Revision>()
-  for at, supply in target {
-    invariant every each in found { each.alone == cost_after(ahead, each.revisions) }
-    invariant can_be_ordered(ahead, group)
+  wanted = revisions_toward(ahead, search.cheapest(ahead))
+  var found = List<Recommendation>(), group = List<Revision>()
+  for revision in wanted {
+    invariant are_sound(ahead, found) and can_be_ordered(ahead, group)
 
-    if supply == ahead.days[at].expected { continue }
-    group.push(Revision { at, supply })
-    made.push(Revision { at, supply })
+    group.push(revision)
+    if try_adding(ahead, edit found, group) { group = [] }
+  }
 
-    alone = cost_after(ahead, group)
-    with_earlier = cost_after(ahead, made)
-    so_far = found.last()?.with_earlier else standing
-    if alone.total_usd < standing.total_usd and with_earlier.total_usd < so_far.total_usd {
-      found.push(Recommendation { revisions: group, alone, with_earlier })
-      group = []
-    }
+  // The last orders may save money after the others, though not alone. They then join as few of the
+  // recommendations before them as it takes.
+  while cost_after(ahead, wanted).total_usd < cost_after(ahead, revisions_of(found)).total_usd {
+    invariant are_sound(ahead, found) and can_be_ordered(ahead, group)
+
+    if try_adding(ahead, edit found, group) { break }
+    last = found.pop() else panic("all of the orders together lower the cost")
+    group = last.revisions + group
   }
 
   found
+}
+
+fn revisions_toward(ahead: Outlook, target: [Supply]) -> List<Revision> {
+  proved require search.is_allowed(ahead, target)
+  claim can_be_ordered(ahead, result)
+
+  var revisions = List<Revision>()
+  for at, supply in target {
+    if supply != ahead.days[at].expected { revisions.push(Revision { at, supply }) }
+  }
+
+  revisions
+}
+
+// Recommends the group if it lowers the cost, both alone and after what's been recommended so far.
+fn try_adding(ahead: Outlook, edit found: List<Recommendation>, group: [Revision]) -> Bool {
+  proved require are_sound(ahead, found), can_be_ordered(ahead, group)
+  claim are_sound(ahead, found)
+
+  standing = cost_after(ahead, [])
+  so_far = found.last()?.with_earlier else standing
+  alone = cost_after(ahead, group)
+  with_earlier = cost_after(ahead, revisions_of(found) + group)
+  pays = alone.total_usd < standing.total_usd and with_earlier.total_usd < so_far.total_usd
+  if pays {
+    found.push(Recommendation { revisions: group, alone, with_earlier })
+  }
+
+  pays
+}
+
+spec fn are_sound(ahead: Outlook, found: [Recommendation]) -> Bool {
+  each_lowers(cost_after(ahead, []), found) and every each in found {
+    each.alone == cost_after(ahead, each.revisions) and can_be_ordered(ahead, each.revisions)
+  }
 }
 
 pub spec fn each_lowers(standing: Cost, found: [Recommendation]) -> Bool {

@@ -18,6 +18,25 @@ test "a cut that would leave the week short comes with the order that makes it u
   expect found[0].revisions.map(each => each.supply) == [supply(20_000), supply(20_000)]
 }
 
+test "a cut that only pays after an earlier order comes with that order" {
+  found = recommend(outlook_at("19:00", [
+    (0, 0),
+    (0, 0),
+    (23_600, 33_600),
+    (43_600, 33_600),
+    (33_600, 33_600),
+  ]))
+  expect found.size == 1 and found[0].alone.total_usd == 0
+  expect found[0].revisions == [2, 3].map(at => Revision { at, supply: supply(33_600) })
+}
+
+test "the last orders join no more recommendations than they need" {
+  even = (33_600, 33_600)
+  days = [(0, 0), (0, 0), (28_000, 30_400), (23_600, 33_600), (43_600, 33_600), even]
+  found = recommend(outlook_at("19:00", days))
+  expect found.map(each => each.revisions.map(revision => Int(revision.at))) == [[2], [3, 4]]
+}
+
 // The cost in hundredths of a cent, worked out from README.md's words.
 fn plain_cost(ahead: Outlook, revisions: [Revision]) -> Int {
   var total = 0, left: Int = ahead.opening
@@ -43,13 +62,7 @@ fn plain_cost(ahead: Outlook, revisions: [Revision]) -> Int {
   total
 }
 
-test "each recommendation saves what it shows, alone and in turn" (
-  days: [DrawnDay; 5],
-  opening: Few,
-  storage: Few,
-  is_large: Bool,
-) {
-  ahead = drawn_outlook(days, opening, storage, scale: if is_large { 833_333 } else { 1 })
+fn check_recommendations(ahead: Outlook) {
   var made = List<Revision>()
   for each in recommend(ahead) {
     expect each.alone.total_usd.units == plain_cost(ahead, each.revisions)
@@ -64,7 +77,27 @@ test "each recommendation saves what it shows, alone and in turn" (
   withdrawn = made.sum(each => max(each.supply.storage_dth - ahead.days[each.at].held_storage(), 0))
   expect withdrawn <= ahead.available_storage
 
-  // It only says nothing if the search found nothing cheaper.
+  // It saves all that the search found, and only says nothing if that's nothing.
   lowest = ahead.cost(search.cheapest(ahead)).total_usd.units
+  expect plain_cost(ahead, made) <= lowest
   expect made.is_empty() == (lowest == plain_cost(ahead, []))
+}
+
+test "each recommendation saves what it shows, alone and in turn" (
+  days: [DrawnDay; 5],
+  opening: Few,
+  storage: Few,
+  is_large: Bool,
+) {
+  ahead = drawn_outlook(days, opening, storage, scale: if is_large { 833_333 } else { 1 })
+  check_recommendations(ahead)
+}
+
+// Drawn outlooks seldom have a short day that a long one makes up for, so this tries each order.
+test "every mix of four short, even and long days is mended in full" {
+  var days: List<(Int, Int)> = [(0, 0), (0, 0)]
+  for _ in 0..4 { days.push((each(23_600, 33_600, 43_600), 33_600)) }
+  ahead = outlook_at("19:00", days)
+  check_recommendations(ahead)
+  expect plain_cost(ahead, recommend(ahead).flat_map(found => found.revisions)) == 0
 }

@@ -21,8 +21,9 @@ fn with_planned_run(scene: fn(TestClient, TestClient)) {
   })
 }
 
-fn follow_first(scheduler: TestClient, report: Reply) -> Reply {
-  path = "recommendations.0.orders.0"
+// Places one of the first recommendation's orders.
+fn follow_first(scheduler: TestClient, report: Reply, at: Int = 0) -> Reply {
+  path = "recommendations.0.orders.{at}"
   scheduler.post("/days/{report.text_at("{path}.day")}/orders", report.json_at("{path}.order"))
 }
 
@@ -40,6 +41,22 @@ test "a recommended order can be placed as it is, and then costs what was shown"
     after = scheduler.get("/recommendations")
     expect after.json_at("projected") == report.json_at("recommendations.0.with_change")
     expect after.int_at("recommendations.size") == 0
+  })
+}
+
+test "a short day and a long one are both mended by one report" {
+  with_planned_run((operator, scheduler) => {
+    for (day, dth) in [(tuesday, 23_600), ("2027-03-03", 43_600), ("2027-03-04", 33_600)] {
+      expect enter_plan(operator, day, 140).int_at("burn_dth") == 33_600
+      order_and_confirm(scheduler, day, "timely", dth)
+    }
+
+    report = scheduler.get("/recommendations")
+    expect report.json_at("projected.total_usd") == "57280.0000"
+    expect report.int_at("recommendations.size") == 1
+    expect report.json_at("recommendations.0.with_change.total_usd") == "0.0000"
+    for at in 0..2 { expect follow_first(scheduler, report, at).status() == 201 }
+    expect scheduler.get("/recommendations").json_at("projected.total_usd") == "0.0000"
   })
 }
 

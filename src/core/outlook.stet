@@ -58,8 +58,15 @@ pub data Cost is Json { penalties_usd: Usd, fees_usd: Usd, total_usd: Usd }
 pub fn Outlook.expected(self) -> List<Supply> { @days.map(day => day.expected) }
 
 pub fn Outlook.cost(self, supplies: [Supply]) -> Cost {
+  require supplies.size == @days.size
+  claim is_cost_of(result, self, supplies)
+
   var charged: Usd = 0, fees: Usd = 0, running: Int = @opening
   for at, day in @days {
+    invariant running == opening_of(self, supplies, at)
+    invariant charged.units == range_list(0, at).sum(done => penalty_on(self, supplies, done))
+    invariant fees.units == range_list(0, at).sum(done => fees_on(self, supplies, done))
+
     daily = supplies[at].total() - day.burn
     running += daily
     charged += penalties.total(day.terms.penalties, DayImbalance { daily, running, burn: day.burn })
@@ -77,4 +84,53 @@ pub fn Outlook.has_storage_for(self, supplies: [Supply]) -> Bool {
   }
 
   needed <= @available_storage
+}
+
+// ## The projected cost, in README.md's words
+// Amounts are in hundredths of a cent.
+
+pub spec fn is_cost_of(cost: Cost, ahead: Outlook, supplies: [Supply]) -> Bool {
+  cost.penalties_usd.units == penalties_due(ahead, supplies)
+    and cost.fees_usd.units == fees_due(ahead, supplies)
+    and cost.total_usd.units == total_due(ahead, supplies)
+}
+
+pub spec fn total_due(ahead: Outlook, supplies: [Supply]) -> Int {
+  penalties_due(ahead, supplies) + fees_due(ahead, supplies)
+}
+
+pub spec fn penalties_due(ahead: Outlook, supplies: [Supply]) -> Int {
+  opaque
+  range_list(0, ahead.days.size).sum(at => penalty_on(ahead, supplies, at))
+}
+
+pub spec fn fees_due(ahead: Outlook, supplies: [Supply]) -> Int {
+  opaque
+  range_list(0, ahead.days.size).sum(at => fees_on(ahead, supplies, at))
+}
+
+pub spec fn penalty_on(ahead: Outlook, supplies: [Supply], at: Int) -> Int {
+  day = ahead.days.get(at) else return 0
+  daily = surplus_on(ahead, supplies, at)
+  penalties.due(day.terms.penalties, daily, opening_of(ahead, supplies, at) + daily, day.burn)
+}
+
+pub spec fn opening_of(ahead: Outlook, supplies: [Supply], at: Int) -> Int {
+  ahead.opening + range_list(0, at).sum(earlier => surplus_on(ahead, supplies, earlier))
+}
+
+pub spec fn surplus_on(ahead: Outlook, supplies: [Supply], at: Int) -> Int {
+  day = ahead.days.get(at) else return 0
+  supply = supplies.get(at) else return 0
+  supply.pipeline_dth + supply.storage_dth - day.burn
+}
+
+pub spec fn fees_on(ahead: Outlook, supplies: [Supply], at: Int) -> Int {
+  day = ahead.days.get(at) else return 0
+  supply = supplies.get(at) else return 0
+  withdrawal = day.terms.storage_usd_per_dth.units * supply.storage_dth
+  chance = day.chance else return withdrawal
+  if chance.window.first_hour == 0 { return withdrawal }
+  changed = (supply.pipeline_dth - day.confirmed.pipeline_dth).abs()
+  withdrawal + day.terms.intraday_usd_per_dth.units * changed
 }

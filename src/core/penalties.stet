@@ -19,6 +19,8 @@ pub data Penalty {
 pub data DayImbalance { daily: Int, running: Int, burn: Dth }
 
 pub fn total(penalties: [Penalty], day: DayImbalance) -> Usd {
+  claim result.units == due(penalties, day.daily, day.running, day.burn)
+
   // The station is never paid for an imbalance, or charged for a day that balances.
   claim result >= 0
   claim if day.daily == 0 and day.running == 0 { result == 0 }
@@ -47,4 +49,21 @@ fn excess(penalty: Penalty, day: DayImbalance) -> Int {
 fn tolerance(penalty: Penalty, burn: Dth) -> Int {
   hundredths_of_percent = penalty.tolerance_percent.units
   max(penalty.tolerance_dth, burn * hundredths_of_percent / 10_000)
+}
+
+// ## What's owed, in README.md's words
+// Amounts are in hundredths of a cent.
+
+pub spec fn due(penalties: [Penalty], daily: Int, running: Int, burn: Int) -> Int {
+  penalties.sum(penalty => {
+    penalty.usd_per_dth.units
+      * beyond(penalty, if penalty.basis is :daily { daily } else { running }, burn)
+  })
+}
+
+pub spec fn beyond(penalty: Penalty, imbalance: Int, burn: Int) -> Int {
+  free = max(penalty.tolerance_dth, burn * penalty.tolerance_percent.units / 10_000)
+  if imbalance > free and penalty.side is not :shortfall { return imbalance - free }
+  if imbalance < -free and penalty.side is not :surplus { return -imbalance - free }
+  0
 }

@@ -1,5 +1,5 @@
 // Turns the search's answer into recommendations, and keeps only those that lower the cost.
-import ./outlook { Cost, Outlook }
+import ./outlook { Cost, Outlook, is_cost_of, total_due }
 import ./schedule { Supply }
 import ./search
 
@@ -13,26 +13,39 @@ pub data Recommendation {
 }
 
 pub fn cost_after(ahead: Outlook, revisions: [Revision]) -> Cost {
+  claim is_cost_of(result, ahead, supplies_after(ahead, revisions))
+
   var supplies = ahead.expected()
-  for revision in revisions { supplies[revision.at] = revision.supply }
+  for done, revision in revisions {
+    invariant supplies == supplies_after(ahead, revisions[..done])
+
+    supplies[revision.at] = revision.supply
+  }
+
   ahead.cost(supplies)
 }
 
-pub fn revisions_of(found: [Recommendation]) -> List<Revision> {
+fn revisions_of(found: [Recommendation]) -> List<Revision> {
+  claim result == orders_in(found)
+
   found.flat_map(each => each.revisions)
 }
 
 // A recommendation is usually one day's order. Orders that only pay together, as when gas moves
 // from one day to the next, are grouped.
 pub fn recommend(ahead: Outlook) -> List<Recommendation> {
-  claim every each in result { each.alone == cost_after(ahead, each.revisions) }
-  claim each_lowers(cost_after(ahead, []), result)
+  claim shows_true_costs(ahead, result)
+  claim each_lowers(due_after(ahead, []), result)
   claim every each in result { can_be_ordered(ahead, each.revisions) }
+
+  // Followed to its end, the list saves all that the search found.
+  claim due_after(ahead, orders_in(result)) <= total_due(ahead, search.cheapest(ahead))
 
   wanted = revisions_toward(ahead, search.cheapest(ahead))
   var found = List<Recommendation>(), group = List<Revision>()
-  for revision in wanted {
+  for done, revision in wanted {
     invariant are_sound(ahead, found) and can_be_ordered(ahead, group)
+    invariant orders_in(found) + group == wanted[..done]
 
     group.push(revision)
     if try_adding(ahead, edit found, group) { group = [] }
@@ -42,8 +55,10 @@ pub fn recommend(ahead: Outlook) -> List<Recommendation> {
   // recommendations before them as it takes.
   while cost_after(ahead, wanted).total_usd < cost_after(ahead, revisions_of(found)).total_usd {
     invariant are_sound(ahead, found) and can_be_ordered(ahead, group)
+    invariant orders_in(found) + group == wanted
 
     if try_adding(ahead, edit found, group) { break }
+    prove found.size > 0  // So the next line can't panic.
     last = found.pop() else panic("all of the orders together lower the cost")
     group = last.revisions + group
   }
@@ -54,9 +69,12 @@ pub fn recommend(ahead: Outlook) -> List<Recommendation> {
 fn revisions_toward(ahead: Outlook, target: [Supply]) -> List<Revision> {
   proved require search.is_allowed(ahead, target)
   claim can_be_ordered(ahead, result)
+  claim supplies_after(ahead, result) == target
 
   var revisions = List<Revision>()
   for at, supply in target {
+    invariant supplies_after(ahead, revisions) == target[..at] + supplies_after(ahead, [])[at..]
+
     if supply != ahead.days[at].expected { revisions.push(Revision { at, supply }) }
   }
 
@@ -67,6 +85,7 @@ fn revisions_toward(ahead: Outlook, target: [Supply]) -> List<Revision> {
 fn try_adding(ahead: Outlook, edit found: List<Recommendation>, group: [Revision]) -> Bool {
   proved require are_sound(ahead, found), can_be_ordered(ahead, group)
   claim are_sound(ahead, found)
+  claim orders_in(found) == if result { orders_in(old found) + group } else { orders_in(old found) }
 
   standing = cost_after(ahead, [])
   so_far = found.last()?.with_earlier else standing
@@ -80,17 +99,43 @@ fn try_adding(ahead: Outlook, edit found: List<Recommendation>, group: [Revision
   pays
 }
 
+// ## What the claims mean
+
 spec fn are_sound(ahead: Outlook, found: [Recommendation]) -> Bool {
-  each_lowers(cost_after(ahead, []), found) and every each in found {
-    each.alone == cost_after(ahead, each.revisions) and can_be_ordered(ahead, each.revisions)
+  shows_true_costs(ahead, found)
+    and each_lowers(due_after(ahead, []), found)
+    and every each in found { can_be_ordered(ahead, each.revisions) }
+}
+
+pub spec fn orders_in(found: [Recommendation]) -> [Revision] {
+  found.flat_map(each => each.revisions)
+}
+
+// Each day's supply once those orders have been placed.
+pub spec fn supplies_after(ahead: Outlook, revisions: [Revision]) -> [Supply] {
+  claim result.size == ahead.days.size
+
+  last = revisions.last() else return ahead.days.map(day => day.expected)
+  before = supplies_after(ahead, revisions[..revisions.size - 1])
+  if last.at < before.size { before.with_item_at(last.at, last.supply) } else { before }
+}
+
+pub spec fn due_after(ahead: Outlook, revisions: [Revision]) -> Int {
+  total_due(ahead, supplies_after(ahead, revisions))
+}
+
+pub spec fn shows_true_costs(ahead: Outlook, found: [Recommendation]) -> Bool {
+  every at, each in found {
+    is_cost_of(each.alone, ahead, supplies_after(ahead, each.revisions))
+      and is_cost_of(each.with_earlier, ahead, supplies_after(ahead, orders_in(found[..at + 1])))
   }
 }
 
-pub spec fn each_lowers(standing: Cost, found: [Recommendation]) -> Bool {
+pub spec fn each_lowers(standing: Int, found: [Recommendation]) -> Bool {
   every at, each in found {
-    each.alone.total_usd < standing.total_usd
-      and each.with_earlier.total_usd
-        < if at == 0 { standing.total_usd } else { found[at - 1].with_earlier.total_usd }
+    each.alone.total_usd.units < standing
+      and each.with_earlier.total_usd.units
+        < if at == 0 { standing } else { found[at - 1].with_earlier.total_usd.units }
   }
 }
 

@@ -38,6 +38,10 @@ pub fn recommend(ahead: Outlook) -> List<Recommendation> {
   claim each_lowers(due_after(ahead, []), result)
   claim every each in result { can_be_ordered(ahead, each.revisions) }
 
+  // No order undoes another, and storage has enough for all of them, and so for any of them.
+  claim is_in_day_order(orders_in(result))
+  claim withdrawn_by(ahead, orders_in(result)) <= ahead.available_storage
+
   // Followed to its end, the list saves all that the search found.
   claim due_after(ahead, orders_in(result)) <= total_due(ahead, search.cheapest(ahead))
 
@@ -69,11 +73,14 @@ pub fn recommend(ahead: Outlook) -> List<Recommendation> {
 fn revisions_toward(ahead: Outlook, target: [Supply]) -> List<Revision> {
   proved require search.is_allowed(ahead, target)
   claim can_be_ordered(ahead, result)
-  claim supplies_after(ahead, result) == target
+  claim supplies_after(ahead, result) == target and is_in_day_order(result)
+  claim withdrawn_by(ahead, result) <= ahead.available_storage
 
   var revisions = List<Revision>()
   for at, supply in target {
     invariant supplies_after(ahead, revisions) == target[..at] + supplies_after(ahead, [])[at..]
+    invariant withdrawn_by(ahead, revisions) == outlook.storage_needed(ahead, target, at)
+    invariant is_in_day_order(revisions) and every revision in revisions { revision.at < at }
 
     if supply != ahead.days[at].expected { revisions.push(Revision { at, supply }) }
   }
@@ -145,4 +152,12 @@ pub spec fn can_be_ordered(ahead: Outlook, revisions: [Revision]) -> Bool {
       and ahead.days[revision.at].chance is some(chance)
       and schedule.is_within(revision.supply, chance.bounds)
   }
+}
+
+pub spec fn is_in_day_order(revisions: [Revision]) -> Bool {
+  every next in 1..revisions.size { revisions[next - 1].at < revisions[next].at }
+}
+
+pub spec fn withdrawn_by(ahead: Outlook, revisions: [Revision]) -> Int {
+  revisions.sum(revision => outlook.extra_storage(ahead, revision.at, revision.supply))
 }

@@ -78,12 +78,32 @@ pub fn Outlook.cost(self, supplies: [Supply]) -> Cost {
 
 // Gas that one day gives up isn't available to another, since the pipeline has yet to confirm that.
 pub fn Outlook.has_storage_for(self, supplies: [Supply]) -> Bool {
+  claim result == fits_in_storage(self, supplies)
+
   var needed = 0
   for at, day in @days {
+    invariant needed == storage_needed(self, supplies, at)
+
     needed += max(supplies[at].storage_dth - day.held_storage(), 0)
   }
 
   needed <= @available_storage
+}
+
+pub spec fn fits_in_storage(ahead: Outlook, supplies: [Supply]) -> Bool {
+  storage_needed(ahead, supplies, ahead.days.size) <= ahead.available_storage
+}
+
+pub spec fn storage_needed(ahead: Outlook, supplies: [Supply], days: Int) -> Int {
+  range_list(0, days).sum(at => extra_storage(ahead, at, supplies.get(at) else schedule.no_supply))
+}
+
+// What a day would withdraw beyond the gas that's already held for it.
+pub spec fn extra_storage(ahead: Outlook, at: Int, supply: Supply) -> Int {
+  claim result >= 0
+
+  day = ahead.days.get(at) else return 0
+  max(supply.storage_dth - max(day.confirmed.storage_dth, day.expected.storage_dth), 0)
 }
 
 // ## The projected cost, in README.md's words

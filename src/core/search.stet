@@ -7,10 +7,12 @@ import ./outlook { Outlook }
 import ./schedule { Supply }
 
 pub spec fn is_allowed(ahead: Outlook, supplies: [Supply]) -> Bool {
-  supplies.size == ahead.days.size and every at, day in ahead.days {
-    supplies[at] == day.expected
-      or (day.chance is some(chance) and schedule.is_within(supplies[at], chance.bounds))
-  }
+  supplies.size == ahead.days.size
+    and outlook.fits_in_storage(ahead, supplies)
+    and every at, day in ahead.days {
+      supplies[at] == day.expected
+        or (day.chance is some(chance) and schedule.is_within(supplies[at], chance.bounds))
+    }
 }
 
 pub fn cheapest(ahead: Outlook) -> List<Supply> {

@@ -1,5 +1,6 @@
-// The tables.
+// The tables, and the rules that the database keeps whichever route writes to them.
 import server/db
+import server/db_rules
 import server/idempotency_sql
 
 pub type Migrations {}
@@ -98,6 +99,31 @@ pub Migrations is db.Schema {
           entered_at timestamptz not null default now(),
           dth bigint not null)
         """,
+    ),
+    // The next rule is about all of storage, and has to be stated of some row.
+    db.step(
+      "create_storage",
+      """
+        create table storage (is_only_row boolean primary key default true check (is_only_row));
+        insert into storage default values
+        """,
+    ),
+    db_rules.on_delete("storage_stays", "storage", "false"),
+    // A day holds the larger of its pending order and its last confirmation. Joining gas_order to
+    // itself here would check the whole table again for each row that a transaction writes.
+    db_rules.always(
+      "storage_is_not_overdrawn",
+      "storage",
+      """
+        (select coalesce(sum(dth), 0) from storage_adjustment) >= (
+          select coalesce(sum(held.dth), 0) from (
+            select greatest(
+              max(storage_dth) filter (where status = 'pending'),
+              (array_agg(confirmed_storage_dth order by id desc)
+                filter (where status = 'confirmed'))[1]) as dth
+            from gas_order group by day) held)
+        """,
+      message: "Storage has too little gas for that.",
     ),
   ]
 }

@@ -32,10 +32,10 @@ def call(token, method, path, body=None):
         raise SystemExit(f"{method} {path}: {error.code} {error.read().decode()}")
 
 
-def timed_get(token, path):
+def timed(token, method, path, body=None):
     start = time.monotonic()
-    reply = call(token, "GET", path)
-    print(f"GET {path}: {time.monotonic() - start:.2f} s")
+    reply = call(token, method, path, body)
+    print(f"{method} {path}: {time.monotonic() - start:.2f} s")
     return reply
 
 
@@ -94,7 +94,7 @@ def fill_past_days():
 
 
 def check_statement(token, first_day):
-    days = timed_get(token, f"/imbalance?from={first_day}&days=366")["days"]
+    days = timed(token, "GET", f"/imbalance?from={first_day}&days=366")["days"]
     assert len(days) == 366
     opening = days[0]["opening_dth"]
     for day in days:
@@ -105,13 +105,13 @@ def check_statement(token, first_day):
 
 
 def follow_recommendations(scheduler):
-    report = timed_get(scheduler, "/recommendations")
+    report = timed(scheduler, "GET", "/recommendations")
     assert len(report["days"]) == 7 and report["recommendations"]
     cost = report["projected"]
     for recommendation in report["recommendations"]:
         for each in recommendation["orders"]:
-            call(scheduler, "POST", f"/days/{each['day']}/orders", each["order"])
-        after = timed_get(scheduler, "/recommendations")["projected"]
+            timed(scheduler, "POST", f"/days/{each['day']}/orders", each["order"])
+        after = timed(scheduler, "GET", "/recommendations")["projected"]
         assert after == recommendation["with_earlier_changes"]
         assert after["total_usd"] < cost["total_usd"]
         cost = after

@@ -27,7 +27,7 @@ pub fn available_dth(edit tx: Tx) -> Int {
   added - held
 }
 
-// Each change that can take gas from storage ends with this, whose failure rolls it back.
+// The database refuses an overdraft by itself. This gets there first, to say how much is missing.
 pub fn refuse_overdraft(edit tx: Tx) {
   shortage = -available_dth(edit tx)
   if shortage > 0 {

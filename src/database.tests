@@ -1,0 +1,52 @@
+// These send plain statements, as a route would that forgot its checks.
+import keys
+import sql
+import server/scenarios
+import server/test_db
+import ./scenes { add_storage, fake_keys, order, order_and_confirm, with_station }
+
+with scenarios
+with Keys, keys.KeyChecks = fake_keys()
+
+// Returns "saved", or why the database refused.
+fn send(statement: sql.Statement) -> Text {
+  with db.Pool = db.new_pool(), db.Db = test_db.of_scene() {
+    rows = db.execute(statement) catch e { return "{e.detail()}" }
+    expect rows > 0
+  }
+
+  "saved"
+}
+
+const overdrawn: Str = "Storage has too little gas"
+
+test "no write overdraws storage, though one may take the last of it" {
+  with_station((_, scheduler) => {
+    _ = add_storage(scheduler, 1_000)
+    order_and_confirm(scheduler, "2027-03-02", "timely", 0, 900)
+    order_and_confirm(scheduler, "2027-03-02", "timely", 0, 600)
+    order_and_confirm(scheduler, "2027-03-03", "timely", 0, 300)
+    for dth in [400, 200] {
+      expect order(scheduler, "2027-03-03", "timely", 0, dth).status() == 201
+    }
+
+    // The two days hold 600 and 300.
+    expect send("insert into storage_adjustment (dth) values (-101)").contains(overdrawn)
+    expect send("update storage_adjustment set dth = 899").contains(overdrawn)
+    expect send("delete from storage_adjustment").contains(overdrawn)
+    expect send("update gas_order set confirmed_storage_dth = 701 where id = 2").contains(overdrawn)
+    expect order_for_another_day(101).contains(overdrawn)
+    expect send("delete from storage").contains("storage_stays")
+
+    expect order_for_another_day(100) == "saved"
+    expect scheduler.get("/storage").int_at("available_dth") == 0
+  })
+}
+
+fn order_for_another_day(storage_dth: Int) -> Text {
+  send("""
+    insert into gas_order (day, cycle, placed_at, deadline, flows_from, pipeline_dth, storage_dth)
+    select day + 7, cycle, placed_at, deadline, flows_from, 0, {storage_dth}
+    from gas_order where id = 1
+    """)
+}

@@ -125,5 +125,39 @@ pub Migrations is db.Schema {
         """,
       message: "Storage has too little gas for that.",
     ),
+    // A day's hourly flows are rebuilt from its orders, so rewriting one could change gas that has
+    // flowed.
+    db_rules.on_delete("order_stays", "gas_order", "false"),
+    db_rules.on_update(
+      "order_is_fixed",
+      "gas_order",
+      """
+        new.id = old.id and new.day = old.day and new.cycle = old.cycle
+          and new.placed_at = old.placed_at and new.deadline = old.deadline
+          and new.flows_from = old.flows_from
+          and new.pipeline_dth = old.pipeline_dth and new.storage_dth = old.storage_dth
+          and (new.status = old.status or old.status = 'pending')
+        """,
+    ),
+    db_rules.on_update(
+      "corrected_before_it_flows",
+      "gas_order",
+      """
+        old.status <> 'confirmed' or now() < old.flows_from
+          or (new.confirmed_pipeline_dth = old.confirmed_pipeline_dth
+            and new.confirmed_storage_dth = old.confirmed_storage_dth)
+        """,
+      message: "That order's gas has begun to flow.",
+    ),
+    db_rules.on_update(
+      "only_the_latest_is_confirmed",
+      "gas_order",
+      """
+        not exists (select 1 from gas_order later where later.day = old.day and later.id > old.id)
+          or (new.confirmed_pipeline_dth is not distinct from old.confirmed_pipeline_dth
+            and new.confirmed_storage_dth is not distinct from old.confirmed_storage_dth)
+        """,
+      message: "A later order has been placed for that day.",
+    ),
   ]
 }

@@ -3,7 +3,7 @@ import keys
 import sql
 import server/scenarios
 import server/test_db
-import ./scenes { add_storage, fake_keys, order, order_and_confirm, with_station }
+import ./scenes { add_storage, fake_keys, move_to, order, order_and_confirm, with_station }
 
 with scenarios
 with Keys, keys.KeyChecks = fake_keys()
@@ -50,3 +50,65 @@ fn order_for_another_day(storage_dth: Int) -> Text {
     from gas_order where id = 1
     """)
 }
+
+fn set_confirmation(id: Int, pipeline_dth: Int, storage_dth: Int) -> Text {
+  send("""
+    update gas_order
+    set status = 'confirmed', confirmed_pipeline_dth = {pipeline_dth},
+      confirmed_storage_dth = {storage_dth}
+    where id = {id}
+    """)
+}
+
+test "no write corrects a confirmation once its gas flows" {
+  with_station((_, scheduler) => {
+    _ = add_storage(scheduler, 100)
+    order_and_confirm(scheduler, "2027-03-01", "id1", 1_000, 100)
+    move_to("2027-03-01T13:59")
+    expect set_confirmation(1, 900, 90) == "saved"
+
+    move_to("2027-03-01T14:00")
+    expect set_confirmation(1, 800, 90).contains("begun to flow")
+    expect set_confirmation(1, 900, 80).contains("begun to flow")
+    expect set_confirmation(1, 900, 90) == "saved"
+  })
+}
+
+test "no write confirms or corrects an order that a later one follows" {
+  with_station((_, scheduler) => {
+    _ = add_storage(scheduler, 100)
+    order_and_confirm(scheduler, "2027-03-02", "timely", 1_000, 100)
+    expect order(scheduler, "2027-03-03", "timely", 2_000).status() == 201
+    expect set_confirmation(1, 900, 90) == "saved"
+
+    expect order(scheduler, "2027-03-02", "timely", 2_000).status() == 201
+    expect set_confirmation(1, 800, 90).contains("A later order")
+    expect set_confirmation(1, 900, 80).contains("A later order")
+  })
+}
+
+test "no write removes an order, edits it or takes back its answer" {
+  with_station((_, scheduler) => {
+    order_and_confirm(scheduler, "2027-03-02", "timely", 1_000)
+    expect send("delete from gas_order").contains("order_stays")
+
+    edits: List<sql.Fragment<Edit>> = [
+      "id = 9",
+      "day = day + 1",
+      "cycle = 'id1'",
+      "pipeline_dth = 1",
+      "storage_dth = 1",
+      "placed_at = placed_at - interval '1 hour'",
+      "deadline = deadline + interval '1 hour'",
+      "flows_from = flows_from + interval '1 hour'",
+      "status = 'pending', confirmed_pipeline_dth = null, confirmed_storage_dth = null",
+      "status = 'replaced', confirmed_pipeline_dth = null, confirmed_storage_dth = null",
+    ]
+
+    for change in edits {
+      expect send("update gas_order set {change}").contains("order_is_fixed")
+    }
+  })
+}
+
+type Edit {}

@@ -149,8 +149,31 @@ pub fn Schedule.confirm(edit self, first_hour: Hour, ordered: Supply, confirmed:
       and @storage.hourly.sum() == confirmed.storage_dth
   }
 
+  claim if succeeds {
+    @pipeline.hourly == flow.respread((old @pipeline).hourly, first_hour, confirmed.pipeline_dth)
+      and @storage.hourly == flow.respread((old @storage).hourly, first_hour, confirmed.storage_dth)
+  }
+
+  claim succeeds
+    == (can_confirm(
+      (old @pipeline).hourly,
+      first_hour,
+      ordered.pipeline_dth,
+      confirmed.pipeline_dth,
+    )
+      and can_confirm(
+        (old @storage).hourly,
+        first_hour,
+        ordered.storage_dth,
+        confirmed.storage_dth,
+      ))
+
   bounds = Bounds { least: @flowed_before(first_hour), most: ordered.at_least(@confirmed()) }
   bounds.enforce(confirmed)
   @pipeline = @pipeline.revised(first_hour, confirmed.pipeline_dth)
   @storage = @storage.revised(first_hour, confirmed.storage_dth)
+}
+
+pub spec fn can_confirm(hourly: [Int], first_hour: Hour, ordered: Int, confirmed: Int) -> Bool {
+  first_hour < hourly.size and hourly[..first_hour].sum() <= confirmed <= max(ordered, hourly.sum())
 }

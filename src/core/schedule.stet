@@ -32,6 +32,8 @@ pub type Refusal =
   | awaiting_confirmation
   | already_flowed(Supply)
   | over_limit(Supply)
+  | superseded
+  | too_late_to_correct
 
 // The quantities that an order or a confirmation may have.
 pub data Bounds { least: Supply, most: Supply } where least.fits_in(most)

@@ -12,7 +12,8 @@ import server/verbs { Verbs }
 import ../access { Orders, Scheduler }
 import ../core/calendar { GasDate, GasDay }
 import ../core/cycles { CycleName }
-import ../core/schedule { Chance, Pending, Refusal, Schedule, Supply }
+import ../core/order_book { Answer, Placed }
+import ../core/schedule { Chance, Refusal, Schedule, Supply }
 import ../core/units { Dth }
 import ./contract
 import ./storage
@@ -51,26 +52,25 @@ fn Order.confirmed(self) -> Supply? {
   Supply { pipeline_dth: try @confirmed_pipeline_dth, storage_dth: try @confirmed_storage_dth }
 }
 
-fn Order.first_hour(self, day: GasDay) -> Int { (@flows_from - day.starts_at) / 1h }
+fn Order.answer(self) -> Answer {
+  if @confirmed() is some(supply) { return :confirmed(supply) }
+  if @status is :pending { :pending } else { :replaced }
+}
+
+fn book_of(day: GasDay, orders: [Order]) -> List<Placed> {
+  orders.map(order => Placed {
+    deadline: order.deadline,
+    first_hour: (order.flows_from - day.starts_at) / 1h,
+    ordered: order.ordered(),
+    answer: order.answer(),
+  })
+}
 
 fn orders_of(edit tx: Tx, day: Date) -> List<Order> {
   tx.all<Order>("select * from {access.orders()} where day = {day} order by id")
 }
 
-fn replay(day: GasDay, orders: [Order]) -> Schedule {
-  var rebuilt = Schedule.new(day)
-  for order in orders {
-    if order.confirmed() is some(confirmed) {
-      rebuilt.confirm(order.first_hour(day), order.ordered(), confirmed) catch _ {
-        panic("a confirmation is checked before it's stored")
-      }
-    } else if order.status is :pending {
-      rebuilt.pending = Pending { deadline: order.deadline, ordered: order.ordered() }
-    }
-  }
-
-  rebuilt
-}
+fn replay(day: GasDay, orders: [Order]) -> Schedule { order_book.replay(day, book_of(day, orders)) }
 
 pub fn load_schedule(edit tx: Tx, day: GasDay) -> Schedule {
   replay(day, orders_of(edit tx, day.date))
@@ -146,19 +146,11 @@ fn confirm_order(scheduler: Scheduler, edit tx: Tx, id: Id<Orders>, confirmed: S
   if order.confirmed() == confirmed { return order }
 
   day = contract.load(edit tx).day(order.day)
-  var earlier = orders_of(edit tx, order.day)
-  if earlier.pop()?.id != id {
-    fail error.conflict("A later order has been placed for that day.", code: "superseded")
+  orders = orders_of(edit tx, order.day)
+  at = orders.find_where(each => each.id == id) else panic("an order is among its day's")
+  order_book.check_confirmation(day, book_of(day, orders), at, confirmed, Clock.now()) catch e {
+    fail explain(e)
   }
-
-  // A first confirmation may be entered late, since it records what the pipeline has done. To
-  // correct one late would rewrite gas that the books already show as flowed.
-  if order.status is :confirmed and Clock.now() >= order.flows_from {
-    fail error.conflict("That order's gas has begun to flow.", code: "already_flowed")
-  }
-
-  var before = replay(day, earlier)
-  before.confirm(order.first_hour(day), order.ordered(), confirmed) catch e { fail explain(e) }
 
   updated = row.required(tx.execute_one<Order>("""
     update {access.orders_for(scheduler)}
@@ -185,6 +177,9 @@ fn explain(refusal: Refusal) -> error.Error {
       code: "already_flowed",
     )
     :over_limit(most) => error.conflict("The most is {describe(most)}.", code: "over_limit")
+    :superseded => error.conflict("A later order has been placed for that day.", code: "superseded")
+    :too_late_to_correct =>
+      error.conflict("That order's gas has begun to flow.", code: "already_flowed")
   }
 }
 

@@ -61,9 +61,9 @@ pub fn enter_reading(operator: TestClient, day: Str, hour: Int, mcf: Int) -> Rep
 }
 
 // Sets the clock to a time such as 2027-03-01T10:00, in Central Standard Time.
-pub fn move_to(local: Str) {
-  move_clock(moment("{local}:00-06:00") - Moment.from_ms(checkpoint().at))
-}
+pub fn move_to(local: Str) { set_clock(moment("{local}:00-06:00")) }
+
+pub fn set_clock(now: Moment) { move_clock(now - Moment.from_ms(checkpoint().at)) }
 
 pub fn order(
   scheduler: TestClient,

@@ -1,0 +1,272 @@
+// Draws histories of orders, cuts, corrections and readings, with the clock moving, and runs each
+// on both the server and the model. The steps come from a seed, since most have to be aimed at an
+// open cycle and its bounds to be accepted.
+import json
+import keys
+import random { Rng }
+import server/scenarios { Reply, TestClient }
+import ./core/samples { terms_json }
+import ./model { Gas, Model, ModelCycle, total }
+import ./scenes {
+  add_storage, confirm, contract_json, enter_heat_content, enter_reading, fake_keys, new_user,
+  order, set_clock, with_server,
+}
+
+with scenarios
+with Keys, keys.KeyChecks = fake_keys()
+
+test "in any history, the orders, the imbalance and storage agree, and flowed gas stays" (
+  seed: u32,
+  is_spring: Bool,
+) {
+  set_time_limit(5m)
+  with_server(() => _ = play(seed, is_spring))
+}
+
+// Otherwise the test above could pass on histories in which little happens.
+test "a few histories are enough to reach each rule" {
+  set_time_limit(5m)
+  var reached = Set<Text>()
+  for seed in 0..10 {
+    with_server(() => reached.add_all(play(u32(seed), is_spring: seed % 2 == 0)))
+  }
+
+  wanted: List<Text> = [
+    "order: ok",
+    "order: deadline_passed",
+    "order: awaiting_confirmation",
+    "order: cycle_not_open",
+    "order: already_flowed",
+    "order: over_limit",
+    "order: storage_short",
+    "recommended order: ok",
+    "confirmation: ok",
+    "confirmation: over_limit",
+    "confirmation: superseded",
+    "late confirmation: ok",
+    "correction: ok",
+    "correction: superseded",
+    "correction: storage_short",
+    "late correction: already_flowed",
+    "reading: ok",
+    "reading: hour_not_over",
+    "adjustment: storage_short",
+  ]
+
+  expect wanted.filter(outcome => not reached.has(outcome)) == []
+}
+
+const opening_imbalance = -700
+
+type History {
+  operator: TestClient,
+  scheduler: TestClient,
+  rng: Rng,
+  model: Model,
+  placed: [List<Reply>; 3] = [[], [], []],  // The replies to each day's accepted orders.
+  // What the server has shown for the hours that have begun.
+  flowed: [List<Gas>; 3] = [[], [], []],
+  outcomes: Set<Text> = Set(),
+}
+
+// Returns the kinds of step that it took, each with its outcome.
+fn play(seed: u32, is_spring: Bool) -> Set<Text> {
+  var history = History {
+    operator: new_user("olga", "operator"),
+    scheduler: new_user("sam", "scheduler"),
+    rng: random.new(seed),
+    model: Model.new(is_spring),
+  }
+
+  history.set_up()
+  for _ in 0..50 {
+    if history.rng.below(2) == 0 { history.move_clock() }
+    history.take_step()
+    history.check_books()
+  }
+
+  history.outcomes
+}
+
+fn History.set_up(edit self) {
+  set_clock(@model.now)
+  first_day = @model.days[0].date
+  contract = contract_json(opening_imbalance).replace("2027-02-28", first_day)
+  expect @scheduler.put("/contract", contract).status() == 200
+  expect @scheduler.put("/terms/{first_day}", terms_json).status() == 204
+  enter_heat_content(@scheduler, first_day, 1_030)
+  for day in @model.days {
+    hourly = List.filled_by(day.hours.size, model.planned_mwh)
+    plan = json.object().put("btu_per_kwh", 10_000).put("hourly_mwh", hourly)
+    expect @operator.put("/days/{day.date}/plan", plan.finish()).status() == 200
+  }
+
+  @adjust_storage(12_000)
+}
+
+// ## Steps
+
+// Goes to one of the next deadlines or flow times, or stops a minute short.
+fn History.move_clock(edit self) {
+  var stops = List<Moment>()
+  for day in @model.days {
+    for cycle in day.cycles {
+      for edge in [cycle.deadline, day.starts_at + 1h * cycle.first_hour] {
+        stops.extend([edge - 1m, edge])
+      }
+    }
+  }
+
+  @model.now =
+    stops.filter(stop => stop > @model.now).sorted().get(@rng.below(3)) else @model.now + 5h
+  set_clock(@model.now)
+}
+
+fn History.take_step(edit self) {
+  today = @model.days.find_last_where(day => day.starts_at <= @model.now) else 0
+  at = if @rng.below(3) == 0 { @rng.below(3) } else { today }
+  match @rng.below(14) {
+    0..=4 => @draw_order(at)
+    5..=9 => @draw_confirmation(at)
+    10 | 11 => @draw_reading(at)
+    12 => @adjust_storage(
+      [-@model.available() - 1, -@model.available(), 6_000, 9_000][@rng.below(4)]
+    )
+    else => @follow_recommendations()
+  }
+}
+
+// Each quantity is often at one of its bounds, and now and then just past it.
+fn History.draw_gas(edit self, least: Gas, most: Gas) -> Gas {
+  var gas = [0, 0]
+  for source in 0..2 {
+    gas[source] = match @rng.below(16) {
+      0 => max(least[source] - 1, 0)
+      1 => most[source] + 1
+      2 | 3 => least[source]
+      4..=6 => most[source]
+      else => least[source] + @rng.below(most[source] - least[source] + 1)
+    }
+  }
+
+  gas
+}
+
+fn History.draw_order(edit self, at: Int) {
+  day = @model.days[at]
+  next = day.cycles.find_where(cycle => @model.now < cycle.deadline) else 4
+  cycle = day.cycles[if @rng.below(6) == 0 { @rng.below(5) } else { next }]
+  gas = @draw_gas(total(day.hours[..cycle.first_hour]), model.limits)
+  _ = @place("order", at, cycle, gas)
+}
+
+fn History.place(edit self, kind: Str, at: Int, cycle: ModelCycle, gas: Gas) -> Bool {
+  reply = order(@scheduler, @model.days[at].date, cycle.name, gas[0], gas[1])
+  expected = @model.order(at, cycle, gas)
+  @compare(kind, reply, expected)
+  if expected == "ok" { @placed[at].push(reply) }
+  expected == "ok"
+}
+
+fn History.draw_confirmation(edit self, at: Int) {
+  day = @model.days[at]
+  if day.orders.is_empty() { return @draw_order(at) }
+  position = if @rng.below(3) == 0 { @rng.below(day.orders.size) } else { day.orders.size - 1 }
+  answered = day.orders[position]
+  gas = @draw_gas(answered.least(), answered.most())
+
+  // A correction may ask for gas that has left storage in the meantime.
+  if answered.confirmed is some(before) and gas[1] > before[1] and @rng.below(3) > 0 {
+    @adjust_storage(-@model.available())
+  }
+
+  reply = confirm(@scheduler, @placed[at][position], gas[0], gas[1])
+  expected = @model.confirm(at, position, gas)
+  is_first = answered.confirmed is none
+  is_late = @model.now >= day.starts_at + 1h * answered.cycle.first_hour
+  kind = if is_first { "confirmation" } else { "correction" }
+  @compare(if is_late { "late {kind}" } else { "{kind}" }, reply, expected)
+
+  // Only this may change an hour that has begun, since it tells us what the pipeline did.
+  if is_first and expected == "ok" { @flowed[at].truncate(answered.cycle.first_hour) }
+}
+
+fn History.draw_reading(edit self, at: Int) {
+  (hour, mcf) = (@rng.below(@model.days[at].hours.size), @rng.below(3_000))
+  reply = enter_reading(@operator, @model.days[at].date, hour + 1, mcf)
+  @compare("reading", reply, @model.enter_reading(at, hour, mcf))
+}
+
+fn History.adjust_storage(edit self, dth: Int) {
+  @compare("adjustment", add_storage(@scheduler, dth), @model.adjust_storage(dth))
+}
+
+// Each of their orders is accepted, and the cost then falls to what was shown.
+fn History.follow_recommendations(edit self) {
+  report = @scheduler.get("/recommendations")
+  if @model.now >= @model.days[2].starts_at + 24h {
+    expect report.text_at("code") == "burn_unknown"
+    return
+  }
+
+  for listed in 0..report.int_at("recommendations.size") {
+    change = "recommendations.{listed}"
+    for position in 0..report.int_at("{change}.orders.size") {
+      path = "{change}.orders.{position}"
+      (date, name) = (report.text_at("{path}.day"), report.text_at("{path}.order.cycle"))
+      at = @model.days.find_where(day => day.date == date) else panic("that day has no plan")
+      cycle =
+        @model.days[at].cycles.first_where(each => each.name == name) else panic("no such cycle")
+      expect @place("recommended order", at, cycle, gas_at(report, "{path}.order"))
+    }
+
+    expect @scheduler.get("/recommendations").json_at("projected")
+      == report.json_at("{change}.with_earlier_changes")
+  }
+}
+
+// ## Checks
+
+fn History.compare(edit self, kind: Str, reply: Reply, expected: Str) {
+  outcome = "{kind}: {expected}"
+  expect "{kind}: {if reply.status() < 300 { "ok" } else { reply.text_at("code") }}" == outcome
+  @outcomes.add(outcome)
+}
+
+fn gas_at(reply: Reply, path: Str) -> Gas {
+  [reply.int_at("{path}.pipeline_dth"), reply.int_at("{path}.storage_dth")]
+}
+
+data Hourly is json.Json { hourly_pipeline_dth: List<Int>, hourly_storage_dth: List<Int> }
+
+fn hours_in(reply: Reply) -> List<Gas> {
+  Hourly { hourly_pipeline_dth: pipeline, hourly_storage_dth: storage } =
+    json.decode<Hourly>(reply.body)
+  List.filled_by(pipeline.size, hour => [pipeline[hour], storage[hour]])
+}
+
+fn History.check_books(edit self) {
+  statement = @operator.get("/imbalance?from={@model.days[0].date}&days=3")
+  var imbalance = opening_imbalance
+  for at, day in @model.days {
+    replayed = @operator.get("/days/{day.date}/orders")
+    hours = hours_in(replayed)
+
+    // This doesn't rest on the model's rules.
+    expect hours[..@flowed[at].size] == @flowed[at]
+    if @model.now >= day.starts_at {
+      @flowed[at] = hours.first_items((@model.now - day.starts_at) / 1h + 1)
+    }
+
+    expect hours == day.hours
+    supply = total(hours)
+    expect gas_at(replayed, "confirmed") == supply
+    expect gas_at(statement, "days.{at}.confirmed") == supply
+
+    expect statement.int_at("days.{at}.opening_dth") == imbalance
+    imbalance += supply[0] + supply[1] - day.burn()
+    expect statement.int_at("days.{at}.closing_dth") == imbalance
+  }
+
+  expect @operator.get("/storage").int_at("available_dth") == @model.available()
+}

@@ -10,6 +10,8 @@ import server/config
 import server/db { Db, Tx }
 import server/http
 import ./access { Role }
+import ./core/order_book
+import ./core/schedule
 import ./database
 import ./routes/accounts
 import ./routes/errors
@@ -22,6 +24,19 @@ import ./routes/orders
 import ./routes/storage
 import ./routes/imbalance
 import ./routes/recommendations
+
+// Whichever route saves an order or a confirmation, the core has accepted it in that transaction.
+claim never uses access.orders_for except [orders.save_order, orders.save_confirmation]
+
+claim before orders.save_order(_, _, day, window, ordered, placed_at) inside db.change {
+  any schedule.Schedule.check_order(current, _, checked, _, _, now) returned accepted {
+    current.day == day and checked == ordered and accepted == window and now == placed_at
+  }
+}
+
+claim before orders.save_confirmation(_, _, _, saved) inside db.change {
+  order_book.check_confirmation(confirmed: saved) returned _
+}
 
 fn add_routes(edit router: http.Router<Text>) {
   accounts.add_routes(edit router)

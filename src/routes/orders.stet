@@ -11,7 +11,7 @@ import server/row_ids { Id }
 import server/verbs { Verbs }
 import ../access { Orders, Scheduler }
 import ../core/calendar { GasDate, GasDay }
-import ../core/cycles { CycleName }
+import ../core/cycles { CycleName, Window }
 import ../core/order_book { Answer, Placed }
 import ../core/schedule { Chance, Refusal, Schedule, Supply }
 import ../core/units { Dth }
@@ -76,6 +76,46 @@ pub fn load_schedule(edit tx: Tx, day: GasDay) -> Schedule {
   replay(day, orders_of(edit tx, day.date))
 }
 
+// main.stet claims that only these two write orders, and only what has been checked.
+fn save_order(
+  scheduler: Scheduler,
+  edit tx: Tx,
+  day: GasDay,
+  window: Window,
+  ordered: Supply,
+  now: Moment,
+) -> Order {
+  orders = access.orders_for(scheduler)
+  tx.execute(
+    "update {orders} set status = 'replaced' where day = {day.date} and status = 'pending'"
+  )
+  placed = row.required(tx.execute_one<Order>("""
+    insert into {orders} (day, cycle, placed_at, deadline, flows_from, pipeline_dth, storage_dth)
+    values (
+      {day.date}, {window.cycle}, {now}, {window.deadline}, {day.hour_start(window.first_hour)},
+      {ordered.pipeline_dth}, {ordered.storage_dth})
+    returning *
+    """))
+  storage.refuse_overdraft(edit tx)
+  placed
+}
+
+fn save_confirmation(
+  scheduler: Scheduler,
+  edit tx: Tx,
+  id: Id<Orders>,
+  confirmed: Supply,
+) -> Order {
+  updated = row.required(tx.execute_one<Order>("""
+    update {access.orders_for(scheduler)}
+    set status = 'confirmed', confirmed_pipeline_dth = {confirmed.pipeline_dth},
+      confirmed_storage_dth = {confirmed.storage_dth}
+    where id = {id} returning *
+    """))
+  storage.refuse_overdraft(edit tx)
+  updated
+}
+
 // ## Routes
 
 data NextCycle { cycle: Text, deadline: Moment, flows_from: Moment, least: Supply, most: Supply }
@@ -128,17 +168,7 @@ fn place_order(scheduler: Scheduler, edit tx: Tx, day: GasDate, new: NewOrder) -
     fail explain(e)
   }
 
-  orders = access.orders_for(scheduler)
-  tx.execute("update {orders} set status = 'replaced' where day = {day} and status = 'pending'")
-  placed = row.required(tx.execute_one<Order>("""
-    insert into {orders} (day, cycle, placed_at, deadline, flows_from, pipeline_dth, storage_dth)
-    values (
-      {day}, {window.cycle}, {now}, {window.deadline}, {current.day.hour_start(window.first_hour)},
-      {ordered.pipeline_dth}, {ordered.storage_dth})
-    returning *
-    """))
-  storage.refuse_overdraft(edit tx)
-  Created(placed)
+  Created(save_order(scheduler, edit tx, current.day, window, ordered, now))
 }
 
 fn confirm_order(scheduler: Scheduler, edit tx: Tx, id: Id<Orders>, confirmed: Supply) -> Order {
@@ -152,14 +182,7 @@ fn confirm_order(scheduler: Scheduler, edit tx: Tx, id: Id<Orders>, confirmed: S
     fail explain(e)
   }
 
-  updated = row.required(tx.execute_one<Order>("""
-    update {access.orders_for(scheduler)}
-    set status = 'confirmed', confirmed_pipeline_dth = {confirmed.pipeline_dth},
-      confirmed_storage_dth = {confirmed.storage_dth}
-    where id = {id} returning *
-    """))
-  storage.refuse_overdraft(edit tx)
-  updated
+  save_confirmation(scheduler, edit tx, id, confirmed)
 }
 
 fn explain(refusal: Refusal) -> error.Error {

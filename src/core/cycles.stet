@@ -19,6 +19,12 @@ pub data Cycle is Json { name: CycleName, deadline: CycleTime, flows_from: Cycle
 
 // Each cycle has its own name, closes before its gas flows, and follows the one before it.
 pub fn are_in_order(cycles: [Cycle]) -> Bool {
+  claim if result {
+    every at, cycle in cycles {
+      every earlier in 0..at { cycles[earlier].name != cycle.name }
+    }
+  }
+
   for at, cycle in cycles {
     if cycle.flows_from < cycle.deadline { return false }
     for earlier in cycles[..at] {
@@ -61,6 +67,11 @@ pub spec fn is_ahead_of_its_gas(window: Window, day: GasDay) -> Bool {
 // Returns the day's cycle with the next deadline. A deadline has passed from its very moment.
 pub fn open_window(cycles: [Cycle], calendar: Calendar, day: GasDay, now: Moment) -> Window? {
   claim if result is some(window) { now < window.deadline and is_ahead_of_its_gas(window, day) }
+  claim if result is some(window) {
+    any cycle in cycles {
+      cycle.name == window.cycle and not cycle.has_passed(calendar, day.date, now)
+    }
+  }
 
   for cycle in cycles {
     if cycle.window(calendar, day) is some(window) and now < window.deadline { return window }

@@ -31,6 +31,11 @@ pub fn Day.of(
         == current.storage.hourly[..chance.window.first_hour].sum()
   }
 
+  claim if result.chance?.bounds is some(bounds) {
+    bounds.most.pipeline_dth == max(day_terms.max_pipeline_dth, bounds.least.pipeline_dth)
+      and bounds.most.storage_dth == max(day_terms.max_storage_dth, bounds.least.storage_dth)
+  }
+
   Day {
     gas_day: current.day,
     terms: day_terms,

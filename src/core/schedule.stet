@@ -130,6 +130,16 @@ pub fn Schedule.check_order(
         <= max(terms.max_storage_dth, @storage.hourly[..result.first_hour].sum())
   }
 
+  // An order that's past its deadline is never replaced, since its gas may flow.
+  claim if succeeds and @pending is some(order) { now < order.deadline }
+
+  // It accepts whatever `next_chance` offers, which is what recommendations choose from.
+  claim if @next_chance(terms, calendar, now) is some(open)
+      and open.window.cycle == cycle
+      and is_within(ordered, open.bounds) {
+    succeeds
+  }
+
   named = terms.cycles.first_where(each => each.name == cycle) else fail Refusal.unknown_cycle
   if named.has_passed(calendar, @day.date, now) { fail Refusal.deadline_passed }
   if @awaits_confirmation(now) { fail Refusal.awaiting_confirmation }

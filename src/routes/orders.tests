@@ -86,6 +86,25 @@ test "of several orders that are placed at once, the last stands" {
   })
 }
 
+test "when a correction races an order that relies on the old confirmation, only one is taken" {
+  with_station((_, scheduler) => {
+    placed = order(scheduler, monday, "id1", 19_000)
+    expect confirm(scheduler, placed, 1_900).status() == 200
+    move_to("2027-03-01T10:00")
+
+    // By id2's first hour, 400 Dth will have flowed, or 4,000 after the correction.
+    statuses = simulate(only: [], () => {
+      tasks.map_index(2, i => {
+        if i == 0 { return confirm(scheduler, placed, 19_000).status() }
+        order(scheduler, monday, "id2", 400).status()
+      })
+    })
+
+    standing = scheduler.get("/days/{monday}/orders").int_at("confirmed.pipeline_dth")
+    expect statuses == if standing == 19_000 { [200, 409] } else { [409, 201] }
+  })
+}
+
 test "a retry learns that its order was taken, even after the deadline" {
   with_station((_, scheduler) => {
     retrying = scheduler.with_header("idempotency-key", "k")

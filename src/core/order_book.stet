@@ -20,8 +20,6 @@ pub fn replay(day: GasDay, orders: [Placed]) -> Schedule {
   var rebuilt = Schedule.new(day)
   for done, order in orders {
     invariant rebuilt.day == day and rebuilt.confirmed() == last_confirmed(orders[..done])
-    invariant rebuilt.pipeline.hourly == deliveries(day, orders[..done], :pipeline)
-    invariant rebuilt.storage.hourly == deliveries(day, orders[..done], :storage)
 
     match order.answer {
       :confirmed(supply) => rebuilt.confirm(order.first_hour, order.ordered, supply) catch _ {

@@ -8,7 +8,7 @@ SPEC.md is silent on these. Each says what the service does until the owner deci
 - **Is "a change" always one order?** Usually. If one day's order only lowers the cost along with earlier or later days', they're one recommendation, with any orders between them and one cost for all.
 
 ## Rules that must always hold
-1. A revision never changes gas that has already flowed.
+1. A revision never changes gas that has already flowed. So a confirmation can't be corrected once its gas flows, or once a later order follows it.
 2. No order is taken, or recommended, for a deadline that has passed.
 3. Each day's closing imbalance is its opening one plus confirmed supply minus burn, in whole dekatherms, and the next day opens with it.
 4. A recommended change always lowers the projected cost, whether I make it alone or after those listed before it.
@@ -22,7 +22,7 @@ SPEC.md is silent on these. Each says what the service does until the owner deci
 - An order takes effect from the first whole hour at or after its cycle's flow time. What hasn't flowed is spread evenly over the remaining hours, with the odd dekatherms first.
 - A local time that the clocks show twice means the first. One that they skip means an hour later. A zone whose clocks move by other than an hour is refused.
 - A new order replaces the day's pending one until that one's deadline. After it, the confirmation has to be entered before the day gets another order or a recommendation.
-- A confirmation may be anything from what has flowed up to the larger of the order and what stood before. To record a refusal, confirm what stood before. Only a day's latest order can have its confirmation corrected.
+- A confirmation may be anything from what has flowed up to the larger of the order and what stood before. To record a refusal, confirm what stood before. A correction has to be in time by both the server's clock and the database's.
 - An order holds its storage gas from when it's placed. A smaller order frees gas only once it's confirmed. Putting gas into storage doesn't affect the imbalance.
 - Lowering a limit changes no standing order, and an order for just what has flowed is never over the limit.
 - A reading is taken only once its hour has ended. Readings, plans, heat content, prices and the opening imbalance can be corrected at any time, and every later balance follows. No day is ever locked.

@@ -60,13 +60,31 @@ An error has an `error` in words, and often a `code`, a `field` or a `day`. Send
 
 ## What's checked
 **Proved,** of the rules in src/core:
-- An order is accepted only before its cycle's deadline, for hours that haven't begun, and for no less than will have flowed by then. It asks for no further gas beyond the contract's limits.
-- A confirmation leaves each hour before its order's first as it was, and the hours add up to what was confirmed.
+- An order is accepted only before its cycle's deadline, for hours that haven't begun, and for no less than will have flowed by then. It asks for no further gas beyond the contract's limits, and replaces no order that's past its deadline. These rules accept any order in the offered cycle and bounds.
+- A confirmation passes exactly when it's for the day's latest order, its quantities are in bounds, and it isn't a correction of gas that has begun to flow.
+- A confirmation leaves each hour before its order's first as it was, and spreads the rest evenly. A correction changes no hour that has begun. A day's hours add up to its last confirmation.
 - Each closing imbalance is the opening one plus supply minus burn, and is the next day's opening one.
 - Volumes and plans are converted to the nearest dekatherm.
-- A recommended order is for a day with a deadline still to come, and takes back no gas that will have flowed.
-- A penalty is never negative, and a day with no daily or running imbalance has none.
+- Penalties and fees are the amounts that the terms give. A penalty is never negative, and a day with no daily or running imbalance has none.
+- A recommended order is for a day with a deadline still to come, takes back no gas that will have flowed, and asks for no further gas beyond the contract's limits.
+- A recommendation's two costs are those of its own orders, and of all the orders listed so far.
+- All of the recommendations together change no day twice, fit in storage, and cost no more than the cheapest supply that the search found.
 
-**Checked on every call:** a recommendation is only given if it lowers the projected cost, both alone and after those before it. A change that overdraws storage is rolled back. The database also refuses an order that's dated at or after its deadline.
+It's also proved that no route saves an order or a confirmation unless those rules accepted its quantities in the same transaction.
 
-**Only tested:** turning local times into gas days and deadlines; that those rules accept valid input; loading the right orders, readings and terms for the proved rules, and writing the replies; the amounts of penalties and fees; that recommendations fit in storage; roles, races and retries. The search is compared with trying every supply on small cases, but isn't proved to find the cheapest. With 27 years of hourly readings and the largest terms, the slowest request took about a second.
+**The proofs stop** at the SQL, the clock and the time zone. They take as given the rows and the time that a route passes to the rules, and don't see what a statement writes.
+
+**Checked on every call:** a recommendation is only given if it lowers the projected cost, both alone and after those before it.
+
+**Checked by the database,** whichever route or program writes (src/database.stet):
+- Storage is never overdrawn.
+- An order isn't dated at or after its deadline. It's never deleted, and only its answer changes.
+- No confirmation is corrected once its gas has begun to flow, or entered or corrected once a later order follows it.
+
+The database does accept new rows for past days, so that history can be imported.
+
+**Only tested:**
+- Loading and saving the right rows, writing the replies, and turning local times into gas days and deadlines. Drawn histories of orders, cuts, corrections and readings run against a plain model, across both changes of the clocks. After each step the hourly flows, the imbalance and storage have to agree, and only a late first confirmation may have changed an hour that has begun.
+- Roles, races and retries.
+- That the search finds the cheapest supply. It's compared with trying every supply on small cases, and can miss the cheapest where new terms leave a standing order out of bounds.
+- Speed. With 27 years of hourly readings and the largest terms, the slowest request took a little over a second, and an order about a tenth of one.

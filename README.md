@@ -85,6 +85,7 @@ The database does accept new rows for past days, so that history can be imported
 
 **Only tested:**
 - Loading and saving the right rows, writing the replies, and turning local times into gas days and deadlines. Drawn histories of orders, cuts, corrections and readings run against a plain model, across both changes of the clocks. After each step the hourly flows, the imbalance and storage have to agree, and only a late first confirmation may have changed an hour that has begun.
+- That a day with a deadline to come is offered its next cycle, and has its pending order counted.
 - Roles, races and retries.
 - That the search finds the cheapest supply. It's compared with trying every supply on small cases, and can miss the cheapest where new terms leave a standing order out of bounds.
 - Speed. With 27 years of hourly readings and the largest terms, the slowest request took a little over a second, and an order about a tenth of one.

@@ -1,6 +1,7 @@
 import keys
 import tasks
 import server/scenarios { kill, start }
+import ../core/samples { terms_json }
 import ../scenes { confirm, fake_keys, move_to, order, order_and_confirm, with_station }
 
 with scenarios
@@ -51,6 +52,19 @@ test "a new order replaces a pending one, until the deadline" {
     expect order(scheduler, monday, "id2", 3_000).text_at("code") == "awaiting_confirmation"
     expect confirm(scheduler, second, 0).status() == 200
     expect order(scheduler, monday, "id2", 3_000).status() == 201
+  })
+}
+
+test "an order isn't replaced once new terms have closed its cycle" {
+  with_station((_, scheduler) => {
+    placed = order(scheduler, "2027-03-02", "timely", 24_000)
+    expect scheduler.put("/terms/2027-03-02", terms_json.replace("13:00", "11:30")).status() == 204
+
+    move_to("2027-03-01T11:30")
+    expect order(scheduler, "2027-03-02", "timely", 0).text_at("code") == "deadline_passed"
+    refused = order(scheduler, "2027-03-02", "evening", 0)
+    expect refused.status() == 409 and refused.text_at("code") == "awaiting_confirmation"
+    expect confirm(scheduler, placed, 24_000).status() == 200
   })
 }
 

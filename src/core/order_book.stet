@@ -7,7 +7,7 @@ import ./flow
 
 pub type Answer = pending | confirmed(Supply) | replaced
 
-pub data Placed { deadline: Moment, first_hour: Hour, ordered: Supply, answer: Answer }
+pub data Placed { cycle: Text, deadline: Moment, first_hour: Hour, ordered: Supply, answer: Answer }
 
 pub fn replay(day: GasDay, orders: [Placed]) -> Schedule {
   claim result.day == day
@@ -17,6 +17,14 @@ pub fn replay(day: GasDay, orders: [Placed]) -> Schedule {
   // The SQL behind the imbalance and storage relies on this.
   claim result.confirmed() == last_confirmed(orders)
 
+  // The rules for the next order are told of one that's still waiting for its answer.
+  claim if orders.last() is some(last) and last.answer is :pending {
+    result.pending is some(waiting)
+      and waiting.cycle == last.cycle
+      and waiting.deadline == last.deadline
+      and waiting.ordered == last.ordered
+  }
+
   var rebuilt = Schedule.new(day)
   for done, order in orders {
     invariant rebuilt.day == day and rebuilt.confirmed() == last_confirmed(orders[..done])
@@ -25,7 +33,11 @@ pub fn replay(day: GasDay, orders: [Placed]) -> Schedule {
       :confirmed(supply) => rebuilt.confirm(order.first_hour, order.ordered, supply) catch _ {
         panic("a confirmation is checked before it's stored")
       }
-      :pending => rebuilt.pending = Pending { deadline: order.deadline, ordered: order.ordered }
+      :pending => rebuilt.pending = Pending {
+        cycle: order.cycle,
+        deadline: order.deadline,
+        ordered: order.ordered,
+      }
       :replaced => {}
     }
   }

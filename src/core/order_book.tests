@@ -4,6 +4,7 @@ fn tuesday() -> GasDay { central().day(date("2027-03-02")) }
 
 fn placed(first_hour: Hour, dth: Int, answer: Answer) -> Placed {
   Placed {
+    cycle: "from hour {first_hour}",
     deadline: tuesday().hour_start(first_hour) - 4h,
     first_hour,
     ordered: supply(dth),

@@ -36,6 +36,13 @@ pub fn Day.of(
       and bounds.most.storage_dth == max(day_terms.max_storage_dth, bounds.least.storage_dth)
   }
 
+  // No recommendation replaces an order that's past its deadline, by its own terms or by new ones.
+  claim if result.chance is not none and current.pending is some(order) {
+    now < order.deadline and any own in day_terms.cycles {
+      own.name == order.cycle and not own.has_passed(calendar, current.day.date, now)
+    }
+  }
+
   Day {
     gas_day: current.day,
     terms: day_terms,

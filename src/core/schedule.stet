@@ -59,7 +59,7 @@ fn Bounds.enforce(self, supply: Supply) {
 pub data Chance { window: Window, bounds: Bounds }
 
 // An order that the pipeline hasn't answered.
-pub data Pending { deadline: Moment, ordered: Supply }
+pub data Pending { cycle: Text, deadline: Moment, ordered: Supply }
 
 pub type Schedule {
   pub readonly day: GasDay,
@@ -130,8 +130,13 @@ pub fn Schedule.check_order(
         <= max(terms.max_storage_dth, @storage.hourly[..result.first_hour].sum())
   }
 
-  // An order that's past its deadline is never replaced, since its gas may flow.
-  claim if succeeds and @pending is some(order) { now < order.deadline }
+  // An order that's past its deadline is never replaced, since its gas may flow. New terms may have
+  // moved that deadline, so it's judged by them too.
+  claim if succeeds and @pending is some(order) {
+    now < order.deadline and any own in terms.cycles {
+      own.name == order.cycle and not own.has_passed(calendar, @day.date, now)
+    }
+  }
 
   // It accepts whatever `next_chance` offers, which is what recommendations choose from.
   claim if @next_chance(terms, calendar, now) is some(open)

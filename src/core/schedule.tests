@@ -44,7 +44,12 @@ test "the flow can be stopped after the limits are lowered" {
 test "a pending order can be replaced until its deadline, and then has to be answered" {
   var schedule = flowing()
   ordered = supply(30_000, 2_400)
-  schedule.pending = Pending { deadline: moment("2027-03-02T10:00:00-06:00"), ordered }
+  schedule.pending = Pending {
+    cycle: "id1",
+    deadline: moment("2027-03-02T10:00:00-06:00"),
+    ordered,
+  }
+
   expect schedule.try_at("09:59", "id1", ordered) == 5
   expect schedule.try_at("10:00", "id2", ordered) fails :awaiting_confirmation
 }

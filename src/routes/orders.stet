@@ -59,6 +59,7 @@ fn Order.answer(self) -> Answer {
 
 fn book_of(day: GasDay, orders: [Order]) -> List<Placed> {
   orders.map(order => Placed {
+    cycle: order.cycle,
     deadline: order.deadline,
     first_hour: (order.flows_from - day.starts_at) / 1h,
     ordered: order.ordered(),

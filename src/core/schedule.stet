@@ -82,9 +82,12 @@ fn Schedule.flowed_before(self, hour: Hour) -> Supply {
 }
 
 // Once its deadline has passed, an order can't be replaced. Nor can another follow it until it's
-// answered, since nobody knows how much gas will have flowed.
-pub fn Schedule.awaits_confirmation(self, now: Moment) -> Bool {
-  @pending is some(order) and now >= order.deadline
+// answered, since nobody knows how much gas will have flowed. The same goes for an order whose
+// cycle new terms have closed early, or dropped.
+fn Schedule.awaits_confirmation(self, terms: Terms, calendar: Calendar, now: Moment) -> Bool {
+  order = @pending else return false
+  cycle = terms.cycles.first_where(each => each.name == order.cycle) else return true
+  now >= order.deadline or cycle.has_passed(calendar, @day.date, now)
 }
 
 pub fn Schedule.next_chance(self, terms: Terms, calendar: Calendar, now: Moment) -> Chance? {
@@ -92,7 +95,7 @@ pub fn Schedule.next_chance(self, terms: Terms, calendar: Calendar, now: Moment)
     now < chance.window.deadline and cycles.is_ahead_of_its_gas(chance.window, @day)
   }
 
-  if @awaits_confirmation(now) { return none }
+  if @awaits_confirmation(terms, calendar, now) { return none }
   window = try cycles.open_window(terms.cycles, calendar, @day, now)
   least = @flowed_before(window.first_hour)
 
@@ -147,7 +150,7 @@ pub fn Schedule.check_order(
 
   named = terms.cycles.first_where(each => each.name == cycle) else fail Refusal.unknown_cycle
   if named.has_passed(calendar, @day.date, now) { fail Refusal.deadline_passed }
-  if @awaits_confirmation(now) { fail Refusal.awaiting_confirmation }
+  if @awaits_confirmation(terms, calendar, now) { fail Refusal.awaiting_confirmation }
 
   chance = @next_chance(terms, calendar, now) else fail Refusal.cycle_not_open
   if chance.window.cycle != cycle { fail Refusal.cycle_not_open }

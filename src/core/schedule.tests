@@ -54,6 +54,17 @@ test "a pending order can be replaced until its deadline, and then has to be ans
   expect schedule.try_at("10:00", "id2", ordered) fails :awaiting_confirmation
 }
 
+test "a pending order has to be answered once new terms have closed or dropped its cycle" {
+  var schedule = flowing()
+  ordered = supply(30_000, 2_400)
+  for cycle in ["id1", "dropped"] {
+    schedule.pending = Pending { cycle, deadline: moment("2027-03-02T12:00:00-06:00"), ordered }
+    now = moment("2027-03-02T10:00:00-06:00")
+    expect schedule.next_chance(usual_terms(), central(), now) is none
+    expect schedule.try_at("10:00", "id2", ordered) fails :awaiting_confirmation
+  }
+}
+
 test "the pipeline may cut an order or turn it down, but can't add gas or take it back" {
   var schedule = flowing()
   ordered = supply(12_000, 3_000)

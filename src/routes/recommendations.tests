@@ -1,5 +1,6 @@
 import keys
 import server/scenarios { Reply, TestClient }
+import ../core/samples { terms_json }
 import ../scenes {
   add_storage, confirm, enter_heat_content, enter_plan, enter_reading, fake_keys, move_to, order,
   order_and_confirm, with_station,
@@ -112,5 +113,21 @@ test "a day with no plan is never taken for a day with no burn" {
     move_to("2027-03-04T09:00")
     refused = scheduler.get("/recommendations")
     expect refused.text_at("code") == "burn_unknown" and refused.text_at("day") == "2027-03-03"
+  })
+}
+
+test "a cycle that closes a week ahead gets its recommendation in time" {
+  with_station((operator, scheduler) => {
+    weekly = terms_json.replace(`"day": -1, "at": "13:00"`, `"day": -7, "at": "13:00"`)
+    expect scheduler.put("/terms/2027-03-08", weekly).status() == 204
+    _ = enter_plan(operator, "2027-02-28", 0)
+    for day in 1..=7 { _ = enter_plan(operator, "2027-03-0{day}", 0) }
+    _ = enter_plan(operator, "2027-03-08", 100)
+
+    move_to("2027-03-01T12:00")
+    report = scheduler.get("/recommendations")
+    expect report.int_at("recommendations.size") == 1
+    expect report.json_at("recommendations.0.orders.0.order")
+      == `{"cycle":"timely","pipeline_dth":24000,"storage_dth":0}`
   })
 }

@@ -1,9 +1,11 @@
 import keys
 import server/scenarios { Reply, TestClient }
-import ../core/samples { terms_json }
+import ../core/cycles { Cycle, CycleTime, DayOffset }
+import ../core/samples { clock_time, moment, terms_json, usual_terms }
+import ../core/terms as contract_terms { Terms }
 import ../scenes {
   add_storage, confirm, enter_heat_content, enter_plan, enter_reading, fake_keys, move_to, order,
-  order_and_confirm, with_station,
+  order_and_confirm, with_station, contract_json, new_user, set_clock, with_server,
 }
 
 with scenarios
@@ -130,4 +132,64 @@ test "a cycle that closes a week ahead gets its recommendation in time" {
     expect report.json_at("recommendations.0.orders.0.order")
       == `{"cycle":"timely","pipeline_dth":24000,"storage_dth":0}`
   })
+}
+
+type ClockHour = Int where 0 <= it < 24
+type NoticeMinutes = Int where 1 <= it < 24 * 60
+
+// The station is idle until 2027-03-20, which has a single cycle and no gas yet.
+fn with_one_deadline(day_start: ClockHour, deadline: CycleTime, scene: fn(TestClient)) {
+  with_server(() => {
+    (operator, scheduler) = (new_user("olga", "operator"), new_user("sam", "scheduler"))
+    contract = contract_json(0)
+      .replace("America/Chicago", "UTC")
+      .replace("09:00", "{day_start.zero_pad(2)}:00")
+      .replace("02-28", "03-10")
+    expect scheduler.put("/contract", contract).status() == 200
+    only = Terms {
+      ..usual_terms(),
+      cycles: [Cycle { name: "only", deadline, flows_from: deadline }],
+    }
+
+    expect scheduler.put("/terms/2027-03-10", json.encode(only)).status() == 204
+    for day in 10..=20 {
+      expect enter_plan(operator, "2027-03-{day}", if day == 20 { 100 } else { 0 }).status() == 200
+    }
+
+    scene(scheduler)
+  })
+}
+
+fn recommended_days(report: Reply) -> List<Text> {
+  var days = List<Text>()
+  for at in 0..report.int_at("recommendations.size") {
+    listed = "recommendations.{at}.orders"
+    for position in 0..report.int_at("{listed}.size") {
+      days.push(report.text_at("{listed}.{position}.day"))
+    }
+  }
+
+  days
+}
+
+test "wherever the terms put its deadline, a short day is recommended for the 24 hours before it" (
+  day: DayOffset,
+  hour: ClockHour,
+  day_start: ClockHour,
+  notice: NoticeMinutes,
+) {
+  set_time_limit(5m)
+  if day * 24 + hour >= day_start + 24 { return }  // That's after the gas day has ended.
+
+  with_one_deadline(
+    day_start,
+    CycleTime { day, at: clock_time("{hour.zero_pad(2)}:00") },
+    client => {
+      deadline = moment("2027-03-20T00:00:00Z") + 1h * (day * 24 + hour)
+      for ahead in [24h, 1m * notice] {
+        set_clock(deadline - ahead)
+        expect recommended_days(client.get("/recommendations")).has("2027-03-20")
+      }
+    },
+  )
 }

@@ -53,6 +53,10 @@ pub fn Day.of(
   }
 }
 
+pub fn Day.is_due_by(self, time: Moment) -> Bool {
+  @chance is some(chance) and chance.window.deadline <= time
+}
+
 pub fn Day.held_storage(self) -> Dth { max(@confirmed.storage_dth, @expected.storage_dth) }
 
 // This leaves out the fees for intraday changes that are confirmed or past their deadline, since no

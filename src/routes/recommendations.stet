@@ -21,7 +21,12 @@ pub fn add_routes(edit router: http.Router<Text>) {
   router.read("GET /recommendations", show_recommendations)
 }
 
-const max_days_ahead = 7
+// The outlook covers a week, and goes on to any later day whose deadline is within `notice`.
+const usual_days_ahead = 7
+const notice = 24h
+
+// A deadline can be seven dates before its gas day, so no day beyond these has one that soon.
+const max_days_ahead = 11
 
 // The outlook stops before the first day whose burn is unknown, or it would advise canceling the
 // orders of a day that just hasn't been planned yet.
@@ -46,7 +51,10 @@ fn load_outlook(edit tx: Tx, now: Moment) -> Outlook {
     days.push(Day.of(current, day_terms, entry.burn.total(), calendar, now))
   }
 
-  opening = history.balances(station, entries[..end])[first].opening
+  last_due = days.find_last_where(day => day.is_due_by(now + notice)) else 0
+  days.truncate(max(usual_days_ahead, last_due + 1))
+
+  opening = history.balances(station, entries[..first + days.size])[first].opening
   Outlook { opening, available_storage: storage.available_dth(edit tx), days }
 }
 

@@ -126,6 +126,10 @@ test "a cycle that closes a week ahead gets its recommendation in time" {
     for day in 1..=7 { _ = enter_plan(operator, "2027-03-0{day}", 0) }
     _ = enter_plan(operator, "2027-03-08", 100)
 
+    // The day only joins the usual seven when its deadline is near.
+    move_to("2027-02-28T12:59")
+    expect scheduler.get("/recommendations").int_at("days.size") == 7
+
     move_to("2027-03-01T12:00")
     report = scheduler.get("/recommendations")
     expect report.int_at("recommendations.size") == 1

@@ -100,3 +100,12 @@ test "a day with no terms isn't shown as free of penalties" {
     expect scheduler.get("/imbalance").text_at("code") == "no_terms"
   })
 }
+
+test "a statement warns of unknown hours that are behind its opening imbalance" {
+  with_station((operator, _) => {
+    for day in ["2027-02-28", "2027-03-02"] { _ = enter_plan(operator, day, 100) }
+    shown = operator.get("/imbalance?from=2027-03-02&days=1")
+    expect column(shown, "opening_dth") == [-24_000] and column(shown, "unknown_hours") == [0]
+    expect shown.int_at("earlier_unknown_hours") == 24
+  })
+}

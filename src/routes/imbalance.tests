@@ -109,3 +109,34 @@ test "a statement warns of unknown hours that are behind its opening imbalance" 
     expect shown.int_at("earlier_unknown_hours") == 24
   })
 }
+
+type SkippedDays = Int where 0 <= it <= 2
+type FewDays = Int where 1 <= it <= 3
+type FewHours = Int where 0 <= it <= 3
+
+// A day has a plan or not, and readings for its first few hours.
+data DrawnEntries { has_plan: Bool, readings: FewHours }
+
+test "any statement counts every hour whose burn its balances leave out" (
+  entered: [DrawnEntries; 5],
+  start: SkippedDays,
+  days: FewDays,
+) {
+  set_time_limit(5m)
+  with_station((operator, scheduler) => {
+    move_to("2027-03-07T09:00")
+    enter_heat_content(scheduler, "2027-02-28", 1_000)
+    dates = ["2027-02-28", "2027-03-01", "2027-03-02", "2027-03-03", "2027-03-04"]
+    for at, day in entered {
+      if day.has_plan { expect enter_plan(operator, dates[at], 100).status() == 200 }
+      for hour in 1..=day.readings {
+        expect enter_reading(operator, dates[at], hour, 900).status() == 200
+      }
+    }
+
+    unknown = entered.map(day => if day.has_plan { 0 } else { 24 - day.readings })
+    shown = operator.get("/imbalance?from={dates[start]}&days={days}")
+    expect column(shown, "unknown_hours") == unknown[start..start + days]
+    expect shown.int_at("earlier_unknown_hours") == unknown[..start].sum()
+  })
+}

@@ -28,7 +28,7 @@ SPEC.md is silent on these. Each says what the service does until the owner deci
 - A reading is taken only once its hour has ended. Readings, plans, heat content, prices and the opening imbalance can be corrected at any time, and every later balance follows. No day is ever locked.
 - A day's cycles can't change once one of its deadlines has passed. The time zone, the day's start and the first day can't change once there's a plan, a reading or an order.
 - A day's metered and planned burn are each rounded once, with a half going up. A tolerance in percent is rounded down. Dollars keep four places, and aren't rounded.
-- An hour with neither a reading nor a plan adds no burn, and is counted in `unknown_hours`. Recommendations are refused while today or an earlier day has one.
+- Recommendations are refused while today or an earlier day has an unknown hour, which is one with neither a reading nor a plan.
 - Recommendations cover seven days from today, or from the contract's first day if that's later, and go on to any later day whose next deadline is within 24 hours. They stop before the first day with an unknown hour.
 - Among equally cheap choices, orders that needn't change are left alone, and those that do aim for a running imbalance of zero.
 - Gas days are in the years 2000 to 2099. Terms have at most 48 cycles and 12 penalties, and a statement 366 days. src/core/units.stet has each quantity's range. An imbalance past a billion Dth is reported as an error.

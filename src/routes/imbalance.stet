@@ -60,7 +60,10 @@ fn Line.of(entry: Entry, balance: Balance, tariff: [Penalty]) -> Line {
   }
 }
 
-data Statement is Json { days: List<Line> }
+data Statement is Json {
+  earlier_unknown_hours: Int,  // Their burn is missing from the first day's opening imbalance.
+  days: List<Line>,
+}
 
 fn show_imbalance(_: SignedIn<Text>, edit tx: Tx, period: Period) -> Statement {
   station = contract.load(edit tx)
@@ -72,12 +75,13 @@ fn show_imbalance(_: SignedIn<Text>, edit tx: Tx, period: Period) -> Statement {
   entries = history.load(edit tx, station, days_after(first, period.days - 1), :confirmed)
   balances = history.balances(station, entries)
 
+  earlier = entries[..entries.size - period.days]
   var days = List<Line>()
-  for at in entries.size - period.days..entries.size {
+  for at in earlier.size..entries.size {
     days.push(
       Line.of(entries[at], balances[at], terms.load(edit tx, entries[at].day.date).penalties)
     )
   }
 
-  Statement { days }
+  Statement { earlier_unknown_hours: earlier.sum(entry => entry.burn.unknown_hours), days }
 }

@@ -1,5 +1,5 @@
 import keys
-import server/scenarios { Reply, TestClient }
+import server/scenarios { Reply, TestClient, checkpoint, set_peer }
 import ../core/cycles { Cycle, CycleTime, DayOffset }
 import ../core/samples { clock_time, moment, terms_json, usual_terms }
 import ../core/terms as contract_terms { Terms }
@@ -196,4 +196,14 @@ test "wherever the terms put its deadline, a short day is recommended for the 24
       }
     },
   )
+}
+
+test "a deadline that passes while the database is slow isn't recommended" {
+  with_planned_run((_, scheduler) => {
+    set_clock(moment("2027-03-01T12:59:59-06:00"))
+    set_peer("sql", :slow(300ms))
+    report = scheduler.get("/recommendations")
+    expect Moment.from_ms(checkpoint().at) > moment("2027-03-01T13:00:00-06:00")
+    expect report.text_at("recommendations.0.orders.0.order.cycle") == "evening"
+  })
 }

@@ -207,3 +207,24 @@ test "a deadline that passes while the database is slow isn't recommended" {
     expect report.text_at("recommendations.0.orders.0.order.cycle") == "evening"
   })
 }
+
+type DelayMs = Int where 1 <= it <= 400
+type Delays = Int where 0 <= it <= 30
+
+test "however slow the database, a recommended order's deadline is ahead when the reply is sent" (
+  delay_ms: DelayMs,
+  delays_left: Delays,
+  is_day_ahead: Bool,
+) {
+  set_time_limit(5m)
+  with_planned_run((_, scheduler) => {
+    closes_at = if is_day_ahead { "2027-03-01T13:00" } else { "2027-03-02T14:30" }
+    set_clock(moment("{closes_at}:00-06:00") - 1ms * delay_ms * delays_left)
+    set_peer("sql", :slow(1ms * delay_ms))
+    report = scheduler.get("/recommendations")
+
+    // The reply takes a moment to cross the scene's network.
+    sent_at = Moment.from_ms(checkpoint().at) - 20ms
+    expect moment(report.text_at("recommendations.0.orders.0.deadline")) > sent_at
+  })
+}

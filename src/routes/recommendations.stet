@@ -104,8 +104,19 @@ data Report is Json {
   recommendations: List<RecommendationView>,
 }
 
+fn Report.is_in_time(self, now: Moment) -> Bool {
+  @recommendations.all(each => each.orders.all(order => now < order.deadline))
+}
+
+// If one of its deadlines passes while a report is being worked out, that's done again.
 fn show_recommendations(_: SignedIn<Text>, request: http.Request) -> Report {
-  now = Clock.now()
+  loop {
+    report = report_as_of(Clock.now(), request)
+    if report.is_in_time(Clock.now()) { return report }
+  }
+}
+
+fn report_as_of(now: Moment, request: http.Request) -> Report {
   ahead = db.snapshot(tx => load_outlook(edit tx, now))
   found = request.compute(() => advice.recommend(ahead))
   projected = advice.cost_after(ahead, [])

@@ -106,7 +106,7 @@ def check_statement(token, first_day):
 
 def follow_recommendations(scheduler):
     report = timed(scheduler, "GET", "/recommendations")
-    assert len(report["days"]) == 7 and report["recommendations"]
+    assert len(report["days"]) == 9 and report["recommendations"]
     cost = report["projected"]
     for recommendation in report["recommendations"]:
         for each in recommendation["orders"]:
@@ -136,9 +136,11 @@ def check():
     call(scheduler, "PUT", "/heat-content/2000-01-01", {"btu_per_scf": 2000})
     call(scheduler, "POST", "/storage/adjustments", {"dth": 14_000_000})
     fill_past_days()
-    for n in range(7):
-        day = TODAY + datetime.timedelta(days=n)
-        call(scheduler, "PUT", f"/terms/{day}", largest_terms(rng))
+    for n in range(9):
+        day, terms = TODAY + datetime.timedelta(days=n), largest_terms(rng)
+        if n == 8:  # A deadline at the end of today stretches the outlook to this day.
+            terms["cycles"][0]["deadline"] = {"day": -7, "at": f"{DAY_START:%H:%M}"}
+        call(scheduler, "PUT", f"/terms/{day}", terms)
         plan = {"btu_per_kwh": 20_000, "hourly_mwh": [10_000] * 24}
         call(operator, "PUT", f"/days/{day}/plan", plan)
 

@@ -2,10 +2,15 @@
 
 ## Open questions
 SPEC.md is silent on these. Each says what the service does until the owner decides.
-- **What is in "the projected cost"?** Penalties, storage withdrawal fees and fees for changing an order. The price of gas is left out, since what's burned is paid for whichever day it's ordered on.
+- **What is in "the projected cost"?** Penalties, storage withdrawal fees and fees for changing an order that can still be avoided. The price of gas is left out, since what's burned is paid for whichever day it's ordered on.
 - **May the pipeline's confirmation be entered after its gas has begun to flow?** Yes, once. The order was placed in time, and the confirmation only records what the pipeline did from that order's first hour. It can't be corrected after that hour has begun, so a typing mistake that's found later stays in the books.
 - **Does an order count before it's confirmed?** Not in the imbalance. Recommendations assume that it will be confirmed in full, or they would ask for the same gas twice.
 - **Is "a change" always one order?** Usually. If one day's order only lowers the cost along with earlier or later days', they're one recommendation, with any orders between them and one cost for all.
+- **Must recommendations reach the very lowest cost?** They can miss it after a limit is lowered below standing orders. Of 300 drawn cases of that, 18 missed some of the saving, by up to $20,400, and 2 of those got no recommendation. An exact answer takes up to 128 searches for a week, where there's now one.
+- **Should a report say that a day is waiting for a confirmation?** It doesn't. The day just gets no recommendation, so its next deadline can pass unnoticed. It could list such days.
+- **Do new terms change the hour from which a standing order flows?** No. To take a new flow time, the order has to be placed again before its deadline.
+- **Will history be imported by SQL?** The database allows for it, so a program that writes to it can add an order for gas that has flowed, and a wrong one can't be deleted. If not, the database could refuse every new order whose gas has begun.
+- **Should admins be able to list and close accounts?** They can't. Access is ended by replacing the account's token, which takes its id. So an account that was added with a leaked `ADMIN_TOKEN` outlasts a change of that setting.
 
 ## Rules that must always hold
 1. A revision never changes gas that has already flowed. So a confirmation can't be corrected once its gas flows, or once a later order follows it.
@@ -23,7 +28,7 @@ SPEC.md is silent on these. Each says what the service does until the owner deci
 - A local time that the clocks show twice means the first. One that they skip means an hour later. A zone whose clocks move by other than an hour is refused.
 - A new order replaces the day's pending one until that one's deadline, or until new terms close its cycle earlier or drop it. After that, the confirmation has to be entered before the day gets another order or a recommendation.
 - A confirmation may be anything from what has flowed up to the larger of the order and what stood before. To record a refusal, confirm what stood before. A correction has to be in time by both the server's clock and the database's.
-- An order holds its storage gas from when it's placed. A smaller order frees gas only once it's confirmed. Putting gas into storage doesn't affect the imbalance.
+- An order holds its storage gas from when it's placed. Gas that's been confirmed is only freed once a smaller order is confirmed. Putting gas into storage doesn't affect the imbalance.
 - Lowering a limit changes no standing order, and an order for just what has flowed is never over the limit.
 - A reading is taken only once its hour has ended. Readings, plans, heat content, prices and the opening imbalance can be corrected at any time, and every later balance follows. No day is ever locked.
 - A day's cycles can't change once one of its deadlines has passed. The time zone, the day's start and the first day can't change once there's a plan, a reading or an order.

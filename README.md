@@ -37,7 +37,7 @@ Energy is in whole dekatherms (Dth), and volume in thousands of standard cubic f
 | Write | Who | Body | Read it back |
 |-|-|-|-|
 | `POST /accounts` | admin | `name`, `role` | |
-| `POST /accounts/:id/token` | admin | None. It ends the account's last token | |
+| `POST /accounts/:id/token` | admin | None. It ends the last token that it gave that account, but never `ADMIN_TOKEN` | |
 | `PUT /contract` | scheduler | As above | `GET /contract` |
 | `PUT /terms/:day` | scheduler | See below. They hold from that day on | `GET /terms/:day` |
 | `PUT /heat-content/:day` | scheduler | `btu_per_scf`, from that day on | `GET /heat-content/:day` |
@@ -60,13 +60,13 @@ An error has an `error` in words, and often a `code`, a `field` or a `day`. Send
 
 ## What's checked
 **Proved,** of the rules in src/core:
-- An order is accepted only before its cycle's deadline, for hours that haven't begun, and for no less than will have flowed by then. It asks for no further gas beyond the contract's limits, and replaces no order that's past its deadline. These rules accept any order in the offered cycle and bounds.
+- An order is accepted only before its cycle's deadline, for hours that haven't begun, and for no less than will have flowed by then. It asks for no further gas beyond the contract's limits, and replaces no order that's past its deadline, even if new terms have moved that. These rules accept any order in the offered cycle and bounds.
 - A confirmation passes exactly when it's for the day's latest order, its quantities are in bounds, and it isn't a correction of gas that has begun to flow.
 - A confirmation leaves each hour before its order's first as it was, and spreads the rest evenly. A correction changes no hour that has begun. A day's hours add up to its last confirmation.
 - Each closing imbalance is the opening one plus supply minus burn, and is the next day's opening one.
 - Volumes and plans are converted to the nearest dekatherm.
-- Penalties and fees are the amounts that the terms give. A penalty is never negative, and a day with no daily or running imbalance has none.
-- A recommended order is for a day with a deadline still to come, takes back no gas that will have flowed, and asks for no further gas beyond the contract's limits.
+- Penalties and fees are the amounts that the terms give, leaving out intraday fees that can no longer be avoided. A penalty is never negative, and a day with no daily or running imbalance has none.
+- A recommended order is for a day with a deadline still to come, replaces no order that's past its deadline, takes back no gas that will have flowed, and asks for no further gas beyond the contract's limits.
 - A recommendation's two costs are those of its own orders, and of all the orders listed so far.
 - All of the recommendations together change no day twice, fit in storage, and cost no more than the cheapest supply that the search found.
 
@@ -74,18 +74,19 @@ It's also proved that no route saves an order or a confirmation unless those rul
 
 **The proofs stop** at the SQL, the clock and the time zone. They take as given the rows and the time that a route passes to the rules, and don't see what a statement writes.
 
-**Checked on every call:** a recommendation is only given if it lowers the projected cost, both alone and after those before it.
+**Checked on every call:** a recommendation is only given if it lowers the projected cost, both alone and after those before it, and if its deadlines are still ahead once it's been worked out.
 
 **Checked by the database,** whichever route or program writes (src/database.stet):
 - Storage is never overdrawn.
 - An order isn't dated at or after its deadline. It's never deleted, and only its answer changes.
 - No confirmation is corrected once its gas has begun to flow, or entered or corrected once a later order follows it.
 
-The database does accept new rows for past days, so that history can be imported.
+The database does accept new order rows for hours that have begun, so that history can be imported, and doesn't check them against the gas that has flowed. One that takes gas back makes that day's orders unreadable, and recommendations too while they cover the day.
 
 **Only tested:**
-- Loading and saving the right rows, writing the replies, and turning local times into gas days and deadlines. Drawn histories of orders, cuts, corrections and readings run against a plain model, across both changes of the clocks. After each step the hourly flows, the imbalance and storage have to agree, and only a late first confirmation may have changed an hour that has begun.
-- That a day with a deadline to come is offered its next cycle, and has its pending order counted.
+- Loading and saving the right rows, writing the replies, and turning local times into gas days, deadlines and the hour from which an order flows. Drawn histories of orders, cuts, corrections and readings run against a plain model, across both changes of the clocks. After each step the hourly flows, the imbalance and storage have to agree, and only a late first confirmation may have changed an hour that has begun.
+- That a day with a deadline to come is offered its next cycle, and has its pending order counted. That recommendations cover a day for at least the 24 hours before its deadline, if its burn and the earlier days' is known.
+- That a statement counts every unknown hour behind its balances.
 - Roles, races and retries.
-- That the search finds the cheapest supply. It's compared with trying every supply on small cases, and can miss the cheapest where new terms leave a standing order out of bounds.
-- Speed. With 27 years of hourly readings and the largest terms, the slowest request took a little over a second, and an order about a tenth of one.
+- That the search finds the cheapest supply, or any saving at all. It's compared with trying every supply on small cases, and can miss the cheapest where new terms leave a standing order out of bounds.
+- Speed. With 27 years of hourly readings and the largest terms, the slowest request took about a second and a half, and an order about a tenth of one.

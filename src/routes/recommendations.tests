@@ -228,3 +228,13 @@ test "however slow the database, a recommended order's deadline is ahead when th
     expect moment(report.text_at("recommendations.0.orders.0.deadline")) > sent_at
   })
 }
+
+test "a replacement is due by the pending order's deadline, though new terms close its cycle later" {
+  with_planned_run((_, scheduler) => {
+    placed = order(scheduler, tuesday, "timely", 10_000)
+    expect scheduler.put("/terms/{tuesday}", terms_json.replace("13:00", "15:00")).status() == 204
+
+    report = scheduler.get("/recommendations")
+    expect report.text_at("recommendations.0.orders.0.deadline") == placed.text_at("deadline")
+  })
+}

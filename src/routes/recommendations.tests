@@ -238,3 +238,37 @@ test "a replacement is due by the pending order's deadline, though new terms clo
     expect report.text_at("recommendations.0.orders.0.deadline") == placed.text_at("deadline")
   })
 }
+
+// These are after the scene begins, and before the evening cycle closes.
+type TimelyHour = Int where 4 <= it < 18
+type Standing = no_order | pending | confirmed
+
+fn close_timely_at(scheduler: TestClient, hour: TimelyHour) {
+  moved = terms_json.replace("13:00", "{hour.zero_pad(2)}:00")
+  expect scheduler.put("/terms/{tuesday}", moved).status() == 204
+}
+
+test "a recommended order is taken until the deadline that's shown, and no longer" (
+  old_hour: TimelyHour,
+  new_hour: TimelyHour,
+  standing: Standing,
+  is_late: Bool,
+) {
+  set_time_limit(5m)
+  with_planned_run((_, scheduler) => {
+    close_timely_at(scheduler, old_hour)
+    match standing {
+      :no_order => {}
+      :pending => expect order(scheduler, tuesday, "timely", 10_000).status() == 201
+      :confirmed => order_and_confirm(scheduler, tuesday, "timely", 10_000)
+    }
+
+    close_timely_at(scheduler, new_hour)
+    report = scheduler.get("/recommendations")
+    shown = report.text_at("recommendations.0.orders.0.deadline")
+    expect scheduler.get("/days/{tuesday}/orders").text_at("next.deadline") == shown
+
+    set_clock(moment(shown) - if is_late { 0s } else { 1s })
+    expect follow_first(scheduler, report).status() == if is_late { 409 } else { 201 }
+  })
+}

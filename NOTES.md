@@ -26,7 +26,7 @@ SPEC.md is silent on these. Each says what the service does until the owner deci
 - Only a day's next cycle takes orders. A deadline has passed from its very moment.
 - An order takes effect from the first whole hour at or after its cycle's flow time. What hasn't flowed is spread evenly over the remaining hours, with the odd dekatherms first.
 - A local time that the clocks show twice means the first. One that they skip means an hour later. A zone whose clocks move by other than an hour is refused.
-- A new order replaces the day's pending one until that one's deadline, or until new terms close its cycle earlier or drop it. After that, the confirmation has to be entered before the day gets another order or a recommendation.
+- A new order replaces the day's pending one until that one's deadline, or until new terms close its cycle earlier or drop it. After that, the confirmation has to be entered before the day gets another order or a recommendation. So if new terms close the cycle later, the deadline that's shown for the day is still the pending order's.
 - A confirmation may be anything from what has flowed up to the larger of the order and what stood before. To record a refusal, confirm what stood before. A correction has to be in time by both the server's clock and the database's.
 - An order holds its storage gas from when it's placed. Gas that's been confirmed is only freed once a smaller order is confirmed. Putting gas into storage doesn't affect the imbalance.
 - Lowering a limit changes no standing order, and an order for just what has flowed is never over the limit.

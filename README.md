@@ -86,6 +86,7 @@ The database does accept new order rows for hours that have begun, so that histo
 **Only tested:**
 - Loading and saving the right rows, writing the replies, and turning local times into gas days, deadlines and the hour from which an order flows. Drawn histories of orders, cuts, corrections and readings run against a plain model, across both changes of the clocks. After each step the hourly flows, the imbalance and storage have to agree, and only a late first confirmation may have changed an hour that has begun.
 - That a day with a deadline to come is offered its next cycle, and has its pending order counted. That recommendations cover a day for at least the 24 hours before its deadline, if its burn and the earlier days' is known.
+- That a recommended order is taken right up to the deadline that's shown.
 - That a statement counts every unknown hour behind its balances.
 - Roles, races and retries.
 - That the search finds the cheapest supply, or any saving at all. It's compared with trying every supply on small cases, and can miss the cheapest where new terms leave a standing order out of bounds.

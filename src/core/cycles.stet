@@ -11,7 +11,7 @@ pub type DayOffset = Int where -7 <= it <= 1
 pub data CycleTime { day: DayOffset, at: TimeOfDay }
 pub CycleTime is Ordered
 
-fn CycleTime.on(self, calendar: Calendar, date: Date) -> Moment {
+pub fn CycleTime.on(self, calendar: Calendar, date: Date) -> Moment {
   calendar.moment(days_after(date, @day), @at)
 }
 

@@ -23,7 +23,7 @@ pub fn Day.of(
   now: Moment,
 ) -> Day {
   claim if result.chance is some(chance) {
-    now < chance.window.deadline
+    now < chance.deadline <= chance.window.deadline
       and now < result.gas_day.hour_start(chance.window.first_hour)
       and chance.bounds.least.pipeline_dth
         == current.pipeline.hourly[..chance.window.first_hour].sum()
@@ -54,7 +54,7 @@ pub fn Day.of(
 }
 
 pub fn Day.is_due_by(self, time: Moment) -> Bool {
-  @chance is some(chance) and chance.window.deadline <= time
+  @chance is some(chance) and chance.deadline <= time
 }
 
 pub fn Day.held_storage(self) -> Dth { max(@confirmed.storage_dth, @expected.storage_dth) }

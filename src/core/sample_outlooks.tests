@@ -76,7 +76,11 @@ fn DrawnDay.day(self, at: Int, scale: Int) -> Day {
     burn: (@burn.0 * 3 + @burn.1) * scale,
     confirmed: supply(@confirmed.0 * scale, @confirmed.1 * scale),
     expected,
-    chance: if @first_hour < 3 { Chance { window, bounds } } else { none },
+    chance: if @first_hour < 3 {
+      Chance { window, deadline: window.deadline, bounds }
+    } else {
+      none
+    },
   }
 }
 

@@ -55,11 +55,18 @@ fn Bounds.enforce(self, supply: Supply) {
   if not supply.fits_in(@most) { fail Refusal.over_limit(@most) }
 }
 
-// What may be ordered before the day's next deadline.
-pub data Chance { window: Window, bounds: Bounds }
+// What may be ordered before the day's next deadline. That's the window's, unless new terms have
+// moved it past the deadline of the pending order that would be replaced.
+pub data Chance { window: Window, deadline: Moment, bounds: Bounds }
 
 // An order that the pipeline hasn't answered.
 pub data Pending { cycle: Text, deadline: Moment, ordered: Supply }
+
+// New terms may have closed the order's cycle early. This returns none if they've dropped it.
+fn Pending.replaceable_until(self, terms: Terms, calendar: Calendar, day: GasDay) -> Moment? {
+  cycle = try terms.cycles.first_where(each => each.name == @cycle)
+  min(@deadline, cycle.deadline.on(calendar, day.date))
+}
 
 pub type Schedule {
   pub readonly day: GasDay,
@@ -82,26 +89,31 @@ fn Schedule.flowed_before(self, hour: Hour) -> Supply {
 }
 
 // Once its deadline has passed, an order can't be replaced. Nor can another follow it until it's
-// answered, since nobody knows how much gas will have flowed. The same goes for an order whose
-// cycle new terms have closed early, or dropped.
+// answered, since nobody knows how much gas will have flowed.
 fn Schedule.awaits_confirmation(self, terms: Terms, calendar: Calendar, now: Moment) -> Bool {
   order = @pending else return false
-  cycle = terms.cycles.first_where(each => each.name == order.cycle) else return true
-  now >= order.deadline or cycle.has_passed(calendar, @day.date, now)
+  deadline = order.replaceable_until(terms, calendar, @day) else return true
+  now >= deadline
 }
 
 pub fn Schedule.next_chance(self, terms: Terms, calendar: Calendar, now: Moment) -> Chance? {
   claim if result is some(chance) {
-    now < chance.window.deadline and cycles.is_ahead_of_its_gas(chance.window, @day)
+    now < chance.deadline <= chance.window.deadline
+      and cycles.is_ahead_of_its_gas(chance.window, @day)
   }
 
-  if @awaits_confirmation(terms, calendar, now) { return none }
   window = try cycles.open_window(terms.cycles, calendar, @day, now)
-  least = @flowed_before(window.first_hour)
+  var deadline = window.deadline
+  if @pending is some(order) {
+    deadline = min(deadline, try order.replaceable_until(terms, calendar, @day))
+  }
+
+  if now >= deadline { return none }
 
   // If the limits were lowered during the day, an order can still stop the flow.
+  least = @flowed_before(window.first_hour)
   limits = Supply { pipeline_dth: terms.max_pipeline_dth, storage_dth: terms.max_storage_dth }
-  Chance { window, bounds: Bounds { least, most: limits.at_least(least) } }
+  Chance { window, deadline, bounds: Bounds { least, most: limits.at_least(least) } }
 }
 
 // Returns the order's window. The order names its cycle, so that one that arrives a second late is

@@ -124,7 +124,7 @@ data NextCycle { cycle: Text, deadline: Moment, flows_from: Moment, least: Suppl
 fn NextCycle.of(chance: Chance, day: GasDay) -> NextCycle {
   NextCycle {
     cycle: chance.window.cycle,
-    deadline: chance.window.deadline,
+    deadline: chance.deadline,
     flows_from: day.hour_start(chance.window.first_hour),
     least: chance.bounds.least,
     most: chance.bounds.most,

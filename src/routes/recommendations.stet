@@ -62,13 +62,13 @@ data OrderView { day: Date, deadline: Moment, replaces: Supply, order: NewOrder 
 
 fn OrderView.of(revision: Revision, ahead: Outlook) -> OrderView {
   day = ahead.days[revision.at]
-  window = day.chance?.window else panic("only a day with a cycle left is revised")
+  chance = day.chance else panic("only a day with a cycle left is revised")
   OrderView {
     day: day.gas_day.date,
-    deadline: window.deadline,
+    deadline: chance.deadline,
     replaces: day.expected,
     order: NewOrder {
-      cycle: window.cycle,
+      cycle: chance.window.cycle,
       pipeline_dth: revision.supply.pipeline_dth,
       storage_dth: revision.supply.storage_dth,
     },

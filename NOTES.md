@@ -8,6 +8,7 @@ SPEC.md is silent on these. Each says what the service does until the owner deci
 - **Is "a change" always one order?** Usually. If one day's order only lowers the cost along with earlier or later days', they're one recommendation, with any orders between them and one cost for all.
 - **Must recommendations reach the very lowest cost?** They can miss it after a limit is lowered below standing orders. Of 300 drawn cases of that, 18 missed some of the saving, by up to $20,400, and 2 of those got no recommendation. An exact answer takes up to 128 searches for a week, where there's now one.
 - **Should a report say that a day is waiting for a confirmation?** It doesn't. The day just gets no recommendation, so its next deadline can pass unnoticed. It could list such days.
+- **Should anyone be alerted as a deadline nears?** Nobody is. A scheduler, or a program of theirs, has to ask for recommendations. The service could send them by mail or a webhook.
 - **Do new terms change the hour from which a standing order flows?** No. To take a new flow time, the order has to be placed again before its deadline.
 - **Will history be imported by SQL?** The database allows for it, so a program that writes to it can add an order for gas that has flowed, and a wrong one can't be deleted. If not, the database could refuse every new order whose gas has begun.
 - **Should admins be able to list and close accounts?** They can't. Access is ended by replacing the account's token, which takes its id. So an account that was added with a leaked `ADMIN_TOKEN` outlasts a change of that setting.

@@ -50,7 +50,7 @@ Energy is in whole dekatherms (Dth), and volume in thousands of standard cubic f
 - **`GET /imbalance?from=DAY&days=7`** gives each day's opening imbalance, confirmed supply, burn, closing imbalance and penalty, from today by default. An hour's burn comes from its reading, or else from the plan. An hour with neither adds none, and is counted in its day's `unknown_hours`, or in `earlier_unknown_hours` if it's before the first day shown. Unless those are 0, the later balances may be too high.
 - **`GET /recommendations`** gives each change's `orders`, ready to post, and the penalties and fees `without_change` and `with_change`. `with_earlier_changes` is the cost if those listed before it are made too.
 
-An error has an `error` in words, and often a `code`, a `field` or a `day`. Send an `Idempotency-Key` header to retry a POST safely. `/healthz` is a readiness check.
+An error has an `error` in words, and often a `code`, a `field` or a `day`. Send an `Idempotency-Key` header to retry a POST safely. `/healthz` is a readiness check, which doesn't ask the database.
 
 ### Terms
 - `cycles` each have a `deadline` and a `flows_from`. Both are local times, on the calendar date that's `day` days from the gas day's.
@@ -81,7 +81,7 @@ It's also proved that no route saves an order or a confirmation unless those rul
 - An order isn't dated at or after its deadline. It's never deleted, and only its answer changes.
 - No confirmation is corrected once its gas has begun to flow, or entered or corrected once a later order follows it.
 
-The database does accept new order rows for hours that have begun, so that history can be imported, and doesn't check them against the gas that has flowed. One that takes gas back makes that day's orders unreadable, and recommendations too while they cover the day.
+The database does accept new order rows for hours that have begun, so that history can be imported, and doesn't check them against the gas that has flowed. One that takes gas back makes that day's orders unreadable, and recommendations too, from ten days before it until it ends.
 
 **Only tested:**
 - Loading and saving the right rows, writing the replies, and turning local times into gas days, deadlines and the hour from which an order flows. Drawn histories of orders, cuts, corrections and readings run against a plain model, across both changes of the clocks. After each step the hourly flows, the imbalance and storage have to agree, and only a late first confirmation may have changed an hour that has begun.
@@ -90,4 +90,4 @@ The database does accept new order rows for hours that have begun, so that histo
 - That a statement counts every unknown hour behind its balances.
 - Roles, races and retries.
 - That the search finds the cheapest supply, or any saving at all. It's compared with trying every supply on small cases, and can miss the cheapest where new terms leave a standing order out of bounds.
-- Speed. With 27 years of hourly readings and the largest terms, the slowest request took about a second and a half, and an order about a tenth of one.
+- Speed. With 27 years of hourly readings and the largest terms, recommendations took about a second and a half, and an order about a tenth of one. Of 72 drawn sets of terms that needed storage every day, the slowest took over four seconds on a busy machine.

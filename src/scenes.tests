@@ -50,6 +50,24 @@ pub fn with_station(scene: fn(TestClient, TestClient)) {
   })
 }
 
+// The same for README.md's station, whose first day is 2040-01-16. It's 09:00 on the day before.
+pub fn with_readme_station(scene: fn(TestClient, TestClient)) {
+  with_server(() => {
+    move_to("2040-01-15T09:00")
+    (operator, scheduler) = (new_user("Olga", "operator"), new_user("Sam", "scheduler"))
+    contract = contract_json(0).replace("2027-02-28", "2040-01-16")
+    expect scheduler.put("/contract", contract).status() == 200
+    expect scheduler.put("/terms/2040-01-16", terms_json).status() == 204
+    scene(operator, scheduler)
+  })
+}
+
+// README.md's plan, which burns 33,600 Dth at 200 MWh an hour.
+pub fn enter_readme_plan(operator: TestClient, day: Str, mwh: Int = 200) {
+  body = json.object().put("btu_per_kwh", 7_000).put("hourly_mwh", List.filled(24, mwh))
+  expect operator.put("/days/{day}/plan", body.finish()).status() == 200
+}
+
 // At this heat rate, each MWh burns 10 Dth.
 pub fn enter_plan(operator: TestClient, day: Str, mwh: Int, hours: Size = 24) -> Reply {
   body = json.object().put("btu_per_kwh", 10_000).put("hourly_mwh", List.filled(hours, mwh))

@@ -6,6 +6,7 @@ import ../core/terms as contract_terms { Terms }
 import ../scenes {
   add_storage, confirm, enter_heat_content, enter_plan, enter_reading, fake_keys, move_to, order,
   order_and_confirm, with_station, contract_json, new_user, set_clock, with_server,
+  enter_readme_plan, with_readme_station,
 }
 
 with scenarios
@@ -270,5 +271,50 @@ test "a recommended order is taken until the deadline that's shown, and no longe
 
     set_clock(moment(shown) - if is_late { 0s } else { 1s })
     expect follow_first(scheduler, report).status() == if is_late { 409 } else { 201 }
+  })
+}
+
+// ## Days that wait for a confirmation
+
+test "a day whose order is past its deadline is listed as waiting, until that's confirmed" {
+  with_readme_station((operator, scheduler) => {
+    enter_readme_plan(operator, "2040-01-16")
+    placed = order(scheduler, "2040-01-16", "timely", 33_600)
+    enter_readme_plan(operator, "2040-01-16", 250)
+
+    move_to("2040-01-15T12:59")
+    in_time = scheduler.get("/recommendations")
+    expect in_time.json_at("recommendations.0.orders.0.order")
+      == `{"cycle":"timely","pipeline_dth":42000,"storage_dth":0}`
+    expect in_time.json_at("recommendations.0.saving_usd") == "31800.0000"
+
+    move_to("2040-01-15T13:00")
+    stuck = scheduler.get("/recommendations")
+    expect stuck.int_at("recommendations.size") == 0
+    expect stuck.json_at("waiting")
+      == `[{"day":"2040-01-16","order_id":1,"next_deadline":"2040-01-16T00:00:00Z"}]`
+
+    expect confirm(scheduler, placed, 33_600).status() == 200
+    answered = scheduler.get("/recommendations")
+    expect answered.json_at("recommendations.0.orders.0.order")
+      == `{"cycle":"evening","pipeline_dth":42000,"storage_dth":0}`
+    expect answered.json_at("recommendations.0.saving_usd") == "31800.0000"
+    expect in_time.json_at("waiting") == "[]" and answered.json_at("waiting") == "[]"
+  })
+}
+
+test "waiting days are listed earliest first, and a past one has no deadline" {
+  with_readme_station((operator, scheduler) => {
+    for day in ["2040-01-17", "2040-01-16"] {
+      enter_readme_plan(operator, day)
+      expect order(scheduler, day, "timely", 33_600).status() == 201
+    }
+
+    move_to("2040-01-17T09:30")
+    report = scheduler.get("/recommendations")
+    expect report.int_at("waiting.size") == 2
+    expect report.json_at("waiting.0") == `{"day":"2040-01-16","order_id":2}`
+    expect report.json_at("waiting.1")
+      == `{"day":"2040-01-17","order_id":1,"next_deadline":"2040-01-17T16:00:00Z"}`
   })
 }

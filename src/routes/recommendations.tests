@@ -318,3 +318,92 @@ test "waiting days are listed earliest first, and a past one has no deadline" {
       == `{"day":"2040-01-17","order_id":1,"next_deadline":"2040-01-17T16:00:00Z"}`
   })
 }
+
+type NewTerms = same | closes_earlier | closes_later | renames_it | flows_too_late
+
+// Each changes the timely cycle. The last leaves no cycle with an hour of the day to flow in.
+fn NewTerms.json(self) -> Text {
+  match self {
+    :same => terms_json
+    :closes_earlier => terms_json.replace("13:00", "11:00")
+    :closes_later => terms_json.replace("13:00", "15:00")
+    :renames_it => terms_json.replace("timely", "early")
+    :flows_too_late => terms_json.replace(`"flows_from": {"day": 0`, `"flows_from": {"day": 1`)
+  }
+}
+
+data DrawnOrder { is_pending: Bool, then: NewTerms }
+type HoursOn = Int where 0 <= it <= 72
+
+data Listed is json.Json { day: Text, order_id: Int, next_deadline: Moment? }
+data Next is json.Json { deadline: Moment }
+data Offered is json.Json { next: Next? }
+
+// This finds which days wait by trying to replace each order, and their deadlines by confirming it.
+test "a report lists just the orders that can't be replaced, with the deadlines that then open" (
+  drawn: [DrawnOrder; 3],
+  hours: HoursOn,
+  is_minute_short: Bool,
+) {
+  set_time_limit(5m)
+  with_planned_run((operator, scheduler) => {
+    for day in ["2027-03-03", "2027-03-04"] { _ = enter_plan(operator, day, 100) }
+
+    // The last has no plan, and is far beyond the outlook.
+    days = [tuesday, "2027-03-03", "2027-06-01"]
+    var placed = List<Reply>()
+    for at, day in reverse days {
+      placed.insert(0, order(scheduler, day, "timely", 10_000))
+      if not drawn[at].is_pending { expect confirm(scheduler, placed[0], 10_000).status() == 200 }
+      expect scheduler.put("/terms/{day}", drawn[at].then.json()).status() == 204
+    }
+
+    set_clock(
+      moment("2027-03-01T10:00:00-06:00") + 1h * hours - if is_minute_short { 1m } else { 0m }
+    )
+    report = scheduler.get("/recommendations")
+
+    var waiting = List<Listed>()
+    for at, day in days {
+      cycles = json.decode<Terms>(drawn[at].then.json()).cycles
+      if not drawn[at].is_pending
+          or cycles.any(cycle => order(scheduler, day, cycle.name, 10_000).status() == 201) {
+        continue
+      }
+
+      expect confirm(scheduler, placed[at], 10_000).status() == 200
+      offered = json.decode<Offered>(scheduler.get("/days/{day}/orders").body).next
+      waiting.push(Listed {
+        day,
+        order_id: placed[at].int_at("id"),
+        next_deadline: offered?.deadline,
+      })
+    }
+
+    expect json.decode<List<Listed>>(report.json_at("waiting")) == waiting
+  })
+}
+
+// Nothing is recommended here, so only the pending order can make the report stale.
+test "however slow the database, a report's waiting days are right when the reply is sent" (
+  delay_ms: DelayMs,
+  delays_left: Delays,
+  is_evening: Bool,
+) {
+  set_time_limit(5m)
+  with_planned_run((_, scheduler) => {
+    expect order(scheduler, tuesday, "timely", 24_000).status() == 201
+    closes_at =
+      moment(if is_evening { "2027-03-01T18:00:00-06:00" } else { "2027-03-01T13:00:00-06:00" })
+    set_clock(closes_at - 1ms * delay_ms * delays_left)
+    set_peer("sql", :slow(1ms * delay_ms))
+    report = scheduler.get("/recommendations")
+
+    sent_at = Moment.from_ms(checkpoint().at) - 52ms
+    if report.int_at("waiting.size") == 0 {
+      expect sent_at < moment("2027-03-01T13:00:00-06:00")
+    } else {
+      expect sent_at < moment(report.text_at("waiting.0.next_deadline"))
+    }
+  })
+}

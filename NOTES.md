@@ -7,7 +7,6 @@ SPEC.md is silent on these. Each says what the service does until the owner deci
 - **Does an order count before it's confirmed?** Not in the imbalance. Recommendations assume that it will be confirmed in full, or they would ask for the same gas twice.
 - **Is "a change" always one order?** Usually. If one day's order only lowers the cost along with earlier or later days', they're one recommendation, with any orders between them and one cost for all.
 - **Must recommendations reach the very lowest cost?** They can miss it after a limit is lowered below standing orders. Of 300 drawn cases of that, 18 missed some of the saving, by up to $20,400, and 2 of those got no recommendation. An exact answer takes up to 128 searches for a week, where there's now one.
-- **Should a report say that a day is waiting for a confirmation?** It doesn't. The day just gets no recommendation, so its next deadline can pass unnoticed. It could list such days.
 - **Should anyone be alerted as a deadline nears?** Nobody is. A scheduler, or a program of theirs, has to ask for recommendations. The service could send them by mail or a webhook.
 - **Do new terms change the hour from which a standing order flows?** No. To take a new flow time, the order has to be placed again before its deadline.
 - **Will history be imported by SQL?** The database allows for it, so a program that writes to it can add an order for gas that has flowed, and a wrong one can't be deleted. If not, the database could refuse every new order whose gas has begun.
@@ -21,6 +20,7 @@ SPEC.md is silent on these. Each says what the service does until the owner deci
 5. Following all of the recommendations saves as much as the search found.
 6. We never order more than the contract allows, or withdraw gas that isn't in storage.
 7. Only operators enter plans and readings, and only schedulers enter orders, heat content and contract terms.
+8. A report never passes over a day that's waiting for a confirmation without listing it.
 
 ## Other rules
 - One database holds one station, with one meter and one pipeline contract.
@@ -36,5 +36,6 @@ SPEC.md is silent on these. Each says what the service does until the owner deci
 - A day's metered and planned burn are each rounded once, with a half going up. A tolerance in percent is rounded down. Dollars keep four places, and aren't rounded.
 - Recommendations are refused while today or an earlier day has an unknown hour, which is one with neither a reading nor a plan.
 - Recommendations cover seven days from today, or from the contract's first day if that's later, and go on to any later day whose next deadline is within 24 hours. They stop before the first day with an unknown hour.
+- A day also counts as waiting if new terms leave it no cycle in which to replace its pending order. A `next_deadline` is written without a fraction of a second, unlike the service's other times.
 - Among equally cheap choices, orders that needn't change are left alone, and those that do aim for a running imbalance of zero.
 - Gas days are in the years 2000 to 2099. Terms have at most 48 cycles and 12 penalties, and a statement 366 days. src/core/units.stet has each quantity's range. An imbalance past a billion Dth is reported as an error.

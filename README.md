@@ -48,7 +48,7 @@ Energy is in whole dekatherms (Dth), and volume in thousands of standard cubic f
 | `PUT /days/:day/readings/:hour` | operator | `volume_mcf` in that hour. The first is 1 | `GET /days/:day/readings` |
 
 - **`GET /imbalance?from=DAY&days=7`** gives each day's opening imbalance, confirmed supply, burn, closing imbalance and penalty, from today by default. An hour's burn comes from its reading, or else from the plan. An hour with neither adds none, and is counted in its day's `unknown_hours`, or in `earlier_unknown_hours` if it's before the first day shown. Unless those are 0, the later balances may be too high.
-- **`GET /recommendations`** gives each change's `orders`, ready to post, and the penalties and fees `without_change` and `with_change`. `with_earlier_changes` is the cost if those listed before it are made too.
+- **`GET /recommendations`** gives each change's `orders`, ready to post, and the penalties and fees `without_change` and `with_change`. `with_earlier_changes` is the cost if those listed before it are made too. `waiting` lists every day whose pending order can no longer be replaced, past days too, earliest first. Such a day gets no recommendation until its `order_id` is confirmed. `next_deadline` is the deadline that it would then be offered, and is left out if no cycle remains.
 
 An error has an `error` in words, and often a `code`, a `field` or a `day`. Send an `Idempotency-Key` header to retry a POST safely. `/healthz` is a readiness check, which doesn't ask the database.
 
@@ -67,6 +67,7 @@ An error has an `error` in words, and often a `code`, a `field` or a `day`. Send
 - Volumes and plans are converted to the nearest dekatherm.
 - Penalties and fees are the amounts that the terms give, leaving out intraday fees that can no longer be avoided. A penalty is never negative, and a day with no daily or running imbalance has none.
 - A recommended order is for a day with a deadline still to come, replaces no order that's past its deadline, takes back no gas that will have flowed, and asks for no further gas beyond the contract's limits.
+- A pending order counts as waiting exactly when its day is offered no cycle, and its next deadline is the one that the day is offered once it's answered.
 - A recommendation's two costs are those of its own orders, and of all the orders listed so far.
 - All of the recommendations together change no day twice, fit in storage, and cost no more than the cheapest supply that the search found.
 
@@ -74,7 +75,7 @@ It's also proved that no route saves an order or a confirmation unless those rul
 
 **The proofs stop** at the SQL, the clock and the time zone. They take as given the rows and the time that a route passes to the rules, and don't see what a statement writes.
 
-**Checked on every call:** a recommendation is only given if it lowers the projected cost, both alone and after those before it, and if its deadlines are still ahead once it's been worked out.
+**Checked on every call:** a recommendation is only given if it lowers the projected cost, both alone and after those before it, and if its deadlines are still ahead once it's been worked out. A report is also worked out again if a deadline has changed its waiting days meanwhile.
 
 **Checked by the database,** whichever route or program writes (src/database.stet):
 - Storage is never overdrawn.
@@ -87,6 +88,7 @@ The database does accept new order rows for hours that have begun, so that histo
 - Loading and saving the right rows, writing the replies, and turning local times into gas days, deadlines and the hour from which an order flows. Drawn histories of orders, cuts, corrections and readings run against a plain model, across both changes of the clocks. After each step the hourly flows, the imbalance and storage have to agree, and only a late first confirmation may have changed an hour that has begun.
 - That a day with a deadline to come is offered its next cycle, and has its pending order counted. That recommendations cover a day for at least the 24 hours before its deadline, if its burn and the earlier days' is known.
 - That a recommended order is taken right up to the deadline that's shown.
+- That a report finds every pending order, however far off its day, and lists those that wait.
 - That a statement counts every unknown hour behind its balances.
 - Roles, races and retries.
 - That the search finds the cheapest supply, or any saving at all. It's compared with trying every supply on small cases, and can miss the cheapest where new terms leave a standing order out of bounds.

@@ -48,6 +48,8 @@ test "a few histories are enough to reach each rule" {
     "correction: superseded",
     "correction: storage_short",
     "late correction: already_flowed",
+    "waiting: a cycle left",
+    "waiting: no cycle left",
     "reading: ok",
     "reading: hour_not_over",
     "adjustment: storage_short",
@@ -209,6 +211,7 @@ fn History.follow_recommendations(edit self) {
     return
   }
 
+  @check_waiting(report)
   for listed in 0..report.int_at("recommendations.size") {
     change = "recommendations.{listed}"
     for position in 0..report.int_at("{change}.orders.size") {
@@ -231,6 +234,23 @@ fn History.compare(edit self, kind: Str, reply: Reply, expected: Str) {
   outcome = "{kind}: {expected}"
   expect "{kind}: {if reply.status() < 300 { "ok" } else { reply.text_at("code") }}" == outcome
   @outcomes.add(outcome)
+}
+
+data Listed is json.Json { day: Text, order_id: Int, next_deadline: Moment? }
+
+fn History.check_waiting(edit self, report: Reply) {
+  var waiting = List<Listed>()
+  for at, day in @model.days {
+    if not day.is_waiting(@model.now) { continue }
+    order_id = @placed[at][day.orders.size - 1].int_at("id")
+    next_deadline = day.cycles.first_where(cycle => @model.now < cycle.deadline)?.deadline
+    waiting.push(Listed { day: day.date, order_id, next_deadline })
+    @outcomes.add(
+      if next_deadline is none { "waiting: no cycle left" } else { "waiting: a cycle left" }
+    )
+  }
+
+  expect json.decode<List<Listed>>(report.json_at("waiting")) == waiting
 }
 
 fn gas_at(reply: Reply, path: Str) -> Gas {

@@ -67,6 +67,10 @@ pub fn ModelDay.pending(self) -> ModelOrder? {
   if last.confirmed is none { last } else { none }
 }
 
+pub fn ModelDay.is_waiting(self, now: Moment) -> Bool {
+  @pending() is some(last) and now >= last.cycle.deadline
+}
+
 // Each MWh burns 10 Dth, and each Mcf is 1.03.
 pub fn planned_mwh(hour: Int) -> Int { 100 + hour }
 
@@ -93,7 +97,7 @@ fn Model.set_day(edit self, at: Int, take day: ModelDay) -> Text {
 pub fn Model.order(edit self, at: Int, cycle: ModelCycle, ordered: Gas) -> Text {
   var day = @days[at]
   if @now >= cycle.deadline { return "deadline_passed" }
-  if day.pending() is some(last) and @now >= last.cycle.deadline { return "awaiting_confirmation" }
+  if day.is_waiting(@now) { return "awaiting_confirmation" }
   if day.cycles.any(other => @now < other.deadline < cycle.deadline) { return "cycle_not_open" }
   if exceeds(total(day.hours[..cycle.first_hour]), ordered) { return "already_flowed" }
   if exceeds(ordered, limits) { return "over_limit" }

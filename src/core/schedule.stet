@@ -68,6 +68,25 @@ fn Pending.replaceable_until(self, terms: Terms, calendar: Calendar, day: GasDay
   min(@deadline, cycle.deadline.on(calendar, day.date))
 }
 
+// A day whose pending order can't be replaced has to wait for its confirmation. It's then offered
+// `next_deadline`, if a cycle remains.
+pub type Standing = replaceable(until: Moment) | waiting(next_deadline: Moment?)
+
+pub fn Pending.standing(
+  self,
+  terms: Terms,
+  calendar: Calendar,
+  day: GasDay,
+  now: Moment,
+) -> Standing {
+  window = cycles.open_window(terms.cycles, calendar, day, now) else return :waiting(none)
+  if @replaceable_until(terms, calendar, day) is some(until) and now < until {
+    return :replaceable(min(until, window.deadline))
+  }
+
+  :waiting(window.deadline)
+}
+
 pub type Schedule {
   pub readonly day: GasDay,
   pub readonly pipeline: Flow,
@@ -114,6 +133,27 @@ pub fn Schedule.next_chance(self, terms: Terms, calendar: Calendar, now: Moment)
   least = @flowed_before(window.first_hour)
   limits = Supply { pipeline_dth: terms.max_pipeline_dth, storage_dth: terms.max_storage_dth }
   Chance { window, deadline, bounds: Bounds { least, most: limits.at_least(least) } }
+}
+
+// A day with a pending order either waits or is offered a cycle, so none is passed over in silence.
+// If it waits, it's told the deadline that it would be offered once the order is answered.
+pub fn waits_unless_offered(
+  current: Schedule,
+  answered: Schedule,
+  terms: Terms,
+  calendar: Calendar,
+  now: Moment,
+) -> Bool {
+  require answered.pending is none, answered.day == current.day
+  claim result
+
+  order = current.pending else return true
+  offered = current.next_chance(terms, calendar, now)
+  once_answered = answered.next_chance(terms, calendar, now)
+  match order.standing(terms, calendar, current.day, now) {
+    :replaceable(until) => offered?.deadline == until
+    :waiting(next_deadline) => offered is none and once_answered?.deadline == next_deadline
+  }
 }
 
 // Returns the order's window. The order names its cycle, so that one that arrives a second late is

@@ -16,6 +16,7 @@ import ./history
 import ./orders { NewOrder }
 import ./storage
 import ./terms
+import ./waiting { WaitingDay }
 
 pub fn add_routes(edit router: http.Router<Text>) {
   router.read("GET /recommendations", show_recommendations)
@@ -102,6 +103,7 @@ data Report is Json {
   days: List<Date>,
   projected: Cost,
   recommendations: List<RecommendationView>,
+  waiting: List<WaitingDay>,
 }
 
 fn Report.is_in_time(self, now: Moment) -> Bool {
@@ -111,13 +113,20 @@ fn Report.is_in_time(self, now: Moment) -> Bool {
 // If one of its deadlines passes while a report is being worked out, that's done again.
 fn show_recommendations(_: SignedIn<Text>, request: http.Request) -> Report {
   loop {
-    report = report_as_of(Clock.now(), request)
-    if report.is_in_time(Clock.now()) { return report }
+    as_of = Clock.now()
+    (ahead, waits) = db.snapshot(tx => (load_outlook(edit tx, as_of), waiting.load(edit tx, as_of)))
+    report = Report.of(ahead, waits.days, as_of, request)
+    now = Clock.now()
+    if report.is_in_time(now) and waits.still_hold(now) { return report }
   }
 }
 
-fn report_as_of(now: Moment, request: http.Request) -> Report {
-  ahead = db.snapshot(tx => load_outlook(edit tx, now))
+fn Report.of(
+  ahead: Outlook,
+  waiting_days: List<WaitingDay>,
+  now: Moment,
+  request: http.Request,
+) -> Report {
   found = request.compute(() => advice.recommend(ahead))
   projected = advice.cost_after(ahead, [])
   Report {
@@ -125,5 +134,6 @@ fn report_as_of(now: Moment, request: http.Request) -> Report {
     days: ahead.days.map(day => day.gas_day.date),
     projected,
     recommendations: found.map(each => RecommendationView.of(each, ahead, projected)),
+    waiting: waiting_days,
   }
 }

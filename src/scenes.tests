@@ -110,6 +110,11 @@ pub fn order_and_confirm(
   expect confirm(scheduler, placed, pipeline, storage).status() == 200
 }
 
+pub fn settle(scheduler: TestClient, day: Str, pipeline: Int, storage: Int = 0) -> Reply {
+  body = json.object().put("pipeline_dth", pipeline).put("storage_dth", storage)
+  scheduler.put("/days/{day}/settlement", body.finish())
+}
+
 pub fn add_storage(scheduler: TestClient, dth: Int) -> Reply {
   scheduler.post("/storage/adjustments", json.object().put("dth", dth).finish())
 }

@@ -1,0 +1,117 @@
+import json
+import keys
+import server/scenarios { Reply, TestClient }
+import ../scenes {
+  add_storage, confirm, contract_json, enter_readme_plan, fake_keys, move_to, order,
+  order_and_confirm, settle, with_readme_station,
+}
+
+with scenarios
+with Keys, keys.KeyChecks = fake_keys()
+
+const monday: Str = "2040-01-16"
+const tuesday: Str = "2040-01-17"
+
+fn on_both_days(client: TestClient, field: Str) -> List<Text> {
+  statement = client.get("/imbalance?from={monday}&days=2")
+  [statement.json_at("days.0.{field}"), statement.json_at("days.1.{field}")]
+}
+
+fn available(client: TestClient) -> Int { client.get("/storage").int_at("available_dth") }
+
+fn is_refused(reply: Reply, code: Str) -> Bool {
+  reply.status() == 409 and reply.text_at("code") == code
+}
+
+test "a settlement mends the books after a mistyped confirmation, and the latest stands" {
+  with_readme_station((operator, scheduler) => {
+    for day in [monday, tuesday] { enter_readme_plan(operator, day) }
+    mistyped = order(scheduler, monday, "timely", 33_600)
+    expect confirm(scheduler, mistyped, 3_360).status() == 200
+    order_and_confirm(scheduler, tuesday, "timely", 33_600)
+
+    move_to("2040-01-17T08:59")
+    too_early = settle(scheduler, monday, 33_600)
+
+    move_to("2040-01-17T09:00")
+    expect on_both_days(operator, "closing_dth") == ["-30240", "-30240"]
+    expect on_both_days(operator, "penalty_usd") == ["141840.0000", "84720.0000"]
+    expect scheduler.get("/recommendations").int_at("recommendations.size") == 1
+    orders_before = operator.get("/days/{monday}/orders").body
+
+    expect settle(scheduler, monday, 33_600).status() == 200
+    expect is_refused(too_early, "day_not_over")
+    expect on_both_days(operator, "closing_dth") == ["0", "0"]
+    expect on_both_days(operator, "penalty_usd") == ["0.0000", "0.0000"]
+    expect on_both_days(operator, "settled") == ["true", "false"]
+    expect scheduler.get("/recommendations").int_at("recommendations.size") == 0
+
+    orders = operator.get("/days/{monday}/orders")
+    expect orders.body == orders_before and orders.int_at("confirmed.pipeline_dth") == 3_360
+    expect orders.json_at("hourly_pipeline_dth") == json.encode(List.filled(24, 140))
+    expect is_refused(confirm(scheduler, mistyped, 33_600), "already_flowed")
+
+    expect settle(scheduler, monday, 33_000).status() == 200
+    expect on_both_days(operator, "closing_dth") == ["-600", "-600"]
+    expect operator.get("/days/{monday}/settlement").body
+      == `{"pipeline_dth":33000,"storage_dth":0}`
+    expect operator.get("/days/{tuesday}/settlement").status() == 404
+  })
+}
+
+test "a day is settled only once it's over, and then only once its order is answered" {
+  with_readme_station((operator, scheduler) => {
+    for day in [tuesday, monday] {
+      enter_readme_plan(operator, day)
+      expect order(scheduler, day, "timely", 33_600).status() == 201
+    }
+
+    move_to("2040-01-17T09:30")
+    expect is_refused(settle(scheduler, monday, 33_600), "awaiting_confirmation")
+    expect is_refused(settle(scheduler, tuesday, 33_600), "day_not_over")
+  })
+}
+
+test "a settled day takes its settled gas from storage, and never more than there is" {
+  with_readme_station((_, scheduler) => {
+    _ = add_storage(scheduler, 5_000)
+    order_and_confirm(scheduler, monday, "timely", 30_600, 3_000)
+    expect available(scheduler) == 2_000
+
+    move_to("2040-01-17T09:00")
+    expect settle(scheduler, monday, 30_600, 1_000).status() == 200
+    expect available(scheduler) == 4_000
+    expect is_refused(settle(scheduler, monday, 30_600, 5_001), "storage_short")
+    expect available(scheduler) == 4_000
+    expect settle(scheduler, monday, 30_600, 5_000).status() == 200
+    expect available(scheduler) == 0
+    expect is_refused(add_storage(scheduler, -1), "storage_short")
+  })
+}
+
+test "a day with no order can be settled beyond the contract's limit, which fixes the calendar" {
+  with_readme_station((operator, scheduler) => {
+    move_to("2040-01-17T09:00")
+    expect settle(operator, monday, 70_000).status() == 403
+    expect settle(scheduler, "2040-01-15", 70_000).status() == 404
+    expect settle(scheduler, monday, 70_000).status() == 200
+    expect on_both_days(operator, "closing_dth") == ["70000", "70000"]
+
+    moved = contract_json(0).replace("2027-02-28", tuesday)
+    expect is_refused(scheduler.put("/contract", moved), "calendar_fixed")
+  })
+}
+
+test "a settlement's figures have the range of an order's" {
+  with_readme_station((_, scheduler) => {
+    _ = add_storage(scheduler, 20_000_000)
+    move_to("2040-01-17T09:00")
+    for dth in [-1, 10_000_001] {
+      expect settle(scheduler, monday, dth, 0).status() == 400
+      expect settle(scheduler, monday, 0, dth).status() == 400
+    }
+
+    expect settle(scheduler, monday, 10_000_000, 10_000_000).status() == 200
+    expect on_both_days(scheduler, "closing_dth") == ["20000000", "20000000"]
+  })
+}

@@ -1,15 +1,16 @@
-// Draws histories of orders, cuts, corrections and readings, with the clock moving, and runs each
-// on both the server and the model. The steps come from a seed, since most have to be aimed at an
-// open cycle and its bounds to be accepted.
+// Draws histories of orders, cuts, corrections, settlements and readings, with the clock moving,
+// and runs each on both the server and the model. The steps come from a seed, since most have to be
+// aimed at an open cycle and its bounds to be accepted.
 import json
 import keys
 import random { Rng }
 import server/scenarios { Reply, TestClient }
 import ./core/samples { terms_json }
+import ./core/units { Usd }
 import ./model { Gas, Model, ModelCycle, total }
 import ./scenes {
   add_storage, confirm, contract_json, enter_heat_content, enter_reading, fake_keys, new_user,
-  order, set_clock, with_server,
+  order, set_clock, settle, with_server,
 }
 
 with scenarios
@@ -48,6 +49,13 @@ test "a few histories are enough to reach each rule" {
     "correction: superseded",
     "correction: storage_short",
     "late correction: already_flowed",
+    "settlement: ok",
+    "settlement: day_not_over",
+    "settlement: awaiting_confirmation",
+    "settlement: storage_short",
+    "later settlement: ok",
+    "later settlement: storage_short",
+    "projection: after a settlement",
     "waiting: a cycle left",
     "waiting: no cycle left",
     "reading: ok",
@@ -84,6 +92,7 @@ fn play(seed: u32, is_spring: Bool) -> Set<Text> {
   for _ in 0..50 {
     if history.rng.below(2) == 0 { history.move_clock() }
     history.take_step()
+    if history.rng.below(3) == 0 { history.draw_settlement() }
     history.check_books()
   }
 
@@ -108,9 +117,9 @@ fn History.set_up(edit self) {
 
 // ## Steps
 
-// Goes to one of the next deadlines or flow times, or stops a minute short.
+// Goes to one of the next deadlines, flow times or ends of a day, or stops a minute short.
 fn History.move_clock(edit self) {
-  var stops = List<Moment>()
+  var stops: List<Moment> = [@model.days[2].ends_at() - 1m, @model.days[2].ends_at()]
   for day in @model.days {
     for cycle in day.cycles {
       for edge in [cycle.deadline, day.starts_at + 1h * cycle.first_hour] {
@@ -193,6 +202,24 @@ fn History.draw_confirmation(edit self, at: Int) {
   if is_first and expected == "ok" { @flowed[at].truncate(answered.cycle.first_hour) }
 }
 
+fn History.draw_settlement(edit self) {
+  at = @rng.below(3)
+  day = @model.days[at]
+  gas = @draw_gas([0, 0], [2 * model.limits[0], day.taken_from_storage() + @model.available()])
+  orders_before = @operator.get("/days/{day.date}/orders").body
+
+  kind = if day.settlement is none { "settlement" } else { "later settlement" }
+  @compare(kind, settle(@scheduler, day.date, gas[0], gas[1]), @model.settle(at, gas))
+  expect @operator.get("/days/{day.date}/orders").body == orders_before
+
+  shown = @operator.get("/days/{day.date}/settlement")
+  if @model.days[at].settlement is some(latest) {
+    expect [shown.int_at("pipeline_dth"), shown.int_at("storage_dth")] == latest
+  } else {
+    expect shown.status() == 404
+  }
+}
+
 fn History.draw_reading(edit self, at: Int) {
   (hour, mcf) = (@rng.below(@model.days[at].hours.size), @rng.below(3_000))
   reply = enter_reading(@operator, @model.days[at].date, hour + 1, mcf)
@@ -212,6 +239,7 @@ fn History.follow_recommendations(edit self) {
   }
 
   @check_waiting(report)
+  @check_projection(report)
   for listed in 0..report.int_at("recommendations.size") {
     change = "recommendations.{listed}"
     for position in 0..report.int_at("{change}.orders.size") {
@@ -253,6 +281,20 @@ fn History.check_waiting(edit self, report: Reply) {
   expect json.decode<List<Listed>>(report.json_at("waiting")) == waiting
 }
 
+// With no order pending, a report starts from the same books as a statement.
+fn History.check_projection(edit self, report: Reply) {
+  if @model.days.any(day => day.pending() is not none) { return }
+  days = report.int_at("days.size")
+  statement = @operator.get("/imbalance?days={days}")
+  penalties = List.filled_by(days, at => usd_at(statement, "days.{at}.penalty_usd"))
+  expect usd_at(report, "projected.penalties_usd") == penalties.sum(usd => usd)
+  if @model.days.any(day => day.settlement is not none) {
+    @outcomes.add("projection: after a settlement")
+  }
+}
+
+fn usd_at(reply: Reply, path: Str) -> Usd { json.decode<Usd>(reply.json_at(path)) }
+
 fn gas_at(reply: Reply, path: Str) -> Gas {
   [reply.int_at("{path}.pipeline_dth"), reply.int_at("{path}.storage_dth")]
 }
@@ -279,9 +321,10 @@ fn History.check_books(edit self) {
     }
 
     expect hours == day.hours
-    supply = total(hours)
-    expect gas_at(replayed, "confirmed") == supply
+    expect gas_at(replayed, "confirmed") == total(hours)
+    supply = day.settlement else total(hours)
     expect gas_at(statement, "days.{at}.confirmed") == supply
+    expect statement.json_at("days.{at}.settled") == "{day.settlement is not none}"
 
     expect statement.int_at("days.{at}.opening_dth") == imbalance
     imbalance += supply[0] + supply[1] - day.burn()

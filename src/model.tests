@@ -24,6 +24,7 @@ pub data ModelDay {
   hours: List<Gas>,
   orders: List<ModelOrder> = [],
   readings: Map<Int, Int> = Map(),  // Mcf, by the hour's position.
+  settlement: Gas? = none,
 }
 
 pub data Model { now: Moment, days: List<ModelDay>, stored: Int = 0 }
@@ -83,9 +84,14 @@ pub fn ModelDay.burn(self) -> Int {
   planned + (@readings.values().sum() * 103 + 50) / 100
 }
 
-pub fn Model.available(self) -> Int {
-  @stored - @days.sum(day => max(total(day.hours)[1], (day.pending()?.ordered else [0, 0])[1]))
+pub fn ModelDay.ends_at(self) -> Moment { @starts_at + 1h * @hours.size }
+
+pub fn ModelDay.taken_from_storage(self) -> Int {
+  if @settlement is some(settled) { return settled[1] }
+  max(total(@hours)[1], (@pending()?.ordered else [0, 0])[1])
 }
+
+pub fn Model.available(self) -> Int { @stored - @days.sum(day => day.taken_from_storage()) }
 
 fn Model.set_day(edit self, at: Int, take day: ModelDay) -> Text {
   before = replace(edit @days[at], day)
@@ -127,6 +133,15 @@ pub fn Model.confirm(edit self, at: Int, position: Int, confirmed: Gas) -> Text 
     for hour in 0..rest % hours_left { day.hours[first_hour + hour][source] += 1 }
   }
 
+  @set_day(at, day)
+}
+
+pub fn Model.settle(edit self, at: Int, settled: Gas) -> Text {
+  var day = @days[at]
+  if @now < day.ends_at() { return "day_not_over" }
+  if day.pending() is not none { return "awaiting_confirmation" }
+
+  day.settlement = settled
   @set_day(at, day)
 }
 

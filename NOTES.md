@@ -3,7 +3,6 @@
 ## Open questions
 SPEC.md is silent on these. Each says what the service does until the owner decides.
 - **What is in "the projected cost"?** Penalties, storage withdrawal fees and fees for changing an order that can still be avoided. The price of gas is left out, since what's burned is paid for whichever day it's ordered on.
-- **May the pipeline's confirmation be entered after its gas has begun to flow?** Yes, once. The order was placed in time, and the confirmation only records what the pipeline did from that order's first hour. It can't be corrected after that hour has begun, so a typing mistake that's found later stays in the books.
 - **Does an order count before it's confirmed?** Not in the imbalance. Recommendations assume that it will be confirmed in full, or they would ask for the same gas twice.
 - **Is "a change" always one order?** Usually. If one day's order only lowers the cost along with earlier or later days', they're one recommendation, with any orders between them and one cost for all.
 - **Must recommendations reach the very lowest cost?** They can miss it after a limit is lowered below standing orders. Of 300 drawn cases of that, 18 missed some of the saving, by up to $20,400, and 2 of those got no recommendation. An exact answer takes up to 128 searches for a week, where there's now one.
@@ -15,12 +14,13 @@ SPEC.md is silent on these. Each says what the service does until the owner deci
 ## Rules that must always hold
 1. A revision never changes gas that has already flowed. So a confirmation can't be corrected once its gas flows, or once a later order follows it.
 2. No order is taken, or recommended, for a deadline that has passed.
-3. Each day's closing imbalance is its opening one plus confirmed supply minus burn, in whole dekatherms, and the next day opens with it.
+3. Each day's closing imbalance is its opening one plus confirmed supply minus burn, in whole dekatherms, and the next day opens with it. A settled day's confirmed supply is its latest settlement.
 4. A recommended change always lowers the projected cost, whether I make it alone or after those listed before it.
 5. Following all of the recommendations saves as much as the search found.
 6. We never order more than the contract allows, or withdraw gas that isn't in storage.
-7. Only operators enter plans and readings, and only schedulers enter orders, heat content and contract terms.
+7. Only operators enter plans and readings, and only schedulers enter orders, settlements, heat content and contract terms.
 8. A report never passes over a day that's waiting for a confirmation without listing it.
+9. A settlement never changes an order or an hour's flow, and never overdraws storage.
 
 ## Other rules
 - One database holds one station, with one meter and one pipeline contract.
@@ -29,10 +29,11 @@ SPEC.md is silent on these. Each says what the service does until the owner deci
 - A local time that the clocks show twice means the first. One that they skip means an hour later. A zone whose clocks move by other than an hour is refused.
 - A new order replaces the day's pending one until that one's deadline, or until new terms close its cycle earlier or drop it. After that, the confirmation has to be entered before the day gets another order or a recommendation. So if new terms close the cycle later, the deadline that's shown for the day is still the pending order's.
 - A confirmation may be anything from what has flowed up to the larger of the order and what stood before. To record a refusal, confirm what stood before. A correction has to be in time by both the server's clock and the database's.
+- A first confirmation may be entered after its gas has begun to flow, since it only records what the pipeline did from that order's first hour. A mistake that's found after that hour has begun is mended by settling the day.
 - An order holds its storage gas from when it's placed. Gas that's been confirmed is only freed once a smaller order is confirmed. Putting gas into storage doesn't affect the imbalance.
 - Lowering a limit changes no standing order, and an order for just what has flowed is never over the limit.
 - A reading is taken only once its hour has ended. Readings, plans, heat content, prices and the opening imbalance can be corrected at any time, and every later balance follows. No day is ever locked.
-- A day's cycles can't change once one of its deadlines has passed. The time zone, the day's start and the first day can't change once there's a plan, a reading or an order.
+- A day's cycles can't change once one of its deadlines has passed. The time zone, the day's start and the first day can't change once there's a plan, a reading, an order or a settlement.
 - A day's metered and planned burn are each rounded once, with a half going up. A tolerance in percent is rounded down. Dollars keep four places, and aren't rounded.
 - Recommendations are refused while today or an earlier day has an unknown hour, which is one with neither a reading nor a plan.
 - Recommendations cover seven days from today, or from the contract's first day if that's later, and go on to any later day whose next deadline is within 24 hours. They stop before the first day with an unknown hour.

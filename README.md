@@ -1,6 +1,6 @@
 # Gas Ordered and Gas Burned
 
-An HTTP service on Postgres that tracks a power station's running imbalance with its gas pipeline. Operators enter generation plans and meter readings. Schedulers enter orders, heat content and contract terms. The service projects the surplus or shortfall, and recommends the orders and storage withdrawals that would lower its cost before each day's next deadline.
+An HTTP service on Postgres that tracks a power station's running imbalance with its gas pipeline. Operators enter generation plans and meter readings. Schedulers enter orders, settlements, heat content and contract terms. The service projects the surplus or shortfall, and recommends the orders and storage withdrawals that would lower its cost before each day's next deadline.
 
 ## Running it
 It needs Postgres 14 or later, and creates its own tables. With `DATABASE_URL` set to an empty database:
@@ -44,11 +44,13 @@ Energy is in whole dekatherms (Dth), and volume in thousands of standard cubic f
 | `POST /storage/adjustments` | scheduler | `dth` put into storage, or taken off if negative | `GET /storage` |
 | `POST /days/:day/orders` | scheduler | `cycle`, and the whole day's `pipeline_dth` and `storage_dth` | `GET /days/:day/orders`, with hourly flows and the next deadline |
 | `PUT /orders/:id/confirmation` | scheduler | The `pipeline_dth` and `storage_dth` that the pipeline confirmed | The same |
+| `PUT /days/:day/settlement` | scheduler | The pipeline's final `pipeline_dth` and `storage_dth` for the day | `GET /days/:day/settlement` |
 | `PUT /days/:day/plan` | operator | `btu_per_kwh`, `hourly_mwh` | `GET /days/:day/plan` |
 | `PUT /days/:day/readings/:hour` | operator | `volume_mcf` in that hour. The first is 1 | `GET /days/:day/readings` |
 
-- **`GET /imbalance?from=DAY&days=7`** gives each day's opening imbalance, confirmed supply, burn, closing imbalance and penalty, from today by default. An hour's burn comes from its reading, or else from the plan. An hour with neither adds none, and is counted in its day's `unknown_hours`, or in `earlier_unknown_hours` if it's before the first day shown. Unless those are 0, the later balances may be too high.
+- **`GET /imbalance?from=DAY&days=7`** gives each day's opening imbalance, confirmed supply, burn, closing imbalance and penalty, and whether it's `settled`, from today by default. An hour's burn comes from its reading, or else from the plan. An hour with neither adds none, and is counted in its day's `unknown_hours`, or in `earlier_unknown_hours` if it's before the first day shown. Unless those are 0, the later balances may be too high.
 - **`GET /recommendations`** gives each change's `orders`, ready to post, and the penalties and fees `without_change` and `with_change`. `with_earlier_changes` is the cost if those listed before it are made too. `waiting` lists every day whose pending order can no longer be replaced, past days too, earliest first. Such a day gets no recommendation until its `order_id` is confirmed. `next_deadline` is the deadline that it would then be offered, and is left out if no cycle remains.
+- **A settlement** takes the place of its day's orders in the imbalance, the recommendations and storage, so it's how a mistyped confirmation is mended. It's refused with `day_not_over` until the gas day has ended, then with `awaiting_confirmation` while the day has a pending order, and with `storage_short` if it would overdraw storage. It isn't held to the day's orders or the contract's limits, and the day needn't have an order. It can be entered again, and the latest stands. The day's orders and hourly flows read as before.
 
 An error has an `error` in words, and often a `code`, a `field` or a `day`. Send an `Idempotency-Key` header to retry a POST safely. `/healthz` is a readiness check, which doesn't ask the database.
 
@@ -63,7 +65,7 @@ An error has an `error` in words, and often a `code`, a `field` or a `day`. Send
 - An order is accepted only before its cycle's deadline, for hours that haven't begun, and for no less than will have flowed by then. It asks for no further gas beyond the contract's limits, and replaces no order that's past its deadline, even if new terms have moved that. These rules accept any order in the offered cycle and bounds.
 - A confirmation passes exactly when it's for the day's latest order, its quantities are in bounds, and it isn't a correction of gas that has begun to flow.
 - A confirmation leaves each hour before its order's first as it was, and spreads the rest evenly. A correction changes no hour that has begun. A day's hours add up to its last confirmation.
-- Each closing imbalance is the opening one plus supply minus burn, and is the next day's opening one.
+- Each closing imbalance is the opening one plus supply minus burn, and is the next day's opening one. A settled day's supply is its settlement.
 - Volumes and plans are converted to the nearest dekatherm.
 - Penalties and fees are the amounts that the terms give, leaving out intraday fees that can no longer be avoided. A penalty is never negative, and a day with no daily or running imbalance has none.
 - A recommended order is for a day with a deadline still to come, replaces no order that's past its deadline, takes back no gas that will have flowed, and asks for no further gas beyond the contract's limits.
@@ -71,23 +73,24 @@ An error has an `error` in words, and often a `code`, a `field` or a `day`. Send
 - A recommendation's two costs are those of its own orders, and of all the orders listed so far.
 - All of the recommendations together change no day twice, fit in storage, and cost no more than the cheapest supply that the search found.
 
-It's also proved that no route saves an order or a confirmation unless those rules accepted its quantities in the same transaction.
+It's also proved that no route saves an order or a confirmation unless those rules accepted its quantities in the same transaction, and that the route for settlements never writes to the orders.
 
 **The proofs stop** at the SQL, the clock and the time zone. They take as given the rows and the time that a route passes to the rules, and don't see what a statement writes.
 
 **Checked on every call:** a recommendation is only given if it lowers the projected cost, both alone and after those before it, and if its deadlines are still ahead once it's been worked out. A report is also worked out again if a deadline has changed its waiting days meanwhile.
 
 **Checked by the database,** whichever route or program writes (src/database.stet):
-- Storage is never overdrawn.
+- Storage is never overdrawn, by orders, settlements or adjustments.
 - An order isn't dated at or after its deadline. It's never deleted, and only its answer changes.
 - No confirmation is corrected once its gas has begun to flow, or entered or corrected once a later order follows it.
 
 The database does accept new order rows for hours that have begun, so that history can be imported, and doesn't check them against the gas that has flowed. One that takes gas back makes that day's orders unreadable, and recommendations too, from ten days before it until it ends.
 
 **Only tested:**
-- Loading and saving the right rows, writing the replies, and turning local times into gas days, deadlines and the hour from which an order flows. Drawn histories of orders, cuts, corrections and readings run against a plain model, across both changes of the clocks. After each step the hourly flows, the imbalance and storage have to agree, and only a late first confirmation may have changed an hour that has begun.
+- Loading and saving the right rows, writing the replies, and turning local times into gas days, deadlines and the hour from which an order flows. Drawn histories of orders, cuts, corrections, settlements and readings run against a plain model, across both changes of the clocks. After each step the hourly flows, the imbalance and storage have to agree, and only a late first confirmation may have changed an hour that has begun.
 - That a day with a deadline to come is offered its next cycle, and has its pending order counted. That recommendations cover a day for at least the 24 hours before its deadline, if its burn and the earlier days' is known.
 - That a recommended order is taken right up to the deadline that's shown.
+- When a day may be settled, that its latest settlement is the one that's used, and that recommendations start from it.
 - That a report finds every pending order, however far off its day, and lists those that wait.
 - That a statement counts every unknown hour behind its balances.
 - Roles, races and retries.

@@ -117,6 +117,15 @@ pub fn orders() -> sql.Rows<Orders> { Orders.rows().read_only() }
 
 pub fn orders_for(_: Scheduler) -> sql.Writable<Orders, sql.Everyone> { Orders.rows() }
 
+pub type Settlements {}
+Settlements is tables.Shared { name = "settlement" }
+
+pub fn settlements() -> sql.Rows<Settlements> { Settlements.rows().read_only() }
+
+pub fn settlements_for(_: Scheduler) -> sql.Writable<Settlements, sql.Everyone> {
+  Settlements.rows()
+}
+
 pub type StorageAdjustments {}
 StorageAdjustments is tables.Shared { name = "storage_adjustment" }
 

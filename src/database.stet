@@ -159,5 +159,36 @@ pub Migrations is db.Schema {
         """,
       message: "A later order has been placed for that day.",
     ),
+    db.step(
+      "create_settlement",
+      """
+        create table settlement (
+          day date primary key,
+          pipeline_dth bigint not null check (pipeline_dth >= 0),
+          storage_dth bigint not null check (storage_dth >= 0))
+        """,
+    ),
+    // This takes over from storage_is_not_overdrawn. A settled day holds its settlement instead.
+    db_rules.always(
+      "storage_covers_every_day",
+      "storage",
+      """
+        (select coalesce(sum(dth), 0) from storage_adjustment) >= (
+          select coalesce(sum(held.dth), 0) from (
+            select coalesce(
+              max(taken.dth) filter (where taken.status = 'settled'),
+              greatest(
+                max(taken.dth) filter (where taken.status = 'pending'),
+                (array_agg(taken.dth order by taken.id desc)
+                  filter (where taken.status = 'confirmed'))[1])) as dth
+            from (
+              select day, id, status, coalesce(confirmed_storage_dth, storage_dth) as dth
+              from gas_order
+              union all select day, 0, 'settled', storage_dth from settlement) taken
+            group by taken.day) held)
+        """,
+      message: "Storage has too little gas for that.",
+    ),
+    db_rules.drop("storage_is_not_overdrawn"),
   ]
 }

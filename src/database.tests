@@ -3,7 +3,10 @@ import keys
 import sql
 import server/scenarios
 import server/test_db
-import ./scenes { add_storage, fake_keys, move_to, order, order_and_confirm, with_station }
+import ./main
+import ./scenes {
+  add_storage, fake_keys, move_to, new_user, order, order_and_confirm, settle, with_station,
+}
 
 with scenarios
 with Keys, keys.KeyChecks = fake_keys()
@@ -39,6 +42,26 @@ test "no write overdraws storage, though one may take the last of it" {
     expect send("delete from storage").contains("storage_stays")
 
     expect order_for_another_day(100) == "saved"
+    expect scheduler.get("/storage").int_at("available_dth") == 0
+  })
+}
+
+test "no write overdraws storage once a day is settled, and that day's orders then hold none" {
+  with_station((_, scheduler) => {
+    _ = add_storage(scheduler, 1_000)
+    order_and_confirm(scheduler, "2027-03-02", "timely", 0, 600)
+    order_and_confirm(scheduler, "2027-03-03", "timely", 0, 300)
+    expect send("insert into settlement values ('2027-03-01', 0, 101)").contains(overdrawn)
+    expect send("insert into settlement values ('2027-03-02', 0, 701)").contains(overdrawn)
+    expect send("insert into settlement values ('2027-03-02', 0, 700)") == "saved"
+    expect send("insert into storage_adjustment (dth) values (-1)").contains(overdrawn)
+
+    expect send("update settlement set storage_dth = 100") == "saved"
+    expect order_for_another_day(601).contains(overdrawn)
+    expect order_for_another_day(600) == "saved"
+    expect send("update settlement set storage_dth = 101").contains(overdrawn)
+    expect send("update settlement set day = day - 1").contains(overdrawn)
+    expect send("delete from settlement").contains(overdrawn)
     expect scheduler.get("/storage").int_at("available_dth") == 0
   })
 }
@@ -112,3 +135,23 @@ test "no write removes an order, edits it or takes back its answer" {
 }
 
 type Edit {}
+
+test "a database from before settlements opens, and its days can be settled" {
+  before = Migrations.steps[..17]
+  rows: [Sql] = [
+    "insert into contract values (true, 'UTC', '09:00', '2027-02-01', 0)",
+    "insert into storage_adjustment (dth) values (1000)",
+    """
+      insert into gas_order values (
+        1, '2027-02-01', 'timely', '2027-01-31 10:00Z', '2027-01-31 13:00Z', '2027-02-01 09:00Z',
+        0, 600, 'confirmed', 0, 600)
+      """,
+  ]
+
+  test_db.run(main.main, before, inserts: rows, () => {
+    scheduler = new_user("sam", "scheduler")
+    expect scheduler.get("/storage").int_at("available_dth") == 400
+    expect settle(scheduler, "2027-02-01", 0, 100).status() == 200
+    expect add_storage(scheduler, -900).int_at("available_dth") == 0
+  })
+}

@@ -88,11 +88,14 @@ fn play(seed: u32, is_spring: Bool) -> Set<Text> {
     model: Model.new(is_spring),
   }
 
+  // Settlements are drawn apart, so that they don't displace the rarer of the other steps.
+  var settling = random.new(~seed)
+
   history.set_up()
   for _ in 0..50 {
     if history.rng.below(2) == 0 { history.move_clock() }
     history.take_step()
-    if history.rng.below(3) == 0 { history.draw_settlement() }
+    if settling.below(3) == 0 { history.draw_settlement(edit settling) }
     history.check_books()
   }
 
@@ -202,10 +205,11 @@ fn History.draw_confirmation(edit self, at: Int) {
   if is_first and expected == "ok" { @flowed[at].truncate(answered.cycle.first_hour) }
 }
 
-fn History.draw_settlement(edit self) {
-  at = @rng.below(3)
-  day = @model.days[at]
-  gas = @draw_gas([0, 0], [2 * model.limits[0], day.taken_from_storage() + @model.available()])
+fn History.draw_settlement(edit self, edit rng: Rng) {
+  at = rng.below(3)
+  (day, available) = (@model.days[at], @model.available())
+  most = day.taken_from_storage() + available
+  gas = [rng.below(2 * model.limits[0]), [0, rng.below(most + 1), most, most + 1][rng.below(4)]]
   orders_before = @operator.get("/days/{day.date}/orders").body
 
   kind = if day.settlement is none { "settlement" } else { "later settlement" }
@@ -218,6 +222,9 @@ fn History.draw_settlement(edit self) {
   } else {
     expect shown.status() == 404
   }
+
+  // Otherwise settlements would drain storage, and few of the later orders would be accepted.
+  if @model.available() < available { @adjust_storage(available - @model.available()) }
 }
 
 fn History.draw_reading(edit self, at: Int) {

@@ -21,6 +21,7 @@ import ./routes/terms
 import ./routes/plans
 import ./routes/readings
 import ./routes/orders
+import ./routes/settlements
 import ./routes/storage
 import ./routes/imbalance
 import ./routes/recommendations
@@ -46,6 +47,7 @@ fn add_routes(edit router: http.Router<Text>) {
   plans.add_routes(edit router)
   readings.add_routes(edit router)
   orders.add_routes(edit router)
+  settlements.add_routes(edit router)
   storage.add_routes(edit router)
   imbalance.add_routes(edit router)
   recommendations.add_routes(edit router)

@@ -6,7 +6,7 @@ import server/scenarios { anonymous }
 import ./core/samples { terms_json }
 import ./scenes {
   add_storage, admin, contract_json, enter_heat_content, enter_plan, enter_reading, fake_keys,
-  new_user, order, order_and_confirm, with_server, with_station,
+  new_user, order, order_and_confirm, settle, with_server, with_station,
 }
 
 with scenarios
@@ -24,6 +24,7 @@ test "only the role that enters a thing can write it" {
       expect add_storage(client, 1).status() == status
       for path in [
         "/contract", "/terms/2027-03-02", "/heat-content/2027-03-02", "/orders/1/confirmation",
+        "/days/2027-02-28/settlement",
       ] {
         expect client.put(path, `{}`).status() == status
       }
@@ -34,7 +35,7 @@ test "only the role that enters a thing can write it" {
 const reads: List<Text> = [
   "/contract", "/terms/2027-03-01", "/heat-content/2027-03-01", "/days/2027-03-01/plan",
   "/days/2027-02-28/readings", "/days/2027-03-01/orders", "/storage", "/imbalance",
-  "/recommendations",
+  "/recommendations", "/days/2027-02-27/settlement",
 ]
 
 test "a stranger reads nothing" {
@@ -45,12 +46,16 @@ test "a stranger reads nothing" {
 
 fn set_up_station(name: Str) -> Customer {
   (operator, scheduler) = (new_user(name, "operator"), new_user(name, "scheduler"))
-  _ = scheduler.put("/contract", contract_json(0))
-  _ = scheduler.put("/terms/2027-02-28", terms_json)
+  _ = scheduler.put("/contract", contract_json(0).replace("02-28", "02-27"))
+  _ = scheduler.put("/terms/2027-02-27", terms_json)
   enter_heat_content(scheduler, "2027-02-28", 1_030)
   _ = add_storage(scheduler, 2)
-  for day in ["2027-02-28", "2027-03-01", "2027-03-02"] { _ = enter_plan(operator, day, 100) }
+  for day in ["2027-02-27", "2027-02-28", "2027-03-01", "2027-03-02"] {
+    _ = enter_plan(operator, day, 100)
+  }
+
   _ = enter_reading(operator, "2027-02-28", 1, 900)
+  _ = settle(scheduler, "2027-02-27", 24_000)
   order_and_confirm(scheduler, "2027-03-01", "id1", 19_000, 1)
   _ = order(scheduler, "2027-03-02", "timely", 24_000)
   for path in reads { expect operator.get(path).status() == 200 }

@@ -4,7 +4,10 @@ import ./calendar { GasDay }
 import ./schedule { Supply }
 import ./units { Imbalance }
 
-pub data Entry { day: GasDay, supply: Supply, burn: Burn }
+pub data Entry { day: GasDay, by_orders: Supply, settlement: Supply?, burn: Burn }
+
+pub fn Entry.supply(self) -> Supply { @settlement else @by_orders }
+
 pub data Balance { opening: Imbalance, closing: Imbalance }
 
 pub data OutOfRange { day: GasDay }
@@ -23,7 +26,7 @@ pub fn balances(first_opening: Imbalance, entries: [Entry]) -> List<Balance> {
   for at, entry in entries {
     invariant opening == if at == 0 { first_opening } else { rolled[at - 1].closing }
 
-    closing = Imbalance.of(opening + entry.supply.total() - entry.burn.total())
+    closing = Imbalance.of(opening + entry.supply().total() - entry.burn.total())
       else fail OutOfRange { day: entry.day }
     rolled.push(Balance { opening, closing })
     opening = closing
@@ -33,10 +36,9 @@ pub fn balances(first_opening: Imbalance, entries: [Entry]) -> List<Balance> {
 }
 
 pub spec fn net(entry: Entry) -> Int {
-  entry.supply.pipeline_dth
-    + entry.supply.storage_dth
-    - entry.burn.metered_dth
-    - entry.burn.planned_dth
+  burned = entry.burn.metered_dth + entry.burn.planned_dth
+  if entry.settlement is some(final) { return final.pipeline_dth + final.storage_dth - burned }
+  entry.by_orders.pipeline_dth + entry.by_orders.storage_dth - burned
 }
 
 pub spec fn adds_up(first_opening: Int, entries: [Entry], rolled: [Balance]) -> Bool {

@@ -92,5 +92,6 @@ fn has_entries(edit tx: Tx) -> Bool {
   row.required(tx.one<Bool>("""
     select exists (select 1 from {access.plans()}) or exists (select 1 from {access.readings()})
       or exists (select 1 from {access.orders()})
+      or exists (select 1 from {access.settlements()})
     """))
 }

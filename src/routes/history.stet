@@ -19,6 +19,7 @@ pub type Counting = confirmed | expected
 pub fn load(edit tx: Tx, station: Contract, last: Date, counting: Counting) -> List<Entry> {
   calendar = station.calendar()
   supplied = supply_by_day(edit tx, last, counting)
+  settled = settled_by_day(edit tx, last)
   metered = metered_by_day(edit tx, last)
   planned = planned_by_day(edit tx, last)
 
@@ -28,7 +29,8 @@ pub fn load(edit tx: Tx, station: Contract, last: Date, counting: Counting) -> L
     unknown_hours = day.hours - by_meter.hours - by_plan.hours
     Entry {
       day,
-      supply: supplied.get(date) else no_supply,
+      by_orders: supplied.get(date) else no_supply,
+      settlement: settled.get(date),
       burn: Burn { metered_dth: by_meter.dth, planned_dth: by_plan.dth, unknown_hours },
     }
   })
@@ -58,6 +60,11 @@ fn supply_by_day(edit tx: Tx, last: Date, counting: Counting) -> Map<Date, Suppl
     where day <= {last} and (status = 'confirmed' or (status = 'pending' and {counts_pending}))
     order by day, id desc
     """)
+  Map.of(rows, row => (row.day, row.supply))
+}
+
+fn settled_by_day(edit tx: Tx, last: Date) -> Map<Date, Supply> {
+  rows = tx.all<DaySupply>("select * from {access.settlements()} where day <= {last}")
   Map.of(rows, row => (row.day, row.supply))
 }
 

@@ -23,6 +23,7 @@ data Line {
   day: Date,
   opening_dth: Int,
   confirmed: Supply,
+  settled: Bool,
   burn_dth: Int,
   closing_dth: Int,
   penalty_usd: Usd,
@@ -41,6 +42,9 @@ fn Line.of(entry: Entry, balance: Balance, tariff: [Penalty]) -> Line {
         - result.burn_dth
   }
 
+  claim result.settled == (entry.settlement is not none)
+  claim if entry.settlement is some(final) { result.confirmed == final }
+
   imbalance = DayImbalance {
     daily: balance.closing - balance.opening,
     running: balance.closing,
@@ -50,7 +54,8 @@ fn Line.of(entry: Entry, balance: Balance, tariff: [Penalty]) -> Line {
   Line {
     day: entry.day.date,
     opening_dth: balance.opening,
-    confirmed: entry.supply,
+    confirmed: entry.supply(),
+    settled: entry.settlement is not none,
     burn_dth: entry.burn.total(),
     closing_dth: balance.closing,
     penalty_usd: penalties.total(tariff, imbalance),

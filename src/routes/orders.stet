@@ -77,6 +77,12 @@ pub fn load_schedule(edit tx: Tx, day: GasDay) -> Schedule {
   replay(day, orders_of(edit tx, day.date))
 }
 
+pub fn refuse_if_pending(edit tx: Tx, day: Date) {
+  if orders_of(edit tx, day).any(order => order.status is :pending) {
+    fail explain(:awaiting_confirmation)
+  }
+}
+
 // main.stet claims that only these two write orders, and only what has been checked.
 fn save_order(
   scheduler: Scheduler,

@@ -1,5 +1,6 @@
 import json
 import keys
+import tasks
 import server/scenarios { Reply, TestClient }
 import ../scenes {
   add_storage, confirm, contract_json, enter_readme_plan, fake_keys, move_to, order,
@@ -113,5 +114,36 @@ test "a settlement's figures have the range of an order's" {
 
     expect settle(scheduler, monday, 10_000_000, 10_000_000).status() == 200
     expect on_both_days(scheduler, "closing_dth") == ["20000000", "20000000"]
+  })
+}
+
+test "when a settlement and an order ask for the last of the gas at once, only one gets it" {
+  with_readme_station((_, scheduler) => {
+    _ = add_storage(scheduler, 1_000)
+    move_to("2040-01-17T09:00")
+    statuses = simulate(only: [], () => {
+      tasks.map_index(2, i => {
+        if i == 0 { return settle(scheduler, monday, 0, 700).status() }
+        order(scheduler, tuesday, "id1", 0, 600).status()
+      })
+    })
+
+    expect (statuses == [200, 409] and available(scheduler) == 300)
+      or (statuses == [409, 201] and available(scheduler) == 400)
+  })
+}
+
+test "when a settlement races a move of the first day past it, only one is taken" {
+  with_readme_station((_, scheduler) => {
+    move_to("2040-01-17T09:00")
+    statuses = simulate(only: [], () => {
+      tasks.map_index(2, i => {
+        if i == 0 { return settle(scheduler, monday, 1_000).status() }
+        scheduler.put("/contract", contract_json(0).replace("2027-02-28", tuesday)).status()
+      })
+    })
+
+    is_moved = scheduler.get("/contract").text_at("first_day") == tuesday
+    expect statuses == if is_moved { [404, 200] } else { [200, 409] }
   })
 }

@@ -1,4 +1,5 @@
-// The gas that the station has in storage. Schedulers enter what's put in, and orders take it out.
+// The gas that the station has in storage. Schedulers enter what's put in. Orders take it out,
+// until their day is settled.
 import error
 import json { Json }
 import server/db { Tx }
@@ -13,7 +14,7 @@ pub fn add_routes(edit router: http.Router<Text>) {
 }
 
 // Until an order is answered, either it or the confirmation before it may be what flows. So a day
-// holds the larger of the two.
+// holds the larger of the two, or else its settlement.
 pub fn available_dth(edit tx: Tx) -> Int {
   added = row.required(
     tx.one<Int>("select coalesce(sum(dth), 0)::bigint from {access.storage_adjustments()}")
@@ -21,10 +22,16 @@ pub fn available_dth(edit tx: Tx) -> Int {
   held = row.required(tx.one<Int>("""
     with latest as (
       select distinct on (day, status) day, coalesce(confirmed_storage_dth, storage_dth) as dth
-      from {access.orders()} where status <> 'replaced' order by day, status, id desc)
+      from {access.orders()}
+      where status <> 'replaced'
+        and not exists (select 1 from {access.settlements()} where settlement.day = gas_order.day)
+      order by day, status, id desc)
     select coalesce(sum(dth), 0)::bigint from (select max(dth) as dth from latest group by day) held
     """))
-  added - held
+  settled = row.required(
+    tx.one<Int>("select coalesce(sum(storage_dth), 0)::bigint from {access.settlements()}")
+  )
+  added - held - settled
 }
 
 // The database refuses an overdraft by itself. This gets there first, to say how much is missing.

@@ -77,6 +77,10 @@ def largest_terms(rng):
     }
 
 
+def run_sql(sql):
+    subprocess.run(["psql", "-qX", "-c", sql, os.environ["DATABASE_URL"]], check=True)
+
+
 def fill_past_days():
     """Past orders can't be placed through the API, so this writes the rows itself."""
     sql = f"""
@@ -90,7 +94,7 @@ def fill_past_days():
             0, 'confirmed', 4799999, 0
           from past, generate_series(1, 5);
         analyze"""
-    subprocess.run(["psql", "-qX", "-c", sql, os.environ["DATABASE_URL"]], check=True)
+    run_sql(sql)
 
 
 def check_statement(token, first_day):
@@ -115,6 +119,38 @@ def follow_recommendations(scheduler):
         assert after == recommendation["with_earlier_changes"]
         assert after["total_usd"] < cost["total_usd"]
         cost = after
+
+
+def check_settlements(scheduler):
+    """Settles every past day at what it burned, and then the first at the most that's allowed."""
+    run_sql(f"""
+        insert into settlement select day, 4800000, 0 from plan where day < '{TODAY}';
+        analyze""")
+    assert check_statement(scheduler, TODAY) == 0
+
+    call(scheduler, "POST", "/storage/adjustments", {"dth": 10_000_000})
+    most = {"pipeline_dth": 10_000_000, "storage_dth": 10_000_000}
+    timed(scheduler, "PUT", "/days/2000-01-01/settlement", most)
+    assert timed(scheduler, "GET", "/days/2000-01-01/settlement") == most
+    assert check_statement(scheduler, TODAY) == 20_000_000 - 4_800_000
+
+
+def check_waiting_days(scheduler):
+    """Leaves an order pending on each day of the century, in a cycle that the terms don't have."""
+    run_sql("""
+        insert into gas_order (day, cycle, placed_at, deadline, flows_from, pipeline_dth,
+            storage_dth)
+          select day, 'dropped', day - 2, day - 1, day + 1, 4800000, 0
+          from (select d::date as day
+            from generate_series('2000-01-01'::date, '2099-12-31', '1 day') d) century
+          on conflict do nothing;
+        analyze""")
+    waiting = timed(scheduler, "GET", "/recommendations")["waiting"]
+    outlook = [TODAY + datetime.timedelta(days=n) for n in range(9)]
+    replaceable = sum("next" in call(scheduler, "GET", f"/days/{day}/orders") for day in outlook)
+    days = [each["day"] for each in waiting]
+    assert days == sorted(set(days)) and len(days) == 36_525 - replaceable
+    assert all(("next_deadline" in each) == (each["day"] >= f"{TODAY}") for each in waiting)
 
 
 def check_late_order_is_refused():
@@ -149,6 +185,8 @@ def check():
     check_statement(operator, "2099-12-31")
     follow_recommendations(scheduler)
     check_late_order_is_refused()
+    check_settlements(scheduler)
+    check_waiting_days(scheduler)
 
 
 server = subprocess.Popen([os.environ["PROGRAM"]], env={**os.environ, "ADMIN_TOKEN": ADMIN})

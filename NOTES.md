@@ -9,7 +9,6 @@ SPEC.md is silent on these. Each says what the service does until the owner deci
 - **Should anyone be alerted as a deadline nears?** Nobody is. A scheduler, or a program of theirs, has to ask for recommendations. The service could send them by mail or a webhook.
 - **Do new terms change the hour from which a standing order flows?** No. To take a new flow time, the order has to be placed again before its deadline.
 - **Will history be imported by SQL?** The database allows for it, so a program that writes to it can add an order for gas that has flowed, and a wrong one can't be deleted. If not, the database could refuse every new order whose gas has begun.
-- **Should admins be able to list and close accounts?** They can't. Access is ended by replacing the account's token, which takes its id. So an account that was added with a leaked `ADMIN_TOKEN` outlasts a change of that setting.
 
 ## Rules that must always hold
 1. A revision never changes gas that has already flowed. So a confirmation can't be corrected once its gas flows, or once a later order follows it.
@@ -21,9 +20,11 @@ SPEC.md is silent on these. Each says what the service does until the owner deci
 7. Only operators enter plans and readings, and only schedulers enter orders, settlements, heat content and contract terms.
 8. A report never passes over a day that's waiting for a confirmation without listing it.
 9. A settlement never changes an order or an hour's flow, and never overdraws storage.
+10. Only an admin can list the accounts, and the list shows nothing of any token.
 
 ## Other rules
 - One database holds one station, with one meter and one pipeline contract.
+- An account is never closed. Its access is ended by replacing its token, and it stays in the list. One that was added with a leaked `ADMIN_TOKEN` outlasts a change of that setting, until its own token is replaced.
 - Only a day's next cycle takes orders. A deadline has passed from its very moment.
 - An order takes effect from the first whole hour at or after its cycle's flow time. What hasn't flowed is spread evenly over the remaining hours, with the odd dekatherms first.
 - A local time that the clocks show twice means the first. One that they skip means an hour later. A zone whose clocks move by other than an hour is refused.

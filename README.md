@@ -32,11 +32,11 @@ api "$SAM" GET '/imbalance?days=1'   # The pipeline cut the order, so the day cl
 ```
 
 ## Routes
-Energy is in whole dekatherms (Dth), and volume in thousands of standard cubic feet (Mcf). A surplus is positive. `:day` is the date on which a gas day begins, and the day has 23 or 25 hours when the clocks change. Anyone who's signed in may read.
+Energy is in whole dekatherms (Dth), and volume in thousands of standard cubic feet (Mcf). A surplus is positive. `:day` is the date on which a gas day begins, and the day has 23 or 25 hours when the clocks change. Anyone who's signed in may read, but only an admin sees the accounts.
 
 | Write | Who | Body | Read it back |
 |-|-|-|-|
-| `POST /accounts` | admin | `name`, `role` | |
+| `POST /accounts` | admin | `name`, `role` | `GET /accounts`, with each one's `id`, `name` and `role`, lowest id first |
 | `POST /accounts/:id/token` | admin | None. It ends the last token that it gave that account, but never `ADMIN_TOKEN` | |
 | `PUT /contract` | scheduler | As above | `GET /contract` |
 | `PUT /terms/:day` | scheduler | See below. They hold from that day on | `GET /terms/:day` |
@@ -93,6 +93,6 @@ The database does accept new order rows for hours that have begun, so that histo
 - When a day may be settled, that its latest settlement is the one that's used, and that recommendations start from it.
 - That a report finds every pending order, however far off its day, and lists those that wait.
 - That a statement counts every unknown hour behind its balances.
-- Roles, races and retries.
+- Roles, races and retries, and that the list of accounts is complete and shows no token.
 - That the search finds the cheapest supply, or any saving at all. It's compared with trying every supply on small cases, and can miss the cheapest where new terms leave a standing order out of bounds.
 - Speed. With 27 years of hourly readings and the largest terms, recommendations took about a second and a half, and an order about a tenth of one. Of 72 drawn sets of terms that needed storage every day, the slowest took over four seconds on a busy machine.

@@ -153,6 +153,14 @@ def check_waiting_days(scheduler):
     assert all(("next_deadline" in each) == (each["day"] >= f"{TODAY}") for each in waiting)
 
 
+def check_accounts():
+    run_sql("""
+        insert into account (name, role)
+          select repeat('n', 100), 'operator' from generate_series(4, 100000)""")
+    accounts = timed(ADMIN, "GET", "/accounts")["accounts"]
+    assert [account["id"] for account in accounts] == list(range(1, 100_001))
+
+
 def check_late_order_is_refused():
     sql = "update gas_order set placed_at = deadline where id = 1"
     run = subprocess.run(["psql", "-X", "-c", sql, os.environ["DATABASE_URL"]], capture_output=True)
@@ -187,6 +195,7 @@ def check():
     check_late_order_is_refused()
     check_settlements(scheduler)
     check_waiting_days(scheduler)
+    check_accounts()
 
 
 server = subprocess.Popen([os.environ["PROGRAM"]], env={**os.environ, "ADMIN_TOKEN": ADMIN})

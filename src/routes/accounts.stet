@@ -1,4 +1,4 @@
-// Admins add accounts, and hand out their tokens.
+// Admins add and list accounts, and hand out their tokens.
 import json { Json }
 import sql { Row }
 import server/auth
@@ -9,10 +9,20 @@ import server/verbs { Verbs }
 import ../access { Role }
 
 pub fn add_routes(edit router: http.Router<Text>) {
+  router.query("GET /accounts", list_accounts)
   router.change("POST /accounts", add_account)
 
   // A token is never stored, so a retry can't be sent the same one. It gets a new one.
   router.change("POST /accounts/:id/token", replace_token, key: :ignored)
+}
+
+data Account is Json, Row { id: Int, name: Text, role: Role }
+data Accounts is Json { accounts: List<Account> }
+
+fn list_accounts(staff: Staff<Text>, edit tx: Tx) -> Accounts {
+  accounts =
+    tx.all<Account>("select id, name, role from {access.accounts_for_staff(staff)} order by id")
+  Accounts { accounts }
 }
 
 type Name = Text where 1 <= it.char_count() <= 100

@@ -1,14 +1,9 @@
 # Notes
 
 ## Open questions
-SPEC.md is silent on these. Each says what the service does until the owner decides.
-- **What is in "the projected cost"?** Penalties, storage withdrawal fees and fees for changing an order that can still be avoided. The price of gas is left out, since what's burned is paid for whichever day it's ordered on.
-- **Does an order count before it's confirmed?** Not in the imbalance. Recommendations assume that it will be confirmed in full, or they would ask for the same gas twice.
-- **Is "a change" always one order?** Usually. If one day's order only lowers the cost along with earlier or later days', they're one recommendation, with any orders between them and one cost for all.
-- **Must recommendations reach the very lowest cost?** They can miss it after a limit is lowered below standing orders. Of 300 drawn cases of that, 18 missed some of the saving, by up to $20,400, and 2 of those got no recommendation. An exact answer takes up to 128 searches for a week, where there's now one.
-- **Should anyone be alerted as a deadline nears?** Nobody is. A scheduler, or a program of theirs, has to ask for recommendations. The service could send them by mail or a webhook.
-- **Do new terms change the hour from which a standing order flows?** No. To take a new flow time, the order has to be placed again before its deadline.
-- **Will history be imported by SQL?** The database allows for it, so a program that writes to it can add an order for gas that has flowed, and a wrong one can't be deleted. If not, the database could refuse every new order whose gas has begun.
+SPEC.md and the tickets are silent on these. Each says what the service does until the owner decides.
+- **Should waiting days be shown when there's no report?** They aren't. While recommendations are refused, as for an unknown hour, the reply is just that error. `GET /days/:day/orders` still shows a day's pending order.
+- **Can a settlement be withdrawn?** No, it can only be entered again. A day that's settled by mistake can be given its orders' figures back, but stays `settled`, and the calendar stays fixed.
 
 ## Rules that must always hold
 1. A revision never changes gas that has already flowed. So a confirmation can't be corrected once its gas flows, or once a later order follows it.
@@ -41,3 +36,12 @@ SPEC.md is silent on these. Each says what the service does until the owner deci
 - A day also counts as waiting if new terms leave it no cycle in which to replace its pending order. A `next_deadline` is written without a fraction of a second, unlike the service's other times.
 - Among equally cheap choices, orders that needn't change are left alone, and those that do aim for a running imbalance of zero.
 - Gas days are in the years 2000 to 2099. Terms have at most 48 cycles and 12 penalties, and a statement 366 days. src/core/units.stet has each quantity's range. An imbalance past a billion Dth is reported as an error.
+
+### Decided by the owner
+- The projected cost is penalties, storage withdrawal fees, and fees for changing an order that can still be avoided. The price of gas is left out, since what's burned is paid for whichever day it's ordered on.
+- An unconfirmed order doesn't count in the imbalance. Recommendations assume that it will be confirmed in full, or they would ask for the same gas twice.
+- A recommended change is usually one order. If one day's order only lowers the cost along with earlier or later days', they're one recommendation, with any orders between them and one cost for all.
+- Recommendations may miss some or all of a saving after a limit is lowered below standing orders.
+- Nobody is alerted as a deadline nears. A scheduler, or a program of theirs, has to ask for recommendations.
+- New terms don't change the hour from which a standing order flows. To take a new flow time, the order has to be placed again before its deadline.
+- History may be imported by SQL. So a program that writes to the database can add an order for gas that has flowed, and a wrong one can't be deleted.

@@ -26,7 +26,7 @@ SPEC.md and the tickets are silent on these. Each says what the service does unt
 - A new order replaces the day's pending one until that one's deadline, or until new terms close its cycle earlier or drop it. After that, the confirmation has to be entered before the day gets another order or a recommendation. So if new terms close the cycle later, the deadline that's shown for the day is still the pending order's.
 - A confirmation may be anything from what has flowed up to the larger of the order and what stood before. To record a refusal, confirm what stood before. A correction has to be in time by both the server's clock and the database's.
 - A first confirmation may be entered after its gas has begun to flow, since it only records what the pipeline did from that order's first hour. A mistake that's found after that hour has begun is mended by settling the day.
-- An order holds its storage gas from when it's placed. Gas that's been confirmed is only freed once a smaller order is confirmed. Putting gas into storage doesn't affect the imbalance.
+- An order holds its storage gas from when it's placed. Gas that's been confirmed is only freed once a smaller order is confirmed, or the day is settled for less. Putting gas into storage doesn't affect the imbalance.
 - Lowering a limit changes no standing order, and an order for just what has flowed is never over the limit.
 - A reading is taken only once its hour has ended. Readings, plans, heat content, prices and the opening imbalance can be corrected at any time, and every later balance follows. No day is ever locked.
 - A day's cycles can't change once one of its deadlines has passed. The time zone, the day's start and the first day can't change once there's a plan, a reading, an order or a settlement.

@@ -91,8 +91,8 @@ The database does accept new order rows for hours that have begun, so that histo
 - That a day with a deadline to come is offered its next cycle, and has its pending order counted. That recommendations cover a day for at least the 24 hours before its deadline, if its burn and the earlier days' is known.
 - That a recommended order is taken right up to the deadline that's shown.
 - When a day may be settled, that its latest settlement is the one that's used, and that recommendations start from it.
-- That a report finds every pending order, however far off its day, and lists those that wait.
+- That a report finds every pending order, however far off its day, and lists those that wait, including all that are for days that have ended.
 - That a statement counts every unknown hour behind its balances.
 - Roles, races and retries, and that the list of accounts is complete and shows no token.
 - That the search finds the cheapest supply, or any saving at all. It's compared with trying every supply on small cases, and can miss the cheapest where new terms leave a standing order out of bounds.
-- Speed. With 27 years of hourly readings and the largest terms, recommendations took about a second and a half, and an order about a tenth of one. Of 72 drawn sets of terms that needed storage every day, the slowest took over four seconds on a busy machine.
+- Speed. With 27 years of hourly readings and the largest terms, recommendations took up to 2.7 seconds, and an order or a settlement about a tenth of one. With an order waiting on every day of the century, a report took under a second, or seven if each day had its own terms. Of 72 drawn sets of terms that needed storage every day, the slowest took over four seconds on a busy machine.

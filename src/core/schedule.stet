@@ -136,7 +136,8 @@ pub fn Schedule.next_chance(self, terms: Terms, calendar: Calendar, now: Moment)
 }
 
 // A day with a pending order either waits or is offered a cycle, so none is passed over in silence.
-// If it waits, it's told the deadline that it would be offered once the order is answered.
+// If it waits, it's told the deadline that it would be offered once the order is answered. Nothing
+// calls this. It's here for its claim.
 pub fn waits_unless_offered(
   current: Schedule,
   answered: Schedule,

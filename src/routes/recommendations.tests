@@ -384,10 +384,13 @@ test "a report lists just the orders that can't be replaced, with the deadlines 
   })
 }
 
+// The most is enough for a whole report, so that some are sent before the deadline.
+type MoreDelays = Int where 0 <= it <= 90
+
 // Nothing is recommended here, so only the pending order can make the report stale.
 test "however slow the database, a report's waiting days are right when the reply is sent" (
   delay_ms: DelayMs,
-  delays_left: Delays,
+  delays_left: MoreDelays,
   is_evening: Bool,
 ) {
   set_time_limit(5m)

@@ -1,21 +1,23 @@
 # Notes
 
 ## Open questions
-SPEC.md and the tickets are silent on these. Each says what the service does until the owner decides.
-- **Should waiting days be shown when there's no report?** They aren't. While recommendations are refused, as for an unknown hour, the reply is just that error. `GET /days/:day/orders` still shows a day's pending order.
-- **Can a settlement be withdrawn?** No, it can only be entered again. A day that's settled by mistake can be given its orders' figures back, but stays `settled`, and the calendar stays fixed.
+None.
 
 ## Rules that must always hold
 1. A revision never changes gas that has already flowed. So a confirmation can't be corrected once its gas flows, or once a later order follows it.
 2. No order is taken, or recommended, for a deadline that has passed.
-3. Each day's closing imbalance is its opening one plus confirmed supply minus burn, in whole dekatherms, and the next day opens with it. A settled day's confirmed supply is its latest settlement.
+3. Each day's closing imbalance is its opening one plus confirmed supply minus burn, in whole dekatherms, and the next day opens with it. Supply is pipeline gas plus withdrawal minus injection, and may be negative. A settled day's confirmed supply is its latest settlement.
 4. A recommended change always lowers the projected cost, whether I make it alone or after those listed before it.
 5. Following all of the recommendations saves as much as the search found.
 6. We never order more than the contract allows, or withdraw gas that isn't in storage.
 7. Only operators enter plans and readings, and only schedulers enter orders, settlements, heat content and contract terms.
 8. A report never passes over a day that's waiting for a confirmation without listing it.
-9. A settlement never changes an order or an hour's flow, and never overdraws storage.
+9. A settlement never changes an order or an hour's flow, and never overdraws or overfills storage.
 10. Only an admin can list the accounts, and the list shows nothing of any token.
+11. Storage is never overdrawn or overfilled, whichever pending orders the pipeline confirms, cuts or refuses.
+12. No gas is lost or counted twice: what a finished day's injection takes from the imbalance is just what it adds to storage.
+13. No hour both withdraws and injects.
+14. All the recommended orders are accepted if I post them in time and nothing else has changed.
 
 ## Other rules
 - One database holds one station, with one meter and one pipeline contract.
@@ -26,22 +28,25 @@ SPEC.md and the tickets are silent on these. Each says what the service does unt
 - A new order replaces the day's pending one until that one's deadline, or until new terms close its cycle earlier or drop it. After that, the confirmation has to be entered before the day gets another order or a recommendation. So if new terms close the cycle later, the deadline that's shown for the day is still the pending order's.
 - A confirmation may be anything from what has flowed up to the larger of the order and what stood before. To record a refusal, confirm what stood before. A correction has to be in time by both the server's clock and the database's.
 - A first confirmation may be entered after its gas has begun to flow, since it only records what the pipeline did from that order's first hour. A mistake that's found after that hour has begun is mended by settling the day.
-- An order holds its storage gas from when it's placed. Gas that's been confirmed is only freed once a smaller order is confirmed, or the day is settled for less. Putting gas into storage doesn't affect the imbalance.
+- An order holds its storage gas, or its room, from when it's placed. What's been confirmed is only freed once a smaller order is confirmed, or the day is settled for less. An adjustment to storage doesn't affect the imbalance.
+- A settled day stays finished, even if a pending order is imported for it by SQL.
 - Lowering a limit changes no standing order, and an order for just what has flowed is never over the limit.
 - A reading is taken only once its hour has ended. Readings, plans, heat content, prices and the opening imbalance can be corrected at any time, and every later balance follows. No day is ever locked.
 - A day's cycles can't change once one of its deadlines has passed. The time zone, the day's start and the first day can't change once there's a plan, a reading, an order or a settlement.
 - A day's metered and planned burn are each rounded once, with a half going up. A tolerance in percent is rounded down. Dollars keep four places, and aren't rounded.
 - Recommendations are refused while today or an earlier day has an unknown hour, which is one with neither a reading nor a plan.
 - Recommendations cover seven days from today, or from the contract's first day if that's later, and go on to any later day whose next deadline is within 24 hours. They stop before the first day with an unknown hour.
-- A day also counts as waiting if new terms leave it no cycle in which to replace its pending order. A `next_deadline` is written without a fraction of a second, unlike the service's other times.
-- Among equally cheap choices, orders that needn't change are left alone, and those that do aim for a running imbalance of zero.
+- A day also counts as waiting if new terms leave it no cycle in which to replace its pending order.
+- Among equally cheap choices, orders that needn't change are left alone, and those that do aim for a running imbalance of zero. If that still leaves a choice, they inject as little as they can.
 - Gas days are in the years 2000 to 2099. Terms have at most 48 cycles and 12 penalties, and a statement 366 days. src/core/units.stet has each quantity's range. An imbalance past a billion Dth is reported as an error.
 
 ### Decided by the owner
-- The projected cost is penalties, storage withdrawal fees, and fees for changing an order that can still be avoided. The price of gas is left out, since what's burned is paid for whichever day it's ordered on.
+- The projected cost is penalties, storage withdrawal and injection fees, and fees for changing an order that can still be avoided. The price of gas is left out, since what's burned is paid for whichever day it's ordered on.
 - An unconfirmed order doesn't count in the imbalance. Recommendations assume that it will be confirmed in full, or they would ask for the same gas twice.
 - A recommended change is usually one order. If one day's order only lowers the cost along with earlier or later days', they're one recommendation, with any orders between them and one cost for all.
 - Recommendations may miss some or all of a saving after a limit is lowered below standing orders.
 - Nobody is alerted as a deadline nears. A scheduler, or a program of theirs, has to ask for recommendations.
 - New terms don't change the hour from which a standing order flows. To take a new flow time, the order has to be placed again before its deadline.
 - History may be imported by SQL. So a program that writes to the database can add an order for gas that has flowed, and a wrong one can't be deleted.
+- While recommendations are refused, as for an unknown hour, the reply is just that error, with no waiting days. `GET /days/:day/orders` still shows a day's pending order.
+- A settlement can be entered again, but not withdrawn. A day that's settled by mistake can be given its orders' figures back, but stays `settled`, and the calendar stays fixed.

@@ -292,7 +292,7 @@ test "a day whose order is past its deadline is listed as waiting, until that's 
     stuck = scheduler.get("/recommendations")
     expect stuck.int_at("recommendations.size") == 0
     expect stuck.json_at("waiting")
-      == `[{"day":"2040-01-16","order_id":1,"next_deadline":"2040-01-16T00:00:00Z"}]`
+      == `[{"day":"2040-01-16","order_id":1,"next_deadline":"2040-01-16T00:00:00.000Z"}]`
 
     expect confirm(scheduler, placed, 33_600).status() == 200
     answered = scheduler.get("/recommendations")
@@ -315,7 +315,7 @@ test "waiting days are listed earliest first, and a past one has no deadline" {
     expect report.int_at("waiting.size") == 2
     expect report.json_at("waiting.0") == `{"day":"2040-01-16","order_id":2}`
     expect report.json_at("waiting.1")
-      == `{"day":"2040-01-17","order_id":1,"next_deadline":"2040-01-17T16:00:00Z"}`
+      == `{"day":"2040-01-17","order_id":1,"next_deadline":"2040-01-17T16:00:00.000Z"}`
   })
 }
 

@@ -2,7 +2,7 @@
 // order, since one may be for a past day, or for one far beyond the outlook.
 import json { Json }
 import sql { Row }
-import time { Date, Timestamp }
+import time { Date }
 import server/db { Tx }
 import server/row_ids { Id }
 import ../access { Orders }
@@ -10,7 +10,7 @@ import ../core/schedule { Pending, Supply }
 import ./contract
 import ./terms
 
-pub data WaitingDay is Json { day: Date, order_id: Id<Orders>, next_deadline: Timestamp? }
+pub data WaitingDay is Json { day: Date, order_id: Id<Orders>, next_deadline: Moment? }
 
 pub type Waits {
   pub readonly days: List<WaitingDay> = [],
@@ -58,5 +58,5 @@ pub fn load(edit tx: Tx, now: Moment) -> Waits {
 }
 
 fn Unanswered.listed_with(self, next_deadline: Moment?) -> WaitingDay {
-  WaitingDay { day: @day, order_id: @id, next_deadline: next_deadline.map(at => Timestamp.of(at)) }
+  WaitingDay { day: @day, order_id: @id, next_deadline }
 }

@@ -32,7 +32,7 @@ pub fn load(edit tx: Tx) -> Contract {
   find(edit tx) else fail error.conflict("Enter the contract first.", code: "no_contract")
 }
 
-fn find(edit tx: Tx) -> Contract? { tx.one<Contract>("select * from {access.contracts()}") }
+pub fn find(edit tx: Tx) -> Contract? { tx.one<Contract>("select * from {access.contracts()}") }
 
 fn Contract.try_calendar(self) -> Calendar? {
   Calendar.of(try tzdata.load(@time_zone), @day_starts_at, @first_day)

@@ -1,7 +1,10 @@
 import keys
 import tasks
 import server/scenarios { TestClient }
-import ../scenes { add_storage, confirm, fake_keys, order, order_and_confirm, with_station }
+import ../scenes {
+  add_storage, confirm, fake_keys, move_to, new_user, order, order_and_confirm, with_server,
+  with_station,
+}
 
 with scenarios
 with Keys, keys.KeyChecks = fake_keys()
@@ -46,5 +49,27 @@ test "when two days ask for the last of the gas at once, only one gets it" {
     })
 
     expect statuses.sorted() == [201, 409] and available(scheduler) == 400
+  })
+}
+
+test "a withdrawal is held until its day has ended and has no pending order" {
+  with_station((_, scheduler) => {
+    expect add_storage(scheduler, 1_000).body == `{"stored_dth":1000,"available_dth":1000}`
+    order_and_confirm(scheduler, "2027-03-02", "timely", 0, 600)
+    unanswered = order(scheduler, "2027-03-01", "id1", 0, 300)
+
+    move_to("2027-03-03T08:59")
+    expect scheduler.get("/storage").body == `{"stored_dth":1000,"available_dth":100}`
+    move_to("2027-03-03T09:00")
+    expect scheduler.get("/storage").body == `{"stored_dth":400,"available_dth":100}`
+    expect confirm(scheduler, unanswered, 0, 250).status() == 200
+    expect scheduler.get("/storage").body == `{"stored_dth":150,"available_dth":150}`
+  })
+}
+
+test "storage can be set up before the contract" {
+  with_server(() => {
+    scheduler = new_user("sam", "scheduler")
+    expect add_storage(scheduler, 1_000).status() == 201 and available(scheduler) == 1_000
   })
 }

@@ -190,5 +190,43 @@ pub Migrations is db.Schema {
       message: "Storage has too little gas for that.",
     ),
     db_rules.drop("storage_is_not_overdrawn"),
+    // The confirmed quantity isn't null like the other two, so that old rows and imports can leave
+    // it out. An older build would count injected gas as still in the pipeline.
+    db.step(
+      "add_order_injection",
+      """
+        alter table gas_order
+          add column injection_dth bigint not null default 0 check (injection_dth >= 0),
+          add column confirmed_injection_dth bigint not null default 0
+            check (confirmed_injection_dth >= 0),
+          add check (status = 'confirmed' or confirmed_injection_dth = 0)
+        """,
+    ).block_rollback(),
+    db.step(
+      "add_settlement_injection",
+      """
+        alter table settlement
+          add column injection_dth bigint not null default 0 check (injection_dth >= 0)
+        """,
+    ),
+    db_rules.on_update("injection_is_fixed", "gas_order", "new.injection_dth = old.injection_dth"),
+    db_rules.on_update(
+      "injection_corrected_before_it_flows",
+      "gas_order",
+      """
+        old.status <> 'confirmed' or now() < old.flows_from
+          or new.confirmed_injection_dth = old.confirmed_injection_dth
+        """,
+      message: "That order's gas has begun to flow.",
+    ),
+    db_rules.on_update(
+      "only_the_latest_injection_is_confirmed",
+      "gas_order",
+      """
+        not exists (select 1 from gas_order later where later.day = old.day and later.id > old.id)
+          or new.confirmed_injection_dth = old.confirmed_injection_dth
+        """,
+      message: "A later order has been placed for that day.",
+    ),
   ]
 }

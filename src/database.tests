@@ -5,7 +5,8 @@ import server/scenarios
 import server/test_db
 import ./main
 import ./scenes {
-  add_storage, fake_keys, move_to, new_user, order, order_and_confirm, settle, with_station,
+  add_storage, fake_keys, move_to, new_user, order, order_and_confirm, settle,
+  with_injecting_station, with_station,
 }
 
 with scenarios
@@ -110,6 +111,24 @@ test "no write confirms or corrects an order that a later one follows" {
   })
 }
 
+test "no write corrects an injection that a later order follows, or once it flows" {
+  with_injecting_station(0, (_, scheduler) => {
+    for _ in 0..2 {
+      order_and_confirm(scheduler, "2040-01-16", "timely", 0, 0, 100)
+    }
+
+    expect set_injection(1, 90).contains("A later order")
+    move_to("2040-01-16T08:59")
+    expect set_injection(2, 90) == "saved"
+    move_to("2040-01-16T09:00")
+    expect set_injection(2, 80).contains("begun to flow")
+  })
+}
+
+fn set_injection(id: Int, dth: Int) -> Text {
+  send("update gas_order set confirmed_injection_dth = {dth} where id = {id}")
+}
+
 test "no write removes an order, edits it or takes back its answer" {
   with_station((_, scheduler) => {
     order_and_confirm(scheduler, "2027-03-02", "timely", 1_000)
@@ -131,6 +150,8 @@ test "no write removes an order, edits it or takes back its answer" {
     for change in edits {
       expect send("update gas_order set {change}").contains("order_is_fixed")
     }
+
+    expect send("update gas_order set injection_dth = 1").contains("injection_is_fixed")
   })
 }
 

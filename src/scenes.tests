@@ -5,7 +5,7 @@ import keys { FakeKeys }
 import server/db { Schema }
 import server/scenarios { Reply, TestClient, as_user, checkpoint, move_clock }
 import server/test_db
-import ./core/samples { moment, terms_json }
+import ./core/samples { injecting_terms, moment, terms_json }
 import ./database
 import ./main
 
@@ -62,6 +62,16 @@ pub fn with_readme_station(scene: fn(TestClient, TestClient)) {
   })
 }
 
+// The same, with terms that allow injections.
+pub fn with_injecting_station(opening_imbalance: Int, scene: fn(TestClient, TestClient)) {
+  with_readme_station((operator, scheduler) => {
+    contract = contract_json(opening_imbalance).replace("2027-02-28", "2040-01-16")
+    expect scheduler.put("/contract", contract).status() == 200
+    expect scheduler.put("/terms/2040-01-16", json.encode(injecting_terms())).status() == 204
+    scene(operator, scheduler)
+  })
+}
+
 // README.md's plan, which burns 33,600 Dth at 200 MWh an hour.
 pub fn enter_readme_plan(operator: TestClient, day: Str, mwh: Int = 200) {
   body = json.object().put("btu_per_kwh", 7_000).put("hourly_mwh", List.filled(24, mwh))
@@ -83,19 +93,32 @@ pub fn move_to(local: Str) { set_clock(moment("{local}:00-06:00")) }
 
 pub fn set_clock(now: Moment) { move_clock(now - Moment.from_ms(checkpoint().at)) }
 
+// This leaves out an injection of 0, as a client that knows nothing of them would.
+fn quantities(pipeline: Int, storage: Int, injection: Int) -> json.Writer {
+  body = json.object().put("pipeline_dth", pipeline).put("storage_dth", storage)
+  if injection == 0 { body } else { body.put("injection_dth", injection) }
+}
+
 pub fn order(
   scheduler: TestClient,
   day: Str,
   cycle: Str,
   pipeline: Int,
   storage: Int = 0,
+  injection: Int = 0,
 ) -> Reply {
-  body = json.object().put("cycle", cycle).put("pipeline_dth", pipeline).put("storage_dth", storage)
+  body = quantities(pipeline, storage, injection).put("cycle", cycle)
   scheduler.post("/days/{day}/orders", body.finish())
 }
 
-pub fn confirm(scheduler: TestClient, placed: Reply, pipeline: Int, storage: Int = 0) -> Reply {
-  body = json.object().put("pipeline_dth", pipeline).put("storage_dth", storage)
+pub fn confirm(
+  scheduler: TestClient,
+  placed: Reply,
+  pipeline: Int,
+  storage: Int = 0,
+  injection: Int = 0,
+) -> Reply {
+  body = quantities(pipeline, storage, injection)
   scheduler.put("/orders/{placed.int_at("id")}/confirmation", body.finish())
 }
 
@@ -105,14 +128,24 @@ pub fn order_and_confirm(
   cycle: Str,
   pipeline: Int,
   storage: Int = 0,
+  injection: Int = 0,
 ) {
-  placed = order(scheduler, day, cycle, pipeline, storage)
-  expect confirm(scheduler, placed, pipeline, storage).status() == 200
+  placed = order(scheduler, day, cycle, pipeline, storage, injection)
+  expect confirm(scheduler, placed, pipeline, storage, injection).status() == 200
 }
 
-pub fn settle(scheduler: TestClient, day: Str, pipeline: Int, storage: Int = 0) -> Reply {
-  body = json.object().put("pipeline_dth", pipeline).put("storage_dth", storage)
-  scheduler.put("/days/{day}/settlement", body.finish())
+pub fn settle(
+  scheduler: TestClient,
+  day: Str,
+  pipeline: Int,
+  storage: Int = 0,
+  injection: Int = 0,
+) -> Reply {
+  scheduler.put("/days/{day}/settlement", quantities(pipeline, storage, injection).finish())
+}
+
+pub fn is_refused(reply: Reply, code: Str) -> Bool {
+  reply.status() == 409 and reply.text_at("code") == code
 }
 
 pub fn add_storage(scheduler: TestClient, dth: Int) -> Reply {

@@ -37,8 +37,8 @@ pub fn balances(first_opening: Imbalance, entries: [Entry]) -> List<Balance> {
 
 pub spec fn net(entry: Entry) -> Int {
   burned = entry.burn.metered_dth + entry.burn.planned_dth
-  if entry.settlement is some(final) { return final.pipeline_dth + final.storage_dth - burned }
-  entry.by_orders.pipeline_dth + entry.by_orders.storage_dth - burned
+  gas = if entry.settlement is some(final) { final } else { entry.by_orders }
+  gas.pipeline_dth + gas.storage_dth - gas.injection_dth - burned
 }
 
 pub spec fn adds_up(first_opening: Int, entries: [Entry], rolled: [Balance]) -> Bool {

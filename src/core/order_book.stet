@@ -13,6 +13,7 @@ pub fn replay(day: GasDay, orders: [Placed]) -> Schedule {
   claim result.day == day
   claim result.pipeline.hourly == deliveries(day, orders, :pipeline)
   claim result.storage.hourly == deliveries(day, orders, :storage)
+  claim result.injection.hourly == deliveries(day, orders, :injection)
 
   // The SQL behind the imbalance and storage relies on this.
   claim result.confirmed() == last_confirmed(orders)
@@ -52,7 +53,14 @@ pub fn check_confirmation(day: GasDay, orders: [Placed], at: Size, confirmed: Su
     == (at == orders.size - 1
       and (orders[at].answer is not :confirmed(_) or now < day.hour_start(orders[at].first_hour))
       and fits(day, orders[..at], orders[at], confirmed, :pipeline)
-      and fits(day, orders[..at], orders[at], confirmed, :storage))
+      and fits(day, orders[..at], orders[at], confirmed, :storage)
+      and fits(day, orders[..at], orders[at], confirmed, :injection)
+      and schedule.goes_one_way(
+        deliveries(day, orders[..at], :storage),
+        deliveries(day, orders[..at], :injection),
+        orders[at].first_hour,
+        confirmed,
+      ))
 
   // An hour that has begun keeps its gas, unless it was waiting for this order's first answer.
   claim if succeeds {
@@ -78,10 +86,14 @@ pub fn check_confirmation(day: GasDay, orders: [Placed], at: Size, confirmed: Su
 
 // ## What the claims mean
 
-pub type Source = pipeline | storage
+pub type Source = pipeline | storage | injection
 
 pub spec fn dth_from(source: Source, supply: Supply) -> Int {
-  if source is :pipeline { supply.pipeline_dth } else { supply.storage_dth }
+  match source {
+    :pipeline => supply.pipeline_dth
+    :storage => supply.storage_dth
+    :injection => supply.injection_dth
+  }
 }
 
 // The gas that a source delivers in each hour.
@@ -122,4 +134,6 @@ pub spec fn with_confirmation(orders: [Placed], at: Size, confirmed: Supply) -> 
 pub spec fn has_same_gas(day: GasDay, hour: Int, before: [Placed], after: [Placed]) -> Bool {
   deliveries(day, after, :pipeline).get(hour) == deliveries(day, before, :pipeline).get(hour)
     and deliveries(day, after, :storage).get(hour) == deliveries(day, before, :storage).get(hour)
+    and deliveries(day, after, :injection).get(hour)
+      == deliveries(day, before, :injection).get(hour)
 }

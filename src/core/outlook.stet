@@ -29,11 +29,14 @@ pub fn Day.of(
         == current.pipeline.hourly[..chance.window.first_hour].sum()
       and chance.bounds.least.storage_dth
         == current.storage.hourly[..chance.window.first_hour].sum()
+      and chance.bounds.least.injection_dth
+        == current.injection.hourly[..chance.window.first_hour].sum()
   }
 
   claim if result.chance?.bounds is some(bounds) {
     bounds.most.pipeline_dth == max(day_terms.max_pipeline_dth, bounds.least.pipeline_dth)
       and bounds.most.storage_dth == max(day_terms.max_storage_dth, bounds.least.storage_dth)
+      and bounds.most.injection_dth == max(day_terms.max_injection_dth, bounds.least.injection_dth)
   }
 
   // No recommendation replaces an order that's past its deadline, by its own terms or by new ones.
@@ -64,7 +67,9 @@ pub fn Day.held_storage(self) -> Dth { max(@confirmed.storage_dth, @expected.sto
 fn Day.fees(self, supply: Supply) -> Usd {
   is_intraday = @chance is some(chance) and chance.window.first_hour > 0
   changed = if is_intraday { (supply.pipeline_dth - @confirmed.pipeline_dth).abs() } else { 0 }
-  @terms.storage_usd_per_dth * supply.storage_dth + @terms.intraday_usd_per_dth * changed
+  @terms.storage_usd_per_dth * supply.storage_dth
+    + @terms.injection_usd_per_dth * supply.injection_dth
+    + @terms.intraday_usd_per_dth * changed
 }
 
 pub data Outlook { opening: Imbalance, available_storage: Size, days: List<Day> }
@@ -158,15 +163,16 @@ pub spec fn opening_of(ahead: Outlook, supplies: [Supply], at: Int) -> Int {
 pub spec fn surplus_on(ahead: Outlook, supplies: [Supply], at: Int) -> Int {
   day = ahead.days.get(at) else return 0
   supply = supplies.get(at) else return 0
-  supply.pipeline_dth + supply.storage_dth - day.burn
+  supply.pipeline_dth + supply.storage_dth - supply.injection_dth - day.burn
 }
 
 pub spec fn fees_on(ahead: Outlook, supplies: [Supply], at: Int) -> Int {
   day = ahead.days.get(at) else return 0
   supply = supplies.get(at) else return 0
-  withdrawal = day.terms.storage_usd_per_dth.units * supply.storage_dth
-  chance = day.chance else return withdrawal
-  if chance.window.first_hour == 0 { return withdrawal }
+  for_storage = day.terms.storage_usd_per_dth.units * supply.storage_dth
+    + day.terms.injection_usd_per_dth.units * supply.injection_dth
+  chance = day.chance else return for_storage
+  if chance.window.first_hour == 0 { return for_storage }
   changed = (supply.pipeline_dth - day.confirmed.pipeline_dth).abs()
-  withdrawal + day.terms.intraday_usd_per_dth.units * changed
+  for_storage + day.terms.intraday_usd_per_dth.units * changed
 }

@@ -22,6 +22,10 @@ pub fn usual_terms() -> Terms {
   json.try_decode<Terms>(terms_json) else panic("those are terms")
 }
 
-pub fn supply(pipeline_dth: Int, storage_dth: Int = 0) -> Supply {
-  Supply { pipeline_dth, storage_dth }
+pub fn injecting_terms() -> Terms {
+  Terms { ..usual_terms(), max_injection_dth: 10_000, injection_usd_per_dth: 0.1 }
+}
+
+pub fn supply(pipeline_dth: Int, storage_dth: Int = 0, injection_dth: Int = 0) -> Supply {
+  Supply { pipeline_dth, storage_dth, injection_dth }
 }

@@ -8,20 +8,24 @@ import ./flow { Flow }
 import ./terms { Terms }
 import ./units { Dth }
 
-pub data Supply is Json, Row { pipeline_dth: Dth, storage_dth: Dth }
+// `storage_dth` is withdrawn from storage, and `injection_dth` is put into it.
+pub data Supply is Json, Row { pipeline_dth: Dth, storage_dth: Dth, injection_dth: Dth = 0 }
 
 pub const no_supply = Supply { pipeline_dth: 0, storage_dth: 0 }
 
-pub fn Supply.total(self) -> Int { @pipeline_dth + @storage_dth }
+pub fn Supply.total(self) -> Int { @pipeline_dth + @storage_dth - @injection_dth }
 
 pub fn Supply.fits_in(self, limit: Supply) -> Bool {
-  @pipeline_dth <= limit.pipeline_dth and @storage_dth <= limit.storage_dth
+  @pipeline_dth <= limit.pipeline_dth
+    and @storage_dth <= limit.storage_dth
+    and @injection_dth <= limit.injection_dth
 }
 
 pub fn Supply.at_least(self, other: Supply) -> Supply {
   Supply {
     pipeline_dth: max(@pipeline_dth, other.pipeline_dth),
     storage_dth: max(@storage_dth, other.storage_dth),
+    injection_dth: max(@injection_dth, other.injection_dth),
   }
 }
 
@@ -32,27 +36,35 @@ pub type Refusal =
   | awaiting_confirmation
   | already_flowed(Supply)
   | over_limit(Supply)
+  | both_ways
   | superseded
   | too_late_to_correct
 
-// The quantities that an order or a confirmation may have.
+// The quantities that an order or a confirmation may have. The least is what will have flowed.
 pub data Bounds { least: Supply, most: Supply } where least.fits_in(most)
 
 pub spec fn is_within(supply: Supply, bounds: Bounds) -> Bool {
   bounds.least.pipeline_dth <= supply.pipeline_dth <= bounds.most.pipeline_dth
     and bounds.least.storage_dth <= supply.storage_dth <= bounds.most.storage_dth
+    and bounds.least.injection_dth <= supply.injection_dth <= bounds.most.injection_dth
+    and (supply.storage_dth == bounds.least.storage_dth
+      or supply.injection_dth == bounds.least.injection_dth)
 }
 
 pub fn Bounds.nearest(self, pipeline_dth: Int, storage_dth: Int) -> Supply {
   Supply {
     pipeline_dth: pipeline_dth.clamp(@least.pipeline_dth, @most.pipeline_dth),
     storage_dth: storage_dth.clamp(@least.storage_dth, @most.storage_dth),
+    injection_dth: @least.injection_dth,
   }
 }
 
 fn Bounds.enforce(self, supply: Supply) {
   if not @least.fits_in(supply) { fail Refusal.already_flowed(@least) }
   if not supply.fits_in(@most) { fail Refusal.over_limit(@most) }
+  if supply.storage_dth > @least.storage_dth and supply.injection_dth > @least.injection_dth {
+    fail Refusal.both_ways
+  }
 }
 
 // What may be ordered before the day's next deadline. That's the window's, unless new terms have
@@ -91,20 +103,38 @@ pub type Schedule {
   pub readonly day: GasDay,
   pub readonly pipeline: Flow,
   pub readonly storage: Flow,
+  pub readonly injection: Flow,
   pub pending: Pending? = none,
 }
   claim @pipeline.hourly.size == @day.hours and @storage.hourly.size == @day.hours
+  claim @injection.hourly.size == @day.hours
+
+  // No hour both withdraws and injects.
+  claim every hour in 0..@day.hours { @storage.hourly[hour] == 0 or @injection.hourly[hour] == 0 }
 
 pub fn Schedule.new(day: GasDay) -> Schedule {
-  Schedule { day, pipeline: Flow.new(day.hours), storage: Flow.new(day.hours) }
+  Schedule {
+    day,
+    pipeline: Flow.new(day.hours),
+    storage: Flow.new(day.hours),
+    injection: Flow.new(day.hours),
+  }
 }
 
 pub fn Schedule.confirmed(self) -> Supply {
-  Supply { pipeline_dth: @pipeline.total, storage_dth: @storage.total }
+  Supply {
+    pipeline_dth: @pipeline.total,
+    storage_dth: @storage.total,
+    injection_dth: @injection.total,
+  }
 }
 
 fn Schedule.flowed_before(self, hour: Hour) -> Supply {
-  Supply { pipeline_dth: @pipeline.before(hour), storage_dth: @storage.before(hour) }
+  Supply {
+    pipeline_dth: @pipeline.before(hour),
+    storage_dth: @storage.before(hour),
+    injection_dth: @injection.before(hour),
+  }
 }
 
 // Once its deadline has passed, an order can't be replaced. Nor can another follow it until it's
@@ -131,7 +161,12 @@ pub fn Schedule.next_chance(self, terms: Terms, calendar: Calendar, now: Moment)
 
   // If the limits were lowered during the day, an order can still stop the flow.
   least = @flowed_before(window.first_hour)
-  limits = Supply { pipeline_dth: terms.max_pipeline_dth, storage_dth: terms.max_storage_dth }
+  limits = Supply {
+    pipeline_dth: terms.max_pipeline_dth,
+    storage_dth: terms.max_storage_dth,
+    injection_dth: terms.max_injection_dth,
+  }
+
   Chance { window, deadline, bounds: Bounds { least, most: limits.at_least(least) } }
 }
 
@@ -177,6 +212,7 @@ pub fn Schedule.check_order(
   claim if succeeds {
     ordered.pipeline_dth >= @pipeline.hourly[..result.first_hour].sum()
       and ordered.storage_dth >= @storage.hourly[..result.first_hour].sum()
+      and ordered.injection_dth >= @injection.hourly[..result.first_hour].sum()
   }
 
   // It asks for no further gas beyond the contract's limits.
@@ -184,6 +220,14 @@ pub fn Schedule.check_order(
     ordered.pipeline_dth <= max(terms.max_pipeline_dth, @pipeline.hourly[..result.first_hour].sum())
       and ordered.storage_dth
         <= max(terms.max_storage_dth, @storage.hourly[..result.first_hour].sum())
+      and ordered.injection_dth
+        <= max(terms.max_injection_dth, @injection.hourly[..result.first_hour].sum())
+  }
+
+  // It doesn't ask for both a further withdrawal and a further injection.
+  claim if succeeds {
+    ordered.storage_dth == @storage.hourly[..result.first_hour].sum()
+      or ordered.injection_dth == @injection.hourly[..result.first_hour].sum()
   }
 
   // An order that's past its deadline is never replaced, since its gas may flow. New terms may have
@@ -217,14 +261,18 @@ pub fn Schedule.confirm(edit self, first_hour: Hour, ordered: Supply, confirmed:
   claim @day == old @day
   claim @pipeline.hourly[..first_hour] == (old @pipeline).hourly[..first_hour]
   claim @storage.hourly[..first_hour] == (old @storage).hourly[..first_hour]
+  claim @injection.hourly[..first_hour] == (old @injection).hourly[..first_hour]
   claim if succeeds {
     @pipeline.hourly.sum() == confirmed.pipeline_dth
       and @storage.hourly.sum() == confirmed.storage_dth
+      and @injection.hourly.sum() == confirmed.injection_dth
   }
 
   claim if succeeds {
     @pipeline.hourly == flow.respread((old @pipeline).hourly, first_hour, confirmed.pipeline_dth)
       and @storage.hourly == flow.respread((old @storage).hourly, first_hour, confirmed.storage_dth)
+      and @injection.hourly
+        == flow.respread((old @injection).hourly, first_hour, confirmed.injection_dth)
   }
 
   claim succeeds
@@ -234,19 +282,33 @@ pub fn Schedule.confirm(edit self, first_hour: Hour, ordered: Supply, confirmed:
       ordered.pipeline_dth,
       confirmed.pipeline_dth,
     )
+      and can_confirm((old @storage).hourly, first_hour, ordered.storage_dth, confirmed.storage_dth)
       and can_confirm(
-        (old @storage).hourly,
+        (old @injection).hourly,
         first_hour,
-        ordered.storage_dth,
-        confirmed.storage_dth,
-      ))
+        ordered.injection_dth,
+        confirmed.injection_dth,
+      )
+      and goes_one_way((old @storage).hourly, (old @injection).hourly, first_hour, confirmed))
 
   bounds = Bounds { least: @flowed_before(first_hour), most: ordered.at_least(@confirmed()) }
   bounds.enforce(confirmed)
   @pipeline = @pipeline.revised(first_hour, confirmed.pipeline_dth)
   @storage = @storage.revised(first_hour, confirmed.storage_dth)
+  @injection = @injection.revised(first_hour, confirmed.injection_dth)
 }
 
 pub spec fn can_confirm(hourly: [Int], first_hour: Hour, ordered: Int, confirmed: Int) -> Bool {
   first_hour < hourly.size and hourly[..first_hour].sum() <= confirmed <= max(ordered, hourly.sum())
+}
+
+pub spec fn goes_one_way(
+  withdrawn: [Int],
+  injected: [Int],
+  first_hour: Hour,
+  confirmed: Supply,
+) -> Bool {
+  first_hour < min(withdrawn.size, injected.size)
+    and (confirmed.storage_dth <= withdrawn[..first_hour].sum()
+      or confirmed.injection_dth <= injected[..first_hour].sum())
 }

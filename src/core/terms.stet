@@ -14,7 +14,9 @@ pub data Terms is Json {
   cycles: Cycles,
   max_pipeline_dth: Dth,
   max_storage_dth: Dth,
+  max_injection_dth: Dth = 0,
   storage_usd_per_dth: UsdPerDth,
+  injection_usd_per_dth: UsdPerDth = 0,
   intraday_usd_per_dth: UsdPerDth,  // For changing the pipeline's quantity once the day has begun.
   penalties: Penalties,
 }

@@ -55,7 +55,9 @@ fn supply_by_day(edit tx: Tx, last: Date, counting: Counting) -> Map<Date, Suppl
   rows = tx.all<DaySupply>("""
     select distinct on (day) day,
       coalesce(confirmed_pipeline_dth, pipeline_dth) as pipeline_dth,
-      coalesce(confirmed_storage_dth, storage_dth) as storage_dth
+      coalesce(confirmed_storage_dth, storage_dth) as storage_dth,
+      case status when 'confirmed' then confirmed_injection_dth else injection_dth end
+        as injection_dth
     from {access.orders()}
     where day <= {last} and (status = 'confirmed' or (status = 'pending' and {counts_pending}))
     order by day, id desc

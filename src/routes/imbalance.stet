@@ -39,6 +39,7 @@ fn Line.of(entry: Entry, balance: Balance, tariff: [Penalty]) -> Line {
       == result.opening_dth
         + result.confirmed.pipeline_dth
         + result.confirmed.storage_dth
+        - result.confirmed.injection_dth
         - result.burn_dth
   }
 

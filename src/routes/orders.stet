@@ -39,17 +39,30 @@ data Order is Json, Row {
   flows_from: Moment,
   pipeline_dth: Dth,
   storage_dth: Dth,
+  injection_dth: Dth = 0,
   status: Status,
   confirmed_pipeline_dth: Dth?,
   confirmed_storage_dth: Dth?,
+  confirmed_injection_dth: Dth?,
 }
 
+// Unlike the other two, a confirmed injection is stored as 0 until there's a confirmation.
+const order_columns: Sql = """
+  id, day, cycle, placed_at, deadline, flows_from, pipeline_dth, storage_dth, injection_dth, status,
+  confirmed_pipeline_dth, confirmed_storage_dth,
+  case status when 'confirmed' then confirmed_injection_dth end as confirmed_injection_dth
+  """
+
 fn Order.ordered(self) -> Supply {
-  Supply { pipeline_dth: @pipeline_dth, storage_dth: @storage_dth }
+  Supply { pipeline_dth: @pipeline_dth, storage_dth: @storage_dth, injection_dth: @injection_dth }
 }
 
 fn Order.confirmed(self) -> Supply? {
-  Supply { pipeline_dth: try @confirmed_pipeline_dth, storage_dth: try @confirmed_storage_dth }
+  Supply {
+    pipeline_dth: try @confirmed_pipeline_dth,
+    storage_dth: try @confirmed_storage_dth,
+    injection_dth: try @confirmed_injection_dth,
+  }
 }
 
 fn Order.answer(self) -> Answer {
@@ -68,7 +81,7 @@ fn book_of(day: GasDay, orders: [Order]) -> List<Placed> {
 }
 
 fn orders_of(edit tx: Tx, day: Date) -> List<Order> {
-  tx.all<Order>("select * from {access.orders()} where day = {day} order by id")
+  tx.all<Order>("select {order_columns} from {access.orders()} where day = {day} order by id")
 }
 
 fn replay(day: GasDay, orders: [Order]) -> Schedule { order_book.replay(day, book_of(day, orders)) }
@@ -97,11 +110,12 @@ fn save_order(
     "update {orders} set status = 'replaced' where day = {day.date} and status = 'pending'"
   )
   placed = row.required(tx.execute_one<Order>("""
-    insert into {orders} (day, cycle, placed_at, deadline, flows_from, pipeline_dth, storage_dth)
+    insert into {orders}
+      (day, cycle, placed_at, deadline, flows_from, pipeline_dth, storage_dth, injection_dth)
     values (
       {day.date}, {window.cycle}, {now}, {window.deadline}, {day.hour_start(window.first_hour)},
-      {ordered.pipeline_dth}, {ordered.storage_dth})
-    returning *
+      {ordered.pipeline_dth}, {ordered.storage_dth}, {ordered.injection_dth})
+    returning {order_columns}
     """))
   storage.refuse_overdraft(edit tx)
   placed
@@ -116,8 +130,9 @@ fn save_confirmation(
   updated = row.required(tx.execute_one<Order>("""
     update {access.orders_for(scheduler)}
     set status = 'confirmed', confirmed_pipeline_dth = {confirmed.pipeline_dth},
-      confirmed_storage_dth = {confirmed.storage_dth}
-    where id = {id} returning *
+      confirmed_storage_dth = {confirmed.storage_dth},
+      confirmed_injection_dth = {confirmed.injection_dth}
+    where id = {id} returning {order_columns}
     """))
   storage.refuse_overdraft(edit tx)
   updated
@@ -142,6 +157,7 @@ data DayOrders is Json {
   confirmed: Supply,
   hourly_pipeline_dth: List<Dth>,
   hourly_storage_dth: List<Dth>,
+  hourly_injection_dth: List<Dth>,
   next: NextCycle?,
   orders: List<Order>,
 }
@@ -156,12 +172,18 @@ fn list_orders(_: SignedIn<Text>, edit tx: Tx, day: GasDate) -> DayOrders {
     confirmed: current.confirmed(),
     hourly_pipeline_dth: current.pipeline.hourly,
     hourly_storage_dth: current.storage.hourly,
+    hourly_injection_dth: current.injection.hourly,
     next: chance.map(open => NextCycle.of(open, current.day)),
     orders,
   }
 }
 
-pub data NewOrder is Json { cycle: CycleName, pipeline_dth: Dth, storage_dth: Dth }
+pub data NewOrder is Json {
+  cycle: CycleName,
+  pipeline_dth: Dth,
+  storage_dth: Dth,
+  injection_dth: Dth = 0,
+}
 
 fn place_order(scheduler: Scheduler, edit tx: Tx, day: GasDate, new: NewOrder) -> Created<Order> {
   station = contract.load(edit tx)
@@ -170,7 +192,12 @@ fn place_order(scheduler: Scheduler, edit tx: Tx, day: GasDate, new: NewOrder) -
 
   // The clock is read after the rows, in case the deadline passes while the database is slow.
   now = Clock.now()
-  ordered = Supply { pipeline_dth: new.pipeline_dth, storage_dth: new.storage_dth }
+  ordered = Supply {
+    pipeline_dth: new.pipeline_dth,
+    storage_dth: new.storage_dth,
+    injection_dth: new.injection_dth,
+  }
+
   window = current.check_order(new.cycle, ordered, day_terms, station.calendar(), now) catch e {
     fail explain(e)
   }
@@ -179,7 +206,8 @@ fn place_order(scheduler: Scheduler, edit tx: Tx, day: GasDate, new: NewOrder) -
 }
 
 fn confirm_order(scheduler: Scheduler, edit tx: Tx, id: Id<Orders>, confirmed: Supply) -> Order {
-  order = error.found(tx.find<Order>(access.orders(), id))
+  order =
+    error.found(tx.one<Order>("select {order_columns} from {access.orders()} where id = {id}"))
   if order.confirmed() == confirmed { return order }
 
   day = contract.load(edit tx).day(order.day)
@@ -207,6 +235,7 @@ fn explain(refusal: Refusal) -> error.Error {
       code: "already_flowed",
     )
     :over_limit(most) => error.conflict("The most is {describe(most)}.", code: "over_limit")
+    :both_ways => error.conflict("No hour can both withdraw and inject.", code: "both_ways")
     :superseded => error.conflict("A later order has been placed for that day.", code: "superseded")
     :too_late_to_correct =>
       error.conflict("That order's gas has begun to flow.", code: "already_flowed")
@@ -214,5 +243,5 @@ fn explain(refusal: Refusal) -> error.Error {
 }
 
 fn describe(supply: Supply) -> error.Sentence {
-  "{supply.pipeline_dth} Dth from the pipeline and {supply.storage_dth} from storage"
+  "{supply.pipeline_dth} Dth from the pipeline, {supply.storage_dth} from storage and {supply.injection_dth} into it"
 }

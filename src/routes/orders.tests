@@ -2,7 +2,10 @@ import keys
 import tasks
 import server/scenarios { kill, start }
 import ../core/samples { terms_json }
-import ../scenes { confirm, fake_keys, move_to, order, order_and_confirm, with_station }
+import ../scenes {
+  add_storage, confirm, fake_keys, is_refused, move_to, order, order_and_confirm,
+  with_injecting_station, with_station,
+}
 
 with scenarios
 with Keys, keys.KeyChecks = fake_keys()
@@ -128,5 +131,44 @@ test "a retry learns that its order was taken, even after the deadline" {
     move_to("2027-03-01T10:00")
     expect order(retrying, monday, "id1", 1_000).status() == 201
     expect scheduler.get("/days/{monday}/orders").int_at("orders.size") == 1
+  })
+}
+
+test "an injection is shown beside the other quantities, and is corrected as they are" {
+  with_injecting_station(0, (_, scheduler) => {
+    placed = order(scheduler, "2040-01-16", "timely", 1_000, 0, 2_400)
+    expect placed.int_at("injection_dth") == 2_400 and not placed.contains("confirmed_")
+    pending = scheduler.get("/days/2040-01-16/orders")
+    expect pending.json_at("orders.0") == placed.body
+    expect pending.int_at("next.most.injection_dth") == 10_000
+
+    expect is_refused(confirm(scheduler, placed, 1_000, 0, 2_401), "over_limit")
+    expect confirm(scheduler, placed, 1_000).int_at("confirmed_injection_dth") == 0
+    expect confirm(scheduler, placed, 1_000, 0, 2_400).int_at("confirmed_injection_dth") == 2_400
+    expect scheduler.get("/imbalance").int_at("days.0.closing_dth") == -1_400
+
+    move_to("2040-01-16T09:00")
+    expect is_refused(confirm(scheduler, placed, 1_000, 0, 2_399), "already_flowed")
+    expect scheduler.get("/days/2040-01-16/orders").int_at("next.least.injection_dth") == 500
+  })
+}
+
+test "going both ways is refused after a limit, and before an overdraft" {
+  with_injecting_station(0, (_, scheduler) => {
+    expect is_refused(order(scheduler, "2040-01-16", "timely", 0, 1, 10_001), "over_limit")
+    expect is_refused(order(scheduler, "2040-01-16", "timely", 0, 1, 1), "both_ways")
+    for dth in [-1, 10_000_001] {
+      expect order(scheduler, "2040-01-16", "timely", 0, 0, dth).status() == 400
+    }
+  })
+}
+
+test "the pipeline can turn down a change from withdrawing to injecting" {
+  with_injecting_station(0, (_, scheduler) => {
+    _ = add_storage(scheduler, 2_400)
+    order_and_confirm(scheduler, "2040-01-16", "timely", 0, 2_400)
+    move_to("2040-01-16T16:00")
+    turned = order(scheduler, "2040-01-16", "id3", 0, 1_300, 1_100)
+    expect confirm(scheduler, turned, 0, 2_400).status() == 200
   })
 }

@@ -72,6 +72,7 @@ fn OrderView.of(revision: Revision, ahead: Outlook) -> OrderView {
       cycle: chance.window.cycle,
       pipeline_dth: revision.supply.pipeline_dth,
       storage_dth: revision.supply.storage_dth,
+      injection_dth: revision.supply.injection_dth,
     },
   }
 }

@@ -32,10 +32,11 @@ fn set_settlement(scheduler: Scheduler, edit tx: Tx, day: GasDate, settled: Supp
 
   orders.refuse_if_pending(edit tx, day)
   tx.execute("""
-    insert into {access.settlements_for(scheduler)} (day, pipeline_dth, storage_dth)
-    values ({day}, {settled.pipeline_dth}, {settled.storage_dth})
+    insert into {access.settlements_for(scheduler)} (day, pipeline_dth, storage_dth, injection_dth)
+    values ({day}, {settled.pipeline_dth}, {settled.storage_dth}, {settled.injection_dth})
     on conflict (day) do update
-    set pipeline_dth = excluded.pipeline_dth, storage_dth = excluded.storage_dth
+    set pipeline_dth = excluded.pipeline_dth, storage_dth = excluded.storage_dth,
+      injection_dth = excluded.injection_dth
     """)
   storage.refuse_overdraft(edit tx)
   settled

@@ -1,9 +1,9 @@
 import json
 import keys
 import tasks
-import server/scenarios { Reply, TestClient }
+import server/scenarios { TestClient }
 import ../scenes {
-  add_storage, confirm, contract_json, enter_readme_plan, fake_keys, move_to, order,
+  add_storage, confirm, contract_json, enter_readme_plan, fake_keys, is_refused, move_to, order,
   order_and_confirm, settle, with_readme_station,
 }
 
@@ -19,10 +19,6 @@ fn on_both_days(client: TestClient, field: Str) -> List<Text> {
 }
 
 fn available(client: TestClient) -> Int { client.get("/storage").int_at("available_dth") }
-
-fn is_refused(reply: Reply, code: Str) -> Bool {
-  reply.status() == 409 and reply.text_at("code") == code
-}
 
 test "a settlement mends the books after a mistyped confirmation, and the latest stands" {
   with_readme_station((operator, scheduler) => {
@@ -55,7 +51,7 @@ test "a settlement mends the books after a mistyped confirmation, and the latest
     expect settle(scheduler, monday, 33_000).status() == 200
     expect on_both_days(operator, "closing_dth") == ["-600", "-600"]
     expect operator.get("/days/{monday}/settlement").body
-      == `{"pipeline_dth":33000,"storage_dth":0}`
+      == `{"pipeline_dth":33000,"storage_dth":0,"injection_dth":0}`
     expect operator.get("/days/{tuesday}/settlement").status() == 404
   })
 }
@@ -110,6 +106,7 @@ test "a settlement's figures have the range of an order's" {
     for dth in [-1, 10_000_001] {
       expect settle(scheduler, monday, dth, 0).status() == 400
       expect settle(scheduler, monday, 0, dth).status() == 400
+      expect settle(scheduler, monday, 0, 0, dth).status() == 400
     }
 
     expect settle(scheduler, monday, 10_000_000, 10_000_000).status() == 200

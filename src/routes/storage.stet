@@ -30,9 +30,12 @@ pub fn load(edit tx: Tx) -> Inventory {
   rows = tx.all<Latest>("""
     (select distinct on (day, status) day, status,
       coalesce(confirmed_pipeline_dth, pipeline_dth) as pipeline_dth,
-      coalesce(confirmed_storage_dth, storage_dth) as storage_dth
+      coalesce(confirmed_storage_dth, storage_dth) as storage_dth,
+      case status when 'confirmed' then confirmed_injection_dth else injection_dth end
+        as injection_dth
     from {access.orders()} where status <> 'replaced' order by day, status, id desc)
-    union all select day, 'settled', pipeline_dth, storage_dth from {access.settlements()}
+    union all
+    select day, 'settled', pipeline_dth, storage_dth, injection_dth from {access.settlements()}
     order by day
     """)
 

@@ -32,7 +32,7 @@ pub fn load(edit tx: Tx, now: Moment) -> Waits {
   station = contract.load(edit tx)
   (calendar, today) = (station.calendar(), station.current_day(now))
   orders = tx.all<Unanswered>("""
-    select id, day, cycle, deadline, pipeline_dth, storage_dth,
+    select id, day, cycle, deadline, pipeline_dth, storage_dth, injection_dth,
       (select max(from_day) from {access.terms()} where from_day <= gas_order.day) as terms_from
     from {access.orders()} where status = 'pending' order by day
     """)

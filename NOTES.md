@@ -29,6 +29,7 @@ None.
 - A confirmation may be anything from what has flowed up to the larger of the order and what stood before. To record a refusal, confirm what stood before. A correction has to be in time by both the server's clock and the database's.
 - A first confirmation may be entered after its gas has begun to flow, since it only records what the pipeline did from that order's first hour. A mistake that's found after that hour has begun is mended by settling the day.
 - An order holds its storage gas, or its room, from when it's placed. What's been confirmed is only freed once a smaller order is confirmed, or the day is settled for less. An adjustment to storage doesn't affect the imbalance.
+- If the server's clock is set back past a day's end, that day is unfinished again. Should that leave too little gas or room for what's been ordered since, recommendations are refused as orders are, until the clock catches up.
 - A settled day stays finished, even if a pending order is imported for it by SQL.
 - Lowering a limit changes no standing order, and an order for just what has flowed is never over the limit.
 - A reading is taken only once its hour has ended. Readings, plans, heat content, prices and the opening imbalance can be corrected at any time, and every later balance follows. No day is ever locked.

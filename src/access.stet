@@ -136,3 +136,8 @@ pub fn storage_adjustments() -> sql.Rows<StorageAdjustments> {
 pub fn storage_adjustments_for(_: Scheduler) -> sql.Writable<StorageAdjustments, sql.Everyone> {
   StorageAdjustments.rows()
 }
+
+pub type Storage {}
+Storage is tables.Shared { name = "storage" }
+
+pub fn storage_for(_: Scheduler) -> sql.Writable<Storage, sql.Everyone> { Storage.rows() }

@@ -228,5 +228,38 @@ pub Migrations is db.Schema {
         """,
       message: "A later order has been placed for that day.",
     ),
+    // A rule can't read the clock, so the server writes the gas day that's under way whenever it
+    // changes storage. A date that has fallen behind only makes the rules stricter.
+    db.step("add_storage_today", "alter table storage add column today date"),
+    // This takes over from storage_covers_every_day. A finished day adds its injection.
+    db_rules.always(
+      "storage_has_the_gas",
+      "storage",
+      """
+        (select coalesce(sum(dth), 0) from storage_adjustment) >= (
+          select coalesce(sum(case
+            when days.settled_net is not null then days.settled_net
+            when days.day < storage.today and days.pending is null then days.confirmed_net
+            else greatest(days.pending, days.confirmed) end), 0)
+          from (
+            select moved.day,
+              max(moved.net) filter (where moved.status = 'settled') as settled_net,
+              max(moved.dth) filter (where moved.status = 'pending') as pending,
+              (array_agg(moved.dth order by moved.id desc)
+                filter (where moved.status = 'confirmed'))[1] as confirmed,
+              (array_agg(moved.net order by moved.id desc)
+                filter (where moved.status = 'confirmed'))[1] as confirmed_net
+            from (
+              select day, id, status, coalesce(confirmed_storage_dth, storage_dth) as dth,
+                confirmed_storage_dth - confirmed_injection_dth as net
+              from gas_order
+              union all
+              select day, 0, 'settled', storage_dth, storage_dth - injection_dth
+              from settlement) moved
+            group by moved.day) days)
+        """,
+      message: "Storage has too little gas for that.",
+    ),
+    db_rules.drop("storage_covers_every_day"),
   ]
 }

@@ -67,6 +67,26 @@ test "no write overdraws storage once a day is settled, and that day's orders th
   })
 }
 
+test "no write withdraws an injection before its day is finished" {
+  with_injecting_station(0, (_, scheduler) => {
+    order_and_confirm(scheduler, "2040-01-16", "timely", 0, 0, 900)
+    for day in 16..=18 {
+      order_and_confirm(scheduler, "2040-01-{day}", "timely", 0, 0, 600)
+    }
+
+    expect order(scheduler, "2040-01-17", "timely", 0, 0, 600).status() == 201
+    expect order_for_another_day(1).contains(overdrawn)
+
+    // The adjustment tells the database the date. Only the 16th is finished.
+    move_to("2040-01-18T09:00")
+    expect add_storage(scheduler, 0).int_at("available_dth") == 600
+    expect order_for_another_day(601).contains(overdrawn)
+    expect order_for_another_day(600) == "saved"
+    expect send("insert into settlement values ('2040-01-16', 0, 1, 600)").contains(overdrawn)
+    expect send("insert into settlement values ('2040-01-16', 0, 1, 601)") == "saved"
+  })
+}
+
 fn order_for_another_day(storage_dth: Int) -> Text {
   send("""
     insert into gas_order (day, cycle, placed_at, deadline, flows_from, pipeline_dth, storage_dth)
@@ -174,5 +194,40 @@ test "a database from before settlements opens, and its days can be settled" {
     expect scheduler.get("/storage").int_at("available_dth") == 400
     expect settle(scheduler, "2027-02-01", 0, 100).status() == 200
     expect add_storage(scheduler, -900).int_at("available_dth") == 0
+  })
+}
+
+test "a database from before injections opens, and has none" {
+  before = Migrations.steps[..20]
+  rows: [Sql] = [
+    "insert into contract values (true, 'UTC', '09:00', '2027-02-01', 0)",
+    """
+      insert into terms values ('2027-02-01', '\{
+        "cycles": [\{"name": "timely", "deadline": \{"day": -1, "at": "13:00"},
+          "flows_from": \{"day": 0, "at": "09:00"}}],
+        "max_pipeline_dth": 900, "max_storage_dth": 900,
+        "storage_usd_per_dth": 1, "intraday_usd_per_dth": 1, "penalties": []}')
+      """,
+    "insert into storage_adjustment (dth) values (1000)",
+    """
+      insert into gas_order values
+        (1, '2027-02-01', 'timely', '2027-01-31 10:00Z', '2027-01-31 13:00Z', '2027-02-01 09:00Z',
+          0, 600, 'confirmed', 0, 600),
+        (2, '2027-02-01', 'timely', '2027-01-31 11:00Z', '2027-01-31 13:00Z', '2027-02-01 09:00Z',
+          0, 700, 'pending', null, null)
+      """,
+    "insert into settlement values ('2027-02-02', 0, 300)",
+  ]
+
+  test_db.run(main.main, before, inserts: rows, () => {
+    scheduler = new_user("sam", "scheduler")
+    expect scheduler.get("/storage").body == `{"stored_dth":700,"available_dth":0}`
+    expect scheduler.get("/terms/2027-02-01").int_at("max_injection_dth") == 0
+    expect scheduler.get("/days/2027-02-02/settlement").int_at("injection_dth") == 0
+    expect scheduler.get("/imbalance").int_at("days.0.opening_dth") == 900
+
+    shown = scheduler.get("/days/2027-02-01/orders")
+    expect shown.int_at("orders.0.confirmed_injection_dth") == 0
+    expect shown.json_at("orders.1").ends_with(`"injection_dth":0,"status":"pending"}`)
   })
 }

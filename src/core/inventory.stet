@@ -22,7 +22,7 @@ pub fn Inventory.of(adjustments: Int, days: [StorageDay]) -> Inventory {
   var counted = Inventory { stored: adjustments }
   for day in days {
     if day.final_supply() is some(final) {
-      counted.stored -= final.storage_dth
+      counted.stored += final.injection_dth - final.storage_dth
     } else {
       // Until an order is answered, either it or the confirmation before it may be what flows.
       held = day.confirmed.at_least(day.pending else no_supply)

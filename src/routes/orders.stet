@@ -117,7 +117,7 @@ fn save_order(
       {ordered.pipeline_dth}, {ordered.storage_dth}, {ordered.injection_dth})
     returning {order_columns}
     """))
-  storage.refuse_overdraft(edit tx)
+  _ = storage.check_change(scheduler, edit tx)
   placed
 }
 
@@ -134,7 +134,7 @@ fn save_confirmation(
       confirmed_injection_dth = {confirmed.injection_dth}
     where id = {id} returning {order_columns}
     """))
-  storage.refuse_overdraft(edit tx)
+  _ = storage.check_change(scheduler, edit tx)
   updated
 }
 

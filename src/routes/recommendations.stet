@@ -56,7 +56,7 @@ fn load_outlook(edit tx: Tx, now: Moment) -> Outlook {
   days.truncate(max(usual_days_ahead, last_due + 1))
 
   opening = history.balances(station, entries[..first + days.size])[first].opening
-  Outlook { opening, available_storage: storage.load(edit tx).available(), days }
+  Outlook { opening, available_storage: storage.load_within_limits(edit tx).available(), days }
 }
 
 data OrderView { day: Date, deadline: Moment, replaces: Supply, order: NewOrder }

@@ -38,6 +38,6 @@ fn set_settlement(scheduler: Scheduler, edit tx: Tx, day: GasDate, settled: Supp
     set pipeline_dth = excluded.pipeline_dth, storage_dth = excluded.storage_dth,
       injection_dth = excluded.injection_dth
     """)
-  storage.refuse_overdraft(edit tx)
+  _ = storage.check_change(scheduler, edit tx)
   settled
 }

@@ -1,5 +1,5 @@
-// The gas that the station has in storage. Schedulers enter what's put in. Orders take it out,
-// until their day is settled.
+// The gas that the station has in storage. Schedulers adjust it, and each day withdraws and injects
+// by its orders, or by its settlement.
 import error
 import json { Json }
 import sql { Row }
@@ -23,7 +23,14 @@ Status is Row
 
 data Latest is Row { day: Date, status: Status, supply: Supply }
 
-pub fn load(edit tx: Tx) -> Inventory {
+// The clock is read after the transaction's first rows. Otherwise a day could count as unfinished,
+// though an order among those rows has already withdrawn its injection.
+fn current_date(edit tx: Tx) -> Date? {
+  station = try contract.find(edit tx)
+  station.calendar().date_at(Clock.now())
+}
+
+fn load(edit tx: Tx, today: Date?) -> Inventory {
   adjustments = row.required(
     tx.one<Int>("select coalesce(sum(dth), 0)::bigint from {access.storage_adjustments()}")
   )
@@ -39,8 +46,6 @@ pub fn load(edit tx: Tx) -> Inventory {
     order by day
     """)
 
-  // Storage can be used before there's a contract.
-  today = contract.find(edit tx).map(station => station.calendar().date_at(Clock.now()))
   var days = List<StorageDay>()
   for of_day in rows.chunks_by(latest => latest.day) {
     var day = StorageDay { has_ended: today is some(date) and of_day[0].day < date }
@@ -58,12 +63,29 @@ pub fn load(edit tx: Tx) -> Inventory {
   Inventory.of(adjustments, days)
 }
 
-// The database refuses an overdraft by itself. This gets there first, to say how much is missing.
-pub fn refuse_overdraft(edit tx: Tx) {
-  shortage = -load(edit tx).available()
+// Call this after each write that can affect storage. The database has the same rules, but needs
+// the date for them, and doesn't say how much is missing.
+pub fn check_change(scheduler: Scheduler, edit tx: Tx) -> Inventory {
+  today = current_date(edit tx)
+  tx.execute("""
+    update {access.storage_for(scheduler)} set today = {today} where today is distinct from {today}
+    """)
+  within_limits(load(edit tx, today))
+}
+
+// This only fails if the clock has been set back past the end of a day that an order relies on.
+pub fn load_within_limits(edit tx: Tx) -> Inventory {
+  today = current_date(edit tx)
+  within_limits(load(edit tx, today))
+}
+
+fn within_limits(counted: Inventory) -> Inventory {
+  shortage = -counted.available()
   if shortage > 0 {
     fail error.conflict("Storage has {shortage} Dth too little for that.", code: "storage_short")
   }
+
+  counted
 }
 
 data Storage is Json { stored_dth: Int, available_dth: Int }
@@ -72,13 +94,15 @@ fn Storage.of(counted: Inventory) -> Storage {
   Storage { stored_dth: counted.stored, available_dth: counted.available() }
 }
 
-fn show_storage(_: SignedIn<Text>, edit tx: Tx) -> Storage { Storage.of(load(edit tx)) }
+fn show_storage(_: SignedIn<Text>, edit tx: Tx) -> Storage {
+  today = current_date(edit tx)
+  Storage.of(load(edit tx, today))
+}
 
 type AdjustmentDth = Int where -1_000_000_000 <= it <= 1_000_000_000
 data Adjustment is Json { dth: AdjustmentDth }
 
 fn adjust(scheduler: Scheduler, edit tx: Tx, new: Adjustment) -> Created<Storage> {
   tx.execute("insert into {access.storage_adjustments_for(scheduler)} (dth) values ({new.dth})")
-  refuse_overdraft(edit tx)
-  Created(Storage.of(load(edit tx)))
+  Created(Storage.of(check_change(scheduler, edit tx)))
 }

@@ -140,4 +140,6 @@ pub fn storage_adjustments_for(_: Scheduler) -> sql.Writable<StorageAdjustments,
 pub type Storage {}
 Storage is tables.Shared { name = "storage" }
 
+pub fn storage() -> sql.Rows<Storage> { Storage.rows().read_only() }
+
 pub fn storage_for(_: Scheduler) -> sql.Writable<Storage, sql.Everyone> { Storage.rows() }

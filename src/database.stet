@@ -261,5 +261,39 @@ pub Migrations is db.Schema {
       message: "Storage has too little gas for that.",
     ),
     db_rules.drop("storage_covers_every_day"),
+    db.step(
+      "add_storage_capacity",
+      "alter table storage add column capacity_dth bigint check (capacity_dth >= 0)",
+    ),
+    // This is storage_has_the_gas, with injections and withdrawals in each other's places.
+    db_rules.always(
+      "storage_has_the_room",
+      "storage",
+      """
+        storage.capacity_dth is null
+        or storage.capacity_dth - (select coalesce(sum(dth), 0) from storage_adjustment) >= (
+          select coalesce(sum(case
+            when days.settled_net is not null then days.settled_net
+            when days.day < storage.today and days.pending is null then days.confirmed_net
+            else greatest(days.pending, days.confirmed) end), 0)
+          from (
+            select moved.day,
+              max(moved.net) filter (where moved.status = 'settled') as settled_net,
+              max(moved.ordered) filter (where moved.status = 'pending') as pending,
+              (array_agg(moved.confirmed order by moved.id desc)
+                filter (where moved.status = 'confirmed'))[1] as confirmed,
+              (array_agg(moved.net order by moved.id desc)
+                filter (where moved.status = 'confirmed'))[1] as confirmed_net
+            from (
+              select day, id, status, injection_dth as ordered,
+                confirmed_injection_dth as confirmed,
+                confirmed_injection_dth - confirmed_storage_dth as net
+              from gas_order
+              union all
+              select day, 0, 'settled', 0, 0, injection_dth - storage_dth from settlement) moved
+            group by moved.day) days)
+        """,
+      message: "Storage has too little room for that.",
+    ),
   ]
 }

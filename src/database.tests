@@ -5,7 +5,7 @@ import server/scenarios
 import server/test_db
 import ./main
 import ./scenes {
-  add_storage, fake_keys, move_to, new_user, order, order_and_confirm, settle,
+  add_storage, enter_capacity, fake_keys, move_to, new_user, order, order_and_confirm, settle,
   with_injecting_station, with_station,
 }
 
@@ -84,6 +84,36 @@ test "no write withdraws an injection before its day is finished" {
     expect order_for_another_day(600) == "saved"
     expect send("insert into settlement values ('2040-01-16', 0, 1, 600)").contains(overdrawn)
     expect send("insert into settlement values ('2040-01-16', 0, 1, 601)") == "saved"
+  })
+}
+
+const overfilled: Str = "Storage has too little room"
+
+test "no write overfills storage, and a withdrawal makes no room until its day is finished" {
+  with_injecting_station(0, (_, scheduler) => {
+    _ = add_storage(scheduler, 500)
+    _ = enter_capacity(scheduler, 1_000)
+    for day in 16..=18 {
+      order_and_confirm(scheduler, "2040-01-{day}", "timely", 0, 100)
+    }
+
+    for dth in [400, 300] {
+      order_and_confirm(scheduler, "2040-01-19", "timely", 0, 0, dth)
+    }
+
+    expect order(scheduler, "2040-01-17", "timely", 0, 0, 200).status() == 201
+
+    expect send("insert into storage_adjustment (dth) values (1)").contains(overfilled)
+    expect send("update storage set capacity_dth = 999").contains(overfilled)
+    expect set_injection(5, 301).contains(overfilled)
+
+    // Only the 16th is finished.
+    move_to("2040-01-18T09:00")
+    expect add_storage(scheduler, 0).int_at("room_dth") == 100
+    expect set_injection(5, 401).contains(overfilled)
+    expect set_injection(5, 400) == "saved"
+    expect send("insert into settlement values ('2040-01-16', 0, 100, 1)").contains(overfilled)
+    expect send("insert into settlement values ('2040-01-16', 0, 101, 1)") == "saved"
   })
 }
 

@@ -5,8 +5,8 @@ import server/request_search
 import server/scenarios { anonymous }
 import ./core/samples { terms_json }
 import ./scenes {
-  add_storage, admin, contract_json, enter_heat_content, enter_plan, enter_reading, fake_keys,
-  new_user, order, order_and_confirm, settle, with_server, with_station,
+  add_storage, admin, contract_json, enter_capacity, enter_heat_content, enter_plan, enter_reading,
+  fake_keys, new_user, order, order_and_confirm, settle, with_server, with_station,
 }
 
 with scenarios
@@ -22,6 +22,7 @@ test "only the role that enters a thing can write it" {
     for (client, status) in [(copy operator, 403), (admin(), 403), (anonymous(), 401)] {
       expect order(client, "2027-03-02", "timely", 1).status() == status
       expect add_storage(client, 1).status() == status
+      expect enter_capacity(client, 1).status() == status
       for path in [
         "/contract", "/terms/2027-03-02", "/heat-content/2027-03-02", "/orders/1/confirmation",
         "/days/2027-02-28/settlement",
@@ -50,6 +51,7 @@ fn set_up_station(name: Str) -> Customer {
   _ = scheduler.put("/terms/2027-02-27", terms_json)
   enter_heat_content(scheduler, "2027-02-28", 1_030)
   _ = add_storage(scheduler, 2)
+  _ = enter_capacity(scheduler, 1_000_000)
   for day in ["2027-02-27", "2027-02-28", "2027-03-01", "2027-03-02"] {
     _ = enter_plan(operator, day, 100)
   }

@@ -14,12 +14,20 @@ fn StorageDay.final_supply(self) -> Supply? {
   if @has_ended and @pending is none { @confirmed } else { none }
 }
 
-pub data Inventory { stored: Int, held_withdrawals: Int = 0 }
+pub data Inventory {
+  capacity: Int?,
+  stored: Int,
+  held_withdrawals: Int = 0,
+  held_injections: Int = 0,
+}
 
 pub fn Inventory.available(self) -> Int { @stored - @held_withdrawals }
 
-pub fn Inventory.of(adjustments: Int, days: [StorageDay]) -> Inventory {
-  var counted = Inventory { stored: adjustments }
+// Returns none if there's no limit.
+pub fn Inventory.room(self) -> Int? { @capacity.map(most => most - @stored - @held_injections) }
+
+pub fn Inventory.of(capacity: Int?, adjustments: Int, days: [StorageDay]) -> Inventory {
+  var counted = Inventory { capacity, stored: adjustments }
   for day in days {
     if day.final_supply() is some(final) {
       counted.stored += final.injection_dth - final.storage_dth
@@ -27,6 +35,7 @@ pub fn Inventory.of(adjustments: Int, days: [StorageDay]) -> Inventory {
       // Until an order is answered, either it or the confirmation before it may be what flows.
       held = day.confirmed.at_least(day.pending else no_supply)
       counted.held_withdrawals += held.storage_dth
+      counted.held_injections += held.injection_dth
     }
   }
 

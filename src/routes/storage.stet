@@ -16,6 +16,7 @@ import ./contract
 pub fn add_routes(edit router: http.Router<Text>) {
   router.query("GET /storage", show_storage)
   router.change("POST /storage/adjustments", adjust)
+  router.change("PUT /storage/capacity", set_capacity)
 }
 
 type Status = pending | confirmed | settled
@@ -31,6 +32,7 @@ fn current_date(edit tx: Tx) -> Date? {
 }
 
 fn load(edit tx: Tx, today: Date?) -> Inventory {
+  capacity = row.required(tx.one<Int?>("select capacity_dth from {access.storage()}"))
   adjustments = row.required(
     tx.one<Int>("select coalesce(sum(dth), 0)::bigint from {access.storage_adjustments()}")
   )
@@ -60,7 +62,7 @@ fn load(edit tx: Tx, today: Date?) -> Inventory {
     days.push(day)
   }
 
-  Inventory.of(adjustments, days)
+  Inventory.of(capacity, adjustments, days)
 }
 
 // Call this after each write that can affect storage. The database has the same rules, but needs
@@ -85,13 +87,22 @@ fn within_limits(counted: Inventory) -> Inventory {
     fail error.conflict("Storage has {shortage} Dth too little for that.", code: "storage_short")
   }
 
+  if counted.room() is some(room) and room < 0 {
+    fail error.conflict("Storage has {-room} Dth too little room for that.", code: "storage_full")
+  }
+
   counted
 }
 
-data Storage is Json { stored_dth: Int, available_dth: Int }
+data Storage is Json { stored_dth: Int, available_dth: Int, capacity_dth: Int?, room_dth: Int? }
 
 fn Storage.of(counted: Inventory) -> Storage {
-  Storage { stored_dth: counted.stored, available_dth: counted.available() }
+  Storage {
+    stored_dth: counted.stored,
+    available_dth: counted.available(),
+    capacity_dth: counted.capacity,
+    room_dth: counted.room(),
+  }
 }
 
 fn show_storage(_: SignedIn<Text>, edit tx: Tx) -> Storage {
@@ -105,4 +116,12 @@ data Adjustment is Json { dth: AdjustmentDth }
 fn adjust(scheduler: Scheduler, edit tx: Tx, new: Adjustment) -> Created<Storage> {
   tx.execute("insert into {access.storage_adjustments_for(scheduler)} (dth) values ({new.dth})")
   Created(Storage.of(check_change(scheduler, edit tx)))
+}
+
+type CapacityDth = Int where 0 <= it <= 1_000_000_000
+data Capacity is Json { dth: CapacityDth }
+
+fn set_capacity(scheduler: Scheduler, edit tx: Tx, new: Capacity) -> Storage {
+  tx.execute("update {access.storage_for(scheduler)} set capacity_dth = {new.dth}")
+  Storage.of(check_change(scheduler, edit tx))
 }

@@ -3,8 +3,9 @@ import keys
 import tasks
 import server/scenarios { TestClient }
 import ../scenes {
-  add_storage, confirm, enter_readme_plan, fake_keys, is_refused, move_to, new_user, order,
-  order_and_confirm, with_injecting_station, with_server, with_station,
+  add_storage, confirm, enter_capacity, enter_readme_plan, run_and_trip, settle, fake_keys,
+  is_refused, move_to, new_user, order, order_and_confirm, with_injecting_station, with_server,
+  with_station,
 }
 
 with scenarios
@@ -114,5 +115,96 @@ test "a clock that's set back past an injection's day gets a refusal, until it c
     expect is_refused(scheduler.get("/recommendations"), "storage_short")
     move_to("2040-01-17T09:00")
     expect scheduler.get("/recommendations").status() == 200
+  })
+}
+
+// ## Capacity
+
+// What's stored, what's available, and the room.
+fn levels(client: TestClient) -> (Int, Int, Int) {
+  shown = client.get("/storage")
+  (shown.int_at("stored_dth"), shown.int_at("available_dth"), shown.int_at("room_dth"))
+}
+
+fn on_monday(client: TestClient, field: Str) -> Text {
+  client.get("/imbalance?from={monday}").json_at("days.0.{field}")
+}
+
+test "a capacity is from 0 to a billion, and its reply shows storage" {
+  with_station((_, scheduler) => {
+    for dth in [-1, 1_000_000_001] { expect enter_capacity(scheduler, dth).status() == 400 }
+    expect enter_capacity(scheduler, 0).int_at("room_dth") == 0
+    expect is_refused(add_storage(scheduler, 1), "storage_full")
+    expect enter_capacity(scheduler, 1_000_000_000).status() == 200
+    expect add_storage(scheduler, 1).int_at("room_dth") == 999_999_999
+    expect enter_capacity(scheduler, 5).body
+      == `{"stored_dth":1,"available_dth":1,"capacity_dth":5,"room_dth":4}`
+  })
+}
+
+test "an injection holds room, is stored once its day is finished, and can then be settled" {
+  with_injecting_station(0, (operator, scheduler) => {
+    _ = enter_capacity(scheduler, 20_000)
+    run_and_trip(operator, scheduler, days: 7)
+    placed = order(scheduler, monday, "id3", 18_820, 0, 10_000)
+    expect levels(operator) == (0, 0, 10_000) and on_monday(operator, "closing_dth") == "25200"
+
+    expect confirm(scheduler, placed, 18_820, 0, 9_000).status() == 200
+    expect on_monday(operator, "closing_dth") == "1420"
+    expect on_monday(operator, "penalty_usd") == "2000.0000"
+    expect operator.get("/days/{monday}/orders").json_at("hourly_injection_dth")
+      == json.encode(List.filled(13, 0) + List.filled(2, 819) + List.filled(9, 818))
+
+    move_to("2040-01-17T08:59")
+    expect levels(operator) == (0, 0, 11_000)
+    expect is_refused(order(scheduler, tuesday, "id1", 33_600, 1), "storage_short")
+    move_to("2040-01-17T09:00")
+    expect levels(operator) == (9_000, 9_000, 11_000)
+    expect order(scheduler, tuesday, "id1", 24_600, 9_000).status() == 201
+    expect levels(operator) == (9_000, 0, 11_000)
+
+    expect is_refused(settle(scheduler, monday, 18_820, 0, 8_999), "storage_short")
+    expect is_refused(settle(scheduler, monday, 18_820, 0, 20_001), "storage_full")
+    expect settle(scheduler, monday, 18_820, 500, 20_500).status() == 200
+    expect on_monday(operator, "closing_dth") == "-9580"
+    expect levels(operator) == (20_000, 11_000, 0)
+    expect is_refused(add_storage(scheduler, 1), "storage_full")
+    expect is_refused(enter_capacity(scheduler, 19_999), "storage_full")
+  })
+}
+
+test "an older surplus is stored, but not while its day has a pending order" {
+  with_injecting_station(5_000, (operator, scheduler) => {
+    _ = enter_capacity(scheduler, 3_000)
+    enter_readme_plan(operator, monday, 0)
+    order_and_confirm(scheduler, monday, "timely", 0, 0, 2_400)
+    expect on_monday(operator, "closing_dth") == "2600"
+
+    move_to("2040-01-16T16:00")
+    expect is_refused(order(scheduler, monday, "id3", 0, 0, 1_299), "already_flowed")
+    expect is_refused(order(scheduler, monday, "id3", 0), "already_flowed")
+    smaller = order(scheduler, monday, "id3", 0, 0, 1_300)
+
+    move_to("2040-01-17T09:00")
+    expect levels(operator) == (0, 0, 600)
+    expect confirm(scheduler, smaller, 0, 0, 1_300).status() == 200
+    expect levels(operator) == (1_300, 1_300, 1_700)
+      and on_monday(operator, "closing_dth") == "3700"
+  })
+}
+
+test "when an order, an adjustment and a capacity ask for the last of the room, only one gets it" {
+  with_injecting_station(0, (_, scheduler) => {
+    _ = enter_capacity(scheduler, 1_000)
+    replies = simulate(only: [], () => {
+      tasks.map_index(3, i => match i {
+        0 => order(scheduler, monday, "timely", 0, 0, 600)
+        1 => add_storage(scheduler, 600)
+        else => enter_capacity(scheduler, 400)
+      })
+    })
+
+    expect replies.count(reply => is_refused(reply, "storage_full")) == 2
+    expect replies.count(reply => reply.status() < 300) == 1 and levels(scheduler).2 == 400
   })
 }

@@ -41,6 +41,7 @@ pub fn recommend(ahead: Outlook) -> List<Recommendation> {
   // No order undoes another, and storage has enough for all of them, and so for any of them.
   claim is_in_day_order(orders_in(result))
   claim withdrawn_by(ahead, orders_in(result)) <= ahead.available_storage
+  claim outlook.has_room_for(ahead, injected_by(ahead, orders_in(result)))
 
   // Followed to its end, the list saves all that the search found.
   claim due_after(ahead, orders_in(result)) <= total_due(ahead, search.cheapest(ahead))
@@ -75,11 +76,13 @@ fn revisions_toward(ahead: Outlook, target: [Supply]) -> List<Revision> {
   claim can_be_ordered(ahead, result)
   claim supplies_after(ahead, result) == target and is_in_day_order(result)
   claim withdrawn_by(ahead, result) <= ahead.available_storage
+  claim outlook.has_room_for(ahead, injected_by(ahead, result))
 
   var revisions = List<Revision>()
   for at, supply in target {
     invariant supplies_after(ahead, revisions) == target[..at] + supplies_after(ahead, [])[at..]
     invariant withdrawn_by(ahead, revisions) == outlook.storage_needed(ahead, target, at)
+    invariant injected_by(ahead, revisions) == outlook.room_needed(ahead, target, at)
     invariant is_in_day_order(revisions) and every revision in revisions { revision.at < at }
 
     if supply != ahead.days[at].expected { revisions.push(Revision { at, supply }) }
@@ -160,4 +163,8 @@ pub spec fn is_in_day_order(revisions: [Revision]) -> Bool {
 
 pub spec fn withdrawn_by(ahead: Outlook, revisions: [Revision]) -> Int {
   revisions.sum(revision => outlook.extra_storage(ahead, revision.at, revision.supply))
+}
+
+pub spec fn injected_by(ahead: Outlook, revisions: [Revision]) -> Int {
+  revisions.sum(revision => outlook.extra_room(ahead, revision.at, revision.supply))
 }

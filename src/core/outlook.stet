@@ -62,6 +62,8 @@ pub fn Day.is_due_by(self, time: Moment) -> Bool {
 
 pub fn Day.held_storage(self) -> Dth { max(@confirmed.storage_dth, @expected.storage_dth) }
 
+pub fn Day.held_room(self) -> Dth { max(@confirmed.injection_dth, @expected.injection_dth) }
+
 // This leaves out the fees for intraday changes that are confirmed or past their deadline, since no
 // choice can now avoid them.
 fn Day.fees(self, supply: Supply) -> Usd {
@@ -72,7 +74,12 @@ fn Day.fees(self, supply: Supply) -> Usd {
     + @terms.intraday_usd_per_dth * changed
 }
 
-pub data Outlook { opening: Imbalance, available_storage: Size, days: List<Day> }
+pub data Outlook {
+  opening: Imbalance,
+  available_storage: Size,
+  room: Size?,  // It's none if storage has no limit.
+  days: List<Day>,
+}
 
 pub data Cost is Json { penalties_usd: Usd, fees_usd: Usd, total_usd: Usd }
 
@@ -97,22 +104,41 @@ pub fn Outlook.cost(self, supplies: [Supply]) -> Cost {
   Cost { penalties_usd: charged, fees_usd: fees, total_usd: charged + fees }
 }
 
-// Gas that one day gives up isn't available to another, since the pipeline has yet to confirm that.
+// What the days need of storage, beyond what's held for them.
+pub data Needs { gas: Int = 0, room: Int = 0 }
+
+// What one day gives up isn't available to another, since the pipeline has yet to confirm that.
+pub fn Outlook.needs(self, supplies: [Supply]) -> Needs {
+  claim result.gas == storage_needed(self, supplies, @days.size)
+  claim result.room == room_needed(self, supplies, @days.size)
+
+  var needed = Needs {}
+  for at, day in @days {
+    invariant needed.gas == storage_needed(self, supplies, at)
+    invariant needed.room == room_needed(self, supplies, at)
+
+    needed.gas += max(supplies[at].storage_dth - day.held_storage(), 0)
+    needed.room += max(supplies[at].injection_dth - day.held_room(), 0)
+  }
+
+  needed
+}
+
 pub fn Outlook.has_storage_for(self, supplies: [Supply]) -> Bool {
   claim result == fits_in_storage(self, supplies)
 
-  var needed = 0
-  for at, day in @days {
-    invariant needed == storage_needed(self, supplies, at)
-
-    needed += max(supplies[at].storage_dth - day.held_storage(), 0)
-  }
-
-  needed <= @available_storage
+  needed = @needs(supplies)
+  needed.gas <= @available_storage and not (@room is some(room) and needed.room > room)
 }
 
 pub spec fn fits_in_storage(ahead: Outlook, supplies: [Supply]) -> Bool {
   storage_needed(ahead, supplies, ahead.days.size) <= ahead.available_storage
+    and has_room_for(ahead, room_needed(ahead, supplies, ahead.days.size))
+}
+
+pub spec fn has_room_for(ahead: Outlook, dth: Int) -> Bool {
+  room = ahead.room else return true
+  dth <= room
 }
 
 pub spec fn storage_needed(ahead: Outlook, supplies: [Supply], days: Int) -> Int {
@@ -125,6 +151,18 @@ pub spec fn extra_storage(ahead: Outlook, at: Int, supply: Supply) -> Int {
 
   day = ahead.days.get(at) else return 0
   max(supply.storage_dth - max(day.confirmed.storage_dth, day.expected.storage_dth), 0)
+}
+
+pub spec fn room_needed(ahead: Outlook, supplies: [Supply], days: Int) -> Int {
+  range_list(0, days).sum(at => extra_room(ahead, at, supplies.get(at) else schedule.no_supply))
+}
+
+// What a day would inject beyond the room that's already held for it.
+pub spec fn extra_room(ahead: Outlook, at: Int, supply: Supply) -> Int {
+  claim result >= 0
+
+  day = ahead.days.get(at) else return 0
+  max(supply.injection_dth - max(day.confirmed.injection_dth, day.expected.injection_dth), 0)
 }
 
 // ## The projected cost, in README.md's words

@@ -20,3 +20,13 @@ test "days share the storage that's available" {
   expect two.has_storage_for([supply(0, 60), supply(0, 40)])
   expect not two.has_storage_for([supply(0, 60), supply(0, 41)])
 }
+
+test "days share the room, and none is given what another gives up or withdraws" {
+  var two = outlook_at("09:30", [(0, 0), (0, 0)], storage: 100, room: 100)
+  expect two.has_storage_for([supply(0, 0, 60), supply(0, 0, 40)])
+  expect not two.has_storage_for([supply(0, 0, 60), supply(0, 0, 41)])
+
+  two.days[0].expected = supply(0, 0, 500)
+  expect two.has_storage_for([supply(0, 0, 500), supply(0, 0, 100)])
+  expect not two.has_storage_for([supply(0, 100), supply(0, 0, 101)])
+}

@@ -14,9 +14,10 @@ pub fn outlook_at(
   days: [(Int, Int)],
   storage: Size = 0,
   day_terms: Terms = usual_terms(),
+  room: Size? = none,
 ) -> Outlook {
   now = moment("2027-03-02T{time}:00-06:00")
-  var built = Outlook { opening: 0, available_storage: storage, days: [] }
+  var built = Outlook { opening: 0, available_storage: storage, room, days: [] }
   for at, (confirmed, burn) in days {
     var current = Schedule.new(central().day(days_after(date("2027-03-02"), at)))
     current.confirm(0, supply(confirmed), supply(confirmed))
@@ -88,6 +89,7 @@ pub fn drawn_outlook(days: [DrawnDay], opening: Few, storage: Few, scale: Int = 
   Outlook {
     opening: (opening * 2 - 3) * scale,
     available_storage: storage * scale,
+    room: none,
     days: List.filled_by(days.size, at => days[at].day(at, scale)),
   }
 }

@@ -13,7 +13,9 @@ pub data Supply is Json, Row { pipeline_dth: Dth, storage_dth: Dth, injection_dt
 
 pub const no_supply = Supply { pipeline_dth: 0, storage_dth: 0 }
 
-pub fn Supply.total(self) -> Int { @pipeline_dth + @storage_dth - @injection_dth }
+pub fn Supply.net_withdrawal(self) -> Int { @storage_dth - @injection_dth }
+
+pub fn Supply.total(self) -> Int { @pipeline_dth + @net_withdrawal() }
 
 pub fn Supply.fits_in(self, limit: Supply) -> Bool {
   @pipeline_dth <= limit.pipeline_dth
@@ -51,11 +53,17 @@ pub spec fn is_within(supply: Supply, bounds: Bounds) -> Bool {
       or supply.injection_dth == bounds.least.injection_dth)
 }
 
-pub fn Bounds.nearest(self, pipeline_dth: Int, storage_dth: Int) -> Supply {
+// Beyond what will have flowed, this withdraws or injects, and never both.
+pub fn Bounds.nearest(self, pipeline_dth: Int, net_withdrawal: Int) -> Supply {
+  claim is_within(result, self)
+
+  further = net_withdrawal - @least.net_withdrawal()
   Supply {
     pipeline_dth: pipeline_dth.clamp(@least.pipeline_dth, @most.pipeline_dth),
-    storage_dth: storage_dth.clamp(@least.storage_dth, @most.storage_dth),
-    injection_dth: @least.injection_dth,
+    storage_dth: (@least.storage_dth + further).clamp(@least.storage_dth, @most.storage_dth),
+    injection_dth: (@least.injection_dth - further).clamp(
+      @least.injection_dth, @most.injection_dth,
+    ),
   }
 }
 

@@ -28,22 +28,26 @@ pub fn cheapest(ahead: Outlook) -> List<Supply> {
 
 type TieBreak = least_change | least_imbalance
 
-// A lower score is better.
-fn score(ahead: Outlook, supplies: [Supply], tie_break: TieBreak) -> (Int, Int) {
-  var tie_score = 0, running: Int = ahead.opening
+// The cost, then the tie break, and then the gas that's injected. A lower score is better.
+type Score = (Int, Int, Int)
+
+fn score(ahead: Outlook, supplies: [Supply], tie_break: TieBreak) -> Score {
+  var tie_score = 0, injected = 0, running: Int = ahead.opening
   for at, day in ahead.days {
     supply = supplies[at]
     running += supply.total() - day.burn
+    injected += supply.injection_dth
     tie_score += match tie_break {
-      :least_change => distance(day.expected, (supply.pipeline_dth, supply.storage_dth))
+      :least_change => distance(day.expected, (supply.pipeline_dth, supply.net_withdrawal()))
       :least_imbalance => running.abs()
     }
   }
 
-  (ahead.cost(supplies).total_usd.units, tie_score)
+  (ahead.cost(supplies).total_usd.units, tie_score, injected)
 }
 
-// One source's quantity, on the day at that position.
+// One source's quantity, on the day at that position. Storage's is its withdrawal minus its
+// injection, since a day's remaining hours can only do one of those.
 type Quantity = pipeline(Int) | storage(Int)
 
 // Moves gas between two quantities. With no `from` it adds gas, and with no `to` it removes some.
@@ -145,7 +149,7 @@ fn shifted(ahead: Outlook, supplies: [Supply], shifts: [Shift], step: Int) -> Li
     if more_pipeline == 0 and more_storage == 0 { continue }
 
     bounds = try day.chance?.bounds
-    wanted = (moved[at].pipeline_dth + more_pipeline, moved[at].storage_dth + more_storage)
+    wanted = (moved[at].pipeline_dth + more_pipeline, moved[at].net_withdrawal() + more_storage)
     bounded = bounds.nearest(wanted.0, wanted.1)
 
     // A day may stay as it is even if that's out of bounds, as it can be once a limit is lowered.
@@ -157,5 +161,5 @@ fn shifted(ahead: Outlook, supplies: [Supply], shifts: [Shift], step: Int) -> Li
 }
 
 fn distance(supply: Supply, other: (Int, Int)) -> Int {
-  (supply.pipeline_dth - other.0).abs() + (supply.storage_dth - other.1).abs()
+  (supply.pipeline_dth - other.0).abs() + (supply.net_withdrawal() - other.1).abs()
 }

@@ -1,5 +1,5 @@
 import ./sample_outlooks { DrawnDay, DrawnPenalty, Few, drawn_outlook, outlook_at }
-import ./samples { supply, usual_terms }
+import ./samples { injecting_terms, supply, usual_terms }
 import ./terms { Terms }
 
 test "days that aren't ordered yet get their own gas, and today is left alone" {
@@ -22,6 +22,13 @@ test "storage covers a shortfall while it's cheaper and it lasts" {
 test "after a trip, today is cut to what has flowed, and tomorrow works off the surplus" {
   ahead = outlook_at("18:00", [(24_000, 10_000), (20_000, 20_000)])
   expect cheapest(ahead) == [supply(13_000), supply(19_000)]
+}
+
+test "a free injection is only chosen if it pays" {
+  free = Terms { ..injecting_terms(), injection_usd_per_dth: 0 }
+  days = [(24_000, 10_000), (24_000, 20_000), (0, 20_000)]
+  expect cheapest(outlook_at("17:00", days, day_terms: free))[1..]
+    == [supply(19_500), supply(20_000)]
 }
 
 test "a day that's over a lowered limit can still be cut" {

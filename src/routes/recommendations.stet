@@ -56,7 +56,8 @@ fn load_outlook(edit tx: Tx, now: Moment) -> Outlook {
   days.truncate(max(usual_days_ahead, last_due + 1))
 
   opening = history.balances(station, entries[..first + days.size])[first].opening
-  Outlook { opening, available_storage: storage.load_within_limits(edit tx).available(), days }
+  counted = storage.load_within_limits(edit tx)
+  Outlook { opening, available_storage: counted.available(), room: counted.room(), days }
 }
 
 data OrderView { day: Date, deadline: Moment, replaces: Supply, order: NewOrder }

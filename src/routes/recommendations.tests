@@ -6,7 +6,8 @@ import ../core/terms as contract_terms { Terms }
 import ../scenes {
   add_storage, confirm, enter_heat_content, enter_plan, enter_reading, fake_keys, move_to, order,
   order_and_confirm, with_station, contract_json, new_user, set_clock, with_server,
-  enter_readme_plan, with_readme_station,
+  enter_readme_plan, enter_capacity, is_refused, run_and_trip, with_injecting_station,
+  with_readme_station,
 }
 
 with scenarios
@@ -271,6 +272,85 @@ test "a recommended order is taken until the deadline that's shown, and no longe
 
     set_clock(moment(shown) - if is_late { 0s } else { 1s })
     expect follow_first(scheduler, report).status() == if is_late { 409 } else { 201 }
+  })
+}
+
+// ## Injections
+
+// Posts every recommended order, and returns each one's day, cycle and quantities.
+fn follow_all(scheduler: TestClient, report: Reply) -> List<Text> {
+  var posted = List<Text>()
+  for at in 0..report.int_at("recommendations.size") {
+    for position in 0..report.int_at("recommendations.{at}.orders.size") {
+      path = "recommendations.{at}.orders.{position}"
+      day = report.text_at("{path}.day")
+      placed = scheduler.post("/days/{day}/orders", report.json_at("{path}.order"))
+      gas = ["pipeline_dth", "storage_dth", "injection_dth"].map(field => placed.int_at(field))
+      posted.push("{day} {placed.text_at("cycle")} {gas}")
+    }
+  }
+
+  posted
+}
+
+test "after a trip, the surplus goes into storage" {
+  with_injecting_station(0, (operator, scheduler) => {
+    _ = enter_capacity(scheduler, 20_000)
+    run_and_trip(operator, scheduler, days: 7)
+    report = scheduler.get("/recommendations")
+    expect report.json_at("projected.total_usd") == "211960.0000"
+    expect report.json_at("recommendations.0.with_change")
+      == `{"penalties_usd":0.0000,"fees_usd":8390.0000,"total_usd":8390.0000}`
+    expect report.json_at("recommendations.0.saving_usd") == "203570.0000"
+    expect follow_all(scheduler, report) == ["2040-01-16 id3 [18820, 0, 10000]"]
+
+    after = scheduler.get("/recommendations")
+    expect after.json_at("projected.total_usd") == "8390.0000"
+    expect after.int_at("recommendations.size") == 0
+  })
+}
+
+test "an injection takes no more than the room that's left" {
+  with_injecting_station(0, (operator, scheduler) => {
+    _ = add_storage(scheduler, 50_000)
+    _ = enter_capacity(scheduler, 54_000)
+    run_and_trip(operator, scheduler, days: 1)
+    report = scheduler.get("/recommendations")
+    expect report.json_at("projected.total_usd") == "72760.0000"
+    expect report.json_at("recommendations.0.with_change")
+      == `{"penalties_usd":14560.0000,"fees_usd":8100.0000,"total_usd":22660.0000}`
+    expect is_refused(order(scheduler, "2040-01-16", "id3", 18_200, 0, 4_001), "storage_full")
+    expect is_refused(order(scheduler, "2040-01-16", "id3", 18_200, 0, 10_001), "over_limit")
+    expect follow_all(scheduler, report) == ["2040-01-16 id3 [18200, 0, 4000]"]
+  })
+}
+
+test "an older surplus is stored over two days, which share the room" {
+  with_injecting_station(30_000, (operator, scheduler) => {
+    _ = enter_capacity(scheduler, 15_000)
+    for day in 16..=22 { enter_readme_plan(operator, "2040-01-{day}", 0) }
+    report = scheduler.get("/recommendations")
+    expect report.json_at("projected.total_usd") == "196000.0000"
+    expect report.json_at("recommendations.0.saving_usd") == "49000.0000"
+    expect report.json_at("recommendations.1.saving_usd") == "19500.0000"
+    expect report.json_at("recommendations.1.with_earlier_changes.total_usd") == "127500.0000"
+    expect follow_all(scheduler, report)
+      == ["2040-01-16 timely [0, 0, 10000]", "2040-01-17 timely [0, 0, 5000]"]
+  })
+}
+
+test "under terms with no injection, a trip's surplus is worked off over the next days" {
+  with_readme_station((operator, scheduler) => {
+    _ = enter_capacity(scheduler, 20_000)
+    run_and_trip(operator, scheduler, days: 7)
+    report = scheduler.get("/recommendations")
+    expect report.json_at("recommendations.2.with_earlier_changes.total_usd") == "44820.0000"
+    expect is_refused(order(scheduler, "2040-01-16", "id3", 18_200, 0, 1), "over_limit")
+    expect follow_all(scheduler, report) == [
+      "2040-01-16 id3 [18200, 0, 0]",
+      "2040-01-17 evening [27480, 0, 0]",
+      "2040-01-18 timely [31920, 0, 0]",
+    ]
   })
 }
 

@@ -1,4 +1,4 @@
-import ./sample_outlooks { DrawnDay, Few, drawn_outlook, outlook_at }
+import ./sample_outlooks { DrawnDay, Few, drawn_outlook, injecting_outlook, outlook_at }
 import ./samples { supply }
 
 expect recommend(outlook_at("09:30", [])).is_empty()
@@ -42,7 +42,7 @@ fn plain_cost(ahead: Outlook, revisions: [Revision]) -> Int {
   var total = 0, left: Int = ahead.opening
   for at, day in ahead.days {
     gas = revisions.first_where(each => each.at == at)?.supply else day.expected
-    over = gas.pipeline_dth + gas.storage_dth - day.burn
+    over = gas.pipeline_dth + gas.storage_dth - gas.injection_dth - day.burn
     left += over
     for penalty in day.terms.penalties {
       amount = if penalty.basis is :daily { over } else { left }
@@ -53,6 +53,7 @@ fn plain_cost(ahead: Outlook, revisions: [Revision]) -> Int {
     }
 
     total += gas.storage_dth * day.terms.storage_usd_per_dth.units
+    total += gas.injection_dth * day.terms.injection_usd_per_dth.units
     if day.chance is some(chance) and chance.window.first_hour != 0 {
       changed = (gas.pipeline_dth - day.confirmed.pipeline_dth).abs()
       total += changed * day.terms.intraday_usd_per_dth.units
@@ -76,6 +77,8 @@ fn check_recommendations(ahead: Outlook) {
 
   withdrawn = made.sum(each => max(each.supply.storage_dth - ahead.days[each.at].held_storage(), 0))
   expect withdrawn <= ahead.available_storage
+  injected = made.sum(each => max(each.supply.injection_dth - ahead.days[each.at].held_room(), 0))
+  if ahead.room is some(room) { expect injected <= room }
 
   // It saves all that the search found, and only says nothing if that's nothing.
   lowest = ahead.cost(search.cheapest(ahead)).total_usd.units
@@ -91,6 +94,10 @@ test "each recommendation saves what it shows, alone and in turn" (
 ) {
   ahead = drawn_outlook(days, opening, storage, scale: if is_large { 833_333 } else { 1 })
   check_recommendations(ahead)
+}
+
+test "so does each one with injections, and they fit in the room" (seed: u32, is_large: Bool) {
+  check_recommendations(injecting_outlook(seed, scale: if is_large { 833_333 } else { 1 }))
 }
 
 // Drawn outlooks seldom have a short day that a long one makes up for, so this tries each order.

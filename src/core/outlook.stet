@@ -60,6 +60,10 @@ pub fn Day.is_due_by(self, time: Moment) -> Bool {
   @chance is some(chance) and chance.deadline <= time
 }
 
+pub fn Day.may_inject(self) -> Bool {
+  @chance?.bounds is some(bounds) and bounds.most.injection_dth > bounds.least.injection_dth
+}
+
 pub fn Day.held_storage(self) -> Dth { max(@confirmed.storage_dth, @expected.storage_dth) }
 
 pub fn Day.held_room(self) -> Dth { max(@confirmed.injection_dth, @expected.injection_dth) }

@@ -1,8 +1,9 @@
 // Outlooks that several modules' tests share.
+import random { Rng }
 import ./calendar { days_after }
 import ./outlook { Day, Outlook }
 import ./samples { central, date, moment, supply, usual_terms }
-import ./schedule { Bounds, Chance, Schedule }
+import ./schedule { Bounds, Chance, Schedule, Supply }
 import ./cycles { Window }
 import ./penalties { Basis, Penalty, Side }
 import ./units { Usd }
@@ -92,4 +93,61 @@ pub fn drawn_outlook(days: [DrawnDay], opening: Few, storage: Few, scale: Int = 
     room: none,
     days: List.filled_by(days.size, at => days[at].day(at, scale)),
   }
+}
+
+// ## Generated outlooks with injections
+// These come from a seed, since several days have to compete for the gas and for the room at once.
+
+// Another scale multiplies each of the same outlook's quantities.
+pub fn injecting_outlook(seed: u32, scale: Int = 1) -> Outlook {
+  var rng = random.new(seed)
+  Outlook {
+    opening: (rng.below(9) - 4) * scale,
+    available_storage: rng.below(4) * scale,
+    room: if rng.below(8) == 0 { none } else { rng.below(4) * scale },
+    days: List.filled_by(2 + rng.below(8), at => injecting_day(edit rng, at, scale)),
+  }
+}
+
+fn injecting_day(edit rng: Rng, at: Int, scale: Int) -> Day {
+  gas_day = central().day(days_after(date("2027-03-02"), at))
+  least = supply(rng.below(4) * scale, rng.below(2) * scale, rng.below(2) * scale)
+  most = supply(
+    least.pipeline_dth + rng.below(3) * scale,
+    least.storage_dth + rng.below(3) * scale,
+    least.injection_dth + rng.below(3) * scale,
+  )
+  bounds = Bounds { least, most }
+  confirmed = if rng.below(2) == 0 { least } else { draw_within(edit rng, bounds, scale) }
+  window = Window { cycle: "drawn", deadline: gas_day.starts_at, first_hour: rng.below(2) }
+  Day {
+    gas_day,
+    terms: Terms {
+      ..usual_terms(),
+      penalties: List.filled_by(4, _ => Penalty {
+        basis: Basis.all[rng.below(2)],
+        side: Side.all[rng.below(3)],
+        tolerance_dth: rng.below(2) * scale,
+        usd_per_dth: Usd.units(rng.below(20)),
+      }),
+      storage_usd_per_dth: Usd.units(rng.below(4)),
+      injection_usd_per_dth: Usd.units(rng.below(4)),
+      intraday_usd_per_dth: Usd.units(rng.below(20)),
+    },
+    burn: max(least.total() + (rng.below(6) - 2) * scale, 0),
+    confirmed,
+    expected: if rng.below(4) == 0 { draw_within(edit rng, bounds, scale) } else { confirmed },
+    chance: if rng.below(8) == 0 {
+      none
+    } else {
+      Chance { window, deadline: window.deadline, bounds }
+    },
+  }
+}
+
+fn draw_within(edit rng: Rng, bounds: Bounds, scale: Int) -> Supply {
+  bounds.nearest(
+    bounds.least.pipeline_dth + rng.below(3) * scale,
+    bounds.least.net_withdrawal() + (rng.below(5) - 2) * scale,
+  )
 }

@@ -7,12 +7,14 @@ import ./outlook { Outlook }
 import ./schedule { Supply }
 
 pub spec fn is_allowed(ahead: Outlook, supplies: [Supply]) -> Bool {
-  supplies.size == ahead.days.size
-    and outlook.fits_in_storage(ahead, supplies)
-    and every at, day in ahead.days {
-      supplies[at] == day.expected
-        or (day.chance is some(chance) and schedule.is_within(supplies[at], chance.bounds))
-    }
+  is_in_bounds(ahead, supplies) and outlook.fits_in_storage(ahead, supplies)
+}
+
+pub spec fn is_in_bounds(ahead: Outlook, supplies: [Supply]) -> Bool {
+  supplies.size == ahead.days.size and every at, day in ahead.days {
+    supplies[at] == day.expected
+      or (day.chance is some(chance) and schedule.is_within(supplies[at], chance.bounds))
+  }
 }
 
 pub fn cheapest(ahead: Outlook) -> List<Supply> {
@@ -49,6 +51,12 @@ fn score(ahead: Outlook, supplies: [Supply], tie_break: TieBreak) -> Score {
 // One source's quantity, on the day at that position. Storage's is its withdrawal minus its
 // injection, since a day's remaining hours can only do one of those.
 type Quantity = pipeline(Int) | storage(Int)
+
+fn Quantity.position(self) -> Int {
+  match self {
+    :pipeline(at) | :storage(at) => at
+  }
+}
 
 // Moves gas between two quantities. With no `from` it adds gas, and with no `to` it removes some.
 data Shift { from: Quantity? = none, to: Quantity? = none }
@@ -98,6 +106,11 @@ fn descend(ahead: Outlook, start: [Supply], days: [Int], tie_break: TieBreak) ->
   proved require is_allowed(ahead, start)
   claim is_allowed(ahead, result)
 
+  if ahead.days.any(day => day.may_inject()) {
+    return descend_by_chains(ahead, start, days, tie_break)
+  }
+
+  // Chains would do here too, but would choose differently among equally good supplies.
   var best = copy start, step = largest_step
   while step > 0 {
     for _ in 0..max_passes {
@@ -122,44 +135,152 @@ fn improve(
   claim is_allowed(ahead, best)
 
   (shifts, first_score) = (shifts_among(days), score(ahead, best, tie_break))
-  var best_score = first_score
+  var best_score = copy first_score
   for handover in handovers(ahead, best, days) {
     for shift in shifts {
-      tried = shifted(ahead, best, [handover, shift], step) else continue
-      tried_score = score(ahead, tried, tie_break)
-      if tried_score < best_score {
-        best = tried
-        best_score = tried_score
-      }
+      keep_if_better(ahead, edit best, edit best_score, [handover, shift], step, tie_break)
     }
   }
 
   best_score < first_score
 }
 
-// A step that would pass a day's bounds stops at them.
+fn keep_if_better(
+  ahead: Outlook,
+  edit best: List<Supply>,
+  edit best_score: Score,
+  shifts: [Shift],
+  step: Int,
+  tie_break: TieBreak,
+) {
+  proved require is_allowed(ahead, best)
+  claim is_allowed(ahead, best)
+
+  tried = shifted(ahead, best, shifts, step) else return
+  if not ahead.has_storage_for(tried) { return }
+  tried_score = score(ahead, tried, tie_break)
+  if tried_score < best_score {
+    best = tried
+    best_score = tried_score
+  }
+}
+
+// A step that would pass a day's bounds stops at them. Storage may not have enough for the result.
 fn shifted(ahead: Outlook, supplies: [Supply], shifts: [Shift], step: Int) -> List<Supply>? {
-  proved require is_allowed(ahead, supplies)
-  claim if result is some(found) { is_allowed(ahead, found) }
+  proved require is_in_bounds(ahead, supplies)
+  claim if result is some(found) { is_in_bounds(ahead, found) }
 
   var moved = copy supplies
-  for at, day in ahead.days {
-    more_pipeline = step * shifts.sum(shift => shift.change_to(:pipeline(at)))
-    more_storage = step * shifts.sum(shift => shift.change_to(:storage(at)))
-    if more_pipeline == 0 and more_storage == 0 { continue }
+  for each in shifts {
+    for end in [each.from, each.to] {
+      at = end?.position() else continue
+      more_pipeline = step * shifts.sum(shift => shift.change_to(:pipeline(at)))
+      more_storage = step * shifts.sum(shift => shift.change_to(:storage(at)))
+      if more_pipeline == 0 and more_storage == 0 { continue }
 
-    bounds = try day.chance?.bounds
-    wanted = (moved[at].pipeline_dth + more_pipeline, moved[at].net_withdrawal() + more_storage)
-    bounded = bounds.nearest(wanted.0, wanted.1)
+      day = ahead.days[at]
+      bounds = try day.chance?.bounds
+      wanted =
+        (supplies[at].pipeline_dth + more_pipeline, supplies[at].net_withdrawal() + more_storage)
+      bounded = bounds.nearest(wanted.0, wanted.1)
 
-    // A day may stay as it is even if that's out of bounds, as it can be once a limit is lowered.
-    stays = distance(day.expected, wanted) < distance(bounded, wanted)
-    moved[at] = if stays { day.expected } else { bounded }
+      // A day may stay as it is even if that's out of bounds, as it can be once a limit is lowered.
+      stays = distance(day.expected, wanted) < distance(bounded, wanted)
+      moved[at] = if stays { day.expected } else { bounded }
+    }
   }
 
-  if ahead.has_storage_for(moved) { moved } else { none }
+  moved
 }
 
 fn distance(supply: Supply, other: (Int, Int)) -> Int {
   (supply.pipeline_dth - other.0).abs() + (supply.net_withdrawal() - other.1).abs()
+}
+
+// ## With injections
+// If storage runs out of both gas and room, a step downhill may take a chain of three shifts, each
+// freeing what the next one needs. There are too many chains to try, so of the shifts that take or
+// free the same, only the best is used. That misses no way down. The shifts' costs add up if their
+// days don't overlap, and if they do, a shorter chain also helps.
+
+// A pass may only take one chain, so the step grows again for as long as it helps.
+fn descend_by_chains(
+  ahead: Outlook,
+  start: [Supply],
+  days: [Int],
+  tie_break: TieBreak,
+) -> List<Supply> {
+  proved require is_allowed(ahead, start)
+  claim is_allowed(ahead, result)
+
+  var best = copy start, step = largest_step
+  while step > 0 {
+    helped = improve_by_chains(ahead, edit best, days, step, tie_break)
+    step = if helped { min(step * 2, largest_step) } else { step / 2 }
+  }
+
+  best
+}
+
+fn improve_by_chains(
+  ahead: Outlook,
+  edit best: List<Supply>,
+  days: [Int],
+  step: Int,
+  tie_break: TieBreak,
+) -> Bool {
+  proved require is_allowed(ahead, best)
+  claim is_allowed(ahead, best)
+
+  first_score = score(ahead, best, tie_break)
+  var best_score = copy first_score
+  for shift in shifts_among(days) {
+    keep_if_better(ahead, edit best, edit best_score, [shift], step, tie_break)
+  }
+
+  for chain in best_chains(ahead, best, days, step, tie_break) {
+    keep_if_better(ahead, edit best, edit best_score, chain, step, tie_break)
+  }
+
+  best_score < first_score
+}
+
+data Link { shift: Shift, score: Score }
+
+// Returns every combination of the best shifts that take or free a whole step of gas or of room.
+// There are at most six of those.
+fn best_chains(
+  ahead: Outlook,
+  supplies: [Supply],
+  days: [Int],
+  step: Int,
+  tie_break: TieBreak,
+) -> List<List<Shift>> {
+  proved require is_in_bounds(ahead, supplies)
+
+  before = ahead.needs(supplies)
+  var links = Map<(Int, Int), Link>()
+  for shift in shifts_among(days) {
+    moved = shifted(ahead, supplies, [shift], step) else continue
+    after = ahead.needs(moved)
+    change = (after.gas - before.gas, after.room - before.room)
+    if change == (0, 0) or change.0 % step != 0 or change.1 % step != 0 { continue }
+    if not is_made_in_full(shift, step, supplies, moved) { continue }
+
+    link = Link { shift, score: score(ahead, moved, tie_break) }
+    if links.get(change) is some(rival) and rival.score <= link.score { continue }
+    links[change] = link
+  }
+
+  var chains: List<List<Shift>> = [[]]
+  for _, link in links { chains += chains.map(chain => chain + [link.shift]) }
+  chains
+}
+
+fn is_made_in_full(shift: Shift, step: Int, before: [Supply], after: [Supply]) -> Bool {
+  every at, supply in after {
+    supply.pipeline_dth - before[at].pipeline_dth == step * shift.change_to(:pipeline(at))
+      and supply.net_withdrawal() - before[at].net_withdrawal()
+        == step * shift.change_to(:storage(at))
+  }
 }

@@ -1,4 +1,7 @@
-import ./sample_outlooks { DrawnDay, DrawnPenalty, Few, drawn_outlook, outlook_at }
+import ./outlook { Day }
+import ./sample_outlooks {
+  DrawnDay, DrawnPenalty, Few, drawn_outlook, injecting_outlook, outlook_at,
+}
 import ./samples { injecting_terms, supply, usual_terms }
 import ./terms { Terms }
 
@@ -92,16 +95,24 @@ fn lowest_cost(ahead: Outlook, chosen: [Supply]) -> Int? {
     return if ahead.has_storage_for(chosen) { ahead.cost(chosen).total_usd.units } else { none }
   }
 
+  choices_on(day).filter_map(choice => lowest_cost(ahead, chosen + [choice])).min()
+}
+
+fn choices_on(day: Day) -> List<Supply> {
   var choices: List<Supply> = [day.expected]
-  if day.chance?.bounds is some(bounds) {
-    for pipeline in bounds.least.pipeline_dth..=bounds.most.pipeline_dth {
-      for storage in bounds.least.storage_dth..=bounds.most.storage_dth {
-        choices.push(supply(pipeline, storage))
-      }
+  bounds = day.chance?.bounds else return choices
+  (least, most) = (bounds.least, bounds.most)
+  for pipeline in least.pipeline_dth..=most.pipeline_dth {
+    for storage in least.storage_dth..=most.storage_dth {
+      choices.push(supply(pipeline, storage, least.injection_dth))
+    }
+
+    for injection in least.injection_dth + 1..=most.injection_dth {
+      choices.push(supply(pipeline, least.storage_dth, injection))
     }
   }
 
-  choices.filter_map(choice => lowest_cost(ahead, chosen + [choice])).min()
+  choices
 }
 
 test "it does as well as trying every supply" (days: [DrawnDay; 3], opening: Few, storage: Few) {
@@ -121,3 +132,60 @@ test "it does as well as trying every supply" (days: [DrawnDay; 3], opening: Few
     expect ahead.cost(found).total_usd.units == lowest_cost(ahead, [])
   }
 }
+
+// The running imbalance, and the gas and the room that have been taken from storage.
+type Reached = (Int, Int, Int)
+
+// Tries every supply too, but after each day keeps only the cheapest way to each state.
+fn lowest_cost_by_day(ahead: Outlook) -> Int? {
+  var costs = Map<Reached, Int>()
+  costs[(ahead.opening, 0, 0)] = 0
+  for day in ahead.days {
+    var alone = Outlook { ..copy ahead, days: [day] }, next = Map<Reached, Int>()
+    held = day.confirmed.at_least(day.expected)
+    for choice in choices_on(day) {
+      more_gas = max(choice.storage_dth - held.storage_dth, 0)
+      more_room = if ahead.room is none {
+        0
+      } else {
+        max(choice.injection_dth - held.injection_dth, 0)
+      }
+
+      for (running, gas, room), so_far in costs {
+        if gas + more_gas > ahead.available_storage or room + more_room > (ahead.room else 0) {
+          continue
+        }
+
+        alone.opening = running
+        cost = so_far + alone.cost([choice]).total_usd.units
+        reached = (running + choice.total() - day.burn, gas + more_gas, room + more_room)
+        next[reached] = min(cost, next.get(reached) else cost)
+      }
+    }
+
+    costs = next
+  }
+
+  costs.values().min()
+}
+
+// This is a flow problem, so its lowest cost grows in step with its quantities.
+fn check_cheapest(seed: u32) {
+  lowest = lowest_cost_by_day(injecting_outlook(seed)) else panic("nothing has to change")
+  for scale in [1, 833_333] {
+    ahead = injecting_outlook(seed, scale)
+    expect ahead.cost(cheapest(ahead)).total_usd.units == lowest * scale
+  }
+}
+
+test "with injections, it finds the lowest cost for up to nine days, at any size" (seed: u32) {
+  set_time_limit(5m)
+  check_cheapest(seed)
+}
+
+test "it finds the lowest cost where handing over gas alone doesn't" {
+  set_time_limit(5m)
+  for seed in [219, 608, 848, 1_502, 1_519, 1_581, 2_800] { check_cheapest(u32(seed)) }
+}
+
+test "it finds the lowest cost where that takes a chain of three shifts" { check_cheapest(22_720) }

@@ -5,12 +5,12 @@ import json
 import keys
 import random { Rng }
 import server/scenarios { Reply, TestClient }
-import ./core/samples { terms_json }
+import ./core/samples { injecting_terms, usual_terms }
 import ./core/units { Usd }
 import ./model { Gas, Model, ModelCycle, total }
 import ./scenes {
-  add_storage, confirm, contract_json, enter_heat_content, enter_reading, fake_keys, new_user,
-  order, set_clock, settle, with_server,
+  add_storage, confirm, contract_json, enter_capacity, enter_heat_content, enter_reading, fake_keys,
+  new_user, order, set_clock, settle, with_server,
 }
 
 with scenarios
@@ -19,9 +19,10 @@ with Keys, keys.KeyChecks = fake_keys()
 test "in any history, the orders, the imbalance and storage agree, and flowed gas stays" (
   seed: u32,
   is_spring: Bool,
+  may_inject: Bool,
 ) {
   set_time_limit(5m)
-  with_server(() => _ = play(seed, is_spring))
+  with_server(() => _ = play(seed, is_spring, may_inject))
 }
 
 // Otherwise the test above could pass on histories in which little happens.
@@ -29,7 +30,7 @@ test "a few histories are enough to reach each rule" {
   set_time_limit(5m)
   var reached = Set<Text>()
   for seed in 0..10 {
-    with_server(() => reached.add_all(play(u32(seed), is_spring: seed % 2 == 0)))
+    with_server(() => reached.add_all(play(u32(seed), is_spring: seed % 2 == 0, may_inject: false)))
   }
 
   wanted: List<Text> = [
@@ -66,6 +67,31 @@ test "a few histories are enough to reach each rule" {
   expect wanted.filter(outcome => not reached.has(outcome)) == []
 }
 
+test "and a few more reach each rule for injections" {
+  set_time_limit(5m)
+  var reached = Set<Text>()
+  for seed in 0..20 {
+    with_server(() => reached.add_all(play(u32(seed), is_spring: seed % 2 == 0, may_inject: true)))
+  }
+
+  wanted: List<Text> = [
+    "order: both_ways",
+    "order: storage_full",
+    "recommended injection: ok",
+    "confirmation: both_ways",
+    "correction: storage_full",
+    "settlement: storage_short",
+    "settlement: storage_full",
+    "adjustment: storage_full",
+    "capacity: ok",
+    "capacity: storage_full",
+    "day: withdraws and injects",
+    "day: finished with an injection",
+  ]
+
+  expect wanted.filter(outcome => not reached.has(outcome)) == []
+}
+
 const opening_imbalance = -700
 
 type History {
@@ -80,12 +106,12 @@ type History {
 }
 
 // Returns the kinds of step that it took, each with its outcome.
-fn play(seed: u32, is_spring: Bool) -> Set<Text> {
+fn play(seed: u32, is_spring: Bool, may_inject: Bool) -> Set<Text> {
   var history = History {
     operator: new_user("olga", "operator"),
     scheduler: new_user("sam", "scheduler"),
     rng: random.new(seed),
-    model: Model.new(is_spring),
+    model: Model.new(is_spring, may_inject),
   }
 
   // Settlements are drawn apart, so that they don't displace the rarer of the other steps.
@@ -96,18 +122,22 @@ fn play(seed: u32, is_spring: Bool) -> Set<Text> {
     if history.rng.below(2) == 0 { history.move_clock() }
     history.take_step()
     if settling.below(3) == 0 { history.draw_settlement(edit settling) }
+    if may_inject and history.rng.below(5) == 0 { history.draw_capacity() }
     history.check_books()
   }
 
   history.outcomes
 }
 
+fn History.may_inject(self) -> Bool { @model.limits[2] > 0 }
+
 fn History.set_up(edit self) {
   set_clock(@model.now)
   first_day = @model.days[0].date
   contract = contract_json(opening_imbalance).replace("2027-02-28", first_day)
   expect @scheduler.put("/contract", contract).status() == 200
-  expect @scheduler.put("/terms/{first_day}", terms_json).status() == 204
+  terms = if @may_inject() { injecting_terms() } else { usual_terms() }
+  expect @scheduler.put("/terms/{first_day}", json.encode(terms)).status() == 204
   enter_heat_content(@scheduler, first_day, 1_030)
   for day in @model.days {
     hourly = List.filled_by(day.hours.size, model.planned_mwh)
@@ -152,8 +182,8 @@ fn History.take_step(edit self) {
 
 // Each quantity is often at one of its bounds, and now and then just past it.
 fn History.draw_gas(edit self, least: Gas, most: Gas) -> Gas {
-  var gas = [0, 0]
-  for source in 0..2 {
+  var gas = [0, 0, 0]
+  for source in 0..(if @may_inject() { 3 } else { 2 }) {
     gas[source] = match @rng.below(16) {
       0 => max(least[source] - 1, 0)
       1 => most[source] + 1
@@ -170,12 +200,20 @@ fn History.draw_order(edit self, at: Int) {
   day = @model.days[at]
   next = day.cycles.find_where(cycle => @model.now < cycle.deadline) else 4
   cycle = day.cycles[if @rng.below(6) == 0 { @rng.below(5) } else { next }]
-  gas = @draw_gas(total(day.hours[..cycle.first_hour]), model.limits)
+  least = total(day.hours[..cycle.first_hour])
+  var gas = @draw_gas(least, @model.limits)
+
+  // Most go one way, which is the other way if the day's gas has been going in or out.
+  if @may_inject() and @rng.below(5) > 0 {
+    unused = [1, 2].first_where(source => least[source] > 0) else (1 + @rng.below(2))
+    gas[unused] = least[unused]
+  }
+
   _ = @place("order", at, cycle, gas)
 }
 
 fn History.place(edit self, kind: Str, at: Int, cycle: ModelCycle, gas: Gas) -> Bool {
-  reply = order(@scheduler, @model.days[at].date, cycle.name, gas[0], gas[1])
+  reply = order(@scheduler, @model.days[at].date, cycle.name, gas[0], gas[1], gas[2])
   expected = @model.order(at, cycle, gas)
   @compare(kind, reply, expected)
   if expected == "ok" { @placed[at].push(reply) }
@@ -194,12 +232,20 @@ fn History.draw_confirmation(edit self, at: Int) {
     @adjust_storage(-@model.available())
   }
 
-  reply = confirm(@scheduler, @placed[at][position], gas[0], gas[1])
+  // Or for room that has been filled.
+  if answered.confirmed is some(before) and gas[2] > before[2] and @model.room() is some(room) {
+    if @rng.below(3) > 0 { @adjust_storage(room) }
+  }
+
+  reply = confirm(@scheduler, @placed[at][position], gas[0], gas[1], gas[2])
   expected = @model.confirm(at, position, gas)
   is_first = answered.confirmed is none
   is_late = @model.now >= day.starts_at + 1h * answered.cycle.first_hour
   kind = if is_first { "confirmation" } else { "correction" }
   @compare(if is_late { "late {kind}" } else { "{kind}" }, reply, expected)
+
+  // Storage can take whatever the pipeline answers.
+  if is_first { expect not expected.starts_with("storage_") }
 
   // Only this may change an hour that has begun, since it tells us what the pipeline did.
   if is_first and expected == "ok" { @flowed[at].truncate(answered.cycle.first_hour) }
@@ -208,23 +254,47 @@ fn History.draw_confirmation(edit self, at: Int) {
 fn History.draw_settlement(edit self, edit rng: Rng) {
   at = rng.below(3)
   (day, available) = (@model.days[at], @model.available())
-  most = day.taken_from_storage() + available
-  gas = [rng.below(2 * model.limits[0]), [0, rng.below(most + 1), most, most + 1][rng.below(4)]]
+  most = day.supply()[1] + available
+  var gas = [rng.below(2 * @model.limits[0]), draw_around(edit rng, most), 0]
+  if @may_inject() {
+    gas[2] = day.supply()[2]
+    if gas[1] < most {
+      fills = gas[2] + gas[1] - day.supply()[1] + (@model.room() else 20_000)
+      gas[2] = draw_around(edit rng, max(fills, 0))
+    }
+  }
+
   orders_before = @operator.get("/days/{day.date}/orders").body
 
   kind = if day.settlement is none { "settlement" } else { "later settlement" }
-  @compare(kind, settle(@scheduler, day.date, gas[0], gas[1]), @model.settle(at, gas))
+  @compare(kind, settle(@scheduler, day.date, gas[0], gas[1], gas[2]), @model.settle(at, gas))
   expect @operator.get("/days/{day.date}/orders").body == orders_before
 
   shown = @operator.get("/days/{day.date}/settlement")
   if @model.days[at].settlement is some(latest) {
-    expect [shown.int_at("pipeline_dth"), shown.int_at("storage_dth")] == latest
+    expect [
+      shown.int_at("pipeline_dth"),
+      shown.int_at("storage_dth"),
+      shown.int_at("injection_dth"),
+    ] == latest
   } else {
     expect shown.status() == 404
   }
 
   // Otherwise settlements would drain storage, and few of the later orders would be accepted.
   if @model.available() < available { @adjust_storage(available - @model.available()) }
+}
+
+fn draw_around(edit rng: Rng, most: Int) -> Int {
+  [0, rng.below(most + 1), most, most + 1][rng.below(4)]
+}
+
+fn History.draw_capacity(edit self) {
+  filled = -(Model { ..copy @model, capacity: 0 }.room() else panic("that has a capacity"))
+  dth = filled + [-1, 0, 6_000, 15_000][@rng.below(4)]
+  if dth >= 0 {
+    @compare("capacity", enter_capacity(@scheduler, dth), @model.set_capacity(dth))
+  }
 }
 
 fn History.draw_reading(edit self, at: Int) {
@@ -255,7 +325,9 @@ fn History.follow_recommendations(edit self) {
       at = @model.days.find_where(day => day.date == date) else panic("that day has no plan")
       cycle =
         @model.days[at].cycles.first_where(each => each.name == name) else panic("no such cycle")
-      expect @place("recommended order", at, cycle, gas_at(report, "{path}.order"))
+      gas = gas_at(report, "{path}.order")
+      kind = if gas[2] > @model.days[at].supply()[2] { "injection" } else { "order" }
+      expect @place("recommended {kind}", at, cycle, gas)
     }
 
     expect @scheduler.get("/recommendations").json_at("projected")
@@ -303,20 +375,32 @@ fn History.check_projection(edit self, report: Reply) {
 fn usd_at(reply: Reply, path: Str) -> Usd { json.decode<Usd>(reply.json_at(path)) }
 
 fn gas_at(reply: Reply, path: Str) -> Gas {
-  [reply.int_at("{path}.pipeline_dth"), reply.int_at("{path}.storage_dth")]
+  [
+    reply.int_at("{path}.pipeline_dth"),
+    reply.int_at("{path}.storage_dth"),
+    reply.int_at("{path}.injection_dth"),
+  ]
 }
 
-data Hourly is json.Json { hourly_pipeline_dth: List<Int>, hourly_storage_dth: List<Int> }
+data Hourly is json.Json {
+  hourly_pipeline_dth: List<Int>,
+  hourly_storage_dth: List<Int>,
+  hourly_injection_dth: List<Int>,
+}
 
 fn hours_in(reply: Reply) -> List<Gas> {
-  Hourly { hourly_pipeline_dth: pipeline, hourly_storage_dth: storage } =
-    json.decode<Hourly>(reply.body)
-  List.filled_by(pipeline.size, hour => [pipeline[hour], storage[hour]])
+  Hourly {
+    hourly_pipeline_dth: pipeline,
+    hourly_storage_dth: storage,
+    hourly_injection_dth: injection,
+  } = json.decode<Hourly>(reply.body)
+
+  List.filled_by(pipeline.size, hour => [pipeline[hour], storage[hour], injection[hour]])
 }
 
 fn History.check_books(edit self) {
   statement = @operator.get("/imbalance?from={@model.days[0].date}&days=3")
-  var imbalance = opening_imbalance
+  var imbalance = opening_imbalance, left_pipeline = 0
   for at, day in @model.days {
     replayed = @operator.get("/days/{day.date}/orders")
     hours = hours_in(replayed)
@@ -327,6 +411,7 @@ fn History.check_books(edit self) {
       @flowed[at] = hours.first_items((@model.now - day.starts_at) / 1h + 1)
     }
 
+    expect hours.all(gas => gas[1] == 0 or gas[2] == 0)
     expect hours == day.hours
     expect gas_at(replayed, "confirmed") == total(hours)
     supply = day.settlement else total(hours)
@@ -334,9 +419,30 @@ fn History.check_books(edit self) {
     expect statement.json_at("days.{at}.settled") == "{day.settlement is not none}"
 
     expect statement.int_at("days.{at}.opening_dth") == imbalance
-    imbalance += supply[0] + supply[1] - day.burn()
+    imbalance += supply[0] + supply[1] - supply[2] - day.burn()
     expect statement.int_at("days.{at}.closing_dth") == imbalance
+
+    if total(hours)[1] > 0 and total(hours)[2] > 0 { @outcomes.add("day: withdraws and injects") }
+    if day.is_finished(@model.now) {
+      left_pipeline += statement.int_at("days.{at}.opening_dth")
+        + supply[0]
+        - day.burn()
+        - imbalance
+      if supply[2] > 0 and day.settlement is none {
+        @outcomes.add("day: finished with an injection")
+      }
+    }
   }
 
-  expect @operator.get("/storage").int_at("available_dth") == @model.available()
+  // Gas that was delivered, and is neither burned nor in the imbalance, is in storage.
+  shown = json.decode<Levels>(@operator.get("/storage").body)
+  expect shown.stored_dth == @model.adjustments + left_pipeline
+  expect shown == Levels {
+    stored_dth: @model.stored(),
+    available_dth: @model.available(),
+    capacity_dth: @model.capacity,
+    room_dth: @model.room(),
+  }
 }
+
+data Levels is json.Json { stored_dth: Int, available_dth: Int, capacity_dth: Int?, room_dth: Int? }

@@ -1,12 +1,12 @@
-// A plain model of three gas days under examples/terms.json, written from NOTES.md. It shares no
-// code with the service. Each entry returns the code of its refusal, or "ok".
+// A plain model of three gas days under examples/terms.json, with or without injections. It's
+// written from NOTES.md and the tickets, and shares no code with the service. Each entry returns
+// the code of its refusal, or "ok".
 
 import time
 import ./core/samples
 
-// From the pipeline, and from storage.
-pub type Gas = [Int; 2]
-pub const limits: Gas = [60_000, 10_000]
+// From the pipeline, from storage, and into storage.
+pub type Gas = [Int; 3]
 
 pub data ModelCycle { name: Text, deadline: Moment, first_hour: Int }
 
@@ -27,19 +27,25 @@ pub data ModelDay {
   settlement: Gas? = none,
 }
 
-pub data Model { now: Moment, days: List<ModelDay>, stored: Int = 0 }
+pub data Model {
+  now: Moment,
+  days: List<ModelDay>,
+  limits: Gas,
+  adjustments: Int = 0,
+  capacity: Int? = none,
+}
 
 // 09:00 in Chicago, from the day before the first until the end of the last. The middle day has 23
 // hours in the spring, and 25 in the fall.
 const spring: List<Text> = ["03-11T15", "03-12T15", "03-13T15", "03-14T14", "03-15T14"]
 const fall: List<Text> = ["11-04T14", "11-05T14", "11-06T14", "11-07T15", "11-08T15"]
 
-pub fn Model.new(is_spring: Bool) -> Model {
+pub fn Model.new(is_spring: Bool, may_inject: Bool) -> Model {
   starts = (if is_spring { spring } else { fall }).map(text => samples.moment("2027-{text}:00:00Z"))
   days = [1, 2, 3].map(at => ModelDay {
     date: "{time.date(starts[at])}",
     starts_at: starts[at],
-    hours: List.filled((starts[at + 1] - starts[at]) / 1h, [0, 0]),
+    hours: List.filled((starts[at + 1] - starts[at]) / 1h, [0, 0, 0]),
     cycles: [
       ModelCycle { name: "timely", deadline: starts[at - 1] + 4h, first_hour: 0 },
       ModelCycle { name: "evening", deadline: starts[at - 1] + 9h, first_hour: 0 },
@@ -49,18 +55,24 @@ pub fn Model.new(is_spring: Bool) -> Model {
     ],
   })
 
-  Model { now: starts[0], days }
+  Model { now: starts[0], days, limits: [60_000, 10_000, if may_inject { 10_000 } else { 0 }] }
 }
 
-pub fn total(hours: [Gas]) -> Gas { [hours.sum(gas => gas[0]), hours.sum(gas => gas[1])] }
+pub fn total(hours: [Gas]) -> Gas {
+  [hours.sum(gas => gas[0]), hours.sum(gas => gas[1]), hours.sum(gas => gas[2])]
+}
 
-fn exceeds(gas: Gas, limit: Gas) -> Bool { gas[0] > limit[0] or gas[1] > limit[1] }
+fn exceeds(gas: Gas, limit: Gas) -> Bool {
+  gas[0] > limit[0] or gas[1] > limit[1] or gas[2] > limit[2]
+}
+
+fn goes_both_ways(gas: Gas, flowed: Gas) -> Bool { gas[1] > flowed[1] and gas[2] > flowed[2] }
 
 pub fn ModelOrder.least(self) -> Gas { total(@hours_before[..@cycle.first_hour]) }
 
 pub fn ModelOrder.most(self) -> Gas {
   stood = total(@hours_before)
-  [max(@ordered[0], stood[0]), max(@ordered[1], stood[1])]
+  [max(@ordered[0], stood[0]), max(@ordered[1], stood[1]), max(@ordered[2], stood[2])]
 }
 
 pub fn ModelDay.pending(self) -> ModelOrder? {
@@ -86,18 +98,37 @@ pub fn ModelDay.burn(self) -> Int {
 
 pub fn ModelDay.ends_at(self) -> Moment { @starts_at + 1h * @hours.size }
 
-pub fn ModelDay.taken_from_storage(self) -> Int {
-  if @settlement is some(settled) { return settled[1] }
-  max(total(@hours)[1], (@pending()?.ordered else [0, 0])[1])
+pub fn ModelDay.is_finished(self, now: Moment) -> Bool { now >= @ends_at() and @pending() is none }
+
+pub fn ModelDay.supply(self) -> Gas { @settlement else total(@hours) }
+
+pub fn Model.stored(self) -> Int {
+  finished = @days.filter(day => day.is_finished(@now))
+  @adjustments + finished.sum(day => day.supply()[2] - day.supply()[1])
 }
 
-pub fn Model.available(self) -> Int { @stored - @days.sum(day => day.taken_from_storage()) }
+fn Model.held(self, source: Int) -> Int {
+  unfinished = @days.filter(day => not day.is_finished(@now))
+  unfinished.sum(
+    day => max(total(day.hours)[source], (day.pending()?.ordered else [0, 0, 0])[source])
+  )
+}
+
+pub fn Model.available(self) -> Int { @stored() - @held(1) }
+
+pub fn Model.room(self) -> Int? { (try @capacity) - @stored() - @held(2) }
+
+fn Model.change_to(edit self, take changed: Model) -> Text {
+  if changed.available() < 0 { return "storage_short" }
+  if changed.room() is some(room) and room < 0 { return "storage_full" }
+  self = changed
+  "ok"
+}
 
 fn Model.set_day(edit self, at: Int, take day: ModelDay) -> Text {
-  before = replace(edit @days[at], day)
-  if @available() >= 0 { return "ok" }
-  @days[at] = before
-  "storage_short"
+  var changed = copy self
+  changed.days[at] = day
+  @change_to(changed)
 }
 
 pub fn Model.order(edit self, at: Int, cycle: ModelCycle, ordered: Gas) -> Text {
@@ -106,7 +137,8 @@ pub fn Model.order(edit self, at: Int, cycle: ModelCycle, ordered: Gas) -> Text 
   if day.is_waiting(@now) { return "awaiting_confirmation" }
   if day.cycles.any(other => @now < other.deadline < cycle.deadline) { return "cycle_not_open" }
   if exceeds(total(day.hours[..cycle.first_hour]), ordered) { return "already_flowed" }
-  if exceeds(ordered, limits) { return "over_limit" }
+  if exceeds(ordered, @limits) { return "over_limit" }
+  if goes_both_ways(ordered, total(day.hours[..cycle.first_hour])) { return "both_ways" }
 
   day.orders.push(ModelOrder { cycle, ordered, hours_before: day.hours })
   @set_day(at, day)
@@ -124,10 +156,11 @@ pub fn Model.confirm(edit self, at: Int, position: Int, confirmed: Gas) -> Text 
 
   if exceeds(order.least(), confirmed) { return "already_flowed" }
   if exceeds(confirmed, order.most()) { return "over_limit" }
+  if goes_both_ways(confirmed, order.least()) { return "both_ways" }
 
   day.orders[position].confirmed = confirmed
   hours_left = day.hours.size - first_hour
-  for source in 0..2 {
+  for source in 0..3 {
     rest = confirmed[source] - order.least()[source]
     for hour in 0..hours_left { day.hours[first_hour + hour][source] = rest / hours_left }
     for hour in 0..rest % hours_left { day.hours[first_hour + hour][source] += 1 }
@@ -146,9 +179,11 @@ pub fn Model.settle(edit self, at: Int, settled: Gas) -> Text {
 }
 
 pub fn Model.adjust_storage(edit self, dth: Int) -> Text {
-  if @available() + dth < 0 { return "storage_short" }
-  @stored += dth
-  "ok"
+  @change_to(Model { ..copy self, adjustments: @adjustments + dth })
+}
+
+pub fn Model.set_capacity(edit self, dth: Int) -> Text {
+  @change_to(Model { ..copy self, capacity: dth })
 }
 
 pub fn Model.enter_reading(edit self, at: Int, hour: Int, mcf: Int) -> Text {

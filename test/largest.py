@@ -103,7 +103,8 @@ def check_statement(token, first_day):
     opening = days[0]["opening_dth"]
     for day in days:
         assert day["opening_dth"] == opening
-        opening += sum(day["confirmed"].values()) - day["burn_dth"]
+        gas = day["confirmed"]
+        opening += gas["pipeline_dth"] + gas["storage_dth"] - gas["injection_dth"] - day["burn_dth"]
         assert day["closing_dth"] == opening
     return days[0]["opening_dth"]
 
@@ -131,8 +132,33 @@ def check_settlements(scheduler):
     call(scheduler, "POST", "/storage/adjustments", {"dth": 10_000_000})
     most = {"pipeline_dth": 10_000_000, "storage_dth": 10_000_000}
     timed(scheduler, "PUT", "/days/2000-01-01/settlement", most)
-    assert timed(scheduler, "GET", "/days/2000-01-01/settlement") == most
+    assert timed(scheduler, "GET", "/days/2000-01-01/settlement") == {**most, "injection_dth": 0}
     assert check_statement(scheduler, TODAY) == 20_000_000 - 4_800_000
+
+
+def check_injections(scheduler, rng):
+    """Has every past day withdraw and inject the most, and leaves too little room for the surplus."""
+    run_sql("update settlement set storage_dth = 1e7, injection_dth = 1e7 where day > '2000-01-01'")
+    surplus = check_statement(scheduler, TODAY)
+    before = timed(scheduler, "PUT", "/storage/capacity", {"dth": 1_000_000_000})
+    most = {"pipeline_dth": 10_000_000, "storage_dth": 10_000_000, "injection_dth": 10_000_000}
+    timed(scheduler, "PUT", "/days/2000-01-01/settlement", most)
+    after = timed(scheduler, "GET", "/storage")
+    assert after["stored_dth"] == before["stored_dth"] + 10_000_000
+    assert check_statement(scheduler, TODAY) == surplus - 10_000_000
+
+    timed(scheduler, "POST", "/storage/adjustments", {"dth": after["room_dth"] - 1_000_000})
+    for n in range(9):
+        path = f"/terms/{TODAY + datetime.timedelta(days=n)}"
+        call(scheduler, "PUT", path, {
+            **largest_terms(rng),
+            "cycles": call(scheduler, "GET", path)["cycles"],
+            "max_injection_dth": 10_000_000,
+            "injection_usd_per_dth": rng.randrange(100),
+        })
+    run_sql("update settlement set pipeline_dth = 1e7 where day <= '2000-01-05'")
+    follow_recommendations(scheduler)
+    assert call(scheduler, "GET", "/storage")["room_dth"] == 0
 
 
 def check_waiting_days(scheduler):
@@ -194,6 +220,7 @@ def check():
     follow_recommendations(scheduler)
     check_late_order_is_refused()
     check_settlements(scheduler)
+    check_injections(scheduler, rng)
     check_waiting_days(scheduler)
     check_accounts()
 

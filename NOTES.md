@@ -1,7 +1,8 @@
 # Notes
 
 ## Open questions
-None.
+SPEC.md and the tickets are silent on this. It says what the service does until the owner decides.
+- **Should recommendations leave alone an injection that's meant to build up stock?** They don't. The projected cost gives stored gas no value, so if an injection has a fee and avoids no penalty, they advise canceling it.
 
 ## Rules that must always hold
 1. A revision never changes gas that has already flowed. So a confirmation can't be corrected once its gas flows, or once a later order follows it.

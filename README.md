@@ -1,6 +1,6 @@
 # Gas Ordered and Gas Burned
 
-An HTTP service on Postgres that tracks a power station's running imbalance with its gas pipeline. Operators enter generation plans and meter readings. Schedulers enter orders, settlements, heat content and contract terms. The service projects the surplus or shortfall, and recommends the orders and storage withdrawals that would lower its cost before each day's next deadline.
+An HTTP service on Postgres that tracks a power station's running imbalance with its gas pipeline. Operators enter generation plans and meter readings. Schedulers enter orders, settlements, heat content and contract terms. The service projects the surplus or shortfall, and recommends the orders, storage withdrawals and injections that would lower its cost before each day's next deadline.
 
 ## Running it
 It needs Postgres 14 or later, and creates its own tables. With `DATABASE_URL` set to an empty database:
@@ -32,7 +32,7 @@ api "$SAM" GET '/imbalance?days=1'   # The pipeline cut the order, so the day cl
 ```
 
 ## Routes
-Energy is in whole dekatherms (Dth), and volume in thousands of standard cubic feet (Mcf). A surplus is positive. `:day` is the date on which a gas day begins, and the day has 23 or 25 hours when the clocks change. Anyone who's signed in may read, but only an admin sees the accounts.
+Energy is in whole dekatherms (Dth), and volume in thousands of standard cubic feet (Mcf). A surplus is positive. A day's supply is its `pipeline_dth`, plus the `storage_dth` that it withdraws, minus the `injection_dth` that it stores. An injection that's left out is 0. `:day` is the date on which a gas day begins, and the day has 23 or 25 hours when the clocks change. Anyone who's signed in may read, but only an admin sees the accounts.
 
 | Write | Who | Body | Read it back |
 |-|-|-|-|
@@ -42,36 +42,41 @@ Energy is in whole dekatherms (Dth), and volume in thousands of standard cubic f
 | `PUT /terms/:day` | scheduler | See below. They hold from that day on | `GET /terms/:day` |
 | `PUT /heat-content/:day` | scheduler | `btu_per_scf`, from that day on | `GET /heat-content/:day` |
 | `POST /storage/adjustments` | scheduler | `dth` put into storage, or taken off if negative | `GET /storage` |
-| `POST /days/:day/orders` | scheduler | `cycle`, and the whole day's `pipeline_dth` and `storage_dth` | `GET /days/:day/orders`, with hourly flows and the next deadline |
-| `PUT /orders/:id/confirmation` | scheduler | The `pipeline_dth` and `storage_dth` that the pipeline confirmed | The same |
-| `PUT /days/:day/settlement` | scheduler | The pipeline's final `pipeline_dth` and `storage_dth` for the day | `GET /days/:day/settlement` |
+| `PUT /storage/capacity` | scheduler | `dth`, from 0 to a billion. Until it's set, there's no limit | The same |
+| `POST /days/:day/orders` | scheduler | `cycle`, and the whole day's `pipeline_dth`, `storage_dth` and `injection_dth` | `GET /days/:day/orders`, with hourly flows and the next deadline |
+| `PUT /orders/:id/confirmation` | scheduler | The three quantities that the pipeline confirmed | The same |
+| `PUT /days/:day/settlement` | scheduler | The pipeline's final three quantities for the day | `GET /days/:day/settlement` |
 | `PUT /days/:day/plan` | operator | `btu_per_kwh`, `hourly_mwh` | `GET /days/:day/plan` |
 | `PUT /days/:day/readings/:hour` | operator | `volume_mcf` in that hour. The first is 1 | `GET /days/:day/readings` |
 
 - **`GET /imbalance?from=DAY&days=7`** gives each day's opening imbalance, confirmed supply, burn, closing imbalance and penalty, and whether it's `settled`, from today by default. An hour's burn comes from its reading, or else from the plan. An hour with neither adds none, and is counted in its day's `unknown_hours`, or in `earlier_unknown_hours` if it's before the first day shown. Unless those are 0, the later balances may be too high.
 - **`GET /recommendations`** gives each change's `orders`, ready to post, and the penalties and fees `without_change` and `with_change`. `with_earlier_changes` is the cost if those listed before it are made too. `waiting` lists every day whose pending order can no longer be replaced, past days too, earliest first. Such a day gets no recommendation until its `order_id` is confirmed. `next_deadline` is the deadline that it would then be offered, and is left out if no cycle remains.
-- **A settlement** takes the place of its day's orders in the imbalance, the recommendations and storage, so it's how a mistyped confirmation is mended. It's refused with `day_not_over` until the gas day has ended, then with `awaiting_confirmation` while the day has a pending order, and with `storage_short` if it would overdraw storage. It isn't held to the day's orders or the contract's limits, and the day needn't have an order. It can be entered again, and the latest stands. The day's orders and hourly flows read as before.
+- **A settlement** takes the place of its day's orders in the imbalance, the recommendations and storage, so it's how a mistyped confirmation is mended. It's refused with `day_not_over` until the gas day has ended, then with `awaiting_confirmation` while the day has a pending order, and with `storage_short` or `storage_full` as below. It isn't held to the day's orders or the contract's limits, it may both withdraw and inject, and the day needn't have an order. It can be entered again, and the latest stands. The day's orders and hourly flows read as before.
+- **An injection** follows the same rules as the other two quantities, and may be more than both together, to store an older surplus. An order or a confirmation that both withdraws and injects more than will have flowed is refused with `both_ways`.
+- **`GET /storage`** gives `stored_dth`: the adjustments, plus finished days' injections, minus their withdrawals. A day is *finished* once it has ended and has no pending order, and then counts by its settlement, or else by what's confirmed. Until then it holds the larger of its pending and confirmed withdrawal, and likewise of its injection. `available_dth` is what's stored minus the withdrawals that are held. If there's a `capacity_dth`, `room_dth` is that minus what's stored and the injections that are held. A write that would leave less than 0 available is refused with `storage_short`, and then one that would leave less than 0 room with `storage_full`.
 
 An error has an `error` in words, and often a `code`, a `field` or a `day`. Send an `Idempotency-Key` header to retry a POST safely. `/healthz` is a readiness check, which doesn't ask the database.
 
 ### Terms
 - `cycles` each have a `deadline` and a `flows_from`. Both are local times, on the calendar date that's `day` days from the gas day's.
-- `max_pipeline_dth` and `max_storage_dth` limit a day's order.
-- `storage_usd_per_dth` is the fee for a withdrawal. `intraday_usd_per_dth` is the fee for changing the pipeline's quantity from any hour but the day's first.
+- `max_pipeline_dth`, `max_storage_dth` and `max_injection_dth` limit a day's order.
+- `storage_usd_per_dth` is the fee for a withdrawal, and `injection_usd_per_dth` for an injection. `intraday_usd_per_dth` is the fee for changing the pipeline's quantity from any hour but the day's first.
+- The injection's limit and fee are 0 if they're left out, so the example allows no injection.
 - Each of the `penalties` charges `usd_per_dth` a day for the `daily` or `running` imbalance on its `side` (`surplus`, `shortfall` or `either`), beyond the larger of `tolerance_dth` and `tolerance_percent` of the day's burn. They add up, so a higher tier is one more penalty.
 
 ## What's checked
 **Proved,** of the rules in src/core:
-- An order is accepted only before its cycle's deadline, for hours that haven't begun, and for no less than will have flowed by then. It asks for no further gas beyond the contract's limits, and replaces no order that's past its deadline, even if new terms have moved that. These rules accept any order in the offered cycle and bounds.
-- A confirmation passes exactly when it's for the day's latest order, its quantities are in bounds, and it isn't a correction of gas that has begun to flow.
-- A confirmation leaves each hour before its order's first as it was, and spreads the rest evenly. A correction changes no hour that has begun. A day's hours add up to its last confirmation.
+- An order is accepted only before its cycle's deadline, for hours that haven't begun, and for no less than will have flowed by then. It asks for no further gas beyond the contract's limits, doesn't both withdraw and inject from then on, and replaces no order that's past its deadline, even if new terms have moved that. These rules accept any order in the offered cycle and bounds that goes one way.
+- A confirmation passes exactly when it's for the day's latest order, its quantities are in bounds and go one way, and it isn't a correction of gas that has begun to flow.
+- A confirmation leaves each hour before its order's first as it was, and spreads the rest evenly. A correction changes no hour that has begun. A day's hours add up to its last confirmation, and none both withdraws and injects.
 - Each closing imbalance is the opening one plus supply minus burn, and is the next day's opening one. A settled day's supply is its settlement.
+- What's stored is the adjustments plus just what finished days kept out of the imbalance. Neither a day's end nor any answer to a pending order leaves less gas available, or less room.
 - Volumes and plans are converted to the nearest dekatherm.
 - Penalties and fees are the amounts that the terms give, leaving out intraday fees that can no longer be avoided. A penalty is never negative, and a day with no daily or running imbalance has none.
-- A recommended order is for a day with a deadline still to come, replaces no order that's past its deadline, takes back no gas that will have flowed, and asks for no further gas beyond the contract's limits.
+- A recommended order is for a day with a deadline still to come, replaces no order that's past its deadline, takes back no gas that will have flowed, goes one way, and asks for no further gas beyond the contract's limits.
 - A pending order counts as waiting exactly when its day is offered no cycle, and its next deadline is the one that the day is offered once it's answered.
 - A recommendation's two costs are those of its own orders, and of all the orders listed so far.
-- All of the recommendations together change no day twice, fit in storage, and cost no more than the cheapest supply that the search found.
+- All of the recommendations together change no day twice, fit in storage's available gas and its room, and cost no more than the cheapest supply that the search found.
 
 It's also proved that no route saves an order or a confirmation unless those rules accepted its quantities in the same transaction, and that the route for settlements never writes to the orders.
 
@@ -80,19 +85,20 @@ It's also proved that no route saves an order or a confirmation unless those rul
 **Checked on every call:** a recommendation is only given if it lowers the projected cost, both alone and after those before it, and if its deadlines are still ahead once it's been worked out. A report is also worked out again if a deadline has changed its waiting days meanwhile.
 
 **Checked by the database,** whichever route or program writes (src/database.stet):
-- Storage is never overdrawn, by orders, settlements or adjustments.
+- Storage is never overdrawn or overfilled, by orders, settlements, adjustments or a new capacity. It takes the days before `storage.today` to have ended. The server sets that date with each of those writes, and an import that withdraws its own injections may have to set it too.
 - An order isn't dated at or after its deadline. It's never deleted, and only its answer changes.
 - No confirmation is corrected once its gas has begun to flow, or entered or corrected once a later order follows it.
 
-The database does accept new order rows for hours that have begun, so that history can be imported, and doesn't check them against the gas that has flowed. One that takes gas back makes that day's orders unreadable, and recommendations too, from ten days before it until it ends.
+The database does accept new order rows for hours that have begun, so that history can be imported, and doesn't check them against the gas that has flowed. One that takes gas back, or goes both ways, makes that day's orders unreadable, and recommendations too, from ten days before it until it ends.
 
 **Only tested:**
-- Loading and saving the right rows, writing the replies, and turning local times into gas days, deadlines and the hour from which an order flows. Drawn histories of orders, cuts, corrections, settlements and readings run against a plain model, across both changes of the clocks. After each step the hourly flows, the imbalance and storage have to agree, and only a late first confirmation may have changed an hour that has begun.
+- Loading and saving the right rows, writing the replies, and turning local times into gas days, deadlines and the hour from which an order flows. Drawn histories of orders, cuts, corrections, settlements, capacities and readings run against a plain model, with and without injections, across both changes of the clocks. After each step the hourly flows, the imbalance and storage have to agree, and only a late first confirmation may have changed an hour that has begun.
 - That a day with a deadline to come is offered its next cycle, and has its pending order counted. That recommendations cover a day for at least the 24 hours before its deadline, if its burn and the earlier days' is known.
-- That a recommended order is taken right up to the deadline that's shown.
+- That a recommended order is taken right up to the deadline that's shown, and that all of a report's orders are taken in turn.
 - When a day may be settled, that its latest settlement is the one that's used, and that recommendations start from it.
 - That a report finds every pending order, however far off its day, and lists those that wait, including all that are for days that have ended.
 - That a statement counts every unknown hour behind its balances.
 - Roles, races and retries, and that the list of accounts is complete and shows no token.
-- That the search finds the cheapest supply, or any saving at all. It's compared with trying every supply on small cases, and can miss the cheapest where new terms leave a standing order out of bounds.
+- That the search finds the cheapest supply, or any saving at all. It's compared with trying every supply on small cases, of up to nine days where there are injections, and can miss the cheapest where new terms leave a standing order out of bounds.
 - Speed. With 27 years of hourly readings and the largest terms, recommendations took up to 2.7 seconds, and an order or a settlement about a tenth of one. With an order waiting on every day of the century, a report took under a second, or seven if each day had its own terms. Of 72 drawn sets of terms that needed storage every day, the slowest took over four seconds on a busy machine.
+- Speed where the terms allow injections. On the same data, **the slowest report took 0.7 seconds,** with an order waiting on every day of the century. Of 100 drawn sets of the largest terms, the slowest took 0.3, and the search alone took at most 0.03 on 5,000 drawn outlooks. That was on a faster machine, where the report with no injections took 0.5.

@@ -70,7 +70,7 @@ An error has an `error` in words, and often a `code`, a `field` or a `day`. Send
 - A confirmation passes exactly when it's for the day's latest order, its quantities are in bounds and go one way, and it isn't a correction of gas that has begun to flow.
 - A confirmation leaves each hour before its order's first as it was, and spreads the rest evenly. A correction changes no hour that has begun. A day's hours add up to its last confirmation, and none both withdraws and injects.
 - Each closing imbalance is the opening one plus supply minus burn, and is the next day's opening one. A settled day's supply is its settlement.
-- What's stored is the adjustments plus just what finished days kept out of the imbalance. Neither a day's end nor any answer to a pending order leaves less gas available, or less room.
+- What's stored is the adjustments plus just what finished days kept out of the imbalance. Neither a day's end nor any answer to a pending order that's in bounds leaves less gas available, or less room.
 - Volumes and plans are converted to the nearest dekatherm.
 - Penalties and fees are the amounts that the terms give, leaving out intraday fees that can no longer be avoided. A penalty is never negative, and a day with no daily or running imbalance has none.
 - A recommended order is for a day with a deadline still to come, replaces no order that's past its deadline, takes back no gas that will have flowed, goes one way, and asks for no further gas beyond the contract's limits.

@@ -49,6 +49,7 @@ pub fn recommend(ahead: Outlook) -> List<Recommendation> {
   wanted = revisions_toward(ahead, search.cheapest(ahead))
   var found = List<Recommendation>(), group = List<Revision>()
   for done, revision in wanted {
+    // In both loops, each order so far is in a sound recommendation, or waits in the group.
     invariant are_sound(ahead, found) and can_be_ordered(ahead, group)
     invariant orders_in(found) + group == wanted[..done]
 

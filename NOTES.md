@@ -2,7 +2,7 @@
 
 ## Open questions
 SPEC.md and the tickets are silent on this. It says what the service does until the owner decides.
-- **Should recommendations leave alone an injection that's meant to build up stock?** They don't. The projected cost gives stored gas no value, so if an injection has a fee and avoids no penalty, they advise canceling it.
+- **What should be recommended for a day whose stock is over a lowered `max_injection_dth`?** Nothing is, unless that stock will already have flowed, since any new order would break the limit or cut into the stock. The day's penalties still count in the projected cost, and other days may make up for it. Placing its order again with less stock brings its recommendations back.
 
 ## Rules that must always hold
 1. A revision never changes gas that has already flowed. So a confirmation can't be corrected once its gas flows, or once a later order follows it.
@@ -19,6 +19,8 @@ SPEC.md and the tickets are silent on this. It says what the service does until 
 12. No gas is lost or counted twice: what a finished day's injection takes from the imbalance is just what it adds to storage.
 13. No hour both withdraws and injects.
 14. All the recommended orders are accepted if I post them in time and nothing else has changed.
+15. No recommendation cuts into a day's stock. That's its latest order's `stock_dth`, or that order's confirmed injection if it's less.
+16. For the same three quantities, `stock_dth` changes nothing in the imbalance, storage or the projected cost.
 
 ## Other rules
 - One database holds one station, with one meter and one pipeline contract.
@@ -40,10 +42,13 @@ SPEC.md and the tickets are silent on this. It says what the service does until 
 - Recommendations cover seven days from today, or from the contract's first day if that's later, and go on to any later day whose next deadline is within 24 hours. They stop before the first day with an unknown hour.
 - A day also counts as waiting if new terms leave it no cycle in which to replace its pending order.
 - Among equally cheap choices, orders that needn't change are left alone, and those that do aim for a running imbalance of zero. If that still leaves a choice, they inject as little as they can.
+- A recommendation's `replaces` is the three quantities that are expected to flow. It isn't an order, so it has no `stock_dth`.
+- If the pipeline refuses an order, the stock of the one before it doesn't come back, though its injection does.
 - Gas days are in the years 2000 to 2099. Terms have at most 48 cycles and 12 penalties, and a statement 366 days. src/core/units.stet has each quantity's range. An imbalance past a billion Dth is reported as an error.
 
 ### Decided by the owner
 - The projected cost is penalties, storage withdrawal and injection fees, and fees for changing an order that can still be avoided. The price of gas is left out, since what's burned is paid for whichever day it's ordered on.
+- Stored gas has no value in the projected cost, and the fee is charged on the whole injection. So recommendations only leave alone an injection that's meant to build up stock if its order says so, with `stock_dth`. That binds only the advice: a later order, or the pipeline, may still cut it.
 - An unconfirmed order doesn't count in the imbalance. Recommendations assume that it will be confirmed in full, or they would ask for the same gas twice.
 - A recommended change is usually one order. If one day's order only lowers the cost along with earlier or later days', they're one recommendation, with any orders between them and one cost for all.
 - Recommendations may miss some or all of a saving after a limit is lowered below standing orders.

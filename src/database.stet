@@ -295,5 +295,14 @@ pub Migrations is db.Schema {
         """,
       message: "Storage has too little room for that.",
     ),
+    db.step(
+      "add_order_stock",
+      """
+        alter table gas_order
+          add column stock_dth bigint not null default 0,
+          add constraint stock_is_injected check (stock_dth between 0 and injection_dth)
+        """,
+    ),
+    db_rules.on_update("stock_is_fixed", "gas_order", "new.stock_dth = old.stock_dth"),
   ]
 }

@@ -207,6 +207,28 @@ test "no write removes an order, edits it or takes back its answer" {
 
 type Edit {}
 
+test "no write changes an order's stock, or gives it more than it injects" {
+  with_injecting_station(0, (_, scheduler) => {
+    expect order(scheduler, "2040-01-16", "timely", 0, 0, 100, stock: 50).status() == 201
+    expect send("update gas_order set stock_dth = 49").contains("stock_is_fixed")
+    for dth in [-1, 101] {
+      expect stock_for_another_day(dth).contains("stock_is_injected")
+    }
+
+    expect stock_for_another_day(100) == "saved"
+  })
+}
+
+fn stock_for_another_day(stock_dth: Int) -> Text {
+  send("""
+    insert into gas_order (
+      day, cycle, placed_at, deadline, flows_from,
+      pipeline_dth, storage_dth, injection_dth, stock_dth)
+    select day + 7, cycle, placed_at, deadline, flows_from, 0, 0, injection_dth, {stock_dth}
+    from gas_order where id = 1
+    """)
+}
+
 test "a database from before settlements opens, and its days can be settled" {
   before = Migrations.steps[..17]
   rows: [Sql] = [
@@ -258,6 +280,25 @@ test "a database from before injections opens, and has none" {
 
     shown = scheduler.get("/days/2027-02-01/orders")
     expect shown.int_at("orders.0.confirmed_injection_dth") == 0
-    expect shown.json_at("orders.1").ends_with(`"injection_dth":0,"status":"pending"}`)
+    expect shown.json_at("orders.1")
+      .ends_with(`"injection_dth":0,"stock_dth":0,"status":"pending"}`)
+  })
+}
+
+test "a database from before stock opens, and its injections have none" {
+  before = Migrations.steps[..30]
+  rows: [Sql] = [
+    "insert into contract values (true, 'UTC', '09:00', '2027-02-01', 0)",
+    """
+      insert into gas_order values (
+        1, '2027-02-01', 'timely', '2027-01-31 10:00Z', '2027-01-31 13:00Z', '2027-02-01 09:00Z',
+        600, 0, 'pending', null, null, 600, 0)
+      """,
+  ]
+
+  test_db.run(main.main, before, inserts: rows, () => {
+    in_full = `{"pipeline_dth":600,"storage_dth":0,"injection_dth":600}`
+    shown = new_user("sam", "scheduler").put("/orders/1/confirmation", in_full)
+    expect shown.int_at("injection_dth") == 600 and shown.int_at("stock_dth") == 0
   })
 }

@@ -29,7 +29,7 @@ import ./routes/recommendations
 // Whichever route saves an order or a confirmation, the core has accepted it in that transaction.
 claim never uses access.orders_for except [orders.save_order, orders.save_confirmation]
 
-claim before orders.save_order(_, _, day, window, ordered, placed_at) inside db.change {
+claim before orders.save_order(_, _, day, window, ordered, _, placed_at) inside db.change {
   any schedule.Schedule.check_order(current, _, checked, _, _, now) returned accepted {
     current.day == day and checked == ordered and accepted == window and now == placed_at
   }

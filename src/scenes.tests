@@ -106,8 +106,10 @@ pub fn order(
   pipeline: Int,
   storage: Int = 0,
   injection: Int = 0,
+  stock: Int = 0,
 ) -> Reply {
-  body = quantities(pipeline, storage, injection).put("cycle", cycle)
+  var body = quantities(pipeline, storage, injection).put("cycle", cycle)
+  if stock != 0 { body = body.put("stock_dth", stock) }
   scheduler.post("/days/{day}/orders", body.finish())
 }
 

@@ -40,6 +40,7 @@ data Order is Json, Row {
   pipeline_dth: Dth,
   storage_dth: Dth,
   injection_dth: Dth = 0,
+  stock_dth: Dth = 0,
   status: Status,
   confirmed_pipeline_dth: Dth?,
   confirmed_storage_dth: Dth?,
@@ -48,8 +49,8 @@ data Order is Json, Row {
 
 // Unlike the other two, a confirmed injection is stored as 0 until there's a confirmation.
 const order_columns: Sql = """
-  id, day, cycle, placed_at, deadline, flows_from, pipeline_dth, storage_dth, injection_dth, status,
-  confirmed_pipeline_dth, confirmed_storage_dth,
+  id, day, cycle, placed_at, deadline, flows_from, pipeline_dth, storage_dth, injection_dth,
+  stock_dth, status, confirmed_pipeline_dth, confirmed_storage_dth,
   case status when 'confirmed' then confirmed_injection_dth end as confirmed_injection_dth
   """
 
@@ -103,6 +104,7 @@ fn save_order(
   day: GasDay,
   window: Window,
   ordered: Supply,
+  stock: Dth,
   now: Moment,
 ) -> Order {
   orders = access.orders_for(scheduler)
@@ -110,11 +112,12 @@ fn save_order(
     "update {orders} set status = 'replaced' where day = {day.date} and status = 'pending'"
   )
   placed = row.required(tx.execute_one<Order>("""
-    insert into {orders}
-      (day, cycle, placed_at, deadline, flows_from, pipeline_dth, storage_dth, injection_dth)
+    insert into {orders} (
+      day, cycle, placed_at, deadline, flows_from,
+      pipeline_dth, storage_dth, injection_dth, stock_dth)
     values (
       {day.date}, {window.cycle}, {now}, {window.deadline}, {day.hour_start(window.first_hour)},
-      {ordered.pipeline_dth}, {ordered.storage_dth}, {ordered.injection_dth})
+      {ordered.pipeline_dth}, {ordered.storage_dth}, {ordered.injection_dth}, {stock})
     returning {order_columns}
     """))
   _ = storage.check_change(scheduler, edit tx)
@@ -183,9 +186,14 @@ pub data NewOrder is Json {
   pipeline_dth: Dth,
   storage_dth: Dth,
   injection_dth: Dth = 0,
+  stock_dth: Dth = 0,  // The part of the injection that's meant to build up stock.
 }
 
 fn place_order(scheduler: Scheduler, edit tx: Tx, day: GasDate, new: NewOrder) -> Created<Order> {
+  if new.stock_dth > new.injection_dth {
+    fail error.with_field(error.bad_request("must be no more than injection_dth"), "stock_dth")
+  }
+
   station = contract.load(edit tx)
   current = load_schedule(edit tx, station.day(day))
   day_terms = terms.load(edit tx, day)
@@ -202,7 +210,7 @@ fn place_order(scheduler: Scheduler, edit tx: Tx, day: GasDate, new: NewOrder) -
     fail explain(e)
   }
 
-  Created(save_order(scheduler, edit tx, current.day, window, ordered, now))
+  Created(save_order(scheduler, edit tx, current.day, window, ordered, new.stock_dth, now))
 }
 
 fn confirm_order(scheduler: Scheduler, edit tx: Tx, id: Id<Orders>, confirmed: Supply) -> Order {

@@ -1,6 +1,6 @@
 import keys
 import tasks
-import server/scenarios { kill, start }
+import server/scenarios { Reply, kill, start }
 import ../core/samples { terms_json }
 import ../scenes {
   add_storage, confirm, fake_keys, is_refused, move_to, order, order_and_confirm,
@@ -170,5 +170,51 @@ test "the pipeline can turn down a change from withdrawing to injecting" {
     move_to("2040-01-16T16:00")
     turned = order(scheduler, "2040-01-16", "id3", 0, 1_300, 1_100)
     expect confirm(scheduler, turned, 0, 2_400).status() == 200
+  })
+}
+
+test "an order shows its stock as ordered, even once it's replaced or cut" {
+  with_injecting_station(0, (_, scheduler) => {
+    expect order(scheduler, "2040-01-16", "timely", 38_600, 0, 5_000).int_at("stock_dth") == 0
+    _ = order(scheduler, "2040-01-16", "timely", 38_600, 0, 5_000, stock: 3_000)
+    placed = order(scheduler, "2040-01-16", "timely", 38_600, 0, 5_000, stock: 5_000)
+    expect placed.int_at("stock_dth") == 5_000
+    expect confirm(scheduler, placed, 35_600, 0, 2_000).int_at("stock_dth") == 5_000
+
+    shown = scheduler.get("/days/2040-01-16/orders")
+    expect [0, 1, 2].map(at => shown.int_at("orders.{at}.stock_dth")) == [0, 3_000, 5_000]
+  })
+}
+
+fn has_bad_stock(reply: Reply) -> Bool {
+  reply.status() == 400 and reply.text_at("field") == "stock_dth"
+}
+
+test "stock is a whole number from 0 to the order's injection" {
+  with_injecting_station(0, (_, scheduler) => {
+    rest = `"cycle":"timely","pipeline_dth":38600,"storage_dth":0,"injection_dth":5000`
+    for stock in ["5001", "-1", "1.5", "10000001", "null", `"1"`] {
+      body = "\{{rest},\"stock_dth\":{stock}}"
+      expect has_bad_stock(scheduler.post("/days/2040-01-16/orders", body))
+    }
+
+    // That comes before whether the cycle is open.
+    for cycle in ["timely", "id1"] {
+      expect has_bad_stock(order(scheduler, "2040-01-16", cycle, 38_600, stock: 1))
+    }
+
+    expect scheduler.get("/days/2040-01-16/orders").int_at("orders.size") == 0
+  })
+}
+
+test "confirmations and settlements take no stock" {
+  with_injecting_station(0, (_, scheduler) => {
+    expect order(scheduler, "2040-01-16", "timely", 0, 0, 100, stock: 100).int_at("id") == 1
+    move_to("2040-01-18T09:00")
+    body = `{"pipeline_dth":0,"storage_dth":0,"injection_dth":100,"stock_dth":100}`
+    for path in ["/orders/1/confirmation", "/days/2040-01-17/settlement"] {
+      expect scheduler.put(path, body).status() == 400
+      expect scheduler.put(path, body.replace(`,"stock_dth":100`, "")).status() == 200
+    }
   })
 }

@@ -38,7 +38,7 @@ test "a recommended order can be placed as it is, and then costs what was shown"
     expect report.int_at("recommendations.size") == 1
     expect report.text_at("recommendations.0.orders.0.deadline") == "2027-03-01T19:00:00.000Z"
     expect report.json_at("recommendations.0.orders.0.order")
-      == `{"cycle":"timely","pipeline_dth":24000,"storage_dth":0,"injection_dth":0}`
+      == `{"cycle":"timely","pipeline_dth":24000,"storage_dth":0,"injection_dth":0,"stock_dth":0}`
     expect report.json_at("recommendations.0.without_change.penalties_usd") == "111600.0000"
     expect report.json_at("recommendations.0.saving_usd") == "111600.0000"
     expect follow_first(scheduler, report).status() == 201
@@ -76,7 +76,7 @@ test "a high reading is covered from storage first, and a cut is made up in the 
     // The burn is now 30,000, of which 1,500 is tolerated.
     report = scheduler.get("/recommendations")
     expect report.json_at("recommendations.0.orders.0.order")
-      == `{"cycle":"id2","pipeline_dth":25500,"storage_dth":3000,"injection_dth":0}`
+      == `{"cycle":"id2","pipeline_dth":25500,"storage_dth":3000,"injection_dth":0,"stock_dth":0}`
     expect report.json_at("recommendations.0.without_change.total_usd") == "21000.0000"
     expect report.json_at("recommendations.0.with_change")
       == `{"penalties_usd":0.0000,"fees_usd":1500.0000,"total_usd":1500.0000}`
@@ -86,7 +86,7 @@ test "a high reading is covered from storage first, and a cut is made up in the 
     move_to("2027-03-02T17:30")
     expect confirm(scheduler, placed, 24_000, 3_000).status() == 200
     expect scheduler.get("/recommendations").json_at("recommendations.0.orders.0.order")
-      == `{"cycle":"id3","pipeline_dth":25500,"storage_dth":3000,"injection_dth":0}`
+      == `{"cycle":"id3","pipeline_dth":25500,"storage_dth":3000,"injection_dth":0,"stock_dth":0}`
 
     move_to("2027-03-02T19:00")
     too_late = scheduler.get("/recommendations")
@@ -136,7 +136,7 @@ test "a cycle that closes a week ahead gets its recommendation in time" {
     report = scheduler.get("/recommendations")
     expect report.int_at("recommendations.size") == 1
     expect report.json_at("recommendations.0.orders.0.order")
-      == `{"cycle":"timely","pipeline_dth":24000,"storage_dth":0,"injection_dth":0}`
+      == `{"cycle":"timely","pipeline_dth":24000,"storage_dth":0,"injection_dth":0,"stock_dth":0}`
   })
 }
 
@@ -365,7 +365,7 @@ test "a day whose order is past its deadline is listed as waiting, until that's 
     move_to("2040-01-15T12:59")
     in_time = scheduler.get("/recommendations")
     expect in_time.json_at("recommendations.0.orders.0.order")
-      == `{"cycle":"timely","pipeline_dth":42000,"storage_dth":0,"injection_dth":0}`
+      == `{"cycle":"timely","pipeline_dth":42000,"storage_dth":0,"injection_dth":0,"stock_dth":0}`
     expect in_time.json_at("recommendations.0.saving_usd") == "31800.0000"
 
     move_to("2040-01-15T13:00")
@@ -377,7 +377,7 @@ test "a day whose order is past its deadline is listed as waiting, until that's 
     expect confirm(scheduler, placed, 33_600).status() == 200
     answered = scheduler.get("/recommendations")
     expect answered.json_at("recommendations.0.orders.0.order")
-      == `{"cycle":"evening","pipeline_dth":42000,"storage_dth":0,"injection_dth":0}`
+      == `{"cycle":"evening","pipeline_dth":42000,"storage_dth":0,"injection_dth":0,"stock_dth":0}`
     expect answered.json_at("recommendations.0.saving_usd") == "31800.0000"
     expect in_time.json_at("waiting") == "[]" and answered.json_at("waiting") == "[]"
   })

@@ -158,14 +158,18 @@ pub fn enter_capacity(scheduler: TestClient, dth: Int) -> Reply {
   scheduler.put("/storage/capacity", json.object().put("dth", dth).finish())
 }
 
-// That many days from 2040-01-16 are planned and have their gas. The unit trips at 15:00 on the
-// first, which then burns 8,400 Dth, and it's now 16:00.
+// That many days from 2040-01-16 are planned and have their gas, and then the unit trips.
 pub fn run_and_trip(operator: TestClient, scheduler: TestClient, days: Int) {
   for day in 16..16 + days {
     enter_readme_plan(operator, "2040-01-{day}")
     order_and_confirm(scheduler, "2040-01-{day}", "timely", 33_600)
   }
 
+  trip(operator)
+}
+
+// The unit trips at 15:00 on 2040-01-16, which then burns 8,400 Dth, and it's now 16:00.
+pub fn trip(operator: TestClient) {
   move_to("2040-01-16T16:00")
   hourly = List.filled(6, 200) + List.filled(18, 0)
   plan = json.object().put("btu_per_kwh", 7_000).put("hourly_mwh", hourly)

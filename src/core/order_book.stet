@@ -4,10 +4,27 @@ import ./calendar { GasDay }
 import ./cycles { Hour }
 import ./schedule { Pending, Refusal, Schedule, Supply, no_supply }
 import ./flow
+import ./units { Dth }
 
 pub type Answer = pending | confirmed(Supply) | replaced
 
-pub data Placed { cycle: Text, deadline: Moment, first_hour: Hour, ordered: Supply, answer: Answer }
+pub data Placed {
+  cycle: Text,
+  deadline: Moment,
+  first_hour: Hour,
+  ordered: Supply,
+  stock: Dth = 0,
+  answer: Answer,
+}
+
+// The pipeline may have cut into what was meant as stock.
+fn Placed.stock_left(self) -> Dth {
+  match @answer {
+    :pending => @stock
+    :confirmed(supply) => min(@stock, supply.injection_dth)
+    :replaced => 0
+  }
+}
 
 pub fn replay(day: GasDay, orders: [Placed]) -> Schedule {
   claim result.day == day
@@ -43,6 +60,7 @@ pub fn replay(day: GasDay, orders: [Placed]) -> Schedule {
     }
   }
 
+  rebuilt.stock = orders.last()?.stock_left() else 0
   rebuilt
 }
 

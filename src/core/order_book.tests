@@ -47,3 +47,17 @@ test "a confirmation is final once another order follows it" {
     tuesday().starts_at,
   ) fails :superseded
 }
+
+test "a day's stock is its latest order's, as far as that's confirmed" {
+  expect replay(tuesday(), []).stock == 0
+
+  gas = supply(0, 0, 900)
+  first = Placed { ..placed(0, 0, :confirmed(gas)), ordered: gas, stock: 800 }
+  second = Placed { ..copy first, stock: 500, answer: :pending }
+  expect replay(tuesday(), [first]).stock == 800
+  expect replay(tuesday(), [first, second]).stock == 500
+  for (injection, stock) in [(900, 500), (499, 499), (0, 0)] {
+    answered = Placed { ..copy second, answer: :confirmed(supply(0, 0, injection)) }
+    expect replay(tuesday(), [first, answered]).stock == stock
+  }
+}

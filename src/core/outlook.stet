@@ -2,7 +2,7 @@
 import json { Json }
 import ./calendar { Calendar, GasDay }
 import ./penalties { DayImbalance }
-import ./schedule { Chance, Schedule, Supply }
+import ./schedule { Bounds, Chance, Schedule, Supply }
 import ./terms { Terms }
 import ./units { Dth, Imbalance, Usd }
 
@@ -12,6 +12,7 @@ pub data Day {
   burn: Dth,
   confirmed: Supply,
   expected: Supply,  // The pending order if there's one, and otherwise what's confirmed.
+  stock: Dth = 0,
   chance: Chance?,
 }
 
@@ -52,6 +53,7 @@ pub fn Day.of(
     burn,
     confirmed: current.confirmed(),
     expected: current.pending?.ordered else current.confirmed(),
+    stock: current.stock,
     chance: current.next_chance(day_terms, calendar, now),
   }
 }
@@ -59,6 +61,9 @@ pub fn Day.of(
 pub fn Day.is_due_by(self, time: Moment) -> Bool {
   @chance is some(chance) and chance.deadline <= time
 }
+
+// What a recommendation may choose from: the orders that would be taken, and that keep the stock.
+pub fn Day.choices(self) -> Bounds? { (try @chance).bounds.keeping(@stock) }
 
 pub fn Day.may_inject(self) -> Bool {
   @chance?.bounds is some(bounds) and bounds.most.injection_dth > bounds.least.injection_dth

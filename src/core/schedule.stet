@@ -67,6 +67,18 @@ pub fn Bounds.nearest(self, pipeline_dth: Int, net_withdrawal: Int) -> Supply {
   }
 }
 
+// Narrows the bounds to what injects at least that stock. It returns none if nothing in them does.
+pub fn Bounds.keeping(self, stock: Dth) -> Bounds? {
+  if stock <= @least.injection_dth { return self }
+  if stock > @most.injection_dth { return none }
+
+  // The remaining hours have to inject, so they can't withdraw.
+  Bounds {
+    least: Supply { ..@least, injection_dth: stock },
+    most: Supply { ..@most, storage_dth: @least.storage_dth },
+  }
+}
+
 fn Bounds.enforce(self, supply: Supply) {
   if not @least.fits_in(supply) { fail Refusal.already_flowed(@least) }
   if not supply.fits_in(@most) { fail Refusal.over_limit(@most) }
@@ -113,6 +125,7 @@ pub type Schedule {
   pub readonly storage: Flow,
   pub readonly injection: Flow,
   pub pending: Pending? = none,
+  pub stock: Dth = 0,  // The injection that recommendations have to keep. It binds no order.
 }
   claim @pipeline.hourly.size == @day.hours and @storage.hourly.size == @day.hours
   claim @injection.hourly.size == @day.hours

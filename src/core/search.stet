@@ -179,7 +179,7 @@ fn shifted(ahead: Outlook, supplies: [Supply], shifts: [Shift], step: Int) -> Li
       if more_pipeline == 0 and more_storage == 0 { continue }
 
       day = ahead.days[at]
-      bounds = try day.chance?.bounds
+      bounds = try day.choices()
       wanted =
         (supplies[at].pipeline_dth + more_pipeline, supplies[at].net_withdrawal() + more_storage)
       bounded = bounds.nearest(wanted.0, wanted.1)

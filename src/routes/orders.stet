@@ -77,6 +77,7 @@ fn book_of(day: GasDay, orders: [Order]) -> List<Placed> {
     deadline: order.deadline,
     first_hour: (order.flows_from - day.starts_at) / 1h,
     ordered: order.ordered(),
+    stock: order.stock_dth,
     answer: order.answer(),
   })
 }

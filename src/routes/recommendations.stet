@@ -74,6 +74,7 @@ fn OrderView.of(revision: Revision, ahead: Outlook) -> OrderView {
       pipeline_dth: revision.supply.pipeline_dth,
       storage_dth: revision.supply.storage_dth,
       injection_dth: revision.supply.injection_dth,
+      stock_dth: day.stock,
     },
   }
 }

@@ -1,13 +1,13 @@
 import keys
 import server/scenarios { Reply, TestClient, checkpoint, set_peer }
 import ../core/cycles { Cycle, CycleTime, DayOffset }
-import ../core/samples { clock_time, moment, terms_json, usual_terms }
+import ../core/samples { clock_time, injecting_terms, moment, terms_json, usual_terms }
 import ../core/terms as contract_terms { Terms }
 import ../scenes {
   add_storage, confirm, enter_heat_content, enter_plan, enter_reading, fake_keys, move_to, order,
   order_and_confirm, with_station, contract_json, new_user, set_clock, with_server,
   enter_readme_plan, enter_capacity, is_refused, run_and_trip, with_injecting_station,
-  with_readme_station,
+  with_readme_station, trip,
 }
 
 with scenarios
@@ -351,6 +351,167 @@ test "under terms with no injection, a trip's surplus is worked off over the nex
       "2040-01-17 evening [27480, 0, 0]",
       "2040-01-18 timely [31920, 0, 0]",
     ]
+  })
+}
+
+// ## Stock
+
+const sixteenth: Str = "2040-01-16"
+
+// Storage is empty, and only the 16th has a plan, which burns 33,600 Dth.
+fn with_room_for_stock(scene: fn(TestClient, TestClient)) {
+  with_injecting_station(0, (operator, scheduler) => {
+    expect enter_capacity(scheduler, 50_000).status() == 200
+    enter_readme_plan(operator, sixteenth)
+    scene(operator, scheduler)
+  })
+}
+
+// Orders the day's burn, and 5,000 Dth more to inject.
+fn order_stock(scheduler: TestClient, stock: Int = 5_000) -> Reply {
+  order(scheduler, sixteenth, "timely", 38_600, 0, 5_000, stock)
+}
+
+fn order_and_confirm_stock(scheduler: TestClient, stock: Int = 5_000) {
+  expect confirm(scheduler, order_stock(scheduler, stock), 38_600, 0, 5_000).status() == 200
+}
+
+// Describes the one order that the report has to recommend.
+fn only_order(report: Reply) -> Text {
+  expect recommended_days(report) == [sixteenth]
+  path = "recommendations.0.orders.0.order"
+  gas = ["pipeline", "storage", "injection"].map(name => report.int_at("{path}.{name}_dth"))
+  "{report.text_at("{path}.cycle")} {gas} with stock {report.int_at("{path}.stock_dth")}"
+}
+
+fn expect_no_advice(scheduler: TestClient, projected_usd: Int) {
+  report = scheduler.get("/recommendations")
+  expect report.json_at("projected.total_usd") == "{projected_usd}.0000"
+  expect report.json_at("recommendations") == "[]"
+}
+
+test "an injection that's meant as stock is left alone, though it has a fee" {
+  with_room_for_stock((_, scheduler) => {
+    placed = order_stock(scheduler)
+    for is_confirmed in [false, true] {
+      reply = if is_confirmed { confirm(scheduler, placed, 38_600, 0, 5_000) } else { placed }
+      expect reply.int_at("stock_dth") == 5_000
+      expect scheduler.get("/days/{sixteenth}/orders").int_at("orders.0.stock_dth") == 5_000
+      expect_no_advice(scheduler, projected_usd: 500)
+      expect scheduler.get("/storage").int_at("room_dth") == 45_000
+    }
+
+    expect scheduler.get("/imbalance").int_at("days.0.closing_dth") == 0
+  })
+}
+
+test "only the injection beyond the stock is canceled" {
+  with_room_for_stock((_, scheduler) => {
+    expect order_stock(scheduler, 0).int_at("stock_dth") == 0
+    without = scheduler.get("/recommendations")
+    expect only_order(without) == "timely [33600, 0, 0] with stock 0"
+    expect without.json_at("recommendations.0.saving_usd") == "500.0000"
+
+    _ = order_stock(scheduler, 3_000)
+    report = scheduler.get("/recommendations")
+    expect only_order(report) == "timely [36600, 0, 3000] with stock 3000"
+    expect report.json_at("recommendations.0.saving_usd") == "200.0000"
+    expect follow_first(scheduler, report).status() == 201
+    expect_no_advice(scheduler, projected_usd: 300)
+  })
+}
+
+test "a higher burn is met from the pipeline, and not from the stock" {
+  with_room_for_stock((operator, scheduler) => {
+    // A withdrawal would be cheaper in id1, but the hours that inject the stock can't make one.
+    _ = add_storage(scheduler, each(0, 10_000))
+    order_and_confirm_stock(scheduler)
+    enter_readme_plan(operator, sixteenth, 250)
+    report = scheduler.get("/recommendations")
+    expect report.json_at("projected.total_usd") == "32300.0000"
+    expect only_order(report) == "timely [47000, 0, 5000] with stock 5000"
+    expect report.json_at("recommendations.0.saving_usd") == "31800.0000"
+
+    move_to("2040-01-16T09:00")
+    later = scheduler.get("/recommendations")
+    expect only_order(later) == "id1 [45000, 0, 5000] with stock 5000"
+    expect later.json_at("recommendations.0.with_change")
+      == `{"penalties_usd":0.0000,"fees_usd":3700.0000,"total_usd":3700.0000}`
+    expect follow_first(scheduler, later).status() == 201
+  })
+}
+
+test "the stock is what the pipeline left of it" {
+  with_room_for_stock((operator, scheduler) => {
+    expect confirm(scheduler, order_stock(scheduler), 35_600, 0, 2_000).int_at("stock_dth") == 5_000
+    expect_no_advice(scheduler, projected_usd: 200)
+
+    enter_readme_plan(operator, sixteenth, 250)
+    report = scheduler.get("/recommendations")
+    expect only_order(report) == "timely [44000, 0, 2000] with stock 2000"
+    expect report.json_at("recommendations.0.saving_usd") == "31800.0000"
+  })
+}
+
+test "after a trip, the surplus is injected on top of the stock" {
+  with_room_for_stock((operator, scheduler) => {
+    order_and_confirm_stock(scheduler)
+    trip(operator)
+    report = scheduler.get("/recommendations")
+    expect report.json_at("projected.total_usd") == "73260.0000"
+    expect only_order(report) == "id3 [20912, 0, 10000] with stock 5000"
+    expect report.json_at("recommendations.0.with_change")
+      == `{"penalties_usd":4696.0000,"fees_usd":9844.0000,"total_usd":14540.0000}`
+  })
+}
+
+test "a later order may give up the stock, and a refusal doesn't bring it back" {
+  with_room_for_stock((_, scheduler) => {
+    order_and_confirm_stock(scheduler)
+    expect scheduler.get("/days/{sixteenth}/orders").int_at("next.least.injection_dth") == 0
+    placed = order(scheduler, sixteenth, "timely", 33_600)
+    expect placed.status() == 201
+    expect_no_advice(scheduler, projected_usd: 0)
+
+    expect confirm(scheduler, placed, 38_600, 0, 5_000).status() == 200
+    expect only_order(scheduler.get("/recommendations")) == "timely [33600, 0, 0] with stock 0"
+  })
+}
+
+test "once its stock will have flowed, a day may turn to withdrawing" {
+  with_room_for_stock((operator, scheduler) => {
+    // By id1's first hour, 1,045 Dth will have been injected.
+    (stock, gas) = each((1_045, "[38600, 2445, 1045]"), (1_046, "[41046, 0, 1046]"))
+    _ = add_storage(scheduler, 10_000)
+    order_and_confirm_stock(scheduler, stock)
+    enter_readme_plan(operator, sixteenth, 250)
+    move_to("2040-01-16T09:00")
+    report = scheduler.get("/recommendations")
+    expect only_order(report) == "id1 {gas} with stock {stock}"
+    expect follow_first(scheduler, report).status() == 201
+  })
+}
+
+fn limit_injections(scheduler: TestClient, dth: Int) {
+  lowered = Terms { ..injecting_terms(), max_injection_dth: dth }
+  expect scheduler.put("/terms/{sixteenth}", json.encode(lowered)).status() == 204
+}
+
+test "a day whose stock is over a lowered limit is left as it is, and costs the same" {
+  with_room_for_stock((_, scheduler) => {
+    order_and_confirm_stock(scheduler)
+    move_to("2040-01-16T09:00")
+    expect order(scheduler, sixteenth, "id1", 39_600, 0, 5_000, stock: 4_000).status() == 201
+
+    // Half of this is the intraday fee, which the scheduler can still avoid.
+    limit_injections(scheduler, each(0, 3_999))
+    expect_no_advice(scheduler, projected_usd: 1_000)
+
+    limit_injections(scheduler, 4_000)
+    report = scheduler.get("/recommendations")
+    expect report.json_at("projected.total_usd") == "1000.0000"
+    expect only_order(report) == "id1 [38600, 0, 4000] with stock 4000"
+    expect follow_first(scheduler, report).status() == 201
   })
 }
 

@@ -78,6 +78,7 @@ test "and a few more reach each rule for injections" {
     "order: both_ways",
     "order: storage_full",
     "recommended injection: ok",
+    "recommended order: keeps stock",
     "confirmation: both_ways",
     "correction: storage_full",
     "settlement: storage_short",
@@ -98,6 +99,7 @@ type History {
   operator: TestClient,
   scheduler: TestClient,
   rng: Rng,
+  stock_rng: Rng,  // Stock is drawn apart, so that it doesn't displace the rarer steps.
   model: Model,
   placed: [List<Reply>; 3] = [[], [], []],  // The replies to each day's accepted orders.
   // What the server has shown for the hours that have begun.
@@ -111,6 +113,7 @@ fn play(seed: u32, is_spring: Bool, may_inject: Bool) -> Set<Text> {
     operator: new_user("olga", "operator"),
     scheduler: new_user("sam", "scheduler"),
     rng: random.new(seed),
+    stock_rng: random.new(seed +% 1_000),
     model: Model.new(is_spring, may_inject),
   }
 
@@ -209,12 +212,13 @@ fn History.draw_order(edit self, at: Int) {
     gas[unused] = least[unused]
   }
 
-  _ = @place("order", at, cycle, gas)
+  stock = [0, @stock_rng.below(gas[2] + 1), gas[2]][@stock_rng.below(3)]
+  _ = @place("order", at, cycle, gas, stock)
 }
 
-fn History.place(edit self, kind: Str, at: Int, cycle: ModelCycle, gas: Gas) -> Bool {
-  reply = order(@scheduler, @model.days[at].date, cycle.name, gas[0], gas[1], gas[2])
-  expected = @model.order(at, cycle, gas)
+fn History.place(edit self, kind: Str, at: Int, cycle: ModelCycle, gas: Gas, stock: Int) -> Bool {
+  reply = order(@scheduler, @model.days[at].date, cycle.name, gas[0], gas[1], gas[2], stock)
+  expected = @model.order(at, cycle, gas, stock)
   @compare(kind, reply, expected)
   if expected == "ok" { @placed[at].push(reply) }
   expected == "ok"
@@ -327,7 +331,10 @@ fn History.follow_recommendations(edit self) {
         @model.days[at].cycles.first_where(each => each.name == name) else panic("no such cycle")
       gas = gas_at(report, "{path}.order")
       kind = if gas[2] > @model.days[at].supply()[2] { "injection" } else { "order" }
-      expect @place("recommended {kind}", at, cycle, gas)
+      stock = @model.days[at].stock()
+      expect gas[2] >= stock and report.int_at("{path}.order.stock_dth") == stock
+      if stock > 0 { @outcomes.add("recommended order: keeps stock") }
+      expect @place("recommended {kind}", at, cycle, gas, stock)
     }
 
     expect @scheduler.get("/recommendations").json_at("projected")
@@ -414,6 +421,10 @@ fn History.check_books(edit self) {
     expect hours.all(gas => gas[1] == 0 or gas[2] == 0)
     expect hours == day.hours
     expect gas_at(replayed, "confirmed") == total(hours)
+    for position, placed in day.orders {
+      expect replayed.int_at("orders.{position}.stock_dth") == placed.stock
+    }
+
     supply = day.settlement else total(hours)
     expect gas_at(statement, "days.{at}.confirmed") == supply
     expect statement.json_at("days.{at}.settled") == "{day.settlement is not none}"

@@ -13,6 +13,7 @@ pub data ModelCycle { name: Text, deadline: Moment, first_hour: Int }
 pub data ModelOrder {
   cycle: ModelCycle,
   ordered: Gas,
+  stock: Int,
   hours_before: List<Gas>,  // The day's flows when it was placed.
   confirmed: Gas? = none,
 }
@@ -80,6 +81,11 @@ pub fn ModelDay.pending(self) -> ModelOrder? {
   if last.confirmed is none { last } else { none }
 }
 
+pub fn ModelDay.stock(self) -> Int {
+  last = @orders.last() else return 0
+  min(last.stock, (last.confirmed else last.ordered)[2])
+}
+
 pub fn ModelDay.is_waiting(self, now: Moment) -> Bool {
   @pending() is some(last) and now >= last.cycle.deadline
 }
@@ -131,7 +137,7 @@ fn Model.set_day(edit self, at: Int, take day: ModelDay) -> Text {
   @change_to(changed)
 }
 
-pub fn Model.order(edit self, at: Int, cycle: ModelCycle, ordered: Gas) -> Text {
+pub fn Model.order(edit self, at: Int, cycle: ModelCycle, ordered: Gas, stock: Int) -> Text {
   var day = @days[at]
   if @now >= cycle.deadline { return "deadline_passed" }
   if day.is_waiting(@now) { return "awaiting_confirmation" }
@@ -140,7 +146,7 @@ pub fn Model.order(edit self, at: Int, cycle: ModelCycle, ordered: Gas) -> Text 
   if exceeds(ordered, @limits) { return "over_limit" }
   if goes_both_ways(ordered, total(day.hours[..cycle.first_hour])) { return "both_ways" }
 
-  day.orders.push(ModelOrder { cycle, ordered, hours_before: day.hours })
+  day.orders.push(ModelOrder { cycle, ordered, stock, hours_before: day.hours })
   @set_day(at, day)
 }
 

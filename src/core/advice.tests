@@ -1,4 +1,6 @@
-import ./sample_outlooks { DrawnDay, Few, drawn_outlook, injecting_outlook, outlook_at }
+import ./sample_outlooks {
+  DrawnDay, Few, drawn_outlook, injecting_outlook, outlook_at, stocked_outlook,
+}
 import ./samples { supply }
 
 expect recommend(outlook_at("09:30", [])).is_empty()
@@ -79,6 +81,7 @@ fn check_recommendations(ahead: Outlook) {
   expect withdrawn <= ahead.available_storage
   injected = made.sum(each => max(each.supply.injection_dth - ahead.days[each.at].held_room(), 0))
   if ahead.room is some(room) { expect injected <= room }
+  expect made.all(each => each.supply.injection_dth >= ahead.days[each.at].stock)
 
   // It saves all that the search found, and only says nothing if that's nothing.
   lowest = ahead.cost(search.cheapest(ahead)).total_usd.units
@@ -98,6 +101,10 @@ test "each recommendation saves what it shows, alone and in turn" (
 
 test "so does each one with injections, and they fit in the room" (seed: u32, is_large: Bool) {
   check_recommendations(injecting_outlook(seed, scale: if is_large { 833_333 } else { 1 }))
+}
+
+test "so does each one with stock, and none cuts into that" (seed: u32, is_large: Bool) {
+  check_recommendations(stocked_outlook(seed, scale: if is_large { 833_333 } else { 1 }))
 }
 
 // Drawn outlooks seldom have a short day that a long one makes up for, so this tries each order.

@@ -109,6 +109,16 @@ pub fn injecting_outlook(seed: u32, scale: Int = 1) -> Outlook {
   }
 }
 
+// The same, with some or all of each day's injection meant as stock.
+pub fn stocked_outlook(seed: u32, scale: Int = 1) -> Outlook {
+  var ahead = injecting_outlook(seed, scale), rng = random.new(~seed)
+  for edit day in ahead.days {
+    day.stock = max(day.expected.injection_dth - [0, 0, 1, 2][rng.below(4)] * scale, 0)
+  }
+
+  ahead
+}
+
 fn injecting_day(edit rng: Rng, at: Int, scale: Int) -> Day {
   gas_day = central().day(days_after(date("2027-03-02"), at))
   least = supply(rng.below(4) * scale, rng.below(2) * scale, rng.below(2) * scale)

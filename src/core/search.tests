@@ -1,6 +1,6 @@
 import ./outlook { Day }
 import ./sample_outlooks {
-  DrawnDay, DrawnPenalty, Few, drawn_outlook, injecting_outlook, outlook_at,
+  DrawnDay, DrawnPenalty, Few, drawn_outlook, injecting_outlook, outlook_at, stocked_outlook,
 }
 import ./samples { injecting_terms, supply, usual_terms }
 import ./terms { Terms }
@@ -112,7 +112,7 @@ fn choices_on(day: Day) -> List<Supply> {
     }
   }
 
-  choices
+  choices.filter(choice => choice.injection_dth >= day.stock)
 }
 
 test "it does as well as trying every supply" (days: [DrawnDay; 3], opening: Few, storage: Few) {
@@ -170,22 +170,31 @@ fn lowest_cost_by_day(ahead: Outlook) -> Int? {
 }
 
 // This is a flow problem, so its lowest cost grows in step with its quantities.
-fn check_cheapest(seed: u32) {
-  lowest = lowest_cost_by_day(injecting_outlook(seed)) else panic("nothing has to change")
+fn check_cheapest(seed: u32, draw: fn(u32, Int) -> Outlook) {
+  lowest = lowest_cost_by_day(draw(seed, 1)) else panic("nothing has to change")
   for scale in [1, 833_333] {
-    ahead = injecting_outlook(seed, scale)
+    ahead = draw(seed, scale)
     expect ahead.cost(cheapest(ahead)).total_usd.units == lowest * scale
   }
 }
 
 test "with injections, it finds the lowest cost for up to nine days, at any size" (seed: u32) {
   set_time_limit(5m)
-  check_cheapest(seed)
+  check_cheapest(seed, injecting_outlook)
 }
 
 test "it finds the lowest cost where handing over gas alone doesn't" {
   set_time_limit(5m)
-  for seed in [219, 608, 848, 1_502, 1_519, 1_581, 2_800] { check_cheapest(u32(seed)) }
+  for seed in [219, 608, 848, 1_502, 1_519, 1_581, 2_800] {
+    check_cheapest(u32(seed), injecting_outlook)
+  }
 }
 
-test "it finds the lowest cost where that takes a chain of three shifts" { check_cheapest(22_720) }
+test "it finds the lowest cost where that takes a chain of three shifts" {
+  check_cheapest(22_720, injecting_outlook)
+}
+
+test "with stock, it finds the lowest cost of the supplies that keep it" (seed: u32) {
+  set_time_limit(5m)
+  check_cheapest(seed, stocked_outlook)
+}

@@ -155,6 +155,7 @@ pub spec fn can_be_ordered(ahead: Outlook, revisions: [Revision]) -> Bool {
     revision.at < ahead.days.size
       and ahead.days[revision.at].chance is some(chance)
       and schedule.is_within(revision.supply, chance.bounds)
+      and revision.supply.injection_dth >= ahead.days[revision.at].stock
   }
 }
 

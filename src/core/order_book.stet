@@ -43,6 +43,12 @@ pub fn replay(day: GasDay, orders: [Placed]) -> Schedule {
       and waiting.ordered == last.ordered
   }
 
+  claim if orders.is_empty() { result.stock == 0 }
+  claim if orders.last() is some(last) and last.answer is :pending { result.stock == last.stock }
+  claim if orders.last() is some(last) and last.answer is :confirmed(_) {
+    result.stock == min(last.stock, result.injection.hourly.sum())
+  }
+
   var rebuilt = Schedule.new(day)
   for done, order in orders {
     invariant rebuilt.day == day and rebuilt.confirmed() == last_confirmed(orders[..done])

@@ -23,6 +23,7 @@ pub fn Day.of(
   calendar: Calendar,
   now: Moment,
 ) -> Day {
+  claim result.stock == current.stock
   claim if result.chance is some(chance) {
     now < chance.deadline <= chance.window.deadline
       and now < result.gas_day.hour_start(chance.window.first_hour)
@@ -111,6 +112,16 @@ pub fn Outlook.cost(self, supplies: [Supply]) -> Cost {
   }
 
   Cost { penalties_usd: charged, fees_usd: fees, total_usd: charged + fees }
+}
+
+// Stock is given no value, and its injection is charged like any other.
+pub proof fn stock_changes_no_cost(ahead: Outlook, other: Outlook, supplies: [Supply]) {
+  require other.opening == ahead.opening, other.days.size == ahead.days.size
+  require every at, day in ahead.days {
+    identical(other.days[at], Day { ..day, stock: other.days[at].stock })
+  }
+
+  claim total_due(other, supplies) == total_due(ahead, supplies)
 }
 
 // What the days need of storage, beyond what's held for them.

@@ -69,6 +69,11 @@ pub fn Bounds.nearest(self, pipeline_dth: Int, net_withdrawal: Int) -> Supply {
 
 // Narrows the bounds to what injects at least that stock. It returns none if nothing in them does.
 pub fn Bounds.keeping(self, stock: Dth) -> Bounds? {
+  claim every supply: Supply {
+    (result is some(narrowed) and is_within(supply, narrowed))
+      == (is_within(supply, self) and supply.injection_dth >= stock)
+  }
+
   if stock <= @least.injection_dth { return self }
   if stock > @most.injection_dth { return none }
 

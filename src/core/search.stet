@@ -13,7 +13,9 @@ pub spec fn is_allowed(ahead: Outlook, supplies: [Supply]) -> Bool {
 pub spec fn is_in_bounds(ahead: Outlook, supplies: [Supply]) -> Bool {
   supplies.size == ahead.days.size and every at, day in ahead.days {
     supplies[at] == day.expected
-      or (day.chance is some(chance) and schedule.is_within(supplies[at], chance.bounds))
+      or (day.chance is some(chance)
+        and schedule.is_within(supplies[at], chance.bounds)
+        and supplies[at].injection_dth >= day.stock)
   }
 }
 

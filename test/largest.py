@@ -161,6 +161,25 @@ def check_injections(scheduler, rng):
     assert call(scheduler, "GET", "/storage")["room_dth"] == 0
 
 
+def check_stock(scheduler, rng):
+    """Has every coming day inject the most, with some or all of that meant as stock."""
+    call(scheduler, "POST", "/storage/adjustments", {"dth": -90_000_000})
+    paths = [f"/days/{TODAY + datetime.timedelta(days=n)}/orders" for n in range(9)]
+    stocks = [rng.randrange(10_000_000) for _ in range(8)] + [10_000_000]
+    for path, stock in zip(paths, stocks):
+        timed(scheduler, "POST", path, {
+            "cycle": call(scheduler, "GET", path)["next"]["cycle"],
+            "pipeline_dth": 0,
+            "storage_dth": 0,
+            "injection_dth": 10_000_000,
+            "stock_dth": stock,
+        })
+    follow_recommendations(scheduler)
+    for path, stock in zip(paths, stocks):
+        latest = timed(scheduler, "GET", path)["orders"][-1]
+        assert latest["injection_dth"] >= latest["stock_dth"] == stock
+
+
 def check_waiting_days(scheduler):
     """Leaves an order pending on each day of the century, in a cycle that the terms don't have."""
     run_sql("""
@@ -221,6 +240,7 @@ def check():
     check_late_order_is_refused()
     check_settlements(scheduler)
     check_injections(scheduler, rng)
+    check_stock(scheduler, rng)
     check_waiting_days(scheduler)
     check_accounts()
 

@@ -43,7 +43,7 @@ Energy is in whole dekatherms (Dth), and volume in thousands of standard cubic f
 | `PUT /heat-content/:day` | scheduler | `btu_per_scf`, from that day on | `GET /heat-content/:day` |
 | `POST /storage/adjustments` | scheduler | `dth` put into storage, or taken off if negative | `GET /storage` |
 | `PUT /storage/capacity` | scheduler | `dth`, from 0 to a billion. Until it's set, there's no limit | The same |
-| `POST /days/:day/orders` | scheduler | `cycle`, and the whole day's `pipeline_dth`, `storage_dth` and `injection_dth` | `GET /days/:day/orders`, with hourly flows and the next deadline |
+| `POST /days/:day/orders` | scheduler | `cycle`, and the whole day's `pipeline_dth`, `storage_dth`, `injection_dth` and `stock_dth` | `GET /days/:day/orders`, with hourly flows and the next deadline |
 | `PUT /orders/:id/confirmation` | scheduler | The three quantities that the pipeline confirmed | The same |
 | `PUT /days/:day/settlement` | scheduler | The pipeline's final three quantities for the day | `GET /days/:day/settlement` |
 | `PUT /days/:day/plan` | operator | `btu_per_kwh`, `hourly_mwh` | `GET /days/:day/plan` |
@@ -53,6 +53,7 @@ Energy is in whole dekatherms (Dth), and volume in thousands of standard cubic f
 - **`GET /recommendations`** gives each change's `orders`, ready to post, and the penalties and fees `without_change` and `with_change`. `with_earlier_changes` is the cost if those listed before it are made too. `waiting` lists every day whose pending order can no longer be replaced, past days too, earliest first. Such a day gets no recommendation until its `order_id` is confirmed. `next_deadline` is the deadline that it would then be offered, and is left out if no cycle remains.
 - **A settlement** takes the place of its day's orders in the imbalance, the recommendations and storage, so it's how a mistyped confirmation is mended. It's refused with `day_not_over` until the gas day has ended, then with `awaiting_confirmation` while the day has a pending order, and with `storage_short` or `storage_full` as below. It isn't held to the day's orders or the contract's limits, it may both withdraw and inject, and the day needn't have an order. It can be entered again, and the latest stands. The day's orders and hourly flows read as before.
 - **An injection** follows the same rules as the other two quantities, and may be more than both together, to store an older surplus. An order or a confirmation that both withdraws and injects more than will have flowed is refused with `both_ways`.
+- **An order's `stock_dth`** is the part of its injection that's meant to build up stock. It's a whole number from 0 to `injection_dth`, is 0 if it's left out, and is always shown as ordered. Confirmations and settlements don't take it. A day's *stock* is its latest order's `stock_dth`, or that order's confirmed injection if it's less. A recommended order injects at least that, and has it as its own `stock_dth`. So a day gets no recommendation if a lowered limit allows no order that keeps its stock. The stock binds only the advice, and its injection's fee is still charged.
 - **`GET /storage`** gives `stored_dth`: the adjustments, plus finished days' injections, minus their withdrawals. A day is *finished* once it has ended and has no pending order, and then counts by its settlement, or else by what's confirmed. Until then it holds the larger of its pending and confirmed withdrawal, and likewise of its injection. `available_dth` is what's stored minus the withdrawals that are held. If there's a `capacity_dth`, `room_dth` is that minus what's stored and the injections that are held. A write that would leave less than 0 available is refused with `storage_short`, and then one that would leave less than 0 room with `storage_full`.
 
 An error has an `error` in words, and often a `code`, a `field` or a `day`. Send an `Idempotency-Key` header to retry a POST safely. `/healthz` is a readiness check, which doesn't ask the database.
@@ -74,6 +75,7 @@ An error has an `error` in words, and often a `code`, a `field` or a `day`. Send
 - Volumes and plans are converted to the nearest dekatherm.
 - Penalties and fees are the amounts that the terms give, leaving out intraday fees that can no longer be avoided. A penalty is never negative, and a day with no daily or running imbalance has none.
 - A recommended order is for a day with a deadline still to come, replaces no order that's past its deadline, takes back no gas that will have flowed, goes one way, and asks for no further gas beyond the contract's limits.
+- A day's stock is its latest order's, or the confirmed injection if that's less, and no recommended order injects less than that. The same quantities have the same projected cost, whatever each day's stock.
 - A pending order counts as waiting exactly when its day is offered no cycle, and its next deadline is the one that the day is offered once it's answered.
 - A recommendation's two costs are those of its own orders, and of all the orders listed so far.
 - All of the recommendations together change no day twice, fit in storage's available gas and its room, and cost no more than the cheapest supply that the search found.
@@ -86,19 +88,21 @@ It's also proved that no route saves an order or a confirmation unless those rul
 
 **Checked by the database,** whichever route or program writes (src/database.stet):
 - Storage is never overdrawn or overfilled, by orders, settlements, adjustments or a new capacity. It takes the days before `storage.today` to have ended. The server sets that date with each of those writes, and an import that withdraws its own injections may have to set it too.
-- An order isn't dated at or after its deadline. It's never deleted, and only its answer changes.
+- An order isn't dated at or after its deadline, and has no more stock than it injects. It's never deleted, and only its answer changes.
 - No confirmation is corrected once its gas has begun to flow, or entered or corrected once a later order follows it.
 
 The database does accept new order rows for hours that have begun, so that history can be imported, and doesn't check them against the gas that has flowed. One that takes gas back, or goes both ways, makes that day's orders unreadable, and recommendations too, from ten days before it until it ends.
 
 **Only tested:**
-- Loading and saving the right rows, writing the replies, and turning local times into gas days, deadlines and the hour from which an order flows. Drawn histories of orders, cuts, corrections, settlements, capacities and readings run against a plain model, with and without injections, across both changes of the clocks. After each step the hourly flows, the imbalance and storage have to agree, and only a late first confirmation may have changed an hour that has begun.
+- Loading and saving the right rows, writing the replies, and turning local times into gas days, deadlines and the hour from which an order flows. Drawn histories of orders, cuts, corrections, settlements, capacities and readings run against a plain model, with and without injections and stock, across both changes of the clocks. After each step the hourly flows, the imbalance and storage have to agree, and only a late first confirmation may have changed an hour that has begun.
 - That a day with a deadline to come is offered its next cycle, and has its pending order counted. That recommendations cover a day for at least the 24 hours before its deadline, if its burn and the earlier days' is known.
 - That a recommended order is taken right up to the deadline that's shown, and that all of a report's orders are taken in turn.
+- That a recommended order has its day's stock as its `stock_dth`. That stock changes nothing in the imbalance, storage, or the quantities that the cost is projected from, and stops no later order or cut.
 - When a day may be settled, that its latest settlement is the one that's used, and that recommendations start from it.
 - That a report finds every pending order, however far off its day, and lists those that wait, including all that are for days that have ended.
 - That a statement counts every unknown hour behind its balances.
 - Roles, races and retries, and that the list of accounts is complete and shows no token.
-- That the search finds the cheapest supply, or any saving at all. It's compared with trying every supply on small cases, of up to nine days where there are injections, and can miss the cheapest where new terms leave a standing order out of bounds.
+- That the search finds the cheapest supply, or any saving at all. It's compared with trying every supply on small cases, of up to nine days where there are injections or stock, and can miss the cheapest where new terms leave a standing order out of bounds.
 - Speed. With 27 years of hourly readings and the largest terms, recommendations took up to 2.7 seconds, and an order or a settlement about a tenth of one. With an order waiting on every day of the century, a report took under a second, or seven if each day had its own terms. Of 72 drawn sets of terms that needed storage every day, the slowest took over four seconds on a busy machine.
 - Speed where the terms allow injections. On the same data, **the slowest report took 0.7 seconds,** with an order waiting on every day of the century. Of 100 drawn sets of the largest terms, the slowest took 0.3, and the search alone took at most 0.03 on 5,000 drawn outlooks. That was on a faster machine, where the report with no injections took 0.5.
+- Speed with stock. On the same data, with stock on each of the outlook's nine days, a report took at most 0.7 seconds and an order 0.3, as they did without it on that machine.

@@ -67,22 +67,23 @@ An error has an `error` in words, and often a `code`, a `field` or a `day`. Send
 
 ## What's checked
 **Proved,** of the rules in src/core:
-- An order is accepted only before its cycle's deadline, for hours that haven't begun, and for no less than will have flowed by then. It asks for no further gas beyond the contract's limits, doesn't both withdraw and inject from then on, and replaces no order that's past its deadline, even if new terms have moved that. These rules accept any order in the offered cycle and bounds that goes one way.
-- A confirmation passes exactly when it's for the day's latest order, its quantities are in bounds and go one way, and it isn't a correction of gas that has begun to flow.
-- A confirmation leaves each hour before its order's first as it was, and spreads the rest evenly. A correction changes no hour that has begun. A day's hours add up to its last confirmation, and none both withdraws and injects.
+- An order is accepted only before its cycle's deadline, for hours that haven't begun, and for no less than will have flowed by then. It asks for no further gas beyond the contract's limits, and doesn't both withdraw and inject from then on. It replaces no order that's past its deadline, even if new terms have moved that. Any such order for the day's next cycle passes these rules.
+- A confirmation passes these rules exactly when all of this holds. It's for the day's latest order. Each quantity is at least what flowed before that order, and at most the larger of the order and what stood before. It doesn't both withdraw and inject from then on, or correct gas that has begun to flow.
+- A confirmation leaves the hours before its order takes effect as they were, and spreads the rest evenly. A correction changes no hour that has begun. A day's hours add up to its last confirmation, and none both withdraws and injects.
 - Each closing imbalance is the opening one plus supply minus burn, and is the next day's opening one. A settled day's supply is its settlement.
-- What's stored is the adjustments plus just what finished days kept out of the imbalance. Neither a day's end nor any answer to a pending order that's in bounds leaves less gas available, or less room.
-- Volumes and plans are converted to the nearest dekatherm.
-- Penalties and fees are the amounts that the terms give, leaving out intraday fees that can no longer be avoided. A penalty is never negative, and a day with no daily or running imbalance has none.
-- A recommended order is for a day with a deadline still to come, replaces no order that's past its deadline, takes back no gas that will have flowed, goes one way, and asks for no further gas beyond the contract's limits.
+- What's stored is the adjustments, plus finished days' injections, minus their withdrawals. Neither a day's end nor confirming a pending order leaves less gas available, or less room.
+- A day's metered volume and its planned generation are each converted to the nearest dekatherm.
+- Penalties, and the fees for withdrawing and injecting, are the amounts that the terms give. A penalty is never negative, and a day with no daily or running imbalance has none.
+- The projected cost has a day's intraday fee exactly when the next cycle that the day can use flows from after its first hour. **That's wrong for a pending order if new terms move its cycle's flow to or from that hour,** and the advice can then raise the real cost ([REVIEWS.md](REVIEWS.md)).
+- A recommended order is for a day with a deadline still to come, and replaces no order that's past its deadline. Its quantities meet the rules for an order, above.
 - A day's stock is its latest order's, or the confirmed injection if that's less, and no recommended order injects less than that. The same quantities have the same projected cost, whatever each day's stock.
-- A pending order counts as waiting exactly when its day is offered no cycle, and its next deadline is the one that the day is offered once it's answered.
-- A recommendation's two costs are those of its own orders, and of all the orders listed so far.
-- All of the recommendations together change no day twice, fit in storage's available gas and its room, and cost no more than the cheapest supply that the search found.
+- A day with a pending order is `waiting` exactly when it's offered no cycle. Its `next_deadline` is the one that it's offered once that order is confirmed.
+- A recommendation's `with_change` is the projected cost with its own orders, and `with_earlier_changes` is that with all the orders listed so far.
+- All of the recommendations together change no day twice, and fit in storage's available gas and its room. They save as much as the search found, which isn't proved to be the most.
 
-It's also proved that no route saves an order or a confirmation unless those rules accepted its quantities in the same transaction, and that the route for settlements never writes to the orders.
+It's also proved that no route saves an order or a confirmation unless those rules accepted its quantities in the same transaction, and that the route for settlements never writes to the orders. What passes those rules may still be refused for lack of gas or room in storage.
 
-**The proofs stop** at the SQL, the clock and the time zone. They take as given the rows and the time that a route passes to the rules, and don't see what a statement writes.
+**The proofs stop** at the SQL, the clock, the time zone and the replies. They take as given the rows and the time that a route passes to the rules, and don't see what a statement writes. The projected cost covers only the report's `days`, usually a week, so advice that lowers it may raise a later day's penalties.
 
 **Checked on every call:** a recommendation is only given if it lowers the projected cost, both alone and after those before it, and if its deadlines are still ahead once it's been worked out. A report is also worked out again if a deadline has changed its waiting days meanwhile.
 
@@ -95,6 +96,7 @@ The database does accept new order rows for hours that have begun, so that histo
 
 **Only tested:**
 - Loading and saving the right rows, writing the replies, and turning local times into gas days, deadlines and the hour from which an order flows. Drawn histories of orders, cuts, corrections, settlements, capacities and readings run against a plain model, with and without injections and stock, across both changes of the clocks. After each step the hourly flows, the imbalance and storage have to agree, and only a late first confirmation may have changed an hour that has begun.
+- That a report's costs, and the penalties in `/imbalance`, are worked out from each day's own terms, burn and supply.
 - That a day with a deadline to come is offered its next cycle, and has its pending order counted. That recommendations cover a day for at least the 24 hours before its deadline, if its burn and the earlier days' is known.
 - That a recommended order is taken right up to the deadline that's shown, and that all of a report's orders are taken in turn.
 - That a recommended order has its day's stock as its `stock_dth`. That stock changes nothing in the imbalance, storage, or the quantities that the cost is projected from, and stops no later order or cut.
@@ -102,7 +104,7 @@ The database does accept new order rows for hours that have begun, so that histo
 - That a report finds every pending order, however far off its day, and lists those that wait, including all that are for days that have ended.
 - That a statement counts every unknown hour behind its balances.
 - Roles, races and retries, and that the list of accounts is complete and shows no token.
-- That the search finds the cheapest supply, or any saving at all. It's compared with trying every supply on small cases, of up to nine days where there are injections or stock, and can miss the cheapest where new terms leave a standing order out of bounds.
+- That the search finds the cheapest supply, or any saving at all. It's compared with trying every supply on small cases, of up to nine days where there are injections or stock. It can miss the cheapest where new terms leave a standing order out of bounds. It never gives one day the stored gas or room that another day's order holds, even a pending one.
 - Speed. With 27 years of hourly readings and the largest terms, recommendations took up to 2.7 seconds, and an order or a settlement about a tenth of one. With an order waiting on every day of the century, a report took under a second, or seven if each day had its own terms. Of 72 drawn sets of terms that needed storage every day, the slowest took over four seconds on a busy machine.
 - Speed where the terms allow injections. On the same data, **the slowest report took 0.7 seconds,** with an order waiting on every day of the century. Of 100 drawn sets of the largest terms, the slowest took 0.3, and the search alone took at most 0.03 on 5,000 drawn outlooks. That was on a faster machine, where the report with no injections took 0.5.
 - Speed with stock. On the same data, with stock on each of the outlook's nine days, a report took at most 0.7 seconds and an order 0.3, as they did without it on that machine.

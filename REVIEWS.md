@@ -35,3 +35,41 @@ All of this ran over HTTP, against the server and Postgres.
 - test/largest.py, whose slowest timed request took 0.9 seconds.
 
 Setting the clock back, and losing the database, weren't tried.
+
+## 2027-01-08, of ae7161b
+This looked where the review above didn't, and found two lesser bugs. The code is the same, so that review's bug and gaps still stand. Cases are written as they are there.
+
+### Bug 1: the advice changes orders that needn't change
+**Input.** Plan the 16th and the 17th. Order and confirm (32,600, 0, 0) for the 16th, which is within both tolerances. Leave the 17th with no order, and ask for recommendations.
+
+**Right answer.** One recommendation, for the 17th. That order alone brings the cost to 0, and "among equally cheap choices, orders that needn't change are left alone" (NOTES.md).
+
+**What it did.** It first recommended replacing the 16th's confirmed order with (33,600, 0, 0), to "save" $3,000, and then (33,600, 0, 0) for the 17th. Posting only the second leaves a cost of 0 and no recommendation. So the scheduler is sent to revise a good order, and to get it confirmed again, for nothing.
+
+It's common. In 553 of 6,389 drawn stations, a recommended order could be left out at no cost.
+
+### Bug 2: once the clock is set back, the advice ignores a settlement
+This needs the server's clock to go back past the end of a settled day. It was seen in a test of the whole server, on a simulated clock.
+
+**Input.** Plan the 16th and the 17th, and order and confirm 30,000 and 33,600 Dth. At 09:30 on the 17th, settle the 16th at (33,600, 0, 0). The projected cost is 0. Set the clock back to 18:30 on the 16th, and ask for recommendations.
+
+**Right answer.** A cost of 0 and no recommendation, or else a refusal. A settlement takes the place of its day's orders in the recommendations (README.md), and `/imbalance` still shows the day as settled and closing at 0.
+
+**What it did.** It projected $13,440 of penalties from the 30,000, and recommended an id3 order of (31,920, 0, 0) for the settled day. That order and its confirmation were taken, and changed the day's last 11 hourly flows.
+
+### Gaps for the owner to decide
+Each was seen.
+1. **Skipping one recommendation can make a later one raise the cost.** Open at -5,000 Dth. Plan the 16th to the 18th at 200, 250 and 100 MWh, and confirm 33,600, 46,000 and 17,800. There are three recommendations, and each shows a saving. Skip the first, and post the second. Posting the third, which "saves" $320, then takes the cost from $12,320 to $15,000. NOTES.md's rule 4 allows that, but SPEC.md says "always", and the report gives no warning.
+2. **Terms and heat content only hold until the next entry,** though README.md says "from that day on". Enter a new fee for the 20th, and then lower `max_pipeline_dth` to 30,000 from the 16th. An order of 33,600 is refused for the 19th, but taken for the 20th. No route lists the entries or removes one.
+3. **A mistyped deadline can't be put right if it's already past.** At 09:00 on the 15th, enter the 16th's terms with timely closing at 01:00 in place of 13:00. They're taken. The right terms are then refused with `cycles_fixed`, and a timely order with `deadline_passed`.
+4. **One unplanned day hides the advice for the planned days after it.** Plan the 16th and the 18th, and confirm the 16th's gas. At 08:00 on the 17th, five hours before the 18th's deadline, the report has a cost of 0 and no recommendation. Only its short list of `days` hints at why. With a plan of 0 for the 17th, it shows $158,640 to save.
+5. **The pipeline can't be recorded as keeping a replaced order.** Order 33,600, and replace it with 30,000 while it's pending. If the pipeline keeps the first, confirming 33,600 is refused for that order with `superseded`, and for the second with `over_limit`. Confirming 30,000 brings advice to buy gas that's already coming.
+6. **The build from before stock still runs on today's database,** and advises canceling an injection that's all stock. That matters in a rollback, or while both builds run. The build from before injections refuses to start.
+
+### What was tried, and held
+All of this ran over HTTP, against the server and Postgres.
+- On those 6,389 stations, the projected cost matched a separate model before and after posting the advice, and no further advice followed.
+- 5,112 more, with each day's own terms, extreme rates, lowered limits, stock, and scarce gas and room. The slowest report took 0.04 seconds.
+- Cutting the database's connections at random, also at a commit, during 450 writes that were retried. Each counted once. With the database gone or silent, requests got 503, and the server recovered by itself.
+- Upgrading from the builds before injections and before stock, with a retry across each upgrade. Restoring a dump, a database with another time zone and date style, and six servers starting at once on an empty one.
+- A replaced token on a second server, one `Idempotency-Key` for two callers and for two requests, and days that start at a fraction of a second.

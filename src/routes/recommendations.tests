@@ -651,3 +651,48 @@ test "however slow the database, a report's waiting days are right when the repl
     }
   })
 }
+
+// ## New terms that move a pending order's flow
+
+// Has the timely and evening cycles flow from that hour of the clock. The day begins at 9.
+fn flow_from(scheduler: TestClient, hour: Int) {
+  moved = terms_json.replace("09:00", "{hour.zero_pad(2)}:00")
+  expect scheduler.put("/terms/{sixteenth}", moved).status() == 204
+}
+
+test "a pending order that flows from the first hour has no fee, though its cycle is moved later" {
+  with_readme_station((operator, scheduler) => {
+    enter_readme_plan(operator, sixteenth)
+    expect order(scheduler, sixteenth, "timely", 33_600).status() == 201
+    flow_from(scheduler, 10)
+    expect_no_advice(scheduler, projected_usd: 0)
+
+    enter_readme_plan(operator, sixteenth, 220)
+    expect_no_advice(scheduler, projected_usd: 7_104)
+    expect scheduler.get("/recommendations").json_at("projected.fees_usd") == "0.0000"
+
+    enter_readme_plan(operator, sixteenth, 250)
+    report = scheduler.get("/recommendations")
+    expect report.json_at("projected.total_usd") == "31800.0000"
+    expect only_order(report) == "timely [40000, 0, 0] with stock 0"
+    expect report.json_at("recommendations.0.saving_usd") == "11800.0000"
+    expect report.json_at("recommendations.0.with_change.fees_usd") == "20000.0000"
+  })
+}
+
+test "a pending order that flows late is placed again, once its cycle flows from the first hour" {
+  with_readme_station((operator, scheduler) => {
+    flow_from(scheduler, 10)
+    enter_readme_plan(operator, sixteenth)
+    expect order(scheduler, sixteenth, "timely", 33_600).status() == 201
+    flow_from(scheduler, 9)
+
+    report = scheduler.get("/recommendations")
+    expect report.json_at("projected")
+      == `{"penalties_usd":0.0000,"fees_usd":16800.0000,"total_usd":16800.0000}`
+    expect only_order(report) == "timely [33600, 0, 0] with stock 0"
+    expect report.json_at("recommendations.0.saving_usd") == "16800.0000"
+    expect follow_first(scheduler, report).text_at("flows_from") == "2040-01-16T15:00:00.000Z"
+    expect_no_advice(scheduler, projected_usd: 0)
+  })
+}

@@ -696,3 +696,44 @@ test "a pending order that flows late is placed again, once its cycle flows from
     expect_no_advice(scheduler, projected_usd: 0)
   })
 }
+
+// The intraday fee on the 16th's pending order, from nothing but that day's list of orders.
+fn pending_fee(scheduler: TestClient) -> Usd {
+  listed = scheduler.get("/days/{sixteenth}/orders")
+  latest = "orders.{listed.int_at("orders.size") - 1}"
+  if listed.text_at("{latest}.flows_from") == listed.text_at("starts_at") { return 0 }
+  changed = listed.int_at("{latest}.pipeline_dth") - listed.int_at("confirmed.pipeline_dth")
+  usual_terms().intraday_usd_per_dth * changed.abs()
+}
+
+type FlowHour = Int where 8 <= it <= 11
+type HourlyMwh = Int where 30 <= it <= 350  // Its gas can be ordered from any of those hours.
+
+test "wherever new terms move the flow, each order's fee goes by the hour that it flows from" (
+  old_hour: FlowHour,
+  new_hour: FlowHour,
+  confirmed_for: HourlyMwh?,
+  pending_for: HourlyMwh,
+  planned: HourlyMwh?,
+) {
+  set_time_limit(5m)
+  with_readme_station((operator, scheduler) => {
+    enter_readme_plan(operator, sixteenth, planned else pending_for)
+    if confirmed_for is some(mwh) { order_and_confirm(scheduler, sixteenth, "timely", 168 * mwh) }
+    flow_from(scheduler, old_hour)
+    expect order(scheduler, sixteenth, "timely", 168 * pending_for).status() == 201
+    flow_from(scheduler, new_hour)
+
+    report = scheduler.get("/recommendations")
+    expect report.json_at("projected.fees_usd") == json.encode(pending_fee(scheduler))
+    if report.int_at("recommendations.size") > 0 {
+      expect follow_first(scheduler, report).status() == 201
+      expect report.json_at("recommendations.0.with_change.fees_usd")
+        == json.encode(pending_fee(scheduler))
+    } else {
+      before = pending_fee(scheduler)
+      expect order(scheduler, sixteenth, "timely", 168 * pending_for).status() == 201
+      expect pending_fee(scheduler) >= before
+    }
+  })
+}

@@ -8,7 +8,7 @@ SPEC.md and the tickets are silent on this. It says what the service does until 
 1. A revision never changes gas that has already flowed. So a confirmation can't be corrected once its gas flows, or once a later order follows it.
 2. No order is taken, or recommended, for a deadline that has passed.
 3. Each day's closing imbalance is its opening one plus confirmed supply minus burn, in whole dekatherms, and the next day opens with it. Supply is pipeline gas plus withdrawal minus injection, and may be negative. A settled day's confirmed supply is its latest settlement.
-4. A recommended change always lowers the projected cost, whether I make it alone or after those listed before it.
+4. A recommended change always lowers the projected cost, whether I make it alone or after those listed before it. Each order's fee goes by its own flow time.
 5. Following all of the recommendations saves as much as the search found.
 6. We never order more than the contract allows, or withdraw gas that isn't in storage.
 7. Only operators enter plans and readings, and only schedulers enter orders, settlements, heat content and contract terms.
@@ -42,6 +42,7 @@ SPEC.md and the tickets are silent on this. It says what the service does until 
 - Recommendations cover seven days from today, or from the contract's first day if that's later, and go on to any later day whose next deadline is within 24 hours. They stop before the first day with an unknown hour.
 - A day also counts as waiting if new terms leave it no cycle in which to replace its pending order.
 - Among equally cheap choices, orders that needn't change are left alone, and those that do aim for a running imbalance of zero. If that still leaves a choice, they inject as little as they can.
+- A pending order that's worth placing again for its flow time is one that changes, so it too aims for a running imbalance of zero.
 - A recommendation's `replaces` is the three quantities that are expected to flow. It isn't an order, so it has no `stock_dth`.
 - If the pipeline refuses an order, the stock of the one before it doesn't come back, though its injection does.
 - Gas days are in the years 2000 to 2099. Terms have at most 48 cycles and 12 penalties, and a statement 366 days. src/core/units.stet has each quantity's range. An imbalance past a billion Dth is reported as an error.
@@ -51,7 +52,7 @@ SPEC.md and the tickets are silent on this. It says what the service does until 
 - Stored gas has no value in the projected cost, and the fee is charged on the whole injection. So recommendations only leave alone an injection that's meant to build up stock if its order says so, with `stock_dth`. That binds only the advice: a later order, or the pipeline, may still cut it.
 - An unconfirmed order doesn't count in the imbalance. Recommendations assume that it will be confirmed in full, or they would ask for the same gas twice.
 - A recommended change is usually one order. If one day's order only lowers the cost along with earlier or later days', they're one recommendation, with any orders between them and one cost for all.
-- Recommendations may miss some or all of a saving after a limit is lowered below standing orders.
+- Recommendations may miss some or all of a saving after a limit is lowered below standing orders, or after new terms move the flow of a pending order's cycle.
 - Nobody is alerted as a deadline nears. A scheduler, or a program of theirs, has to ask for recommendations.
 - New terms don't change the hour from which a standing order flows. To take a new flow time, the order has to be placed again before its deadline.
 - History may be imported by SQL. So a program that writes to the database can add an order for gas that has flowed, and a wrong one can't be deleted.

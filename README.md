@@ -62,6 +62,7 @@ An error has an `error` in words, and often a `code`, a `field` or a `day`. Send
 - `cycles` each have a `deadline` and a `flows_from`. Both are local times, on the calendar date that's `day` days from the gas day's.
 - `max_pipeline_dth`, `max_storage_dth` and `max_injection_dth` limit a day's order.
 - `storage_usd_per_dth` is the fee for a withdrawal, and `injection_usd_per_dth` for an injection. `intraday_usd_per_dth` is the fee for changing the pipeline's quantity from any hour but the day's first.
+- While a pending order can be replaced, its intraday fee goes by the hour from which it flows itself, even if new terms have moved its cycle's. A recommended order's goes by the hour from which that would flow. So the same quantities may be recommended again. After such a move the search may miss a saving, though the costs that it shows are true.
 - The injection's limit and fee are 0 if they're left out, so the example allows no injection.
 - Each of the `penalties` charges `usd_per_dth` a day for the `daily` or `running` imbalance on its `side` (`surplus`, `shortfall` or `either`), beyond the larger of `tolerance_dth` and `tolerance_percent` of the day's burn. They add up, so a higher tier is one more penalty.
 
@@ -74,7 +75,7 @@ An error has an `error` in words, and often a `code`, a `field` or a `day`. Send
 - What's stored is the adjustments, plus finished days' injections, minus their withdrawals. Neither a day's end nor confirming a pending order leaves less gas available, or less room.
 - A day's metered volume and its planned generation are each converted to the nearest dekatherm.
 - Penalties, and the fees for withdrawing and injecting, are the amounts that the terms give. A penalty is never negative, and a day with no daily or running imbalance has none.
-- The projected cost has a day's intraday fee exactly when the next cycle that the day can use flows from after its first hour. **That's wrong for a pending order if new terms move its cycle's flow to or from that hour,** and the advice can then raise the real cost ([REVIEWS.md](REVIEWS.md)).
+- The projected cost has a pending order's intraday fee exactly when its day is still offered a cycle, and that order flows from after the first hour. It has a recommended order's exactly when that would.
 - A recommended order is for a day with a deadline still to come, and replaces no order that's past its deadline. Its quantities meet the rules for an order, above.
 - A day's stock is its latest order's, or the confirmed injection if that's less, and no recommended order injects less than that. The same quantities have the same projected cost, whatever each day's stock.
 - A day with a pending order is `waiting` exactly when it's offered no cycle. Its `next_deadline` is the one that it's offered once that order is confirmed.
@@ -104,7 +105,7 @@ The database does accept new order rows for hours that have begun, so that histo
 - That a report finds every pending order, however far off its day, and lists those that wait, including all that are for days that have ended.
 - That a statement counts every unknown hour behind its balances.
 - Roles, races and retries, and that the list of accounts is complete and shows no token.
-- That the search finds the cheapest supply, or any saving at all. It's compared with trying every supply on small cases, of up to nine days where there are injections or stock. It can miss the cheapest where new terms leave a standing order out of bounds. It never gives one day the stored gas or room that another day's order holds, even a pending one.
+- That the search finds the cheapest supply, or any saving at all. It's compared with trying every supply on small cases, of up to nine days where there are injections or stock. It can miss the cheapest where new terms leave a standing order out of bounds, or move the flow of a pending order's cycle. It never gives one day the stored gas or room that another day's order holds, even a pending one.
 - Speed. With 27 years of hourly readings and the largest terms, recommendations took up to 2.7 seconds, and an order or a settlement about a tenth of one. With an order waiting on every day of the century, a report took under a second, or seven if each day had its own terms. Of 72 drawn sets of terms that needed storage every day, the slowest took over four seconds on a busy machine.
 - Speed where the terms allow injections. On the same data, **the slowest report took 0.7 seconds,** with an order waiting on every day of the century. Of 100 drawn sets of the largest terms, the slowest took 0.3, and the search alone took at most 0.03 on 5,000 drawn outlooks. That was on a faster machine, where the report with no injections took 0.5.
 - Speed with stock. On the same data, with stock on each of the outlook's nine days, a report took at most 0.7 seconds and an order 0.3, as they did without it on that machine.

@@ -13,16 +13,16 @@ pub data Recommendation {
 }
 
 pub fn cost_after(ahead: Outlook, revisions: [Revision]) -> Cost {
-  claim is_cost_of(result, ahead, supplies_after(ahead, revisions))
+  claim is_cost_of(result, ahead, orders_by_day(ahead, revisions))
 
-  var supplies = ahead.expected()
+  var orders = List<Supply?>.filled(ahead.days.size, none)
   for done, revision in revisions {
-    invariant supplies == supplies_after(ahead, revisions[..done])
+    invariant orders == orders_by_day(ahead, revisions[..done])
 
-    supplies[revision.at] = revision.supply
+    orders[revision.at] = revision.supply
   }
 
-  ahead.cost(supplies)
+  ahead.cost(orders)
 }
 
 fn revisions_of(found: [Recommendation]) -> List<Revision> {
@@ -44,7 +44,8 @@ pub fn recommend(ahead: Outlook) -> List<Recommendation> {
   claim outlook.has_room_for(ahead, injected_by(ahead, orders_in(result)))
 
   // Followed to its end, the list saves all that the search found.
-  claim due_after(ahead, orders_in(result)) <= total_due(ahead, search.cheapest(ahead))
+  claim due_after(ahead, orders_in(result))
+    <= total_due(ahead, ahead.orders_for(search.cheapest(ahead)))
 
   wanted = revisions_toward(ahead, search.cheapest(ahead))
   var found = List<Recommendation>(), group = List<Revision>()
@@ -75,18 +76,19 @@ pub fn recommend(ahead: Outlook) -> List<Recommendation> {
 fn revisions_toward(ahead: Outlook, target: [Supply]) -> List<Revision> {
   proved require search.is_allowed(ahead, target)
   claim can_be_ordered(ahead, result)
-  claim supplies_after(ahead, result) == target and is_in_day_order(result)
+  claim orders_by_day(ahead, result) == ahead.orders_for(target) and is_in_day_order(result)
   claim withdrawn_by(ahead, result) <= ahead.available_storage
   claim outlook.has_room_for(ahead, injected_by(ahead, result))
 
+  orders = ahead.orders_for(target)
   var revisions = List<Revision>()
-  for at, supply in target {
-    invariant supplies_after(ahead, revisions) == target[..at] + supplies_after(ahead, [])[at..]
+  for at, order in orders {
+    invariant orders_by_day(ahead, revisions) == orders[..at] + orders_by_day(ahead, [])[at..]
     invariant withdrawn_by(ahead, revisions) == outlook.storage_needed(ahead, target, at)
     invariant injected_by(ahead, revisions) == outlook.room_needed(ahead, target, at)
     invariant is_in_day_order(revisions) and every revision in revisions { revision.at < at }
 
-    if supply != ahead.days[at].expected { revisions.push(Revision { at, supply }) }
+    if order is some(supply) { revisions.push(Revision { at, supply }) }
   }
 
   revisions
@@ -122,23 +124,23 @@ pub spec fn orders_in(found: [Recommendation]) -> [Revision] {
   found.flat_map(each => each.revisions)
 }
 
-// Each day's supply once those orders have been placed.
-pub spec fn supplies_after(ahead: Outlook, revisions: [Revision]) -> [Supply] {
+// Each day's new order, if it has one.
+pub spec fn orders_by_day(ahead: Outlook, revisions: [Revision]) -> [Supply?] {
   claim result.size == ahead.days.size
 
-  last = revisions.last() else return ahead.days.map(day => day.expected)
-  before = supplies_after(ahead, revisions[..revisions.size - 1])
+  last = revisions.last() else return List<Supply?>.filled(ahead.days.size, none)
+  before = orders_by_day(ahead, revisions[..revisions.size - 1])
   if last.at < before.size { before.with_item_at(last.at, last.supply) } else { before }
 }
 
 pub spec fn due_after(ahead: Outlook, revisions: [Revision]) -> Int {
-  total_due(ahead, supplies_after(ahead, revisions))
+  total_due(ahead, orders_by_day(ahead, revisions))
 }
 
 pub spec fn shows_true_costs(ahead: Outlook, found: [Recommendation]) -> Bool {
   every at, each in found {
-    is_cost_of(each.alone, ahead, supplies_after(ahead, each.revisions))
-      and is_cost_of(each.with_earlier, ahead, supplies_after(ahead, orders_in(found[..at + 1])))
+    is_cost_of(each.alone, ahead, orders_by_day(ahead, each.revisions))
+      and is_cost_of(each.with_earlier, ahead, orders_by_day(ahead, orders_in(found[..at + 1])))
   }
 }
 

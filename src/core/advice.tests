@@ -1,5 +1,5 @@
 import ./sample_outlooks {
-  DrawnDay, Few, drawn_outlook, injecting_outlook, outlook_at, stocked_outlook,
+  DrawnDay, Few, drawn_outlook, injecting_outlook, moved_outlook, outlook_at, stocked_outlook,
 }
 import ./samples { supply }
 
@@ -39,11 +39,24 @@ test "the last orders join no more recommendations than they need" {
   expect found.map(each => each.revisions.map(revision => Int(revision.at))) == [[2], [3, 4]]
 }
 
+test "a pending order is only placed again if it would be taken" {
+  var ahead = outlook_at("09:30", [(0, 0), (0, 20_000)])
+  ahead.days[1].expected = supply(20_000)
+  ahead.days[1].pending_from = 1
+  expect revisions_of(recommend(ahead)) == [Revision { at: 1, supply: supply(20_000) }]
+
+  // These terms allow no injection.
+  ahead.days[1].expected = supply(20_001, 0, 1)
+  ahead.days[1].stock = 1
+  expect recommend(ahead).is_empty()
+}
+
 // The cost in hundredths of a cent, worked out from README.md's words.
 fn plain_cost(ahead: Outlook, revisions: [Revision]) -> Int {
   var total = 0, left: Int = ahead.opening
   for at, day in ahead.days {
-    gas = revisions.first_where(each => each.at == at)?.supply else day.expected
+    revised = revisions.first_where(each => each.at == at)
+    gas = revised?.supply else day.expected
     over = gas.pipeline_dth + gas.storage_dth - gas.injection_dth - day.burn
     left += over
     for penalty in day.terms.penalties {
@@ -56,7 +69,9 @@ fn plain_cost(ahead: Outlook, revisions: [Revision]) -> Int {
 
     total += gas.storage_dth * day.terms.storage_usd_per_dth.units
     total += gas.injection_dth * day.terms.injection_usd_per_dth.units
-    if day.chance is some(chance) and chance.window.first_hour != 0 {
+    chance = day.chance else continue
+    flows_from = if revised is none { day.pending_from } else { chance.window.first_hour }
+    if flows_from != 0 {
       changed = (gas.pipeline_dth - day.confirmed.pipeline_dth).abs()
       total += changed * day.terms.intraday_usd_per_dth.units
     }
@@ -84,7 +99,7 @@ fn check_recommendations(ahead: Outlook) {
   expect made.all(each => each.supply.injection_dth >= ahead.days[each.at].stock)
 
   // It saves all that the search found, and only says nothing if that's nothing.
-  lowest = ahead.cost(search.cheapest(ahead)).total_usd.units
+  lowest = ahead.cost(ahead.orders_for(search.cheapest(ahead))).total_usd.units
   expect plain_cost(ahead, made) <= lowest
   expect made.is_empty() == (lowest == plain_cost(ahead, []))
 }
@@ -105,6 +120,10 @@ test "so does each one with injections, and they fit in the room" (seed: u32, is
 
 test "so does each one with stock, and none cuts into that" (seed: u32, is_large: Bool) {
   check_recommendations(stocked_outlook(seed, scale: if is_large { 833_333 } else { 1 }))
+}
+
+test "so does each one after new terms have moved the cycles' flows" (seed: u32, is_large: Bool) {
+  check_recommendations(moved_outlook(seed, scale: if is_large { 833_333 } else { 1 }))
 }
 
 // Drawn outlooks seldom have a short day that a long one makes up for, so this tries each order.

@@ -41,6 +41,7 @@ pub fn replay(day: GasDay, orders: [Placed]) -> Schedule {
       and waiting.cycle == last.cycle
       and waiting.deadline == last.deadline
       and waiting.ordered == last.ordered
+      and result.pending_from == last.first_hour
   }
 
   claim if orders.is_empty() { result.stock == 0 }
@@ -57,10 +58,14 @@ pub fn replay(day: GasDay, orders: [Placed]) -> Schedule {
       :confirmed(supply) => rebuilt.confirm(order.first_hour, order.ordered, supply) catch _ {
         panic("a confirmation is checked before it's stored")
       }
-      :pending => rebuilt.pending = Pending {
-        cycle: order.cycle,
-        deadline: order.deadline,
-        ordered: order.ordered,
+      :pending => {
+        rebuilt.pending = Pending {
+          cycle: order.cycle,
+          deadline: order.deadline,
+          ordered: order.ordered,
+        }
+
+        rebuilt.pending_from = order.first_hour
       }
       :replaced => {}
     }

@@ -1,6 +1,7 @@
-// The next few gas days, and what they would cost with a given supply on each.
+// The next few gas days, and what they would cost with new orders for some of them.
 import json { Json }
 import ./calendar { Calendar, GasDay }
+import ./cycles { Hour }
 import ./penalties { DayImbalance }
 import ./schedule { Bounds, Chance, Schedule, Supply }
 import ./terms { Terms }
@@ -12,6 +13,7 @@ pub data Day {
   burn: Dth,
   confirmed: Supply,
   expected: Supply,  // The pending order if there's one, and otherwise what's confirmed.
+  pending_from: Hour,
   stock: Dth = 0,
   chance: Chance?,
 }
@@ -23,7 +25,7 @@ pub fn Day.of(
   calendar: Calendar,
   now: Moment,
 ) -> Day {
-  claim result.stock == current.stock
+  claim result.stock == current.stock and result.pending_from == current.pending_from
   claim if result.chance is some(chance) {
     now < chance.deadline <= chance.window.deadline
       and now < result.gas_day.hour_start(chance.window.first_hour)
@@ -54,6 +56,7 @@ pub fn Day.of(
     burn,
     confirmed: current.confirmed(),
     expected: current.pending?.ordered else current.confirmed(),
+    pending_from: current.pending_from,
     stock: current.stock,
     chance: current.next_chance(day_terms, calendar, now),
   }
@@ -76,12 +79,21 @@ pub fn Day.held_room(self) -> Dth { max(@confirmed.injection_dth, @expected.inje
 
 // This leaves out the fees for intraday changes that are confirmed or past their deadline, since no
 // choice can now avoid them.
-fn Day.fees(self, supply: Supply) -> Usd {
-  is_intraday = @chance is some(chance) and chance.window.first_hour > 0
+fn Day.fees(self, order: Supply?) -> Usd {
+  supply = order else @expected
+  is_intraday = @chance is some(chance)
+    and (if order is none { @pending_from } else { chance.window.first_hour }) > 0
   changed = if is_intraday { (supply.pipeline_dth - @confirmed.pipeline_dth).abs() } else { 0 }
   @terms.storage_usd_per_dth * supply.storage_dth
     + @terms.injection_usd_per_dth * supply.injection_dth
     + @terms.intraday_usd_per_dth * changed
+}
+
+// Returns none if the day gets that supply with no new order. Its pending order may still be worth
+// placing again, if new terms let it flow from the day's first hour.
+pub fn Day.order_for(self, supply: Supply) -> Supply? {
+  if supply != @expected { return supply }
+  if @fees(supply) < @fees(none) and (try @choices()).has(supply) { supply } else { none }
 }
 
 pub data Outlook {
@@ -95,33 +107,52 @@ pub data Cost is Json { penalties_usd: Usd, fees_usd: Usd, total_usd: Usd }
 
 pub fn Outlook.expected(self) -> List<Supply> { @days.map(day => day.expected) }
 
-pub fn Outlook.cost(self, supplies: [Supply]) -> Cost {
-  require supplies.size == @days.size
-  claim is_cost_of(result, self, supplies)
+pub fn Outlook.orders_for(self, supplies: [Supply]) -> List<Supply?> {
+  List.filled_by(@days.size, at => @days[at].order_for(supplies[at]))
+}
+
+// Takes each day's new order, or none for a day that's left alone.
+pub fn Outlook.cost(self, orders: [Supply?]) -> Cost {
+  require orders.size == @days.size
+  claim is_cost_of(result, self, orders)
 
   var charged: Usd = 0, fees: Usd = 0, running: Int = @opening
   for at, day in @days {
-    invariant running == opening_of(self, supplies, at)
-    invariant charged.units == range_list(0, at).sum(done => penalty_on(self, supplies, done))
-    invariant fees.units == range_list(0, at).sum(done => fees_on(self, supplies, done))
+    invariant running == opening_of(self, orders, at)
+    invariant charged.units == range_list(0, at).sum(done => penalty_on(self, orders, done))
+    invariant fees.units == range_list(0, at).sum(done => fees_on(self, orders, done))
 
-    daily = supplies[at].total() - day.burn
+    daily = (orders[at] else day.expected).total() - day.burn
     running += daily
     charged += penalties.total(day.terms.penalties, DayImbalance { daily, running, burn: day.burn })
-    fees += day.fees(supplies[at])
+    fees += day.fees(orders[at])
   }
 
   Cost { penalties_usd: charged, fees_usd: fees, total_usd: charged + fees }
 }
 
 // Stock is given no value, and its injection is charged like any other.
-pub proof fn stock_changes_no_cost(ahead: Outlook, other: Outlook, supplies: [Supply]) {
+pub proof fn stock_changes_no_cost(ahead: Outlook, other: Outlook, orders: [Supply?]) {
   require other.opening == ahead.opening, other.days.size == ahead.days.size
   require every at, day in ahead.days {
     identical(other.days[at], Day { ..day, stock: other.days[at].stock })
   }
 
-  claim total_due(other, supplies) == total_due(ahead, supplies)
+  claim total_due(other, orders) == total_due(ahead, orders)
+
+  prove every at in 0..ahead.days.size {
+    surplus_on(other, orders, at) == surplus_on(ahead, orders, at)
+  }
+
+  prove every at in 0..ahead.days.size {
+    opening_of(other, orders, at) == opening_of(ahead, orders, at)
+  }
+
+  prove every at in 0..ahead.days.size {
+    penalty_on(other, orders, at) == penalty_on(ahead, orders, at)
+  }
+
+  prove every at in 0..ahead.days.size { fees_on(other, orders, at) == fees_on(ahead, orders, at) }
 }
 
 // What the days need of storage, beyond what's held for them.
@@ -188,49 +219,52 @@ pub spec fn extra_room(ahead: Outlook, at: Int, supply: Supply) -> Int {
 // ## The projected cost, in README.md's words
 // Amounts are in hundredths of a cent.
 
-pub spec fn is_cost_of(cost: Cost, ahead: Outlook, supplies: [Supply]) -> Bool {
-  cost.penalties_usd.units == penalties_due(ahead, supplies)
-    and cost.fees_usd.units == fees_due(ahead, supplies)
-    and cost.total_usd.units == total_due(ahead, supplies)
+pub spec fn is_cost_of(cost: Cost, ahead: Outlook, orders: [Supply?]) -> Bool {
+  cost.penalties_usd.units == penalties_due(ahead, orders)
+    and cost.fees_usd.units == fees_due(ahead, orders)
+    and cost.total_usd.units == total_due(ahead, orders)
 }
 
-pub spec fn total_due(ahead: Outlook, supplies: [Supply]) -> Int {
-  penalties_due(ahead, supplies) + fees_due(ahead, supplies)
+pub spec fn total_due(ahead: Outlook, orders: [Supply?]) -> Int {
+  penalties_due(ahead, orders) + fees_due(ahead, orders)
 }
 
-pub spec fn penalties_due(ahead: Outlook, supplies: [Supply]) -> Int {
+pub spec fn penalties_due(ahead: Outlook, orders: [Supply?]) -> Int {
   opaque
-  range_list(0, ahead.days.size).sum(at => penalty_on(ahead, supplies, at))
+  range_list(0, ahead.days.size).sum(at => penalty_on(ahead, orders, at))
 }
 
-pub spec fn fees_due(ahead: Outlook, supplies: [Supply]) -> Int {
+pub spec fn fees_due(ahead: Outlook, orders: [Supply?]) -> Int {
   opaque
-  range_list(0, ahead.days.size).sum(at => fees_on(ahead, supplies, at))
+  range_list(0, ahead.days.size).sum(at => fees_on(ahead, orders, at))
 }
 
-pub spec fn penalty_on(ahead: Outlook, supplies: [Supply], at: Int) -> Int {
+pub spec fn penalty_on(ahead: Outlook, orders: [Supply?], at: Int) -> Int {
   day = ahead.days.get(at) else return 0
-  daily = surplus_on(ahead, supplies, at)
-  penalties.due(day.terms.penalties, daily, opening_of(ahead, supplies, at) + daily, day.burn)
+  daily = surplus_on(ahead, orders, at)
+  penalties.due(day.terms.penalties, daily, opening_of(ahead, orders, at) + daily, day.burn)
 }
 
-pub spec fn opening_of(ahead: Outlook, supplies: [Supply], at: Int) -> Int {
-  ahead.opening + range_list(0, at).sum(earlier => surplus_on(ahead, supplies, earlier))
+pub spec fn opening_of(ahead: Outlook, orders: [Supply?], at: Int) -> Int {
+  ahead.opening + range_list(0, at).sum(earlier => surplus_on(ahead, orders, earlier))
 }
 
-pub spec fn surplus_on(ahead: Outlook, supplies: [Supply], at: Int) -> Int {
+pub spec fn surplus_on(ahead: Outlook, orders: [Supply?], at: Int) -> Int {
   day = ahead.days.get(at) else return 0
-  supply = supplies.get(at) else return 0
+  order = orders.get(at) else return 0
+  supply = order else day.expected
   supply.pipeline_dth + supply.storage_dth - supply.injection_dth - day.burn
 }
 
-pub spec fn fees_on(ahead: Outlook, supplies: [Supply], at: Int) -> Int {
+pub spec fn fees_on(ahead: Outlook, orders: [Supply?], at: Int) -> Int {
   day = ahead.days.get(at) else return 0
-  supply = supplies.get(at) else return 0
+  order = orders.get(at) else return 0
+  supply = order else day.expected
   for_storage = day.terms.storage_usd_per_dth.units * supply.storage_dth
     + day.terms.injection_usd_per_dth.units * supply.injection_dth
   chance = day.chance else return for_storage
-  if chance.window.first_hour == 0 { return for_storage }
+  first_hour = if order is none { day.pending_from } else { chance.window.first_hour }
+  if first_hour == 0 { return for_storage }
   changed = (supply.pipeline_dth - day.confirmed.pipeline_dth).abs()
   for_storage + day.terms.intraday_usd_per_dth.units * changed
 }

@@ -3,9 +3,8 @@ import ./samples { supply }
 
 test "a shortfall is charged on each day that it stays in the pipeline" {
   short = outlook_at("09:30", [(17_000, 20_000), (20_000, 20_000)])
-  expect short.cost(short.expected())
-    == Cost { penalties_usd: 10_000, fees_usd: 0, total_usd: 10_000 }
-  expect Outlook { ..copy short, opening: 1_000 }.cost(short.expected()).total_usd == 4_000
+  expect short.cost([none, none]) == Cost { penalties_usd: 10_000, fees_usd: 0, total_usd: 10_000 }
+  expect Outlook { ..copy short, opening: 1_000 }.cost([none, none]).total_usd == 4_000
 }
 
 test "storage and intraday changes have fees, and a change for tomorrow has none" {

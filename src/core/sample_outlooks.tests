@@ -78,6 +78,7 @@ fn DrawnDay.day(self, at: Int, scale: Int) -> Day {
     burn: (@burn.0 * 3 + @burn.1) * scale,
     confirmed: supply(@confirmed.0 * scale, @confirmed.1 * scale),
     expected,
+    pending_from: @first_hour,
     chance: if @first_hour < 3 {
       Chance { window, deadline: window.deadline, bounds }
     } else {
@@ -119,6 +120,19 @@ pub fn stocked_outlook(seed: u32, scale: Int = 1) -> Outlook {
   ahead
 }
 
+// The same again, with pending orders that may flow from another hour than their replacements
+// would.
+pub fn moved_outlook(seed: u32, scale: Int = 1) -> Outlook {
+  var ahead = stocked_outlook(seed, scale), rng = random.new(seed +% 1)
+  for edit day in ahead.days {
+    bounds = day.chance?.bounds else continue
+    day.expected.pipeline_dth = draw_within(edit rng, bounds, scale).pipeline_dth
+    day.pending_from = rng.below(2)
+  }
+
+  ahead
+}
+
 fn injecting_day(edit rng: Rng, at: Int, scale: Int) -> Day {
   gas_day = central().day(days_after(date("2027-03-02"), at))
   least = supply(rng.below(4) * scale, rng.below(2) * scale, rng.below(2) * scale)
@@ -147,6 +161,7 @@ fn injecting_day(edit rng: Rng, at: Int, scale: Int) -> Day {
     burn: max(least.total() + (rng.below(6) - 2) * scale, 0),
     confirmed,
     expected: if rng.below(4) == 0 { draw_within(edit rng, bounds, scale) } else { confirmed },
+    pending_from: window.first_hour,
     chance: if rng.below(8) == 0 {
       none
     } else {

@@ -53,6 +53,12 @@ pub spec fn is_within(supply: Supply, bounds: Bounds) -> Bool {
       or supply.injection_dth == bounds.least.injection_dth)
 }
 
+pub fn Bounds.has(self, supply: Supply) -> Bool {
+  claim result == is_within(supply, self)
+
+  @nearest(supply.pipeline_dth, supply.net_withdrawal()) == supply
+}
+
 // Beyond what will have flowed, this withdraws or injects, and never both.
 pub fn Bounds.nearest(self, pipeline_dth: Int, net_withdrawal: Int) -> Supply {
   claim is_within(result, self)
@@ -130,6 +136,7 @@ pub type Schedule {
   pub readonly storage: Flow,
   pub readonly injection: Flow,
   pub pending: Pending? = none,
+  pub pending_from: Hour = 0,  // That order's first hour, which new terms don't move.
   pub stock: Dth = 0,  // The injection that recommendations have to keep. It binds no order.
 }
   claim @pipeline.hourly.size == @day.hours and @storage.hourly.size == @day.hours

@@ -2,7 +2,8 @@
 // would buy today, at a penalty, for later days that simply haven't been ordered yet.
 //
 // Every cost is convex in the supply, so the search just goes downhill: it moves gas in or out of a
-// day, or between two, in steps that halve down to one dekatherm.
+// day, or between two, in steps that halve down to one dekatherm. The exception is a pending order
+// that's free of a fee which its replacement would pay, and there it may miss a saving.
 import ./outlook { Outlook }
 import ./schedule { Supply }
 
@@ -26,7 +27,7 @@ pub fn cheapest(ahead: Outlook) -> List<Supply> {
   // where the least error in the plan would be charged, so the second moves them toward balance.
   all_days = List.filled_by(ahead.days.size, at => at)
   nearest = descend(ahead, ahead.expected(), all_days, :least_change)
-  changed_days = all_days.filter(at => nearest[at] != ahead.days[at].expected)
+  changed_days = all_days.filter(at => ahead.days[at].order_for(nearest[at]) is not none)
   descend(ahead, nearest, changed_days, :least_imbalance)
 }
 
@@ -47,7 +48,7 @@ fn score(ahead: Outlook, supplies: [Supply], tie_break: TieBreak) -> Score {
     }
   }
 
-  (ahead.cost(supplies).total_usd.units, tie_score, injected)
+  (ahead.cost(ahead.orders_for(supplies)).total_usd.units, tie_score, injected)
 }
 
 // One source's quantity, on the day at that position. Storage's is its withdrawal minus its

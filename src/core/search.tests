@@ -86,13 +86,17 @@ test "the last of the storage is handed over, if that lets a third day withdraw 
   days[2].penalties[1].rate = 1
 
   ahead = drawn_outlook(days, opening: 0, storage: 1)
-  expect ahead.cost(cheapest(ahead)).total_usd.units == lowest_cost(ahead, [])
+  expect cost_of(ahead, cheapest(ahead)) == lowest_cost(ahead, [])
+}
+
+fn cost_of(ahead: Outlook, supplies: [Supply]) -> Int {
+  ahead.cost(ahead.orders_for(supplies)).total_usd.units
 }
 
 // Tries every supply for the days after those that are chosen.
 fn lowest_cost(ahead: Outlook, chosen: [Supply]) -> Int? {
   day = ahead.days.get(chosen.size) else {
-    return if ahead.has_storage_for(chosen) { ahead.cost(chosen).total_usd.units } else { none }
+    return if ahead.has_storage_for(chosen) { cost_of(ahead, chosen) } else { none }
   }
 
   choices_on(day).filter_map(choice => lowest_cost(ahead, chosen + [choice])).min()
@@ -119,7 +123,7 @@ test "it does as well as trying every supply" (days: [DrawnDay; 3], opening: Few
   ahead = drawn_outlook(days, opening, storage)
   found = cheapest(ahead)
   expect ahead.has_storage_for(found)
-  expect ahead.cost(found).total_usd <= ahead.cost(ahead.expected()).total_usd
+  expect cost_of(ahead, found) <= cost_of(ahead, ahead.expected())
 
   // A day that stands outside its bounds has a gap in its choices, which going downhill may not
   // cross.
@@ -128,9 +132,7 @@ test "it does as well as trying every supply" (days: [DrawnDay; 3], opening: Few
       and not (bounds.least.fits_in(day.expected) and day.expected.fits_in(bounds.most))
   })
 
-  if not has_gap {
-    expect ahead.cost(found).total_usd.units == lowest_cost(ahead, [])
-  }
+  if not has_gap { expect cost_of(ahead, found) == lowest_cost(ahead, []) }
 }
 
 // The running imbalance, and the gas and the room that have been taken from storage.
@@ -157,7 +159,7 @@ fn lowest_cost_by_day(ahead: Outlook) -> Int? {
         }
 
         alone.opening = running
-        cost = so_far + alone.cost([choice]).total_usd.units
+        cost = so_far + cost_of(alone, [choice])
         reached = (running + choice.total() - day.burn, gas + more_gas, room + more_room)
         next[reached] = min(cost, next.get(reached) else cost)
       }
@@ -174,7 +176,7 @@ fn check_cheapest(seed: u32, draw: fn(u32, Int) -> Outlook) {
   lowest = lowest_cost_by_day(draw(seed, 1)) else panic("nothing has to change")
   for scale in [1, 833_333] {
     ahead = draw(seed, scale)
-    expect ahead.cost(cheapest(ahead)).total_usd.units == lowest * scale
+    expect cost_of(ahead, cheapest(ahead)) == lowest * scale
   }
 }
 

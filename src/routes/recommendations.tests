@@ -737,3 +737,45 @@ test "wherever new terms move the flow, each order's fee goes by the hour that i
     }
   })
 }
+
+// ## Days that get no advice
+
+data Withheld is json.Json { day: Text, reason: Text, next_deadline: Moment? }
+
+fn unadvised_in(report: Reply) -> List<Withheld> {
+  json.decode<List<Withheld>>(report.json_at("unadvised"))
+}
+
+// The day is in January 2040, and so is the deadline, such as 17T13:00.
+fn withheld(day: Int, reason: Str, deadline: Str) -> Withheld {
+  Withheld { day: "2040-01-{day}", reason, next_deadline: moment("2040-01-{deadline}:00-06:00") }
+}
+
+fn unplanned(days: [Int]) -> List<Withheld> {
+  days.map(day => withheld(day, "burn_unknown", "{day - 1}T13:00"))
+}
+
+test "an unplanned day is listed as unadvised, and so are the days that it hides" {
+  with_readme_station((operator, scheduler) => {
+    for day in [sixteenth, "2040-01-18"] { enter_readme_plan(operator, day) }
+    order_and_confirm(scheduler, sixteenth, "timely", 33_600)
+    move_to("2040-01-17T08:00")
+    expect_no_advice(scheduler, projected_usd: 0)
+    hidden = scheduler.get("/recommendations")
+    expect hidden.json_at("days") == `["2040-01-16"]`
+    expect unadvised_in(hidden)
+      == [
+        withheld(17, "burn_unknown", "17T10:00"),
+        withheld(18, "earlier_burn_unknown", "17T13:00"),
+      ] + unplanned([19, 20, 21, 22])
+
+    enter_readme_plan(operator, "2040-01-17", 0)
+    report = scheduler.get("/recommendations")
+    expect report.json_at("recommendations.0.saving_usd") == "158640.0000"
+    expect unadvised_in(report) == unplanned([19, 20, 21, 22])
+    expect follow_all(scheduler, report) == ["2040-01-18 timely [33600, 0, 0]"]
+
+    for day in 19..=22 { enter_readme_plan(operator, "2040-01-{day}") }
+    expect scheduler.get("/recommendations").json_at("unadvised") == "[]"
+  })
+}

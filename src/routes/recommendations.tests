@@ -1,4 +1,5 @@
 import keys
+import random
 import server/scenarios { Reply, TestClient, checkpoint, set_peer }
 import ../core/cycles { Cycle, CycleTime, DayOffset }
 import ../core/samples { clock_time, injecting_terms, moment, terms_json, usual_terms }
@@ -580,6 +581,10 @@ data Listed is json.Json { day: Text, order_id: Int, next_deadline: Moment? }
 data Next is json.Json { deadline: Moment }
 data Offered is json.Json { next: Next? }
 
+fn offered_deadline(client: TestClient, day: Str) -> Moment? {
+  json.decode<Offered>(client.get("/days/{day}/orders").body).next?.deadline
+}
+
 // This finds which days wait by trying to replace each order, and their deadlines by confirming it.
 test "a report lists just the orders that can't be replaced, with the deadlines that then open" (
   drawn: [DrawnOrder; 3],
@@ -613,11 +618,10 @@ test "a report lists just the orders that can't be replaced, with the deadlines 
       }
 
       expect confirm(scheduler, placed[at], 10_000).status() == 200
-      offered = json.decode<Offered>(scheduler.get("/days/{day}/orders").body).next
       waiting.push(Listed {
         day,
         order_id: placed[at].int_at("id"),
-        next_deadline: offered?.deadline,
+        next_deadline: offered_deadline(scheduler, day),
       })
     }
 
@@ -779,3 +783,36 @@ test "an unplanned day is listed as unadvised, and so are the days that it hides
     expect scheduler.get("/recommendations").json_at("unadvised") == "[]"
   })
 }
+
+// This finds the days that a report would cover by planning them all, and asking again.
+test "whichever days are unplanned, a report lists just those that it would otherwise cover" (
+  seed: u32,
+) {
+  set_time_limit(5m)
+  with_readme_station((operator, scheduler) => {
+    var rng = random.new(seed)
+    dates = List.filled_by(12, at => "2040-01-{16 + at}")
+    planned = dates.filter(day => day <= "2040-01-17" or rng.below(5) > 0)
+    for day in planned { enter_readme_plan(operator, day) }
+
+    // A weekly deadline stretches the report, and a pending order may leave its day no cycle.
+    weekly = terms_json.replace(`"day": -1, "at": "13:00"`, `"day": -7, "at": "13:00"`)
+    expect scheduler.put("/terms/{dates[6 + rng.below(4)]}", weekly).status() == 204
+    expect order(scheduler, dates[rng.below(9)], "timely", 33_600).status() == 201
+    set_clock(moment("2040-01-15T09:30:00-06:00") + 1h * rng.below(72))
+    report = scheduler.get("/recommendations")
+
+    for day in dates { enter_readme_plan(operator, day) }
+    in_full = scheduler.get("/recommendations")
+    expect in_full.json_at("unadvised") == "[]"
+    expect in_full.json_at("waiting") == report.json_at("waiting")
+    left_out = days_in(in_full).filter(day => not days_in(report).has(day))
+    expect unadvised_in(report) == left_out.map(day => Withheld {
+      day,
+      reason: if planned.has(day) { "earlier_burn_unknown" } else { "burn_unknown" },
+      next_deadline: offered_deadline(scheduler, day),
+    })
+  })
+}
+
+fn days_in(report: Reply) -> List<Text> { json.decode<List<Text>>(report.json_at("days")) }

@@ -1,8 +1,9 @@
 # Notes
 
 ## Open questions
-SPEC.md and the tickets are silent on this. It says what the service does until the owner decides.
+SPEC.md and the tickets are silent on these. Each says what the service does until the owner decides.
 - **What should be recommended for a day whose stock is over a lowered `max_injection_dth`?** Nothing is, unless that stock will already have flowed, since any new order would break the limit or cut into the stock. The day's penalties still count in the projected cost, and other days may make up for it. Placing its order again with less stock brings its recommendations back.
+- **Should an unplanned day's near deadline stretch the report to the planned days before it?** It doesn't. Say that only the ninth day is unplanned, and its deadline is within 24 hours, but the eighth's isn't. The report then has seven days. It lists the eighth as `earlier_burn_unknown`, which is the ticket's reason for any day that's planned itself, though the unknown hour is a later one.
 
 ## Rules that must always hold
 1. A revision never changes gas that has already flowed. So a confirmation can't be corrected once its gas flows, or once a later order follows it.
@@ -21,6 +22,7 @@ SPEC.md and the tickets are silent on this. It says what the service does until 
 14. All the recommended orders are accepted if I post them in time and nothing else has changed.
 15. No recommendation cuts into a day's stock. That's its latest order's `stock_dth`, or that order's confirmed injection if it's less.
 16. For the same three quantities, `stock_dth` changes nothing in the imbalance, storage or the projected cost.
+17. A report never withholds a day's advice, for unknown burn, without listing that day.
 
 ## Other rules
 - One database holds one station, with one meter and one pipeline contract.

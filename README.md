@@ -51,6 +51,8 @@ Energy is in whole dekatherms (Dth), and volume in thousands of standard cubic f
 
 - **`GET /imbalance?from=DAY&days=7`** gives each day's opening imbalance, confirmed supply, burn, closing imbalance and penalty, and whether it's `settled`, from today by default. An hour's burn comes from its reading, or else from the plan. An hour with neither adds none, and is counted in its day's `unknown_hours`, or in `earlier_unknown_hours` if it's before the first day shown. Unless those are 0, the later balances may be too high.
 - **`GET /recommendations`** gives each change's `orders`, ready to post, and the penalties and fees `without_change` and `with_change`. `with_earlier_changes` is the cost if those listed before it are made too. `waiting` lists every day whose pending order can no longer be replaced, past days too, earliest first. Such a day gets no recommendation until its `order_id` is confirmed. `next_deadline` is the deadline that it would then be offered, and is left out if no cycle remains.
+- **A report's `unadvised`** lists the days whose advice it withholds, earliest first. Each has a `day`, a `reason` and the `next_deadline` that its list of orders offers, which is left out if that offers none. A day may be `waiting` too.
+  - The report stops before the first day with an unknown hour, and lists every other day that would be in `days` if all burn were known. The reason is `burn_unknown` if the day has an unknown hour itself, and otherwise `earlier_burn_unknown`.
 - **A settlement** takes the place of its day's orders in the imbalance, the recommendations and storage, so it's how a mistyped confirmation is mended. It's refused with `day_not_over` until the gas day has ended, then with `awaiting_confirmation` while the day has a pending order, and with `storage_short` or `storage_full` as below. It isn't held to the day's orders or the contract's limits, it may both withdraw and inject, and the day needn't have an order. It can be entered again, and the latest stands. The day's orders and hourly flows read as before.
 - **An injection** follows the same rules as the other two quantities, and may be more than both together, to store an older surplus. An order or a confirmation that both withdraws and injects more than will have flowed is refused with `both_ways`.
 - **An order's `stock_dth`** is the part of its injection that's meant to build up stock. It's a whole number from 0 to `injection_dth`, is 0 if it's left out, and is always shown as ordered. Confirmations and settlements don't take it. A day's *stock* is its latest order's `stock_dth`, or that order's confirmed injection if it's less. A recommended order injects at least that, and has it as its own `stock_dth`. So a day gets no recommendation if a lowered limit allows no order that keeps its stock. The stock binds only the advice, and its injection's fee is still charged.
@@ -86,7 +88,7 @@ It's also proved that no route saves an order or a confirmation unless those rul
 
 **The proofs stop** at the SQL, the clock, the time zone and the replies. They take as given the rows and the time that a route passes to the rules, and don't see what a statement writes. The projected cost covers only the report's `days`, usually a week, so advice that lowers it may raise a later day's penalties.
 
-**Checked on every call:** a recommendation is only given if it lowers the projected cost, both alone and after those before it, and if its deadlines are still ahead once it's been worked out. A report is also worked out again if a deadline has changed its waiting days meanwhile.
+**Checked on every call:** a recommendation is only given if it lowers the projected cost, both alone and after those before it, and if its deadlines are still ahead once it's been worked out. A report is also worked out again if a deadline has changed its waiting days meanwhile, or an unadvised day's has passed.
 
 **Checked by the database,** whichever route or program writes (src/database.stet):
 - Storage is never overdrawn or overfilled, by orders, settlements, adjustments or a new capacity. It takes the days before `storage.today` to have ended. The server sets that date with each of those writes, and an import that withdraws its own injections may have to set it too.
@@ -103,6 +105,7 @@ The database does accept new order rows for hours that have begun, so that histo
 - That a recommended order has its day's stock as its `stock_dth`. That stock changes nothing in the imbalance, storage, or the quantities that the cost is projected from, and stops no later order or cut.
 - When a day may be settled, that its latest settlement is the one that's used, and that recommendations start from it.
 - That a report finds every pending order, however far off its day, and lists those that wait, including all that are for days that have ended.
+- Which days a report would cover if all burn were known, and the reasons and order of those that it lists as `unadvised`.
 - That a statement counts every unknown hour behind its balances.
 - Roles, races and retries, and that the list of accounts is complete and shows no token.
 - That the search finds the cheapest supply, or any saving at all. It's compared with trying every supply on small cases, of up to nine days where there are injections or stock. It can miss the cheapest where new terms leave a standing order out of bounds, or move the flow of a pending order's cycle. It never gives one day the stored gas or room that another day's order holds, even a pending one.

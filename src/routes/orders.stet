@@ -82,18 +82,19 @@ fn book_of(day: GasDay, orders: [Order]) -> List<Placed> {
   })
 }
 
-fn orders_of(edit tx: Tx, day: Date) -> List<Order> {
-  tx.all<Order>("select {order_columns} from {access.orders()} where day = {day} order by id")
+fn orders_of(edit tx: Tx, days: List<Date>) -> List<Order> {
+  tx.all<Order>("select {order_columns} from {access.orders()} where day = any({days}) order by id")
 }
 
 fn replay(day: GasDay, orders: [Order]) -> Schedule { order_book.replay(day, book_of(day, orders)) }
 
-pub fn load_schedule(edit tx: Tx, day: GasDay) -> Schedule {
-  replay(day, orders_of(edit tx, day.date))
+pub fn load_schedules(edit tx: Tx, days: [GasDay]) -> List<Schedule> {
+  orders = orders_of(edit tx, days.map(day => day.date))
+  days.map(day => replay(day, orders.filter(order => order.day == day.date)))
 }
 
 pub fn refuse_if_pending(edit tx: Tx, day: Date) {
-  if orders_of(edit tx, day).any(order => order.status is :pending) {
+  if orders_of(edit tx, [day]).any(order => order.status is :pending) {
     fail explain(:awaiting_confirmation)
   }
 }
@@ -168,7 +169,7 @@ data DayOrders is Json {
 
 fn list_orders(_: SignedIn<Text>, edit tx: Tx, day: GasDate) -> DayOrders {
   station = contract.load(edit tx)
-  orders = orders_of(edit tx, day)
+  orders = orders_of(edit tx, [day])
   current = replay(station.day(day), orders)
   chance = current.next_chance(terms.load(edit tx, day), station.calendar(), Clock.now())
   DayOrders {
@@ -196,7 +197,7 @@ fn place_order(scheduler: Scheduler, edit tx: Tx, day: GasDate, new: NewOrder) -
   }
 
   station = contract.load(edit tx)
-  current = load_schedule(edit tx, station.day(day))
+  current = load_schedules(edit tx, [station.day(day)])[0]
   day_terms = terms.load(edit tx, day)
 
   // The clock is read after the rows, in case the deadline passes while the database is slow.
@@ -220,7 +221,7 @@ fn confirm_order(scheduler: Scheduler, edit tx: Tx, id: Id<Orders>, confirmed: S
   if order.confirmed() == confirmed { return order }
 
   day = contract.load(edit tx).day(order.day)
-  orders = orders_of(edit tx, order.day)
+  orders = orders_of(edit tx, [order.day])
   at = orders.find_where(each => each.id == id) else panic("an order is among its day's")
   order_book.check_confirmation(day, book_of(day, orders), at, confirmed, Clock.now()) catch e {
     fail explain(e)

@@ -6,9 +6,10 @@ import server/db { Tx }
 import server/http { SignedIn }
 import server/verbs { Verbs }
 import ../core/advice { Recommendation, Revision }
-import ../core/calendar { days_after }
+import ../core/calendar { GasDate, days_after }
 import ../core/outlook { Cost, Day, Outlook }
 import ../core/schedule { Supply }
+import ../core/unadvised { UnadvisedDay }
 import ../core/units { Usd }
 import ./contract
 import ./errors
@@ -29,9 +30,14 @@ const notice = 24h
 // A deadline can be seven dates before its gas day, so no day beyond these has one that soon.
 const max_days_ahead = 11
 
+fn in_reach(days: [Day], now: Moment) -> [Day] {
+  last_due = days.find_last_where(day => day.is_due_by(now + notice)) else 0
+  days.first_items(max(usual_days_ahead, last_due + 1))
+}
+
 // The outlook stops before the first day whose burn is unknown, or it would advise canceling the
 // orders of a day that just hasn't been planned yet.
-fn load_outlook(edit tx: Tx, now: Moment) -> Outlook {
+fn load_outlook(edit tx: Tx, now: Moment) -> (Outlook, List<UnadvisedDay>) {
   station = contract.load(edit tx)
   (calendar, today) = (station.calendar(), station.current_day(now))
   entries = history.load(edit tx, station, days_after(today, max_days_ahead - 1), :expected)
@@ -45,19 +51,20 @@ fn load_outlook(edit tx: Tx, now: Moment) -> Outlook {
     )
   }
 
-  var days = List<Day>()
-  for entry in entries[first..end] {
-    current = orders.load_schedule(edit tx, entry.day)
-    day_terms = terms.load(edit tx, entry.day.date)
-    days.push(Day.of(current, day_terms, entry.burn.total(), calendar, now))
-  }
+  gas_days =
+    entries[first..].map(entry => entry.day).filter(day => GasDate.of(day.date) is not none)
+  schedules = orders.load_schedules(edit tx, gas_days)
+  day_terms = terms.load_each(edit tx, gas_days.map(day => day.date))
+  burns = entries[first..].map(entry => entry.burn)
+  coming = List.filled_by(gas_days.size, at => {
+    Day.of(schedules[at], day_terms[at], burns[at].total(), calendar, now)
+  })
 
-  last_due = days.find_last_where(day => day.is_due_by(now + notice)) else 0
-  days.truncate(max(usual_days_ahead, last_due + 1))
-
+  days = in_reach(coming[..end - first], now)
   opening = history.balances(station, entries[..first + days.size])[first].opening
   counted = storage.load_within_limits(edit tx)
-  Outlook { opening, available_storage: counted.available(), room: counted.room(), days }
+  ahead = Outlook { opening, available_storage: counted.available(), room: counted.room(), days }
+  (ahead, unadvised.among(in_reach(coming, now), burns, covered: days.size))
 }
 
 data OrderView { day: Date, deadline: Moment, replaces: Supply, order: NewOrder }
@@ -107,18 +114,21 @@ data Report is Json {
   projected: Cost,
   recommendations: List<RecommendationView>,
   waiting: List<WaitingDay>,
+  unadvised: List<UnadvisedDay>,
 }
 
 fn Report.is_in_time(self, now: Moment) -> Bool {
   @recommendations.all(each => each.orders.all(order => now < order.deadline))
+    and @unadvised.filter_map(day => day.next_deadline).all(deadline => now < deadline)
 }
 
 // If one of its deadlines passes while a report is being worked out, that's done again.
 fn show_recommendations(_: SignedIn<Text>, request: http.Request) -> Report {
   loop {
     as_of = Clock.now()
-    (ahead, waits) = db.snapshot(tx => (load_outlook(edit tx, as_of), waiting.load(edit tx, as_of)))
-    report = Report.of(ahead, waits.days, as_of, request)
+    ((ahead, withheld), waits) =
+      db.snapshot(tx => (load_outlook(edit tx, as_of), waiting.load(edit tx, as_of)))
+    report = Report.of(ahead, waits.days, withheld, as_of, request)
     now = Clock.now()
     if report.is_in_time(now) and waits.still_hold(now) { return report }
   }
@@ -127,6 +137,7 @@ fn show_recommendations(_: SignedIn<Text>, request: http.Request) -> Report {
 fn Report.of(
   ahead: Outlook,
   waiting_days: List<WaitingDay>,
+  withheld: List<UnadvisedDay>,
   now: Moment,
   request: http.Request,
 ) -> Report {
@@ -138,5 +149,6 @@ fn Report.of(
     projected,
     recommendations: found.map(each => RecommendationView.of(each, ahead, projected)),
     waiting: waiting_days,
+    unadvised: withheld,
   }
 }

@@ -816,3 +816,34 @@ test "whichever days are unplanned, a report lists just those that it would othe
 }
 
 fn days_in(report: Reply) -> List<Text> { json.decode<List<Text>>(report.json_at("days")) }
+
+test "an unplanned day that's waiting is in both lists, and is offered no deadline" {
+  with_readme_station((operator, scheduler) => {
+    enter_readme_plan(operator, sixteenth)
+    expect order(scheduler, "2040-01-17", "timely", 33_600).status() == 201
+    move_to("2040-01-16T13:00")
+    report = scheduler.get("/recommendations")
+    expect report.text_at("waiting.0.day") == "2040-01-17"
+    expect report.json_at("unadvised.0") == `{"day":"2040-01-17","reason":"burn_unknown"}`
+  })
+}
+
+test "no date after the last gas day is listed" {
+  with_readme_station((operator, scheduler) => {
+    expect scheduler.put("/contract", contract_json(0).replace("2027-02-28", "2099-12-30")).status()
+      == 200
+    enter_readme_plan(operator, "2099-12-30")
+    expect unadvised_in(scheduler.get("/recommendations")).map(each => each.day) == ["2099-12-31"]
+  })
+}
+
+// Nothing is recommended or pending here, so only the unplanned day can make the report stale.
+test "an unadvised day isn't given a deadline that passes while the database is slow" {
+  with_readme_station((operator, scheduler) => {
+    enter_readme_plan(operator, sixteenth, 0)
+    set_clock(moment("2040-01-16T12:59:59-06:00"))
+    set_peer("sql", :slow(100ms))
+    expect unadvised_in(scheduler.get("/recommendations"))[0]
+      == withheld(17, "burn_unknown", "16T18:00")
+  })
+}

@@ -16,18 +16,28 @@ pub fn add_routes(edit router: http.Router<Text>) {
   router.change("PUT /terms/:day", set_terms)
 }
 
-pub fn load(edit tx: Tx, day: Date) -> Terms {
-  find(edit tx, day) else fail errors.about_day(
-    day,
-    error.conflict("Enter terms for that day first.", code: "no_terms"),
+pub fn load(edit tx: Tx, day: Date) -> Terms { load_each(edit tx, [day])[0] }
+
+pub fn load_each(edit tx: Tx, days: List<Date>) -> List<Terms> {
+  found = find_each(edit tx, days)
+  List.filled_by(
+    days.size,
+    at => found[at] else fail errors.about_day(
+      days[at],
+      error.conflict("Enter terms for that day first.", code: "no_terms"),
+    ),
   )
 }
 
-fn find(edit tx: Tx, day: Date) -> Terms? {
-  stored = try tx.one<json.AsText<Terms>>("""
-    select content from {access.terms()} where from_day <= {day} order by from_day desc limit 1
+fn find(edit tx: Tx, day: Date) -> Terms? { find_each(edit tx, [day])[0] }
+
+fn find_each(edit tx: Tx, days: List<Date>) -> List<Terms?> {
+  stored = tx.all<json.AsText<Terms>?>("""
+    select (select content from {access.terms()}
+      where from_day <= wanted.day order by from_day desc limit 1)
+    from unnest({days}::date[]) with ordinality as wanted (day, position) order by position
     """)
-  stored.value
+  stored.map(content => content?.value)
 }
 
 fn show_terms(_: SignedIn<Text>, edit tx: Tx, day: GasDate) -> Terms {

@@ -847,3 +847,32 @@ test "an unadvised day isn't given a deadline that passes while the database is 
       == withheld(17, "burn_unknown", "16T18:00")
   })
 }
+
+// ## Orders that needn't change
+
+// The 16th and the 17th are planned, but only the 16th has an order.
+fn with_one_day_ordered(dth: Int, scene: fn(TestClient, Reply)) {
+  with_readme_station((operator, scheduler) => {
+    for day in [sixteenth, "2040-01-17"] { enter_readme_plan(operator, day) }
+    order_and_confirm(scheduler, sixteenth, "timely", dth)
+    scene(scheduler, scheduler.get("/recommendations"))
+  })
+}
+
+test "an order within its tolerances is left alone, and the next day's makes up for it" {
+  with_one_day_ordered(32_600, (scheduler, report) => {
+    expect follow_all(scheduler, report) == ["2040-01-17 timely [34600, 0, 0]"]
+    expect report.json_at("recommendations.0.saving_usd") == "161640.0000"
+    expect_no_advice(scheduler, projected_usd: 0)
+  })
+}
+
+test "an order beyond its tolerances is revised too" {
+  with_one_day_ordered(30_000, (scheduler, report) => {
+    expect follow_all(scheduler, report)
+      == ["2040-01-16 timely [33600, 0, 0]", "2040-01-17 timely [33600, 0, 0]"]
+    expect report.json_at("recommendations.0.saving_usd") == "19440.0000"
+    expect report.json_at("recommendations.1.saving_usd") == "164640.0000"
+    expect_no_advice(scheduler, projected_usd: 0)
+  })
+}

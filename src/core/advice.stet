@@ -47,6 +47,12 @@ pub fn recommend(ahead: Outlook) -> List<Recommendation> {
   claim due_after(ahead, orders_in(result))
     <= total_due(ahead, ahead.orders_for(search.cheapest(ahead)))
 
+  // Leaving out any one order, and placing the rest as they are, costs more.
+  claim every revision in orders_in(result) {
+    total_due(ahead, orders_by_day(ahead, orders_in(result)).with_item_at(revision.at, none))
+      > due_after(ahead, orders_in(result))
+  }
+
   wanted = revisions_toward(ahead, search.cheapest(ahead))
   var found = List<Recommendation>(), group = List<Revision>()
   for done, revision in wanted {

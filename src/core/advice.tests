@@ -92,6 +92,10 @@ fn check_recommendations(ahead: Outlook) {
     expect plain_cost(ahead, made) < before
   }
 
+  for left_out in made {
+    expect plain_cost(ahead, made.filter(each => each != left_out)) > plain_cost(ahead, made)
+  }
+
   withdrawn = made.sum(each => max(each.supply.storage_dth - ahead.days[each.at].held_storage(), 0))
   expect withdrawn <= ahead.available_storage
   injected = made.sum(each => max(each.supply.injection_dth - ahead.days[each.at].held_room(), 0))
@@ -133,4 +137,13 @@ test "every mix of four short, even and long days is mended in full" {
   ahead = outlook_at("19:00", days)
   check_recommendations(ahead)
   expect plain_cost(ahead, recommend(ahead).flat_map(found => found.revisions)) == 0
+}
+
+// Nor do they often have days that are off, but within their tolerances.
+test "so is every mix of three days that are unordered, a little off or far off" {
+  var days: List<(Int, Int)> = [(0, 0)]
+  for _ in 0..3 { days.push((each(0, 30_000, 32_600, 35_000), 33_600)) }
+  ahead = outlook_at("09:30", days)
+  check_recommendations(ahead)
+  expect plain_cost(ahead, revisions_of(recommend(ahead))) == 0
 }

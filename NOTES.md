@@ -23,6 +23,7 @@ SPEC.md and the tickets are silent on these. Each says what the service does unt
 15. No recommendation cuts into a day's stock. That's its latest order's `stock_dth`, or that order's confirmed injection if it's less.
 16. For the same three quantities, `stock_dth` changes nothing in the imbalance, storage or the projected cost.
 17. A report never withholds a day's advice, for unknown burn, without listing that day.
+18. No recommended order can be left out of the report's whole list at no cost.
 
 ## Other rules
 - One database holds one station, with one meter and one pipeline contract.
@@ -43,7 +44,7 @@ SPEC.md and the tickets are silent on these. Each says what the service does unt
 - Recommendations are refused while today or an earlier day has an unknown hour, which is one with neither a reading nor a plan.
 - Recommendations cover seven days from today, or from the contract's first day if that's later, and go on to any later day whose next deadline is within 24 hours. They stop before the first day with an unknown hour.
 - A day also counts as waiting if new terms leave it no cycle in which to replace its pending order.
-- Among equally cheap choices, orders that needn't change are left alone, and those that do aim for a running imbalance of zero. If that still leaves a choice, they inject as little as they can.
+- Among equally cheap choices, orders that needn't change are left alone, and those that do aim for a running imbalance of zero. If that still leaves a choice, they inject as little as they can. An order needn't change if leaving it out, alone or with the orders next to it, costs no more with the rest posted as given.
 - A pending order that's worth placing again for its flow time is one that changes, so it too aims for a running imbalance of zero.
 - A recommendation's `replaces` is the three quantities that are expected to flow. It isn't an order, so it has no `stock_dth`.
 - If the pipeline refuses an order, the stock of the one before it doesn't come back, though its injection does.

@@ -50,7 +50,7 @@ Energy is in whole dekatherms (Dth), and volume in thousands of standard cubic f
 | `PUT /days/:day/readings/:hour` | operator | `volume_mcf` in that hour. The first is 1 | `GET /days/:day/readings` |
 
 - **`GET /imbalance?from=DAY&days=7`** gives each day's opening imbalance, confirmed supply, burn, closing imbalance and penalty, and whether it's `settled`, from today by default. An hour's burn comes from its reading, or else from the plan. An hour with neither adds none, and is counted in its day's `unknown_hours`, or in `earlier_unknown_hours` if it's before the first day shown. Unless those are 0, the later balances may be too high.
-- **`GET /recommendations`** gives each change's `orders`, ready to post, and the penalties and fees `without_change` and `with_change`. `with_earlier_changes` is the cost if those listed before it are made too. `waiting` lists every day whose pending order can no longer be replaced, past days too, earliest first. Such a day gets no recommendation until its `order_id` is confirmed. `next_deadline` is the deadline that it would then be offered, and is left out if no cycle remains.
+- **`GET /recommendations`** gives each change's `orders`, ready to post, and the penalties and fees `without_change` and `with_change`. `with_earlier_changes` is the cost if those listed before it are made too. Every order is needed: leaving one out, and posting the rest as given, costs more than posting them all. `waiting` lists every day whose pending order can no longer be replaced, past days too, earliest first. Such a day gets no recommendation until its `order_id` is confirmed. `next_deadline` is the deadline that it would then be offered, and is left out if no cycle remains.
 - **A report's `unadvised`** lists the days whose advice it withholds, earliest first. Each has a `day`, a `reason` and the `next_deadline` that its list of orders offers, which is left out if that offers none. A day may be `waiting` too.
   - The report stops before the first day with an unknown hour, and lists every other day that would be in `days` if all burn were known. The reason is `burn_unknown` if the day has an unknown hour itself, and otherwise `earlier_burn_unknown`.
 - **A settlement** takes the place of its day's orders in the imbalance, the recommendations and storage, so it's how a mistyped confirmation is mended. It's refused with `day_not_over` until the gas day has ended, then with `awaiting_confirmation` while the day has a pending order, and with `storage_short` or `storage_full` as below. It isn't held to the day's orders or the contract's limits, it may both withdraw and inject, and the day needn't have an order. It can be entered again, and the latest stands. The day's orders and hourly flows read as before.
@@ -83,6 +83,7 @@ An error has an `error` in words, and often a `code`, a `field` or a `day`. Send
 - A day with a pending order is `waiting` exactly when it's offered no cycle. Its `next_deadline` is the one that it's offered once that order is confirmed.
 - A recommendation's `with_change` is the projected cost with its own orders, and `with_earlier_changes` is that with all the orders listed so far.
 - All of the recommendations together change no day twice, and fit in storage's available gas and its room. They save as much as the search found, which isn't proved to be the most.
+- Leaving any one order out of all the recommendations, and keeping the rest as they are, raises the projected cost.
 
 It's also proved that no route saves an order or a confirmation unless those rules accepted its quantities in the same transaction, and that the route for settlements never writes to the orders. What passes those rules may still be refused for lack of gas or room in storage.
 

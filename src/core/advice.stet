@@ -48,12 +48,10 @@ pub fn recommend(ahead: Outlook) -> List<Recommendation> {
     <= total_due(ahead, ahead.orders_for(search.cheapest(ahead)))
 
   // Leaving out any one order, and placing the rest as they are, costs more.
-  claim every revision in orders_in(result) {
-    total_due(ahead, orders_by_day(ahead, orders_in(result)).with_item_at(revision.at, none))
-      > due_after(ahead, orders_in(result))
-  }
+  claim each_is_needed(ahead, orders_in(result))
 
   wanted = revisions_toward(ahead, search.cheapest(ahead))
+  proof needed_orders_pay(ahead, wanted)
   var found = List<Recommendation>(), group = List<Revision>()
   for done, revision in wanted {
     // In both loops, each order so far is in a sound recommendation, or waits in the group.
@@ -66,7 +64,7 @@ pub fn recommend(ahead: Outlook) -> List<Recommendation> {
 
   // The last orders may save money after the others, though not alone. They then join as few of the
   // recommendations before them as it takes.
-  while cost_after(ahead, wanted).total_usd < cost_after(ahead, revisions_of(found)).total_usd {
+  while not group.is_empty() {
     invariant are_sound(ahead, found) and can_be_ordered(ahead, group)
     invariant orders_in(found) + group == wanted
 
@@ -118,6 +116,28 @@ fn try_adding(ahead: Outlook, edit found: List<Recommendation>, group: [Revision
   pays
 }
 
+proof fn needed_orders_pay(ahead: Outlook, revisions: [Revision]) {
+  require can_be_ordered(ahead, revisions),
+    search.are_needed(ahead, orders_by_day(ahead, revisions))
+  claim revisions.is_empty() or due_after(ahead, revisions) < due_after(ahead, [])
+  claim each_is_needed(ahead, revisions)
+
+  last = revisions.last() else return
+  orders = orders_by_day(ahead, revisions)
+  prove orders[last.at] is not none
+  prove search.is_needed(ahead, orders, 0, orders.size)
+  prove search.leaving_out(orders, 0, orders.size) == orders_by_day(ahead, [])
+  prove every at in 0..orders.size {
+    if orders[at] is not none {
+      total_due(ahead, orders.with_item_at(at, none)) > total_due(ahead, orders)
+    }
+  } by {
+    prove search.is_needed(ahead, orders, at, at + 1)
+    prove identical(search.leaving_out(orders, at, at + 1), orders.with_item_at(at, none))
+    prove search.leaving_out(orders, at, at + 1)[at] is none
+  }
+}
+
 // ## What the claims mean
 
 spec fn are_sound(ahead: Outlook, found: [Recommendation]) -> Bool {
@@ -133,6 +153,9 @@ pub spec fn orders_in(found: [Recommendation]) -> [Revision] {
 // Each day's new order, if it has one.
 pub spec fn orders_by_day(ahead: Outlook, revisions: [Revision]) -> [Supply?] {
   claim result.size == ahead.days.size
+  claim every revision in revisions {
+    revision.at >= result.size or result[revision.at] is not none
+  }
 
   last = revisions.last() else return List<Supply?>.filled(ahead.days.size, none)
   before = orders_by_day(ahead, revisions[..revisions.size - 1])
@@ -155,6 +178,14 @@ pub spec fn each_lowers(standing: Int, found: [Recommendation]) -> Bool {
     each.alone.total_usd.units < standing
       and each.with_earlier.total_usd.units
         < if at == 0 { standing } else { found[at - 1].with_earlier.total_usd.units }
+  }
+}
+
+pub spec fn each_is_needed(ahead: Outlook, revisions: [Revision]) -> Bool {
+  orders = orders_by_day(ahead, revisions)
+  every revision in revisions {
+    revision.at < orders.size
+      and total_due(ahead, orders.with_item_at(revision.at, none)) > total_due(ahead, orders)
   }
 }
 

@@ -39,6 +39,13 @@ test "the last orders join no more recommendations than they need" {
   expect found.map(each => each.revisions.map(revision => Int(revision.at))) == [[2], [3, 4]]
 }
 
+test "two orders that would only make up for each other are both left out" {
+  days = [(35_000, 33_600), (32_600, 33_600), (32_600, 61_000), (33_600, 61_000), (30_000, 33_600)]
+  found = recommend(outlook_at("19:00", [(0, 0), (0, 0)] + days))
+  expect revisions_of(found).map(each => Int(each.at)) == [4, 5, 6]
+  expect found.last()?.with_earlier.total_usd == 0
+}
+
 test "a pending order is only placed again if it would be taken" {
   var ahead = outlook_at("09:30", [(0, 0), (0, 20_000)])
   ahead.days[1].expected = supply(20_000)
@@ -145,5 +152,26 @@ test "so is every mix of three days that are unordered, a little off or far off"
   for _ in 0..3 { days.push((each(0, 30_000, 32_600, 35_000), 33_600)) }
   ahead = outlook_at("09:30", days)
   check_recommendations(ahead)
-  expect plain_cost(ahead, revisions_of(recommend(ahead))) == 0
+  made = revisions_of(recommend(ahead))
+  expect plain_cost(ahead, made) == 0
+
+  // No order that remains could bring the days closer to balance for free.
+  for position in 0..made.size {
+    for step in [-1, 1] {
+      var nudged = copy made
+      nudged[position].supply.pipeline_dth += step
+      expect plain_cost(ahead, nudged) > 0 or off_balance(ahead, nudged) >= off_balance(ahead, made)
+    }
+  }
+}
+
+fn off_balance(ahead: Outlook, revisions: [Revision]) -> Int {
+  var total = 0, left: Int = ahead.opening
+  for at, day in ahead.days {
+    left += (revisions.first_where(each => each.at == at)?.supply else day.expected).total()
+      - day.burn
+    total += left.abs()
+  }
+
+  total
 }

@@ -111,6 +111,10 @@ pub fn Outlook.orders_for(self, supplies: [Supply]) -> List<Supply?> {
   List.filled_by(@days.size, at => @days[at].order_for(supplies[at]))
 }
 
+pub fn Outlook.supplies_with(self, orders: [Supply?]) -> List<Supply> {
+  List.filled_by(@days.size, at => orders[at] else @days[at].expected)
+}
+
 // Takes each day's new order, or none for a day that's left alone.
 pub fn Outlook.cost(self, orders: [Supply?]) -> Cost {
   require orders.size == @days.size
@@ -180,6 +184,12 @@ pub fn Outlook.has_storage_for(self, supplies: [Supply]) -> Bool {
 
   needed = @needs(supplies)
   needed.gas <= @available_storage and not (@room is some(room) and needed.room > room)
+}
+
+pub proof fn fewer_changes_fit(ahead: Outlook, supplies: [Supply], fewer: [Supply]) {
+  require supplies.size == ahead.days.size, fewer.size == ahead.days.size
+  require every at, day in ahead.days { fewer[at] == supplies[at] or fewer[at] == day.expected }
+  claim if fits_in_storage(ahead, supplies) { fits_in_storage(ahead, fewer) }
 }
 
 pub spec fn fits_in_storage(ahead: Outlook, supplies: [Supply]) -> Bool {

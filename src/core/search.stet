@@ -20,15 +20,82 @@ pub spec fn is_in_bounds(ahead: Outlook, supplies: [Supply]) -> Bool {
   }
 }
 
+// It costs more to leave out any one of the orders, or any run of them.
+pub spec fn are_needed(ahead: Outlook, orders: [Supply?]) -> Bool {
+  every from in 0..orders.size {
+    every to in from + 1..orders.size + 1 { is_needed(ahead, orders, from, to) }
+  }
+}
+
+pub spec fn is_needed(ahead: Outlook, orders: [Supply?], from: Int, to: Int) -> Bool {
+  rest = leaving_out(orders, from, to)
+  rest == orders or outlook.total_due(ahead, rest) > outlook.total_due(ahead, orders)
+}
+
+pub spec fn leaving_out(orders: [Supply?], from: Int, to: Int) -> [Supply?] {
+  range_list(0, orders.size).map(at => if from <= at < to { none } else { orders[at] })
+}
+
 pub fn cheapest(ahead: Outlook) -> List<Supply> {
   claim is_allowed(ahead, result)
+  claim are_needed(ahead, ahead.orders_for(result))
 
   // The first descent picks the days that are worth changing. It stops at the edge of a tolerance,
   // where the least error in the plan would be charged, so the second moves them toward balance.
+  // That can leave some with nothing to save, and the rest are then balanced again without them.
   all_days = List.filled_by(ahead.days.size, at => at)
-  nearest = descend(ahead, ahead.expected(), all_days, :least_change)
-  changed_days = all_days.filter(at => ahead.days[at].order_for(nearest[at]) is not none)
-  descend(ahead, nearest, changed_days, :least_imbalance)
+  var best = descend(ahead, ahead.expected(), all_days, :least_change)
+  loop {
+    invariant is_allowed(ahead, best)
+
+    changed_days = all_days.filter(at => ahead.days[at].order_for(best[at]) is not none)
+    balanced = descend(ahead, best, changed_days, :least_imbalance)
+    fewer = fewer_orders(ahead, ahead.orders_for(balanced)) else return balanced
+    best = ahead.supplies_with(fewer)
+    prove every at in 0..ahead.days.size {
+      best[at] == balanced[at] or best[at] == ahead.days[at].expected
+    }
+
+    proof outlook.fewer_changes_fit(ahead, balanced, best)
+  }
+}
+
+// Leaves out an order that saves nothing, or a run of them that only make up for each other.
+fn fewer_orders(ahead: Outlook, orders: [Supply?]) -> List<Supply?>? {
+  claim if result is none { are_needed(ahead, orders) }
+  claim if result is some(rest) { is_among(rest, orders) }
+
+  in_full = ahead.cost(orders).total_usd
+  var choices = List<List<Supply?>>()
+  for from in 0..orders.size {
+    invariant every rest in choices { is_among(rest, orders) }
+    invariant if choices.is_empty() {
+      every done in 0..from {
+        every to in done + 1..orders.size + 1 { is_needed(ahead, orders, done, to) }
+      }
+    }
+
+    for to in from + 1..orders.size + 1 {
+      invariant every rest in choices { is_among(rest, orders) }
+      invariant if choices.is_empty() {
+        every done in from + 1..to { is_needed(ahead, orders, from, done) }
+      }
+
+      rest: List<Supply?> =
+        List.filled_by(orders.size, at => if from <= at < to { none } else { orders[at] })
+      prove rest == leaving_out(orders, from, to)
+      if rest != orders and ahead.cost(rest).total_usd <= in_full { choices.push(rest) }
+    }
+  }
+
+  choices.min_by(rest => {
+    (cost, imbalance, injected) = score(ahead, ahead.supplies_with(rest), :least_imbalance)
+    (cost, rest.count(order => order is not none), imbalance, injected)
+  })
+}
+
+spec fn is_among(rest: [Supply?], orders: [Supply?]) -> Bool {
+  rest.size == orders.size and every at, order in rest { order is none or order == orders[at] }
 }
 
 type TieBreak = least_change | least_imbalance

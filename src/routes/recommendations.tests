@@ -848,6 +848,24 @@ test "an unadvised day isn't given a deadline that passes while the database is 
   })
 }
 
+test "a day whose stock is over a lowered limit is listed as unadvised" {
+  with_injecting_station(0, (operator, scheduler) => {
+    enter_readme_plan(operator, sixteenth, 250)
+    order_and_confirm_stock(scheduler)
+    limit_injections(scheduler, 4_999)
+    expect_no_advice(scheduler, projected_usd: 32_300)
+    later_days = unplanned([17, 18, 19, 20, 21, 22])
+    expect unadvised_in(scheduler.get("/recommendations"))
+      == [withheld(16, "stock_over_limit", "15T13:00")] + later_days
+
+    limit_injections(scheduler, 5_000)
+    report = scheduler.get("/recommendations")
+    expect unadvised_in(report) == later_days
+    expect only_order(report) == "timely [47000, 0, 5000] with stock 5000"
+    expect report.json_at("recommendations.0.saving_usd") == "31800.0000"
+  })
+}
+
 // ## Orders that needn't change
 
 // The 16th and the 17th are planned, but only the 16th has an order.

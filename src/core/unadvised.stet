@@ -10,11 +10,15 @@ pub data UnadvisedDay is Json { day: Date, reason: Reason, next_deadline: Moment
 
 // Takes the days that a report would cover if all burn were known. It covers the first `covered`.
 pub fn among(days: [Day], burns: [Burn], covered: Size) -> List<UnadvisedDay> {
-  claim every at in covered..days.size { is_listed(days[at], result) }
+  claim every at, day in days {
+    if at >= covered or has_stock_over_limit(day) { is_listed(day, result) }
+  }
 
   var listed = List<UnadvisedDay>()
   for at, day in days {
-    invariant every done in covered..at { is_listed(days[done], listed) }
+    invariant every done in 0..at {
+      if done >= covered or has_stock_over_limit(days[done]) { is_listed(days[done], listed) }
+    }
 
     if at < covered { continue }
     reason: Reason = if burns[at].unknown_hours > 0 { :burn_unknown } else { :earlier_burn_unknown }
@@ -22,6 +26,10 @@ pub fn among(days: [Day], burns: [Burn], covered: Size) -> List<UnadvisedDay> {
   }
 
   listed
+}
+
+pub spec fn has_stock_over_limit(day: Day) -> Bool {
+  day.chance is some(chance) and day.stock > chance.bounds.most.injection_dth
 }
 
 pub spec fn is_listed(day: Day, listed: [UnadvisedDay]) -> Bool {

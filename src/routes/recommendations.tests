@@ -3,6 +3,7 @@ import random
 import server/scenarios { Reply, TestClient, checkpoint, set_peer }
 import ../core/cycles { Cycle, CycleTime, DayOffset }
 import ../core/samples { clock_time, injecting_terms, moment, terms_json, usual_terms }
+import ../core/schedule { Supply }
 import ../core/terms as contract_terms { Terms }
 import ../scenes {
   add_storage, confirm, enter_heat_content, enter_plan, enter_reading, fake_keys, move_to, order,
@@ -863,6 +864,41 @@ test "a day whose stock is over a lowered limit is listed as unadvised" {
     expect unadvised_in(report) == later_days
     expect only_order(report) == "timely [47000, 0, 5000] with stock 5000"
     expect report.json_at("recommendations.0.saving_usd") == "31800.0000"
+  })
+}
+
+// This finds whether any order would keep the stock by placing the smallest one that does.
+test "a day is listed for its stock just when it's offered a cycle, and no order would keep that" (
+  seed: u32,
+) {
+  set_time_limit(5m)
+  with_room_for_stock((_, scheduler) => {
+    // By id1's first hour, 1,045 Dth of a confirmed order will have been injected.
+    var rng = random.new(seed)
+    stock = [1_045, 1_046, 1 + rng.below(5_000)][rng.below(3)]
+    placed = order_stock(scheduler, stock)
+    if rng.below(3) > 0 {
+      expect confirm(scheduler, placed, 38_600, 0, 5_000).status() == 200
+    }
+
+    limit_injections(scheduler, [0, stock - 1, stock][rng.below(3)])
+    set_clock(moment("2040-01-15T09:30:00-06:00") + 1h * rng.below(38))
+    listed = unadvised_in(scheduler.get("/recommendations")).filter(each => each.day == sixteenth)
+
+    next_deadline = offered_deadline(scheduler, sixteenth) else {
+      expect listed == []
+      return
+    }
+
+    offered = scheduler.get("/days/{sixteenth}/orders")
+    least = json.decode<Supply>(offered.json_at("next.least"))
+    (cycle, injection) = (offered.text_at("next.cycle"), max(least.injection_dth, stock))
+    tried = order(scheduler, sixteenth, cycle, least.pipeline_dth, 0, injection, stock)
+    if is_refused(tried, "over_limit") {
+      expect listed == [Withheld { day: sixteenth, reason: "stock_over_limit", next_deadline }]
+    } else {
+      expect tried.status() == 201 and listed == []
+    }
   })
 }
 

@@ -1,8 +1,7 @@
 # Notes
 
 ## Open questions
-SPEC.md and the tickets are silent on these. Each says what the service does until the owner decides.
-- **What should be recommended for a day whose stock is over a lowered `max_injection_dth`?** Nothing is, unless that stock will already have flowed, since any new order would break the limit or cut into the stock. The day's penalties still count in the projected cost, and other days may make up for it. Placing its order again with less stock brings its recommendations back.
+SPEC.md and the tickets are silent on this. It says what the service does until the owner decides.
 - **Should an unplanned day's near deadline stretch the report to the planned days before it?** It doesn't. Say that only the ninth day is unplanned, and its deadline is within 24 hours, but the eighth's isn't. The report then has seven days. It lists the eighth as `earlier_burn_unknown`, which is the ticket's reason for any day that's planned itself, though the unknown hour is a later one.
 
 ## Rules that must always hold
@@ -22,7 +21,7 @@ SPEC.md and the tickets are silent on these. Each says what the service does unt
 14. All the recommended orders are accepted if I post them in time and nothing else has changed.
 15. No recommendation cuts into a day's stock. That's its latest order's `stock_dth`, or that order's confirmed injection if it's less.
 16. For the same three quantities, `stock_dth` changes nothing in the imbalance, storage or the projected cost.
-17. A report never withholds a day's advice, for unknown burn, without listing that day.
+17. A report never withholds a day's advice, for unknown burn or for stock, without listing that day.
 18. No recommended order can be left out of the report's whole list at no cost.
 
 ## Other rules
@@ -53,6 +52,7 @@ SPEC.md and the tickets are silent on these. Each says what the service does unt
 ### Decided by the owner
 - The projected cost is penalties, storage withdrawal and injection fees, and fees for changing an order that can still be avoided. The price of gas is left out, since what's burned is paid for whichever day it's ordered on.
 - Stored gas has no value in the projected cost, and the fee is charged on the whole injection. So recommendations only leave alone an injection that's meant to build up stock if its order says so, with `stock_dth`. That binds only the advice: a later order, or the pipeline, may still cut it.
+- A day whose stock is over a lowered `max_injection_dth` gets no recommendation, unless that stock will already have flowed. Its costs still count, and other days may make up for it. Placing its order again with less stock brings its recommendations back.
 - An unconfirmed order doesn't count in the imbalance. Recommendations assume that it will be confirmed in full, or they would ask for the same gas twice.
 - A recommended change is usually one order. If one day's order only lowers the cost along with earlier or later days', they're one recommendation, with any orders between them and one cost for all.
 - Recommendations may miss some or all of a saving after a limit is lowered below standing orders, or after new terms move the flow of a pending order's cycle.

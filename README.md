@@ -53,6 +53,7 @@ Energy is in whole dekatherms (Dth), and volume in thousands of standard cubic f
 - **`GET /recommendations`** gives each change's `orders`, ready to post, and the penalties and fees `without_change` and `with_change`. `with_earlier_changes` is the cost if those listed before it are made too. Every order is needed: leaving one out, and posting the rest as given, costs more than posting them all. `waiting` lists every day whose pending order can no longer be replaced, past days too, earliest first. Such a day gets no recommendation until its `order_id` is confirmed. `next_deadline` is the deadline that it would then be offered, and is left out if no cycle remains.
 - **A report's `unadvised`** lists the days whose advice it withholds, earliest first. Each has a `day`, a `reason` and the `next_deadline` that its list of orders offers, which is left out if that offers none. A day may be `waiting` too.
   - The report stops before the first day with an unknown hour, and lists every other day that would be in `days` if all burn were known. The reason is `burn_unknown` if the day has an unknown hour itself, and otherwise `earlier_burn_unknown`.
+  - A day in `days` is listed with `stock_over_limit` if it's offered a cycle, but no allowed order would keep its stock. Its costs still count.
 - **A settlement** takes the place of its day's orders in the imbalance, the recommendations and storage, so it's how a mistyped confirmation is mended. It's refused with `day_not_over` until the gas day has ended, then with `awaiting_confirmation` while the day has a pending order, and with `storage_short` or `storage_full` as below. It isn't held to the day's orders or the contract's limits, it may both withdraw and inject, and the day needn't have an order. It can be entered again, and the latest stands. The day's orders and hourly flows read as before.
 - **An injection** follows the same rules as the other two quantities, and may be more than both together, to store an older surplus. An order or a confirmation that both withdraws and injects more than will have flowed is refused with `both_ways`.
 - **An order's `stock_dth`** is the part of its injection that's meant to build up stock. It's a whole number from 0 to `injection_dth`, is 0 if it's left out, and is always shown as ordered. Confirmations and settlements don't take it. A day's *stock* is its latest order's `stock_dth`, or that order's confirmed injection if it's less. A recommended order injects at least that, and has it as its own `stock_dth`. So a day gets no recommendation if a lowered limit allows no order that keeps its stock. The stock binds only the advice, and its injection's fee is still charged.
@@ -80,6 +81,7 @@ An error has an `error` in words, and often a `code`, a `field` or a `day`. Send
 - The projected cost has a pending order's intraday fee exactly when its day is still offered a cycle, and that order flows from after the first hour. It has a recommended order's exactly when that would.
 - A recommended order is for a day with a deadline still to come, and replaces no order that's past its deadline. Its quantities meet the rules for an order, above.
 - A day's stock is its latest order's, or the confirmed injection if that's less, and no recommended order injects less than that. The same quantities have the same projected cost, whatever each day's stock.
+- Of the days that a report would cover if all burn were known, it lists as `unadvised` each that it leaves out, and each that's offered a cycle whose limit is below its stock.
 - A day with a pending order is `waiting` exactly when it's offered no cycle. Its `next_deadline` is the one that it's offered once that order is confirmed.
 - A recommendation's `with_change` is the projected cost with its own orders, and `with_earlier_changes` is that with all the orders listed so far.
 - All of the recommendations together change no day twice, and fit in storage's available gas and its room. They save as much as the search found, which isn't proved to be the most.
@@ -106,7 +108,7 @@ The database does accept new order rows for hours that have begun, so that histo
 - That a recommended order has its day's stock as its `stock_dth`. That stock changes nothing in the imbalance, storage, or the quantities that the cost is projected from, and stops no later order or cut.
 - When a day may be settled, that its latest settlement is the one that's used, and that recommendations start from it.
 - That a report finds every pending order, however far off its day, and lists those that wait, including all that are for days that have ended.
-- Which days a report would cover if all burn were known, and the reasons and order of those that it lists as `unadvised`.
+- Which days a report would cover if all burn were known, the reasons and order of those that it lists as `unadvised`, and that it lists no others.
 - That a statement counts every unknown hour behind its balances.
 - Roles, races and retries, and that the list of accounts is complete and shows no token.
 - That the search finds the cheapest supply, or any saving at all. It's compared with trying every supply on small cases, of up to nine days where there are injections or stock. It can miss the cheapest where new terms leave a standing order out of bounds, or move the flow of a pending order's cycle. It never gives one day the stored gas or room that another day's order holds, even a pending one.

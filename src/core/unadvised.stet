@@ -4,7 +4,7 @@ import time { Date }
 import ./burn { Burn }
 import ./outlook { Day }
 
-pub type Reason = burn_unknown | earlier_burn_unknown
+pub type Reason = burn_unknown | earlier_burn_unknown | stock_over_limit
 
 pub data UnadvisedDay is Json { day: Date, reason: Reason, next_deadline: Moment? }
 
@@ -20,13 +20,20 @@ pub fn among(days: [Day], burns: [Burn], covered: Size) -> List<UnadvisedDay> {
       if done >= covered or has_stock_over_limit(days[done]) { is_listed(days[done], listed) }
     }
 
-    if at < covered { continue }
-    reason: Reason = if burns[at].unknown_hours > 0 { :burn_unknown } else { :earlier_burn_unknown }
+    reason = reason_for(day, burns[at], is_covered: at < covered) else continue
     listed.push(UnadvisedDay { day: day.gas_day.date, reason, next_deadline: day.chance?.deadline })
   }
 
   listed
 }
+
+fn reason_for(day: Day, burn: Burn, is_covered: Bool) -> Reason? {
+  if burn.unknown_hours > 0 { return :burn_unknown }
+  if not is_covered { return :earlier_burn_unknown }
+  if day.chance is not none and day.choices() is none { :stock_over_limit } else { none }
+}
+
+// ## What the claim means
 
 pub spec fn has_stock_over_limit(day: Day) -> Bool {
   day.chance is some(chance) and day.stock > chance.bounds.most.injection_dth

@@ -9,7 +9,7 @@ import ../scenes {
   add_storage, confirm, enter_heat_content, enter_plan, enter_reading, fake_keys, move_to, order,
   order_and_confirm, with_station, contract_json, new_user, set_clock, with_server,
   enter_readme_plan, enter_capacity, is_refused, run_and_trip, with_injecting_station,
-  with_readme_station, trip,
+  with_readme_station, trip, settle,
 }
 
 with scenarios
@@ -928,5 +928,23 @@ test "an order beyond its tolerances is revised too" {
     expect report.json_at("recommendations.0.saving_usd") == "19440.0000"
     expect report.json_at("recommendations.1.saving_usd") == "164640.0000"
     expect_no_advice(scheduler, projected_usd: 0)
+  })
+}
+
+// ## A clock that's set back into a settled day
+
+test "a settled day counts by its settlement, and takes no order, once the clock is set back" {
+  with_readme_station((operator, scheduler) => {
+    for (day, dth) in [(sixteenth, 30_000), ("2040-01-17", 33_600)] {
+      enter_readme_plan(operator, day)
+      order_and_confirm(scheduler, day, "timely", dth)
+    }
+
+    move_to("2040-01-17T09:30")
+    expect settle(scheduler, sixteenth, 33_600).status() == 200
+    move_to("2040-01-16T18:30")
+    expect_no_advice(scheduler, projected_usd: 0)
+    expect offered_deadline(scheduler, sixteenth) is none
+    expect is_refused(order(scheduler, sixteenth, "id3", 31_920), "deadline_passed")
   })
 }

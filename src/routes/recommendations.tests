@@ -948,3 +948,45 @@ test "a settled day counts by its settlement, and takes no order, once the clock
     expect is_refused(order(scheduler, sixteenth, "id3", 31_920), "deadline_passed")
   })
 }
+
+test "however far back the clock is set, a settled day costs and answers as it did once it ended" (
+  seed: u32,
+) {
+  set_time_limit(5m)
+  with_readme_station((operator, scheduler) => {
+    // An order is refused in other words if its cycle only closes after the day's end.
+    var rng = random.new(seed)
+    next_noon = CycleTime { day: 1, at: clock_time("12:00") }
+    cycles =
+      usual_terms().cycles + [Cycle { name: "late", deadline: next_noon, flows_from: next_noon }]
+    day_terms = Terms { ..injecting_terms(), cycles }
+    expect scheduler.put("/terms/{sixteenth}", json.encode(day_terms)).status() == 204
+    _ = add_storage(scheduler, 10_000)
+    enter_readme_plan(operator, sixteenth)
+    if rng.below(3) > 0 {
+      order_and_confirm(scheduler, sixteenth, "timely", rng.below(60_000), rng.below(10_000))
+    }
+
+    move_to("2040-01-17T09:00")
+    (withdrawn, injected) = (rng.below(10_000), rng.below(10_000))
+    expect settle(scheduler, sixteenth, rng.below(60_000), withdrawn, injected).status() == 200
+    penalty = scheduler.get("/imbalance?from={sixteenth}").json_at("days.0.penalty_usd")
+    fees = day_terms.storage_usd_per_dth * withdrawn + day_terms.injection_usd_per_dth * injected
+    once_ended = try_every_cycle(scheduler, cycles)
+
+    set_clock(moment("2040-01-17T08:59:00-06:00") - 1m * rng.below(48 * 60))
+    report = scheduler.get("/recommendations")
+    expect report.json_at("projected.penalties_usd") == penalty
+    expect report.json_at("projected.fees_usd") == json.encode(fees)
+    expect report.json_at("recommendations") == "[]"
+    expect try_every_cycle(scheduler, cycles) == once_ended
+  })
+}
+
+// Returns the replies to an order in each cycle and in an unknown one, and then the list of orders.
+fn try_every_cycle(scheduler: TestClient, cycles: [Cycle]) -> List<Text> {
+  var replies = cycles.map(cycle => order(scheduler, sixteenth, cycle.name, 60_000, 10_000))
+  replies.push(order(scheduler, sixteenth, "unknown", 0))
+  replies.push(scheduler.get("/days/{sixteenth}/orders"))
+  replies.map(reply => "{reply.status()} {reply.body}")
+}

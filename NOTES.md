@@ -8,7 +8,7 @@ SPEC.md and the tickets are silent on this. It says what the service does until 
 1. A revision never changes gas that has already flowed. So a confirmation can't be corrected once its gas flows, or once a later order follows it.
 2. No order is taken, or recommended, for a deadline that has passed.
 3. Each day's closing imbalance is its opening one plus confirmed supply minus burn, in whole dekatherms, and the next day opens with it. Supply is pipeline gas plus withdrawal minus injection, and may be negative. A settled day's confirmed supply is its latest settlement.
-4. A recommended change always lowers the projected cost, whether I make it alone or after those listed before it. Each order's fee goes by its own flow time.
+4. A recommended change always lowers the projected cost, whether I make it alone or after those listed before it. Each order's fee goes by its own flow time, and each settled day by its settlement.
 5. Following all of the recommendations saves as much as the search found.
 6. We never order more than the contract allows, or withdraw gas that isn't in storage.
 7. Only operators enter plans and readings, and only schedulers enter orders, settlements, heat content and contract terms.
@@ -34,8 +34,8 @@ SPEC.md and the tickets are silent on this. It says what the service does until 
 - A confirmation may be anything from what has flowed up to the larger of the order and what stood before. To record a refusal, confirm what stood before. A correction has to be in time by both the server's clock and the database's.
 - A first confirmation may be entered after its gas has begun to flow, since it only records what the pipeline did from that order's first hour. A mistake that's found after that hour has begun is mended by settling the day.
 - An order holds its storage gas, or its room, from when it's placed. What's been confirmed is only freed once a smaller order is confirmed, or the day is settled for less. An adjustment to storage doesn't affect the imbalance.
-- If the server's clock is set back past a day's end, that day is unfinished again. Should that leave too little gas or room for what's been ordered since, recommendations are refused as orders are, until the clock catches up.
-- A settled day stays finished, even if a pending order is imported for it by SQL.
+- If the server's clock is set back past a day's end, that day is unfinished again, unless it's settled. Should that leave too little gas or room for what's been ordered since, recommendations are refused as orders are, until the clock catches up.
+- A settled day stays finished, even if a pending order is imported for it by SQL. That order is `waiting`, with no deadline. While the clock is set back before its end, the day can't be settled again.
 - Lowering a limit changes no standing order, and an order for just what has flowed is never over the limit.
 - A reading is taken only once its hour has ended. Readings, plans, heat content, prices and the opening imbalance can be corrected at any time, and every later balance follows. No day is ever locked.
 - A day's cycles can't change once one of its deadlines has passed. The time zone, the day's start and the first day can't change once there's a plan, a reading, an order or a settlement.

@@ -54,7 +54,7 @@ Energy is in whole dekatherms (Dth), and volume in thousands of standard cubic f
 - **A report's `unadvised`** lists the days whose advice it withholds, earliest first. Each has a `day`, a `reason` and the `next_deadline` that its list of orders offers, which is left out if that offers none. A day may be `waiting` too.
   - The report stops before the first day with an unknown hour, and lists every other day that would be in `days` if all burn were known. The reason is `burn_unknown` if the day has an unknown hour itself, and otherwise `earlier_burn_unknown`.
   - A day in `days` is listed with `stock_over_limit` if it's offered a cycle, but no allowed order would keep its stock. Its costs still count.
-- **A settlement** takes the place of its day's orders in the imbalance, the recommendations and storage, so it's how a mistyped confirmation is mended. It's refused with `day_not_over` until the gas day has ended, then with `awaiting_confirmation` while the day has a pending order, and with `storage_short` or `storage_full` as below. It isn't held to the day's orders or the contract's limits, it may both withdraw and inject, and the day needn't have an order. It can be entered again, and the latest stands. The day's orders and hourly flows read as before.
+- **A settlement** takes the place of its day's orders in the imbalance, the recommendations and storage, so it's how a mistyped confirmation is mended. It's refused with `day_not_over` until the gas day has ended, then with `awaiting_confirmation` while the day has a pending order, and with `storage_short` or `storage_full` as below. It isn't held to the day's orders or the contract's limits, it may both withdraw and inject, and the day needn't have an order. It can be entered again, and the latest stands. The day's orders and hourly flows read as before. Even if the clock is set back, a settled day counts by its settlement and is offered no cycle, and an order for it is refused as it is after the day's end.
 - **An injection** follows the same rules as the other two quantities, and may be more than both together, to store an older surplus. An order or a confirmation that both withdraws and injects more than will have flowed is refused with `both_ways`.
 - **An order's `stock_dth`** is the part of its injection that's meant to build up stock. It's a whole number from 0 to `injection_dth`, is 0 if it's left out, and is always shown as ordered. Confirmations and settlements don't take it. A day's *stock* is its latest order's `stock_dth`, or that order's confirmed injection if it's less. A recommended order injects at least that, and has it as its own `stock_dth`. So a day gets no recommendation if a lowered limit allows no order that keeps its stock. The stock binds only the advice, and its injection's fee is still charged.
 - **`GET /storage`** gives `stored_dth`: the adjustments, plus finished days' injections, minus their withdrawals. A day is *finished* once it has ended and has no pending order, and then counts by its settlement, or else by what's confirmed. Until then it holds the larger of its pending and confirmed withdrawal, and likewise of its injection. `available_dth` is what's stored minus the withdrawals that are held. If there's a `capacity_dth`, `room_dth` is that minus what's stored and the injections that are held. A write that would leave less than 0 available is refused with `storage_short`, and then one that would leave less than 0 room with `storage_full`.
@@ -71,7 +71,8 @@ An error has an `error` in words, and often a `code`, a `field` or a `day`. Send
 
 ## What's checked
 **Proved,** of the rules in src/core:
-- An order is accepted only before its cycle's deadline, for hours that haven't begun, and for no less than will have flowed by then. It asks for no further gas beyond the contract's limits, and doesn't both withdraw and inject from then on. It replaces no order that's past its deadline, even if new terms have moved that. Any such order for the day's next cycle passes these rules.
+- An order is accepted only before its cycle's deadline, for hours that haven't begun, and for no less than will have flowed by then. It asks for no further gas beyond the contract's limits, and doesn't both withdraw and inject from then on. It replaces no order that's past its deadline, even if new terms have moved that. Any such order for the cycle that its day is offered passes these rules.
+- Whatever the time, a settled day is offered no cycle, takes no order, and has its settlement as its supply in the projected cost.
 - A confirmation passes these rules exactly when all of this holds. It's for the day's latest order. Each quantity is at least what flowed before that order, and at most the larger of the order and what stood before. It doesn't both withdraw and inject from then on, or correct gas that has begun to flow.
 - A confirmation leaves the hours before its order takes effect as they were, and spreads the rest evenly. A correction changes no hour that has begun. A day's hours add up to its last confirmation, and none both withdraws and injects.
 - Each closing imbalance is the opening one plus supply minus burn, and is the next day's opening one. A settled day's supply is its settlement.

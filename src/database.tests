@@ -5,8 +5,8 @@ import server/scenarios
 import server/test_db
 import ./main
 import ./scenes {
-  add_storage, enter_capacity, fake_keys, move_to, new_user, order, order_and_confirm, settle,
-  with_injecting_station, with_station,
+  add_storage, enter_capacity, enter_readme_plan, fake_keys, move_to, new_user, order,
+  order_and_confirm, settle, with_injecting_station, with_station,
 }
 
 with scenarios
@@ -114,6 +114,25 @@ test "no write overfills storage, and a withdrawal makes no room until its day i
     expect set_injection(5, 400) == "saved"
     expect send("insert into settlement values ('2040-01-16', 0, 100, 1)").contains(overfilled)
     expect send("insert into settlement values ('2040-01-16', 0, 101, 1)") == "saved"
+  })
+}
+
+test "an order that's imported for a settled day waits, even if the clock is set back before it" {
+  with_injecting_station(0, (operator, scheduler) => {
+    enter_readme_plan(operator, "2040-01-16")
+    order_and_confirm(scheduler, "2040-01-16", "timely", 30_000)
+    move_to("2040-01-17T09:00")
+    expect settle(scheduler, "2040-01-16", 33_600).status() == 200
+    expect send("""
+      insert into gas_order (day, cycle, placed_at, deadline, flows_from, pipeline_dth, storage_dth)
+      select day, cycle, placed_at, deadline, flows_from, 100, 0 from gas_order
+      """)
+      == "saved"
+
+    move_to("2040-01-15T10:00")
+    report = scheduler.get("/recommendations")
+    expect report.json_at("projected.total_usd") == "0.0000"
+    expect report.json_at("waiting") == `[{"day":"2040-01-16","order_id":2}]`
   })
 }
 

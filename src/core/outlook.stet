@@ -12,7 +12,7 @@ pub data Day {
   terms: Terms,
   burn: Dth,
   confirmed: Supply,
-  expected: Supply,  // The pending order if there's one, and otherwise what's confirmed.
+  expected: Supply,  // The settlement, or else the pending order, or else what's confirmed.
   pending_from: Hour,
   stock: Dth = 0,
   chance: Chance?,
@@ -26,6 +26,7 @@ pub fn Day.of(
   now: Moment,
 ) -> Day {
   claim result.stock == current.stock and result.pending_from == current.pending_from
+  claim if current.settlement is some(final) { result.expected == final and result.chance is none }
   claim if result.chance is some(chance) {
     now < chance.deadline <= chance.window.deadline
       and now < result.gas_day.hour_start(chance.window.first_hour)
@@ -55,7 +56,7 @@ pub fn Day.of(
     terms: day_terms,
     burn,
     confirmed: current.confirmed(),
-    expected: current.pending?.ordered else current.confirmed(),
+    expected: current.settlement else current.pending?.ordered else current.confirmed(),
     pending_from: current.pending_from,
     stock: current.stock,
     chance: current.next_chance(day_terms, calendar, now),

@@ -120,8 +120,10 @@ pub fn Pending.standing(
   terms: Terms,
   calendar: Calendar,
   day: GasDay,
+  is_settled: Bool,
   now: Moment,
 ) -> Standing {
+  if is_settled { return :waiting(none) }
   window = cycles.open_window(terms.cycles, calendar, day, now) else return :waiting(none)
   if @replaceable_until(terms, calendar, day) is some(until) and now < until {
     return :replaceable(min(until, window.deadline))
@@ -138,6 +140,7 @@ pub type Schedule {
   pub pending: Pending? = none,
   pub pending_from: Hour = 0,  // That order's first hour, which new terms don't move.
   pub stock: Dth = 0,  // The injection that recommendations have to keep. It binds no order.
+  pub settlement: Supply? = none,
 }
   claim @pipeline.hourly.size == @day.hours and @storage.hourly.size == @day.hours
   claim @injection.hourly.size == @day.hours
@@ -184,6 +187,9 @@ pub fn Schedule.next_chance(self, terms: Terms, calendar: Calendar, now: Moment)
       and cycles.is_ahead_of_its_gas(chance.window, @day)
   }
 
+  claim if @settlement is not none { result is none }
+
+  if @settlement is not none { return none }
   window = try cycles.open_window(terms.cycles, calendar, @day, now)
   var deadline = window.deadline
   if @pending is some(order) {
@@ -214,12 +220,13 @@ pub fn waits_unless_offered(
   now: Moment,
 ) -> Bool {
   require answered.pending is none, answered.day == current.day
+  require answered.settlement == current.settlement
   claim result
 
   order = current.pending else return true
   offered = current.next_chance(terms, calendar, now)
   once_answered = answered.next_chance(terms, calendar, now)
-  match order.standing(terms, calendar, current.day, now) {
+  match order.standing(terms, calendar, current.day, current.settlement is not none, now) {
     :replaceable(until) => offered?.deadline == until
     :waiting(next_deadline) => offered is none and once_answered?.deadline == next_deadline
   }
@@ -271,6 +278,8 @@ pub fn Schedule.check_order(
     }
   }
 
+  claim if @settlement is not none { fails }
+
   // It accepts whatever `next_chance` offers, which is what recommendations choose from.
   claim if @next_chance(terms, calendar, now) is some(open)
       and open.window.cycle == cycle
@@ -278,9 +287,11 @@ pub fn Schedule.check_order(
     succeeds
   }
 
+  // A settled day is over, even if the clock has since been set back.
+  judged_at = if @settlement is none { now } else { max(now, @day.hour_start(@day.hours)) }
   named = terms.cycles.first_where(each => each.name == cycle) else fail Refusal.unknown_cycle
-  if named.has_passed(calendar, @day.date, now) { fail Refusal.deadline_passed }
-  if @awaits_confirmation(terms, calendar, now) { fail Refusal.awaiting_confirmation }
+  if named.has_passed(calendar, @day.date, judged_at) { fail Refusal.deadline_passed }
+  if @awaits_confirmation(terms, calendar, judged_at) { fail Refusal.awaiting_confirmation }
 
   chance = @next_chance(terms, calendar, now) else fail Refusal.cycle_not_open
   if chance.window.cycle != cycle { fail Refusal.cycle_not_open }

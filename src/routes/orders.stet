@@ -16,6 +16,7 @@ import ../core/order_book { Answer, Placed }
 import ../core/schedule { Chance, Refusal, Schedule, Supply }
 import ../core/units { Dth }
 import ./contract
+import ./settlements
 import ./storage
 import ./terms
 
@@ -86,11 +87,18 @@ fn orders_of(edit tx: Tx, days: List<Date>) -> List<Order> {
   tx.all<Order>("select {order_columns} from {access.orders()} where day = any({days}) order by id")
 }
 
-fn replay(day: GasDay, orders: [Order]) -> Schedule { order_book.replay(day, book_of(day, orders)) }
+fn schedules_from(edit tx: Tx, days: [GasDay], orders: [Order]) -> List<Schedule> {
+  settled = settlements.load(edit tx, days.map(day => day.date))
+  days.map(day => {
+    var rebuilt = order_book.replay(day, book_of(day, orders.filter(each => each.day == day.date)))
+    rebuilt.settlement = settled.get(day.date)
+    rebuilt
+  })
+}
 
 pub fn load_schedules(edit tx: Tx, days: [GasDay]) -> List<Schedule> {
   orders = orders_of(edit tx, days.map(day => day.date))
-  days.map(day => replay(day, orders.filter(order => order.day == day.date)))
+  schedules_from(edit tx, days, orders)
 }
 
 pub fn refuse_if_pending(edit tx: Tx, day: Date) {
@@ -170,7 +178,7 @@ data DayOrders is Json {
 fn list_orders(_: SignedIn<Text>, edit tx: Tx, day: GasDate) -> DayOrders {
   station = contract.load(edit tx)
   orders = orders_of(edit tx, [day])
-  current = replay(station.day(day), orders)
+  current = schedules_from(edit tx, [station.day(day)], orders)[0]
   chance = current.next_chance(terms.load(edit tx, day), station.calendar(), Clock.now())
   DayOrders {
     starts_at: current.day.starts_at,

@@ -25,6 +25,7 @@ data Unanswered is Row {
   cycle: Text,
   deadline: Moment,
   ordered: Supply,
+  is_settled: Bool,
   terms_from: Date?,  // Days that share their terms load them once.
 }
 
@@ -33,6 +34,8 @@ pub fn load(edit tx: Tx, now: Moment) -> Waits {
   (calendar, today) = (station.calendar(), station.current_day(now))
   orders = tx.all<Unanswered>("""
     select id, day, cycle, deadline, pipeline_dth, storage_dth, injection_dth,
+      exists (select 1 from {access.settlements()} where settlement.day = gas_order.day)
+        as is_settled,
       (select max(from_day) from {access.terms()} where from_day <= gas_order.day) as terms_from
     from {access.orders()} where status = 'pending' order by day
     """)
@@ -44,7 +47,7 @@ pub fn load(edit tx: Tx, now: Moment) -> Waits {
     day_terms = terms.load(edit tx, alike[0].day)
     for order in alike {
       pending = Pending { cycle: order.cycle, deadline: order.deadline, ordered: order.ordered }
-      match pending.standing(day_terms, calendar, calendar.day(order.day), now) {
+      match pending.standing(day_terms, calendar, calendar.day(order.day), order.is_settled, now) {
         :replaceable(until) => waits.deadlines.push(until)
         :waiting(next_deadline) => {
           waits.days.push(order.listed_with(next_deadline))

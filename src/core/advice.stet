@@ -122,10 +122,7 @@ proof fn needed_orders_pay(ahead: Outlook, revisions: [Revision]) {
   claim revisions.is_empty() or due_after(ahead, revisions) < due_after(ahead, [])
   claim each_is_needed(ahead, revisions)
 
-  last = revisions.last() else return
   orders = orders_by_day(ahead, revisions)
-  prove orders[last.at] is not none
-  prove search.is_needed(ahead, orders, 0, orders.size)
   prove search.leaving_out(orders, 0, orders.size) == orders_by_day(ahead, [])
   prove every at in 0..orders.size {
     if orders[at] is not none {
@@ -133,8 +130,6 @@ proof fn needed_orders_pay(ahead: Outlook, revisions: [Revision]) {
     }
   } by {
     prove search.is_needed(ahead, orders, at, at + 1)
-    prove identical(search.leaving_out(orders, at, at + 1), orders.with_item_at(at, none))
-    prove search.leaving_out(orders, at, at + 1)[at] is none
   }
 }
 

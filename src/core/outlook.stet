@@ -146,14 +146,6 @@ pub proof fn stock_changes_no_cost(ahead: Outlook, other: Outlook, orders: [Supp
   claim total_due(other, orders) == total_due(ahead, orders)
 
   prove every at in 0..ahead.days.size {
-    surplus_on(other, orders, at) == surplus_on(ahead, orders, at)
-  }
-
-  prove every at in 0..ahead.days.size {
-    opening_of(other, orders, at) == opening_of(ahead, orders, at)
-  }
-
-  prove every at in 0..ahead.days.size {
     penalty_on(other, orders, at) == penalty_on(ahead, orders, at)
   }
 

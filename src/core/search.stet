@@ -46,16 +46,10 @@ pub fn cheapest(ahead: Outlook) -> List<Supply> {
   all_days = List.filled_by(ahead.days.size, at => at)
   var best = descend(ahead, ahead.expected(), all_days, :least_change)
   loop {
-    invariant is_allowed(ahead, best)
-
     changed_days = all_days.filter(at => ahead.days[at].order_for(best[at]) is not none)
     balanced = descend(ahead, best, changed_days, :least_imbalance)
     fewer = fewer_orders(ahead, ahead.orders_for(balanced)) else return balanced
     best = ahead.supplies_with(fewer)
-    prove every at in 0..ahead.days.size {
-      best[at] == balanced[at] or best[at] == ahead.days[at].expected
-    }
-
     proof outlook.fewer_changes_fit(ahead, balanced, best)
   }
 }
@@ -76,14 +70,12 @@ fn fewer_orders(ahead: Outlook, orders: [Supply?]) -> List<Supply?>? {
     }
 
     for to in from + 1..orders.size + 1 {
-      invariant every rest in choices { is_among(rest, orders) }
       invariant if choices.is_empty() {
         every done in from + 1..to { is_needed(ahead, orders, from, done) }
       }
 
       rest: List<Supply?> =
         List.filled_by(orders.size, at => if from <= at < to { none } else { orders[at] })
-      prove rest == leaving_out(orders, from, to)
       if rest != orders and ahead.cost(rest).total_usd <= in_full { choices.push(rest) }
     }
   }

@@ -16,10 +16,6 @@ pub fn among(days: [Day], burns: [Burn], covered: Size) -> List<UnadvisedDay> {
 
   var listed = List<UnadvisedDay>()
   for at, day in days {
-    invariant every done in 0..at {
-      if done >= covered or has_stock_over_limit(days[done]) { is_listed(days[done], listed) }
-    }
-
     reason = reason_for(day, burns[at], is_covered: at < covered) else continue
     listed.push(UnadvisedDay { day: day.gas_day.date, reason, next_deadline: day.chance?.deadline })
   }

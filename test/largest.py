@@ -22,7 +22,7 @@ def call(token, method, path, body=None):
     request = urllib.request.Request(
         os.environ["URL"] + path,
         method=method,
-        data=None if body is None else json.dumps(body).encode(),
+        data=None if body is None else json.dumps(body, default=float).encode(),
         headers={"Authorization": f"Bearer {token}", "Content-Type": "application/json"},
     )
     try:
@@ -180,6 +180,21 @@ def check_stock(scheduler, rng):
         assert latest["injection_dth"] >= latest["stock_dth"] == stock
 
 
+def check_unadvised_days(scheduler):
+    """Lowers every coming day's limit below its stock, and takes away the seventh's plan."""
+    days = [f"{TODAY + datetime.timedelta(days=n)}" for n in range(9)]
+    for day in days:
+        terms = call(scheduler, "GET", f"/terms/{day}")
+        call(scheduler, "PUT", f"/terms/{day}", {**terms, "max_injection_dth": 0})
+    run_sql(f"delete from plan where day = '{days[6]}'")
+    reasons = ["stock_over_limit"] * 6 + ["burn_unknown"] + ["earlier_burn_unknown"] * 2
+    deadlines = [call(scheduler, "GET", f"/days/{day}/orders")["next"]["deadline"] for day in days]
+    assert timed(scheduler, "GET", "/recommendations")["unadvised"] == [
+        {"day": day, "reason": reason, "next_deadline": deadline}
+        for day, reason, deadline in zip(days, reasons, deadlines)
+    ]
+
+
 def check_waiting_days(scheduler):
     """Leaves an order pending on each day of the century, in a cycle that the terms don't have."""
     run_sql("""
@@ -241,6 +256,7 @@ def check():
     check_settlements(scheduler)
     check_injections(scheduler, rng)
     check_stock(scheduler, rng)
+    check_unadvised_days(scheduler)
     check_waiting_days(scheduler)
     check_accounts()
 

@@ -52,7 +52,7 @@ Energy is in whole dekatherms (Dth), and volume in thousands of standard cubic f
 - **`GET /imbalance?from=DAY&days=7`** gives each day's opening imbalance, confirmed supply, burn, closing imbalance and penalty, and whether it's `settled`, from today by default. An hour's burn comes from its reading, or else from the plan. An hour with neither adds none, and is counted in its day's `unknown_hours`, or in `earlier_unknown_hours` if it's before the first day shown. Unless those are 0, the later balances may be too high.
 - **`GET /recommendations`** gives each change's `orders`, ready to post, and the penalties and fees `without_change` and `with_change`. `with_earlier_changes` is the cost if those listed before it are made too. Every order is needed: leaving one out, and posting the rest as given, costs more than posting them all. `waiting` lists every day whose pending order can no longer be replaced, past days too, earliest first. Such a day gets no recommendation until its `order_id` is confirmed. `next_deadline` is the deadline that it would then be offered, and is left out if no cycle remains.
 - **A report's `unadvised`** lists the days whose advice it withholds, earliest first. Each has a `day`, a `reason` and the `next_deadline` that its list of orders offers, which is left out if that offers none. A day may be `waiting` too.
-  - The report stops before the first day with an unknown hour, and lists every other day that would be in `days` if all burn were known. The reason is `burn_unknown` if the day has an unknown hour itself, and otherwise `earlier_burn_unknown`.
+  - The report stops before the first day with an unknown hour, and lists each day that would be in `days` if all burn were known, but isn't. The reason is `burn_unknown` if the day has an unknown hour itself, and otherwise `earlier_burn_unknown`.
   - A day in `days` is listed with `stock_over_limit` if it's offered a cycle, but no allowed order would keep its stock. Its costs still count.
 - **A settlement** takes the place of its day's orders in the imbalance, the recommendations and storage, so it's how a mistyped confirmation is mended. It's refused with `day_not_over` until the gas day has ended, then with `awaiting_confirmation` while the day has a pending order, and with `storage_short` or `storage_full` as below. It isn't held to the day's orders or the contract's limits, it may both withdraw and inject, and the day needn't have an order. It can be entered again, and the latest stands. The day's orders and hourly flows read as before. Even if the clock is set back, a settled day counts by its settlement and is offered no cycle, and an order for it is refused as it is after the day's end.
 - **An injection** follows the same rules as the other two quantities, and may be more than both together, to store an older surplus. An order or a confirmation that both withdraws and injects more than will have flowed is refused with `both_ways`.
@@ -105,9 +105,10 @@ The database does accept new order rows for hours that have begun, so that histo
 - Loading and saving the right rows, writing the replies, and turning local times into gas days, deadlines and the hour from which an order flows. Drawn histories of orders, cuts, corrections, settlements, capacities and readings run against a plain model, with and without injections and stock, across both changes of the clocks. After each step the hourly flows, the imbalance and storage have to agree, and only a late first confirmation may have changed an hour that has begun.
 - That a report's costs, and the penalties in `/imbalance`, are worked out from each day's own terms, burn and supply.
 - That a day with a deadline to come is offered its next cycle, and has its pending order counted. That recommendations cover a day for at least the 24 hours before its deadline, if its burn and the earlier days' is known.
+- That a pending order is recommended again if that avoids its fee. That leaving out needless orders gives up no saving, and that the rest still aim for balance.
 - That a recommended order is taken right up to the deadline that's shown, and that all of a report's orders are taken in turn.
 - That a recommended order has its day's stock as its `stock_dth`. That stock changes nothing in the imbalance, storage, or the quantities that the cost is projected from, and stops no later order or cut.
-- When a day may be settled, that its latest settlement is the one that's used, and that recommendations start from it.
+- When a day may be settled, that its latest settlement is the one that's used, and that recommendations start from it. Which refusal a settled day's order gets once the clock is set back.
 - That a report finds every pending order, however far off its day, and lists those that wait, including all that are for days that have ended.
 - Which days a report would cover if all burn were known, the reasons and order of those that it lists as `unadvised`, and that it lists no others.
 - That a statement counts every unknown hour behind its balances.

@@ -1,28 +1,17 @@
 # Notes
 
-## Open questions
-SPEC.md and the tickets are silent on this. It says what the service does until the owner decides.
-- **Should an unplanned day's near deadline stretch the report to the planned days before it?** It doesn't. Say that only the ninth day is unplanned, and its deadline is within 24 hours, but the eighth's isn't. The report then has seven days. It lists the eighth as `earlier_burn_unknown`, which is the ticket's reason for any day that's planned itself, though the unknown hour is a later one.
-
 ## Rules that must always hold
-1. A revision never changes gas that has already flowed. So a confirmation can't be corrected once its gas flows, or once a later order follows it.
+1. A revision never changes gas that has already flowed. So a confirmation can't be corrected once its gas flows, or once a later order follows it, and a settlement changes no order and no hour's flow.
 2. No order is taken, or recommended, for a deadline that has passed.
-3. Each day's closing imbalance is its opening one plus confirmed supply minus burn, in whole dekatherms, and the next day opens with it. Supply is pipeline gas plus withdrawal minus injection, and may be negative. A settled day's confirmed supply is its latest settlement.
-4. A recommended change always lowers the projected cost, whether I make it alone or after those listed before it. Each order's fee goes by its own flow time, and each settled day by its settlement.
-5. Following all of the recommendations saves as much as the search found.
-6. We never order more than the contract allows, or withdraw gas that isn't in storage.
-7. Only operators enter plans and readings, and only schedulers enter orders, settlements, heat content and contract terms.
-8. A report never passes over a day that's waiting for a confirmation without listing it.
-9. A settlement never changes an order or an hour's flow, and never overdraws or overfills storage.
-10. Only an admin can list the accounts, and the list shows nothing of any token.
-11. Storage is never overdrawn or overfilled, whichever pending orders the pipeline confirms, cuts or refuses.
-12. No gas is lost or counted twice: what a finished day's injection takes from the imbalance is just what it adds to storage.
-13. No hour both withdraws and injects.
-14. All the recommended orders are accepted if I post them in time and nothing else has changed.
-15. No recommendation cuts into a day's stock. That's its latest order's `stock_dth`, or that order's confirmed injection if it's less.
-16. For the same three quantities, `stock_dth` changes nothing in the imbalance, storage or the projected cost.
-17. A report never withholds a day's advice, for unknown burn or for stock, without listing that day.
-18. No recommended order can be left out of the report's whole list at no cost.
+3. No order asks for more than the contract allows, and no hour both withdraws and injects.
+4. Each day's closing imbalance is its opening one plus confirmed supply minus burn, in whole dekatherms, and the next day opens with it. Supply is pipeline gas plus withdrawal minus injection, and may be negative. A settled day's confirmed supply is its latest settlement.
+5. No gas is lost or counted twice: what a finished day's injection takes from the imbalance is just what it adds to storage.
+6. Storage is never overdrawn or overfilled, by an order, a settlement or any other write, whichever pending orders the pipeline confirms, cuts or refuses.
+7. A recommended change always lowers the projected cost, whether it's made alone or after those listed before it. Each order's fee goes by its own flow time, and each settled day by its settlement.
+8. A report's orders, taken together, save as much as the search found, and none can be left out at no cost. They're all accepted if they're posted in time and nothing else has changed.
+9. No recommendation cuts into a day's stock. For the same three quantities, `stock_dth` changes nothing in the imbalance, storage or the projected cost.
+10. A report lists every day that it passes over, whether that's to wait for a confirmation, for unknown burn or for stock.
+11. Only operators enter plans and readings, and only schedulers enter orders, settlements, heat content and contract terms. Only an admin can list the accounts, and the list shows nothing of any token.
 
 ## Other rules
 - One database holds one station, with one meter and one pipeline contract.

@@ -52,7 +52,7 @@ Energy is in whole dekatherms (Dth), and volume in thousands of standard cubic f
 - **`GET /imbalance?from=DAY&days=7`** gives each day's opening imbalance, confirmed supply, burn, closing imbalance and penalty, and whether it's `settled`, from today by default. An hour's burn comes from its reading, or else from the plan. An hour with neither adds none, and is counted in its day's `unknown_hours`, or in `earlier_unknown_hours` if it's before the first day shown. Unless those are 0, the later balances may be too high.
 - **`GET /recommendations`** gives each change's `orders`, ready to post, and the penalties and fees `without_change` and `with_change`. `with_earlier_changes` is the cost if those listed before it are made too. Every order is needed: leaving one out, and posting the rest as given, costs more than posting them all. `waiting` lists every day whose pending order can no longer be replaced, past days too, earliest first. Such a day gets no recommendation until its `order_id` is confirmed. `next_deadline` is the deadline that it would then be offered, and is left out if no cycle remains.
 - **A report's `unadvised`** lists the days whose advice it withholds, earliest first. Each has a `day`, a `reason` and the `next_deadline` that its list of orders offers, which is left out if that offers none. A day may be `waiting` too.
-  - The report stops before the first day with an unknown hour, and lists each day that would be in `days` if all burn were known, but isn't. The reason is `burn_unknown` if the day has an unknown hour itself, and otherwise `earlier_burn_unknown`.
+  - The report stops before the first day with an unknown hour, and lists each day that would be in `days` if all burn were known, but isn't. The reason is `burn_unknown` if the day has an unknown hour itself, and otherwise `earlier_burn_unknown`. An unplanned day's deadline doesn't stretch `days`, so that reason can also mean that a later day's burn is unknown.
   - A day in `days` is listed with `stock_over_limit` if it's offered a cycle, but no allowed order would keep its stock. Its costs still count.
 - **A settlement** takes the place of its day's orders in the imbalance, the recommendations and storage, so it's how a mistyped confirmation is mended. It's refused with `day_not_over` until the gas day has ended, then with `awaiting_confirmation` while the day has a pending order, and with `storage_short` or `storage_full` as below. It isn't held to the day's orders or the contract's limits, it may both withdraw and inject, and the day needn't have an order. It can be entered again, and the latest stands. The day's orders and hourly flows read as before. Even if the clock is set back, a settled day counts by its settlement and is offered no cycle, and an order for it is refused as it is after the day's end.
 - **An injection** follows the same rules as the other two quantities, and may be more than both together, to store an older surplus. An order or a confirmation that both withdraws and injects more than will have flowed is refused with `both_ways`.

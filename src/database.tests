@@ -5,8 +5,8 @@ import server/scenarios
 import server/test_db
 import ./main
 import ./scenes {
-  add_storage, enter_capacity, enter_readme_plan, fake_keys, move_to, new_user, order,
-  order_and_confirm, settle, with_injecting_station, with_station,
+  add_storage, enter_capacity, enter_plan, fake_keys, move_to, new_user, order, order_and_confirm,
+  settle, with_injecting_station, with_station,
 }
 
 with scenarios
@@ -119,7 +119,7 @@ test "no write overfills storage, and a withdrawal makes no room until its day i
 
 test "an order that's imported for a settled day waits, even if the clock is set back before it" {
   with_injecting_station(0, (operator, scheduler) => {
-    enter_readme_plan(operator, "2040-01-16")
+    enter_plan(operator, "2040-01-16")
     order_and_confirm(scheduler, "2040-01-16", "timely", 30_000)
     move_to("2040-01-17T09:00")
     expect settle(scheduler, "2040-01-16", 33_600).status() == 200

@@ -9,8 +9,8 @@ import ./core/samples { injecting_terms, usual_terms }
 import ./core/units { Usd }
 import ./model { Gas, Model, ModelCycle, total }
 import ./scenes {
-  add_storage, confirm, contract_json, enter_capacity, enter_heat_content, enter_reading, fake_keys,
-  new_user, order, set_clock, settle, with_server,
+  add_storage, confirm, enter_capacity, enter_heat_content, enter_reading, fake_keys, new_user,
+  order, put_contract, set_clock, settle, with_server,
 }
 
 with scenarios
@@ -137,8 +137,7 @@ fn History.may_inject(self) -> Bool { @model.limits[2] > 0 }
 fn History.set_up(edit self) {
   set_clock(@model.now)
   first_day = @model.days[0].date
-  contract = contract_json(opening_imbalance).replace("2027-02-28", first_day)
-  expect @scheduler.put("/contract", contract).status() == 200
+  expect put_contract(@scheduler, first_day, opening_imbalance).status() == 200
   terms = if @may_inject() { injecting_terms() } else { usual_terms() }
   expect @scheduler.put("/terms/{first_day}", json.encode(terms)).status() == 204
   enter_heat_content(@scheduler, first_day, 1_030)

@@ -5,8 +5,8 @@ import server/request_search
 import server/scenarios { anonymous }
 import ./core/samples { terms_json }
 import ./scenes {
-  add_storage, admin, contract_json, enter_capacity, enter_heat_content, enter_plan, enter_reading,
-  fake_keys, new_user, order, order_and_confirm, settle, with_server, with_station,
+  add_storage, admin, enter_capacity, enter_heat_content, enter_plan, enter_reading, fake_keys,
+  new_user, order, order_and_confirm, put_contract, put_plan, settle, with_server, with_station,
 }
 
 with scenarios
@@ -15,7 +15,7 @@ with Keys, keys.KeyChecks = fake_keys()
 test "only the role that enters a thing can write it" {
   with_station((operator, scheduler) => {
     for (client, status) in [(copy scheduler, 403), (admin(), 403), (anonymous(), 401)] {
-      expect enter_plan(client, "2027-02-28", 1).status() == status
+      expect put_plan(client, "2027-02-28", 1).status() == status
       expect enter_reading(client, "2027-02-28", 1, 1).status() == status
     }
 
@@ -47,13 +47,13 @@ test "a stranger reads nothing" {
 
 fn set_up_station(name: Str) -> Customer {
   (operator, scheduler) = (new_user(name, "operator"), new_user(name, "scheduler"))
-  _ = scheduler.put("/contract", contract_json(0).replace("02-28", "02-27"))
+  _ = put_contract(scheduler, first_day: "2027-02-27")
   _ = scheduler.put("/terms/2027-02-27", terms_json)
   enter_heat_content(scheduler, "2027-02-28", 1_030)
   _ = add_storage(scheduler, 2)
   _ = enter_capacity(scheduler, 1_000_000)
   for day in ["2027-02-27", "2027-02-28", "2027-03-01", "2027-03-02"] {
-    _ = enter_plan(operator, day, 100)
+    enter_plan(operator, day, 100, btu_per_kwh: 10_000)
   }
 
   _ = enter_reading(operator, "2027-02-28", 1, 900)

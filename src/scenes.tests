@@ -30,21 +30,27 @@ pub fn new_user(name: Str, role: Str) -> TestClient {
   with_token(name, admin().post("/accounts/{id}/token", "").text_at("token"))
 }
 
-// Gas days begin at 15:00 UTC, so a scene starts 18 hours into the first, which is 2027-02-28.
-pub fn contract_json(opening_imbalance: Int) -> Text {
-  json.object()
-    .put("time_zone", "America/Chicago")
-    .put("day_starts_at", "09:00")
-    .put("first_day", "2027-02-28")
+// With these defaults, gas days begin at 15:00 UTC, so a scene starts 18 hours into the first.
+pub fn put_contract(
+  scheduler: TestClient,
+  first_day: Str = "2027-02-28",
+  opening_imbalance: Int = 0,
+  time_zone: Str = "America/Chicago",
+  day_starts_at: Str = "09:00",
+) -> Reply {
+  body = json.object()
+    .put("time_zone", time_zone)
+    .put("day_starts_at", day_starts_at)
+    .put("first_day", first_day)
     .put("opening_imbalance_dth", opening_imbalance)
-    .finish()
+  scheduler.put("/contract", body.finish())
 }
 
 // Runs the scene with an operator and a scheduler, once the contract and its terms are entered.
 pub fn with_station(scene: fn(TestClient, TestClient)) {
   with_server(() => {
     (operator, scheduler) = (new_user("olga", "operator"), new_user("sam", "scheduler"))
-    expect scheduler.put("/contract", contract_json(0)).status() == 200
+    expect put_contract(scheduler).status() == 200
     expect scheduler.put("/terms/2027-02-28", terms_json).status() == 204
     scene(operator, scheduler)
   })
@@ -55,8 +61,7 @@ pub fn with_readme_station(scene: fn(TestClient, TestClient)) {
   with_server(() => {
     move_to("2040-01-15T09:00")
     (operator, scheduler) = (new_user("Olga", "operator"), new_user("Sam", "scheduler"))
-    contract = contract_json(0).replace("2027-02-28", "2040-01-16")
-    expect scheduler.put("/contract", contract).status() == 200
+    expect put_contract(scheduler, first_day: "2040-01-16").status() == 200
     expect scheduler.put("/terms/2040-01-16", terms_json).status() == 204
     scene(operator, scheduler)
   })
@@ -65,23 +70,35 @@ pub fn with_readme_station(scene: fn(TestClient, TestClient)) {
 // The same, with terms that allow injections.
 pub fn with_injecting_station(opening_imbalance: Int, scene: fn(TestClient, TestClient)) {
   with_readme_station((operator, scheduler) => {
-    contract = contract_json(opening_imbalance).replace("2027-02-28", "2040-01-16")
-    expect scheduler.put("/contract", contract).status() == 200
+    expect put_contract(scheduler, first_day: "2040-01-16", opening_imbalance).status() == 200
     expect scheduler.put("/terms/2040-01-16", json.encode(injecting_terms())).status() == 204
     scene(operator, scheduler)
   })
 }
 
-// README.md's plan, which burns 33,600 Dth at 200 MWh an hour.
-pub fn enter_readme_plan(operator: TestClient, day: Str, mwh: Int = 200) {
-  body = json.object().put("btu_per_kwh", 7_000).put("hourly_mwh", List.filled(24, mwh))
-  expect operator.put("/days/{day}/plan", body.finish()).status() == 200
+// The heat rate is README.md's, unless a test wants rounder figures. At 10,000, a MWh burns 10 Dth.
+const readme_btu_per_kwh = 7_000
+
+// Plans the same generation for each hour.
+pub fn put_plan(
+  operator: TestClient,
+  day: Str,
+  mwh: Int,
+  btu_per_kwh: Int = readme_btu_per_kwh,
+  hours: Size = 24,
+) -> Reply {
+  body = json.object().put("btu_per_kwh", btu_per_kwh).put("hourly_mwh", List.filled(hours, mwh))
+  operator.put("/days/{day}/plan", body.finish())
 }
 
-// At this heat rate, each MWh burns 10 Dth.
-pub fn enter_plan(operator: TestClient, day: Str, mwh: Int, hours: Size = 24) -> Reply {
-  body = json.object().put("btu_per_kwh", 10_000).put("hourly_mwh", List.filled(hours, mwh))
-  operator.put("/days/{day}/plan", body.finish())
+// The same, for a plan that has to be taken. By default it's README.md's, which burns 33,600 Dth.
+pub fn enter_plan(
+  operator: TestClient,
+  day: Str,
+  mwh: Int = 200,
+  btu_per_kwh: Int = readme_btu_per_kwh,
+) {
+  expect put_plan(operator, day, mwh, btu_per_kwh).status() == 200
 }
 
 pub fn enter_reading(operator: TestClient, day: Str, hour: Int, mcf: Int) -> Reply {
@@ -161,7 +178,7 @@ pub fn enter_capacity(scheduler: TestClient, dth: Int) -> Reply {
 // That many days from 2040-01-16 are planned and have their gas, and then the unit trips.
 pub fn run_and_trip(operator: TestClient, scheduler: TestClient, days: Int) {
   for day in 16..16 + days {
-    enter_readme_plan(operator, "2040-01-{day}")
+    enter_plan(operator, "2040-01-{day}")
     order_and_confirm(scheduler, "2040-01-{day}", "timely", 33_600)
   }
 
@@ -172,7 +189,7 @@ pub fn run_and_trip(operator: TestClient, scheduler: TestClient, days: Int) {
 pub fn trip(operator: TestClient) {
   move_to("2040-01-16T16:00")
   hourly = List.filled(6, 200) + List.filled(18, 0)
-  plan = json.object().put("btu_per_kwh", 7_000).put("hourly_mwh", hourly)
+  plan = json.object().put("btu_per_kwh", readme_btu_per_kwh).put("hourly_mwh", hourly)
   expect operator.put("/days/2040-01-16/plan", plan.finish()).int_at("burn_dth") == 8_400
 }
 

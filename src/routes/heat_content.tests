@@ -1,6 +1,6 @@
 import keys
 import server/scenarios
-import ../scenes { new_user, admin, fake_keys, with_server }
+import ../scenes { admin, fake_keys, new_user, with_server }
 
 with scenarios
 with Keys, keys.KeyChecks = fake_keys()

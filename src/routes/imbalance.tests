@@ -2,8 +2,8 @@ import keys
 import server/scenarios { Reply }
 import ../core/samples { terms_json }
 import ../scenes {
-  add_storage, confirm, contract_json, enter_heat_content, enter_plan, enter_reading, fake_keys,
-  move_to, order, order_and_confirm, new_user, with_server, with_station,
+  add_storage, confirm, enter_heat_content, enter_plan, enter_reading, fake_keys, move_to, new_user,
+  order, order_and_confirm, put_contract, with_server, with_station,
 }
 
 with scenarios
@@ -15,9 +15,9 @@ fn column(reply: Reply, name: Str) -> List<Int> {
 
 test "the imbalance counts each day's last confirmation, and no pending order" {
   with_station((operator, scheduler) => {
-    _ = scheduler.put("/contract", contract_json(500))
+    _ = put_contract(scheduler, opening_imbalance: 500)
     _ = add_storage(scheduler, 1_000)
-    for day in ["2027-03-02", "2027-03-03"] { _ = enter_plan(operator, day, 100) }
+    for day in ["2027-03-02", "2027-03-03"] { enter_plan(operator, day, 100, btu_per_kwh: 10_000) }
     order_and_confirm(scheduler, "2027-03-02", "timely", 30_000)
     _ = confirm(scheduler, order(scheduler, "2027-03-02", "timely", 25_000, 1_000), 22_000, 700)
     _ = order(scheduler, "2027-03-02", "timely", 50_000)
@@ -72,8 +72,8 @@ test "a day's volume is rounded once, and a correction reaches every later day" 
 
 test "an absurd imbalance is reported with its day" {
   with_station((operator, scheduler) => {
-    _ = scheduler.put("/contract", contract_json(-1_000_000_000))
-    _ = enter_plan(operator, "2027-03-02", 1)
+    _ = put_contract(scheduler, opening_imbalance: -1_000_000_000)
+    enter_plan(operator, "2027-03-02", 1, btu_per_kwh: 10_000)
     refused = operator.get("/imbalance")
     expect refused.text_at("code") == "imbalance_too_large"
       and refused.text_at("day") == "2027-03-02"
@@ -82,7 +82,7 @@ test "an absurd imbalance is reported with its day" {
 
 test "each day's penalty follows that day's terms" {
   with_station((operator, scheduler) => {
-    _ = enter_plan(operator, "2027-03-02", 100)
+    enter_plan(operator, "2027-03-02", 100, btu_per_kwh: 10_000)
     order_and_confirm(scheduler, "2027-03-02", "timely", 21_000)
     _ = scheduler.put("/terms/2027-03-04", terms_json.replace("2000", "2900"))
 
@@ -96,14 +96,14 @@ test "each day's penalty follows that day's terms" {
 test "a day with no terms isn't shown as free of penalties" {
   with_server(() => {
     scheduler = new_user("sam", "scheduler")
-    _ = scheduler.put("/contract", contract_json(0))
+    _ = put_contract(scheduler)
     expect scheduler.get("/imbalance").text_at("code") == "no_terms"
   })
 }
 
 test "a statement warns of unknown hours that are behind its opening imbalance" {
   with_station((operator, _) => {
-    for day in ["2027-02-28", "2027-03-02"] { _ = enter_plan(operator, day, 100) }
+    for day in ["2027-02-28", "2027-03-02"] { enter_plan(operator, day, 100, btu_per_kwh: 10_000) }
     shown = operator.get("/imbalance?from=2027-03-02&days=1")
     expect column(shown, "opening_dth") == [-24_000] and column(shown, "unknown_hours") == [0]
     expect shown.int_at("earlier_unknown_hours") == 24
@@ -128,7 +128,7 @@ test "any statement counts every hour whose burn its balances leave out" (
     enter_heat_content(scheduler, "2027-02-28", 1_000)
     dates = ["2027-02-28", "2027-03-01", "2027-03-02", "2027-03-03", "2027-03-04"]
     for at, day in entered {
-      if day.has_plan { expect enter_plan(operator, dates[at], 100).status() == 200 }
+      if day.has_plan { enter_plan(operator, dates[at], 100, btu_per_kwh: 10_000) }
       for hour in 1..=day.readings {
         expect enter_reading(operator, dates[at], hour, 900).status() == 200
       }

@@ -6,10 +6,9 @@ import ../core/samples { clock_time, injecting_terms, moment, terms_json, usual_
 import ../core/schedule { Supply }
 import ../core/terms as contract_terms { Terms }
 import ../scenes {
-  add_storage, confirm, enter_heat_content, enter_plan, enter_reading, fake_keys, move_to, order,
-  order_and_confirm, with_station, contract_json, new_user, set_clock, with_server,
-  enter_readme_plan, enter_capacity, is_refused, run_and_trip, with_injecting_station,
-  with_readme_station, trip, settle,
+  add_storage, confirm, enter_capacity, enter_heat_content, enter_plan, enter_reading, fake_keys,
+  is_refused, move_to, new_user, order, order_and_confirm, put_contract, put_plan, run_and_trip,
+  set_clock, settle, trip, with_injecting_station, with_readme_station, with_server, with_station,
 }
 
 with scenarios
@@ -21,7 +20,7 @@ const tuesday: Str = "2027-03-02"
 fn with_planned_run(scene: fn(TestClient, TestClient)) {
   with_station((operator, scheduler) => {
     for (day, mwh) in [("2027-02-28", 0), ("2027-03-01", 0), (tuesday, 100)] {
-      expect enter_plan(operator, day, mwh).status() == 200
+      enter_plan(operator, day, mwh, btu_per_kwh: 10_000)
     }
 
     scene(operator, scheduler)
@@ -54,7 +53,7 @@ test "a recommended order can be placed as it is, and then costs what was shown"
 test "a short day and a long one are both mended by one report" {
   with_planned_run((operator, scheduler) => {
     for (day, dth) in [(tuesday, 23_600), ("2027-03-03", 43_600), ("2027-03-04", 33_600)] {
-      expect enter_plan(operator, day, 140).int_at("burn_dth") == 33_600
+      expect put_plan(operator, day, 200).int_at("burn_dth") == 33_600
       order_and_confirm(scheduler, day, "timely", dth)
     }
 
@@ -100,7 +99,7 @@ test "a high reading is covered from storage first, and a cut is made up in the 
 
 test "yesterday's unanswered order is counted, and the shortfall that it leaves is made up" {
   with_planned_run((operator, scheduler) => {
-    _ = enter_plan(operator, "2027-03-03", 100)
+    enter_plan(operator, "2027-03-03", 100, btu_per_kwh: 10_000)
     _ = order(scheduler, tuesday, "timely", 21_500)
     order_and_confirm(scheduler, "2027-03-03", "timely", 24_000)
     move_to("2027-03-03T09:00")
@@ -112,7 +111,7 @@ test "yesterday's unanswered order is counted, and the shortfall that it leaves 
 test "a day with no plan is never taken for a day with no burn" {
   with_planned_run((operator, scheduler) => {
     for day in [tuesday, "2027-03-03"] { order_and_confirm(scheduler, day, "timely", 24_000) }
-    _ = enter_plan(operator, "2027-03-04", 100)
+    enter_plan(operator, "2027-03-04", 100, btu_per_kwh: 10_000)
     report = scheduler.get("/recommendations")
     expect report.int_at("days.size") == 3 and report.int_at("recommendations.size") == 0
 
@@ -126,9 +125,9 @@ test "a cycle that closes a week ahead gets its recommendation in time" {
   with_station((operator, scheduler) => {
     weekly = terms_json.replace(`"day": -1, "at": "13:00"`, `"day": -7, "at": "13:00"`)
     expect scheduler.put("/terms/2027-03-08", weekly).status() == 204
-    _ = enter_plan(operator, "2027-02-28", 0)
-    for day in 1..=7 { _ = enter_plan(operator, "2027-03-0{day}", 0) }
-    _ = enter_plan(operator, "2027-03-08", 100)
+    enter_plan(operator, "2027-02-28", 0)
+    for day in 1..=7 { enter_plan(operator, "2027-03-0{day}", 0) }
+    enter_plan(operator, "2027-03-08", 100, btu_per_kwh: 10_000)
 
     // The day only joins the usual seven when its deadline is near.
     move_to("2027-02-28T12:59")
@@ -149,11 +148,9 @@ type NoticeMinutes = Int where 1 <= it < 24 * 60
 fn with_one_deadline(day_start: ClockHour, deadline: CycleTime, scene: fn(TestClient)) {
   with_server(() => {
     (operator, scheduler) = (new_user("olga", "operator"), new_user("sam", "scheduler"))
-    contract = contract_json(0)
-      .replace("America/Chicago", "UTC")
-      .replace("09:00", "{day_start.zero_pad(2)}:00")
-      .replace("02-28", "03-10")
-    expect scheduler.put("/contract", contract).status() == 200
+    starts_at = "{day_start.zero_pad(2)}:00"
+    entered = put_contract(scheduler, "2027-03-10", time_zone: "UTC", day_starts_at: starts_at)
+    expect entered.status() == 200
     only = Terms {
       ..usual_terms(),
       cycles: [Cycle { name: "only", deadline, flows_from: deadline }],
@@ -161,7 +158,7 @@ fn with_one_deadline(day_start: ClockHour, deadline: CycleTime, scene: fn(TestCl
 
     expect scheduler.put("/terms/2027-03-10", json.encode(only)).status() == 204
     for day in 10..=20 {
-      expect enter_plan(operator, "2027-03-{day}", if day == 20 { 100 } else { 0 }).status() == 200
+      enter_plan(operator, "2027-03-{day}", if day == 20 { 100 } else { 0 }, btu_per_kwh: 10_000)
     }
 
     scene(scheduler)
@@ -330,7 +327,7 @@ test "an injection takes no more than the room that's left" {
 test "an older surplus is stored over two days, which share the room" {
   with_injecting_station(30_000, (operator, scheduler) => {
     _ = enter_capacity(scheduler, 15_000)
-    for day in 16..=22 { enter_readme_plan(operator, "2040-01-{day}", 0) }
+    for day in 16..=22 { enter_plan(operator, "2040-01-{day}", 0) }
     report = scheduler.get("/recommendations")
     expect report.json_at("projected.total_usd") == "196000.0000"
     expect report.json_at("recommendations.0.saving_usd") == "49000.0000"
@@ -364,7 +361,7 @@ const sixteenth: Str = "2040-01-16"
 fn with_room_for_stock(scene: fn(TestClient, TestClient)) {
   with_injecting_station(0, (operator, scheduler) => {
     expect enter_capacity(scheduler, 50_000).status() == 200
-    enter_readme_plan(operator, sixteenth)
+    enter_plan(operator, sixteenth)
     scene(operator, scheduler)
   })
 }
@@ -428,7 +425,7 @@ test "a higher burn is met from the pipeline, and not from the stock" {
     // A withdrawal would be cheaper in id1, but the hours that inject the stock can't make one.
     _ = add_storage(scheduler, each(0, 10_000))
     order_and_confirm_stock(scheduler)
-    enter_readme_plan(operator, sixteenth, 250)
+    enter_plan(operator, sixteenth, 250)
     report = scheduler.get("/recommendations")
     expect report.json_at("projected.total_usd") == "32300.0000"
     expect only_order(report) == "timely [47000, 0, 5000] with stock 5000"
@@ -448,7 +445,7 @@ test "the stock is what the pipeline left of it" {
     expect confirm(scheduler, order_stock(scheduler), 35_600, 0, 2_000).int_at("stock_dth") == 5_000
     expect_no_advice(scheduler, projected_usd: 200)
 
-    enter_readme_plan(operator, sixteenth, 250)
+    enter_plan(operator, sixteenth, 250)
     report = scheduler.get("/recommendations")
     expect only_order(report) == "timely [44000, 0, 2000] with stock 2000"
     expect report.json_at("recommendations.0.saving_usd") == "31800.0000"
@@ -486,7 +483,7 @@ test "once its stock will have flowed, a day may turn to withdrawing" {
     (stock, gas) = each((1_045, "[38600, 2445, 1045]"), (1_046, "[41046, 0, 1046]"))
     _ = add_storage(scheduler, 10_000)
     order_and_confirm_stock(scheduler, stock)
-    enter_readme_plan(operator, sixteenth, 250)
+    enter_plan(operator, sixteenth, 250)
     move_to("2040-01-16T09:00")
     report = scheduler.get("/recommendations")
     expect only_order(report) == "id1 {gas} with stock {stock}"
@@ -521,9 +518,9 @@ test "a day whose stock is over a lowered limit is left as it is, and costs the 
 
 test "a day whose order is past its deadline is listed as waiting, until that's confirmed" {
   with_readme_station((operator, scheduler) => {
-    enter_readme_plan(operator, "2040-01-16")
+    enter_plan(operator, "2040-01-16")
     placed = order(scheduler, "2040-01-16", "timely", 33_600)
-    enter_readme_plan(operator, "2040-01-16", 250)
+    enter_plan(operator, "2040-01-16", 250)
 
     move_to("2040-01-15T12:59")
     in_time = scheduler.get("/recommendations")
@@ -549,7 +546,7 @@ test "a day whose order is past its deadline is listed as waiting, until that's 
 test "waiting days are listed earliest first, and a past one has no deadline" {
   with_readme_station((operator, scheduler) => {
     for day in ["2040-01-17", "2040-01-16"] {
-      enter_readme_plan(operator, day)
+      enter_plan(operator, day)
       expect order(scheduler, day, "timely", 33_600).status() == 201
     }
 
@@ -594,7 +591,7 @@ test "a report lists just the orders that can't be replaced, with the deadlines 
 ) {
   set_time_limit(5m)
   with_planned_run((operator, scheduler) => {
-    for day in ["2027-03-03", "2027-03-04"] { _ = enter_plan(operator, day, 100) }
+    for day in ["2027-03-03", "2027-03-04"] { enter_plan(operator, day, 100, btu_per_kwh: 10_000) }
 
     // The last has no plan, and is far beyond the outlook.
     days = [tuesday, "2027-03-03", "2027-06-01"]
@@ -667,16 +664,16 @@ fn flow_from(scheduler: TestClient, hour: Int) {
 
 test "a pending order that flows from the first hour has no fee, though its cycle is moved later" {
   with_readme_station((operator, scheduler) => {
-    enter_readme_plan(operator, sixteenth)
+    enter_plan(operator, sixteenth)
     expect order(scheduler, sixteenth, "timely", 33_600).status() == 201
     flow_from(scheduler, 10)
     expect_no_advice(scheduler, projected_usd: 0)
 
-    enter_readme_plan(operator, sixteenth, 220)
+    enter_plan(operator, sixteenth, 220)
     expect_no_advice(scheduler, projected_usd: 7_104)
     expect scheduler.get("/recommendations").json_at("projected.fees_usd") == "0.0000"
 
-    enter_readme_plan(operator, sixteenth, 250)
+    enter_plan(operator, sixteenth, 250)
     report = scheduler.get("/recommendations")
     expect report.json_at("projected.total_usd") == "31800.0000"
     expect only_order(report) == "timely [40000, 0, 0] with stock 0"
@@ -688,7 +685,7 @@ test "a pending order that flows from the first hour has no fee, though its cycl
 test "a pending order that flows late is placed again, once its cycle flows from the first hour" {
   with_readme_station((operator, scheduler) => {
     flow_from(scheduler, 10)
-    enter_readme_plan(operator, sixteenth)
+    enter_plan(operator, sixteenth)
     expect order(scheduler, sixteenth, "timely", 33_600).status() == 201
     flow_from(scheduler, 9)
 
@@ -723,7 +720,7 @@ test "wherever new terms move the flow, each order's fee goes by the hour that i
 ) {
   set_time_limit(5m)
   with_readme_station((operator, scheduler) => {
-    enter_readme_plan(operator, sixteenth, planned else pending_for)
+    enter_plan(operator, sixteenth, planned else pending_for)
     if confirmed_for is some(mwh) { order_and_confirm(scheduler, sixteenth, "timely", 168 * mwh) }
     flow_from(scheduler, old_hour)
     expect order(scheduler, sixteenth, "timely", 168 * pending_for).status() == 201
@@ -762,7 +759,7 @@ fn unplanned(days: [Int]) -> List<Withheld> {
 
 test "an unplanned day is listed as unadvised, and so are the days that it hides" {
   with_readme_station((operator, scheduler) => {
-    for day in [sixteenth, "2040-01-18"] { enter_readme_plan(operator, day) }
+    for day in [sixteenth, "2040-01-18"] { enter_plan(operator, day) }
     order_and_confirm(scheduler, sixteenth, "timely", 33_600)
     move_to("2040-01-17T08:00")
     expect_no_advice(scheduler, projected_usd: 0)
@@ -774,13 +771,13 @@ test "an unplanned day is listed as unadvised, and so are the days that it hides
         withheld(18, "earlier_burn_unknown", "17T13:00"),
       ] + unplanned([19, 20, 21, 22])
 
-    enter_readme_plan(operator, "2040-01-17", 0)
+    enter_plan(operator, "2040-01-17", 0)
     report = scheduler.get("/recommendations")
     expect report.json_at("recommendations.0.saving_usd") == "158640.0000"
     expect unadvised_in(report) == unplanned([19, 20, 21, 22])
     expect follow_all(scheduler, report) == ["2040-01-18 timely [33600, 0, 0]"]
 
-    for day in 19..=22 { enter_readme_plan(operator, "2040-01-{day}") }
+    for day in 19..=22 { enter_plan(operator, "2040-01-{day}") }
     expect scheduler.get("/recommendations").json_at("unadvised") == "[]"
   })
 }
@@ -794,7 +791,7 @@ test "whichever days are unplanned, a report lists just those that it would othe
     var rng = random.new(seed)
     dates = List.filled_by(12, at => "2040-01-{16 + at}")
     planned = dates.filter(day => day <= "2040-01-17" or rng.below(5) > 0)
-    for day in planned { enter_readme_plan(operator, day) }
+    for day in planned { enter_plan(operator, day) }
 
     // A weekly deadline stretches the report, and a pending order may leave its day no cycle.
     weekly = terms_json.replace(`"day": -1, "at": "13:00"`, `"day": -7, "at": "13:00"`)
@@ -803,7 +800,7 @@ test "whichever days are unplanned, a report lists just those that it would othe
     set_clock(moment("2040-01-15T09:30:00-06:00") + 1h * rng.below(72))
     report = scheduler.get("/recommendations")
 
-    for day in dates { enter_readme_plan(operator, day) }
+    for day in dates { enter_plan(operator, day) }
     in_full = scheduler.get("/recommendations")
     expect in_full.json_at("unadvised") == "[]"
     expect in_full.json_at("waiting") == report.json_at("waiting")
@@ -820,7 +817,7 @@ fn days_in(report: Reply) -> List<Text> { json.decode<List<Text>>(report.json_at
 
 test "an unplanned day that's waiting is in both lists, and is offered no deadline" {
   with_readme_station((operator, scheduler) => {
-    enter_readme_plan(operator, sixteenth)
+    enter_plan(operator, sixteenth)
     expect order(scheduler, "2040-01-17", "timely", 33_600).status() == 201
     move_to("2040-01-16T13:00")
     report = scheduler.get("/recommendations")
@@ -831,9 +828,8 @@ test "an unplanned day that's waiting is in both lists, and is offered no deadli
 
 test "no date after the last gas day is listed" {
   with_readme_station((operator, scheduler) => {
-    expect scheduler.put("/contract", contract_json(0).replace("2027-02-28", "2099-12-30")).status()
-      == 200
-    enter_readme_plan(operator, "2099-12-30")
+    expect put_contract(scheduler, first_day: "2099-12-30").status() == 200
+    enter_plan(operator, "2099-12-30")
     expect unadvised_in(scheduler.get("/recommendations")).map(each => each.day) == ["2099-12-31"]
   })
 }
@@ -841,7 +837,7 @@ test "no date after the last gas day is listed" {
 // Nothing is recommended or pending here, so only the unplanned day can make the report stale.
 test "an unadvised day isn't given a deadline that passes while the database is slow" {
   with_readme_station((operator, scheduler) => {
-    enter_readme_plan(operator, sixteenth, 0)
+    enter_plan(operator, sixteenth, 0)
     set_clock(moment("2040-01-16T12:59:59-06:00"))
     set_peer("sql", :slow(100ms))
     expect unadvised_in(scheduler.get("/recommendations"))[0]
@@ -851,7 +847,7 @@ test "an unadvised day isn't given a deadline that passes while the database is 
 
 test "a day whose stock is over a lowered limit is listed as unadvised" {
   with_injecting_station(0, (operator, scheduler) => {
-    enter_readme_plan(operator, sixteenth, 250)
+    enter_plan(operator, sixteenth, 250)
     order_and_confirm_stock(scheduler)
     limit_injections(scheduler, 4_999)
     expect_no_advice(scheduler, projected_usd: 32_300)
@@ -907,7 +903,7 @@ test "a day is listed for its stock just when it's offered a cycle, and no order
 // The 16th and the 17th are planned, but only the 16th has an order.
 fn with_one_day_ordered(dth: Int, scene: fn(TestClient, Reply)) {
   with_readme_station((operator, scheduler) => {
-    for day in [sixteenth, "2040-01-17"] { enter_readme_plan(operator, day) }
+    for day in [sixteenth, "2040-01-17"] { enter_plan(operator, day) }
     order_and_confirm(scheduler, sixteenth, "timely", dth)
     scene(scheduler, scheduler.get("/recommendations"))
   })
@@ -936,7 +932,7 @@ test "an order beyond its tolerances is revised too" {
 test "a settled day counts by its settlement, and takes no order, once the clock is set back" {
   with_readme_station((operator, scheduler) => {
     for (day, dth) in [(sixteenth, 30_000), ("2040-01-17", 33_600)] {
-      enter_readme_plan(operator, day)
+      enter_plan(operator, day)
       order_and_confirm(scheduler, day, "timely", dth)
     }
 
@@ -962,7 +958,7 @@ test "however far back the clock is set, a settled day costs and answers as it d
     day_terms = Terms { ..injecting_terms(), cycles }
     expect scheduler.put("/terms/{sixteenth}", json.encode(day_terms)).status() == 204
     _ = add_storage(scheduler, 10_000)
-    enter_readme_plan(operator, sixteenth)
+    enter_plan(operator, sixteenth)
     if rng.below(3) > 0 {
       order_and_confirm(scheduler, sixteenth, "timely", rng.below(60_000), rng.below(10_000))
     }

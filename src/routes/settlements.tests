@@ -3,8 +3,8 @@ import keys
 import tasks
 import server/scenarios { TestClient }
 import ../scenes {
-  add_storage, confirm, contract_json, enter_readme_plan, fake_keys, is_refused, move_to, order,
-  order_and_confirm, settle, with_readme_station,
+  add_storage, confirm, enter_plan, fake_keys, is_refused, move_to, order, order_and_confirm,
+  put_contract, settle, with_readme_station,
 }
 
 with scenarios
@@ -22,7 +22,7 @@ fn available(client: TestClient) -> Int { client.get("/storage").int_at("availab
 
 test "a settlement mends the books after a mistyped confirmation, and the latest stands" {
   with_readme_station((operator, scheduler) => {
-    for day in [monday, tuesday] { enter_readme_plan(operator, day) }
+    for day in [monday, tuesday] { enter_plan(operator, day) }
     mistyped = order(scheduler, monday, "timely", 33_600)
     expect confirm(scheduler, mistyped, 3_360).status() == 200
     order_and_confirm(scheduler, tuesday, "timely", 33_600)
@@ -59,7 +59,7 @@ test "a settlement mends the books after a mistyped confirmation, and the latest
 test "a day is settled only once it's over, and then only once its order is answered" {
   with_readme_station((operator, scheduler) => {
     for day in [tuesday, monday] {
-      enter_readme_plan(operator, day)
+      enter_plan(operator, day)
       expect order(scheduler, day, "timely", 33_600).status() == 201
     }
 
@@ -94,8 +94,7 @@ test "a day with no order can be settled beyond the contract's limit, which fixe
     expect settle(scheduler, monday, 70_000).status() == 200
     expect on_both_days(operator, "closing_dth") == ["70000", "70000"]
 
-    moved = contract_json(0).replace("2027-02-28", tuesday)
-    expect is_refused(scheduler.put("/contract", moved), "calendar_fixed")
+    expect is_refused(put_contract(scheduler, first_day: tuesday), "calendar_fixed")
   })
 }
 
@@ -136,7 +135,7 @@ test "when a settlement races a move of the first day past it, only one is taken
     statuses = simulate(only: [], () => {
       tasks.map_index(2, i => {
         if i == 0 { return settle(scheduler, monday, 1_000).status() }
-        scheduler.put("/contract", contract_json(0).replace("2027-02-28", tuesday)).status()
+        put_contract(scheduler, first_day: tuesday).status()
       })
     })
 

@@ -3,9 +3,8 @@ import keys
 import tasks
 import server/scenarios { TestClient }
 import ../scenes {
-  add_storage, confirm, enter_capacity, enter_readme_plan, run_and_trip, settle, fake_keys,
-  is_refused, move_to, new_user, order, order_and_confirm, with_injecting_station, with_server,
-  with_station,
+  add_storage, confirm, enter_capacity, enter_plan, fake_keys, is_refused, move_to, new_user, order,
+  order_and_confirm, run_and_trip, settle, with_injecting_station, with_server, with_station,
 }
 
 with scenarios
@@ -106,7 +105,7 @@ test "a day may withdraw and later inject, and its injection is available once i
 
 test "a clock that's set back past an injection's day gets a refusal, until it catches up" {
   with_injecting_station(0, (operator, scheduler) => {
-    for day in [monday, tuesday] { enter_readme_plan(operator, day, 0) }
+    for day in [monday, tuesday] { enter_plan(operator, day, 0) }
     order_and_confirm(scheduler, monday, "timely", 100, 0, 100)
     move_to("2040-01-17T09:00")
     expect order(scheduler, tuesday, "id1", 0, 100).status() == 201
@@ -176,7 +175,7 @@ test "an injection holds room, is stored once its day is finished, and can then 
 test "an older surplus is stored, but not while its day has a pending order" {
   with_injecting_station(5_000, (operator, scheduler) => {
     _ = enter_capacity(scheduler, 3_000)
-    enter_readme_plan(operator, monday, 0)
+    enter_plan(operator, monday, 0)
     order_and_confirm(scheduler, monday, "timely", 0, 0, 2_400)
     expect on_monday(operator, "closing_dth") == "2600"
 

@@ -9,8 +9,8 @@ import ./core/samples { injecting_terms, usual_terms }
 import ./core/units { Usd }
 import ./model { Gas, Model, ModelCycle, total }
 import ./scenes {
-  add_storage, confirm, enter_capacity, enter_heat_content, enter_reading, fake_keys, new_user,
-  order, put_contract, set_clock, settle, with_server,
+  add_storage, confirm, enter_capacity, enter_heat_content, enter_reading, enter_terms, fake_keys,
+  new_user, order, put_contract, set_clock, settle, with_server,
 }
 
 with scenarios
@@ -139,7 +139,7 @@ fn History.set_up(edit self) {
   first_day = @model.days[0].date
   expect put_contract(@scheduler, first_day, opening_imbalance).status() == 200
   terms = if @may_inject() { injecting_terms() } else { usual_terms() }
-  expect @scheduler.put("/terms/{first_day}", json.encode(terms)).status() == 204
+  enter_terms(@scheduler, first_day, json.encode(terms))
   enter_heat_content(@scheduler, first_day, 1_030)
   for day in @model.days {
     hourly = List.filled_by(day.hours.size, model.planned_mwh)

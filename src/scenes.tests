@@ -11,6 +11,12 @@ import ./main
 
 const admin_token: Str = "the admin's token for tests"
 
+// The days that most tests use. `with_station` is in March 2027, and README.md's in January 2040.
+pub const mar_1: Str = "2027-03-01"
+pub const mar_2: Str = "2027-03-02"
+pub const jan_16: Str = "2040-01-16"
+pub const jan_17: Str = "2040-01-17"
+
 // The test database accepts any client, so its password is empty.
 pub fn fake_keys() -> FakeKeys {
   FakeKeys.with_keys([("DATABASE_URL", "".bytes), ("ADMIN_TOKEN", admin_token.bytes)])
@@ -46,12 +52,16 @@ pub fn put_contract(
   scheduler.put("/contract", body.finish())
 }
 
+pub fn enter_terms(scheduler: TestClient, day: Str, body: Str) {
+  expect scheduler.put("/terms/{day}", body).status() == 204
+}
+
 // Runs the scene with an operator and a scheduler, once the contract and its terms are entered.
 pub fn with_station(scene: fn(TestClient, TestClient)) {
   with_server(() => {
     (operator, scheduler) = (new_user("olga", "operator"), new_user("sam", "scheduler"))
     expect put_contract(scheduler).status() == 200
-    expect scheduler.put("/terms/2027-02-28", terms_json).status() == 204
+    enter_terms(scheduler, "2027-02-28", terms_json)
     scene(operator, scheduler)
   })
 }
@@ -61,8 +71,8 @@ pub fn with_readme_station(scene: fn(TestClient, TestClient)) {
   with_server(() => {
     move_to("2040-01-15T09:00")
     (operator, scheduler) = (new_user("Olga", "operator"), new_user("Sam", "scheduler"))
-    expect put_contract(scheduler, first_day: "2040-01-16").status() == 200
-    expect scheduler.put("/terms/2040-01-16", terms_json).status() == 204
+    expect put_contract(scheduler, first_day: jan_16).status() == 200
+    enter_terms(scheduler, jan_16, terms_json)
     scene(operator, scheduler)
   })
 }
@@ -70,8 +80,8 @@ pub fn with_readme_station(scene: fn(TestClient, TestClient)) {
 // The same, with terms that allow injections.
 pub fn with_injecting_station(opening_imbalance: Int, scene: fn(TestClient, TestClient)) {
   with_readme_station((operator, scheduler) => {
-    expect put_contract(scheduler, first_day: "2040-01-16", opening_imbalance).status() == 200
-    expect scheduler.put("/terms/2040-01-16", json.encode(injecting_terms())).status() == 204
+    expect put_contract(scheduler, first_day: jan_16, opening_imbalance).status() == 200
+    enter_terms(scheduler, jan_16, json.encode(injecting_terms()))
     scene(operator, scheduler)
   })
 }
@@ -170,6 +180,8 @@ pub fn is_refused(reply: Reply, code: Str) -> Bool {
 pub fn add_storage(scheduler: TestClient, dth: Int) -> Reply {
   scheduler.post("/storage/adjustments", json.object().put("dth", dth).finish())
 }
+
+pub fn available(client: TestClient) -> Int { client.get("/storage").int_at("available_dth") }
 
 pub fn enter_capacity(scheduler: TestClient, dth: Int) -> Reply {
   scheduler.put("/storage/capacity", json.object().put("dth", dth).finish())

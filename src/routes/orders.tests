@@ -3,26 +3,24 @@ import tasks
 import server/scenarios { Reply, kill, start }
 import ../core/samples { terms_json }
 import ../scenes {
-  add_storage, confirm, fake_keys, is_refused, move_to, order, order_and_confirm,
-  with_injecting_station, with_station,
+  add_storage, confirm, enter_terms, fake_keys, is_refused, jan_16, mar_1, mar_2, move_to, order,
+  order_and_confirm, with_injecting_station, with_station,
 }
 
 with scenarios
 with Keys, keys.KeyChecks = fake_keys()
 
-const monday: Str = "2027-03-01"
-
 test "an order flows once it's confirmed, and outlasts a restart" {
   with_station((operator, scheduler) => {
-    placed = order(scheduler, monday, "id1", 38_000)
+    placed = order(scheduler, mar_1, "id1", 38_000)
     expect placed.text_at("flows_from") == "2027-03-01T20:00:00.000Z"
-    expect operator.get("/days/{monday}/orders").int_at("confirmed.pipeline_dth") == 0
+    expect operator.get("/days/{mar_1}/orders").int_at("confirmed.pipeline_dth") == 0
     expect confirm(scheduler, placed, 38_001).text_at("code") == "over_limit"
     expect confirm(scheduler, placed, 19_000).text_at("status") == "confirmed"
 
     kill()
     start([])
-    shown = operator.get("/days/{monday}/orders")
+    shown = operator.get("/days/{mar_1}/orders")
     expect shown.int_at("hourly_pipeline_dth.4") == 0
     expect shown.int_at("hourly_pipeline_dth.5") == 1_000
   })
@@ -30,42 +28,42 @@ test "an order flows once it's confirmed, and outlasts a restart" {
 
 test "a revision can't use a passed deadline, or take back gas that has flowed" {
   with_station((_, scheduler) => {
-    order_and_confirm(scheduler, monday, "id1", 19_000)
+    order_and_confirm(scheduler, mar_1, "id1", 19_000)
     move_to("2027-03-01T14:30")
-    expect order(scheduler, monday, "id2", 19_000).text_at("code") == "deadline_passed"
-    expect scheduler.get("/days/{monday}/orders").int_at("next.least.pipeline_dth") == 8_000
-    expect order(scheduler, monday, "id3", 7_999).text_at("code") == "already_flowed"
-    expect order(scheduler, monday, "id3", 60_001).text_at("code") == "over_limit"
+    expect order(scheduler, mar_1, "id2", 19_000).text_at("code") == "deadline_passed"
+    expect scheduler.get("/days/{mar_1}/orders").int_at("next.least.pipeline_dth") == 8_000
+    expect order(scheduler, mar_1, "id3", 7_999).text_at("code") == "already_flowed"
+    expect order(scheduler, mar_1, "id3", 60_001).text_at("code") == "over_limit"
 
-    placed = order(scheduler, monday, "id3", 8_000)
+    placed = order(scheduler, mar_1, "id3", 8_000)
     expect confirm(scheduler, placed, 7_999).text_at("code") == "already_flowed"
     expect confirm(scheduler, placed, 8_000).status() == 200
-    expect scheduler.get("/days/{monday}/orders").json_at("hourly_pipeline_dth")
+    expect scheduler.get("/days/{mar_1}/orders").json_at("hourly_pipeline_dth")
       == json.encode(List.filled(5, 0) + List.filled(8, 1_000) + List.filled(11, 0))
   })
 }
 
 test "a new order replaces a pending one, until the deadline" {
   with_station((_, scheduler) => {
-    first = order(scheduler, monday, "id1", 1_000)
-    second = order(scheduler, monday, "id1", 2_000)
+    first = order(scheduler, mar_1, "id1", 1_000)
+    second = order(scheduler, mar_1, "id1", 2_000)
     expect confirm(scheduler, first, 1_000).text_at("code") == "superseded"
 
     move_to("2027-03-01T10:00")
-    expect order(scheduler, monday, "id2", 3_000).text_at("code") == "awaiting_confirmation"
+    expect order(scheduler, mar_1, "id2", 3_000).text_at("code") == "awaiting_confirmation"
     expect confirm(scheduler, second, 0).status() == 200
-    expect order(scheduler, monday, "id2", 3_000).status() == 201
+    expect order(scheduler, mar_1, "id2", 3_000).status() == 201
   })
 }
 
 test "an order isn't replaced once new terms have closed its cycle" {
   with_station((_, scheduler) => {
-    placed = order(scheduler, "2027-03-02", "timely", 24_000)
-    expect scheduler.put("/terms/2027-03-02", terms_json.replace("13:00", "11:30")).status() == 204
+    placed = order(scheduler, mar_2, "timely", 24_000)
+    enter_terms(scheduler, mar_2, terms_json.replace("13:00", "11:30"))
 
     move_to("2027-03-01T11:30")
-    expect order(scheduler, "2027-03-02", "timely", 0).text_at("code") == "deadline_passed"
-    refused = order(scheduler, "2027-03-02", "evening", 0)
+    expect order(scheduler, mar_2, "timely", 0).text_at("code") == "deadline_passed"
+    refused = order(scheduler, mar_2, "evening", 0)
     expect refused.status() == 409 and refused.text_at("code") == "awaiting_confirmation"
     expect confirm(scheduler, placed, 24_000).status() == 200
   })
@@ -73,7 +71,7 @@ test "an order isn't replaced once new terms have closed its cycle" {
 
 test "a confirmation can be corrected until its gas flows" {
   with_station((_, scheduler) => {
-    placed = order(scheduler, monday, "id1", 19_000)
+    placed = order(scheduler, mar_1, "id1", 19_000)
     expect confirm(scheduler, placed, 1_900).status() == 200
     expect confirm(scheduler, placed, 19_000).status() == 200
 
@@ -85,19 +83,19 @@ test "a confirmation can be corrected until its gas flows" {
 
 test "a late confirmation takes effect from the order's first hour" {
   with_station((_, scheduler) => {
-    placed = order(scheduler, monday, "id1", 19_000)
+    placed = order(scheduler, mar_1, "id1", 19_000)
     move_to("2027-03-03T12:00")
     expect confirm(scheduler, placed, 19_000).status() == 200
-    expect scheduler.get("/days/{monday}/orders").json_at("hourly_pipeline_dth")
+    expect scheduler.get("/days/{mar_1}/orders").json_at("hourly_pipeline_dth")
       == json.encode(List.filled(5, 0) + List.filled(19, 1_000))
   })
 }
 
 test "of several orders that are placed at once, the last stands" {
   with_station((_, scheduler) => {
-    statuses = tasks.map_index(3, i => order(scheduler, monday, "id1", 1_000 + i).status())
+    statuses = tasks.map_index(3, i => order(scheduler, mar_1, "id1", 1_000 + i).status())
     expect statuses == [201, 201, 201]
-    shown = scheduler.get("/days/{monday}/orders")
+    shown = scheduler.get("/days/{mar_1}/orders")
     expect [0, 1, 2].map(i => shown.text_at("orders.{i}.status"))
       == ["replaced", "replaced", "pending"]
   })
@@ -105,7 +103,7 @@ test "of several orders that are placed at once, the last stands" {
 
 test "when a correction races an order that relies on the old confirmation, only one is taken" {
   with_station((_, scheduler) => {
-    placed = order(scheduler, monday, "id1", 19_000)
+    placed = order(scheduler, mar_1, "id1", 19_000)
     expect confirm(scheduler, placed, 1_900).status() == 200
     move_to("2027-03-01T10:00")
 
@@ -113,11 +111,11 @@ test "when a correction races an order that relies on the old confirmation, only
     statuses = simulate(only: [], () => {
       tasks.map_index(2, i => {
         if i == 0 { return confirm(scheduler, placed, 19_000).status() }
-        order(scheduler, monday, "id2", 400).status()
+        order(scheduler, mar_1, "id2", 400).status()
       })
     })
 
-    standing = scheduler.get("/days/{monday}/orders").int_at("confirmed.pipeline_dth")
+    standing = scheduler.get("/days/{mar_1}/orders").int_at("confirmed.pipeline_dth")
     expect statuses == if standing == 19_000 { [200, 409] } else { [409, 201] }
   })
 }
@@ -125,18 +123,18 @@ test "when a correction races an order that relies on the old confirmation, only
 test "a retry learns that its order was taken, even after the deadline" {
   with_station((_, scheduler) => {
     retrying = scheduler.with_header("idempotency-key", "k")
-    _ = simulate(only: [:lost_reply], () => order(retrying, monday, "id1", 1_000))
-    expect order(retrying, monday, "id1", 1_000).status() == 201
+    _ = simulate(only: [:lost_reply], () => order(retrying, mar_1, "id1", 1_000))
+    expect order(retrying, mar_1, "id1", 1_000).status() == 201
 
     move_to("2027-03-01T10:00")
-    expect order(retrying, monday, "id1", 1_000).status() == 201
-    expect scheduler.get("/days/{monday}/orders").int_at("orders.size") == 1
+    expect order(retrying, mar_1, "id1", 1_000).status() == 201
+    expect scheduler.get("/days/{mar_1}/orders").int_at("orders.size") == 1
   })
 }
 
 test "an injection is shown beside the other quantities, and is corrected as they are" {
   with_injecting_station(0, (_, scheduler) => {
-    placed = order(scheduler, "2040-01-16", "timely", 1_000, 0, 2_400)
+    placed = order(scheduler, jan_16, "timely", 1_000, 0, 2_400)
     expect placed.int_at("injection_dth") == 2_400 and not placed.contains("confirmed_")
     pending = scheduler.get("/days/2040-01-16/orders")
     expect pending.json_at("orders.0") == placed.body
@@ -155,10 +153,10 @@ test "an injection is shown beside the other quantities, and is corrected as the
 
 test "going both ways is refused after a limit, and before an overdraft" {
   with_injecting_station(0, (_, scheduler) => {
-    expect is_refused(order(scheduler, "2040-01-16", "timely", 0, 1, 10_001), "over_limit")
-    expect is_refused(order(scheduler, "2040-01-16", "timely", 0, 1, 1), "both_ways")
+    expect is_refused(order(scheduler, jan_16, "timely", 0, 1, 10_001), "over_limit")
+    expect is_refused(order(scheduler, jan_16, "timely", 0, 1, 1), "both_ways")
     for dth in [-1, 10_000_001] {
-      expect order(scheduler, "2040-01-16", "timely", 0, 0, dth).status() == 400
+      expect order(scheduler, jan_16, "timely", 0, 0, dth).status() == 400
     }
   })
 }
@@ -166,18 +164,18 @@ test "going both ways is refused after a limit, and before an overdraft" {
 test "the pipeline can turn down a change from withdrawing to injecting" {
   with_injecting_station(0, (_, scheduler) => {
     _ = add_storage(scheduler, 2_400)
-    order_and_confirm(scheduler, "2040-01-16", "timely", 0, 2_400)
+    order_and_confirm(scheduler, jan_16, "timely", 0, 2_400)
     move_to("2040-01-16T16:00")
-    turned = order(scheduler, "2040-01-16", "id3", 0, 1_300, 1_100)
+    turned = order(scheduler, jan_16, "id3", 0, 1_300, 1_100)
     expect confirm(scheduler, turned, 0, 2_400).status() == 200
   })
 }
 
 test "an order shows its stock as ordered, even once it's replaced or cut" {
   with_injecting_station(0, (_, scheduler) => {
-    expect order(scheduler, "2040-01-16", "timely", 38_600, 0, 5_000).int_at("stock_dth") == 0
-    _ = order(scheduler, "2040-01-16", "timely", 38_600, 0, 5_000, stock: 3_000)
-    placed = order(scheduler, "2040-01-16", "timely", 38_600, 0, 5_000, stock: 5_000)
+    expect order(scheduler, jan_16, "timely", 38_600, 0, 5_000).int_at("stock_dth") == 0
+    _ = order(scheduler, jan_16, "timely", 38_600, 0, 5_000, stock: 3_000)
+    placed = order(scheduler, jan_16, "timely", 38_600, 0, 5_000, stock: 5_000)
     expect placed.int_at("stock_dth") == 5_000
     expect confirm(scheduler, placed, 35_600, 0, 2_000).int_at("stock_dth") == 5_000
 
@@ -200,7 +198,7 @@ test "stock is a whole number from 0 to the order's injection" {
 
     // That comes before whether the cycle is open.
     for cycle in ["timely", "id1"] {
-      expect has_bad_stock(order(scheduler, "2040-01-16", cycle, 38_600, stock: 1))
+      expect has_bad_stock(order(scheduler, jan_16, cycle, 38_600, stock: 1))
     }
 
     expect scheduler.get("/days/2040-01-16/orders").int_at("orders.size") == 0
@@ -209,7 +207,7 @@ test "stock is a whole number from 0 to the order's injection" {
 
 test "confirmations and settlements take no stock" {
   with_injecting_station(0, (_, scheduler) => {
-    expect order(scheduler, "2040-01-16", "timely", 0, 0, 100, stock: 100).int_at("id") == 1
+    expect order(scheduler, jan_16, "timely", 0, 0, 100, stock: 100).int_at("id") == 1
     move_to("2040-01-18T09:00")
     body = `{"pipeline_dth":0,"storage_dth":0,"injection_dth":100,"stock_dth":100}`
     for path in ["/orders/1/confirmation", "/days/2040-01-17/settlement"] {

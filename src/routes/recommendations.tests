@@ -6,20 +6,19 @@ import ../core/samples { clock_time, injecting_terms, moment, terms_json, usual_
 import ../core/schedule { Supply }
 import ../core/terms as contract_terms { Terms }
 import ../scenes {
-  add_storage, confirm, enter_capacity, enter_heat_content, enter_plan, enter_reading, fake_keys,
-  is_refused, move_to, new_user, order, order_and_confirm, put_contract, put_plan, run_and_trip,
-  set_clock, settle, trip, with_injecting_station, with_readme_station, with_server, with_station,
+  add_storage, confirm, enter_capacity, enter_heat_content, enter_plan, enter_reading, enter_terms,
+  fake_keys, is_refused, jan_16, jan_17, mar_1, mar_2, move_to, new_user, order, order_and_confirm,
+  put_contract, put_plan, run_and_trip, set_clock, settle, trip, with_injecting_station,
+  with_readme_station, with_server, with_station,
 }
 
 with scenarios
 with Keys, keys.KeyChecks = fake_keys()
 
-const tuesday: Str = "2027-03-02"
-
-// The station is idle until Tuesday, when it plans to burn 24,000 Dth.
+// The station is idle until March 2, when it plans to burn 24,000 Dth.
 fn with_planned_run(scene: fn(TestClient, TestClient)) {
   with_station((operator, scheduler) => {
-    for (day, mwh) in [("2027-02-28", 0), ("2027-03-01", 0), (tuesday, 100)] {
+    for (day, mwh) in [("2027-02-28", 0), (mar_1, 0), (mar_2, 100)] {
       enter_plan(operator, day, mwh, btu_per_kwh: 10_000)
     }
 
@@ -52,7 +51,7 @@ test "a recommended order can be placed as it is, and then costs what was shown"
 
 test "a short day and a long one are both mended by one report" {
   with_planned_run((operator, scheduler) => {
-    for (day, dth) in [(tuesday, 23_600), ("2027-03-03", 43_600), ("2027-03-04", 33_600)] {
+    for (day, dth) in [(mar_2, 23_600), ("2027-03-03", 43_600), ("2027-03-04", 33_600)] {
       expect put_plan(operator, day, 200).int_at("burn_dth") == 33_600
       order_and_confirm(scheduler, day, "timely", dth)
     }
@@ -68,11 +67,11 @@ test "a short day and a long one are both mended by one report" {
 
 test "a high reading is covered from storage first, and a cut is made up in the next cycle" {
   with_planned_run((operator, scheduler) => {
-    enter_heat_content(scheduler, tuesday, 1_000)
+    enter_heat_content(scheduler, mar_2, 1_000)
     _ = add_storage(scheduler, 3_000)
-    order_and_confirm(scheduler, tuesday, "timely", 24_000)
+    order_and_confirm(scheduler, mar_2, "timely", 24_000)
     move_to("2027-03-02T10:00")
-    _ = enter_reading(operator, tuesday, 1, 7_000)
+    _ = enter_reading(operator, mar_2, 1, 7_000)
 
     // The burn is now 30,000, of which 1,500 is tolerated.
     report = scheduler.get("/recommendations")
@@ -100,7 +99,7 @@ test "a high reading is covered from storage first, and a cut is made up in the 
 test "yesterday's unanswered order is counted, and the shortfall that it leaves is made up" {
   with_planned_run((operator, scheduler) => {
     enter_plan(operator, "2027-03-03", 100, btu_per_kwh: 10_000)
-    _ = order(scheduler, tuesday, "timely", 21_500)
+    _ = order(scheduler, mar_2, "timely", 21_500)
     order_and_confirm(scheduler, "2027-03-03", "timely", 24_000)
     move_to("2027-03-03T09:00")
     report = scheduler.get("/recommendations")
@@ -110,7 +109,7 @@ test "yesterday's unanswered order is counted, and the shortfall that it leaves 
 
 test "a day with no plan is never taken for a day with no burn" {
   with_planned_run((operator, scheduler) => {
-    for day in [tuesday, "2027-03-03"] { order_and_confirm(scheduler, day, "timely", 24_000) }
+    for day in [mar_2, "2027-03-03"] { order_and_confirm(scheduler, day, "timely", 24_000) }
     enter_plan(operator, "2027-03-04", 100, btu_per_kwh: 10_000)
     report = scheduler.get("/recommendations")
     expect report.int_at("days.size") == 3 and report.int_at("recommendations.size") == 0
@@ -124,7 +123,7 @@ test "a day with no plan is never taken for a day with no burn" {
 test "a cycle that closes a week ahead gets its recommendation in time" {
   with_station((operator, scheduler) => {
     weekly = terms_json.replace(`"day": -1, "at": "13:00"`, `"day": -7, "at": "13:00"`)
-    expect scheduler.put("/terms/2027-03-08", weekly).status() == 204
+    enter_terms(scheduler, "2027-03-08", weekly)
     enter_plan(operator, "2027-02-28", 0)
     for day in 1..=7 { enter_plan(operator, "2027-03-0{day}", 0) }
     enter_plan(operator, "2027-03-08", 100, btu_per_kwh: 10_000)
@@ -156,7 +155,7 @@ fn with_one_deadline(day_start: ClockHour, deadline: CycleTime, scene: fn(TestCl
       cycles: [Cycle { name: "only", deadline, flows_from: deadline }],
     }
 
-    expect scheduler.put("/terms/2027-03-10", json.encode(only)).status() == 204
+    enter_terms(scheduler, "2027-03-10", json.encode(only))
     for day in 10..=20 {
       enter_plan(operator, "2027-03-{day}", if day == 20 { 100 } else { 0 }, btu_per_kwh: 10_000)
     }
@@ -232,8 +231,8 @@ test "however slow the database, a recommended order's deadline is ahead when th
 
 test "a replacement is due by the pending order's deadline, though new terms close its cycle later" {
   with_planned_run((_, scheduler) => {
-    placed = order(scheduler, tuesday, "timely", 10_000)
-    expect scheduler.put("/terms/{tuesday}", terms_json.replace("13:00", "15:00")).status() == 204
+    placed = order(scheduler, mar_2, "timely", 10_000)
+    enter_terms(scheduler, mar_2, terms_json.replace("13:00", "15:00"))
 
     report = scheduler.get("/recommendations")
     expect report.text_at("recommendations.0.orders.0.deadline") == placed.text_at("deadline")
@@ -246,7 +245,7 @@ type Standing = no_order | pending | confirmed
 
 fn close_timely_at(scheduler: TestClient, hour: TimelyHour) {
   moved = terms_json.replace("13:00", "{hour.zero_pad(2)}:00")
-  expect scheduler.put("/terms/{tuesday}", moved).status() == 204
+  enter_terms(scheduler, mar_2, moved)
 }
 
 test "a recommended order is taken until the deadline that's shown, and no longer" (
@@ -260,14 +259,14 @@ test "a recommended order is taken until the deadline that's shown, and no longe
     close_timely_at(scheduler, old_hour)
     match standing {
       :no_order => {}
-      :pending => expect order(scheduler, tuesday, "timely", 10_000).status() == 201
-      :confirmed => order_and_confirm(scheduler, tuesday, "timely", 10_000)
+      :pending => expect order(scheduler, mar_2, "timely", 10_000).status() == 201
+      :confirmed => order_and_confirm(scheduler, mar_2, "timely", 10_000)
     }
 
     close_timely_at(scheduler, new_hour)
     report = scheduler.get("/recommendations")
     shown = report.text_at("recommendations.0.orders.0.deadline")
-    expect scheduler.get("/days/{tuesday}/orders").text_at("next.deadline") == shown
+    expect scheduler.get("/days/{mar_2}/orders").text_at("next.deadline") == shown
 
     set_clock(moment(shown) - if is_late { 0s } else { 1s })
     expect follow_first(scheduler, report).status() == if is_late { 409 } else { 201 }
@@ -318,8 +317,8 @@ test "an injection takes no more than the room that's left" {
     expect report.json_at("projected.total_usd") == "72760.0000"
     expect report.json_at("recommendations.0.with_change")
       == `{"penalties_usd":14560.0000,"fees_usd":8100.0000,"total_usd":22660.0000}`
-    expect is_refused(order(scheduler, "2040-01-16", "id3", 18_200, 0, 4_001), "storage_full")
-    expect is_refused(order(scheduler, "2040-01-16", "id3", 18_200, 0, 10_001), "over_limit")
+    expect is_refused(order(scheduler, jan_16, "id3", 18_200, 0, 4_001), "storage_full")
+    expect is_refused(order(scheduler, jan_16, "id3", 18_200, 0, 10_001), "over_limit")
     expect follow_all(scheduler, report) == ["2040-01-16 id3 [18200, 0, 4000]"]
   })
 }
@@ -344,7 +343,7 @@ test "under terms with no injection, a trip's surplus is worked off over the nex
     run_and_trip(operator, scheduler, days: 7)
     report = scheduler.get("/recommendations")
     expect report.json_at("recommendations.2.with_earlier_changes.total_usd") == "44820.0000"
-    expect is_refused(order(scheduler, "2040-01-16", "id3", 18_200, 0, 1), "over_limit")
+    expect is_refused(order(scheduler, jan_16, "id3", 18_200, 0, 1), "over_limit")
     expect follow_all(scheduler, report) == [
       "2040-01-16 id3 [18200, 0, 0]",
       "2040-01-17 evening [27480, 0, 0]",
@@ -355,20 +354,18 @@ test "under terms with no injection, a trip's surplus is worked off over the nex
 
 // ## Stock
 
-const sixteenth: Str = "2040-01-16"
-
 // Storage is empty, and only the 16th has a plan, which burns 33,600 Dth.
 fn with_room_for_stock(scene: fn(TestClient, TestClient)) {
   with_injecting_station(0, (operator, scheduler) => {
     expect enter_capacity(scheduler, 50_000).status() == 200
-    enter_plan(operator, sixteenth)
+    enter_plan(operator, jan_16)
     scene(operator, scheduler)
   })
 }
 
 // Orders the day's burn, and 5,000 Dth more to inject.
 fn order_stock(scheduler: TestClient, stock: Int = 5_000) -> Reply {
-  order(scheduler, sixteenth, "timely", 38_600, 0, 5_000, stock)
+  order(scheduler, jan_16, "timely", 38_600, 0, 5_000, stock)
 }
 
 fn order_and_confirm_stock(scheduler: TestClient, stock: Int = 5_000) {
@@ -377,7 +374,7 @@ fn order_and_confirm_stock(scheduler: TestClient, stock: Int = 5_000) {
 
 // Describes the one order that the report has to recommend.
 fn only_order(report: Reply) -> Text {
-  expect recommended_days(report) == [sixteenth]
+  expect recommended_days(report) == [jan_16]
   path = "recommendations.0.orders.0.order"
   gas = ["pipeline", "storage", "injection"].map(name => report.int_at("{path}.{name}_dth"))
   "{report.text_at("{path}.cycle")} {gas} with stock {report.int_at("{path}.stock_dth")}"
@@ -395,7 +392,7 @@ test "an injection that's meant as stock is left alone, though it has a fee" {
     for is_confirmed in [false, true] {
       reply = if is_confirmed { confirm(scheduler, placed, 38_600, 0, 5_000) } else { placed }
       expect reply.int_at("stock_dth") == 5_000
-      expect scheduler.get("/days/{sixteenth}/orders").int_at("orders.0.stock_dth") == 5_000
+      expect scheduler.get("/days/{jan_16}/orders").int_at("orders.0.stock_dth") == 5_000
       expect_no_advice(scheduler, projected_usd: 500)
       expect scheduler.get("/storage").int_at("room_dth") == 45_000
     }
@@ -425,7 +422,7 @@ test "a higher burn is met from the pipeline, and not from the stock" {
     // A withdrawal would be cheaper in id1, but the hours that inject the stock can't make one.
     _ = add_storage(scheduler, each(0, 10_000))
     order_and_confirm_stock(scheduler)
-    enter_plan(operator, sixteenth, 250)
+    enter_plan(operator, jan_16, 250)
     report = scheduler.get("/recommendations")
     expect report.json_at("projected.total_usd") == "32300.0000"
     expect only_order(report) == "timely [47000, 0, 5000] with stock 5000"
@@ -445,7 +442,7 @@ test "the stock is what the pipeline left of it" {
     expect confirm(scheduler, order_stock(scheduler), 35_600, 0, 2_000).int_at("stock_dth") == 5_000
     expect_no_advice(scheduler, projected_usd: 200)
 
-    enter_plan(operator, sixteenth, 250)
+    enter_plan(operator, jan_16, 250)
     report = scheduler.get("/recommendations")
     expect only_order(report) == "timely [44000, 0, 2000] with stock 2000"
     expect report.json_at("recommendations.0.saving_usd") == "31800.0000"
@@ -467,8 +464,8 @@ test "after a trip, the surplus is injected on top of the stock" {
 test "a later order may give up the stock, and a refusal doesn't bring it back" {
   with_room_for_stock((_, scheduler) => {
     order_and_confirm_stock(scheduler)
-    expect scheduler.get("/days/{sixteenth}/orders").int_at("next.least.injection_dth") == 0
-    placed = order(scheduler, sixteenth, "timely", 33_600)
+    expect scheduler.get("/days/{jan_16}/orders").int_at("next.least.injection_dth") == 0
+    placed = order(scheduler, jan_16, "timely", 33_600)
     expect placed.status() == 201
     expect_no_advice(scheduler, projected_usd: 0)
 
@@ -483,7 +480,7 @@ test "once its stock will have flowed, a day may turn to withdrawing" {
     (stock, gas) = each((1_045, "[38600, 2445, 1045]"), (1_046, "[41046, 0, 1046]"))
     _ = add_storage(scheduler, 10_000)
     order_and_confirm_stock(scheduler, stock)
-    enter_plan(operator, sixteenth, 250)
+    enter_plan(operator, jan_16, 250)
     move_to("2040-01-16T09:00")
     report = scheduler.get("/recommendations")
     expect only_order(report) == "id1 {gas} with stock {stock}"
@@ -493,14 +490,14 @@ test "once its stock will have flowed, a day may turn to withdrawing" {
 
 fn limit_injections(scheduler: TestClient, dth: Int) {
   lowered = Terms { ..injecting_terms(), max_injection_dth: dth }
-  expect scheduler.put("/terms/{sixteenth}", json.encode(lowered)).status() == 204
+  enter_terms(scheduler, jan_16, json.encode(lowered))
 }
 
 test "a day whose stock is over a lowered limit is left as it is, and costs the same" {
   with_room_for_stock((_, scheduler) => {
     order_and_confirm_stock(scheduler)
     move_to("2040-01-16T09:00")
-    expect order(scheduler, sixteenth, "id1", 39_600, 0, 5_000, stock: 4_000).status() == 201
+    expect order(scheduler, jan_16, "id1", 39_600, 0, 5_000, stock: 4_000).status() == 201
 
     // Half of this is the intraday fee, which the scheduler can still avoid.
     limit_injections(scheduler, each(0, 3_999))
@@ -518,9 +515,9 @@ test "a day whose stock is over a lowered limit is left as it is, and costs the 
 
 test "a day whose order is past its deadline is listed as waiting, until that's confirmed" {
   with_readme_station((operator, scheduler) => {
-    enter_plan(operator, "2040-01-16")
-    placed = order(scheduler, "2040-01-16", "timely", 33_600)
-    enter_plan(operator, "2040-01-16", 250)
+    enter_plan(operator, jan_16)
+    placed = order(scheduler, jan_16, "timely", 33_600)
+    enter_plan(operator, jan_16, 250)
 
     move_to("2040-01-15T12:59")
     in_time = scheduler.get("/recommendations")
@@ -545,7 +542,7 @@ test "a day whose order is past its deadline is listed as waiting, until that's 
 
 test "waiting days are listed earliest first, and a past one has no deadline" {
   with_readme_station((operator, scheduler) => {
-    for day in ["2040-01-17", "2040-01-16"] {
+    for day in [jan_17, jan_16] {
       enter_plan(operator, day)
       expect order(scheduler, day, "timely", 33_600).status() == 201
     }
@@ -594,12 +591,12 @@ test "a report lists just the orders that can't be replaced, with the deadlines 
     for day in ["2027-03-03", "2027-03-04"] { enter_plan(operator, day, 100, btu_per_kwh: 10_000) }
 
     // The last has no plan, and is far beyond the outlook.
-    days = [tuesday, "2027-03-03", "2027-06-01"]
+    days = [mar_2, "2027-03-03", "2027-06-01"]
     var placed = List<Reply>()
     for at, day in reverse days {
       placed.insert(0, order(scheduler, day, "timely", 10_000))
       if not drawn[at].is_pending { expect confirm(scheduler, placed[0], 10_000).status() == 200 }
-      expect scheduler.put("/terms/{day}", drawn[at].then.json()).status() == 204
+      enter_terms(scheduler, day, drawn[at].then.json())
     }
 
     set_clock(
@@ -638,7 +635,7 @@ test "however slow the database, a report's waiting days are right when the repl
 ) {
   set_time_limit(5m)
   with_planned_run((_, scheduler) => {
-    expect order(scheduler, tuesday, "timely", 24_000).status() == 201
+    expect order(scheduler, mar_2, "timely", 24_000).status() == 201
     closes_at =
       moment(if is_evening { "2027-03-01T18:00:00-06:00" } else { "2027-03-01T13:00:00-06:00" })
     set_clock(closes_at - 1ms * delay_ms * delays_left)
@@ -659,21 +656,21 @@ test "however slow the database, a report's waiting days are right when the repl
 // Has the timely and evening cycles flow from that hour of the clock. The day begins at 9.
 fn flow_from(scheduler: TestClient, hour: Int) {
   moved = terms_json.replace("09:00", "{hour.zero_pad(2)}:00")
-  expect scheduler.put("/terms/{sixteenth}", moved).status() == 204
+  enter_terms(scheduler, jan_16, moved)
 }
 
 test "a pending order that flows from the first hour has no fee, though its cycle is moved later" {
   with_readme_station((operator, scheduler) => {
-    enter_plan(operator, sixteenth)
-    expect order(scheduler, sixteenth, "timely", 33_600).status() == 201
+    enter_plan(operator, jan_16)
+    expect order(scheduler, jan_16, "timely", 33_600).status() == 201
     flow_from(scheduler, 10)
     expect_no_advice(scheduler, projected_usd: 0)
 
-    enter_plan(operator, sixteenth, 220)
+    enter_plan(operator, jan_16, 220)
     expect_no_advice(scheduler, projected_usd: 7_104)
     expect scheduler.get("/recommendations").json_at("projected.fees_usd") == "0.0000"
 
-    enter_plan(operator, sixteenth, 250)
+    enter_plan(operator, jan_16, 250)
     report = scheduler.get("/recommendations")
     expect report.json_at("projected.total_usd") == "31800.0000"
     expect only_order(report) == "timely [40000, 0, 0] with stock 0"
@@ -685,8 +682,8 @@ test "a pending order that flows from the first hour has no fee, though its cycl
 test "a pending order that flows late is placed again, once its cycle flows from the first hour" {
   with_readme_station((operator, scheduler) => {
     flow_from(scheduler, 10)
-    enter_plan(operator, sixteenth)
-    expect order(scheduler, sixteenth, "timely", 33_600).status() == 201
+    enter_plan(operator, jan_16)
+    expect order(scheduler, jan_16, "timely", 33_600).status() == 201
     flow_from(scheduler, 9)
 
     report = scheduler.get("/recommendations")
@@ -701,7 +698,7 @@ test "a pending order that flows late is placed again, once its cycle flows from
 
 // The intraday fee on the 16th's pending order, from nothing but that day's list of orders.
 fn pending_fee(scheduler: TestClient) -> Usd {
-  listed = scheduler.get("/days/{sixteenth}/orders")
+  listed = scheduler.get("/days/{jan_16}/orders")
   latest = "orders.{listed.int_at("orders.size") - 1}"
   if listed.text_at("{latest}.flows_from") == listed.text_at("starts_at") { return 0 }
   changed = listed.int_at("{latest}.pipeline_dth") - listed.int_at("confirmed.pipeline_dth")
@@ -720,10 +717,10 @@ test "wherever new terms move the flow, each order's fee goes by the hour that i
 ) {
   set_time_limit(5m)
   with_readme_station((operator, scheduler) => {
-    enter_plan(operator, sixteenth, planned else pending_for)
-    if confirmed_for is some(mwh) { order_and_confirm(scheduler, sixteenth, "timely", 168 * mwh) }
+    enter_plan(operator, jan_16, planned else pending_for)
+    if confirmed_for is some(mwh) { order_and_confirm(scheduler, jan_16, "timely", 168 * mwh) }
     flow_from(scheduler, old_hour)
-    expect order(scheduler, sixteenth, "timely", 168 * pending_for).status() == 201
+    expect order(scheduler, jan_16, "timely", 168 * pending_for).status() == 201
     flow_from(scheduler, new_hour)
 
     report = scheduler.get("/recommendations")
@@ -734,7 +731,7 @@ test "wherever new terms move the flow, each order's fee goes by the hour that i
         == json.encode(pending_fee(scheduler))
     } else {
       before = pending_fee(scheduler)
-      expect order(scheduler, sixteenth, "timely", 168 * pending_for).status() == 201
+      expect order(scheduler, jan_16, "timely", 168 * pending_for).status() == 201
       expect pending_fee(scheduler) >= before
     }
   })
@@ -759,8 +756,8 @@ fn unplanned(days: [Int]) -> List<Withheld> {
 
 test "an unplanned day is listed as unadvised, and so are the days that it hides" {
   with_readme_station((operator, scheduler) => {
-    for day in [sixteenth, "2040-01-18"] { enter_plan(operator, day) }
-    order_and_confirm(scheduler, sixteenth, "timely", 33_600)
+    for day in [jan_16, "2040-01-18"] { enter_plan(operator, day) }
+    order_and_confirm(scheduler, jan_16, "timely", 33_600)
     move_to("2040-01-17T08:00")
     expect_no_advice(scheduler, projected_usd: 0)
     hidden = scheduler.get("/recommendations")
@@ -771,7 +768,7 @@ test "an unplanned day is listed as unadvised, and so are the days that it hides
         withheld(18, "earlier_burn_unknown", "17T13:00"),
       ] + unplanned([19, 20, 21, 22])
 
-    enter_plan(operator, "2040-01-17", 0)
+    enter_plan(operator, jan_17, 0)
     report = scheduler.get("/recommendations")
     expect report.json_at("recommendations.0.saving_usd") == "158640.0000"
     expect unadvised_in(report) == unplanned([19, 20, 21, 22])
@@ -790,12 +787,12 @@ test "whichever days are unplanned, a report lists just those that it would othe
   with_readme_station((operator, scheduler) => {
     var rng = random.new(seed)
     dates = List.filled_by(12, at => "2040-01-{16 + at}")
-    planned = dates.filter(day => day <= "2040-01-17" or rng.below(5) > 0)
+    planned = dates.filter(day => day <= jan_17 or rng.below(5) > 0)
     for day in planned { enter_plan(operator, day) }
 
     // A weekly deadline stretches the report, and a pending order may leave its day no cycle.
     weekly = terms_json.replace(`"day": -1, "at": "13:00"`, `"day": -7, "at": "13:00"`)
-    expect scheduler.put("/terms/{dates[6 + rng.below(4)]}", weekly).status() == 204
+    enter_terms(scheduler, dates[6 + rng.below(4)], weekly)
     expect order(scheduler, dates[rng.below(9)], "timely", 33_600).status() == 201
     set_clock(moment("2040-01-15T09:30:00-06:00") + 1h * rng.below(72))
     report = scheduler.get("/recommendations")
@@ -817,11 +814,11 @@ fn days_in(report: Reply) -> List<Text> { json.decode<List<Text>>(report.json_at
 
 test "an unplanned day that's waiting is in both lists, and is offered no deadline" {
   with_readme_station((operator, scheduler) => {
-    enter_plan(operator, sixteenth)
-    expect order(scheduler, "2040-01-17", "timely", 33_600).status() == 201
+    enter_plan(operator, jan_16)
+    expect order(scheduler, jan_17, "timely", 33_600).status() == 201
     move_to("2040-01-16T13:00")
     report = scheduler.get("/recommendations")
-    expect report.text_at("waiting.0.day") == "2040-01-17"
+    expect report.text_at("waiting.0.day") == jan_17
     expect report.json_at("unadvised.0") == `{"day":"2040-01-17","reason":"burn_unknown"}`
   })
 }
@@ -837,7 +834,7 @@ test "no date after the last gas day is listed" {
 // Nothing is recommended or pending here, so only the unplanned day can make the report stale.
 test "an unadvised day isn't given a deadline that passes while the database is slow" {
   with_readme_station((operator, scheduler) => {
-    enter_plan(operator, sixteenth, 0)
+    enter_plan(operator, jan_16, 0)
     set_clock(moment("2040-01-16T12:59:59-06:00"))
     set_peer("sql", :slow(100ms))
     expect unadvised_in(scheduler.get("/recommendations"))[0]
@@ -847,7 +844,7 @@ test "an unadvised day isn't given a deadline that passes while the database is 
 
 test "a day whose stock is over a lowered limit is listed as unadvised" {
   with_injecting_station(0, (operator, scheduler) => {
-    enter_plan(operator, sixteenth, 250)
+    enter_plan(operator, jan_16, 250)
     order_and_confirm_stock(scheduler)
     limit_injections(scheduler, 4_999)
     expect_no_advice(scheduler, projected_usd: 32_300)
@@ -879,19 +876,19 @@ test "a day is listed for its stock just when it's offered a cycle, and no order
 
     limit_injections(scheduler, [0, stock - 1, stock][rng.below(3)])
     set_clock(moment("2040-01-15T09:30:00-06:00") + 1h * rng.below(38))
-    listed = unadvised_in(scheduler.get("/recommendations")).filter(each => each.day == sixteenth)
+    listed = unadvised_in(scheduler.get("/recommendations")).filter(each => each.day == jan_16)
 
-    next_deadline = offered_deadline(scheduler, sixteenth) else {
+    next_deadline = offered_deadline(scheduler, jan_16) else {
       expect listed == []
       return
     }
 
-    offered = scheduler.get("/days/{sixteenth}/orders")
+    offered = scheduler.get("/days/{jan_16}/orders")
     least = json.decode<Supply>(offered.json_at("next.least"))
     (cycle, injection) = (offered.text_at("next.cycle"), max(least.injection_dth, stock))
-    tried = order(scheduler, sixteenth, cycle, least.pipeline_dth, 0, injection, stock)
+    tried = order(scheduler, jan_16, cycle, least.pipeline_dth, 0, injection, stock)
     if is_refused(tried, "over_limit") {
-      expect listed == [Withheld { day: sixteenth, reason: "stock_over_limit", next_deadline }]
+      expect listed == [Withheld { day: jan_16, reason: "stock_over_limit", next_deadline }]
     } else {
       expect tried.status() == 201 and listed == []
     }
@@ -903,8 +900,8 @@ test "a day is listed for its stock just when it's offered a cycle, and no order
 // The 16th and the 17th are planned, but only the 16th has an order.
 fn with_one_day_ordered(dth: Int, scene: fn(TestClient, Reply)) {
   with_readme_station((operator, scheduler) => {
-    for day in [sixteenth, "2040-01-17"] { enter_plan(operator, day) }
-    order_and_confirm(scheduler, sixteenth, "timely", dth)
+    for day in [jan_16, jan_17] { enter_plan(operator, day) }
+    order_and_confirm(scheduler, jan_16, "timely", dth)
     scene(scheduler, scheduler.get("/recommendations"))
   })
 }
@@ -931,17 +928,17 @@ test "an order beyond its tolerances is revised too" {
 
 test "a settled day counts by its settlement, and takes no order, once the clock is set back" {
   with_readme_station((operator, scheduler) => {
-    for (day, dth) in [(sixteenth, 30_000), ("2040-01-17", 33_600)] {
+    for (day, dth) in [(jan_16, 30_000), (jan_17, 33_600)] {
       enter_plan(operator, day)
       order_and_confirm(scheduler, day, "timely", dth)
     }
 
     move_to("2040-01-17T09:30")
-    expect settle(scheduler, sixteenth, 33_600).status() == 200
+    expect settle(scheduler, jan_16, 33_600).status() == 200
     move_to("2040-01-16T18:30")
     expect_no_advice(scheduler, projected_usd: 0)
-    expect offered_deadline(scheduler, sixteenth) is none
-    expect is_refused(order(scheduler, sixteenth, "id3", 31_920), "deadline_passed")
+    expect offered_deadline(scheduler, jan_16) is none
+    expect is_refused(order(scheduler, jan_16, "id3", 31_920), "deadline_passed")
   })
 }
 
@@ -956,17 +953,17 @@ test "however far back the clock is set, a settled day costs and answers as it d
     cycles =
       usual_terms().cycles + [Cycle { name: "late", deadline: next_noon, flows_from: next_noon }]
     day_terms = Terms { ..injecting_terms(), cycles }
-    expect scheduler.put("/terms/{sixteenth}", json.encode(day_terms)).status() == 204
+    enter_terms(scheduler, jan_16, json.encode(day_terms))
     _ = add_storage(scheduler, 10_000)
-    enter_plan(operator, sixteenth)
+    enter_plan(operator, jan_16)
     if rng.below(3) > 0 {
-      order_and_confirm(scheduler, sixteenth, "timely", rng.below(60_000), rng.below(10_000))
+      order_and_confirm(scheduler, jan_16, "timely", rng.below(60_000), rng.below(10_000))
     }
 
     move_to("2040-01-17T09:00")
     (withdrawn, injected) = (rng.below(10_000), rng.below(10_000))
-    expect settle(scheduler, sixteenth, rng.below(60_000), withdrawn, injected).status() == 200
-    penalty = scheduler.get("/imbalance?from={sixteenth}").json_at("days.0.penalty_usd")
+    expect settle(scheduler, jan_16, rng.below(60_000), withdrawn, injected).status() == 200
+    penalty = scheduler.get("/imbalance?from={jan_16}").json_at("days.0.penalty_usd")
     fees = day_terms.storage_usd_per_dth * withdrawn + day_terms.injection_usd_per_dth * injected
     once_ended = try_every_cycle(scheduler, cycles)
 
@@ -981,8 +978,8 @@ test "however far back the clock is set, a settled day costs and answers as it d
 
 // Returns the replies to an order in each cycle and in an unknown one, and then the list of orders.
 fn try_every_cycle(scheduler: TestClient, cycles: [Cycle]) -> List<Text> {
-  var replies = cycles.map(cycle => order(scheduler, sixteenth, cycle.name, 60_000, 10_000))
-  replies.push(order(scheduler, sixteenth, "unknown", 0))
-  replies.push(scheduler.get("/days/{sixteenth}/orders"))
+  var replies = cycles.map(cycle => order(scheduler, jan_16, cycle.name, 60_000, 10_000))
+  replies.push(order(scheduler, jan_16, "unknown", 0))
+  replies.push(scheduler.get("/days/{jan_16}/orders"))
   replies.map(reply => "{reply.status()} {reply.body}")
 }

@@ -8,6 +8,7 @@ import server/scenarios { Reply, TestClient }
 import ./core/samples { injecting_terms, usual_terms }
 import ./core/units { Usd }
 import ./model { Gas, Model, ModelCycle, total }
+import ./reports { RecommendedOrder, Report, WaitingDay, get_report }
 import ./scenes {
   add_storage, confirm, enter_capacity, enter_heat_content, enter_reading, enter_terms, fake_keys,
   new_user, order, put_contract, set_clock, settle, with_server,
@@ -312,33 +313,31 @@ fn History.adjust_storage(edit self, dth: Int) {
 
 // Each of their orders is accepted, and the cost then falls to what was shown.
 fn History.follow_recommendations(edit self) {
-  report = @scheduler.get("/recommendations")
   if @model.now >= @model.days[2].starts_at + 24h {
-    expect report.text_at("code") == "burn_unknown"
+    expect @scheduler.get("/recommendations").text_at("code") == "burn_unknown"
     return
   }
 
+  report = get_report(@scheduler)
   @check_waiting(report)
   @check_projection(report)
-  for listed in 0..report.int_at("recommendations.size") {
-    change = "recommendations.{listed}"
-    for position in 0..report.int_at("{change}.orders.size") {
-      path = "{change}.orders.{position}"
-      (date, name) = (report.text_at("{path}.day"), report.text_at("{path}.order.cycle"))
-      at = @model.days.find_where(day => day.date == date) else panic("that day has no plan")
-      cycle =
-        @model.days[at].cycles.first_where(each => each.name == name) else panic("no such cycle")
-      gas = gas_at(report, "{path}.order")
-      kind = if gas[2] > @model.days[at].supply()[2] { "injection" } else { "order" }
-      stock = @model.days[at].stock()
-      expect gas[2] >= stock and report.int_at("{path}.order.stock_dth") == stock
-      if stock > 0 { @outcomes.add("recommended order: keeps stock") }
-      expect @place("recommended {kind}", at, cycle, gas, stock)
-    }
-
-    expect @scheduler.get("/recommendations").json_at("projected")
-      == report.json_at("{change}.with_earlier_changes")
+  for recommendation in report.recommendations {
+    for each in recommendation.orders { @place_recommended(each) }
+    expect get_report(@scheduler).projected == recommendation.with_earlier_changes
   }
+}
+
+fn History.place_recommended(edit self, recommended: RecommendedOrder) {
+  at = @model.days.find_where(day => day.date == recommended.day) else panic("that day has no plan")
+  day = @model.days[at]
+  cycle =
+    day.cycles.first_where(each => each.name == recommended.order.cycle) else panic("no such cycle")
+  (gas, stock) = (recommended.order.gas(), day.stock())
+  expect gas[2] >= stock and recommended.order.stock_dth == stock
+  if stock > 0 { @outcomes.add("recommended order: keeps stock") }
+
+  kind = if gas[2] > day.supply()[2] { "injection" } else { "order" }
+  expect @place("recommended {kind}", at, cycle, gas, stock)
 }
 
 // ## Checks
@@ -349,30 +348,28 @@ fn History.compare(edit self, kind: Str, reply: Reply, expected: Str) {
   @outcomes.add(outcome)
 }
 
-data Listed is json.Json { day: Text, order_id: Int, next_deadline: Moment? }
-
-fn History.check_waiting(edit self, report: Reply) {
-  var waiting = List<Listed>()
+fn History.check_waiting(edit self, report: Report) {
+  var waiting = List<WaitingDay>()
   for at, day in @model.days {
     if not day.is_waiting(@model.now) { continue }
     order_id = @placed[at][day.orders.size - 1].int_at("id")
     next_deadline = day.cycles.first_where(cycle => @model.now < cycle.deadline)?.deadline
-    waiting.push(Listed { day: day.date, order_id, next_deadline })
+    waiting.push(WaitingDay { day: day.date, order_id, next_deadline })
     @outcomes.add(
       if next_deadline is none { "waiting: no cycle left" } else { "waiting: a cycle left" }
     )
   }
 
-  expect json.decode<List<Listed>>(report.json_at("waiting")) == waiting
+  expect report.waiting == waiting
 }
 
 // With no order pending, a report starts from the same books as a statement.
-fn History.check_projection(edit self, report: Reply) {
+fn History.check_projection(edit self, report: Report) {
   if @model.days.any(day => day.pending() is not none) { return }
-  days = report.int_at("days.size")
+  days = report.days.size
   statement = @operator.get("/imbalance?days={days}")
   penalties = List.filled_by(days, at => usd_at(statement, "days.{at}.penalty_usd"))
-  expect usd_at(report, "projected.penalties_usd") == penalties.sum(usd => usd)
+  expect report.projected.penalties_usd == penalties.sum(usd => usd)
   if @model.days.any(day => day.settlement is not none) {
     @outcomes.add("projection: after a settlement")
   }

@@ -5,6 +5,7 @@ import ../core/cycles { Cycle, CycleTime, DayOffset }
 import ../core/samples { clock_time, injecting_terms, moment, terms_json, usual_terms }
 import ../core/schedule { Supply }
 import ../core/terms as contract_terms { Terms }
+import ../reports { cost, expect_no_advice, get_report, offered_deadline }
 import ../scenes {
   add_storage, confirm, enter_capacity, enter_heat_content, enter_plan, enter_reading, enter_terms,
   fake_keys, is_refused, jan_16, jan_17, mar_1, mar_2, move_to, new_user, order, order_and_confirm,
@@ -26,26 +27,33 @@ fn with_planned_run(scene: fn(TestClient, TestClient)) {
   })
 }
 
-// Places one of the first recommendation's orders.
-fn follow_first(scheduler: TestClient, report: Reply, at: Int = 0) -> Reply {
-  path = "recommendations.0.orders.{at}"
-  scheduler.post("/days/{report.text_at("{path}.day")}/orders", report.json_at("{path}.order"))
+// The other tests read a report by its values. This one checks how those are written.
+test "a report's orders, times and dollars are written in full" {
+  with_planned_run((_, scheduler) => {
+    shown = scheduler.get("/recommendations")
+    expect shown.json_at("days") == `["2027-02-28","2027-03-01","2027-03-02"]`
+    expect shown.json_at("projected")
+      == `{"penalties_usd":111600.0000,"fees_usd":0.0000,"total_usd":111600.0000}`
+    expect shown.json_at("recommendations.0.saving_usd") == "111600.0000"
+    expect shown.json_at("recommendations.0.orders")
+      == `[{"day":"2027-03-02","deadline":"2027-03-01T19:00:00.000Z",`
+        + `"replaces":{"pipeline_dth":0,"storage_dth":0,"injection_dth":0},"order":`
+        + `{"cycle":"timely","pipeline_dth":24000,"storage_dth":0,"injection_dth":0,"stock_dth":0}}]`
+  })
 }
 
 test "a recommended order can be placed as it is, and then costs what was shown" {
   with_planned_run((_, scheduler) => {
-    report = scheduler.get("/recommendations")
-    expect report.int_at("recommendations.size") == 1
-    expect report.text_at("recommendations.0.orders.0.deadline") == "2027-03-01T19:00:00.000Z"
-    expect report.json_at("recommendations.0.orders.0.order")
-      == `{"cycle":"timely","pipeline_dth":24000,"storage_dth":0,"injection_dth":0,"stock_dth":0}`
-    expect report.json_at("recommendations.0.without_change.penalties_usd") == "111600.0000"
-    expect report.json_at("recommendations.0.saving_usd") == "111600.0000"
-    expect follow_first(scheduler, report).status() == 201
+    report = get_report(scheduler)
+    expect report.advice() == ["2027-03-02 timely [24000, 0, 0]"]
+    expect report.orders()[0].deadline == moment("2027-03-01T19:00:00Z")
+    expect report.recommendations[0].without_change.penalties_usd == 111_600
+    expect report.recommendations[0].saving_usd == 111_600
+    report.follow(scheduler)
 
-    after = scheduler.get("/recommendations")
-    expect after.json_at("projected") == report.json_at("recommendations.0.with_change")
-    expect after.int_at("recommendations.size") == 0
+    after = get_report(scheduler)
+    expect after.projected == report.recommendations[0].with_change
+    expect after.recommendations == []
   })
 }
 
@@ -56,12 +64,13 @@ test "a short day and a long one are both mended by one report" {
       order_and_confirm(scheduler, day, "timely", dth)
     }
 
-    report = scheduler.get("/recommendations")
-    expect report.json_at("projected.total_usd") == "57280.0000"
-    expect report.int_at("recommendations.size") == 1
-    expect report.json_at("recommendations.0.with_change.total_usd") == "0.0000"
-    for at in 0..2 { expect follow_first(scheduler, report, at).status() == 201 }
-    expect scheduler.get("/recommendations").json_at("projected.total_usd") == "0.0000"
+    report = get_report(scheduler)
+    expect report.projected.total_usd == 57_280
+    expect report.recommendations.size == 1
+    expect report.recommendations[0].with_change.total_usd == 0
+    expect report.orders().size == 2
+    report.follow(scheduler)
+    expect get_report(scheduler).projected.total_usd == 0
   })
 }
 
@@ -74,24 +83,22 @@ test "a high reading is covered from storage first, and a cut is made up in the 
     _ = enter_reading(operator, mar_2, 1, 7_000)
 
     // The burn is now 30,000, of which 1,500 is tolerated.
-    report = scheduler.get("/recommendations")
-    expect report.json_at("recommendations.0.orders.0.order")
-      == `{"cycle":"id2","pipeline_dth":25500,"storage_dth":3000,"injection_dth":0,"stock_dth":0}`
-    expect report.json_at("recommendations.0.without_change.total_usd") == "21000.0000"
-    expect report.json_at("recommendations.0.with_change")
-      == `{"penalties_usd":0.0000,"fees_usd":1500.0000,"total_usd":1500.0000}`
-    placed = follow_first(scheduler, report)
-    expect scheduler.get("/recommendations").json_at("projected.total_usd") == "1500.0000"
+    report = get_report(scheduler)
+    expect report.advice() == ["2027-03-02 id2 [25500, 3000, 0]"]
+    expect report.recommendations[0].without_change.total_usd == 21_000
+    expect report.recommendations[0].with_change
+      == cost(penalties_usd: 0, fees_usd: 1_500, total_usd: 1_500)
+    placed = report.orders()[0].post(scheduler)
+    expect get_report(scheduler).projected.total_usd == 1_500
 
     move_to("2027-03-02T17:30")
     expect confirm(scheduler, placed, 24_000, 3_000).status() == 200
-    expect scheduler.get("/recommendations").json_at("recommendations.0.orders.0.order")
-      == `{"cycle":"id3","pipeline_dth":25500,"storage_dth":3000,"injection_dth":0,"stock_dth":0}`
+    expect get_report(scheduler).advice() == ["2027-03-02 id3 [25500, 3000, 0]"]
 
     move_to("2027-03-02T19:00")
-    too_late = scheduler.get("/recommendations")
-    expect too_late.int_at("recommendations.size") == 0
-    expect too_late.json_at("projected.penalties_usd") == "6000.0000"
+    too_late = get_report(scheduler)
+    expect too_late.recommendations == []
+    expect too_late.projected.penalties_usd == 6_000
     expect scheduler.get("/imbalance").json_at("days.0.penalty_usd") == "6000.0000"
   })
 }
@@ -102,8 +109,8 @@ test "yesterday's unanswered order is counted, and the shortfall that it leaves 
     _ = order(scheduler, mar_2, "timely", 21_500)
     order_and_confirm(scheduler, "2027-03-03", "timely", 24_000)
     move_to("2027-03-03T09:00")
-    report = scheduler.get("/recommendations")
-    expect report.int_at("recommendations.0.orders.0.order.pipeline_dth") == 24_500
+    report = get_report(scheduler)
+    expect report.orders()[0].order.pipeline_dth == 24_500
   })
 }
 
@@ -111,8 +118,8 @@ test "a day with no plan is never taken for a day with no burn" {
   with_planned_run((operator, scheduler) => {
     for day in [mar_2, "2027-03-03"] { order_and_confirm(scheduler, day, "timely", 24_000) }
     enter_plan(operator, "2027-03-04", 100, btu_per_kwh: 10_000)
-    report = scheduler.get("/recommendations")
-    expect report.int_at("days.size") == 3 and report.int_at("recommendations.size") == 0
+    report = get_report(scheduler)
+    expect report.days.size == 3 and report.recommendations == []
 
     move_to("2027-03-04T09:00")
     refused = scheduler.get("/recommendations")
@@ -130,13 +137,11 @@ test "a cycle that closes a week ahead gets its recommendation in time" {
 
     // The day only joins the usual seven when its deadline is near.
     move_to("2027-02-28T12:59")
-    expect scheduler.get("/recommendations").int_at("days.size") == 7
+    expect get_report(scheduler).days.size == 7
 
     move_to("2027-03-01T12:00")
-    report = scheduler.get("/recommendations")
-    expect report.int_at("recommendations.size") == 1
-    expect report.json_at("recommendations.0.orders.0.order")
-      == `{"cycle":"timely","pipeline_dth":24000,"storage_dth":0,"injection_dth":0,"stock_dth":0}`
+    report = get_report(scheduler)
+    expect report.advice() == ["2027-03-08 timely [24000, 0, 0]"]
   })
 }
 
@@ -164,18 +169,6 @@ fn with_one_deadline(day_start: ClockHour, deadline: CycleTime, scene: fn(TestCl
   })
 }
 
-fn recommended_days(report: Reply) -> List<Text> {
-  var days = List<Text>()
-  for at in 0..report.int_at("recommendations.size") {
-    listed = "recommendations.{at}.orders"
-    for position in 0..report.int_at("{listed}.size") {
-      days.push(report.text_at("{listed}.{position}.day"))
-    }
-  }
-
-  days
-}
-
 test "wherever the terms put its deadline, a short day is recommended for the 24 hours before it" (
   day: DayOffset,
   hour: ClockHour,
@@ -192,7 +185,7 @@ test "wherever the terms put its deadline, a short day is recommended for the 24
       deadline = moment("2027-03-20T00:00:00Z") + 1h * (day * 24 + hour)
       for ahead in [24h, 1m * notice] {
         set_clock(deadline - ahead)
-        expect recommended_days(client.get("/recommendations")).has("2027-03-20")
+        expect get_report(client).orders().any(each => each.day == "2027-03-20")
       }
     },
   )
@@ -202,9 +195,9 @@ test "a deadline that passes while the database is slow isn't recommended" {
   with_planned_run((_, scheduler) => {
     set_clock(moment("2027-03-01T12:59:59-06:00"))
     set_peer("sql", :slow(300ms))
-    report = scheduler.get("/recommendations")
+    report = get_report(scheduler)
     expect Moment.from_ms(checkpoint().at) > moment("2027-03-01T13:00:00-06:00")
-    expect report.text_at("recommendations.0.orders.0.order.cycle") == "evening"
+    expect report.orders()[0].order.cycle == "evening"
   })
 }
 
@@ -221,11 +214,11 @@ test "however slow the database, a recommended order's deadline is ahead when th
     closes_at = if is_day_ahead { "2027-03-01T13:00" } else { "2027-03-02T14:30" }
     set_clock(moment("{closes_at}:00-06:00") - 1ms * delay_ms * delays_left)
     set_peer("sql", :slow(1ms * delay_ms))
-    report = scheduler.get("/recommendations")
+    report = get_report(scheduler)
 
     // A scene's call ends 50 to 51 ms after its handler does, whatever the database's delay.
     sent_at = Moment.from_ms(checkpoint().at) - 52ms
-    expect moment(report.text_at("recommendations.0.orders.0.deadline")) > sent_at
+    expect report.orders()[0].deadline > sent_at
   })
 }
 
@@ -234,8 +227,8 @@ test "a replacement is due by the pending order's deadline, though new terms clo
     placed = order(scheduler, mar_2, "timely", 10_000)
     enter_terms(scheduler, mar_2, terms_json.replace("13:00", "15:00"))
 
-    report = scheduler.get("/recommendations")
-    expect report.text_at("recommendations.0.orders.0.deadline") == placed.text_at("deadline")
+    report = get_report(scheduler)
+    expect report.orders()[0].deadline == moment(placed.text_at("deadline"))
   })
 }
 
@@ -264,47 +257,32 @@ test "a recommended order is taken until the deadline that's shown, and no longe
     }
 
     close_timely_at(scheduler, new_hour)
-    report = scheduler.get("/recommendations")
-    shown = report.text_at("recommendations.0.orders.0.deadline")
-    expect scheduler.get("/days/{mar_2}/orders").text_at("next.deadline") == shown
+    report = get_report(scheduler)
+    shown = report.orders()[0].deadline
+    expect offered_deadline(scheduler, mar_2) == shown
 
-    set_clock(moment(shown) - if is_late { 0s } else { 1s })
-    expect follow_first(scheduler, report).status() == if is_late { 409 } else { 201 }
+    set_clock(shown - if is_late { 0s } else { 1s })
+    expect report.orders()[0].post(scheduler).status() == if is_late { 409 } else { 201 }
   })
 }
 
 // ## Injections
 
-// Posts every recommended order, and returns each one's day, cycle and quantities.
-fn follow_all(scheduler: TestClient, report: Reply) -> List<Text> {
-  var posted = List<Text>()
-  for at in 0..report.int_at("recommendations.size") {
-    for position in 0..report.int_at("recommendations.{at}.orders.size") {
-      path = "recommendations.{at}.orders.{position}"
-      day = report.text_at("{path}.day")
-      placed = scheduler.post("/days/{day}/orders", report.json_at("{path}.order"))
-      gas = ["pipeline_dth", "storage_dth", "injection_dth"].map(field => placed.int_at(field))
-      posted.push("{day} {placed.text_at("cycle")} {gas}")
-    }
-  }
-
-  posted
-}
-
 test "after a trip, the surplus goes into storage" {
   with_injecting_station(0, (operator, scheduler) => {
     _ = enter_capacity(scheduler, 20_000)
     run_and_trip(operator, scheduler, days: 7)
-    report = scheduler.get("/recommendations")
-    expect report.json_at("projected.total_usd") == "211960.0000"
-    expect report.json_at("recommendations.0.with_change")
-      == `{"penalties_usd":0.0000,"fees_usd":8390.0000,"total_usd":8390.0000}`
-    expect report.json_at("recommendations.0.saving_usd") == "203570.0000"
-    expect follow_all(scheduler, report) == ["2040-01-16 id3 [18820, 0, 10000]"]
+    report = get_report(scheduler)
+    expect report.projected.total_usd == 211_960
+    expect report.recommendations[0].with_change
+      == cost(penalties_usd: 0, fees_usd: 8_390, total_usd: 8_390)
+    expect report.recommendations[0].saving_usd == 203_570
+    expect report.advice() == ["2040-01-16 id3 [18820, 0, 10000]"]
+    report.follow(scheduler)
 
-    after = scheduler.get("/recommendations")
-    expect after.json_at("projected.total_usd") == "8390.0000"
-    expect after.int_at("recommendations.size") == 0
+    after = get_report(scheduler)
+    expect after.projected.total_usd == 8_390
+    expect after.recommendations == []
   })
 }
 
@@ -313,13 +291,14 @@ test "an injection takes no more than the room that's left" {
     _ = add_storage(scheduler, 50_000)
     _ = enter_capacity(scheduler, 54_000)
     run_and_trip(operator, scheduler, days: 1)
-    report = scheduler.get("/recommendations")
-    expect report.json_at("projected.total_usd") == "72760.0000"
-    expect report.json_at("recommendations.0.with_change")
-      == `{"penalties_usd":14560.0000,"fees_usd":8100.0000,"total_usd":22660.0000}`
+    report = get_report(scheduler)
+    expect report.projected.total_usd == 72_760
+    expect report.recommendations[0].with_change
+      == cost(penalties_usd: 14_560, fees_usd: 8_100, total_usd: 22_660)
     expect is_refused(order(scheduler, jan_16, "id3", 18_200, 0, 4_001), "storage_full")
     expect is_refused(order(scheduler, jan_16, "id3", 18_200, 0, 10_001), "over_limit")
-    expect follow_all(scheduler, report) == ["2040-01-16 id3 [18200, 0, 4000]"]
+    expect report.advice() == ["2040-01-16 id3 [18200, 0, 4000]"]
+    report.follow(scheduler)
   })
 }
 
@@ -327,13 +306,13 @@ test "an older surplus is stored over two days, which share the room" {
   with_injecting_station(30_000, (operator, scheduler) => {
     _ = enter_capacity(scheduler, 15_000)
     for day in 16..=22 { enter_plan(operator, "2040-01-{day}", 0) }
-    report = scheduler.get("/recommendations")
-    expect report.json_at("projected.total_usd") == "196000.0000"
-    expect report.json_at("recommendations.0.saving_usd") == "49000.0000"
-    expect report.json_at("recommendations.1.saving_usd") == "19500.0000"
-    expect report.json_at("recommendations.1.with_earlier_changes.total_usd") == "127500.0000"
-    expect follow_all(scheduler, report)
-      == ["2040-01-16 timely [0, 0, 10000]", "2040-01-17 timely [0, 0, 5000]"]
+    report = get_report(scheduler)
+    expect report.projected.total_usd == 196_000
+    expect report.recommendations[0].saving_usd == 49_000
+    expect report.recommendations[1].saving_usd == 19_500
+    expect report.recommendations[1].with_earlier_changes.total_usd == 127_500
+    expect report.advice() == ["2040-01-16 timely [0, 0, 10000]", "2040-01-17 timely [0, 0, 5000]"]
+    report.follow(scheduler)
   })
 }
 
@@ -341,14 +320,15 @@ test "under terms with no injection, a trip's surplus is worked off over the nex
   with_readme_station((operator, scheduler) => {
     _ = enter_capacity(scheduler, 20_000)
     run_and_trip(operator, scheduler, days: 7)
-    report = scheduler.get("/recommendations")
-    expect report.json_at("recommendations.2.with_earlier_changes.total_usd") == "44820.0000"
+    report = get_report(scheduler)
+    expect report.recommendations[2].with_earlier_changes.total_usd == 44_820
     expect is_refused(order(scheduler, jan_16, "id3", 18_200, 0, 1), "over_limit")
-    expect follow_all(scheduler, report) == [
+    expect report.advice() == [
       "2040-01-16 id3 [18200, 0, 0]",
       "2040-01-17 evening [27480, 0, 0]",
       "2040-01-18 timely [31920, 0, 0]",
     ]
+    report.follow(scheduler)
   })
 }
 
@@ -372,20 +352,6 @@ fn order_and_confirm_stock(scheduler: TestClient, stock: Int = 5_000) {
   expect confirm(scheduler, order_stock(scheduler, stock), 38_600, 0, 5_000).status() == 200
 }
 
-// Describes the one order that the report has to recommend.
-fn only_order(report: Reply) -> Text {
-  expect recommended_days(report) == [jan_16]
-  path = "recommendations.0.orders.0.order"
-  gas = ["pipeline", "storage", "injection"].map(name => report.int_at("{path}.{name}_dth"))
-  "{report.text_at("{path}.cycle")} {gas} with stock {report.int_at("{path}.stock_dth")}"
-}
-
-fn expect_no_advice(scheduler: TestClient, projected_usd: Int) {
-  report = scheduler.get("/recommendations")
-  expect report.json_at("projected.total_usd") == "{projected_usd}.0000"
-  expect report.json_at("recommendations") == "[]"
-}
-
 test "an injection that's meant as stock is left alone, though it has a fee" {
   with_room_for_stock((_, scheduler) => {
     placed = order_stock(scheduler)
@@ -404,15 +370,15 @@ test "an injection that's meant as stock is left alone, though it has a fee" {
 test "only the injection beyond the stock is canceled" {
   with_room_for_stock((_, scheduler) => {
     expect order_stock(scheduler, 0).int_at("stock_dth") == 0
-    without = scheduler.get("/recommendations")
-    expect only_order(without) == "timely [33600, 0, 0] with stock 0"
-    expect without.json_at("recommendations.0.saving_usd") == "500.0000"
+    without = get_report(scheduler)
+    expect without.advice() == ["2040-01-16 timely [33600, 0, 0]"]
+    expect without.recommendations[0].saving_usd == 500
 
     _ = order_stock(scheduler, 3_000)
-    report = scheduler.get("/recommendations")
-    expect only_order(report) == "timely [36600, 0, 3000] with stock 3000"
-    expect report.json_at("recommendations.0.saving_usd") == "200.0000"
-    expect follow_first(scheduler, report).status() == 201
+    report = get_report(scheduler)
+    expect report.advice() == ["2040-01-16 timely [36600, 0, 3000] with stock 3000"]
+    expect report.recommendations[0].saving_usd == 200
+    report.follow(scheduler)
     expect_no_advice(scheduler, projected_usd: 300)
   })
 }
@@ -423,17 +389,17 @@ test "a higher burn is met from the pipeline, and not from the stock" {
     _ = add_storage(scheduler, each(0, 10_000))
     order_and_confirm_stock(scheduler)
     enter_plan(operator, jan_16, 250)
-    report = scheduler.get("/recommendations")
-    expect report.json_at("projected.total_usd") == "32300.0000"
-    expect only_order(report) == "timely [47000, 0, 5000] with stock 5000"
-    expect report.json_at("recommendations.0.saving_usd") == "31800.0000"
+    report = get_report(scheduler)
+    expect report.projected.total_usd == 32_300
+    expect report.advice() == ["2040-01-16 timely [47000, 0, 5000] with stock 5000"]
+    expect report.recommendations[0].saving_usd == 31_800
 
     move_to("2040-01-16T09:00")
-    later = scheduler.get("/recommendations")
-    expect only_order(later) == "id1 [45000, 0, 5000] with stock 5000"
-    expect later.json_at("recommendations.0.with_change")
-      == `{"penalties_usd":0.0000,"fees_usd":3700.0000,"total_usd":3700.0000}`
-    expect follow_first(scheduler, later).status() == 201
+    later = get_report(scheduler)
+    expect later.advice() == ["2040-01-16 id1 [45000, 0, 5000] with stock 5000"]
+    expect later.recommendations[0].with_change
+      == cost(penalties_usd: 0, fees_usd: 3_700, total_usd: 3_700)
+    later.follow(scheduler)
   })
 }
 
@@ -443,9 +409,9 @@ test "the stock is what the pipeline left of it" {
     expect_no_advice(scheduler, projected_usd: 200)
 
     enter_plan(operator, jan_16, 250)
-    report = scheduler.get("/recommendations")
-    expect only_order(report) == "timely [44000, 0, 2000] with stock 2000"
-    expect report.json_at("recommendations.0.saving_usd") == "31800.0000"
+    report = get_report(scheduler)
+    expect report.advice() == ["2040-01-16 timely [44000, 0, 2000] with stock 2000"]
+    expect report.recommendations[0].saving_usd == 31_800
   })
 }
 
@@ -453,11 +419,11 @@ test "after a trip, the surplus is injected on top of the stock" {
   with_room_for_stock((operator, scheduler) => {
     order_and_confirm_stock(scheduler)
     trip(operator)
-    report = scheduler.get("/recommendations")
-    expect report.json_at("projected.total_usd") == "73260.0000"
-    expect only_order(report) == "id3 [20912, 0, 10000] with stock 5000"
-    expect report.json_at("recommendations.0.with_change")
-      == `{"penalties_usd":4696.0000,"fees_usd":9844.0000,"total_usd":14540.0000}`
+    report = get_report(scheduler)
+    expect report.projected.total_usd == 73_260
+    expect report.advice() == ["2040-01-16 id3 [20912, 0, 10000] with stock 5000"]
+    expect report.recommendations[0].with_change
+      == cost(penalties_usd: 4_696, fees_usd: 9_844, total_usd: 14_540)
   })
 }
 
@@ -470,7 +436,7 @@ test "a later order may give up the stock, and a refusal doesn't bring it back" 
     expect_no_advice(scheduler, projected_usd: 0)
 
     expect confirm(scheduler, placed, 38_600, 0, 5_000).status() == 200
-    expect only_order(scheduler.get("/recommendations")) == "timely [33600, 0, 0] with stock 0"
+    expect get_report(scheduler).advice() == ["2040-01-16 timely [33600, 0, 0]"]
   })
 }
 
@@ -482,9 +448,9 @@ test "once its stock will have flowed, a day may turn to withdrawing" {
     order_and_confirm_stock(scheduler, stock)
     enter_plan(operator, jan_16, 250)
     move_to("2040-01-16T09:00")
-    report = scheduler.get("/recommendations")
-    expect only_order(report) == "id1 {gas} with stock {stock}"
-    expect follow_first(scheduler, report).status() == 201
+    report = get_report(scheduler)
+    expect report.advice() == ["2040-01-16 id1 {gas} with stock {stock}"]
+    report.follow(scheduler)
   })
 }
 
@@ -504,10 +470,10 @@ test "a day whose stock is over a lowered limit is left as it is, and costs the 
     expect_no_advice(scheduler, projected_usd: 1_000)
 
     limit_injections(scheduler, 4_000)
-    report = scheduler.get("/recommendations")
-    expect report.json_at("projected.total_usd") == "1000.0000"
-    expect only_order(report) == "id1 [38600, 0, 4000] with stock 4000"
-    expect follow_first(scheduler, report).status() == 201
+    report = get_report(scheduler)
+    expect report.projected.total_usd == 1_000
+    expect report.advice() == ["2040-01-16 id1 [38600, 0, 4000] with stock 4000"]
+    report.follow(scheduler)
   })
 }
 
@@ -520,23 +486,21 @@ test "a day whose order is past its deadline is listed as waiting, until that's 
     enter_plan(operator, jan_16, 250)
 
     move_to("2040-01-15T12:59")
-    in_time = scheduler.get("/recommendations")
-    expect in_time.json_at("recommendations.0.orders.0.order")
-      == `{"cycle":"timely","pipeline_dth":42000,"storage_dth":0,"injection_dth":0,"stock_dth":0}`
-    expect in_time.json_at("recommendations.0.saving_usd") == "31800.0000"
+    in_time = get_report(scheduler)
+    expect in_time.advice() == ["2040-01-16 timely [42000, 0, 0]"]
+    expect in_time.recommendations[0].saving_usd == 31_800
 
     move_to("2040-01-15T13:00")
     stuck = scheduler.get("/recommendations")
-    expect stuck.int_at("recommendations.size") == 0
+    expect stuck.json_at("recommendations") == "[]"
     expect stuck.json_at("waiting")
       == `[{"day":"2040-01-16","order_id":1,"next_deadline":"2040-01-16T00:00:00.000Z"}]`
 
     expect confirm(scheduler, placed, 33_600).status() == 200
-    answered = scheduler.get("/recommendations")
-    expect answered.json_at("recommendations.0.orders.0.order")
-      == `{"cycle":"evening","pipeline_dth":42000,"storage_dth":0,"injection_dth":0,"stock_dth":0}`
-    expect answered.json_at("recommendations.0.saving_usd") == "31800.0000"
-    expect in_time.json_at("waiting") == "[]" and answered.json_at("waiting") == "[]"
+    answered = get_report(scheduler)
+    expect answered.advice() == ["2040-01-16 evening [42000, 0, 0]"]
+    expect answered.recommendations[0].saving_usd == 31_800
+    expect in_time.waiting == [] and answered.waiting == []
   })
 }
 
@@ -548,10 +512,10 @@ test "waiting days are listed earliest first, and a past one has no deadline" {
     }
 
     move_to("2040-01-17T09:30")
-    report = scheduler.get("/recommendations")
-    expect report.int_at("waiting.size") == 2
-    expect report.json_at("waiting.0") == `{"day":"2040-01-16","order_id":2}`
-    expect report.json_at("waiting.1")
+    shown = scheduler.get("/recommendations")
+    expect shown.int_at("waiting.size") == 2
+    expect shown.json_at("waiting.0") == `{"day":"2040-01-16","order_id":2}`
+    expect shown.json_at("waiting.1")
       == `{"day":"2040-01-17","order_id":1,"next_deadline":"2040-01-17T16:00:00.000Z"}`
   })
 }
@@ -571,14 +535,6 @@ fn NewTerms.json(self) -> Text {
 
 data DrawnOrder { is_pending: Bool, then: NewTerms }
 type HoursOn = Int where 0 <= it <= 72
-
-data Listed is json.Json { day: Text, order_id: Int, next_deadline: Moment? }
-data Next is json.Json { deadline: Moment }
-data Offered is json.Json { next: Next? }
-
-fn offered_deadline(client: TestClient, day: Str) -> Moment? {
-  json.decode<Offered>(client.get("/days/{day}/orders").body).next?.deadline
-}
 
 // This finds which days wait by trying to replace each order, and their deadlines by confirming it.
 test "a report lists just the orders that can't be replaced, with the deadlines that then open" (
@@ -602,9 +558,9 @@ test "a report lists just the orders that can't be replaced, with the deadlines 
     set_clock(
       moment("2027-03-01T10:00:00-06:00") + 1h * hours - if is_minute_short { 1m } else { 0m }
     )
-    report = scheduler.get("/recommendations")
+    report = get_report(scheduler)
 
-    var waiting = List<Listed>()
+    var waiting = List<reports.WaitingDay>()
     for at, day in days {
       cycles = json.decode<Terms>(drawn[at].then.json()).cycles
       if not drawn[at].is_pending
@@ -613,14 +569,14 @@ test "a report lists just the orders that can't be replaced, with the deadlines 
       }
 
       expect confirm(scheduler, placed[at], 10_000).status() == 200
-      waiting.push(Listed {
+      waiting.push(reports.WaitingDay {
         day,
         order_id: placed[at].int_at("id"),
         next_deadline: offered_deadline(scheduler, day),
       })
     }
 
-    expect json.decode<List<Listed>>(report.json_at("waiting")) == waiting
+    expect report.waiting == waiting
   })
 }
 
@@ -640,13 +596,13 @@ test "however slow the database, a report's waiting days are right when the repl
       moment(if is_evening { "2027-03-01T18:00:00-06:00" } else { "2027-03-01T13:00:00-06:00" })
     set_clock(closes_at - 1ms * delay_ms * delays_left)
     set_peer("sql", :slow(1ms * delay_ms))
-    report = scheduler.get("/recommendations")
+    report = get_report(scheduler)
 
     sent_at = Moment.from_ms(checkpoint().at) - 52ms
-    if report.int_at("waiting.size") == 0 {
-      expect sent_at < moment("2027-03-01T13:00:00-06:00")
+    if report.waiting.first() is some(listed) {
+      expect listed.next_deadline is some(deadline) and sent_at < deadline
     } else {
-      expect sent_at < moment(report.text_at("waiting.0.next_deadline"))
+      expect sent_at < moment("2027-03-01T13:00:00-06:00")
     }
   })
 }
@@ -668,14 +624,14 @@ test "a pending order that flows from the first hour has no fee, though its cycl
 
     enter_plan(operator, jan_16, 220)
     expect_no_advice(scheduler, projected_usd: 7_104)
-    expect scheduler.get("/recommendations").json_at("projected.fees_usd") == "0.0000"
+    expect get_report(scheduler).projected.fees_usd == 0
 
     enter_plan(operator, jan_16, 250)
-    report = scheduler.get("/recommendations")
-    expect report.json_at("projected.total_usd") == "31800.0000"
-    expect only_order(report) == "timely [40000, 0, 0] with stock 0"
-    expect report.json_at("recommendations.0.saving_usd") == "11800.0000"
-    expect report.json_at("recommendations.0.with_change.fees_usd") == "20000.0000"
+    report = get_report(scheduler)
+    expect report.projected.total_usd == 31_800
+    expect report.advice() == ["2040-01-16 timely [40000, 0, 0]"]
+    expect report.recommendations[0].saving_usd == 11_800
+    expect report.recommendations[0].with_change.fees_usd == 20_000
   })
 }
 
@@ -686,12 +642,11 @@ test "a pending order that flows late is placed again, once its cycle flows from
     expect order(scheduler, jan_16, "timely", 33_600).status() == 201
     flow_from(scheduler, 9)
 
-    report = scheduler.get("/recommendations")
-    expect report.json_at("projected")
-      == `{"penalties_usd":0.0000,"fees_usd":16800.0000,"total_usd":16800.0000}`
-    expect only_order(report) == "timely [33600, 0, 0] with stock 0"
-    expect report.json_at("recommendations.0.saving_usd") == "16800.0000"
-    expect follow_first(scheduler, report).text_at("flows_from") == "2040-01-16T15:00:00.000Z"
+    report = get_report(scheduler)
+    expect report.projected == cost(penalties_usd: 0, fees_usd: 16_800, total_usd: 16_800)
+    expect report.advice() == ["2040-01-16 timely [33600, 0, 0]"]
+    expect report.recommendations[0].saving_usd == 16_800
+    expect report.orders()[0].post(scheduler).text_at("flows_from") == "2040-01-16T15:00:00.000Z"
     expect_no_advice(scheduler, projected_usd: 0)
   })
 }
@@ -723,12 +678,11 @@ test "wherever new terms move the flow, each order's fee goes by the hour that i
     expect order(scheduler, jan_16, "timely", 168 * pending_for).status() == 201
     flow_from(scheduler, new_hour)
 
-    report = scheduler.get("/recommendations")
-    expect report.json_at("projected.fees_usd") == json.encode(pending_fee(scheduler))
-    if report.int_at("recommendations.size") > 0 {
-      expect follow_first(scheduler, report).status() == 201
-      expect report.json_at("recommendations.0.with_change.fees_usd")
-        == json.encode(pending_fee(scheduler))
+    report = get_report(scheduler)
+    expect report.projected.fees_usd == pending_fee(scheduler)
+    if report.recommendations.size > 0 {
+      report.follow(scheduler)
+      expect report.recommendations[0].with_change.fees_usd == pending_fee(scheduler)
     } else {
       before = pending_fee(scheduler)
       expect order(scheduler, jan_16, "timely", 168 * pending_for).status() == 201
@@ -739,19 +693,17 @@ test "wherever new terms move the flow, each order's fee goes by the hour that i
 
 // ## Days that get no advice
 
-data Withheld is json.Json { day: Text, reason: Text, next_deadline: Moment? }
-
-fn unadvised_in(report: Reply) -> List<Withheld> {
-  json.decode<List<Withheld>>(report.json_at("unadvised"))
-}
-
 // The day is in January 2040, and so is the deadline, such as 17T13:00.
-fn withheld(day: Int, reason: Str, deadline: Str) -> Withheld {
-  Withheld { day: "2040-01-{day}", reason, next_deadline: moment("2040-01-{deadline}:00-06:00") }
+fn listed_as(day: Int, reason: Str, deadline: Str) -> reports.UnadvisedDay {
+  reports.UnadvisedDay {
+    day: "2040-01-{day}",
+    reason,
+    next_deadline: moment("2040-01-{deadline}:00-06:00"),
+  }
 }
 
-fn unplanned(days: [Int]) -> List<Withheld> {
-  days.map(day => withheld(day, "burn_unknown", "{day - 1}T13:00"))
+fn unplanned(days: [Int]) -> List<reports.UnadvisedDay> {
+  days.map(day => listed_as(day, "burn_unknown", "{day - 1}T13:00"))
 }
 
 test "an unplanned day is listed as unadvised, and so are the days that it hides" {
@@ -760,22 +712,23 @@ test "an unplanned day is listed as unadvised, and so are the days that it hides
     order_and_confirm(scheduler, jan_16, "timely", 33_600)
     move_to("2040-01-17T08:00")
     expect_no_advice(scheduler, projected_usd: 0)
-    hidden = scheduler.get("/recommendations")
-    expect hidden.json_at("days") == `["2040-01-16"]`
-    expect unadvised_in(hidden)
+    hidden = get_report(scheduler)
+    expect hidden.days == ["2040-01-16"]
+    expect hidden.unadvised
       == [
-        withheld(17, "burn_unknown", "17T10:00"),
-        withheld(18, "earlier_burn_unknown", "17T13:00"),
+        listed_as(17, "burn_unknown", "17T10:00"),
+        listed_as(18, "earlier_burn_unknown", "17T13:00"),
       ] + unplanned([19, 20, 21, 22])
 
     enter_plan(operator, jan_17, 0)
-    report = scheduler.get("/recommendations")
-    expect report.json_at("recommendations.0.saving_usd") == "158640.0000"
-    expect unadvised_in(report) == unplanned([19, 20, 21, 22])
-    expect follow_all(scheduler, report) == ["2040-01-18 timely [33600, 0, 0]"]
+    report = get_report(scheduler)
+    expect report.recommendations[0].saving_usd == 158_640
+    expect report.unadvised == unplanned([19, 20, 21, 22])
+    expect report.advice() == ["2040-01-18 timely [33600, 0, 0]"]
+    report.follow(scheduler)
 
     for day in 19..=22 { enter_plan(operator, "2040-01-{day}") }
-    expect scheduler.get("/recommendations").json_at("unadvised") == "[]"
+    expect get_report(scheduler).unadvised == []
   })
 }
 
@@ -795,14 +748,14 @@ test "whichever days are unplanned, a report lists just those that it would othe
     enter_terms(scheduler, dates[6 + rng.below(4)], weekly)
     expect order(scheduler, dates[rng.below(9)], "timely", 33_600).status() == 201
     set_clock(moment("2040-01-15T09:30:00-06:00") + 1h * rng.below(72))
-    report = scheduler.get("/recommendations")
+    report = get_report(scheduler)
 
     for day in dates { enter_plan(operator, day) }
-    in_full = scheduler.get("/recommendations")
-    expect in_full.json_at("unadvised") == "[]"
-    expect in_full.json_at("waiting") == report.json_at("waiting")
-    left_out = days_in(in_full).filter(day => not days_in(report).has(day))
-    expect unadvised_in(report) == left_out.map(day => Withheld {
+    in_full = get_report(scheduler)
+    expect in_full.unadvised == []
+    expect in_full.waiting == report.waiting
+    left_out = in_full.days.filter(day => not report.days.has(day))
+    expect report.unadvised == left_out.map(day => reports.UnadvisedDay {
       day,
       reason: if planned.has(day) { "earlier_burn_unknown" } else { "burn_unknown" },
       next_deadline: offered_deadline(scheduler, day),
@@ -810,16 +763,14 @@ test "whichever days are unplanned, a report lists just those that it would othe
   })
 }
 
-fn days_in(report: Reply) -> List<Text> { json.decode<List<Text>>(report.json_at("days")) }
-
 test "an unplanned day that's waiting is in both lists, and is offered no deadline" {
   with_readme_station((operator, scheduler) => {
     enter_plan(operator, jan_16)
     expect order(scheduler, jan_17, "timely", 33_600).status() == 201
     move_to("2040-01-16T13:00")
-    report = scheduler.get("/recommendations")
-    expect report.text_at("waiting.0.day") == jan_17
-    expect report.json_at("unadvised.0") == `{"day":"2040-01-17","reason":"burn_unknown"}`
+    shown = scheduler.get("/recommendations")
+    expect shown.text_at("waiting.0.day") == jan_17
+    expect shown.json_at("unadvised.0") == `{"day":"2040-01-17","reason":"burn_unknown"}`
   })
 }
 
@@ -827,7 +778,7 @@ test "no date after the last gas day is listed" {
   with_readme_station((operator, scheduler) => {
     expect put_contract(scheduler, first_day: "2099-12-30").status() == 200
     enter_plan(operator, "2099-12-30")
-    expect unadvised_in(scheduler.get("/recommendations")).map(each => each.day) == ["2099-12-31"]
+    expect get_report(scheduler).unadvised.map(each => each.day) == ["2099-12-31"]
   })
 }
 
@@ -837,8 +788,7 @@ test "an unadvised day isn't given a deadline that passes while the database is 
     enter_plan(operator, jan_16, 0)
     set_clock(moment("2040-01-16T12:59:59-06:00"))
     set_peer("sql", :slow(100ms))
-    expect unadvised_in(scheduler.get("/recommendations"))[0]
-      == withheld(17, "burn_unknown", "16T18:00")
+    expect get_report(scheduler).unadvised[0] == listed_as(17, "burn_unknown", "16T18:00")
   })
 }
 
@@ -849,14 +799,14 @@ test "a day whose stock is over a lowered limit is listed as unadvised" {
     limit_injections(scheduler, 4_999)
     expect_no_advice(scheduler, projected_usd: 32_300)
     later_days = unplanned([17, 18, 19, 20, 21, 22])
-    expect unadvised_in(scheduler.get("/recommendations"))
-      == [withheld(16, "stock_over_limit", "15T13:00")] + later_days
+    expect get_report(scheduler).unadvised
+      == [listed_as(16, "stock_over_limit", "15T13:00")] + later_days
 
     limit_injections(scheduler, 5_000)
-    report = scheduler.get("/recommendations")
-    expect unadvised_in(report) == later_days
-    expect only_order(report) == "timely [47000, 0, 5000] with stock 5000"
-    expect report.json_at("recommendations.0.saving_usd") == "31800.0000"
+    report = get_report(scheduler)
+    expect report.unadvised == later_days
+    expect report.advice() == ["2040-01-16 timely [47000, 0, 5000] with stock 5000"]
+    expect report.recommendations[0].saving_usd == 31_800
   })
 }
 
@@ -876,7 +826,7 @@ test "a day is listed for its stock just when it's offered a cycle, and no order
 
     limit_injections(scheduler, [0, stock - 1, stock][rng.below(3)])
     set_clock(moment("2040-01-15T09:30:00-06:00") + 1h * rng.below(38))
-    listed = unadvised_in(scheduler.get("/recommendations")).filter(each => each.day == jan_16)
+    listed = get_report(scheduler).unadvised.filter(each => each.day == jan_16)
 
     next_deadline = offered_deadline(scheduler, jan_16) else {
       expect listed == []
@@ -888,7 +838,8 @@ test "a day is listed for its stock just when it's offered a cycle, and no order
     (cycle, injection) = (offered.text_at("next.cycle"), max(least.injection_dth, stock))
     tried = order(scheduler, jan_16, cycle, least.pipeline_dth, 0, injection, stock)
     if is_refused(tried, "over_limit") {
-      expect listed == [Withheld { day: jan_16, reason: "stock_over_limit", next_deadline }]
+      expect listed
+        == [reports.UnadvisedDay { day: jan_16, reason: "stock_over_limit", next_deadline }]
     } else {
       expect tried.status() == 201 and listed == []
     }
@@ -898,28 +849,29 @@ test "a day is listed for its stock just when it's offered a cycle, and no order
 // ## Orders that needn't change
 
 // The 16th and the 17th are planned, but only the 16th has an order.
-fn with_one_day_ordered(dth: Int, scene: fn(TestClient, Reply)) {
+fn with_one_day_ordered(dth: Int, scene: fn(TestClient, reports.Report)) {
   with_readme_station((operator, scheduler) => {
     for day in [jan_16, jan_17] { enter_plan(operator, day) }
     order_and_confirm(scheduler, jan_16, "timely", dth)
-    scene(scheduler, scheduler.get("/recommendations"))
+    scene(scheduler, get_report(scheduler))
   })
 }
 
 test "an order within its tolerances is left alone, and the next day's makes up for it" {
   with_one_day_ordered(32_600, (scheduler, report) => {
-    expect follow_all(scheduler, report) == ["2040-01-17 timely [34600, 0, 0]"]
-    expect report.json_at("recommendations.0.saving_usd") == "161640.0000"
+    expect report.advice() == ["2040-01-17 timely [34600, 0, 0]"]
+    report.follow(scheduler)
+    expect report.recommendations[0].saving_usd == 161_640
     expect_no_advice(scheduler, projected_usd: 0)
   })
 }
 
 test "an order beyond its tolerances is revised too" {
   with_one_day_ordered(30_000, (scheduler, report) => {
-    expect follow_all(scheduler, report)
-      == ["2040-01-16 timely [33600, 0, 0]", "2040-01-17 timely [33600, 0, 0]"]
-    expect report.json_at("recommendations.0.saving_usd") == "19440.0000"
-    expect report.json_at("recommendations.1.saving_usd") == "164640.0000"
+    expect report.advice() == ["2040-01-16 timely [33600, 0, 0]", "2040-01-17 timely [33600, 0, 0]"]
+    report.follow(scheduler)
+    expect report.recommendations[0].saving_usd == 19_440
+    expect report.recommendations[1].saving_usd == 164_640
     expect_no_advice(scheduler, projected_usd: 0)
   })
 }
@@ -968,10 +920,10 @@ test "however far back the clock is set, a settled day costs and answers as it d
     once_ended = try_every_cycle(scheduler, cycles)
 
     set_clock(moment("2040-01-17T08:59:00-06:00") - 1m * rng.below(48 * 60))
-    report = scheduler.get("/recommendations")
-    expect report.json_at("projected.penalties_usd") == penalty
-    expect report.json_at("projected.fees_usd") == json.encode(fees)
-    expect report.json_at("recommendations") == "[]"
+    report = get_report(scheduler)
+    expect report.projected.penalties_usd == json.decode<Usd>(penalty)
+    expect report.projected.fees_usd == fees
+    expect report.recommendations == []
     expect try_every_cycle(scheduler, cycles) == once_ended
   })
 }

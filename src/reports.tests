@@ -2,6 +2,7 @@
 // server's, so that a change to the reply fails the tests.
 import json { Json }
 import server/scenarios { Reply, TestClient }
+import ./core/samples { moment }
 import ./core/units { Usd }
 
 pub data Report is Json {
@@ -39,10 +40,6 @@ pub data UnadvisedDay { day: Text, reason: Text, next_deadline: Moment? }
 
 pub fn get_report(client: TestClient) -> Report {
   json.decode_strict<Report>(client.get("/recommendations").body)
-}
-
-pub fn cost(penalties_usd: Usd, fees_usd: Usd, total_usd: Usd) -> Cost {
-  Cost { penalties_usd, fees_usd, total_usd }
 }
 
 pub fn Report.orders(self) -> List<RecommendedOrder> {
@@ -83,4 +80,18 @@ data Offered is Json { next: Next? }
 // The deadline that the day's list of orders offers, which a report has to agree with.
 pub fn offered_deadline(client: TestClient, day: Str) -> Moment? {
   json.decode<Offered>(client.get("/days/{day}/orders").body).next?.deadline
+}
+
+// The day is in January 2040, and so is the deadline, such as 17T13:00.
+pub fn listed_as(day: Int, reason: Str, deadline: Str) -> UnadvisedDay {
+  UnadvisedDay {
+    day: "2040-01-{day}",
+    reason,
+    next_deadline: moment("2040-01-{deadline}:00-06:00"),
+  }
+}
+
+// How a report lists days of that month that have no plan, while their timely cycles are open.
+pub fn unplanned(days: [Int]) -> List<UnadvisedDay> {
+  days.map(day => listed_as(day, "burn_unknown", "{day - 1}T13:00"))
 }

@@ -66,7 +66,18 @@ pub fn with_station(scene: fn(TestClient, TestClient)) {
   })
 }
 
-// The same for README.md's station, whose first day is 2040-01-16. It's 09:00 on the day before.
+// The same, with a station that's idle until March 2, when it plans to burn 24,000 Dth.
+pub fn with_planned_run(scene: fn(TestClient, TestClient)) {
+  with_station((operator, scheduler) => {
+    for (day, mwh) in [("2027-02-28", 0), (mar_1, 0), (mar_2, 100)] {
+      enter_plan(operator, day, mwh, btu_per_kwh: 10_000)
+    }
+
+    scene(operator, scheduler)
+  })
+}
+
+// Runs the scene with README.md's station, at 09:00 on the day before its first, 2040-01-16.
 pub fn with_readme_station(scene: fn(TestClient, TestClient)) {
   with_server(() => {
     move_to("2040-01-15T09:00")

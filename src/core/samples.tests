@@ -18,6 +18,10 @@ pub fn central() -> Calendar {
 
 pub const terms_json: Str = embed "../../examples/terms.json"
 
+// The same, but the timely cycle closes a week ahead.
+pub const weekly_terms_json: Text =
+  terms_json.replace(`"day": -1, "at": "13:00"`, `"day": -7, "at": "13:00"`)
+
 pub fn usual_terms() -> Terms {
   json.try_decode<Terms>(terms_json) else panic("those are terms")
 }

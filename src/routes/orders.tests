@@ -4,7 +4,7 @@ import server/scenarios { Reply, kill, start }
 import ../core/samples { terms_json }
 import ../scenes {
   add_storage, confirm, enter_terms, fake_keys, is_refused, jan_16, mar_1, mar_2, move_to, order,
-  order_and_confirm, with_injecting_station, with_station,
+  order_and_confirm, with_injecting_station, with_readme_station, with_station,
 }
 
 with scenarios
@@ -53,6 +53,15 @@ test "a new order replaces a pending one, until the deadline" {
     expect order(scheduler, mar_1, "id2", 3_000).text_at("code") == "awaiting_confirmation"
     expect confirm(scheduler, second, 0).status() == 200
     expect order(scheduler, mar_1, "id2", 3_000).status() == 201
+  })
+}
+
+test "the pipeline can't be recorded as keeping an order that a smaller one replaced" {
+  with_readme_station((_, scheduler) => {
+    first = order(scheduler, jan_16, "timely", 33_600)
+    second = order(scheduler, jan_16, "timely", 30_000)
+    expect is_refused(confirm(scheduler, first, 33_600), "superseded")
+    expect is_refused(confirm(scheduler, second, 33_600), "over_limit")
   })
 }
 

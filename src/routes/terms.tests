@@ -1,7 +1,10 @@
 import keys
 import server/scenarios
 import ../core/samples { terms_json }
-import ../scenes { fake_keys, new_user, with_server, with_station }
+import ../scenes {
+  enter_terms, fake_keys, is_refused, jan_16, new_user, order, with_readme_station, with_server,
+  with_station,
+}
 
 with scenarios
 with Keys, keys.KeyChecks = fake_keys()
@@ -19,6 +22,15 @@ test "terms hold from their day until the next entry" {
     expect operator.get("/terms/2027-02-27").status() == 404
     expect operator.get("/terms/2027-03-31").int_at("max_pipeline_dth") == 60_000
     expect operator.get("/terms/2027-04-01").int_at("max_pipeline_dth") == 70_000
+  })
+}
+
+test "a lowered limit stops at a later day's terms, though those were entered first" {
+  with_readme_station((_, scheduler) => {
+    enter_terms(scheduler, "2040-01-20", terms_json)
+    enter_terms(scheduler, jan_16, terms_json.replace("60000", "30000"))
+    expect is_refused(order(scheduler, "2040-01-19", "timely", 33_600), "over_limit")
+    expect order(scheduler, "2040-01-20", "timely", 33_600).status() == 201
   })
 }
 

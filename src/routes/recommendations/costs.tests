@@ -1,11 +1,14 @@
 // The orders that a report recommends, and what they cost once they're placed.
+import json
 import keys
 import server/scenarios { TestClient }
-import ../../core/samples { moment }
+import ../../core/samples { moment, usual_terms }
+import ../../core/terms { Terms }
 import ../../reports { Cost, Report, expect_no_advice, get_report }
 import ../../scenes {
-  add_storage, confirm, enter_heat_content, enter_plan, enter_reading, fake_keys, jan_16, jan_17,
-  mar_2, move_to, order, order_and_confirm, put_plan, with_planned_run, with_readme_station,
+  add_storage, confirm, enter_heat_content, enter_plan, enter_reading, enter_terms, fake_keys,
+  jan_16, jan_17, mar_2, move_to, order, order_and_confirm, put_contract, put_plan,
+  with_planned_run, with_readme_station,
 }
 
 with scenarios
@@ -123,5 +126,55 @@ test "an order beyond its tolerances is revised too" {
     expect report.recommendations[0].saving_usd == 19_440
     expect report.recommendations[1].saving_usd == 164_640
     expect_no_advice(scheduler, projected_usd: 0)
+  })
+}
+
+test "the advice never gives one day the stored gas that another's pending order holds" {
+  with_readme_station((operator, scheduler) => {
+    enter_terms(scheduler, jan_16, json.encode(Terms { ..usual_terms(), storage_usd_per_dth: 0 }))
+    _ = add_storage(scheduler, 10_000)
+    enter_plan(operator, jan_16)
+    enter_plan(operator, jan_17, 416)
+    expect order(scheduler, jan_16, "timely", 23_600, 10_000).status() == 201
+    expect order(scheduler, jan_17, "timely", 60_000).status() == 201
+
+    report = get_report(scheduler)
+    expect report.projected.total_usd == 36_452
+    expect report.advice() == ["2040-01-16 timely [25600, 10000, 0]"]
+    expect report.recommendations[0].with_change.total_usd == 31_092
+
+    // A scheduler can do better, by freeing the gas first.
+    expect order(scheduler, jan_16, "timely", 33_600).status() == 201
+    expect order(scheduler, jan_17, "timely", 60_000, 9_888).status() == 201
+    expect_no_advice(scheduler, projected_usd: 0)
+  })
+}
+
+test "after a recommendation is skipped, a new report regroups the orders that remain" {
+  with_readme_station((operator, scheduler) => {
+    expect put_contract(scheduler, first_day: jan_16, opening_imbalance: -5_000).status() == 200
+    for (day, mwh, dth) in [
+      (jan_16, 200, 33_600),
+      (jan_17, 250, 46_000),
+      ("2040-01-18", 100, 17_800),
+    ] {
+      enter_plan(operator, day, mwh)
+      order_and_confirm(scheduler, day, "timely", dth)
+    }
+
+    report = get_report(scheduler)
+    expect report.projected.total_usd == 13_120
+    expect report.advice() == [
+      "2040-01-16 timely [36600, 0, 0]",
+      "2040-01-17 timely [44000, 0, 0]",
+      "2040-01-18 timely [16800, 0, 0]",
+    ]
+    expect report.recommendations.map(each => each.saving_usd) == [5_360, 800, 320]
+    expect report.orders()[1].post(scheduler).status() == 201
+
+    again = get_report(scheduler)
+    expect again.projected.total_usd == 12_320 and again.recommendations.size == 1
+    expect again.advice() == ["2040-01-16 timely [36600, 0, 0]", "2040-01-18 timely [16800, 0, 0]"]
+    expect again.recommendations[0].with_change.total_usd == 2_640
   })
 }

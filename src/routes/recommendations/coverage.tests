@@ -120,6 +120,30 @@ test "an unplanned day is listed as unadvised, and so are the days that it hides
   })
 }
 
+test "an unplanned day's deadline doesn't stretch a report to the planned day before it" {
+  with_readme_station((operator, scheduler) => {
+    enter_terms(scheduler, "2040-01-24", weekly_terms_json)
+    dates = List.filled_by(9, at => "2040-01-{16 + at}")
+    for day in dates[..7] { enter_plan(operator, day, 0) }
+    enter_plan(operator, "2040-01-23")
+    move_to("2040-01-16T14:00")
+    usual = get_report(scheduler)
+    expect usual.days == dates[..7]
+    expect usual.projected.total_usd == 0 and usual.recommendations == []
+    expect usual.unadvised == [
+      listed_as(23, "earlier_burn_unknown", "22T13:00"),
+      listed_as(24, "burn_unknown", "17T13:00"),
+    ]
+
+    enter_plan(operator, "2040-01-24", 0)
+    stretched = get_report(scheduler)
+    expect stretched.days == dates and stretched.unadvised == []
+    expect stretched.advice() == ["2040-01-23 timely [33600, 0, 0]"]
+    expect stretched.projected.total_usd == 253_440
+    expect stretched.recommendations[0].saving_usd == 253_440
+  })
+}
+
 // This finds the days that a report would cover by planning them all, and asking again.
 test "whichever days are unplanned, a report lists just those that it would otherwise cover" (
   seed: u32,

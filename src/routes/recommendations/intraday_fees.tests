@@ -65,6 +65,20 @@ test "a pending order that flows late is placed again, once its cycle flows from
   })
 }
 
+test "a pending order that's placed again for its flow time also aims for balance" {
+  with_readme_station((operator, scheduler) => {
+    flow_from(scheduler, 10)
+    enter_plan(operator, jan_16)
+    expect order(scheduler, jan_16, "timely", 33_000).status() == 201
+    enter_terms(scheduler, jan_16, terms_json)
+
+    report = get_report(scheduler)
+    expect report.projected == Cost { penalties_usd: 0, fees_usd: 16_500, total_usd: 16_500 }
+    expect report.advice() == ["2040-01-16 timely [33600, 0, 0]"]
+    expect report.recommendations[0].saving_usd == 16_500
+  })
+}
+
 test "wherever new terms move the flow, each order's fee goes by the hour that it flows from" (
   old_hour: FlowHour,
   new_hour: FlowHour,

@@ -11,7 +11,7 @@ import ../../reports {
 }
 import ../../scenes {
   add_storage, confirm, enter_capacity, enter_plan, enter_terms, fake_keys, is_refused, jan_16,
-  move_to, order, set_clock, trip, with_injecting_station,
+  jan_17, move_to, order, set_clock, trip, with_injecting_station,
 }
 
 with scenarios
@@ -175,6 +175,21 @@ test "a day whose stock is over a lowered limit is listed as unadvised" {
     expect report.unadvised == later_days
     expect report.advice() == ["2040-01-16 timely [47000, 0, 5000] with stock 5000"]
     expect report.recommendations[0].saving_usd == 31_800
+  })
+}
+
+test "the next day makes up for a day whose stock is over a lowered limit" {
+  with_injecting_station(0, (operator, scheduler) => {
+    enter_plan(operator, jan_16, 250)
+    enter_plan(operator, jan_17)
+    order_and_confirm_stock(scheduler)
+    limit_injections(scheduler, 4_999)
+
+    report = get_report(scheduler)
+    expect report.projected.total_usd == 216_140
+    expect report.unadvised[0] == listed_as(16, "stock_over_limit", "15T13:00")
+    expect report.advice() == ["2040-01-17 timely [40000, 0, 0]"]
+    expect report.recommendations[0].saving_usd == 174_400
   })
 }
 

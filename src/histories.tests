@@ -68,7 +68,7 @@ test "a few histories are enough to reach each rule" {
   expect wanted.filter(outcome => not reached.has(outcome)) == []
 }
 
-test "and a few more reach each rule for injections" {
+test "a few histories with injections are enough to reach each rule for those" {
   set_time_limit(5m)
   var reached = Set<Text>()
   for seed in 0..20 {

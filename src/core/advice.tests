@@ -125,15 +125,24 @@ test "each recommendation saves what it shows, alone and in turn" (
   check_recommendations(ahead)
 }
 
-test "so does each one with injections, and they fit in the room" (seed: u32, is_large: Bool) {
+test "with injections, each recommendation saves what it shows, and they all fit in the room" (
+  seed: u32,
+  is_large: Bool,
+) {
   check_recommendations(injecting_outlook(seed, scale: if is_large { 833_333 } else { 1 }))
 }
 
-test "so does each one with stock, and none cuts into that" (seed: u32, is_large: Bool) {
+test "each recommendation saves what it shows, and keeps its day's stock" (
+  seed: u32,
+  is_large: Bool,
+) {
   check_recommendations(stocked_outlook(seed, scale: if is_large { 833_333 } else { 1 }))
 }
 
-test "so does each one after new terms have moved the cycles' flows" (seed: u32, is_large: Bool) {
+test "each recommendation saves what it shows, after new terms have moved the cycles' flows" (
+  seed: u32,
+  is_large: Bool,
+) {
   check_recommendations(moved_outlook(seed, scale: if is_large { 833_333 } else { 1 }))
 }
 
@@ -146,8 +155,8 @@ test "every mix of four short, even and long days is mended in full" {
   expect plain_cost(ahead, recommend(ahead).flat_map(found => found.revisions)) == 0
 }
 
-// Nor do they often have days that are off, but within their tolerances.
-test "so is every mix of three days that are unordered, a little off or far off" {
+// Drawn outlooks seldom have days that are off, but within their tolerances.
+test "every mix of three unordered, slightly off and far off days is mended and balanced" {
   var days: List<(Int, Int)> = [(0, 0)]
   for _ in 0..3 { days.push((each(0, 30_000, 32_600, 35_000), 33_600)) }
   ahead = outlook_at("09:30", days)

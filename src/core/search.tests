@@ -119,7 +119,11 @@ fn choices_on(day: Day) -> List<Supply> {
   choices.filter(choice => choice.injection_dth >= day.stock)
 }
 
-test "it does as well as trying every supply" (days: [DrawnDay; 3], opening: Few, storage: Few) {
+test "the search does as well as trying every supply" (
+  days: [DrawnDay; 3],
+  opening: Few,
+  storage: Few,
+) {
   ahead = drawn_outlook(days, opening, storage)
   found = cheapest(ahead)
   expect ahead.has_storage_for(found)
@@ -180,23 +184,25 @@ fn check_cheapest(seed: u32, draw: fn(u32, Int) -> Outlook) {
   }
 }
 
-test "with injections, it finds the lowest cost for up to nine days, at any size" (seed: u32) {
+test "with injections, the search finds the lowest cost for up to nine days, at any size" (
+  seed: u32,
+) {
   set_time_limit(5m)
   check_cheapest(seed, injecting_outlook)
 }
 
-test "it finds the lowest cost where handing over gas alone doesn't" {
+test "the search finds the lowest cost where handing over gas alone doesn't" {
   set_time_limit(5m)
   for seed in [219, 608, 848, 1_502, 1_519, 1_581, 2_800] {
     check_cheapest(u32(seed), injecting_outlook)
   }
 }
 
-test "it finds the lowest cost where that takes a chain of three shifts" {
+test "the search finds the lowest cost where that takes a chain of three shifts" {
   check_cheapest(22_720, injecting_outlook)
 }
 
-test "with stock, it finds the lowest cost of the supplies that keep it" (seed: u32) {
+test "with stock, the search finds the lowest cost of the supplies that keep it" (seed: u32) {
   set_time_limit(5m)
   check_cheapest(seed, stocked_outlook)
 }

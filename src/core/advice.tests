@@ -77,8 +77,8 @@ fn plain_cost(ahead: Outlook, revisions: [Revision]) -> Int {
     total += gas.storage_dth * day.terms.storage_usd_per_dth.units
     total += gas.injection_dth * day.terms.injection_usd_per_dth.units
     chance = day.chance else continue
-    flows_from = if revised is none { day.pending_from } else { chance.window.first_hour }
-    if flows_from != 0 {
+    flows_from: Int? = if revised is none { day.pending_from } else { chance.window.first_hour }
+    if flows_from is some(hour) and hour != 0 {
       changed = (gas.pipeline_dth - day.confirmed.pipeline_dth).abs()
       total += changed * day.terms.intraday_usd_per_dth.units
     }

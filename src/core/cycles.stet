@@ -44,7 +44,7 @@ pub type Hour = Int where 0 <= it < 25
 pub data Window { cycle: CycleName, deadline: Moment, first_hour: Hour }
 
 // Returns none if the cycle is too late to change any whole hour of the day.
-fn Cycle.window(self, calendar: Calendar, day: GasDay) -> Window? {
+pub fn Cycle.window(self, calendar: Calendar, day: GasDay) -> Window? {
   claim if result is some(window) { is_ahead_of_its_gas(window, day) }
 
   deadline = @deadline.on(calendar, day.date)
@@ -62,22 +62,6 @@ fn Cycle.window(self, calendar: Calendar, day: GasDay) -> Window? {
 
 pub spec fn is_ahead_of_its_gas(window: Window, day: GasDay) -> Bool {
   window.first_hour < day.hours and window.deadline <= day.hour_start(window.first_hour)
-}
-
-// Returns the day's cycle with the next deadline. A deadline has passed from its very moment.
-pub fn open_window(cycles: [Cycle], calendar: Calendar, day: GasDay, now: Moment) -> Window? {
-  claim if result is some(window) { now < window.deadline and is_ahead_of_its_gas(window, day) }
-  claim if result is some(window) {
-    any cycle in cycles {
-      cycle.name == window.cycle and not cycle.has_passed(calendar, day.date, now)
-    }
-  }
-
-  for cycle in cycles {
-    if cycle.window(calendar, day) is some(window) and now < window.deadline { return window }
-  }
-
-  none
 }
 
 pub fn Cycle.has_passed(self, calendar: Calendar, date: Date, now: Moment) -> Bool {

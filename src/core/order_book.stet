@@ -26,8 +26,9 @@ fn Placed.stock_left(self) -> Dth {
   }
 }
 
-pub fn replay(day: GasDay, orders: [Placed]) -> Schedule {
-  claim result.day == day
+// A settlement stands beside the orders, and changes none of their hourly flows.
+pub fn replay(day: GasDay, orders: [Placed], settlement: Supply? = none) -> Schedule {
+  claim result.day == day and result.settlement == settlement
   claim result.pipeline.hourly == deliveries(day, orders, :pipeline)
   claim result.storage.hourly == deliveries(day, orders, :storage)
   claim result.injection.hourly == deliveries(day, orders, :injection)
@@ -41,7 +42,7 @@ pub fn replay(day: GasDay, orders: [Placed]) -> Schedule {
       and waiting.cycle == last.cycle
       and waiting.deadline == last.deadline
       and waiting.ordered == last.ordered
-      and result.pending_from == last.first_hour
+      and waiting.first_hour == last.first_hour
   }
 
   claim if orders.is_empty() { result.stock == 0 }
@@ -50,7 +51,7 @@ pub fn replay(day: GasDay, orders: [Placed]) -> Schedule {
     result.stock == min(last.stock, result.injection.hourly.sum())
   }
 
-  var rebuilt = Schedule.new(day)
+  var rebuilt = Schedule.new(day, settlement)
   for done, order in orders {
     invariant rebuilt.day == day and rebuilt.confirmed() == last_confirmed(orders[..done])
 
@@ -58,14 +59,11 @@ pub fn replay(day: GasDay, orders: [Placed]) -> Schedule {
       :confirmed(supply) => rebuilt.confirm(order.first_hour, order.ordered, supply) catch _ {
         panic("a confirmation is checked before it's stored")
       }
-      :pending => {
-        rebuilt.pending = Pending {
-          cycle: order.cycle,
-          deadline: order.deadline,
-          ordered: order.ordered,
-        }
-
-        rebuilt.pending_from = order.first_hour
+      :pending => rebuilt.pending = Pending {
+        cycle: order.cycle,
+        deadline: order.deadline,
+        first_hour: order.first_hour,
+        ordered: order.ordered,
       }
       :replaced => {}
     }

@@ -12,8 +12,8 @@ pub data Day {
   terms: Terms,
   burn: Dth,
   confirmed: Supply,
-  expected: Supply,  // The settlement, or else the pending order, or else what's confirmed.
-  pending_from: Hour,
+  expected: Supply,     // The settlement, or else the pending order, or else what's confirmed.
+  pending_from: Hour?,  // The pending order's first hour, if there is such an order.
   stock: Dth = 0,
   chance: Chance?,
 }
@@ -25,7 +25,7 @@ pub fn Day.of(
   calendar: Calendar,
   now: Moment,
 ) -> Day {
-  claim result.stock == current.stock and result.pending_from == current.pending_from
+  claim result.stock == current.stock and result.pending_from == current.pending?.first_hour
   claim if current.settlement is some(final) { result.expected == final and result.chance is none }
   claim if result.chance is some(chance) {
     now < chance.deadline <= chance.window.deadline
@@ -57,7 +57,7 @@ pub fn Day.of(
     burn,
     confirmed: current.confirmed(),
     expected: current.settlement else current.pending?.ordered else current.confirmed(),
-    pending_from: current.pending_from,
+    pending_from: current.pending?.first_hour,
     stock: current.stock,
     chance: current.next_chance(day_terms, calendar, now),
   }
@@ -78,12 +78,17 @@ pub fn Day.held_storage(self) -> Dth { max(@confirmed.storage_dth, @expected.sto
 
 pub fn Day.held_room(self) -> Dth { max(@confirmed.injection_dth, @expected.injection_dth) }
 
+// The first hour of the new order, or else of the pending one, while the day is offered a cycle.
+fn Day.open_change_from(self, order: Supply?) -> Hour? {
+  chance = try @chance
+  if order is none { @pending_from } else { chance.window.first_hour }
+}
+
 // This leaves out the fees for intraday changes that are confirmed or past their deadline, since no
 // choice can now avoid them.
 fn Day.fees(self, order: Supply?) -> Usd {
   supply = order else @expected
-  is_intraday = @chance is some(chance)
-    and (if order is none { @pending_from } else { chance.window.first_hour }) > 0
+  is_intraday = @open_change_from(order) is some(hour) and hour > 0
   changed = if is_intraday { (supply.pipeline_dth - @confirmed.pipeline_dth).abs() } else { 0 }
   @terms.storage_usd_per_dth * supply.storage_dth
     + @terms.injection_usd_per_dth * supply.injection_dth
@@ -266,8 +271,8 @@ pub spec fn fees_on(ahead: Outlook, orders: [Supply?], at: Int) -> Int {
   for_storage = day.terms.storage_usd_per_dth.units * supply.storage_dth
     + day.terms.injection_usd_per_dth.units * supply.injection_dth
   chance = day.chance else return for_storage
-  first_hour = if order is none { day.pending_from } else { chance.window.first_hour }
-  if first_hour == 0 { return for_storage }
+  first_hour: Hour? = if order is none { day.pending_from } else { chance.window.first_hour }
+  if first_hour is none or first_hour == 0 { return for_storage }
   changed = (supply.pipeline_dth - day.confirmed.pipeline_dth).abs()
   for_storage + day.terms.intraday_usd_per_dth.units * changed
 }

@@ -3,6 +3,7 @@ import json
 import time { Date, TimeOfDay }
 import tzdata
 import ./calendar { Calendar }
+import ./cycles { Cycle, CycleTime }
 import ./schedule { Supply }
 import ./terms { Terms }
 
@@ -28,6 +29,15 @@ pub fn usual_terms() -> Terms {
 
 pub fn injecting_terms() -> Terms {
   Terms { ..usual_terms(), max_injection_dth: 10_000, injection_usd_per_dth: 0.1 }
+}
+
+// A cycle whose times are in the small hours, near the end of its gas day.
+pub fn night_cycle(deadline: Str, flows_from: Str) -> Cycle {
+  Cycle {
+    name: "night",
+    deadline: CycleTime { day: 1, at: clock_time(deadline) },
+    flows_from: CycleTime { day: 1, at: clock_time(flows_from) },
+  }
 }
 
 pub fn supply(pipeline_dth: Int, storage_dth: Int = 0, injection_dth: Int = 0) -> Supply {

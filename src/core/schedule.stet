@@ -6,6 +6,7 @@ import ./calendar { Calendar, GasDay }
 import ./cycles { Hour, Window }
 import ./flow { Flow }
 import ./terms { Terms }
+import ./timetable { Timetable }
 import ./units { Dth }
 
 // `storage_dth` is withdrawn from storage, and `injection_dth` is put into it.
@@ -102,45 +103,18 @@ fn Bounds.enforce(self, supply: Supply) {
 // moved it past the deadline of the pending order that would be replaced.
 pub data Chance { window: Window, deadline: Moment, bounds: Bounds }
 
-// An order that the pipeline hasn't answered.
-pub data Pending { cycle: Text, deadline: Moment, ordered: Supply }
-
-// New terms may have closed the order's cycle early. This returns none if they've dropped it.
-fn Pending.replaceable_until(self, terms: Terms, calendar: Calendar, day: GasDay) -> Moment? {
-  cycle = try terms.cycles.first_where(each => each.name == @cycle)
-  min(@deadline, cycle.deadline.on(calendar, day.date))
-}
-
-// A day whose pending order can't be replaced has to wait for its confirmation. It's then offered
-// `next_deadline`, if a cycle remains.
-pub type Standing = replaceable(until: Moment) | waiting(next_deadline: Moment?)
-
-pub fn Pending.standing(
-  self,
-  terms: Terms,
-  calendar: Calendar,
-  day: GasDay,
-  is_settled: Bool,
-  now: Moment,
-) -> Standing {
-  if is_settled { return :waiting(none) }
-  window = cycles.open_window(terms.cycles, calendar, day, now) else return :waiting(none)
-  if @replaceable_until(terms, calendar, day) is some(until) and now < until {
-    return :replaceable(min(until, window.deadline))
-  }
-
-  :waiting(window.deadline)
-}
+// An order that the pipeline hasn't answered. Its deadline and first hour are those that its cycle
+// had when it was placed.
+pub data Pending { cycle: Text, deadline: Moment, first_hour: Hour, ordered: Supply }
 
 pub type Schedule {
   pub readonly day: GasDay,
+  pub readonly settlement: Supply?,
   pub readonly pipeline: Flow,
   pub readonly storage: Flow,
   pub readonly injection: Flow,
   pub pending: Pending? = none,
-  pub pending_from: Hour = 0,  // That order's first hour, which new terms don't move.
   pub stock: Dth = 0,  // The injection that recommendations have to keep. It binds no order.
-  pub settlement: Supply? = none,
 }
   claim @pipeline.hourly.size == @day.hours and @storage.hourly.size == @day.hours
   claim @injection.hourly.size == @day.hours
@@ -148,9 +122,10 @@ pub type Schedule {
   // No hour both withdraws and injects.
   claim every hour in 0..@day.hours { @storage.hourly[hour] == 0 or @injection.hourly[hour] == 0 }
 
-pub fn Schedule.new(day: GasDay) -> Schedule {
+pub fn Schedule.new(day: GasDay, settlement: Supply? = none) -> Schedule {
   Schedule {
     day,
+    settlement,
     pipeline: Flow.new(day.hours),
     storage: Flow.new(day.hours),
     injection: Flow.new(day.hours),
@@ -173,12 +148,8 @@ fn Schedule.flowed_before(self, hour: Hour) -> Supply {
   }
 }
 
-// Once its deadline has passed, an order can't be replaced. Nor can another follow it until it's
-// answered, since nobody knows how much gas will have flowed.
-fn Schedule.awaits_confirmation(self, terms: Terms, calendar: Calendar, now: Moment) -> Bool {
-  order = @pending else return false
-  deadline = order.replaceable_until(terms, calendar, @day) else return true
-  now >= deadline
+fn Schedule.timetable(self, terms: Terms, calendar: Calendar, now: Moment) -> Timetable {
+  Timetable { cycles: terms.cycles, calendar, day: @day, is_settled: @settlement is not none, now }
 }
 
 pub fn Schedule.next_chance(self, terms: Terms, calendar: Calendar, now: Moment) -> Chance? {
@@ -189,14 +160,12 @@ pub fn Schedule.next_chance(self, terms: Terms, calendar: Calendar, now: Moment)
 
   claim if @settlement is not none { result is none }
 
-  if @settlement is not none { return none }
-  window = try cycles.open_window(terms.cycles, calendar, @day, now)
+  times = @timetable(terms, calendar, now)
+  window = try times.open_window()
   var deadline = window.deadline
   if @pending is some(order) {
-    deadline = min(deadline, try order.replaceable_until(terms, calendar, @day))
+    deadline = min(deadline, try times.replaceable_until(order.cycle, order.deadline))
   }
-
-  if now >= deadline { return none }
 
   // If the limits were lowered during the day, an order can still stop the flow.
   least = @flowed_before(window.first_hour)
@@ -226,7 +195,7 @@ pub fn waits_unless_offered(
   order = current.pending else return true
   offered = current.next_chance(terms, calendar, now)
   once_answered = answered.next_chance(terms, calendar, now)
-  match order.standing(terms, calendar, current.day, current.settlement is not none, now) {
+  match current.timetable(terms, calendar, now).standing(order.cycle, order.deadline) {
     :replaceable(until) => offered?.deadline == until
     :waiting(next_deadline) => offered is none and once_answered?.deadline == next_deadline
   }
@@ -287,11 +256,15 @@ pub fn Schedule.check_order(
     succeeds
   }
 
-  // A settled day is over, even if the clock has since been set back.
-  judged_at = if @settlement is none { now } else { max(now, @day.hour_start(@day.hours)) }
-  named = terms.cycles.first_where(each => each.name == cycle) else fail Refusal.unknown_cycle
-  if named.has_passed(calendar, @day.date, judged_at) { fail Refusal.deadline_passed }
-  if @awaits_confirmation(terms, calendar, judged_at) { fail Refusal.awaiting_confirmation }
+  times = @timetable(terms, calendar, now)
+  deadline = times.deadline_of(cycle) else fail Refusal.unknown_cycle
+  if times.has_passed(deadline) { fail Refusal.deadline_passed }
+
+  // If the pending order can't be replaced, no other can follow it until it's answered, since
+  // nobody knows how much gas will have flowed.
+  if @pending is some(order) and times.replaceable_until(order.cycle, order.deadline) is none {
+    fail Refusal.awaiting_confirmation
+  }
 
   chance = @next_chance(terms, calendar, now) else fail Refusal.cycle_not_open
   if chance.window.cycle != cycle { fail Refusal.cycle_not_open }

@@ -47,6 +47,7 @@ test "a pending order can be replaced until its deadline, and then has to be ans
   schedule.pending = Pending {
     cycle: "id1",
     deadline: moment("2027-03-02T10:00:00-06:00"),
+    first_hour: 5,
     ordered,
   }
 
@@ -58,7 +59,13 @@ test "a pending order has to be answered once new terms have closed or dropped i
   var schedule = flowing()
   ordered = supply(30_000, 2_400)
   for cycle in ["id1", "dropped"] {
-    schedule.pending = Pending { cycle, deadline: moment("2027-03-02T12:00:00-06:00"), ordered }
+    schedule.pending = Pending {
+      cycle,
+      deadline: moment("2027-03-02T12:00:00-06:00"),
+      first_hour: 5,
+      ordered,
+    }
+
     now = moment("2027-03-02T10:00:00-06:00")
     expect schedule.next_chance(usual_terms(), central(), now) is none
     expect schedule.try_at("10:00", "id2", ordered) fails :awaiting_confirmation

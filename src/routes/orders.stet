@@ -90,9 +90,8 @@ fn orders_of(edit tx: Tx, days: List<Date>) -> List<Order> {
 fn schedules_from(edit tx: Tx, days: [GasDay], orders: [Order]) -> List<Schedule> {
   settled = settlements.load(edit tx, days.map(day => day.date))
   days.map(day => {
-    var rebuilt = order_book.replay(day, book_of(day, orders.filter(each => each.day == day.date)))
-    rebuilt.settlement = settled.get(day.date)
-    rebuilt
+    book = book_of(day, orders.filter(each => each.day == day.date))
+    order_book.replay(day, book, settled.get(day.date))
   })
 }
 

@@ -6,7 +6,7 @@ import time { Date }
 import server/db { Tx }
 import server/row_ids { Id }
 import ../access { Orders }
-import ../core/schedule { Pending, Supply }
+import ../core/timetable { Timetable }
 import ./contract
 import ./terms
 
@@ -24,7 +24,6 @@ data Unanswered is Row {
   day: Date,
   cycle: Text,
   deadline: Moment,
-  ordered: Supply,
   is_settled: Bool,
   terms_from: Date?,  // Days that share their terms load them once.
 }
@@ -33,7 +32,7 @@ pub fn load(edit tx: Tx, now: Moment) -> Waits {
   station = contract.load(edit tx)
   (calendar, today) = (station.calendar(), station.current_day(now))
   orders = tx.all<Unanswered>("""
-    select id, day, cycle, deadline, pipeline_dth, storage_dth, injection_dth,
+    select id, day, cycle, deadline,
       exists (select 1 from {access.settlements()} where settlement.day = gas_order.day)
         as is_settled,
       (select max(from_day) from {access.terms()} where from_day <= gas_order.day) as terms_from
@@ -46,8 +45,15 @@ pub fn load(edit tx: Tx, now: Moment) -> Waits {
   for alike in orders[past.size..].chunks_by(order => order.terms_from) {
     day_terms = terms.load(edit tx, alike[0].day)
     for order in alike {
-      pending = Pending { cycle: order.cycle, deadline: order.deadline, ordered: order.ordered }
-      match pending.standing(day_terms, calendar, calendar.day(order.day), order.is_settled, now) {
+      times = Timetable {
+        cycles: day_terms.cycles,
+        calendar,
+        day: calendar.day(order.day),
+        is_settled: order.is_settled,
+        now,
+      }
+
+      match times.standing(order.cycle, order.deadline) {
         :replaceable(until) => waits.deadlines.push(until)
         :waiting(next_deadline) => {
           waits.days.push(order.listed_with(next_deadline))

@@ -1,5 +1,6 @@
 import ./sample_outlooks {
-  DrawnDay, Few, drawn_outlook, injecting_outlook, moved_outlook, outlook_at, stocked_outlook,
+  DrawnDay, Few, drawn_outlook, injecting_outlook, largest_scale, moved_outlook, outlook_at, scaled,
+  stocked_outlook,
 }
 import ./samples { supply }
 
@@ -115,35 +116,38 @@ fn check_recommendations(ahead: Outlook) {
   expect made.is_empty() == (lowest == plain_cost(ahead, []))
 }
 
+fn sized(small: Outlook, is_large: Bool) -> Outlook {
+  scaled(small, if is_large { largest_scale } else { 1 })
+}
+
 test "each recommendation saves what it shows, alone and in turn" (
   days: [DrawnDay; 5],
   opening: Few,
   storage: Few,
   is_large: Bool,
 ) {
-  ahead = drawn_outlook(days, opening, storage, scale: if is_large { 833_333 } else { 1 })
-  check_recommendations(ahead)
+  check_recommendations(sized(drawn_outlook(days, opening, storage), is_large))
 }
 
 test "with injections, each recommendation saves what it shows, and they all fit in the room" (
   seed: u32,
   is_large: Bool,
 ) {
-  check_recommendations(injecting_outlook(seed, scale: if is_large { 833_333 } else { 1 }))
+  check_recommendations(sized(injecting_outlook(seed), is_large))
 }
 
 test "each recommendation saves what it shows, and keeps its day's stock" (
   seed: u32,
   is_large: Bool,
 ) {
-  check_recommendations(stocked_outlook(seed, scale: if is_large { 833_333 } else { 1 }))
+  check_recommendations(sized(stocked_outlook(seed), is_large))
 }
 
 test "each recommendation saves what it shows, after new terms have moved the cycles' flows" (
   seed: u32,
   is_large: Bool,
 ) {
-  check_recommendations(moved_outlook(seed, scale: if is_large { 833_333 } else { 1 }))
+  check_recommendations(sized(moved_outlook(seed), is_large))
 }
 
 // Drawn outlooks seldom have a short day that a long one makes up for, so this tries each order.

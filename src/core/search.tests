@@ -1,6 +1,7 @@
 import ./outlook { Day }
 import ./sample_outlooks {
-  DrawnDay, DrawnPenalty, Few, drawn_outlook, injecting_outlook, outlook_at, stocked_outlook,
+  DrawnDay, Few, SmallDay, drawn_outlook, injecting_outlook, largest_scale, outlook_at, scaled,
+  small_outlook, small_penalty, stocked_outlook,
 }
 import ./samples { injecting_terms, supply, usual_terms }
 import ./terms { Terms }
@@ -40,52 +41,44 @@ test "a day that's over a lowered limit can still be cut" {
 }
 
 test "a day that's over a lowered limit stays there, if the days after it need its gas" {
-  free = DrawnPenalty { basis: :daily, side: :either, tolerance: 0, rate: 0 }
-  quiet = DrawnDay {
-    burn: (0, 0),
-    confirmed: (0, 0),
-    pending: none,
-    least: (0, 0),
-    room: (0, 0),
-    first_hour: 0,
-    terms_changed: 3,
-    fees: (0, 0),
-    penalties: [free, free, free],
+  over_limit = SmallDay { confirmed: supply(1), most: supply(0) }
+  short = SmallDay {
+    burn: 1,
+    confirmed: supply(1),
+    pending: supply(0),
+    least: supply(1),
+    most: supply(1),
+    penalties: [small_penalty(:daily, :shortfall, 2), small_penalty(:running, :either, 2)],
   }
 
-  var days = [quiet, quiet, quiet]
-  days[0].confirmed = (1, 0)
-  days[2] = DrawnDay { ..quiet, burn: (0, 1), confirmed: (1, 0), pending: (0, 0), least: (1, 0) }
-  days[2].penalties[0] = DrawnPenalty { ..free, side: :shortfall, rate: 1 }
-  days[2].penalties[1] = DrawnPenalty { ..free, basis: :running, rate: 1 }
-
-  expect cheapest(drawn_outlook(days, opening: 0, storage: 0)) == [supply(1), supply(0), supply(1)]
+  ahead = small_outlook([over_limit, SmallDay {}, short], opening: -3, storage: 0)
+  expect cheapest(ahead) == [supply(1), supply(0), supply(1)]
 }
 
 test "the last of the storage is handed over, if that lets a third day withdraw less" {
-  free = DrawnPenalty { basis: :daily, side: :either, tolerance: 0, rate: 0 }
-  quiet = DrawnDay {
-    burn: (0, 0),
-    confirmed: (0, 0),
-    pending: none,
-    least: (0, 1),
-    room: (0, 1),
-    first_hour: 0,
-    terms_changed: 0,
-    fees: (0, 0),
-    penalties: [free, free, free],
-  }
+  days = [
+    SmallDay {
+      confirmed: supply(2, 2),
+      least: supply(0, 1),
+      most: supply(2, 2),
+      penalties: [small_penalty(:daily, :surplus, 4)],
+      storage_rate: 1,
+    },
+    SmallDay {
+      burn: 5,
+      confirmed: supply(0, 1),
+      least: supply(0, 1),
+      most: supply(3, 2),
+      penalties: [small_penalty(:running, :shortfall, 2)],
+    },
+    SmallDay {
+      burn: 3,
+      most: supply(0, 1),
+      penalties: [small_penalty(:running, :either, 4), small_penalty(:daily, :either, 2)],
+    },
+  ]
 
-  var days = [quiet, quiet, quiet]
-  days[0] = DrawnDay { ..quiet, confirmed: (2, 2), fees: (1, 0) }
-  days[0].penalties[0] = DrawnPenalty { ..free, side: :surplus, rate: 2 }
-  days[1] = DrawnDay { ..quiet, burn: (1, 2), confirmed: (0, 1), room: (3, 1) }
-  days[1].penalties[0] = DrawnPenalty { ..free, basis: :running, side: :shortfall, rate: 1 }
-  days[2].burn = (1, 0)
-  days[2].penalties[0] = DrawnPenalty { ..free, basis: :running, rate: 2 }
-  days[2].penalties[1].rate = 1
-
-  ahead = drawn_outlook(days, opening: 0, storage: 1)
+  ahead = small_outlook(days, opening: -3, storage: 1)
   expect cost_of(ahead, cheapest(ahead)) == lowest_cost(ahead, [])
 }
 
@@ -176,10 +169,10 @@ fn lowest_cost_by_day(ahead: Outlook) -> Int? {
 }
 
 // This is a flow problem, so its lowest cost grows in step with its quantities.
-fn check_cheapest(seed: u32, draw: fn(u32, Int) -> Outlook) {
-  lowest = lowest_cost_by_day(draw(seed, 1)) else panic("nothing has to change")
-  for scale in [1, 833_333] {
-    ahead = draw(seed, scale)
+fn check_cheapest(small: Outlook) {
+  lowest = lowest_cost_by_day(small) else panic("nothing has to change")
+  for scale in [1, largest_scale] {
+    ahead = scaled(small, scale)
     expect cost_of(ahead, cheapest(ahead)) == lowest * scale
   }
 }
@@ -188,21 +181,21 @@ test "with injections, the search finds the lowest cost for up to nine days, at 
   seed: u32,
 ) {
   set_time_limit(5m)
-  check_cheapest(seed, injecting_outlook)
+  check_cheapest(injecting_outlook(seed))
 }
 
 test "the search finds the lowest cost where handing over gas alone doesn't" {
   set_time_limit(5m)
   for seed in [219, 608, 848, 1_502, 1_519, 1_581, 2_800] {
-    check_cheapest(u32(seed), injecting_outlook)
+    check_cheapest(injecting_outlook(u32(seed)))
   }
 }
 
 test "the search finds the lowest cost where that takes a chain of three shifts" {
-  check_cheapest(22_720, injecting_outlook)
+  check_cheapest(injecting_outlook(22_720))
 }
 
 test "with stock, the search finds the lowest cost of the supplies that keep it" (seed: u32) {
   set_time_limit(5m)
-  check_cheapest(seed, stocked_outlook)
+  check_cheapest(stocked_outlook(seed))
 }

@@ -3,7 +3,9 @@ import ./outlook { Cost, Outlook, is_cost_of, total_due }
 import ./schedule { Supply }
 import ./search
 
-// A new order for the day at that position in the outlook, to place before its next deadline.
+// A new order for the day at that position in the outlook, to place before its next deadline. The
+// search has an item for every day, but a recommendation lists just its own orders, so that one can
+// be joined to the next.
 pub data Revision { at: Size, supply: Supply }
 
 pub data Recommendation {
@@ -15,7 +17,7 @@ pub data Recommendation {
 pub fn cost_after(ahead: Outlook, revisions: [Revision]) -> Cost {
   claim is_cost_of(result, ahead, orders_by_day(ahead, revisions))
 
-  var orders = List<Supply?>.filled(ahead.days.size, none)
+  var orders = ahead.no_orders()
   for done, revision in revisions {
     invariant orders == orders_by_day(ahead, revisions[..done])
 
@@ -44,13 +46,12 @@ pub fn recommend(ahead: Outlook) -> List<Recommendation> {
   claim outlook.has_room_for(ahead, injected_by(ahead, orders_in(result)))
 
   // Followed to its end, the list saves all that the search found.
-  claim due_after(ahead, orders_in(result))
-    <= total_due(ahead, ahead.orders_for(search.cheapest(ahead)))
+  claim due_after(ahead, orders_in(result)) <= total_due(ahead, search.cheapest(ahead))
 
   // Leaving out any one order, and placing the rest as they are, costs more.
   claim each_is_needed(ahead, orders_in(result))
 
-  wanted = revisions_toward(ahead, search.cheapest(ahead))
+  wanted = as_revisions(ahead, search.cheapest(ahead))
   proof needed_orders_pay(ahead, wanted)
   var found = List<Recommendation>(), group = List<Revision>()
   for done, revision in wanted {
@@ -77,19 +78,18 @@ pub fn recommend(ahead: Outlook) -> List<Recommendation> {
   found
 }
 
-fn revisions_toward(ahead: Outlook, target: [Supply]) -> List<Revision> {
-  proved require search.is_allowed(ahead, target)
+fn as_revisions(ahead: Outlook, orders: [Supply?]) -> List<Revision> {
+  proved require search.is_allowed(ahead, orders)
   claim can_be_ordered(ahead, result)
-  claim orders_by_day(ahead, result) == ahead.orders_for(target) and is_in_day_order(result)
+  claim orders_by_day(ahead, result) == orders and is_in_day_order(result)
   claim withdrawn_by(ahead, result) <= ahead.available_storage
   claim outlook.has_room_for(ahead, injected_by(ahead, result))
 
-  orders = ahead.orders_for(target)
   var revisions = List<Revision>()
   for at, order in orders {
     invariant orders_by_day(ahead, revisions) == orders[..at] + orders_by_day(ahead, [])[at..]
-    invariant withdrawn_by(ahead, revisions) == outlook.storage_needed(ahead, target, at)
-    invariant injected_by(ahead, revisions) == outlook.room_needed(ahead, target, at)
+    invariant withdrawn_by(ahead, revisions) == outlook.storage_needed(ahead, orders, at)
+    invariant injected_by(ahead, revisions) == outlook.room_needed(ahead, orders, at)
     invariant is_in_day_order(revisions) and every revision in revisions { revision.at < at }
 
     if order is some(supply) { revisions.push(Revision { at, supply }) }

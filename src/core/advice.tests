@@ -111,7 +111,7 @@ fn check_recommendations(ahead: Outlook) {
   expect made.all(each => each.supply.injection_dth >= ahead.days[each.at].stock)
 
   // It saves all that the search found, and only says nothing if that's nothing.
-  lowest = ahead.cost(ahead.orders_for(search.cheapest(ahead))).total_usd.units
+  lowest = ahead.cost(search.cheapest(ahead)).total_usd.units
   expect plain_cost(ahead, made) <= lowest
   expect made.is_empty() == (lowest == plain_cost(ahead, []))
 }

@@ -1,4 +1,7 @@
 // The next few gas days, and what they would cost with new orders for some of them.
+//
+// A set of new orders is a `[Supply?]`, with an item for each day, which is none if that day is
+// left alone. That can differ from ordering its expected supply again, which may pay another fee.
 import json { Json }
 import ./calendar { Calendar, GasDay }
 import ./cycles { Hour }
@@ -63,6 +66,8 @@ pub fn Day.of(
   }
 }
 
+pub fn Day.supply_with(self, order: Supply?) -> Supply { order else @expected }
+
 pub fn Day.is_due_by(self, time: Moment) -> Bool {
   @chance is some(chance) and chance.deadline <= time
 }
@@ -87,7 +92,7 @@ fn Day.open_change_from(self, order: Supply?) -> Hour? {
 // This leaves out the fees for intraday changes that are confirmed or past their deadline, since no
 // choice can now avoid them.
 fn Day.fees(self, order: Supply?) -> Usd {
-  supply = order else @expected
+  supply = @supply_with(order)
   is_intraday = @open_change_from(order) is some(hour) and hour > 0
   changed = if is_intraday { (supply.pipeline_dth - @confirmed.pipeline_dth).abs() } else { 0 }
   @terms.storage_usd_per_dth * supply.storage_dth
@@ -111,17 +116,13 @@ pub data Outlook {
 
 pub data Cost is Json { penalties_usd: Usd, fees_usd: Usd, total_usd: Usd }
 
-pub fn Outlook.expected(self) -> List<Supply> { @days.map(day => day.expected) }
+pub fn Outlook.no_orders(self) -> List<Supply?> { List.filled(@days.size, none) }
 
-pub fn Outlook.orders_for(self, supplies: [Supply]) -> List<Supply?> {
-  List.filled_by(@days.size, at => @days[at].order_for(supplies[at]))
+// Adds each pending order that's worth placing again, if its day has no new one.
+pub fn Outlook.with_repeats(self, orders: [Supply?]) -> List<Supply?> {
+  List.filled_by(@days.size, at => orders[at] else @days[at].order_for(@days[at].expected))
 }
 
-pub fn Outlook.supplies_with(self, orders: [Supply?]) -> List<Supply> {
-  List.filled_by(@days.size, at => orders[at] else @days[at].expected)
-}
-
-// Takes each day's new order, or none for a day that's left alone.
 pub fn Outlook.cost(self, orders: [Supply?]) -> Cost {
   require orders.size == @days.size
   claim is_cost_of(result, self, orders)
@@ -132,7 +133,7 @@ pub fn Outlook.cost(self, orders: [Supply?]) -> Cost {
     invariant charged.units == range_list(0, at).sum(done => penalty_on(self, orders, done))
     invariant fees.units == range_list(0, at).sum(done => fees_on(self, orders, done))
 
-    daily = (orders[at] else day.expected).total() - day.burn
+    daily = day.supply_with(orders[at]).total() - day.burn
     running += daily
     charged += penalties.total(day.terms.penalties, DayImbalance { daily, running, burn: day.burn })
     fees += day.fees(orders[at])
@@ -161,38 +162,42 @@ pub proof fn stock_changes_no_cost(ahead: Outlook, other: Outlook, orders: [Supp
 pub data Needs { gas: Int = 0, room: Int = 0 }
 
 // What one day gives up isn't available to another, since the pipeline has yet to confirm that.
-pub fn Outlook.needs(self, supplies: [Supply]) -> Needs {
-  claim result.gas == storage_needed(self, supplies, @days.size)
-  claim result.room == room_needed(self, supplies, @days.size)
+pub fn Outlook.needs(self, orders: [Supply?]) -> Needs {
+  claim result.gas == storage_needed(self, orders, @days.size)
+  claim result.room == room_needed(self, orders, @days.size)
 
   var needed = Needs {}
   for at, day in @days {
-    invariant needed.gas == storage_needed(self, supplies, at)
-    invariant needed.room == room_needed(self, supplies, at)
+    invariant needed.gas == storage_needed(self, orders, at)
+    invariant needed.room == room_needed(self, orders, at)
 
-    needed.gas += max(supplies[at].storage_dth - day.held_storage(), 0)
-    needed.room += max(supplies[at].injection_dth - day.held_room(), 0)
+    supply = orders[at] else continue
+    needed.gas += max(supply.storage_dth - day.held_storage(), 0)
+    needed.room += max(supply.injection_dth - day.held_room(), 0)
   }
 
   needed
 }
 
-pub fn Outlook.has_storage_for(self, supplies: [Supply]) -> Bool {
-  claim result == fits_in_storage(self, supplies)
+pub fn Outlook.has_storage_for(self, orders: [Supply?]) -> Bool {
+  claim result == fits_in_storage(self, orders)
 
-  needed = @needs(supplies)
+  needed = @needs(orders)
   needed.gas <= @available_storage and not (@room is some(room) and needed.room > room)
 }
 
-pub proof fn fewer_changes_fit(ahead: Outlook, supplies: [Supply], fewer: [Supply]) {
-  require supplies.size == ahead.days.size, fewer.size == ahead.days.size
-  require every at, day in ahead.days { fewer[at] == supplies[at] or fewer[at] == day.expected }
-  claim if fits_in_storage(ahead, supplies) { fits_in_storage(ahead, fewer) }
+pub proof fn fewer_changes_fit(ahead: Outlook, orders: [Supply?], fewer: [Supply?]) {
+  require orders.size == ahead.days.size, fewer.size == ahead.days.size
+  require every at, day in ahead.days {
+    fewer[at] == orders[at] or day.supply_with(fewer[at]) == day.expected
+  }
+
+  claim if fits_in_storage(ahead, orders) { fits_in_storage(ahead, fewer) }
 }
 
-pub spec fn fits_in_storage(ahead: Outlook, supplies: [Supply]) -> Bool {
-  storage_needed(ahead, supplies, ahead.days.size) <= ahead.available_storage
-    and has_room_for(ahead, room_needed(ahead, supplies, ahead.days.size))
+pub spec fn fits_in_storage(ahead: Outlook, orders: [Supply?]) -> Bool {
+  storage_needed(ahead, orders, ahead.days.size) <= ahead.available_storage
+    and has_room_for(ahead, room_needed(ahead, orders, ahead.days.size))
 }
 
 pub spec fn has_room_for(ahead: Outlook, dth: Int) -> Bool {
@@ -200,8 +205,14 @@ pub spec fn has_room_for(ahead: Outlook, dth: Int) -> Bool {
   dth <= room
 }
 
-pub spec fn storage_needed(ahead: Outlook, supplies: [Supply], days: Int) -> Int {
-  range_list(0, days).sum(at => extra_storage(ahead, at, supplies.get(at) else schedule.no_supply))
+// A day that's left alone needs nothing more of storage.
+pub spec fn ordered_on(orders: [Supply?], at: Int) -> Supply {
+  order = orders.get(at) else return schedule.no_supply
+  order else schedule.no_supply
+}
+
+pub spec fn storage_needed(ahead: Outlook, orders: [Supply?], days: Int) -> Int {
+  range_list(0, days).sum(at => extra_storage(ahead, at, ordered_on(orders, at)))
 }
 
 // What a day would withdraw beyond the gas that's already held for it.
@@ -212,8 +223,8 @@ pub spec fn extra_storage(ahead: Outlook, at: Int, supply: Supply) -> Int {
   max(supply.storage_dth - max(day.confirmed.storage_dth, day.expected.storage_dth), 0)
 }
 
-pub spec fn room_needed(ahead: Outlook, supplies: [Supply], days: Int) -> Int {
-  range_list(0, days).sum(at => extra_room(ahead, at, supplies.get(at) else schedule.no_supply))
+pub spec fn room_needed(ahead: Outlook, orders: [Supply?], days: Int) -> Int {
+  range_list(0, days).sum(at => extra_room(ahead, at, ordered_on(orders, at)))
 }
 
 // What a day would inject beyond the room that's already held for it.

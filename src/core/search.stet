@@ -7,16 +7,17 @@
 import ./outlook { Outlook }
 import ./schedule { Supply }
 
-pub spec fn is_allowed(ahead: Outlook, supplies: [Supply]) -> Bool {
-  is_in_bounds(ahead, supplies) and outlook.fits_in_storage(ahead, supplies)
+pub spec fn is_allowed(ahead: Outlook, orders: [Supply?]) -> Bool {
+  is_in_bounds(ahead, orders) and outlook.fits_in_storage(ahead, orders)
 }
 
-pub spec fn is_in_bounds(ahead: Outlook, supplies: [Supply]) -> Bool {
-  supplies.size == ahead.days.size and every at, day in ahead.days {
-    supplies[at] == day.expected
-      or (day.chance is some(chance)
-        and schedule.is_within(supplies[at], chance.bounds)
-        and supplies[at].injection_dth >= day.stock)
+pub spec fn is_in_bounds(ahead: Outlook, orders: [Supply?]) -> Bool {
+  orders.size == ahead.days.size and every at, day in ahead.days {
+    if orders[at] is some(supply) {
+      day.chance is some(chance)
+        and schedule.is_within(supply, chance.bounds)
+        and supply.injection_dth >= day.stock
+    }
   }
 }
 
@@ -36,20 +37,20 @@ pub spec fn leaving_out(orders: [Supply?], from: Int, to: Int) -> [Supply?] {
   range_list(0, orders.size).map(at => if from <= at < to { none } else { orders[at] })
 }
 
-pub fn cheapest(ahead: Outlook) -> List<Supply> {
+pub fn cheapest(ahead: Outlook) -> List<Supply?> {
   claim is_allowed(ahead, result)
-  claim are_needed(ahead, ahead.orders_for(result))
+  claim are_needed(ahead, result)
 
   // The first descent picks the days that are worth changing. It stops at the edge of a tolerance,
   // where the least error in the plan would be charged, so the second moves them toward balance.
   // That can leave some with nothing to save, and the rest are then balanced again without them.
   all_days = List.filled_by(ahead.days.size, at => at)
-  var best = descend(ahead, ahead.expected(), all_days, :least_change)
+  var best = descend(ahead, ahead.with_repeats(ahead.no_orders()), all_days, :least_change)
   loop {
-    changed_days = all_days.filter(at => ahead.days[at].order_for(best[at]) is not none)
+    changed_days = all_days.filter(at => best[at] is not none)
     balanced = descend(ahead, best, changed_days, :least_imbalance)
-    fewer = fewer_orders(ahead, ahead.orders_for(balanced)) else return balanced
-    best = ahead.supplies_with(fewer)
+    fewer = fewer_orders(ahead, balanced) else return balanced
+    best = ahead.with_repeats(fewer)
     proof outlook.fewer_changes_fit(ahead, balanced, best)
   }
 }
@@ -81,7 +82,7 @@ fn fewer_orders(ahead: Outlook, orders: [Supply?]) -> List<Supply?>? {
   }
 
   choices.min_by(rest => {
-    (cost, imbalance, injected) = score(ahead, ahead.supplies_with(rest), :least_imbalance)
+    (cost, imbalance, injected) = score(ahead, ahead.with_repeats(rest), :least_imbalance)
     (cost, rest.count(order => order is not none), imbalance, injected)
   })
 }
@@ -95,10 +96,10 @@ type TieBreak = least_change | least_imbalance
 // The cost, then the tie break, and then the gas that's injected. A lower score is better.
 type Score = (Int, Int, Int)
 
-fn score(ahead: Outlook, supplies: [Supply], tie_break: TieBreak) -> Score {
+fn score(ahead: Outlook, orders: [Supply?], tie_break: TieBreak) -> Score {
   var tie_score = 0, injected = 0, running: Int = ahead.opening
   for at, day in ahead.days {
-    supply = supplies[at]
+    supply = day.supply_with(orders[at])
     running += supply.total() - day.burn
     injected += supply.injection_dth
     tie_score += match tie_break {
@@ -107,7 +108,7 @@ fn score(ahead: Outlook, supplies: [Supply], tie_break: TieBreak) -> Score {
     }
   }
 
-  (ahead.cost(ahead.orders_for(supplies)).total_usd.units, tie_score, injected)
+  (ahead.cost(orders).total_usd.units, tie_score, injected)
 }
 
 // One source's quantity, on the day at that position. Storage's is its withdrawal minus its
@@ -145,10 +146,11 @@ fn shifts_among(days: [Int]) -> List<Shift> {
 
 // When storage runs out, it may help for one day to hand its share to another, but only along with
 // a second shift that makes up for it. The first of these hands nothing over.
-fn handovers(ahead: Outlook, supplies: [Supply], days: [Int]) -> List<Shift> {
+fn handovers(ahead: Outlook, orders: [Supply?], days: [Int]) -> List<Shift> {
   var shifts: List<Shift> = [Shift {}]
   for from in days {
-    if supplies[from].storage_dth <= ahead.days[from].held_storage() { continue }
+    supply = orders[from] else continue
+    if supply.storage_dth <= ahead.days[from].held_storage() { continue }
     for to in days {
       if from != to {
         shifts.push(Shift { from: :storage(from), to: :storage(to) })
@@ -164,7 +166,7 @@ const largest_step = 1 << 23  // About as much as a day can have.
 // A step size is normally used up in two or three passes. This bounds a request's time if it isn't.
 const max_passes = 16
 
-fn descend(ahead: Outlook, start: [Supply], days: [Int], tie_break: TieBreak) -> List<Supply> {
+fn descend(ahead: Outlook, start: [Supply?], days: [Int], tie_break: TieBreak) -> List<Supply?> {
   proved require is_allowed(ahead, start)
   claim is_allowed(ahead, result)
 
@@ -172,7 +174,7 @@ fn descend(ahead: Outlook, start: [Supply], days: [Int], tie_break: TieBreak) ->
     return descend_by_chains(ahead, start, days, tie_break)
   }
 
-  // Chains would do here too, but would choose differently among equally good supplies.
+  // Chains would do here too, but would choose differently among equally good orders.
   var best = copy start, step = largest_step
   while step > 0 {
     for _ in 0..max_passes {
@@ -188,7 +190,7 @@ fn descend(ahead: Outlook, start: [Supply], days: [Int], tie_break: TieBreak) ->
 // Tries each shift with each handover, and keeps those that help.
 fn improve(
   ahead: Outlook,
-  edit best: List<Supply>,
+  edit best: List<Supply?>,
   days: [Int],
   step: Int,
   tie_break: TieBreak,
@@ -209,7 +211,7 @@ fn improve(
 
 fn keep_if_better(
   ahead: Outlook,
-  edit best: List<Supply>,
+  edit best: List<Supply?>,
   edit best_score: Score,
   shifts: [Shift],
   step: Int,
@@ -228,11 +230,11 @@ fn keep_if_better(
 }
 
 // A step that would pass a day's bounds stops at them. Storage may not have enough for the result.
-fn shifted(ahead: Outlook, supplies: [Supply], shifts: [Shift], step: Int) -> List<Supply>? {
-  proved require is_in_bounds(ahead, supplies)
+fn shifted(ahead: Outlook, orders: [Supply?], shifts: [Shift], step: Int) -> List<Supply?>? {
+  proved require is_in_bounds(ahead, orders)
   claim if result is some(found) { is_in_bounds(ahead, found) }
 
-  var moved = copy supplies
+  var moved = copy orders
   for each in shifts {
     for end in [each.from, each.to] {
       at = end?.position() else continue
@@ -242,13 +244,13 @@ fn shifted(ahead: Outlook, supplies: [Supply], shifts: [Shift], step: Int) -> Li
 
       day = ahead.days[at]
       bounds = try day.choices()
-      wanted =
-        (supplies[at].pipeline_dth + more_pipeline, supplies[at].net_withdrawal() + more_storage)
+      supply = day.supply_with(orders[at])
+      wanted = (supply.pipeline_dth + more_pipeline, supply.net_withdrawal() + more_storage)
       bounded = bounds.nearest(wanted.0, wanted.1)
 
       // A day may stay as it is even if that's out of bounds, as it can be once a limit is lowered.
       stays = distance(day.expected, wanted) < distance(bounded, wanted)
-      moved[at] = if stays { day.expected } else { bounded }
+      moved[at] = day.order_for(if stays { day.expected } else { bounded })
     }
   }
 
@@ -268,10 +270,10 @@ fn distance(supply: Supply, other: (Int, Int)) -> Int {
 // A pass may only take one chain, so the step grows again for as long as it helps.
 fn descend_by_chains(
   ahead: Outlook,
-  start: [Supply],
+  start: [Supply?],
   days: [Int],
   tie_break: TieBreak,
-) -> List<Supply> {
+) -> List<Supply?> {
   proved require is_allowed(ahead, start)
   claim is_allowed(ahead, result)
 
@@ -286,7 +288,7 @@ fn descend_by_chains(
 
 fn improve_by_chains(
   ahead: Outlook,
-  edit best: List<Supply>,
+  edit best: List<Supply?>,
   days: [Int],
   step: Int,
   tie_break: TieBreak,
@@ -313,21 +315,21 @@ data Link { shift: Shift, score: Score }
 // There are at most six of those.
 fn best_chains(
   ahead: Outlook,
-  supplies: [Supply],
+  orders: [Supply?],
   days: [Int],
   step: Int,
   tie_break: TieBreak,
 ) -> List<List<Shift>> {
-  proved require is_in_bounds(ahead, supplies)
+  proved require is_in_bounds(ahead, orders)
 
-  before = ahead.needs(supplies)
+  before = ahead.needs(orders)
   var links = Map<(Int, Int), Link>()
   for shift in shifts_among(days) {
-    moved = shifted(ahead, supplies, [shift], step) else continue
+    moved = shifted(ahead, orders, [shift], step) else continue
     after = ahead.needs(moved)
     change = (after.gas - before.gas, after.room - before.room)
     if change == (0, 0) or change.0 % step != 0 or change.1 % step != 0 { continue }
-    if not is_made_in_full(shift, step, supplies, moved) { continue }
+    if not is_made_in_full(ahead, shift, step, orders, moved) { continue }
 
     link = Link { shift, score: score(ahead, moved, tie_break) }
     if links.get(change) is some(rival) and rival.score <= link.score { continue }
@@ -339,10 +341,21 @@ fn best_chains(
   chains
 }
 
-fn is_made_in_full(shift: Shift, step: Int, before: [Supply], after: [Supply]) -> Bool {
-  every at, supply in after {
-    supply.pipeline_dth - before[at].pipeline_dth == step * shift.change_to(:pipeline(at))
-      and supply.net_withdrawal() - before[at].net_withdrawal()
-        == step * shift.change_to(:storage(at))
+fn is_made_in_full(
+  ahead: Outlook,
+  shift: Shift,
+  step: Int,
+  orders: [Supply?],
+  moved: [Supply?],
+) -> Bool {
+  for at, day in ahead.days {
+    (before, after) = (day.supply_with(orders[at]), day.supply_with(moved[at]))
+    if after.pipeline_dth - before.pipeline_dth != step * shift.change_to(:pipeline(at))
+        or after.net_withdrawal() - before.net_withdrawal()
+          != step * shift.change_to(:storage(at)) {
+      return false
+    }
   }
+
+  true
 }

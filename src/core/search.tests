@@ -8,12 +8,12 @@ import ./terms { Terms }
 
 test "days that aren't ordered yet get their own gas, and today is left alone" {
   ahead = outlook_at("09:30", [(20_000, 20_000), (0, 30_000), (0, 10_000)], storage: 50_000)
-  expect cheapest(ahead) == [supply(20_000), supply(30_000), supply(10_000)]
+  expect cheapest(ahead) == [none, supply(30_000), supply(10_000)]
 }
 
 test "an imbalance within the tolerances is left alone" {
   ahead = outlook_at("09:30", [(20_000, 20_900), (20_000, 20_900)])
-  expect cheapest(ahead) == ahead.expected()
+  expect cheapest(ahead) == [none, none]
 }
 
 test "storage covers a shortfall while it's cheaper and it lasts" {
@@ -52,7 +52,7 @@ test "a day that's over a lowered limit stays there, if the days after it need i
   }
 
   ahead = small_outlook([over_limit, SmallDay {}, short], opening: -3, storage: 0)
-  expect cheapest(ahead) == [supply(1), supply(0), supply(1)]
+  expect cheapest(ahead) == [none, none, supply(1)]
 }
 
 test "the last of the storage is handed over, if that lets a third day withdraw less" {
@@ -82,12 +82,10 @@ test "the last of the storage is handed over, if that lets a third day withdraw 
   expect cost_of(ahead, cheapest(ahead)) == lowest_cost(ahead, [])
 }
 
-fn cost_of(ahead: Outlook, supplies: [Supply]) -> Int {
-  ahead.cost(ahead.orders_for(supplies)).total_usd.units
-}
+fn cost_of(ahead: Outlook, orders: [Supply?]) -> Int { ahead.cost(orders).total_usd.units }
 
 // Tries every supply for the days after those that are chosen.
-fn lowest_cost(ahead: Outlook, chosen: [Supply]) -> Int? {
+fn lowest_cost(ahead: Outlook, chosen: [Supply?]) -> Int? {
   day = ahead.days.get(chosen.size) else {
     return if ahead.has_storage_for(chosen) { cost_of(ahead, chosen) } else { none }
   }
@@ -95,8 +93,9 @@ fn lowest_cost(ahead: Outlook, chosen: [Supply]) -> Int? {
   choices_on(day).filter_map(choice => lowest_cost(ahead, chosen + [choice])).min()
 }
 
-fn choices_on(day: Day) -> List<Supply> {
-  var choices: List<Supply> = [day.expected]
+// Returns each order that the day may get, and none for leaving it alone.
+fn choices_on(day: Day) -> List<Supply?> {
+  var choices: List<Supply?> = [none]
   bounds = day.chance?.bounds else return choices
   (least, most) = (bounds.least, bounds.most)
   for pipeline in least.pipeline_dth..=most.pipeline_dth {
@@ -109,7 +108,7 @@ fn choices_on(day: Day) -> List<Supply> {
     }
   }
 
-  choices.filter(choice => choice.injection_dth >= day.stock)
+  choices.filter(choice => (choice else day.expected).injection_dth >= day.stock)
 }
 
 test "the search does as well as trying every supply" (
@@ -120,7 +119,7 @@ test "the search does as well as trying every supply" (
   ahead = drawn_outlook(days, opening, storage)
   found = cheapest(ahead)
   expect ahead.has_storage_for(found)
-  expect cost_of(ahead, found) <= cost_of(ahead, ahead.expected())
+  expect cost_of(ahead, found) <= cost_of(ahead, ahead.no_orders())
 
   // A day that stands outside its bounds has a gap in its choices, which going downhill may not
   // cross.
@@ -142,7 +141,8 @@ fn lowest_cost_by_day(ahead: Outlook) -> Int? {
   for day in ahead.days {
     var alone = Outlook { ..copy ahead, days: [day] }, next = Map<Reached, Int>()
     held = day.confirmed.at_least(day.expected)
-    for choice in choices_on(day) {
+    for order in choices_on(day) {
+      choice = order else day.expected
       more_gas = max(choice.storage_dth - held.storage_dth, 0)
       more_room = if ahead.room is none {
         0
@@ -156,7 +156,7 @@ fn lowest_cost_by_day(ahead: Outlook) -> Int? {
         }
 
         alone.opening = running
-        cost = so_far + cost_of(alone, [choice])
+        cost = so_far + cost_of(alone, [order])
         reached = (running + choice.total() - day.burn, gas + more_gas, room + more_room)
         next[reached] = min(cost, next.get(reached) else cost)
       }

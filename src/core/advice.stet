@@ -2,6 +2,7 @@
 import ./outlook { Cost, Outlook, is_cost_of, total_due }
 import ./schedule { Supply }
 import ./search
+import ./search/needless
 
 // A new order for the day at that position in the outlook, to place before its next deadline. The
 // search has an item for every day, but a recommendation lists just its own orders, so that one can
@@ -79,7 +80,7 @@ pub fn recommend(ahead: Outlook) -> List<Recommendation> {
 }
 
 fn as_revisions(ahead: Outlook, orders: [Supply?]) -> List<Revision> {
-  proved require search.is_allowed(ahead, orders)
+  proved require outlook.is_allowed(ahead, orders)
   claim can_be_ordered(ahead, result)
   claim orders_by_day(ahead, result) == orders and is_in_day_order(result)
   claim withdrawn_by(ahead, result) <= ahead.available_storage
@@ -118,18 +119,18 @@ fn try_adding(ahead: Outlook, edit found: List<Recommendation>, group: [Revision
 
 proof fn needed_orders_pay(ahead: Outlook, revisions: [Revision]) {
   require can_be_ordered(ahead, revisions),
-    search.are_needed(ahead, orders_by_day(ahead, revisions))
+    needless.are_needed(ahead, orders_by_day(ahead, revisions))
   claim revisions.is_empty() or due_after(ahead, revisions) < due_after(ahead, [])
   claim each_is_needed(ahead, revisions)
 
   orders = orders_by_day(ahead, revisions)
-  prove search.leaving_out(orders, 0, orders.size) == orders_by_day(ahead, [])
+  prove needless.leaving_out(orders, 0, orders.size) == orders_by_day(ahead, [])
   prove every at in 0..orders.size {
     if orders[at] is not none {
       total_due(ahead, orders.with_item_at(at, none)) > total_due(ahead, orders)
     }
   } by {
-    prove search.is_needed(ahead, orders, at, at + 1)
+    prove needless.is_needed(ahead, orders, at, at + 1)
   }
 }
 

@@ -195,6 +195,21 @@ pub proof fn fewer_changes_fit(ahead: Outlook, orders: [Supply?], fewer: [Supply
   claim if fits_in_storage(ahead, orders) { fits_in_storage(ahead, fewer) }
 }
 
+// Each order would be taken and keeps its day's stock, and storage has enough for them all.
+pub spec fn is_allowed(ahead: Outlook, orders: [Supply?]) -> Bool {
+  is_in_bounds(ahead, orders) and fits_in_storage(ahead, orders)
+}
+
+pub spec fn is_in_bounds(ahead: Outlook, orders: [Supply?]) -> Bool {
+  orders.size == ahead.days.size and every at, day in ahead.days {
+    if orders[at] is some(supply) {
+      day.chance is some(chance)
+        and schedule.is_within(supply, chance.bounds)
+        and supply.injection_dth >= day.stock
+    }
+  }
+}
+
 pub spec fn fits_in_storage(ahead: Outlook, orders: [Supply?]) -> Bool {
   storage_needed(ahead, orders, ahead.days.size) <= ahead.available_storage
     and has_room_for(ahead, room_needed(ahead, orders, ahead.days.size))

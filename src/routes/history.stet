@@ -8,7 +8,7 @@ import ../access
 import ../core/burn { Burn, DayMcf, DayMwh }
 import ../core/ledger { Balance, Entry }
 import ../core/schedule { Supply, no_supply }
-import ../core/units { BtuPerKwh, BtuPerScf }
+import ../core/units { BtuPerKwh, BtuPerScf, Imbalance }
 import ./contract { Contract }
 import ./errors
 
@@ -46,6 +46,18 @@ pub fn balances(station: Contract, entries: [Entry]) -> List<Balance> {
       ),
     )
   }
+}
+
+// Returns the imbalance that a day opens with. It's refused as `balances` is, if the imbalance is
+// too large on any day through `checked_through`, which mustn't be an earlier one.
+pub fn opening_on(
+  station: Contract,
+  entries: [Entry],
+  day: Date,
+  checked_through: Date,
+) -> Imbalance {
+  checked = entries[..entries.partition_point(entry => entry.day.date <= checked_through)]
+  balances(station, checked)[checked.partition_point(entry => entry.day.date < day)].opening
 }
 
 data DaySupply is Row { day: Date, supply: Supply }

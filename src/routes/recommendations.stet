@@ -6,10 +6,11 @@ import server/db { Tx }
 import server/http { SignedIn }
 import server/verbs { Verbs }
 import ../core/advice { Recommendation, Revision }
-import ../core/calendar { GasDate, days_after }
+import ../core/calendar { Calendar }
+import ../core/coverage { ComingDay, Coverage, UnadvisedDay }
+import ../core/ledger { Entry }
 import ../core/outlook { Cost, Day, Outlook }
 import ../core/schedule { Supply }
-import ../core/unadvised { UnadvisedDay }
 import ../core/units { Usd }
 import ./contract
 import ./errors
@@ -23,48 +24,34 @@ pub fn add_routes(edit router: http.Router<Text>) {
   router.read("GET /recommendations", show_recommendations)
 }
 
-// The outlook covers a week, and goes on to any later day whose deadline is within `notice`.
-const usual_days_ahead = 7
-const notice = 24h
-
-// A deadline can be seven dates before its gas day, so no day beyond these has one that soon.
-const max_days_ahead = 11
-
-fn in_reach(days: [Day], now: Moment) -> [Day] {
-  last_due = days.find_last_where(day => day.is_due_by(now + notice)) else 0
-  days.first_items(max(usual_days_ahead, last_due + 1))
-}
-
-// The outlook stops before the first day whose burn is unknown, or it would advise canceling the
-// orders of a day that just hasn't been planned yet.
 fn load_outlook(edit tx: Tx, now: Moment) -> (Outlook, List<UnadvisedDay>) {
   station = contract.load(edit tx)
-  (calendar, today) = (station.calendar(), station.current_day(now))
-  entries = history.load(edit tx, station, days_after(today, max_days_ahead - 1), :expected)
-
-  first = entries.size - max_days_ahead
-  end = entries.find_where(entry => entry.burn.unknown_hours > 0) else entries.size
-  if end <= first {
+  today = station.current_day(now)
+  entries = history.load(edit tx, station, coverage.furthest_day(today), :expected)
+  coming = coverage.from_today(entries, today) catch e {
     fail errors.about_day(
-      entries[end].day.date,
+      e.day,
       error.conflict("That day has hours with neither a reading nor a plan.", code: "burn_unknown"),
     )
   }
 
-  gas_days =
-    entries[first..].map(entry => entry.day).filter(day => GasDate.of(day.date) is not none)
-  schedules = orders.load_schedules(edit tx, gas_days)
-  day_terms = terms.load_each(edit tx, gas_days.map(day => day.date))
-  burns = entries[first..].map(entry => entry.burn)
-  coming = List.filled_by(gas_days.size, at => {
-    Day.of(schedules[at], day_terms[at], burns[at].total(), calendar, now)
-  })
-
-  days = in_reach(coming[..end - first], now)
-  opening = history.balances(station, entries[..first + days.size])[first].opening
+  Coverage { days, unadvised } =
+    Coverage.of(load_days(edit tx, coming, station.calendar(), now), now)
+  last = days.last() else panic("today is covered, since its burn is known")
+  opening = history.opening_on(station, entries, today, checked_through: last.gas_day.date)
   counted = storage.load_within_limits(edit tx)
   ahead = Outlook { opening, available_storage: counted.available(), room: counted.room(), days }
-  (ahead, unadvised.among(in_reach(coming, now), burns, covered: days.size))
+  (ahead, unadvised)
+}
+
+// Adds each day's orders and terms to its burn.
+fn load_days(edit tx: Tx, entries: [Entry], calendar: Calendar, now: Moment) -> List<ComingDay> {
+  schedules = orders.load_schedules(edit tx, entries.map(entry => entry.day))
+  day_terms = terms.load_each(edit tx, entries.map(entry => entry.day.date))
+  List.filled_by(entries.size, at => ComingDay {
+    day: Day.of(schedules[at], day_terms[at], entries[at].burn.total(), calendar, now),
+    is_burn_known: entries[at].burn.unknown_hours == 0,
+  })
 }
 
 data OrderView { day: Date, deadline: Moment, replaces: Supply, order: NewOrder }
@@ -117,6 +104,24 @@ data Report is Json {
   unadvised: List<UnadvisedDay>,
 }
 
+fn Report.of(
+  as_of: Moment,
+  ahead: Outlook,
+  found: [Recommendation],
+  waiting_days: List<WaitingDay>,
+  unadvised: List<UnadvisedDay>,
+) -> Report {
+  projected = advice.cost_after(ahead, [])
+  Report {
+    as_of,
+    days: ahead.days.map(day => day.gas_day.date),
+    projected,
+    recommendations: found.map(each => RecommendationView.of(each, ahead, projected)),
+    waiting: waiting_days,
+    unadvised,
+  }
+}
+
 fn Report.is_in_time(self, now: Moment) -> Bool {
   @recommendations.all(each => each.orders.all(order => now < order.deadline))
     and @unadvised.filter_map(day => day.next_deadline).all(deadline => now < deadline)
@@ -126,29 +131,11 @@ fn Report.is_in_time(self, now: Moment) -> Bool {
 fn show_recommendations(_: SignedIn<Text>, request: http.Request) -> Report {
   loop {
     as_of = Clock.now()
-    ((ahead, withheld), waits) =
+    ((ahead, unadvised), waits) =
       db.snapshot(tx => (load_outlook(edit tx, as_of), waiting.load(edit tx, as_of)))
-    report = Report.of(ahead, waits.days, withheld, as_of, request)
+    found = request.compute(() => advice.recommend(ahead))
+    report = Report.of(as_of, ahead, found, waits.days, unadvised)
     now = Clock.now()
     if report.is_in_time(now) and waits.still_hold(now) { return report }
-  }
-}
-
-fn Report.of(
-  ahead: Outlook,
-  waiting_days: List<WaitingDay>,
-  withheld: List<UnadvisedDay>,
-  now: Moment,
-  request: http.Request,
-) -> Report {
-  found = request.compute(() => advice.recommend(ahead))
-  projected = advice.cost_after(ahead, [])
-  Report {
-    as_of: now,
-    days: ahead.days.map(day => day.gas_day.date),
-    projected,
-    recommendations: found.map(each => RecommendationView.of(each, ahead, projected)),
-    waiting: waiting_days,
-    unadvised: withheld,
   }
 }

@@ -10,7 +10,7 @@ import ../../reports {
   UnadvisedDay, expect_no_advice, get_report, listed_as, offered_deadline, unplanned,
 }
 import ../../scenes {
-  enter_plan, enter_terms, fake_keys, jan_16, jan_17, mar_2, move_to, new_user, order,
+  enter_plan, enter_terms, fake_keys, is_refused, jan_16, jan_17, mar_2, move_to, new_user, order,
   order_and_confirm, put_contract, set_clock, with_planned_run, with_readme_station, with_server,
   with_station,
 }
@@ -182,6 +182,19 @@ test "an unplanned day that's waiting is in both lists, and is offered no deadli
     shown = scheduler.get("/recommendations")
     expect shown.text_at("waiting.0.day") == jan_17
     expect shown.json_at("unadvised.0") == `{"day":"2040-01-17","reason":"burn_unknown"}`
+  })
+}
+
+test "a report is refused for an absurd imbalance on a day that it covers, but not on a later one" {
+  with_readme_station((operator, scheduler) => {
+    expect put_contract(scheduler, jan_16, opening_imbalance: -1_000_000_000).status() == 200
+    for day in 16..=22 { enter_plan(operator, "2040-01-{day}", 0) }
+    enter_plan(operator, "2040-01-23")
+    expect get_report(scheduler).days.size == 7
+
+    enter_plan(operator, "2040-01-22")
+    refused = scheduler.get("/recommendations")
+    expect is_refused(refused, "imbalance_too_large") and refused.text_at("day") == "2040-01-22"
   })
 }
 

@@ -7,19 +7,17 @@ import server/db { Tx }
 import ../access
 import ../core/burn { Burn, DayMcf, DayMwh }
 import ../core/ledger { Balance, Entry }
-import ../core/schedule { Supply, no_supply }
+import ../core/schedule { no_supply }
 import ../core/units { BtuPerKwh, BtuPerScf, Imbalance }
 import ./contract { Contract }
 import ./errors
-
-// A day's expected supply takes its pending order as confirmed in full.
-pub type Counting = confirmed | expected
+import ./supplies { Counting }
 
 // Returns an entry for each day from the contract's first through `last`.
 pub fn load(edit tx: Tx, station: Contract, last: Date, counting: Counting) -> List<Entry> {
   calendar = station.calendar()
-  supplied = supply_by_day(edit tx, last, counting)
-  settled = settled_by_day(edit tx, last)
+  supplied = supplies.ordered_through(edit tx, last, counting)
+  settled = supplies.settled_between(edit tx, station.first_day, last)
   metered = metered_by_day(edit tx, last)
   planned = planned_by_day(edit tx, last)
 
@@ -58,28 +56,6 @@ pub fn opening_on(
 ) -> Imbalance {
   checked = entries[..entries.partition_point(entry => entry.day.date <= checked_through)]
   balances(station, checked)[checked.partition_point(entry => entry.day.date < day)].opening
-}
-
-data DaySupply is Row { day: Date, supply: Supply }
-
-fn supply_by_day(edit tx: Tx, last: Date, counting: Counting) -> Map<Date, Supply> {
-  counts_pending = counting is :expected
-  rows = tx.all<DaySupply>("""
-    select distinct on (day) day,
-      coalesce(confirmed_pipeline_dth, pipeline_dth) as pipeline_dth,
-      coalesce(confirmed_storage_dth, storage_dth) as storage_dth,
-      case status when 'confirmed' then confirmed_injection_dth else injection_dth end
-        as injection_dth
-    from {access.orders()}
-    where day <= {last} and (status = 'confirmed' or (status = 'pending' and {counts_pending}))
-    order by day, id desc
-    """)
-  Map.of(rows, row => (row.day, row.supply))
-}
-
-fn settled_by_day(edit tx: Tx, last: Date) -> Map<Date, Supply> {
-  rows = tx.all<DaySupply>("select * from {access.settlements()} where day <= {last}")
-  Map.of(rows, row => (row.day, row.supply))
 }
 
 // The burn of some of a day's hours.

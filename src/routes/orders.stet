@@ -16,8 +16,8 @@ import ../core/order_book { Answer, Placed }
 import ../core/schedule { Chance, Refusal, Schedule, Supply }
 import ../core/units { Dth }
 import ./contract
-import ./settlements
 import ./storage
+import ./supplies
 import ./terms
 
 pub fn add_routes(edit router: http.Router<Text>) {
@@ -48,11 +48,10 @@ data Order is Json, Row {
   confirmed_injection_dth: Dth?,
 }
 
-// Unlike the other two, a confirmed injection is stored as 0 until there's a confirmation.
 const order_columns: Sql = """
   id, day, cycle, placed_at, deadline, flows_from, pipeline_dth, storage_dth, injection_dth,
   stock_dth, status, confirmed_pipeline_dth, confirmed_storage_dth,
-  case status when 'confirmed' then confirmed_injection_dth end as confirmed_injection_dth
+  {supplies.confirmed_injection} as confirmed_injection_dth
   """
 
 fn Order.ordered(self) -> Supply {
@@ -88,13 +87,14 @@ fn orders_of(edit tx: Tx, days: List<Date>) -> List<Order> {
 }
 
 fn schedules_from(edit tx: Tx, days: [GasDay], orders: [Order]) -> List<Schedule> {
-  settled = settlements.load(edit tx, days.map(day => day.date))
+  settled = supplies.settled_between(edit tx, days[0].date, days[days.size - 1].date)
   days.map(day => {
     book = book_of(day, orders.filter(each => each.day == day.date))
     order_book.replay(day, book, settled.get(day.date))
   })
 }
 
+// Takes one or more days, earliest first.
 pub fn load_schedules(edit tx: Tx, days: [GasDay]) -> List<Schedule> {
   orders = orders_of(edit tx, days.map(day => day.date))
   schedules_from(edit tx, days, orders)

@@ -1,8 +1,6 @@
 // Schedulers enter the pipeline's final figures for a gas day that's over. They stand in for the
 // day's orders in the imbalance and in storage, and leave the orders themselves as they were.
 import error
-import sql { Row }
-import time { Date }
 import server/db { Tx }
 import server/http { SignedIn }
 import server/verbs { Verbs }
@@ -16,13 +14,6 @@ import ./storage
 pub fn add_routes(edit router: http.Router<Text>) {
   router.query("GET /days/:day/settlement", show_settlement)
   router.change("PUT /days/:day/settlement", set_settlement)
-}
-
-data Settled is Row { day: Date, supply: Supply }
-
-pub fn load(edit tx: Tx, days: List<Date>) -> Map<Date, Supply> {
-  rows = tx.all<Settled>("select * from {access.settlements()} where day = any({days})")
-  Map.of(rows, row => (row.day, row.supply))
 }
 
 fn show_settlement(_: SignedIn<Text>, edit tx: Tx, day: GasDate) -> Supply {

@@ -2,7 +2,6 @@
 // by its orders, or by its settlement.
 import error
 import json { Json }
-import sql { Row }
 import time { Date }
 import server/db { Tx }
 import server/http { Created, SignedIn }
@@ -10,19 +9,14 @@ import server/row
 import server/verbs { Verbs }
 import ../access { Scheduler }
 import ../core/inventory { Inventory, StorageDay }
-import ../core/schedule { Supply }
 import ./contract
+import ./supplies
 
 pub fn add_routes(edit router: http.Router<Text>) {
   router.query("GET /storage", show_storage)
   router.change("POST /storage/adjustments", adjust)
   router.change("PUT /storage/capacity", set_capacity)
 }
-
-type Status = pending | confirmed | settled
-Status is Row
-
-data Latest is Row { day: Date, status: Status, supply: Supply }
 
 // The clock is read after the transaction's first rows. Otherwise a day could count as unfinished,
 // though an order among those rows has already withdrawn its injection.
@@ -36,20 +30,9 @@ fn load(edit tx: Tx, today: Date?) -> Inventory {
   adjustments = row.required(
     tx.one<Int>("select coalesce(sum(dth), 0)::bigint from {access.storage_adjustments()}")
   )
-  rows = tx.all<Latest>("""
-    (select distinct on (day, status) day, status,
-      coalesce(confirmed_pipeline_dth, pipeline_dth) as pipeline_dth,
-      coalesce(confirmed_storage_dth, storage_dth) as storage_dth,
-      case status when 'confirmed' then confirmed_injection_dth else injection_dth end
-        as injection_dth
-    from {access.orders()} where status <> 'replaced' order by day, status, id desc)
-    union all
-    select day, 'settled', pipeline_dth, storage_dth, injection_dth from {access.settlements()}
-    order by day
-    """)
 
   var days = List<StorageDay>()
-  for of_day in rows.chunks_by(latest => latest.day) {
+  for of_day in supplies.latest_of_each_status(edit tx).chunks_by(latest => latest.day) {
     var day = StorageDay { has_ended: today is some(date) and of_day[0].day < date }
     for latest in of_day {
       match latest.status {

@@ -168,6 +168,7 @@ pub fn Outlook.needs(self, orders: [Supply?]) -> Needs {
 
   var needed = Needs {}
   for at, day in @days {
+    // The gas and the room are counted alike, over the days so far.
     invariant needed.gas == storage_needed(self, orders, at)
     invariant needed.room == room_needed(self, orders, at)
 
